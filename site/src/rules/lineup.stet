@@ -1,0 +1,72 @@
+// The carriages that share one rail. Other modules can only move them through these methods, so
+// they keep their order and their distance whatever the scheduler asks of them.
+
+// Places along a rail are whole numbers of notches from its start.
+pub const notches_per_unit = 10
+
+// A carriage takes up this much of the rail, so the centers of two are never nearer.
+pub const gap = 440
+
+pub data Carriage { arm: Int, notch: Int }
+
+pub type Lineup { pub readonly length: Size, pub readonly carriages: List<Carriage> = [] }
+  claim every carriage in @carriages { 0 <= carriage.notch <= @length }
+  claim every later in 0..@carriages.size {
+    every earlier in 0..later { @carriages[earlier].notch + gap <= @carriages[later].notch }
+  }
+
+pub fn Lineup.new(length: Size) -> Lineup { Lineup { length } }
+
+pub fn Lineup.notch_of(self, index: Int) -> Int { @carriages[index].notch }
+
+// Moves one carriage as near to `goal` as its neighbors and the ends of the rail allow.
+pub fn Lineup.slide(edit self, index: Size, goal: Int) {
+  require index < @carriages.size
+
+  spec before = old @carriages
+  claim @length == old @length and @carriages.size == before.size
+  claim every k in 0..before.size { @carriages[k].arm == before[k].arm }
+  claim every k in 0..before.size { k == index or @carriages[k] == before[k] }
+  claim min(before[index].notch, goal) <= @notch_of(index) <= max(before[index].notch, goal)
+
+  // It only stops short if it's up against something.
+  claim if @notch_of(index) < goal {
+    @notch_of(index)
+      == if index + 1 < before.size { before[index + 1].notch - gap } else { @length }
+  }
+
+  claim if @notch_of(index) > goal {
+    @notch_of(index) == if index > 0 { before[index - 1].notch + gap } else { 0 }
+  }
+
+  lowest = if index > 0 { @carriages[index - 1].notch + gap } else { 0 }
+  highest = if index + 1 < @carriages.size { @carriages[index + 1].notch - gap } else { @length }
+  @carriages[index].notch = goal.clamp(lowest, highest)
+}
+
+pub fn Lineup.has_room_at(self, notch: Int) -> Bool {
+  0 <= notch <= @length and @carriages.all(other => (other.notch - notch).abs() >= gap)
+}
+
+// Puts a carriage on the rail if there's room for it, and returns its index.
+pub fn Lineup.add(edit self, carriage: Carriage) -> Size? {
+  spec before = old @carriages
+  claim (result is not none) == old @has_room_at(carriage.notch)
+  claim match result {
+    some(index) =>
+      index <= before.size and @carriages == before[..index] + [carriage] + before[index..]
+    none => @carriages == before
+  }
+
+  if not @has_room_at(carriage.notch) { return none }
+  index = @carriages.find_where(other => other.notch > carriage.notch) else @carriages.size
+  @carriages.insert(index, carriage)
+  index
+}
+
+pub fn Lineup.remove(edit self, index: Size) {
+  require index < @carriages.size
+  claim @carriages == (old @carriages)[..index] + (old @carriages)[index + 1..]
+
+  @carriages.remove(index)
+}
