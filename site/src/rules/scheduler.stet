@@ -1,0 +1,135 @@
+// When an arm picks up a disc, the scheduler estimates two ways to get it along the rail, and takes
+// the sooner. The arm can carry it all the way while its neighbors back off, or it can leave it on
+// a ledge for the next arm, which then gets the same choice. Times are in ticks from now.
+import ./lineup { gap }
+import ./traffic
+
+// About how long it takes to reach for a disc or to put one down.
+pub const handling_ticks = 14
+
+// What a trip loses to speeding up and slowing down.
+const start_and_stop_ticks = 12
+
+// How long an arm takes to get clear of a ledge, so that the next can stand there.
+const step_aside_ticks = 20
+
+// Where an arm will be once it has done the work that it has, and how soon.
+pub data Forecast { notch: Int, free_in: Int = 0 }
+
+// The arm at index `carrier` has a disc that's wanted at the notch `to`. The ledges are in order.
+pub data Situation { length: Int, arms: List<Forecast>, ledges: List<Int>, carrier: Int, to: Int }
+
+// `ledge` is an index in the situation's ledges.
+pub data Relay { ledge: Int, next_arm: Int, ticks: Int }
+
+// An estimate is none if there's no such way.
+pub data Decision { direct_ticks: Int?, relay: Relay?, is_relayed: Bool }
+
+pub fn Situation.decide(self) -> Decision {
+  require 0 <= @carrier < @arms.size
+
+  // The sooner estimate wins, and a tie saves the handover.
+  claim result.is_relayed == match (result.relay, result.direct_ticks) {
+    (some(relay), some(direct)) => relay.ticks < direct
+    (some(_), none) => true
+    (none, _) => false
+  }
+
+  // Carrying is considered just when the other arms have room to get out of the way.
+  claim (result.direct_ticks is not none) == @can_stand(@carrier, @to)
+
+  // A relay never strands a disc or sends it back. It goes to the very next arm on the way, by a
+  // ledge that both can get to, and that isn't past where the disc is wanted.
+  claim if result.relay is some(relay) {
+    0 <= relay.ledge < @ledges.size
+      and 0 <= relay.next_arm < @arms.size
+      and relay.next_arm == @carrier + (if @to < @arms[@carrier].notch { -1 } else { 1 })
+      and @can_stand(@carrier, @ledges[relay.ledge])
+      and @can_stand(relay.next_arm, @ledges[relay.ledge])
+      and (if relay.next_arm > @carrier {
+        @ledges[relay.ledge] < @to
+      } else {
+        @ledges[relay.ledge] > @to
+      })
+  }
+
+  start = Holder { arm: @carrier, notch: @arms[@carrier].notch, since: 0 }
+  (direct_ticks, relay) = (@estimate_direct(start), @estimate_relay(start))
+  is_relayed = if relay is some(way) {
+    way.ticks < (direct_ticks else (way.ticks + 1))
+  } else {
+    false
+  }
+
+  Decision { direct_ticks, relay, is_relayed }
+}
+
+pub fn travel_ticks(from: Int, to: Int) -> Int {
+  if from == to { 0 } else { (to - from).abs() / traffic.top_speed + start_and_stop_ticks }
+}
+
+// A moment in an imagined delivery, at which this arm has just picked the disc up.
+data Holder { arm: Int, notch: Int, since: Int }
+
+fn Situation.direction(self) -> Int {
+  if @to < @arms[@carrier].notch { -1 } else { 1 }
+}
+
+fn Situation.can_stand(self, arm: Int, notch: Int) -> Bool {
+  traffic.can_stand(arm, @arms.size, @length, notch)
+}
+
+fn Situation.estimate_direct(self, holder: Holder) -> Int? {
+  if @can_stand(holder.arm, @to) { @put_down_time(holder, @to) } else { none }
+}
+
+// When the holder could have put its disc down at `notch`. Each arm that's in the way finishes its
+// own work first, and then backs away.
+fn Situation.put_down_time(self, holder: Holder, notch: Int) -> Int {
+  var arrival = holder.since + travel_ticks(holder.notch, notch)
+  for index, other in @arms {
+    clear = notch + (index - holder.arm) * gap
+    retreat = if index > holder.arm { clear - other.notch } else { other.notch - clear }
+    if index != holder.arm and retreat > 0 {
+      arrival = max(arrival, max(holder.since, other.free_in) + retreat / traffic.backing_speed)
+    }
+  }
+
+  arrival + handling_ticks
+}
+
+// Follows the disc from hand to hand. Any arm in the chain may carry it the rest of the way, so the
+// estimate is the soonest of those endings.
+fn Situation.estimate_relay(self, start: Holder) -> Relay? {
+  first_ledge = try @handover_ledge(start)
+  var holder = @after_handover(start, first_ledge), endings = List<Int>()
+  loop {
+    if @estimate_direct(holder) is some(ticks) { endings.push(ticks) }
+    ledge = @handover_ledge(holder) else break
+    holder = @after_handover(holder, ledge)
+  }
+
+  Relay { ledge: first_ledge, next_arm: start.arm + @direction(), ticks: try endings.min() }
+}
+
+// Of the ledges that would do, the one that's nearest to being just short of the next arm.
+fn Situation.handover_ledge(self, holder: Holder) -> Int? {
+  next = holder.arm + @direction()
+  meeting = (try @arms.get(next)).notch - @direction() * gap
+  List
+    .filled_by(@ledges.size, ledge => ledge)
+    .filter(ledge => @can_hand_over_at(holder.arm, @ledges[ledge]))
+    .min_by(ledge => (@ledges[ledge] - meeting).abs())
+}
+
+fn Situation.can_hand_over_at(self, arm: Int, notch: Int) -> Bool {
+  is_on_the_way = if @direction() > 0 { notch < @to } else { notch > @to }
+  is_on_the_way and @can_stand(arm, notch) and @can_stand(arm + @direction(), notch)
+}
+
+fn Situation.after_handover(self, holder: Holder, ledge: Int) -> Holder {
+  (arm, notch) = (holder.arm + @direction(), @ledges[ledge])
+  disc_is_ready = @put_down_time(holder, notch) + step_aside_ticks
+  arm_is_ready = @arms[arm].free_in + travel_ticks(@arms[arm].notch, notch)
+  Holder { arm, notch, since: max(disc_is_ready, arm_is_ready) + handling_ticks }
+}
