@@ -5,14 +5,15 @@ import ./wall { Deck, Record }
 // A turntable is a record changer, with a rack on each side of its platter.
 pub type Part = waiting | platter | played
 
-pub type Place = slot | hand(arm: Int) | ledge(id: Int) | turntable(Deck, Part)
+// A ledge is known by where it is on the wall.
+pub type Place = slot | hand(arm: Int) | ledge(x: Int, y: Int) | turntable(Deck, Part)
 
 spec fn holds_only_one(place: Place) -> Bool { place is :hand(_) | :turntable(_, :platter) }
 
 // The only moves that there are. A record never goes straight from one hand to another.
 table is_move(from: Place, to: Place) -> Bool {
-  :slot or :ledge(_) or :turntable(_, :played) | :hand(_) => true
-  :hand(_) | :slot or :ledge(_) or :turntable(_, :waiting) => true
+  :slot or :ledge(_, _) or :turntable(_, :played) | :hand(_) => true
+  :hand(_) | :slot or :ledge(_, _) or :turntable(_, :waiting) => true
   _        | _ => false
 }
 
@@ -41,7 +42,7 @@ spec fn Collection.is_same_but_for(self, record: Record, before: Collection) -> 
 pub fn Collection.pick_up(edit self, record: Record, from: Place, arm: Int) -> Bool {
   spec is_there = old @place_of(record) == from
   spec is_empty = every _, place in old @away { place != :hand(arm) }
-  claim result == (is_there and is_empty and from is :slot | :ledge(_) | :turntable(_, :played))
+  claim result == (is_there and is_empty and from is :slot | :ledge(_, _) | :turntable(_, :played))
   claim @place_of(record) == if result { Place.hand(arm) } else { old @place_of(record) }
   claim @is_same_but_for(record, old self)
 
@@ -53,7 +54,7 @@ pub fn Collection.pick_up(edit self, record: Record, from: Place, arm: Int) -> B
 
 pub fn Collection.put_down(edit self, record: Record, arm: Int, to: Place) -> Bool {
   spec is_held = old @place_of(record) == :hand(arm)
-  claim result == (is_held and to is :slot | :ledge(_) | :turntable(_, :waiting))
+  claim result == (is_held and to is :slot | :ledge(_, _) | :turntable(_, :waiting))
   claim @place_of(record) == if result { to } else { old @place_of(record) }
   claim @is_same_but_for(record, old self)
 

@@ -5,8 +5,8 @@ fn record(column: Int) -> Record {
 test "a record goes out by a ledge, is played, and comes home" {
   var records = Collection()
   tune = record(7)
-  expect records.pick_up(tune, :slot, 1) and records.put_down(tune, 1, :ledge(4))
-  expect records.pick_up(tune, :ledge(4), 2)
+  expect records.pick_up(tune, :slot, 1) and records.put_down(tune, 1, :ledge(40, 90))
+  expect records.pick_up(tune, :ledge(40, 90), 2)
   expect records.put_down(tune, 2, :turntable(:mint, :waiting))
   expect records.change(tune) and records.place_of(tune) == :turntable(:mint, :platter)
   expect records.change(tune) and not records.change(tune)
@@ -20,7 +20,7 @@ test "a hand can't take a second record, or one that another hand has" {
   expect not records.pick_up(record(8), :slot, 1)
   expect not records.pick_up(record(7), :slot, 2)
   expect not records.pick_up(record(7), :hand(1), 2)
-  expect not records.put_down(record(7), 2, :ledge(0))
+  expect not records.put_down(record(7), 2, :ledge(40, 90))
   records.reshelve(record(7))
   expect records.pick_up(record(8), :slot, 1)
 }

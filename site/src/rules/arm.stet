@@ -1,0 +1,75 @@
+// One robot arm: the work that it has, and how its hand moves. Its rail moves its carriage.
+import shading { Vec2, smoothstep }
+import ./scheduler { Decision, Forecast, handling_ticks, travel_ticks }
+import ./stops { Leg, Stop }
+
+// How far from its carriage an arm holds its hand while it travels.
+const tucked_reach = 25
+
+// A guess at how long a carry will take, before the scheduler has decided on it.
+const usual_carry_ticks = 50
+
+// `drop` is the end of the leg, or else the ledge where the disc is to be left.
+pub data Carry { decision: Decision, drop: Stop }
+
+// `from` is where the hand was when it began to reach.
+pub data Reach { from: Vec2, ticks: Int, elapsed: Int = 0 }
+
+// An arm goes to the start of a leg and reaches for the disc. Then it has a `carry`, and goes on to
+// reach for that one's `drop`.
+pub data Job { leg: Leg, ticket: Int, carry: Carry? = none, reach: Reach? = none }
+
+pub fn Job.stop(self) -> Stop { @carry?.drop else @leg.from }
+
+pub fn Job.point(self) -> Vec2 { stops.resting_point(@leg.record, @stop().place) }
+
+// `hand` is measured from the carriage. `promised` has the legs that neighbors are relaying to it.
+pub data Arm {
+  id: Int,
+  velocity: Int = 0,
+  is_backing: Bool = false,
+  hand: Vec2 = Vec2.zero(),
+  job: Job? = none,
+  promised: List<Leg> = [],
+}
+
+pub fn Arm.is_idle(self) -> Bool { @job is none and @promised.is_empty() }
+
+pub fn Arm.forecast(self, notch: Int) -> Forecast {
+  var forecast = Forecast { notch }
+  if @job is some(job) {
+    forecast = after_visit(forecast, job.stop(), job.carry is none)
+  }
+
+  for leg in @promised { forecast = after_visit(forecast, leg.from, true) }
+  forecast
+}
+
+fn after_visit(before: Forecast, stop: Stop, is_pick_up: Bool) -> Forecast {
+  work = handling_ticks + (if is_pick_up { usual_carry_ticks } else { 0 })
+  Forecast {
+    notch: stop.notch,
+    free_in: before.free_in + travel_ticks(before.notch, stop.notch) + work,
+  }
+}
+
+// Stretches the hand one tick's way toward the job's stop, and returns true once it's there.
+pub fn Arm.reach_out(edit self, carriage: Vec2) -> Bool {
+  edit job = @job else return false
+  goal = job.point() - carriage
+  var reach = job.reach
+    else Reach { from: @hand, ticks: 10 + ((goal - @hand).length() / 7).to_int_clamped(0, 30) }
+  reach.elapsed += 1
+  job.reach = reach
+  @hand = reach.from.mix(goal, smoothstep(0, F32(reach.ticks), F32(reach.elapsed)))
+  reach.elapsed >= reach.ticks
+}
+
+// Draws the hand in, to the side of the rail where it will next be needed.
+pub fn Arm.tuck_in(edit self, carriage: Vec2, heading: Vec2) {
+  next_point = @job.map(job => job.point())
+    else @promised.first().map(leg => stops.ledge_point(leg.from.place))
+  leaning = if next_point is some(point) { point - carriage } else { @hand }
+  side: F32 = if leaning.dot(heading.perpendicular()) < 0 { -1 } else { 1 }
+  @hand = @hand.mix(heading.perpendicular() * (side * tucked_reach), 0.14)
+}
