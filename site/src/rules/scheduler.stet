@@ -64,6 +64,16 @@ pub fn Situation.decide(self) -> Decision {
   Decision { direct_ticks, relay, is_relayed }
 }
 
+// The arm that could soonest have its hand on a disc at `to`, whoever the carrier is.
+pub fn Situation.soonest_to_fetch(self) -> Int? {
+  List
+    .filled_by(@arms.size, arm => arm)
+    .filter(arm => @can_stand(arm, @to))
+    .min_by(
+      arm => @put_down_time(Holder { arm, notch: @arms[arm].notch, since: @arms[arm].free_in }, @to)
+    )
+}
+
 pub fn travel_ticks(from: Int, to: Int) -> Int {
   if from == to { 0 } else { (to - from).abs() / traffic.top_speed + start_and_stop_ticks }
 }

@@ -1,0 +1,198 @@
+// A rail and its arms, which move discs along it one leg at a time.
+import shading { Vec2 }
+import ./arm { Arm, Carry, Job }
+import ./collection { Collection }
+import ./demand { Demand }
+import ./lineup { Carriage, Lineup, gap }
+import ./scheduler { Decision, Forecast, Situation }
+import ./stops { Leg, Stop }
+import ./track { Track }
+import ./traffic { Wish }
+import ./wall
+
+const ledge_spacing = 600
+const ledge_offset = 27
+
+// An arm that has no job gives way to all that do, and least of all if it's waiting for a disc.
+const waiting_ticket = 1 << 50
+const idle_ticket = waiting_ticket + 1
+
+pub type Deed = picked_up(Decision) | left_for_neighbor | finished_leg
+
+// Something that an arm did, with its hand `at` this point.
+pub data Event { deed: Deed, arm: Int, leg: Leg, at: Vec2 }
+
+// `arms` is in the order of the lineup's carriages. `pending` has the legs that no arm has yet.
+pub type Rail {
+  pub readonly track: Track,
+  pub readonly ledges: List<Stop>,
+  pub readonly lineup: Lineup,
+  pub readonly arms: List<Arm> = [],
+  pending: List<Leg> = [],
+  demand: Demand,
+  tickets: Int = 0,
+}
+
+pub fn Rail.new(track: Track) -> Rail {
+  length = track.length()
+  Rail { track, ledges: ledges_beside(track), lineup: Lineup(length), demand: Demand(length) }
+}
+
+// Ledges take turns on the two sides of a track, wherever there's room on both.
+fn ledges_beside(track: Track) -> List<Stop> {
+  count = track.length().ceil_div(ledge_spacing)
+  List.filled_by(count, k => {
+    notch = track.length() * (2 * k + 1) / (2 * count)
+    side: F32 = if k % 2 == 0 { ledge_offset } else { -ledge_offset }
+    (base, offset) = (track.point_at(notch), track.heading_at(notch).perpendicular() * side)
+    point = if wall.is_open_at(base + offset, 12) { base + offset } else { base - offset }
+    Stop { place: stops.ledge_at(point), notch }
+  })
+}
+
+pub fn Rail.carriage_point(self, index: Int) -> Vec2 { @track.point_at(@lineup.notch_of(index)) }
+
+pub fn Rail.hand_point(self, index: Int) -> Vec2 { @carriage_point(index) + @arms[index].hand }
+
+// ## Changing the crew
+
+// This leaves enough slack for every two neighbors to have a ledge that both can get to.
+pub fn Rail.capacity(self) -> Int { max((@lineup.length - ledge_spacing) / (gap * 3 / 2), 1) }
+
+// Adds an arm in the free spot that's nearest to `notch`, unless the rail is full.
+pub fn Rail.add_arm(edit self, id: Int, notch: Int) -> Bool {
+  if @arms.size >= @capacity() { return false }
+  beside_others = @lineup.carriages.flat_map(other => [other.notch - gap, other.notch + gap])
+  spots = (beside_others + [notch]).filter(spot => @lineup.has_room_at(spot))
+  nearest = spots.min_by(spot => (spot - notch).abs()) else return false
+  index = @lineup.add(Carriage { arm: id, notch: nearest }) else return false
+  @arms.insert(index, Arm { id })
+  true
+}
+
+// ## Working
+
+pub fn Rail.book(edit self, leg: Leg) { @pending.push(leg) }
+
+pub fn Rail.step(edit self, edit records: Collection, edit events: List<Event>) {
+  @keep_promises(records)
+  @hand_out_legs()
+  @move_carriages()
+  for index in 0..@arms.size {
+    if @move_hand(index) { events.push(@grip_or_let_go(index, edit records)) }
+  }
+}
+
+fn Rail.start_job(edit self, index: Int, leg: Leg) {
+  @tickets += 1
+  @arms[index].job = Job { leg, ticket: @tickets }
+}
+
+// A relayed disc comes before any new work, as soon as it's on its ledge.
+fn Rail.keep_promises(edit self, records: Collection) {
+  for index in 0..@arms.size {
+    if @arms[index].job is not none { continue }
+    ready = @arms[index].promised.find_where(leg => records.place_of(leg.record) == leg.from.place)
+    leg = @arms[index].promised.remove(ready else continue)
+    @start_job(index, leg)
+  }
+}
+
+// A leg waits for the arm that could fetch its disc soonest, even if others are idle.
+fn Rail.hand_out_legs(edit self) {
+  for leg in replace(edit @pending, []) {
+    if @arms.any(arm => arm.is_idle())
+        and @situation(0, leg.from.notch).soonest_to_fetch() is some(index)
+        and @arms[index].is_idle() {
+      @start_job(index, leg)
+    } else {
+      @pending.push(leg)
+    }
+  }
+}
+
+fn Rail.situation(self, carrier: Int, to: Int) -> Situation {
+  Situation {
+    length: @lineup.length,
+    arms: List.filled_by(@arms.size, index => @arms[index].forecast(@lineup.notch_of(index))),
+    ledges: @ledges.map(ledge => ledge.notch),
+    carrier,
+    to,
+  }
+}
+
+fn Rail.wish_of(self, index: Int) -> Wish {
+  if @arms[index].job is some(job) {
+    // An arm can't be moved while it's reaching.
+    return Wish { notch: job.stop().notch, ticket: if job.reach is none { job.ticket } else { 0 } }
+  }
+
+  if @arms[index].promised.first() is some(leg) {
+    return Wish { notch: leg.from.notch, ticket: waiting_ticket }
+  }
+
+  (lowest, highest) = (index * gap, @lineup.length - (@arms.size - 1 - index) * gap)
+  Wish { notch: @demand.home(index, @arms.size).clamp(lowest, highest), ticket: idle_ticket }
+}
+
+fn Rail.move_carriages(edit self) {
+  wishes = List.filled_by(@arms.size, index => @wish_of(index))
+  for index, target in traffic.targets(@lineup, wishes) {
+    edit arm = @arms[index]
+    notch = @lineup.notch_of(index)
+    arm.is_backing = (target - notch) * (target - wishes[index].notch) > 0
+    @lineup.slide(
+      index,
+      notch + traffic.next_velocity(arm.velocity, target - notch, arm.is_backing),
+    )
+    arm.velocity = @lineup.notch_of(index) - notch
+  }
+}
+
+// Returns true when the hand has just got to its stop.
+fn Rail.move_hand(edit self, index: Int) -> Bool {
+  (notch, carriage) = (@lineup.notch_of(index), @carriage_point(index))
+  edit arm = @arms[index]
+  if arm.job is some(job) and job.stop().notch == notch and not arm.is_backing {
+    return arm.reach_out(carriage)
+  }
+
+  arm.tuck_in(carriage, @track.heading_at(notch))
+  false
+}
+
+fn Rail.grip_or_let_go(edit self, index: Int, edit records: Collection) -> Event {
+  job = @arms[index].job.take() else panic("an arm only reaches for a job")
+  (arm, leg, stop) = (@arms[index].id, job.leg, job.stop())
+  @demand.note(stop.notch)
+  if job.carry is none {
+    if not records.pick_up(leg.record, stop.place, arm) { panic("the disc isn't there") }
+    return Event { deed: :picked_up(@carry(index, leg)), arm, leg, at: job.point() }
+  }
+
+  if not records.put_down(leg.record, arm, stop.place) { panic("the disc isn't in this hand") }
+  Event {
+    deed: if stop == leg.to { :finished_leg } else { :left_for_neighbor },
+    arm,
+    leg,
+    at: job.point(),
+  }
+}
+
+// Sets off with a disc in the way that the scheduler chooses. The arm has no job till then.
+fn Rail.carry(edit self, index: Int, leg: Leg) -> Decision {
+  var situation = @situation(index, leg.to.notch)
+  situation.arms[index] = Forecast { notch: @lineup.notch_of(index) }
+  decision = situation.decide()
+  var drop = leg.to
+  if decision.is_relayed and decision.relay is some(relay) {
+    drop = @ledges[relay.ledge]
+    @arms[relay.next_arm].promised.push(Leg { ..leg, from: drop })
+  } else if decision.direct_ticks is none {
+    panic("a rail's capacity leaves a way for every disc")
+  }
+
+  @tickets += 1
+  @arms[index].job = Job { leg, ticket: @tickets, carry: Carry { decision, drop } }
+  decision
+}

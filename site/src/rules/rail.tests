@@ -1,0 +1,77 @@
+import shading { vec2 }
+import ./stroke
+import ./wall { Record }
+
+// A level rail, 10,000 notches long, whose arms are numbered in the order given.
+fn rail_with_arms(notches: [Int]) -> Rail {
+  var rail = Rail(stroke.tracks_along([vec2(100, 300), vec2(1100, 300)], [])[0])
+  for id, notch in notches { _ = rail.add_arm(id, notch) }
+  rail
+}
+
+// A leg from a slot above one notch to a ledge below another.
+fn leg_between(from: Int, to: Int, shelf: Int = 25) -> Leg {
+  record = Record.in_cell(50 + from / 20, shelf) else panic("there's no niche here")
+  Leg {
+    record,
+    from: Stop { place: :slot, notch: from },
+    to: Stop { place: :ledge(100 + to / 10, 380), notch: to },
+  }
+}
+
+fn run(edit rail: Rail, edit records: Collection, ticks: Int) -> List<Event> {
+  var events = List<Event>()
+  for _ in 0..ticks { rail.step(edit records, edit events) }
+  events
+}
+
+fn story(events: [Event]) -> List<Text> {
+  events.map(event => match event.deed {
+    :picked_up(_) => "{event.arm} takes"
+    :left_for_neighbor => "{event.arm} leaves"
+    :finished_leg => "{event.arm} delivers"
+  })
+}
+
+test "a disc goes the length of a rail from hand to hand" {
+  var rail = rail_with_arms([1700, 5000, 8300]), records = Collection()
+  leg = leg_between(1000, 9900)
+  rail.book(leg)
+  events = run(edit rail, edit records, 600)
+  expect story(events) == ["0 takes", "0 leaves", "1 takes", "1 leaves", "2 takes", "2 delivers"]
+  expect records.place_of(leg.record) == leg.to.place
+}
+
+test "a neighbor backs away from a disc that's carried directly" {
+  var rail = rail_with_arms([2500, 7500]), records = Collection()
+  rail.book(leg_between(2500, 8000))
+  expect story(run(edit rail, edit records, 40)) == ["0 takes"]
+  expect rail.arms[1].is_backing and rail.arms[1].velocity == traffic.backing_speed
+  expect story(run(edit rail, edit records, 160)) == ["0 delivers"]
+}
+
+test "a rail takes no more arms than its capacity, and finds room for each" {
+  rail = rail_with_arms(List.filled(30, 5000))
+  expect rail.arms.size == 14
+  expect rail.arms.map(arm => arm.id) == rail.lineup.carriages.map(carriage => carriage.arm)
+}
+
+type Crew = Int where 1 <= it <= 14
+type Percent = Int where 0 <= it <= 100
+type Trips = List<(Percent, Percent)> where it.size <= 10
+
+test "arms that all work at once never deadlock" (crew: Crew, trips: Trips) {
+  var rail = rail_with_arms(List.filled(crew, 5000)), records = Collection()
+  legs =
+    List.filled_by(trips.size, k => leg_between(trips[k].0 * 100, trips[k].1 * 100, shelf: 23 + k))
+  for leg in legs { rail.book(leg) }
+
+  var seconds = 0
+  while legs.any(leg => records.place_of(leg.record) != leg.to.place) {
+    _ = run(edit rail, edit records, 60)
+    seconds += 1
+    expect seconds <= 20 * legs.size
+  }
+
+  expect records.away.size == legs.size
+}
