@@ -1,0 +1,141 @@
+// How discs get from rail to rail. Where two rails come near each other, a ledge stands between
+// them, and a route is the shortest chain of such junctions.
+import shading { Vec2 }
+import ./collection { Place }
+import ./stops { Leg, Stop }
+import ./track { Track }
+import ./wall { Deck, Record }
+
+// How far from its rail an arm can take a record. It stretches further to serve a turntable.
+pub const reach = 105
+const turntable_reach = 170
+
+const junction_spacing = 420
+
+// Changing rails counts as this many notches of travel.
+const transfer_cost = 1500
+
+// This is more than any route could cost.
+const no_way = 1_000_000_000
+
+// A place on one of the rails, which are numbered in the order of their tracks.
+pub data Berth { rail: Int, notch: Int }
+
+pub data Junction { ledge: Place, berths: List<Berth> }
+
+pub type Routes { tracks: List<Track>, pub readonly junctions: List<Junction> }
+
+pub fn Routes.new(take tracks: List<Track>) -> Routes {
+  var junctions = List<Junction>()
+  for second in 0..tracks.size {
+    for first in 0..second { junctions.append(junctions_between(tracks, first, second)) }
+  }
+
+  Routes { tracks, junctions }
+}
+
+// The narrowest crossings come first, and each keeps others from being built near it.
+fn junctions_between(tracks: [Track], first: Int, second: Int) -> List<Junction> {
+  var junctions = List<Junction>()
+  for start in tracks[first].points.sorted_by(
+    point => tracks[second].nearest(point).distance.to_int_clamped()
+  ) {
+    across = tracks[second].nearest(start)
+    if across.distance > 2 * reach { break }
+    middle = start.mix(tracks[second].point_at(across.notch), 0.5)
+    is_crowded =
+      junctions.any(other => (stops.ledge_point(other.ledge) - middle).length() < junction_spacing)
+    if is_crowded or not wall.is_open_at(middle, 12) { continue }
+    if tracks.any(other => other.nearest(middle).distance < across.distance * 0.45) { continue }
+
+    near = Berth { rail: first, notch: tracks[first].nearest(middle).notch }
+    far = Berth { rail: second, notch: across.notch }
+    junctions.push(Junction { ledge: stops.ledge_at(middle), berths: [near, far] })
+  }
+
+  junctions
+}
+
+// ## What can be reached
+
+fn Routes.berths_within(self, distance: F32, point: Vec2) -> List<Berth> {
+  var berths = List<Berth>()
+  for rail, laid in @tracks {
+    nearest = laid.nearest(point)
+    if nearest.distance <= distance { berths.push(Berth { rail, notch: nearest.notch }) }
+  }
+
+  berths
+}
+
+// A rail only serves a turntable if it can take away what it brings.
+pub fn Routes.serves(self, rail: Int, deck: Deck) -> Bool {
+  racks = [stops.turntable_point(deck, :waiting), stops.turntable_point(deck, :played)]
+  racks.all(rack => @tracks[rail].nearest(rack).distance <= turntable_reach)
+}
+
+fn Routes.berths_for(self, record: Record, place: Place) -> List<Berth> {
+  point = stops.resting_point(record, place)
+  match place {
+    :turntable(deck, _) =>
+      @berths_within(turntable_reach, point).filter(berth => @serves(berth.rail, deck))
+    :slot => @berths_within(reach, point)
+    else => @junctions.first_where(junction => junction.ledge == place)?.berths
+      else @berths_within(reach, point)
+  }
+}
+
+// ## Finding a way
+
+// A place that a disc could be sent to, and how far it would then have left to go.
+data Waypoint { place: Place, berths: List<Berth>, cost: Int }
+
+data Hop { from: Berth, to: Stop, cost: Int }
+
+// The first leg from one place to another, and the rail that it runs along.
+pub fn Routes.next_leg(self, record: Record, from: Place, goal: Place) -> (Int, Leg)? {
+  berths = @berths_for(record, from)
+  if berths.is_empty() { return none }
+  hop = try best_hop(berths, @waypoints_to(record, goal).filter(waypoint => waypoint.place != from))
+  (hop.from.rail, Leg { record, from: Stop { place: from, notch: hop.from.notch }, to: hop.to })
+}
+
+// This is Dijkstra's search, outward from the goal.
+fn Routes.waypoints_to(self, record: Record, goal: Place) -> List<Waypoint> {
+  var settled: List<Waypoint> = [
+    Waypoint { place: goal, berths: @berths_for(record, goal), cost: 0 },
+  ]
+  var others = @junctions.map(junction => Waypoint {
+    place: junction.ledge,
+    berths: junction.berths,
+    cost: no_way,
+  })
+
+  loop {
+    for edit other in others {
+      if best_hop(other.berths, settled[settled.size - 1..]) is some(hop) {
+        other.cost = min(other.cost, hop.cost)
+      }
+    }
+
+    others.sort_by(other => -other.cost)
+    nearest = others.pop() else return settled
+    if nearest.cost == no_way { return settled }
+    settled.push(nearest)
+  }
+}
+
+fn best_hop(berths: [Berth], waypoints: [Waypoint]) -> Hop? {
+  var best: Hop? = none
+  for from in berths {
+    for waypoint in waypoints {
+      to = waypoint.berths.first_where(berth => berth.rail == from.rail) else continue
+      cost = (to.notch - from.notch).abs() + transfer_cost + waypoint.cost
+      if cost < (best?.cost else no_way) {
+        best = Hop { from, to: Stop { place: waypoint.place, notch: to.notch }, cost }
+      }
+    }
+  }
+
+  best
+}

@@ -1,0 +1,47 @@
+import shading { vec2 }
+import ./stroke
+
+// The first rail runs above the mint turntable, and the others are stacked over it.
+fn routes_with_rails_at(heights: [F32]) -> Routes {
+  Routes(heights.flat_map(y => stroke.tracks_along([vec2(500, y), vec2(860, y)], [])))
+}
+
+fn record_at(x: F32, y: F32) -> Record { Record.under(vec2(x, y)) else panic("that's a niche") }
+
+const mint = Place.turntable(:mint, :waiting)
+
+// The rails that a record is sent along, until it gets to the goal or has no way on.
+fn rails_taken(routes: Routes, record: Record, from: Place, goal: Place) -> List<Int> {
+  var rails = List<Int>(), place = from
+  while place != goal {
+    (rail, leg) = routes.next_leg(record, place, goal) else break
+    rails.push(rail)
+    place = leg.to.place
+  }
+
+  rails
+}
+
+test "a junction stands halfway between two rails that can both reach it" {
+  expect routes_with_rails_at([520, 320]).junctions.map(junction => junction.ledge)
+    == [:ledge(500, 420)]
+  expect routes_with_rails_at([520, 300]).junctions.is_empty()
+}
+
+test "no junction reaches over a third rail" {
+  expect routes_with_rails_at([520, 440, 360]).junctions.size == 2
+}
+
+test "a record crosses from rail to rail, there and back" {
+  (routes, record) = (routes_with_rails_at([520, 340, 160]), record_at(700, 80))
+  expect rails_taken(routes, record, :slot, mint) == [2, 1, 0]
+  expect rails_taken(routes, record, :turntable(:mint, :played), :slot) == [0, 1, 2]
+}
+
+test "there's no route if the record, the turntable or a link between is out of reach" {
+  routes = routes_with_rails_at([520, 160])
+  expect routes.next_leg(record_at(700, 430), :slot, mint) is not none
+  expect routes.next_leg(record_at(700, 400), :slot, mint) is none
+  expect routes.next_leg(record_at(700, 430), :slot, :turntable(:rose, :waiting)) is none
+  expect routes.next_leg(record_at(700, 80), :slot, mint) is none
+}
