@@ -8,7 +8,7 @@ import ./wall { Deck, Record }
 
 // How far from its rail an arm can take a record. It stretches further to serve a turntable.
 pub const reach = 105
-const turntable_reach = 170
+const turntable_reach = 190
 
 const junction_spacing = 420
 

@@ -13,11 +13,11 @@ pub const niche_size = vec2(niche_columns, niche_shelves) * slot_size
 
 // The turntables, with the top left cell of each one's niche.
 pub table Deck | title: Str | column: Int | shelf: Int {
-  rose         | "Rose"     | 5           | 1
+  rose         | "Rose"     | 20          | 1
   amber        | "Amber"    | 105         | 69
   mint         | "Mint"     | 297         | 62
   azure        | "Azure"    | 490         | 69
-  violet       | "Violet"   | 590         | 1
+  violet       | "Violet"   | 575         | 1
 }
 
 pub fn Deck.center(self) -> Vec2 { vec2(F32(@column), F32(@shelf)) * slot_size + niche_size / 2 }
