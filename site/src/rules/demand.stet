@@ -1,9 +1,12 @@
 // Where along a rail discs have lately been handled. Idle arms spread out so that each is nearest
 // to an equal share of that work, which is what makes their territories shift.
-const memory = 72
+const memory = 120
 
 // Some work is imagined all along the rail, so that no stretch is left with nobody.
 const imagined = 36
+
+// However busy one spot is, homes stay this many notches apart, or the arms would only jostle.
+pub const elbow_room = 800
 
 pub type Demand { length: Int, recent: List<Int> = [], sorted: List<Int> }
 
@@ -23,7 +26,8 @@ pub fn Demand.note(edit self, notch: Int) {
 pub fn Demand.home(self, index: Int, count: Int) -> Int {
   (rank, parts) = ((@sorted.size - 1) * (2 * index + 1), 2 * count)
   (below, above) = (@sorted[rank / parts], @sorted[rank / parts + 1])
-  below + (above - below) * (rank % parts) / parts
+  middle = below + (above - below) * (rank % parts) / parts
+  elbow_room * (2 * index + 1) / 2 + middle * (@length - count * elbow_room) / @length
 }
 
 test "arms spread out evenly, until work draws them together" {
@@ -32,5 +36,5 @@ test "arms spread out evenly, until work draws them together" {
 
   for _ in 0..200 { demand.note(1000) }
   for _ in 0..memory { demand.note(7000) }
-  expect [0, 1, 2].map(index => demand.home(index, 3)) == [3600, 7000, 7000]
+  expect [0, 1, 2].map(index => demand.home(index, 3)) == [3866, 5866, 6666]
 }

@@ -54,10 +54,13 @@ pub fn Rail.carriage_point(self, index: Int) -> Vec2 { @track.point_at(@lineup.n
 
 pub fn Rail.hand_point(self, index: Int) -> Vec2 { @carriage_point(index) + @arms[index].hand }
 
+// The middle of an arm's territory, where it waits when it's idle.
+pub fn Rail.home_of(self, index: Int) -> Int { @demand.home(index, @arms.size) }
+
 // ## Changing the crew
 
 // This leaves enough slack for every two neighbors to have a ledge that both can get to.
-pub fn Rail.capacity(self) -> Int { max((@lineup.length - ledge_spacing) / (gap * 3 / 2), 1) }
+pub fn Rail.capacity(self) -> Int { @lineup.length / demand.elbow_room }
 
 // Adds an arm in the free spot that's nearest to `notch`, unless the rail is full.
 pub fn Rail.add_arm(edit self, id: Int, notch: Int) -> Bool {
@@ -115,6 +118,7 @@ fn Rail.situation(self, carrier: Int, to: Int) -> Situation {
   Situation {
     length: @lineup.length,
     arms: List.filled_by(@arms.size, index => @arms[index].forecast(@lineup.notch_of(index))),
+    homes: List.filled_by(@arms.size, index => @home_of(index)),
     ledges: @ledges.map(ledge => ledge.notch),
     carrier,
     to,
@@ -131,8 +135,7 @@ fn Rail.wish_of(self, index: Int) -> Wish {
     return Wish { notch: leg.from.notch, ticket: waiting_ticket }
   }
 
-  (lowest, highest) = (index * gap, @lineup.length - (@arms.size - 1 - index) * gap)
-  Wish { notch: @demand.home(index, @arms.size).clamp(lowest, highest), ticket: idle_ticket }
+  Wish { notch: @home_of(index), ticket: idle_ticket }
 }
 
 fn Rail.move_carriages(edit self) {

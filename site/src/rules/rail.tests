@@ -52,11 +52,11 @@ test "a neighbor backs away from a disc that's carried directly" {
 
 test "a rail takes no more arms than its capacity, and finds room for each" {
   rail = rail_with_arms(List.filled(30, 5000))
-  expect rail.arms.size == 14
+  expect rail.arms.size == 12
   expect rail.arms.map(arm => arm.id) == rail.lineup.carriages.map(carriage => carriage.arm)
 }
 
-type Crew = Int where 1 <= it <= 14
+type Crew = Int where 1 <= it <= 12
 type Percent = Int where 0 <= it <= 100
 type Trips = List<(Percent, Percent)> where it.size <= 10
 

@@ -16,8 +16,16 @@ const step_aside_ticks = 20
 // Where an arm will be once it has done the work that it has, and how soon.
 pub data Forecast { notch: Int, free_in: Int = 0 }
 
-// The arm at index `carrier` has a disc that's wanted at the notch `to`. The ledges are in order.
-pub data Situation { length: Int, arms: List<Forecast>, ledges: List<Int>, carrier: Int, to: Int }
+// The arm at index `carrier` has a disc that's wanted at the notch `to`. `homes` has the middle of
+// each arm's territory.
+pub data Situation {
+  length: Int,
+  arms: List<Forecast>,
+  homes: List<Int>,
+  ledges: List<Int>,
+  carrier: Int,
+  to: Int,
+}
 
 // `ledge` is an index in the situation's ledges.
 pub data Relay { ledge: Int, next_arm: Int, ticks: Int }
@@ -26,7 +34,7 @@ pub data Relay { ledge: Int, next_arm: Int, ticks: Int }
 pub data Decision { direct_ticks: Int?, relay: Relay?, is_relayed: Bool }
 
 pub fn Situation.decide(self) -> Decision {
-  require 0 <= @carrier < @arms.size
+  require 0 <= @carrier < @arms.size and @homes.size == @arms.size
 
   // The sooner estimate wins, and a tie saves the handover.
   claim result.is_relayed == match (result.relay, result.direct_ticks) {
@@ -93,19 +101,22 @@ fn Situation.estimate_direct(self, holder: Holder) -> Int? {
   if @can_stand(holder.arm, @to) { @put_down_time(holder, @to) } else { none }
 }
 
-// When the holder could have put its disc down at `notch`. Each arm that's in the way finishes its
-// own work first, and then backs away.
+// When the holder could have put its disc down at `notch`. The arms that are in the way finish
+// their own work first, and then back away. A line of them gets in its own way, so their retreats
+// are added up.
 fn Situation.put_down_time(self, holder: Holder, notch: Int) -> Int {
-  var arrival = holder.since + travel_ticks(holder.notch, notch)
+  var all_are_free = holder.since, retreats = 0
   for index, other in @arms {
     clear = notch + (index - holder.arm) * gap
     retreat = if index > holder.arm { clear - other.notch } else { other.notch - clear }
     if index != holder.arm and retreat > 0 {
-      arrival = max(arrival, max(holder.since, other.free_in) + retreat / traffic.backing_speed)
+      all_are_free = max(all_are_free, other.free_in)
+      retreats += retreat
     }
   }
 
-  arrival + handling_ticks
+  way_is_clear = all_are_free + retreats / traffic.backing_speed
+  max(holder.since + travel_ticks(holder.notch, notch), way_is_clear) + handling_ticks
 }
 
 // Follows the disc from hand to hand. Any arm in the chain may carry it the rest of the way, so the
@@ -122,10 +133,10 @@ fn Situation.estimate_relay(self, start: Holder) -> Relay? {
   Relay { ledge: first_ledge, next_arm: start.arm + @direction(), ticks: try endings.min() }
 }
 
-// Of the ledges that would do, the one that's nearest to being just short of the next arm.
+// Of the ledges that would do, the one that's nearest to the border of the two territories.
 fn Situation.handover_ledge(self, holder: Holder) -> Int? {
   next = holder.arm + @direction()
-  meeting = (try @arms.get(next)).notch - @direction() * gap
+  meeting = (@homes[holder.arm] + (try @homes.get(next))) / 2
   List
     .filled_by(@ledges.size, ledge => ledge)
     .filter(ledge => @can_hand_over_at(holder.arm, @ledges[ledge]))

@@ -3,6 +3,7 @@ fn situation(arms: [(Int, Int)], carrier: Int, to: Int) -> Situation {
   Situation {
     length: 10_000,
     arms: arms.map(((notch, free_in)) => Forecast { notch, free_in }),
+    homes: arms.map(((notch, _)) => notch),
     ledges: List.filled_by(9, k => 1000 + k * 1000),
     carrier,
     to,
@@ -15,30 +16,30 @@ test "an arm that's alone on its rail carries the disc itself" {
 }
 
 test "a neighbor that's barely in the way backs off" {
-  // The trip takes 62 ticks, and the neighbor needs only 40 to crawl clear.
+  // The trip takes 62 ticks, and the neighbor needs only 27 to crawl clear.
   decision = situation([(1000, 0), (3200, 0)], 0, 3200).decide()
   expect decision.direct_ticks == 62 + 14
-  expect decision.relay == Relay { ledge: 2, next_arm: 1, ticks: 57 + 14 + 20 + 14 + 16 + 14 }
+  expect decision.relay == Relay { ledge: 1, next_arm: 1, ticks: 34 + 14 + 20 + 14 + 39 + 14 }
   expect not decision.is_relayed
 }
 
 test "a neighbor that would have far to back is handed the disc" {
   decision = situation([(1000, 0), (3440, 0)], 0, 7400).decide()
-  expect decision.direct_ticks == 400 + 14
-  expect decision.relay == Relay { ledge: 2, next_arm: 1, ticks: 57 + 14 + 20 + 14 + 112 + 14 }
+  expect decision.direct_ticks == 275 + 14
+  expect decision.relay == Relay { ledge: 1, next_arm: 1, ticks: 34 + 14 + 20 + 14 + 134 + 14 }
   expect decision.is_relayed
 }
 
 test "the same goes in the other direction" {
   decision = situation([(6560, 0), (9000, 0)], 1, 2600).decide()
-  expect decision.direct_ticks == 414
-  expect decision.relay == Relay { ledge: 6, next_arm: 0, ticks: 231 }
+  expect decision.direct_ticks == 289
+  expect decision.relay == Relay { ledge: 7, next_arm: 0, ticks: 230 }
 }
 
 test "both ways wait for a neighbor that's busy" {
   decision = situation([(1000, 0), (3440, 300)], 0, 7400).decide()
-  expect decision.direct_ticks == 300 + 400 + 14
-  expect decision.relay?.ticks == 300 + 22 + 14 + 112 + 14
+  expect decision.direct_ticks == 300 + 275 + 14
+  expect decision.relay?.ticks == 300 + 44 + 14 + 134 + 14
 }
 
 test "only the last arm can get to the very end, so a disc for there has to be relayed" {
@@ -47,7 +48,12 @@ test "only the last arm can get to the very end, so a disc for there has to be r
 }
 
 test "a relay's estimate counts on later handovers too" {
-  // The second arm would take 400 ticks to push the third aside, so it hands the disc on.
+  // The second arm would take 275 ticks to push the third aside, so it hands the disc on.
   decision = situation([(1000, 0), (3440, 0), (5440, 0)], 0, 9400).decide()
-  expect decision.relay?.ticks == 2 * (57 + 14 + 20 + 14) + 112 + 14
+  expect decision.relay?.ticks == (34 + 14 + 20 + 14) + (57 + 14 + 20 + 14) + 134 + 14
+}
+
+test "each arm in the way adds its own retreat to a direct carry" {
+  decision = situation([(1000, 0), (3440, 0), (5440, 0)], 0, 7400).decide()
+  expect decision.direct_ticks == (4400 + 2840) / 16 + 14
 }

@@ -4,7 +4,7 @@ import ./lineup { Lineup, gap }
 
 // Speeds are in notches for each tick. An arm that's made to back away does so at a crawl.
 pub const top_speed = 44
-pub const backing_speed = 11
+pub const backing_speed = 16
 pub const acceleration = 3
 
 pub data Wish { notch: Int, ticket: Int }

@@ -23,7 +23,7 @@ test "a push goes down the line, but only as far as it has to" {
 test next_velocity {
   0, 9000, false   => 3
   44, 9000, false  => 44
-  44, 9000, true   => 11
+  44, 9000, true   => 16
   44, -9000, false => -3
   44, 2, false     => 2
 }
