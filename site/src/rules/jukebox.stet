@@ -5,7 +5,7 @@ import ./collection { Collection, Place }
 import ./layouts { Layout }
 import ./rail { Event, Rail }
 import ./requests { Asker, Request, Requests }
-import ./routes { Routes }
+import ./routes { Berth, Routes }
 import ./stroke
 import ./track { Track }
 import ./wall { Deck, Record }
@@ -20,7 +20,7 @@ const longest_play = 10 * ticks_per_second
 const notches_per_arm = 1500
 
 // `since` is the tick when the record last changed places, and `rail` is the one that's moving it.
-pub data Errand { deck: Deck, since: Int, is_played: Bool = false, rail: Int? = none }
+pub data Errand { deck: Deck, asker: Asker, since: Int, is_played: Bool = false, rail: Int? = none }
 
 pub fn Errand.goal(self) -> Place {
   if @is_played { :slot } else { :turntable(@deck, :waiting) }
@@ -49,6 +49,11 @@ pub fn Jukebox.new(layout: Layout) -> Jukebox {
 }
 
 pub fn Jukebox.tracks(self) -> List<Track> { @rails.map(rail => rail.track) }
+
+pub fn Jukebox.ledges(self) -> List<Place> {
+  @rails.flat_map(rail => rail.ledges.map(ledge => ledge.place))
+    + @routes.junctions.map(junction => junction.ledge)
+}
 
 // The record that has been longest in this place.
 pub fn Jukebox.first_in(self, place: Place) -> Record? {
@@ -83,6 +88,73 @@ fn Jukebox.add_rails(edit self, line: [Vec2]) {
   }
 }
 
+// Returns false if no part of the line had room for a rail.
+pub fn Jukebox.lay_rails(edit self, line: [Vec2]) -> Bool {
+  (count, holders) = (@rails.size, @holders())
+  @add_rails(line)
+  if @rails.size == count { return false }
+  @replan(holders)
+  true
+}
+
+// Returns false if the rail is full.
+pub fn Jukebox.add_arm(edit self, berth: Berth) -> Bool {
+  if not @rails[berth.rail].add_arm(@arms_made + 1, berth.notch) { return false }
+  @arms_made += 1
+  @rails[berth.rail].abandon_plans([])
+  for record, edit errand in @errands {
+    if errand.rail == berth.rail and @records.place_of(record) is not :hand(_) {
+      errand.rail = none
+    }
+  }
+
+  true
+}
+
+// A rail goes with its last arm.
+pub fn Jukebox.remove_arm(edit self, rail: Int, index: Int) {
+  if @rails[rail].arms.size == 1 { return @remove_rail(rail) }
+  holders = @holders()
+  @rails[rail].remove_arm(index)
+  @replan(holders)
+}
+
+pub fn Jukebox.remove_rail(edit self, rail: Int) {
+  holders = @holders()
+  @rails.remove(rail)
+  @replan(holders)
+}
+
+// All the hands and ledges.
+fn Jukebox.holders(self) -> List<Place> {
+  @ledges() + @rails.flat_map(rail => rail.arms.map(arm => Place.hand(arm.id)))
+}
+
+// Has every errand find its way afresh, now that the rails have changed.
+fn Jukebox.replan(edit self, holders_before: [Place]) {
+  @routes = Routes(@tracks())
+  @requests.review_reach(@routes)
+  holders = @holders()
+  gone = holders_before.filter(place => not holders.has(place))
+  for record, place in copy @records.away {
+    if gone.has(place) { @call_off(record) }
+  }
+
+  for _, edit errand in @errands { errand.rail = none }
+  for index, edit rail in @rails {
+    rail.abandon_plans(gone)
+    for job in rail.arms.filter_map(arm => arm.job) { @errands[job.leg.record].rail = index }
+  }
+}
+
+// A record that has lost its holder or its way goes straight back to its slot. If it hasn't been
+// played, its request stands.
+fn Jukebox.call_off(edit self, record: Record) {
+  errand = @errands.swap_remove(record) else panic("a record is only out on an errand")
+  @records.reshelve(record)
+  if not errand.is_played { @request(record, errand.deck, errand.asker) }
+}
+
 // ## Running
 
 pub fn Jukebox.step(edit self) {
@@ -114,7 +186,7 @@ fn Jukebox.start_errand(edit self, deck: Deck) {
       request => request.deck == deck and request.asker == asker and request.is_in_reach
     )
     (record, _) = oldest else continue
-    @errands[record] = Errand { deck, since: @tick }
+    @errands[record] = Errand { deck, asker, since: @tick }
     return
   }
 }
@@ -124,7 +196,7 @@ fn Jukebox.change_records(edit self, deck: Deck) {
   if @first_in(:turntable(deck, :platter)) is some(playing) {
     length = if next is none { longest_play } else { shortest_play }
     if @tick - @errands[playing].since >= length and @records.change(playing) {
-      @errands[playing] = Errand { deck, since: @tick, is_played: true }
+      @errands[playing] = Errand { ..@errands[playing], since: @tick, is_played: true }
       @tally.played += 1
     }
   }
@@ -134,14 +206,20 @@ fn Jukebox.change_records(edit self, deck: Deck) {
 
 // Finds the next leg for each record that's lying somewhere with further to go.
 fn Jukebox.book_legs(edit self) {
+  var stranded = List<Record>()
   for record, edit errand in @errands {
     if errand.rail is not none { continue }
     place = @records.place_of(record)
     if place is :turntable(_, :waiting | :platter) { continue }
-    (rail, leg) = @routes.next_leg(record, place, errand.goal()) else continue
-    @rails[rail].book(leg)
-    errand.rail = rail
+    if @routes.next_leg(record, place, errand.goal()) is some((rail, leg)) {
+      @rails[rail].book(leg)
+      errand.rail = rail
+    } else {
+      stranded.push(record)
+    }
   }
+
+  for record in stranded { @call_off(record) }
 }
 
 fn Jukebox.take_note_of(edit self, event: Event) {

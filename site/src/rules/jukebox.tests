@@ -66,3 +66,81 @@ test "when too many requests wait, the oldest lapses" {
   expect jukebox.requests.waiting.size == requests.most_waiting
   expect not jukebox.requests.waiting.has(record_at(0, 200))
 }
+
+test "a request that's out of reach waits, and is played once a rail is drawn to it" {
+  var jukebox = Jukebox(:bare)
+  jukebox.request(record_at(680, 100), :mint, :viewer)
+  run(edit jukebox, 5)
+  expect jukebox.requests.waiting.size == 1 and jukebox.errands.size == 0
+  expect jukebox.lay_rails([vec2(670, 150), vec2(670, 530)])
+  expect not jukebox.lay_rails([vec2(690, 150), vec2(690, 530)])
+  run(edit jukebox, 30)
+  expect jukebox.tally.played == 1 and is_at_rest(jukebox)
+}
+
+test "a disc whose rail is taken away goes back to its slot, and is still wanted" {
+  var jukebox = Jukebox(:serpent)
+  record = record_at(680, 100)
+  jukebox.request(record, :mint, :viewer)
+  while jukebox.records.place_of(record) == :slot { jukebox.step() }
+  jukebox.remove_rail(0)
+  expect jukebox.records.place_of(record) == :slot and jukebox.requests.waiting.has(record)
+}
+
+type Meddling = lay(u8, u8, u8, u8) | add_arm(u8, u16) | remove_arm(u8, u8) | remove_rail(u8)
+type Session = List<(Meddling, u8)> where it.size <= 12
+
+fn meddle(edit jukebox: Jukebox, meddling: Meddling) {
+  count = jukebox.rails.size
+  match meddling {
+    :lay(x, y, to_x, to_y) => {
+      _ = jukebox.lay_rails([vec2(F32(x) * 6, F32(y) * 3), vec2(F32(to_x) * 6, F32(to_y) * 3)])
+    }
+    _ if count == 0 => {}
+    :add_arm(rail, notch) => _ = jukebox.add_arm(Berth { rail: Int(rail) % count, notch })
+    :remove_arm(rail, arm) => {
+      jukebox.remove_arm(Int(rail) % count, Int(arm) % jukebox.rails[Int(rail) % count].arms.size)
+    }
+    :remove_rail(rail) => jukebox.remove_rail(Int(rail) % count)
+  }
+}
+
+// The collection can't know whether a hand or a ledge exists, or what an arm thinks it's holding.
+fn expect_every_record_accounted_for(jukebox: Jukebox) {
+  holders = jukebox.holders()
+  for record, place in jukebox.records.away {
+    expect jukebox.errands.has(record) and (place is :turntable(_, _) or holders.has(place))
+  }
+
+  for rail in jukebox.rails {
+    expect rail.arms.map(arm => arm.id) == rail.lineup.carriages.map(carriage => carriage.arm)
+    for arm in rail.arms {
+      held = if arm.job?.carry is none { none } else { arm.job?.leg.record }
+      expect jukebox.first_in(:hand(arm.id)) == held
+    }
+  }
+}
+
+test "however the viewer meddles, every record comes home" (
+  layout: Layout,
+  seed: u8,
+  session: Session,
+) {
+  set_time_limit(120s)
+  var jukebox = Jukebox(layout)
+  request_at_random(edit jukebox, 25, seed)
+  run(edit jukebox, 3)
+  for (meddling, ticks) in session {
+    meddle(edit jukebox, meddling)
+    expect_every_record_accounted_for(jukebox)
+    for _ in 0..ticks { jukebox.step() }
+  }
+
+  while not is_at_rest(jukebox) {
+    run(edit jukebox, 1)
+    expect_every_record_accounted_for(jukebox)
+    expect jukebox.tick < 600 * ticks_per_second
+  }
+
+  expect jukebox.records.away.size == 0
+}

@@ -1,7 +1,7 @@
 // A rail and its arms, which move discs along it one leg at a time.
 import shading { Vec2 }
 import ./arm { Arm, Carry, Job }
-import ./collection { Collection }
+import ./collection { Collection, Place }
 import ./demand { Demand }
 import ./lineup { Carriage, Lineup, gap }
 import ./scheduler { Decision, Forecast, Situation }
@@ -62,7 +62,8 @@ pub fn Rail.home_of(self, index: Int) -> Int { @demand.home(index, @arms.size) }
 // This leaves enough slack for every two neighbors to have a ledge that both can get to.
 pub fn Rail.capacity(self) -> Int { @lineup.length / demand.elbow_room }
 
-// Adds an arm in the free spot that's nearest to `notch`, unless the rail is full.
+// Adds an arm in the free spot that's nearest to `notch`, unless the rail is full. Like removing
+// one, that changes where the others can stand, so call `abandon_plans` afterward.
 pub fn Rail.add_arm(edit self, id: Int, notch: Int) -> Bool {
   if @arms.size >= @capacity() { return false }
   beside_others = @lineup.carriages.flat_map(other => [other.notch - gap, other.notch + gap])
@@ -71,6 +72,31 @@ pub fn Rail.add_arm(edit self, id: Int, notch: Int) -> Bool {
   index = @lineup.add(Carriage { arm: id, notch: nearest }) else return false
   @arms.insert(index, Arm { id })
   true
+}
+
+pub fn Rail.remove_arm(edit self, index: Int) {
+  @lineup.remove(index)
+  @arms.remove(index)
+}
+
+// Forgets every leg but those whose discs are in hand. For those the scheduler decides afresh, and
+// one whose end has gone is taken to the nearest ledge.
+pub fn Rail.abandon_plans(edit self, gone: [Place]) {
+  @pending.clear()
+  var in_hand = List<(Int, Leg)>()
+  for index, edit arm in @arms {
+    arm.promised.clear()
+    if arm.job.take() is some(job) and job.carry is not none { in_hand.push((index, job.leg)) }
+  }
+
+  for (index, leg) in in_hand {
+    to = if gone.has(leg.to.place) { @ledge_nearest(@lineup.notch_of(index)) } else { leg.to }
+    _ = @carry(index, Leg { ..leg, to })
+  }
+}
+
+fn Rail.ledge_nearest(self, notch: Int) -> Stop {
+  @ledges.min_by(ledge => (ledge.notch - notch).abs()) else panic("every rail has a ledge")
 }
 
 // ## Working

@@ -37,9 +37,12 @@ fn Requests.oldest(self, is_wanted: fn(Request) -> Bool) -> (Record, Request)? {
   none
 }
 
-// Call this when the rails have changed.
+// Call this when the rails have changed. The crowd gives up on what can't be fetched, and the
+// viewer's requests wait for a rail.
 pub fn Requests.review_reach(edit self, routes: Routes) {
   for record, edit request in @waiting {
     request.is_in_reach = is_in_reach(routes, record, request.deck)
   }
+
+  @waiting.retain((_, request) => request.is_in_reach or request.asker == :viewer)
 }
