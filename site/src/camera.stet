@@ -1,0 +1,54 @@
+// Which part of the wall the canvas shows.
+import shading { Camera2d, Vec2, vec2 }
+import extra/gestures { Motion }
+import ./rules/wall
+
+pub const most_zoom = 8
+
+// The cabinet shows this far beyond the wall when all of it is in view.
+const border = 14
+
+// `screen` is the canvas's size in CSS pixels. At a zoom of 1 the whole wall fits in it.
+pub data Camera { screen: Vec2 = wall.size, center: Vec2 = wall.size / 2, zoom: F32 = 1 }
+
+// Pixels for each of the wall's units.
+pub fn Camera.scale(self) -> F32 {
+  fit = @screen / (wall.size + 2 * border)
+  min(fit.x, fit.y) * @zoom
+}
+
+pub fn Camera.view(self) -> Camera2d {
+  size = @screen / @scale()
+  Camera2d { top_left: @center - size / 2, size }
+}
+
+pub fn Camera.point_under(self, pixel: Vec2) -> Vec2 { @view().top_left + pixel / @scale() }
+
+pub fn Camera.resize(edit self, screen: Vec2) {
+  @screen = screen.max(vec2(1, 1))
+  @keep_to_wall()
+}
+
+// Pans and zooms so that what was under a gesture stays under it.
+pub fn Camera.follow(edit self, motion: Motion) {
+  pixel = vec2(F32(motion.x), F32(motion.y))
+  held = @point_under(pixel - vec2(F32(motion.dx), F32(motion.dy)))
+  @zoom = (@zoom * F32(motion.scale)).clamp(1, most_zoom)
+  @center += held - @point_under(pixel)
+  @keep_to_wall()
+}
+
+fn Camera.keep_to_wall(edit self) {
+  slack = ((wall.size - @view().size) / 2 + border).max(Vec2.zero())
+  @center = @center.max(wall.size / 2 - slack).min(wall.size / 2 + slack)
+}
+
+test "zooming keeps the point under the pointer, and the wall can't be dragged away" {
+  var camera = Camera {}
+  camera.resize(vec2(1378, 748))
+  expect camera.point_under(vec2(414, 214)) == vec2(400, 200)
+  camera.follow(Motion { x: 414, y: 214, scale: 2 })
+  expect camera.zoom == 2 and camera.point_under(vec2(414, 214)) == vec2(400, 200)
+  camera.follow(Motion { x: 0, y: 0, dx: 9000, dy: 9000 })
+  expect camera.view().top_left == vec2(-border, -border)
+}
