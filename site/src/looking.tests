@@ -1,5 +1,5 @@
 // Helpers for the tests that look at the page. Points are in the wall's units.
-import shading { Vec2, vec2 }
+import shading { Rgb, Vec2, rgb }
 import test_tabs { BrowserTab, css, open_blank_tab, wait }
 
 pub fn open_page() -> BrowserTab {
@@ -30,8 +30,15 @@ pub data Seen { r: Int, g: Int, b: Int }
 
 pub fn Seen.brightest(self) -> Int { max(@r, max(@g, @b)) }
 
-pub fn look(tab: BrowserTab, x: F32, y: F32) -> Seen {
-  (left, top) = pixel_of(tab, vec2(x, y))
+// Whether this is bright, and has about the same balance of red, green and blue.
+pub fn Seen.has_hue_of(self, color: Rgb) -> Bool {
+  (seen, wanted) = (rgb(F32(@r), F32(@g), F32(@b)), color.to_srgb())
+  error = seen / F32(@brightest()) - wanted / max(wanted.r, max(wanted.g, wanted.b))
+  @brightest() > 130 and [error.r, error.g, error.b].all(part => part.abs() < 0.25)
+}
+
+pub fn look_at(tab: BrowserTab, point: Vec2) -> Seen {
+  (left, top) = pixel_of(tab, point)
   color = tab.color_at(css("canvas"), left, top)
   Seen { r: color.r, g: color.g, b: color.b }
 }

@@ -3,9 +3,17 @@ import math { tau }
 import shading { Rgb, cos, fract, rgb }
 
 pub const brass = rgb(0.55, 0.33, 0.1)
+pub const ivory = rgb(0.62, 0.57, 0.48)
+pub const steel = rgb(0.2, 0.21, 0.26)
+pub const ink = rgb(0.004, 0.003, 0.006)
 
 // A bright color from round the wheel, which repeats at each whole number.
 pub fn of_hue(hue: F32) -> Rgb {
   wave = rgb(hue, hue - 0.333, hue - 0.667).map(turn => 0.56 + 0.44 * cos(fract(turn) * tau))
   wave * wave * rgb(1, 0.8, 1.1)
 }
+
+// Steps of the golden ratio keep arms that were made one after another far apart on the wheel.
+pub fn hue_of_arm(id: Int) -> F32 { fract(F32(id % 1000) * 0.382) }
+
+pub fn of_arm(id: Int) -> Rgb { of_hue(hue_of_arm(id)) }

@@ -1,8 +1,10 @@
 // Draws one frame: the wall, everything in front of it, and then the glow of whatever is bright.
 import browser
+import gpu
 import graphics { Frame, RenderPass, Texture }
 import shading { Rgb, Vec2, black, exp, smoothstep, tanh, transparent, vec2 }
 import ../world { World }
+import ./machinery
 import ./shelves
 
 const glow_height = 180
@@ -24,6 +26,12 @@ pub fn draw(canvas: HTMLCanvasElement, world: World) {
 fn draw_scene(edit pass: RenderPass, world: World, pixel_size: F32) {
   pass.camera = world.camera.view()
   pass.fill(pixel => shelves.color_at(pixel.position_2d(), pixel_size))
+  pass.draw_quads(
+    gpu.Buffer.of(machinery.sketch_of(world).shapes),
+    :premultiplied,
+    shape => shape.quad(pixel_size),
+    (pixel, shape) => shape.color_at(pixel.position_2d(), pixel_size),
+  )
 }
 
 fn glow_of(edit frame: Frame, scene: Texture) -> Texture {

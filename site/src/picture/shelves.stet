@@ -3,7 +3,6 @@ import shading { Rgb, Vec2, abs, floor, fract, mix, noise, random, rgb, saturate
 import ../rules/wall
 import ./palette
 
-const room = rgb(0.004, 0.003, 0.006)
 const walnut = rgb(0.03, 0.016, 0.01)
 const bay_width = 90
 
@@ -30,7 +29,7 @@ fn band(distance: F32, half_width: F32, pixel: F32) -> F32 {
 
 fn cabinet(distance: F32, pixel: F32) -> Rgb {
   trim = band(abs(distance - 1.5), 0.5, pixel) + band(abs(distance - 9), 0.7, pixel)
-  room.mix(walnut * 0.6, band(distance, 9, pixel)).mix(palette.brass * 0.45, trim)
+  palette.ink.mix(walnut * 0.6, band(distance, 9, pixel)).mix(palette.brass * 0.45, trim)
 }
 
 fn spine(column: F32, cell: Vec2, pixel: F32) -> Rgb {
@@ -48,7 +47,10 @@ fn spine(column: F32, cell: Vec2, pixel: F32) -> Rgb {
   (x, y) = ((cell.x - column - 0.5) * wall.slot_size.x, fract(cell.y) * wall.slot_size.y)
   below_top = saturate((y - 1.1 - cut * 1.1) / pixel + 0.5)
   closeness = smoothstep(0.8, 0.3, pixel)
-  room.mix(lit * mix(1, printing(x, y, cut, pixel), closeness) * (0.55 + y * 0.08), below_top)
+  palette.ink.mix(
+    lit * mix(1, printing(x, y, cut, pixel), closeness) * (0.55 + y * 0.08),
+    below_top,
+  )
 }
 
 // What only shows up close: the spine's rounded edges, its title and its maker's stripe.

@@ -1,0 +1,22 @@
+// Sketches all that stands in front of the wall, from back to front.
+import ../rules/stops
+import ../world { World }
+import ./arms { Pose }
+import ./rails
+import ./shapes { Sketch }
+
+pub fn sketch_of(world: World) -> Sketch {
+  var sketch = Sketch {}
+  jukebox = world.jukebox
+  for junction in jukebox.routes.junctions {
+    rails.draw_junction(edit sketch, stops.ledge_point(junction.ledge))
+  }
+
+  for ledge in jukebox.ledges() { rails.draw_ledge(edit sketch, stops.ledge_point(ledge)) }
+  for rail in jukebox.rails { rails.draw_rail(edit sketch, rail) }
+
+  poses = jukebox.rails.flat_map(rail => List.filled_by(rail.arms.size, index => Pose(rail, index)))
+  for pose in poses { pose.draw_carriage(edit sketch) }
+  for pose in poses { pose.draw_limb(edit sketch) }
+  sketch
+}
