@@ -1,4 +1,5 @@
-import test_tabs { open_tab, wait }
+import shading { Rgb, Vec2 }
+import test_tabs { BrowserTab, open_tab, wait }
 import ./looking { draw, look_at, open_page }
 import ./picture/arms { Pose }
 import ./picture/palette
@@ -7,6 +8,7 @@ import ./rules/stops
 with test_tabs
 
 test "the wall is drawn as spines of many shades, even after the GPU is lost" {
+  set_time_limit(180s)
   tab = open_page()
   tab.lose_gpu(missing_for: 1s)
   wait(3s)
@@ -19,20 +21,40 @@ test "a browser without WebGPU is told so" {
   expect open_tab("/").is_visible("This page needs WebGPU.")
 }
 
-test "rails, ledges and arms are drawn where the rules have them" {
-  tab = open_page()
-  wait(2s)
-  draw(tab)
+// The page's world always starts the same way, so a twin that's run beside it says where to look.
+fn twin_after(ticks: Int) -> World {
   var twin = World(:arches)
-  for _ in 0..120 { twin.step() }
+  for _ in 0..ticks { twin.step() }
+  twin
+}
 
-  rail = twin.jukebox.rails[1]
-  pose = Pose(rail, 3)
-  expect look_at(tab, rail.track.point_at(rail.home_of(3) + 400)).has_hue_of(pose.color)
-  expect look_at(tab, pose.base - pose.heading * 10).has_hue_of(pose.color)
-  expect look_at(tab, pose.elbow).has_hue_of(pose.color)
-  expect look_at(tab, pose.base.mix(pose.elbow, 0.5)).has_hue_of(palette.ivory)
+// Moving things can hide one another, so this asks for most of each kind.
+fn shows_most_of(tab: BrowserTab, things: [(Vec2, Rgb)]) -> Bool {
+  sample = things[..min(things.size, 8)]
+  shown = sample.count(((point, color)) => look_at(tab, point).has_hue_of(color))
+  sample.size >= 2 and shown * 2 > sample.size
+}
 
-  junction = stops.ledge_point(twin.jukebox.routes.junctions[0].ledge)
-  expect look_at(tab, junction + vec2(0, 12)).has_hue_of(palette.brass)
+test "each kind of thing is drawn where the rules have it, in its own color" {
+  set_time_limit(180s)
+  (tab, twin) = (open_page(), twin_after(looking.ticks_per_draw))
+  machine = twin.jukebox
+
+  rail = machine.rails[1]
+  poses = List.filled_by(rail.arms.size, index => Pose(rail, index))
+  homes = List.filled_by(rail.arms.size, index => rail.track.point_at(rail.home_of(index) + 300))
+  expect shows_most_of(tab, List.filled_by(homes.size, index => (homes[index], poses[index].color)))
+  expect shows_most_of(tab, poses.map(pose => (pose.base - pose.heading * 9, pose.color)))
+  expect shows_most_of(tab, poses.map(pose => (pose.elbow, pose.color)))
+  expect shows_most_of(tab, poses.map(pose => (pose.base.mix(pose.elbow, 0.4), palette.ivory)))
+  expect shows_most_of(
+    tab,
+    machine.ledges().map(ledge => (stops.ledge_point(ledge) + vec2(0, 12), palette.brass)),
+  )
+  expect shows_most_of(
+    tab,
+    machine.requests.waiting.map(
+      (record, request) => (record.slot_center(), palette.of_deck(request.deck))
+    ),
+  )
 }

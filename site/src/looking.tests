@@ -2,6 +2,9 @@
 import shading { Rgb, Vec2, rgb }
 import test_tabs { BrowserTab, css, open_blank_tab, wait }
 
+// The world moves on by this much each time that it's drawn.
+pub const ticks_per_draw = 12
+
 pub fn open_page() -> BrowserTab {
   tab = open_blank_tab()
   tab.add_gpu()

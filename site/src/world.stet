@@ -1,10 +1,21 @@
 // The jukebox and everything around it. It's all kept on the CPU, so it outlasts a lost GPU.
 import ./camera { Camera }
-import ./rules/jukebox { Jukebox }
+import ./rules/crowd { Crowd }
+import ./rules/jukebox { Jukebox, ticks_per_second }
 import ./rules/layouts { Layout }
 
-pub data World { jukebox: Jukebox, camera: Camera = Camera {} }
+// The world has been running for this long when it's first seen, so that it's already busy.
+const head_start = 25 * ticks_per_second
 
-pub fn World.new(layout: Layout) -> World { World { jukebox: Jukebox(layout) } }
+pub data World { jukebox: Jukebox, crowd: Crowd = Crowd(3), camera: Camera = Camera {} }
 
-pub fn World.step(edit self) { @jukebox.step() }
+pub fn World.new(layout: Layout) -> World {
+  var world = World { jukebox: Jukebox(layout) }
+  for _ in 0..head_start { world.step() }
+  world
+}
+
+pub fn World.step(edit self) {
+  @crowd.step(edit @jukebox)
+  @jukebox.step()
+}

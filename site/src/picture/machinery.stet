@@ -3,11 +3,13 @@ import ../rules/stops
 import ../world { World }
 import ./arms { Pose }
 import ./rails
+import ./requests
 import ./shapes { Sketch }
 
 pub fn sketch_of(world: World) -> Sketch {
   var sketch = Sketch {}
   jukebox = world.jukebox
+  requests.draw(edit sketch, jukebox)
   for junction in jukebox.routes.junctions {
     rails.draw_junction(edit sketch, stops.ledge_point(junction.ledge))
   }

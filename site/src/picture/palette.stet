@@ -1,6 +1,7 @@
 // The colors that tell things apart.
 import math { tau }
 import shading { Rgb, cos, fract, rgb }
+import ../rules/wall { Deck }
 
 pub const brass = rgb(0.55, 0.33, 0.1)
 pub const ivory = rgb(0.62, 0.57, 0.48)
@@ -17,3 +18,12 @@ pub fn of_hue(hue: F32) -> Rgb {
 pub fn hue_of_arm(id: Int) -> F32 { fract(F32(id % 1000) * 0.382) }
 
 pub fn of_arm(id: Int) -> Rgb { of_hue(hue_of_arm(id)) }
+
+// A record's label has the color of the turntable that it's for.
+pub table of_deck(deck: Deck) -> Rgb {
+  :rose   => rgb(1, 0.05, 0.16)
+  :amber  => rgb(1, 0.42, 0.02)
+  :mint   => rgb(0.05, 1, 0.3)
+  :azure  => rgb(0.03, 0.36, 1)
+  :violet => rgb(0.42, 0.1, 1)
+}

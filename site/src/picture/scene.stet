@@ -19,9 +19,17 @@ pub fn draw(canvas: HTMLCanvasElement, world: World) {
   glow = glow_of(edit frame, scene)
   frame.render_to_screen(black, (edit pass) => pass.fill(pixel => {
     light = pixel.sample(scene, pixel.uv).rgb() + pixel.sample(glow, pixel.uv).rgb() * 0.55
-    (light * 1.15).map(tanh)
+    exposed(light * 1.15)
   }))
 }
+
+// Colors say what belongs to whom, so even the brightest only pale a little.
+fn exposed(light: Rgb) -> Rgb {
+  peak = max(brightest(light), 0.001)
+  (light * (tanh(peak) / peak)).mix(light.map(tanh), 0.3)
+}
+
+fn brightest(color: Rgb) -> F32 { max(color.r, max(color.g, color.b)) }
 
 fn draw_scene(edit pass: RenderPass, world: World, pixel_size: F32) {
   pass.camera = world.camera.view()
@@ -58,9 +66,7 @@ fn glow_of(edit frame: Frame, scene: Texture) -> Texture {
   blurred(edit frame, across, vec2(0, texel.y))
 }
 
-fn highlights(color: Rgb) -> Rgb {
-  color * smoothstep(0.6, 1.4, max(color.r, max(color.g, color.b)))
-}
+fn highlights(color: Rgb) -> Rgb { color * smoothstep(0.6, 1.4, brightest(color)) }
 
 fn blurred(edit frame: Frame, source: Texture, stride: Vec2) -> Texture {
   frame.render_to_texture(

@@ -10,7 +10,7 @@ import ./wall { Deck, Record }
 pub const reach = 105
 const turntable_reach = 190
 
-const junction_spacing = 420
+const junction_spacing = 260
 
 // Changing rails counts as this many notches of travel.
 const transfer_cost = 1500

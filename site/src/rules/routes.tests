@@ -22,14 +22,14 @@ fn rails_taken(routes: Routes, record: Record, from: Place, goal: Place) -> List
   rails
 }
 
-test "a junction stands halfway between two rails that can both reach it" {
+test "junctions stand at intervals, halfway between two rails that can both reach them" {
   expect routes_with_rails_at([520, 320]).junctions.map(junction => junction.ledge)
-    == [:ledge(500, 420)]
+    == [:ledge(500, 420), :ledge(764, 420)]
   expect routes_with_rails_at([520, 300]).junctions.is_empty()
 }
 
 test "no junction reaches over a third rail" {
-  expect routes_with_rails_at([520, 440, 360]).junctions.size == 2
+  expect routes_with_rails_at([520, 440, 360]).junctions.size == 4
 }
 
 test "a record crosses from rail to rail, there and back" {
