@@ -3,7 +3,10 @@ import test_tabs { BrowserTab, open_tab, wait }
 import ./looking { draw, look_at, open_page }
 import ./picture/arms { Pose }
 import ./picture/palette
+import ./rules/collection { Place }
+import ./rules/jukebox { Jukebox }
 import ./rules/stops
+import ./rules/wall { Deck }
 
 with test_tabs
 
@@ -57,4 +60,24 @@ test "each kind of thing is drawn where the rules have it, in its own color" {
       (record, request) => (record.slot_center(), palette.of_deck(request.deck))
     ),
   )
+
+  expect shows_most_of(
+    tab,
+    Deck.all.map(deck => (deck.center() + vec2(-40, 45), palette.of_deck(deck))),
+  )
+  expect shows_most_of(tab, labels(machine, place => place is :hand(_)))
+  expect shows_most_of(tab, labels(machine, place => place is :ledge(_, _)))
+  expect shows_most_of(tab, labels(machine, place => place is :turntable(_, :platter)))
+}
+
+// A spot on each label that's clear of its hole.
+fn labels(machine: Jukebox, is_wanted: fn(Place) -> Bool) -> List<(Vec2, Rgb)> {
+  machine.records.away.keys()
+    .filter(record => is_wanted(machine.records.place_of(record)))
+    .map(
+      record => (
+        machine.point_of(record) - vec2(3.5, 0),
+        palette.of_deck(machine.errands[record].deck),
+      )
+    )
 }

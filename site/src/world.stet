@@ -1,5 +1,6 @@
 // The jukebox and everything around it. It's all kept on the CPU, so it outlasts a lost GPU.
 import ./camera { Camera }
+import ./picture/discs { Discs }
 import ./rules/crowd { Crowd }
 import ./rules/jukebox { Jukebox, ticks_per_second }
 import ./rules/layouts { Layout }
@@ -7,7 +8,12 @@ import ./rules/layouts { Layout }
 // The world has been running for this long when it's first seen, so that it's already busy.
 const head_start = 25 * ticks_per_second
 
-pub data World { jukebox: Jukebox, crowd: Crowd = Crowd(3), camera: Camera = Camera {} }
+pub data World {
+  jukebox: Jukebox,
+  crowd: Crowd = Crowd(3),
+  discs: Discs = Discs(),
+  camera: Camera = Camera {},
+}
 
 pub fn World.new(layout: Layout) -> World {
   var world = World { jukebox: Jukebox(layout) }
@@ -18,4 +24,5 @@ pub fn World.new(layout: Layout) -> World {
 pub fn World.step(edit self) {
   @crowd.step(edit @jukebox)
   @jukebox.step()
+  @discs.step(@jukebox)
 }

@@ -1,15 +1,18 @@
 // Sketches all that stands in front of the wall, from back to front.
 import ../rules/stops
+import ../rules/wall { Deck }
 import ../world { World }
 import ./arms { Pose }
 import ./rails
 import ./requests
 import ./shapes { Sketch }
+import ./turntables
 
 pub fn sketch_of(world: World) -> Sketch {
   var sketch = Sketch {}
   jukebox = world.jukebox
   requests.draw(edit sketch, jukebox)
+  for deck in Deck.all { turntables.draw_body(edit sketch, jukebox, deck) }
   for junction in jukebox.routes.junctions {
     rails.draw_junction(edit sketch, stops.ledge_point(junction.ledge))
   }
@@ -19,6 +22,9 @@ pub fn sketch_of(world: World) -> Sketch {
 
   poses = jukebox.rails.flat_map(rail => List.filled_by(rail.arms.size, index => Pose(rail, index)))
   for pose in poses { pose.draw_carriage(edit sketch) }
+  for _, disc in world.discs.out { disc.draw_trail(edit sketch) }
+  for _, disc in world.discs.out { disc.draw(edit sketch) }
+  for deck in Deck.all { turntables.draw_tonearm(edit sketch, jukebox, deck) }
   for pose in poses { pose.draw_limb(edit sketch) }
   sketch
 }

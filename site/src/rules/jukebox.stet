@@ -6,6 +6,7 @@ import ./layouts { Layout }
 import ./rail { Event, Rail }
 import ./requests { Asker, Request, Requests }
 import ./routes { Berth, Routes }
+import ./stops
 import ./stroke
 import ./track { Track }
 import ./wall { Deck, Record }
@@ -53,6 +54,16 @@ pub fn Jukebox.tracks(self) -> List<Track> { @rails.map(rail => rail.track) }
 pub fn Jukebox.ledges(self) -> List<Place> {
   @rails.flat_map(rail => rail.ledges.map(ledge => ledge.place))
     + @routes.junctions.map(junction => junction.ledge)
+}
+
+pub fn Jukebox.point_of(self, record: Record) -> Vec2 {
+  place = @records.place_of(record)
+  :hand(id) = place else return stops.resting_point(record, place)
+  for rail in @rails {
+    if rail.arms.find_where(arm => arm.id == id) is some(index) { return rail.hand_point(index) }
+  }
+
+  panic("a record is only in a hand that exists")
 }
 
 // The record that has been longest in this place.
