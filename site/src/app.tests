@@ -3,10 +3,11 @@ import test_tabs { BrowserTab, open_tab, wait }
 import ./looking { draw, look_at, open_page }
 import ./picture/arms { Pose }
 import ./picture/palette
+import ./picture/traces { Thread }
 import ./rules/collection { Place }
 import ./rules/jukebox { Jukebox }
 import ./rules/stops
-import ./rules/wall { Deck }
+import ./rules/wall { Deck, Record }
 
 with test_tabs
 
@@ -32,9 +33,11 @@ fn twin_after(ticks: Int) -> World {
 }
 
 // Moving things can hide one another, so this asks for most of each kind.
-fn shows_most_of(tab: BrowserTab, things: [(Vec2, Rgb)]) -> Bool {
+fn shows_most_of(tab: BrowserTab, things: [(Vec2, Rgb)], brighter_than: Int = 130) -> Bool {
   sample = things[..min(things.size, 8)]
-  shown = sample.count(((point, color)) => look_at(tab, point).has_hue_of(color))
+  shown = sample.count(
+    ((point, color)) => look_at(tab, point).has_hue_of(color, brighter_than: brighter_than)
+  )
   sample.size >= 2 and shown * 2 > sample.size
 }
 
@@ -68,6 +71,23 @@ test "each kind of thing is drawn where the rules have it, in its own color" {
   expect shows_most_of(tab, labels(machine, place => place is :hand(_)))
   expect shows_most_of(tab, labels(machine, place => place is :ledge(_, _)))
   expect shows_most_of(tab, labels(machine, place => place is :turntable(_, :platter)))
+  expect shows_most_of(tab, twin.traces.threads.reversed().map(middle_of), brighter_than: 100)
+  expect shows_most_of(tab, tinted_spines(twin), brighter_than: 60)
+}
+
+fn middle_of(thread: Thread) -> (Vec2, Rgb) {
+  side = (thread.to - thread.from).normalize_or_zero().perpendicular()
+  (thread.from.mix(thread.to, 0.5) + side * thread.bow, thread.color)
+}
+
+// Two neighbors with the same tint are wide enough to be sure of hitting.
+fn tinted_spines(twin: World) -> List<(Vec2, Rgb)> {
+  List.filled_by(130, k => vec2(F32(k) * 10 + 2, 447)).filter_map(point => {
+    cell = (try Record.under(point)).cell()
+    (left, right) = (twin.traces.tints[cell - 1], twin.traces.tints[cell])
+    if left == 0 or (left & 255) != (right & 255) { return none }
+    (point, palette.of_hue(F32(left & 255) / 256))
+  })
 }
 
 // A spot on each label that's clear of its hole.

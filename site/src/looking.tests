@@ -34,10 +34,10 @@ pub data Seen { r: Int, g: Int, b: Int }
 pub fn Seen.brightest(self) -> Int { max(@r, max(@g, @b)) }
 
 // Whether this is bright, and has about the same balance of red, green and blue.
-pub fn Seen.has_hue_of(self, color: Rgb) -> Bool {
+pub fn Seen.has_hue_of(self, color: Rgb, brighter_than: Int = 130) -> Bool {
   (seen, wanted) = (rgb(F32(@r), F32(@g), F32(@b)), color.to_srgb())
   error = seen / F32(@brightest()) - wanted / max(wanted.r, max(wanted.g, wanted.b))
-  @brightest() > 130 and [error.r, error.g, error.b].all(part => part.abs() < 0.25)
+  @brightest() > brighter_than and [error.r, error.g, error.b].all(part => part.abs() < 0.25)
 }
 
 pub fn look_at(tab: BrowserTab, point: Vec2) -> Seen {

@@ -90,6 +90,7 @@ pub fn Disc.draw(self, edit sketch: Sketch) {
   sketch.dot(:vinyl, @at, @radius, @label(), detail: @turn)
 }
 
+// A label is dimmed as it grows on the platter, or its glow would wash out the whole record.
 fn Disc.label(self) -> Rgb {
-  @color * (if @is_played { played_brightness } else { 1.7 })
+  @color * (if @is_played { played_brightness } else { 0.4 + 15 / max(@radius, carried_radius) })
 }

@@ -3,6 +3,7 @@ import browser
 import gpu
 import graphics { Frame, RenderPass, Texture }
 import shading { Rgb, Vec2, black, exp, smoothstep, tanh, transparent, vec2 }
+import ../rules/jukebox { ticks_per_second }
 import ../world { World }
 import ./machinery
 import ./shelves
@@ -18,7 +19,7 @@ pub fn draw(canvas: HTMLCanvasElement, world: World) {
 
   glow = glow_of(edit frame, scene)
   frame.render_to_screen(black, (edit pass) => pass.fill(pixel => {
-    light = pixel.sample(scene, pixel.uv).rgb() + pixel.sample(glow, pixel.uv).rgb() * 0.55
+    light = pixel.sample(scene, pixel.uv).rgb() + pixel.sample(glow, pixel.uv).rgb() * 0.42
     exposed(light * 1.15)
   }))
 }
@@ -33,7 +34,15 @@ fn brightest(color: Rgb) -> F32 { max(color.r, max(color.g, color.b)) }
 
 fn draw_scene(edit pass: RenderPass, world: World, pixel_size: F32) {
   pass.camera = world.camera.view()
-  pass.fill(pixel => shelves.color_at(pixel.position_2d(), pixel_size))
+  tints = gpu.Buffer.of(world.traces.tints)
+  seconds = F32(world.jukebox.tick) / ticks_per_second
+  pass.fill(pixel => shelves.color_at(pixel.position_2d(), pixel_size, tints.items(), seconds))
+  pass.draw_quads(
+    gpu.Buffer.of(world.traces.threads),
+    :alpha,
+    thread => thread.quad(pixel_size),
+    (pixel, thread) => thread.color_at(pixel.position_2d(), pixel_size),
+  )
   pass.draw_quads(
     gpu.Buffer.of(machinery.sketch_of(world).shapes),
     :premultiplied,

@@ -7,8 +7,8 @@ import ./requests
 import ./wall { Deck, Record }
 
 const craze_ticks = 45 * ticks_per_second
-const craze_spread = 42
-const share_in_craze = 0.7
+const craze_spread = 60
+const share_in_craze = 0.45
 const ticks_between_requests = 10
 const most_waiting_per_deck = 4
 
