@@ -72,7 +72,7 @@ test "each kind of thing is drawn where the rules have it, in its own color" {
   expect shows_most_of(tab, labels(machine, place => place is :ledge(_, _)))
   expect shows_most_of(tab, labels(machine, place => place is :turntable(_, :platter)))
   expect shows_most_of(tab, twin.traces.threads.reversed().map(middle_of), brighter_than: 100)
-  expect shows_most_of(tab, tinted_spines(twin), brighter_than: 60)
+  expect shows_most_of(tab, tinted_spines(twin), brighter_than: 45)
 }
 
 fn middle_of(thread: Thread) -> (Vec2, Rgb) {

@@ -14,8 +14,9 @@ pub fn of_hue(hue: F32) -> Rgb {
   wave * wave * rgb(1, 0.8, 1.1)
 }
 
-// Steps of the golden ratio keep arms that were made one after another far apart on the wheel.
-pub fn hue_of_arm(id: Int) -> F32 { fract(F32(id % 1000) * 0.382) }
+// Arms that are made one after another differ enough to tell apart, but not so much that their
+// tints make mud where they mingle.
+pub fn hue_of_arm(id: Int) -> F32 { fract(F32(id % 1000) * 0.153) }
 
 pub fn of_arm(id: Int) -> Rgb { of_hue(hue_of_arm(id)) }
 

@@ -45,7 +45,7 @@ fn spine(column: F32, cell: Vec2, pixel: F32, tints: [u32], seconds: F32) -> Rgb
   sleeve = palette.of_hue(0.4 + genre * 0.25 + hue * 0.55).mix(rgb(0.34, 0.36, 0.6), 0.62)
   tint = traces.tint_color(tints[index], seconds)
   lit = (sleeve * (0.02 + 0.09 * shade.powi(3))).mix(
-    tint.rgb() * (0.075 + 0.11 * shade * shade),
+    tint.rgb() * (0.045 + 0.1 * shade * shade),
     tint.a * 0.9,
   )
 

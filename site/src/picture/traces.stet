@@ -56,7 +56,7 @@ fn Traces.tint_beside(edit self, rail: Rail, index: Int, second: Int) {
   (base, heading) = (rail.carriage_point(index), rail.track.heading_at(rail.lineup.notch_of(index)))
   hue = (palette.hue_of_arm(rail.arms[index].id) * 256).to_int_clamped(0, 255)
   for _ in 0..tints_per_tick {
-    across = (@scatter() * 0.72 + @scatter() * 0.28) * routes.reach
+    across = (@scatter() * 0.64 + @scatter() * 0.28) * routes.reach
     record = Record.under(base + heading.perpendicular() * across + heading * (@scatter() * 24))
     @tints[(record else continue).cell()] = u32.wrap((second + lasting_seconds) * 256 + hue)
   }
@@ -93,6 +93,6 @@ pub fn Thread.color_at(self, point: Vec2, pixel: F32) -> Rgba {
   along = (point - @from).dot(forward) / length
   (height, slope) = (4 * @bow * along * (1 - along), 4 * @bow * (1 - 2 * along) / length)
   distance = abs((point - @from).dot(forward.perpendicular()) - height) / sqrt(1 + slope * slope)
-  strength = 0.3 * saturate(1 - @age / lasting_seconds).powi(3) + 0.6 * exp(-@age / 2)
+  strength = 0.42 * saturate(1 - @age / lasting_seconds).powi(3) + 0.55 * exp(-@age / 2)
   @color.mix(white, 0.06).with_alpha(saturate((0.35 - distance) / pixel + 0.5) * strength)
 }
