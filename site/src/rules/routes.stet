@@ -58,7 +58,7 @@ fn junctions_between(tracks: [Track], first: Int, second: Int) -> List<Junction>
 
 // ## What can be reached
 
-fn Routes.berths_within(self, distance: F32, point: Vec2) -> List<Berth> {
+pub fn Routes.berths_within(self, distance: F32, point: Vec2) -> List<Berth> {
   var berths = List<Berth>()
   for rail, laid in @tracks {
     nearest = laid.nearest(point)

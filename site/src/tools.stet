@@ -1,0 +1,99 @@
+// What the viewer's pointer does to the jukebox. Points are in the wall's units.
+import math { tau }
+import shading { Vec2, direction, random, sqrt }
+import ./rules/jukebox { Jukebox }
+import ./rules/routes { Berth }
+import ./rules/stroke
+import ./rules/track { Track }
+import ./rules/wall { Deck, Record }
+
+pub table Tool | title: Str | hint: Str {
+  brush        | "Request"  | "Brush across the records to request them."
+  rail         | "Rail"     | "Drag to draw a rail. A ledge joins it to any rail that's near."
+  arm          | "Arm"      | "Press on a rail to add an arm."
+  erase        | "Erase"    | "Press on an arm or a rail to take it away."
+  look         | "Look"     | "Drag to look around, and scroll or pinch to zoom."
+}
+
+pub table Refusal | text: Str {
+  no_room         | "A rail needs a longer stretch of open wall."
+  no_rail         | "An arm needs a rail to stand on."
+  rail_is_full    | "That rail has all the arms that it can take."
+}
+
+pub const brush_radius = 34
+const units_per_request = 11
+const requests_per_tap = 8
+
+pub type Target = arm(rail: Int, index: Int) | rail(Int)
+
+// With no `deck`, the brush deals its requests out to all the turntables. `line` is where the
+// pointer has been since it was pressed, and `preview` has the rails that it would make.
+pub data Toolbox {
+  tool: Tool = :brush,
+  deck: Deck? = none,
+  pointer: Vec2? = none,
+  line: List<Vec2> = [],
+  preview: List<Track> = [],
+  sprinkled: Int = 0,
+}
+
+pub fn Toolbox.press(edit self, point: Vec2) { (@pointer, @line) = (point, [point]) }
+
+pub fn Toolbox.move_to(edit self, point: Vec2, edit jukebox: Jukebox) {
+  @pointer = point
+  var tip = @line.last() else return
+  if (point - tip).length() < units_per_request { return }
+  while (point - tip).length() >= units_per_request {
+    tip += (point - tip).normalize_or_zero() * units_per_request
+    @line.push(tip)
+    if @tool == :brush { @sprinkle(tip, edit jukebox) }
+  }
+
+  if @tool == :rail { @preview = stroke.tracks_along(@line, jukebox.tracks()) }
+}
+
+pub fn Toolbox.release(edit self, edit jukebox: Jukebox) -> Refusal? {
+  line = replace(edit @line, [])
+  @preview.clear()
+  point = try line.last()
+  match @tool {
+    :brush if line.size == 1 => {
+      for _ in 0..requests_per_tap { @sprinkle(point, edit jukebox) }
+    }
+    :rail => if not jukebox.lay_rails(line) { return :no_room }
+    :arm => {
+      berth = berth_near(jukebox, point) else return :no_rail
+      if not jukebox.add_arm(berth) { return :rail_is_full }
+    }
+    :erase => match try target_near(jukebox, point) {
+      :arm(rail, index) => jukebox.remove_arm(rail, index)
+      :rail(rail) => jukebox.remove_rail(rail)
+    }
+    :brush | :look => {}
+  }
+
+  none
+}
+
+pub fn Toolbox.cancel(edit self) { (@pointer, @line, @preview) = (none, [], []) }
+
+fn Toolbox.sprinkle(edit self, center: Vec2, edit jukebox: Jukebox) {
+  @sprinkled += 1
+  offset = direction(random(2 * @sprinkled) * tau) * sqrt(random(2 * @sprinkled + 1))
+  record = Record.under(center + offset * brush_radius) else return
+  jukebox.request(record, @deck else Deck.all[@sprinkled % Deck.all.size], :viewer)
+}
+
+pub fn berth_near(jukebox: Jukebox, point: Vec2) -> Berth? {
+  berths = jukebox.routes.berths_within(30, point)
+  berths.min_by(berth => jukebox.rails[berth.rail].track.nearest(point).distance.to_int_clamped())
+}
+
+// Arms are quick, so a press near one counts as on it. Missing would cost the viewer a whole rail.
+pub fn target_near(jukebox: Jukebox, point: Vec2) -> Target? {
+  berth = try berth_near(jukebox, point)
+  carriages = jukebox.rails[berth.rail].lineup.carriages
+  index = carriages.find_where(carriage => (carriage.notch - berth.notch).abs() < 260)
+  if index is some(found) { :arm(berth.rail, found) } else { :rail(berth.rail) }
+}

@@ -1,0 +1,49 @@
+import shading { vec2 }
+
+fn drag(edit machine: Jukebox, tool: Tool, from: Vec2, to: Vec2, deck: Deck? = none) -> Refusal? {
+  var toolbox = Toolbox { tool, deck }
+  toolbox.press(from)
+  toolbox.move_to(to, edit machine)
+  toolbox.release(edit machine)
+}
+
+fn tap(edit machine: Jukebox, tool: Tool, at: Vec2) -> Refusal? { drag(edit machine, tool, at, at) }
+
+test "the brush requests records along its stroke, for one turntable or for all" {
+  var machine = Jukebox(:bare)
+  _ = drag(edit machine, :brush, vec2(300, 300), vec2(745, 300), deck: :amber)
+  expect 38 <= machine.requests.waiting.size <= 40
+  for record, request in machine.requests.waiting {
+    expect request.deck == :amber and (record.slot_center().y - 300).abs() < brush_radius + 5
+  }
+
+  _ = tap(edit machine, :brush, vec2(900, 400))
+  expect Deck.all.all(deck => machine.requests.waiting.any((_, request) => request.deck == deck))
+}
+
+test "hovering does nothing, and nor does a stroke that's canceled" (tool: Tool) {
+  var machine = Jukebox(:bare), toolbox = Toolbox { tool }
+  toolbox.move_to(vec2(300, 300), edit machine)
+  toolbox.press(vec2(500, 300))
+  toolbox.cancel()
+  toolbox.move_to(vec2(900, 300), edit machine)
+  expect toolbox.release(edit machine) is none
+  expect machine.requests.waiting.size == 0 and machine.rails.is_empty()
+}
+
+test "a rail is drawn, filled with arms and erased again" {
+  var machine = Jukebox(:bare)
+  expect tap(edit machine, :arm, vec2(310, 300)) == :no_rail
+  expect tap(edit machine, :rail, vec2(310, 300)) == :no_room
+  expect drag(edit machine, :rail, vec2(300, 300), vec2(570, 300)) is none
+  expect machine.rails[0].arms.size == 2
+
+  expect tap(edit machine, :arm, vec2(310, 310)) is none
+  expect machine.rails[0].carriage_point(0) == vec2(310, 300)
+  expect tap(edit machine, :arm, vec2(430, 300)) == :rail_is_full
+
+  _ = tap(edit machine, :erase, vec2(310, 300))
+  expect machine.rails[0].arms.map(arm => arm.id) == [1, 2]
+  _ = tap(edit machine, :erase, vec2(310, 300))
+  expect machine.rails.is_empty()
+}
