@@ -1,14 +1,21 @@
-// The page: it steps the world 60 times a second, and draws it on each frame.
+// The page: it passes input to the world, steps it 60 times a second, and draws it on each frame.
 import browser
 import gpu
 import graphics
 import shading { vec2 }
+import extra/gestures
+import widgets/toasts
+import widgets/tooltips
+import ./controls
 import ./picture/scene
 import ./rules/jukebox { ticks_per_second }
+import ./toolbar { Toolbar }
 import ./world { World }
 
 var screen: HTMLCanvasElement? = none
 var has_gpu: Bool? = none
+
+live pace = if controls.is_paused { 0 } else if controls.is_fast { 4 } else { 1 }
 
 // A browser may take its GPU away, as after a long sleep, and then have none for a while.
 task find_gpu {
@@ -26,15 +33,19 @@ task find_gpu {
 task play {
   run while @screen is some(canvas)
 
-  var world = World(:arches)
+  var world = World(controls.layout)
   var last_frame = await Window.next_frame(), ticks_due = 0.25
   loop {
     now = await Window.next_frame()
 
     // A hidden tab gets no frames, so the gap is limited.
-    ticks_due += min(now - last_frame, 100.0) / 1000.0 * F64(ticks_per_second)
+    ticks_due += min(now - last_frame, 100.0) / 1000.0 * F64(ticks_per_second * @pace)
     last_frame = now
     world.camera.resize(vec2(F32(canvas.client_width), F32(canvas.client_height)))
+    for command in controls.take_commands() {
+      if world.obey(command) is some(refusal) { toasts.show(refusal.text) }
+    }
+
     while ticks_due >= 1.0 {
       world.step()
       ticks_due -= 1.0
@@ -47,15 +58,31 @@ task play {
   }
 }
 
+fn press_key(event: KeyEvent) {
+  canvas = @screen else return
+  toolbar.press_key(event, F64(canvas.client_width), F64(canvas.client_height))
+}
+
 view Page() {
-  <main class="dark">
+  <main class="dark" on.keydown={press_key(event)}>
     <div class="stage">
       <canvas
         role="img"
         aria-label="A wall of records, where robot arms on rails relay discs to five turntables."
+        class="tool-{controls.tool.name}"
         on.mount={@screen = element}
+        on.pointerdown={controls.press(event)}
+        on.pointermove={controls.move(event)}
+        on.pointerup={controls.lift(event)}
+        on.pointercancel={controls.cancel(event)}
+        on.pointerleave={controls.cancel(event)}
+        on.contextmenu={event.prevent_default()}
+        on.wheel.prevent={controls.send(:look(gestures.wheel(event, always_zooms: true)))}
       ></canvas>
       if @has_gpu == false { <p class="alert">"This page needs WebGPU."</p> }
     </div>
+    <Toolbar/>
+    <toasts.ToastList/>
+    <tooltips.Tooltips/>
   </main>
 }

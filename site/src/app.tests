@@ -1,6 +1,6 @@
 import shading { Rgb, Vec2 }
-import test_tabs { BrowserTab, open_tab, wait }
-import ./looking { draw, look_at, open_page }
+import test_tabs { BrowserTab, css, open_tab, wait }
+import ./looking { drag_across, draw, look_at, open_page, point_to }
 import ./picture/arms { Pose }
 import ./picture/palette
 import ./picture/traces { Thread }
@@ -100,4 +100,44 @@ fn labels(machine: Jukebox, is_wanted: fn(Place) -> Bool) -> List<(Vec2, Rgb)> {
         palette.of_deck(machine.errands[record].deck),
       )
     )
+}
+
+test "on a bare wall, the viewer draws a rail, adds an arm, brushes requests and erases the rail" {
+  set_time_limit(240s)
+  tab = open_page()
+  tab.press("p")
+  tab.type("Start over with", "Bare wall")
+  point_to(tab, vec2(500, 500))
+  tab.pointer_down()
+  point_to(tab, vec2(770, 500))
+  draw(tab)
+  expect look_at(tab, vec2(620, 500)).has_hue_of(shading.white)
+
+  tab.pointer_up()
+  tab.click("Arm")
+  drag_across(tab, vec2(510, 500), vec2(510, 500))
+  drag_across(tab, vec2(630, 500), vec2(630, 500))
+  tab.press("1")
+  drag_across(tab, vec2(550, 440), vec2(750, 440))
+  draw(tab)
+  expect tab.is_visible("That rail has all the arms that it can take.")
+  expect look_at(tab, vec2(620, 500)).has_hue_of(palette.of_arm(1))
+  expect look_at(tab, vec2(510, 500)).has_hue_of(palette.of_arm(3))
+
+  tab.click("Erase")
+  drag_across(tab, vec2(630, 500), vec2(630, 500))
+  draw(tab)
+  expect look_at(tab, vec2(620, 500)).brightest() < 100
+}
+
+test "the wheel and the keys zoom" {
+  set_time_limit(180s)
+  tab = open_page()
+  (rim, mint) = (Deck.mint.center() + vec2(-40, 45), palette.of_deck(:mint))
+  tab.scroll_by(css("canvas"), 0, -400)
+  draw(tab)
+  expect not look_at(tab, rim).has_hue_of(mint)
+  tab.press("0")
+  draw(tab)
+  expect look_at(tab, rim).has_hue_of(mint)
 }

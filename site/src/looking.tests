@@ -45,3 +45,15 @@ pub fn look_at(tab: BrowserTab, point: Vec2) -> Seen {
   color = tab.color_at(css("canvas"), left, top)
   Seen { r: color.r, g: color.g, b: color.b }
 }
+
+pub fn point_to(tab: BrowserTab, point: Vec2) {
+  (left, top) = pixel_of(tab, point)
+  tab.point_at(css("canvas"), left, top)
+}
+
+pub fn drag_across(tab: BrowserTab, from: Vec2, to: Vec2) {
+  point_to(tab, from)
+  tab.pointer_down()
+  point_to(tab, to)
+  tab.pointer_up()
+}

@@ -3,6 +3,7 @@ import ../rules/stops
 import ../rules/wall { Deck }
 import ../world { World }
 import ./arms { Pose }
+import ./cursor
 import ./rails
 import ./requests
 import ./shapes { Sketch }
@@ -26,5 +27,6 @@ pub fn sketch_of(world: World) -> Sketch {
   for _, disc in world.discs.out { disc.draw(edit sketch) }
   for deck in Deck.all { turntables.draw_tonearm(edit sketch, jukebox, deck) }
   for pose in poses { pose.draw_limb(edit sketch) }
+  cursor.draw(edit sketch, world.toolbox, jukebox)
   sketch
 }

@@ -1,0 +1,69 @@
+// What the viewer has chosen, and the commands that are waiting for the next frame.
+import shading { Vec2, vec2 }
+import extra/gestures
+import ./rules/layouts { Layout }
+import ./tools { Tool }
+import ./world { Command }
+
+pub var tool = Tool.brush
+pub var layout = Layout.arches
+pub var is_paused = false
+pub var is_fast = false
+
+var commands: List<Command> = []
+var pointers = gestures.Pointers.new()
+var is_panning = false
+
+pub fn send(command: Command) { @commands.push(command) }
+
+pub fn take_commands() -> List<Command> { replace(edit @commands, []) }
+
+pub fn choose_tool(choice: Tool) {
+  @tool = choice
+  send(:choose_tool(choice))
+}
+
+pub fn start_over(choice: Layout) {
+  @layout = choice
+  send(:start_over(choice))
+  if choice == :bare { choose_tool(:rail) }
+}
+
+pub fn toggle_pause() { @is_paused = not @is_paused }
+
+pub fn toggle_fast() { @is_fast = not @is_fast }
+
+fn pixel_of(event: PointerEvent) -> Vec2 { vec2(F32(event.x), F32(event.y)) }
+
+// A second finger or another mouse button moves the camera, whatever the tool.
+pub fn press(event: PointerEvent) {
+  @pointers.press(event)
+  if @pointers.count() > 1 or event.button != 0 {
+    @is_panning = true
+    send(:cancel)
+  } else {
+    @is_panning = @tool == :look
+    send(:press(pixel_of(event)))
+  }
+}
+
+pub fn move(event: PointerEvent) {
+  motion = @pointers.move(event)
+  if not @is_panning {
+    send(:move_to(pixel_of(event)))
+  } else if motion is some(pan) {
+    send(:cancel)
+    send(:look(pan))
+  }
+}
+
+pub fn lift(event: PointerEvent) {
+  @pointers.lift(event)
+  if @pointers.count() == 0 { @is_panning = false }
+  send(:release)
+}
+
+pub fn cancel(event: PointerEvent) {
+  @pointers.cancel(event)
+  send(:cancel)
+}

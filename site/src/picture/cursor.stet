@@ -1,0 +1,51 @@
+// Shows what the tool in hand would do.
+import shading { Vec2, rgb, white }
+import ../rules/jukebox { Jukebox }
+import ../tools { Toolbox }
+import ./palette { ink }
+import ./shapes { Sketch }
+import ../rules/routes
+
+const warning = rgb(2, 0.06, 0.04)
+
+pub fn draw(edit sketch: Sketch, toolbox: Toolbox, jukebox: Jukebox) {
+  point = toolbox.pointer else return
+  match toolbox.tool {
+    :brush => {
+      color = toolbox.deck.map(deck => palette.of_deck(deck)) else white
+      sketch.dot(:ring, point, tools.brush_radius, color, opacity: 0.8)
+    }
+    :rail => draw_planned_rails(edit sketch, toolbox, point)
+    :arm => if tools.berth_near(jukebox, point) is some(berth) {
+      laid = jukebox.rails[berth.rail].track
+      sketch.line(
+        :metal,
+        laid.point_at(berth.notch - 90),
+        laid.point_at(berth.notch + 90),
+        8,
+        white * 1.5,
+        opacity: 0.7,
+      )
+    }
+    :erase => draw_target(edit sketch, jukebox, point)
+    :look => {}
+  }
+}
+
+// The ring shows how far an arm could reach from here.
+fn draw_planned_rails(edit sketch: Sketch, toolbox: Toolbox, point: Vec2) {
+  sketch.dot(:ring, point, routes.reach, white, opacity: 0.25)
+  for spot in toolbox.line { sketch.dot(:flat, spot, 1.2, white, opacity: 0.6) }
+  for planned in toolbox.preview {
+    sketch.path(planned.points, 5, ink)
+    sketch.path(planned.points, 2, white * 1.4)
+  }
+}
+
+fn draw_target(edit sketch: Sketch, jukebox: Jukebox, point: Vec2) {
+  match tools.target_near(jukebox, point) else return {
+    :arm(rail, index) =>
+      sketch.dot(:ring, jukebox.rails[rail].carriage_point(index), 24, warning, detail: 1.4)
+    :rail(rail) => sketch.path(jukebox.rails[rail].track.points, 2.6, warning)
+  }
+}

@@ -1,0 +1,83 @@
+// The buttons under the wall, and the keys that do the same.
+import icons { Icon }
+import extra/gestures
+import widgets/shortcuts
+import ./controls
+import ./rules/layouts { Layout }
+import ./tools { Tool }
+
+type Action = choose(Tool) | pause | hurry
+
+const key_commands: List<shortcuts.Command<Action>> = [
+  shortcuts.Command { id: :choose(:brush), label: "Request", keys: "1" },
+  shortcuts.Command { id: :choose(:rail), label: "Rail", keys: "2" },
+  shortcuts.Command { id: :choose(:arm), label: "Arm", keys: "3" },
+  shortcuts.Command { id: :choose(:erase), label: "Erase", keys: "4" },
+  shortcuts.Command { id: :choose(:look), label: "Look", keys: "5" },
+  shortcuts.Command { id: :pause, label: "Pause", keys: "p" },
+  shortcuts.Command { id: :hurry, label: "Hurry", keys: "h" },
+]
+
+var listener = shortcuts.Listener()
+
+pub fn press_key(event: KeyEvent, width: F64, height: F64) {
+  if gestures.key(event, width, height) is some(motion) { controls.send(:look(motion)) }
+  match @listener.press(event, key_commands) else return {
+    :choose(tool) => controls.choose_tool(tool)
+    :pause => controls.toggle_pause()
+    :hurry => controls.toggle_fast()
+  }
+}
+
+pub view Toolbar() {
+  <footer class="row">
+    <div class="segmented" role="group" aria-label="Tools">
+      <ToolButton tool={:brush}><Icon name={icons.paintbrush}/></ToolButton>
+      <ToolButton tool={:rail}><Icon name={icons.spline}/></ToolButton>
+      <ToolButton tool={:arm}><Icon name={icons.hand}/></ToolButton>
+      <ToolButton tool={:erase}><Icon name={icons.eraser}/></ToolButton>
+      <ToolButton tool={:look}><Icon name={icons.search}/></ToolButton>
+    </div>
+    <p class="hint muted">{controls.tool.hint}</p>
+    <select
+      aria-label="Start over with"
+      value={controls.layout}
+      on.change={controls.start_over(value)}
+    >
+      for layout in Layout.all {
+        <option value={layout.name}>{layout.title}</option>
+      }
+    </select>
+    <Toggle label="Pause" keys="P" is_on={controls.is_paused} on.click={controls.toggle_pause()}>
+      <Icon name={icons.pause}/>
+    </Toggle>
+    <Toggle label="Hurry" keys="H" is_on={controls.is_fast} on.click={controls.toggle_fast()}>
+      <Icon name={icons.fast_forward}/>
+    </Toggle>
+  </footer>
+}
+
+view ToolButton(tool: Tool, children: view()) {
+  <button
+    aria-pressed={controls.tool == tool}
+    data-tip={tool.hint}
+    data-tip-keys="{Int(tool) + 1}"
+    on.click={controls.choose_tool(tool)}
+  >
+    children()
+    {tool.title}
+  </button>
+}
+
+view Toggle(label: Str, keys: Str, is_on: Bool, children: view(), ...button) {
+  <button
+    class="ghost icon"
+    aria-label={label}
+    aria-pressed={is_on}
+    data-tip={label}
+    data-tip-keys={keys}
+    ...
+  >
+    children()
+  </button>
+}
