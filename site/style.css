@@ -2,7 +2,7 @@
 @palette { color: #e0a040; gray: warm }
 
 html, body { margin: 0; height: 100%; overflow: hidden; background: #0f0b14; }
-main { display: flex; flex-direction: column; height: 100dvh; }
+main { background: none; display: flex; flex-direction: column; height: 100dvh; }
 
 .stage { position: relative; flex: 1; min-height: 0; }
 .stage canvas { position: absolute; inset: 0; width: 100%; height: 100%; touch-action: none; }
@@ -15,3 +15,33 @@ footer select { width: auto; }
 footer .hint { flex: 1 1 12rem; margin: 0 8px; font-size: 0.85rem; line-height: 1.2; }
 footer [aria-pressed="true"] { color: #1a1206; background: #e8b560; }
 .toasts { --toasts-inset: auto 1rem 4.5rem auto; }
+
+header { display: flex; flex-wrap: wrap; align-items: center; gap: 6px 20px; padding: 10px 16px 4px; }
+header hgroup { flex: 0 1 22rem; min-width: 0; gap: 0; }
+h1 { margin: 0; font: italic 600 1.3rem/1.2 Georgia, serif; color: #f3cd8a; text-shadow: 0 0 18px #e0904080; white-space: nowrap; }
+.counters { display: flex; gap: 0.9em; margin: 0; font-size: 0.75rem; white-space: nowrap; }
+.counters b { color: var(--foreground); font-variant-numeric: tabular-nums; }
+
+.deck-rose { --deck: #f5486f; }
+.deck-amber { --deck: #f5a827; }
+.deck-mint { --deck: #3fe58d; }
+.deck-azure { --deck: #35a0f5; }
+.deck-violet { --deck: #b068fa; }
+
+.strips { flex: 1 1 30rem; min-width: 0; display: grid; grid-template-columns: repeat(5, minmax(0, 11.5rem)); justify-content: end; gap: 8px; }
+.strip { display: block; padding: 0; overflow: hidden; border: 2px solid var(--deck); border-radius: 4px; background: #eadfc6; color: #1a1206; text-align: center; }
+.strip > * { display: block; padding: 0 4px; overflow: hidden; text-overflow: ellipsis; white-space: nowrap; }
+.strip b { font: 700 0.8rem/1.7 "Courier New", monospace; }
+.strip small { background: var(--deck); color: inherit; font-size: 0.68rem; line-height: 1.4; }
+.strip[aria-pressed="true"] { box-shadow: 0 0 16px 1px var(--deck); }
+.strips:has([aria-pressed="true"]) .strip:not([aria-pressed="true"]) { opacity: 0.5; }
+
+.stage .notice { position: absolute; top: 14px; left: 50%; translate: -50%; margin: 0; padding: 4px 14px; border: 1px solid #e8b56080; border-radius: 1rem; background: #0f0b14e6; font-size: 0.85rem; pointer-events: none; }
+
+@media (max-width: 640px) {
+  .strips { gap: 4px; }
+  .strip b { font-size: 0.65rem; }
+  footer .hint { flex-basis: 100%; order: -1; min-height: 2lh; text-align: center; }
+  footer .segmented svg { display: none; }
+  .stage .notice { width: 90%; }
+}

@@ -7,13 +7,16 @@ import extra/gestures
 import widgets/toasts
 import widgets/tooltips
 import ./controls
+import ./marquee { Marquee }
 import ./picture/scene
+import ./report { Report }
 import ./rules/jukebox { ticks_per_second }
 import ./toolbar { Toolbar }
 import ./world { World }
 
 var screen: HTMLCanvasElement? = none
 var has_gpu: Bool? = none
+var latest = Report {}
 
 live pace = if controls.is_paused { 0 } else if controls.is_fast { 4 } else { 1 }
 
@@ -51,6 +54,7 @@ task play {
       ticks_due -= 1.0
     }
 
+    @latest = Report(world)
     if @has_gpu == true {
       graphics.resize_to_display(canvas)
       scene.draw(canvas, world)
@@ -65,6 +69,7 @@ fn press_key(event: KeyEvent) {
 
 view Page() {
   <main class="dark" on.keydown={press_key(event)}>
+    <Marquee report={@latest}/>
     <div class="stage">
       <canvas
         role="img"
@@ -80,6 +85,10 @@ view Page() {
         on.wheel.prevent={controls.send(:look(gestures.wheel(event, always_zooms: true)))}
       ></canvas>
       if @has_gpu == false { <p class="alert">"This page needs WebGPU."</p> }
+      if @latest.out_of_reach > 0 {
+        stranded = @latest.out_of_reach.with_noun("request needs", "requests need")
+        <p class="notice">"{stranded} more rail to reach a turntable."</p>
+      }
     </div>
     <Toolbar/>
     <toasts.ToastList/>

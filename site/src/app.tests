@@ -8,6 +8,7 @@ import ./rules/collection { Place }
 import ./rules/jukebox { Jukebox }
 import ./rules/stops
 import ./rules/wall { Deck, Record }
+import ./titles
 
 with test_tabs
 
@@ -117,14 +118,15 @@ test "on a bare wall, the viewer draws a rail, adds an arm, brushes requests and
   tab.click("Arm")
   drag_across(tab, vec2(510, 500), vec2(510, 500))
   drag_across(tab, vec2(630, 500), vec2(630, 500))
-  tab.press("1")
+  tab.click(css(".deck-rose"))
   drag_across(tab, vec2(550, 440), vec2(750, 440))
   draw(tab)
+  expect tab.is_visible("18 requests need more rail to reach a turntable.")
   expect tab.is_visible("That rail has all the arms that it can take.")
   expect look_at(tab, vec2(620, 500)).has_hue_of(palette.of_arm(1))
   expect look_at(tab, vec2(510, 500)).has_hue_of(palette.of_arm(3))
 
-  tab.click("Erase")
+  tab.press("4")
   drag_across(tab, vec2(630, 500), vec2(630, 500))
   draw(tab)
   expect look_at(tab, vec2(620, 500)).brightest() < 100
@@ -140,4 +142,27 @@ test "the wheel and the keys zoom" {
   tab.press("0")
   draw(tab)
   expect look_at(tab, rim).has_hue_of(mint)
+}
+
+test "the marquee names what's playing, and keeps count" {
+  set_time_limit(180s)
+  (tab, machine) = (open_page(), twin_after(looking.ticks_per_draw).jukebox)
+  for deck in Deck.all {
+    expect tab.texts(css(".deck-{deck.name} > *"))
+      == match machine.first_in(:turntable(deck, :platter)) {
+        some(record) => [titles.song(record), titles.artist(record)]
+        none => ["· · ·", "{deck.title} is silent"]
+      }
+  }
+
+  tally = machine.tally
+  expect tab.texts(css(".counters span"))[1..]
+    == ["{tally.played} played", "{tally.relayed} relayed", "{tally.carried} carried"]
+
+  tab.type("Start over with", "Bare wall")
+  tab.click("Request")
+  drag_across(tab, vec2(550, 440), vec2(750, 440))
+  wait(200ms)
+  expect tab.texts(css(".counters span")) == ["18 wanted", "0 played", "0 relayed", "0 carried"]
+  expect tab.is_visible("Mint is silent")
 }

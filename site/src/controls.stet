@@ -2,10 +2,12 @@
 import shading { Vec2, vec2 }
 import extra/gestures
 import ./rules/layouts { Layout }
+import ./rules/wall { Deck }
 import ./tools { Tool }
 import ./world { Command }
 
 pub var tool = Tool.brush
+pub var deck: Deck? = none
 pub var layout = Layout.arches
 pub var is_paused = false
 pub var is_fast = false
@@ -21,6 +23,13 @@ pub fn take_commands() -> List<Command> { replace(edit @commands, []) }
 pub fn choose_tool(choice: Tool) {
   @tool = choice
   send(:choose_tool(choice))
+}
+
+// Choosing a turntable a second time goes back to brushing for all of them.
+pub fn toggle_deck(choice: Deck) {
+  @deck = if @deck == choice { none } else { choice }
+  send(:choose_deck(@deck))
+  choose_tool(:brush)
 }
 
 pub fn start_over(choice: Layout) {

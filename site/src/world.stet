@@ -7,6 +7,7 @@ import ./picture/traces { Traces }
 import ./rules/crowd { Crowd }
 import ./rules/jukebox { Jukebox, ticks_per_second }
 import ./rules/layouts { Layout }
+import ./rules/wall { Deck }
 import ./tools { Refusal, Tool, Toolbox }
 
 // The world has been running for this long when it's first seen, so that it's already busy.
@@ -20,6 +21,7 @@ pub type Command =
   | cancel
   | look(Motion)
   | choose_tool(Tool)
+  | choose_deck(Deck?)
   | start_over(Layout)
 
 pub data World {
@@ -52,6 +54,7 @@ pub fn World.obey(edit self, command: Command) -> Refusal? {
     :cancel => @toolbox.cancel()
     :look(motion) => @camera.follow(motion)
     :choose_tool(tool) => @toolbox.tool = tool
+    :choose_deck(deck) => @toolbox.deck = deck
     :start_over(layout) => self = World {
       ..World(layout),
       toolbox: @toolbox,
