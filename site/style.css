@@ -37,6 +37,8 @@ h1 { margin: 0; font: italic 600 1.3rem/1.2 Georgia, serif; color: #f3cd8a; text
 .strips:has([aria-pressed="true"]) .strip:not([aria-pressed="true"]) { opacity: 0.5; }
 
 .stage .notice { position: absolute; top: 14px; left: 50%; translate: -50%; margin: 0; padding: 4px 14px; border: 1px solid #e8b56080; border-radius: 1rem; background: #0f0b14e6; font-size: 0.85rem; pointer-events: none; }
+.stage .caption { position: absolute; bottom: 16px; left: 50%; translate: -50%; width: min(34rem, 92%); margin: 0; padding: 8px 16px; border: 1px solid #e8b56080; border-radius: 8px; background: #0f0b14e6; font-size: 0.9rem; text-align: center; pointer-events: none; }
+.caption b { display: block; font: italic 600 1.05rem/1.4 Georgia, serif; color: #f3cd8a; }
 
 @media (max-width: 640px) {
   .strips { gap: 4px; }

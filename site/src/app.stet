@@ -42,7 +42,8 @@ task play {
     now = await Window.next_frame()
 
     // A hidden tab gets no frames, so the gap is limited.
-    ticks_due += min(now - last_frame, 100.0) / 1000.0 * F64(ticks_per_second * @pace)
+    seconds = min(now - last_frame, 100.0) / 1000.0
+    ticks_due += seconds * F64(ticks_per_second * @pace)
     last_frame = now
     world.camera.resize(vec2(F32(canvas.client_width), F32(canvas.client_height)))
     for command in controls.take_commands() {
@@ -54,6 +55,7 @@ task play {
       ticks_due -= 1.0
     }
 
+    world.move_camera(F32(seconds))
     @latest = Report(world)
     if @has_gpu == true {
       graphics.resize_to_display(canvas)
@@ -89,8 +91,11 @@ view Page() {
         stranded = @latest.out_of_reach.with_noun("request needs", "requests need")
         <p class="notice">"{stranded} more rail to reach a turntable."</p>
       }
+      if @latest.caption is some(caption) {
+        <p class="caption"><b>{caption.title}</b><span>{caption.commentary}</span></p>
+      }
     </div>
-    <Toolbar/>
+    <Toolbar is_riding={@latest.caption is not none}/>
     <toasts.ToastList/>
     <tooltips.Tooltips/>
   </main>

@@ -4,6 +4,7 @@ import ./looking { drag_across, draw, look_at, open_page, point_to }
 import ./picture/arms { Pose }
 import ./picture/palette
 import ./picture/traces { Thread }
+import ./ride
 import ./rules/collection { Place }
 import ./rules/jukebox { Jukebox }
 import ./rules/stops
@@ -165,4 +166,25 @@ test "the marquee names what's playing, and keeps count" {
   wait(200ms)
   expect tab.texts(css(".counters span")) == ["18 wanted", "0 played", "0 relayed", "0 carried"]
   expect tab.is_visible("Mint is silent")
+}
+
+test "riding along names the record, and brings it to the middle of the view" {
+  set_time_limit(180s)
+  (tab, machine) = (open_page(), twin_after(looking.ticks_per_draw).jukebox)
+  record = ride.pick(machine) else panic("the arches are always busy")
+  tab.click("Pause")
+  tab.click("Ride along")
+  wait(4s)
+  draw(tab)
+  expect tab.texts(css(".caption > *"))
+    == ["{titles.song(record)}, by {titles.artist(record)}", ride.commentary(machine, record)]
+
+  // The ring round it has a radius of 19 units, and the view is 260 high.
+  box = tab.bounding_box(css("canvas"))
+  ring = tab.color_at(css("canvas"), box.width / 2, box.height * (0.5 + 18.6 / 260))
+  expect min(ring.r, min(ring.g, ring.b)) > 170
+
+  tab.press("r")
+  wait(200ms)
+  expect tab.count(css(".caption")) == 0
 }

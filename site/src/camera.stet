@@ -1,15 +1,21 @@
 // Which part of the wall the canvas shows.
-import shading { Camera2d, Vec2, vec2 }
+import shading { Camera2d, Vec2, exp, mix, vec2 }
 import extra/gestures { Motion }
 import ./rules/wall
 
-pub const most_zoom = 8
+const most_zoom = 8
 
 // The cabinet shows this far beyond the wall when all of it is in view.
 const border = 14
 
 // `screen` is the canvas's size in CSS pixels. At a zoom of 1 the whole wall fits in it.
-pub data Camera { screen: Vec2 = wall.size, center: Vec2 = wall.size / 2, zoom: F32 = 1 }
+// `wanted_zoom` is what it's gliding toward, until the viewer takes over.
+pub data Camera {
+  screen: Vec2 = wall.size,
+  center: Vec2 = wall.size / 2,
+  zoom: F32 = 1,
+  wanted_zoom: F32? = none,
+}
 
 // Pixels for each of the wall's units.
 pub fn Camera.scale(self) -> F32 {
@@ -31,11 +37,24 @@ pub fn Camera.resize(edit self, screen: Vec2) {
 
 // Pans and zooms so that what was under a gesture stays under it.
 pub fn Camera.follow(edit self, motion: Motion) {
+  @wanted_zoom = none
   pixel = vec2(F32(motion.x), F32(motion.y))
   held = @point_under(pixel - vec2(F32(motion.dx), F32(motion.dy)))
   @zoom = (@zoom * F32(motion.scale)).clamp(1, most_zoom)
   @center += held - @point_under(pixel)
   @keep_to_wall()
+}
+
+pub fn Camera.glide(edit self, subject: Vec2?, seconds: F32) {
+  share = 1 - exp(-2.5 * seconds)
+  @zoom = mix(@zoom, @wanted_zoom else @zoom, share)
+  @center = @center.mix(subject else @center, share)
+  @keep_to_wall()
+}
+
+// The zoom at which about this many units fit across the canvas's shorter side.
+pub fn Camera.zoom_to_show(self, units: F32) -> F32 {
+  (@zoom * min(@view().size.x, @view().size.y) / units).clamp(1, most_zoom)
 }
 
 fn Camera.keep_to_wall(edit self) {

@@ -6,7 +6,7 @@ import ./controls
 import ./rules/layouts { Layout }
 import ./tools { Tool }
 
-type Action = choose(Tool) | pause | hurry
+type Action = choose(Tool) | ride | pause | hurry
 
 const key_commands: List<shortcuts.Command<Action>> = [
   shortcuts.Command { id: :choose(:brush), label: "Request", keys: "1" },
@@ -14,6 +14,7 @@ const key_commands: List<shortcuts.Command<Action>> = [
   shortcuts.Command { id: :choose(:arm), label: "Arm", keys: "3" },
   shortcuts.Command { id: :choose(:erase), label: "Erase", keys: "4" },
   shortcuts.Command { id: :choose(:look), label: "Look", keys: "5" },
+  shortcuts.Command { id: :ride, label: "Ride along", keys: "r" },
   shortcuts.Command { id: :pause, label: "Pause", keys: "p" },
   shortcuts.Command { id: :hurry, label: "Hurry", keys: "h" },
 ]
@@ -24,12 +25,13 @@ pub fn press_key(event: KeyEvent, width: F64, height: F64) {
   if gestures.key(event, width, height) is some(motion) { controls.send(:look(motion)) }
   match @listener.press(event, key_commands) else return {
     :choose(tool) => controls.choose_tool(tool)
+    :ride => controls.send(:toggle_ride)
     :pause => controls.toggle_pause()
     :hurry => controls.toggle_fast()
   }
 }
 
-pub view Toolbar() {
+pub view Toolbar(is_riding: Bool) {
   <footer class="row">
     <div class="segmented" role="group" aria-label="Tools">
       <ToolButton tool={:brush}><Icon name={icons.paintbrush}/></ToolButton>
@@ -39,6 +41,15 @@ pub view Toolbar() {
       <ToolButton tool={:look}><Icon name={icons.search}/></ToolButton>
     </div>
     <p class="hint muted">{controls.tool.hint}</p>
+    <button
+      aria-pressed={is_riding}
+      data-tip="Follow one record, and see what the scheduler decides"
+      data-tip-keys="R"
+      on.click={controls.send(:toggle_ride)}
+    >
+      <Icon name={icons.disc_3}/>
+      "Ride along"
+    </button>
     <select
       aria-label="Start over with"
       value={controls.layout}

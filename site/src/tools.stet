@@ -12,7 +12,7 @@ pub table Tool | title: Str | hint: Str {
   rail         | "Rail"     | "Drag to draw a rail. A ledge joins it to any rail that's near."
   arm          | "Arm"      | "Press on a rail to add an arm."
   erase        | "Erase"    | "Press on an arm or a rail to take it away."
-  look         | "Look"     | "Drag to look around, and scroll or pinch to zoom."
+  look         | "Look"     | "Drag to look around, scroll or pinch to zoom, and press a disc to ride with it."
 }
 
 pub table Refusal | text: Str {

@@ -4,10 +4,11 @@ import extra/gestures { Motion }
 import ./camera { Camera }
 import ./picture/discs { Discs }
 import ./picture/traces { Traces }
+import ./ride
 import ./rules/crowd { Crowd }
 import ./rules/jukebox { Jukebox, ticks_per_second }
 import ./rules/layouts { Layout }
-import ./rules/wall { Deck }
+import ./rules/wall { Deck, Record }
 import ./tools { Refusal, Tool, Toolbox }
 
 // The world has been running for this long when it's first seen, so that it's already busy.
@@ -22,6 +23,7 @@ pub type Command =
   | look(Motion)
   | choose_tool(Tool)
   | choose_deck(Deck?)
+  | toggle_ride
   | start_over(Layout)
 
 pub data World {
@@ -30,6 +32,7 @@ pub data World {
   discs: Discs = Discs(),
   traces: Traces = Traces(),
   toolbox: Toolbox = Toolbox {},
+  followed: Record? = none,
   camera: Camera = Camera {},
 }
 
@@ -44,17 +47,32 @@ pub fn World.step(edit self) {
   @jukebox.step()
   @discs.step(@jukebox)
   @traces.step(@jukebox)
+  if @followed is some(record) and not @jukebox.errands.has(record) {
+    @ride_with(ride.pick(@jukebox))
+  }
+}
+
+// The camera goes by the clock, so that it moves even while the world is paused.
+pub fn World.move_camera(edit self, seconds: F32) {
+  @camera.glide(@followed.map(record => @jukebox.point_of(record)), seconds)
+}
+
+fn World.ride_with(edit self, record: Record?) {
+  @followed = record
+  @camera.wanted_zoom = if record is none { 1 } else { @camera.zoom_to_show(260) }
 }
 
 pub fn World.obey(edit self, command: Command) -> Refusal? {
+  if command is :press(_) | :look(_) { @followed = none }
   match command {
     :press(pixel) => @toolbox.press(@camera.point_under(pixel))
     :move_to(pixel) => @toolbox.move_to(@camera.point_under(pixel), edit @jukebox)
-    :release => return @toolbox.release(edit @jukebox)
+    :release => return @release()
     :cancel => @toolbox.cancel()
     :look(motion) => @camera.follow(motion)
     :choose_tool(tool) => @toolbox.tool = tool
     :choose_deck(deck) => @toolbox.deck = deck
+    :toggle_ride => @ride_with(if @followed is none { ride.pick(@jukebox) } else { none })
     :start_over(layout) => self = World {
       ..World(layout),
       toolbox: @toolbox,
@@ -63,4 +81,14 @@ pub fn World.obey(edit self, command: Command) -> Refusal? {
   }
 
   none
+}
+
+fn World.release(edit self) -> Refusal? {
+  if @toolbox.tool == :look
+      and @toolbox.line.last() is some(point)
+      and ride.disc_near(@jukebox, point) is some(record) {
+    @ride_with(record)
+  }
+
+  @toolbox.release(edit @jukebox)
 }

@@ -1,6 +1,7 @@
-// Shows what the tool in hand would do.
+// Shows what the tool in hand would do, and which record the viewer is riding with.
 import shading { Vec2, rgb, white }
 import ../rules/jukebox { Jukebox }
+import ../rules/wall { Record }
 import ../tools { Toolbox }
 import ./palette { ink }
 import ./shapes { Sketch }
@@ -47,5 +48,19 @@ fn draw_target(edit sketch: Sketch, jukebox: Jukebox, point: Vec2) {
     :arm(rail, index) =>
       sketch.dot(:ring, jukebox.rails[rail].carriage_point(index), 24, warning, detail: 1.4)
     :rail(rail) => sketch.path(jukebox.rails[rail].track.points, 2.6, warning)
+  }
+}
+
+// A dotted line leads from a disc in hand to where it will be put down.
+pub fn draw_followed(edit sketch: Sketch, jukebox: Jukebox, record: Record) {
+  at = jukebox.point_of(record)
+  sketch.dot(:ring, at, 19, white, detail: 0.4)
+  job = jukebox.job_for(record) else return
+  if job.carry is none { return }
+
+  drop = job.point()
+  sketch.dot(:ring, drop, 6, white, detail: 0.4)
+  for k in 2..((at - drop).length() / 5).to_int_clamped(0, 400) - 3 {
+    sketch.dot(:flat, drop + (at - drop).normalize_or_zero() * (F32(k) * 5), 0.7, white)
   }
 }

@@ -27,6 +27,7 @@ pub fn sketch_of(world: World) -> Sketch {
   for _, disc in world.discs.out { disc.draw(edit sketch) }
   for deck in Deck.all { turntables.draw_tonearm(edit sketch, jukebox, deck) }
   for pose in poses { pose.draw_limb(edit sketch) }
+  if world.followed is some(record) { cursor.draw_followed(edit sketch, jukebox, record) }
   cursor.draw(edit sketch, world.toolbox, jukebox)
   sketch
 }

@@ -1,6 +1,7 @@
 // The whole machine. A request becomes an errand, on which a record is taken to a turntable,
 // played, and brought back to its slot.
 import shading { Vec2 }
+import ./arm { Job }
 import ./collection { Collection, Place }
 import ./layouts { Layout }
 import ./rail { Event, Rail }
@@ -64,6 +65,14 @@ pub fn Jukebox.point_of(self, record: Record) -> Vec2 {
   }
 
   panic("a record is only in a hand that exists")
+}
+
+pub fn Jukebox.job_for(self, record: Record) -> Job? {
+  @jobs().first_where(job => job.leg.record == record)
+}
+
+pub fn Jukebox.jobs(self) -> List<Job> {
+  @rails.flat_map(rail => rail.arms.filter_map(arm => arm.job))
 }
 
 // The record that has been longest in this place.

@@ -1,0 +1,46 @@
+// Riding along with one record, and telling what the scheduler makes of it at each hand.
+import shading { Vec2 }
+import ./rules/jukebox { Jukebox, ticks_per_second }
+import ./rules/scheduler { Decision }
+import ./rules/wall { Record }
+
+// A record that's about to set out makes the best ride, and one that's on its way the next best.
+pub fn pick(machine: Jukebox) -> Record? {
+  being_fetched = machine.jobs()
+    .min_by(job => (job.leg.from.place != :slot, machine.errands[job.leg.record].is_played))
+  being_fetched?.leg.record
+}
+
+pub fn disc_near(machine: Jukebox, point: Vec2) -> Record? {
+  nearby =
+    machine.records.away.keys().filter(record => (machine.point_of(record) - point).length() < 40)
+  nearby.min_by(record => (machine.point_of(record) - point).length().to_int_clamped())
+}
+
+pub fn commentary(machine: Jukebox, record: Record) -> Text {
+  errand = machine.errands.get(record) else return "It's back in its slot."
+  bound = if errand.is_played { "Going home." } else { "Going to {errand.deck.title}." }
+  match machine.records.place_of(record) {
+    :slot => "{bound} An arm is coming for it."
+    :ledge(_, _) => "{bound} It waits on a ledge for the next arm."
+    :turntable(deck, :waiting) => "It's in line for {deck.title}."
+    :turntable(deck, :platter) => "It's playing on {deck.title}."
+    :turntable(_, :played) => "It has been played, and waits for a lift home."
+    :hand(_) => {
+      carry = machine.job_for(record)?.carry else panic("an arm only holds a disc to carry it")
+      "{bound} {reasoning(carry.decision)}"
+    }
+  }
+}
+
+fn reasoning(decision: Decision) -> Text {
+  relay = decision.relay else return "Carried, as there's no arm to relay it to."
+  direct = decision.direct_ticks else return "Relayed, as the arms ahead have no room to back away."
+  if decision.is_relayed {
+    "Relaying wins: {seconds(relay.ticks)}, against {seconds(direct)} to carry it."
+  } else {
+    "Carrying wins: {seconds(direct)}, against {seconds(relay.ticks)} to relay it."
+  }
+}
+
+fn seconds(ticks: Int) -> Text { "{(F64(ticks) / ticks_per_second).to_fixed(1)} s" }

@@ -1,0 +1,50 @@
+import shading { vec2 }
+import ./rules/scheduler { Relay }
+import ./world { World }
+
+fn told(direct_ticks: Int?, relay_ticks: Int?, is_relayed: Bool) -> Text {
+  relay = relay_ticks.map(ticks => Relay { ledge: 0, next_arm: 1, ticks })
+  reasoning(Decision { direct_ticks, relay, is_relayed })
+}
+
+test told {
+  300, 90, true   => "Relaying wins: 1.5 s, against 5.0 s to carry it."
+  60, 90, false   => "Carrying wins: 1.0 s, against 1.5 s to relay it."
+  60, none, false => "Carried, as there's no arm to relay it to."
+  none, 90, true  => "Relayed, as the arms ahead have no room to back away."
+}
+
+test "a ride follows one record to its turntable and home, and then takes up another" {
+  var riding = World(:arches), has_played = false
+  _ = riding.obey(:toggle_ride)
+  first = riding.followed else panic("the arches are always busy")
+  while riding.followed == first {
+    has_played = has_played or commentary(riding.jukebox, first).starts_with("It's playing")
+    riding.step()
+    riding.move_camera(1.0 / 60)
+  }
+
+  expect has_played and riding.followed is not none
+  expect riding.camera.zoom > 2.5 and (riding.camera.center - first.slot_center()).length() < 300
+
+  _ = riding.obey(:toggle_ride)
+  for _ in 0..60 { riding.move_camera(0.1) }
+  expect riding.followed is none and riding.camera.zoom < 1.01
+}
+
+test "looking at a disc starts a ride, and looking at the wall ends it" {
+  var riding = World(:arches)
+  riding.camera.resize(vec2(1378, 748))
+  record = riding.jukebox.first_in(:turntable(:mint, :platter)) else panic("mint is playing")
+  for command in [
+    world.Command.choose_tool(:look),
+    :press(riding.jukebox.point_of(record) + 14),
+    :release,
+  ] {
+    _ = riding.obey(command)
+  }
+
+  expect riding.followed == record
+  _ = riding.obey(:press(vec2(20, 730)))
+  expect riding.followed is none
+}
