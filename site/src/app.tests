@@ -123,12 +123,12 @@ test "on a bare wall, the viewer draws a rail, adds an arm, brushes requests and
   drag_across(tab, vec2(550, 440), vec2(750, 440))
   draw(tab)
   expect tab.is_visible("18 requests need more rail to reach a turntable.")
-  expect tab.is_visible("That rail has all the arms that it can take.")
+  expect tab.is_visible("That rail has no room for another arm.")
   expect look_at(tab, vec2(620, 500)).has_hue_of(palette.of_arm(1))
   expect look_at(tab, vec2(510, 500)).has_hue_of(palette.of_arm(3))
 
   tab.press("4")
-  drag_across(tab, vec2(630, 500), vec2(630, 500))
+  drag_across(tab, vec2(660, 470), vec2(660, 530))
   draw(tab)
   expect look_at(tab, vec2(620, 500)).brightest() < 100
 }

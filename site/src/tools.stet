@@ -11,21 +11,19 @@ pub table Tool | title: Str | hint: Str {
   brush        | "Request"  | "Brush across the records to request them."
   rail         | "Rail"     | "Drag to draw a rail. A ledge joins it to any rail that's near."
   arm          | "Arm"      | "Press on a rail to add an arm."
-  erase        | "Erase"    | "Press on an arm or a rail to take it away."
+  erase        | "Erase"    | "Press on a rail to take away an arm, or slash across it to take it all."
   look         | "Look"     | "Drag to look around, scroll or pinch to zoom, and press a disc to ride with it."
 }
 
 pub table Refusal | text: Str {
   no_room         | "A rail needs a longer stretch of open wall."
   no_rail         | "An arm needs a rail to stand on."
-  rail_is_full    | "That rail has all the arms that it can take."
+  rail_is_full    | "That rail has no room for another arm."
 }
 
 pub const brush_radius = 34
 const units_per_request = 11
 const requests_per_tap = 8
-
-pub type Target = arm(rail: Int, index: Int) | rail(Int)
 
 // With no `deck`, the brush deals its requests out to all the turntables. `line` is where the
 // pointer has been since it was pressed, and `preview` has the rails that it would make.
@@ -66,10 +64,7 @@ pub fn Toolbox.release(edit self, edit jukebox: Jukebox) -> Refusal? {
       berth = berth_near(jukebox, point) else return :no_rail
       if not jukebox.add_arm(berth) { return :rail_is_full }
     }
-    :erase => match try target_near(jukebox, point) {
-      :arm(rail, index) => jukebox.remove_arm(rail, index)
-      :rail(rail) => jukebox.remove_rail(rail)
-    }
+    :erase => erase(edit jukebox, line)
     :brush | :look => {}
   }
 
@@ -90,10 +85,29 @@ pub fn berth_near(jukebox: Jukebox, point: Vec2) -> Berth? {
   berths.min_by(berth => jukebox.rails[berth.rail].track.nearest(point).distance.to_int_clamped())
 }
 
-// Arms are quick, so a press near one counts as on it. Missing would cost the viewer a whole rail.
-pub fn target_near(jukebox: Jukebox, point: Vec2) -> Target? {
-  berth = try berth_near(jukebox, point)
-  carriages = jukebox.rails[berth.rail].lineup.carriages
-  index = carriages.find_where(carriage => (carriage.notch - berth.notch).abs() < 260)
-  if index is some(found) { :arm(berth.rail, found) } else { :rail(berth.rail) }
+// Arms are too quick to hit, so a press takes the nearest, and it takes a slash to lose a rail.
+pub type Target = arm(rail: Int, index: Int) | rails(List<Int>)
+
+pub fn target_of(jukebox: Jukebox, line: [Vec2]) -> Target? {
+  if line.size > 3 {
+    crossed = List.filled_by(jukebox.rails.size, rail => rail).filter(rail => {
+      line.any(point => jukebox.rails[rail].track.nearest(point).distance < 10)
+    })
+
+    return :rails(crossed)
+  }
+
+  berth = try berth_near(jukebox, try line.last())
+  lineup = jukebox.rails[berth.rail].lineup
+  indexes = List.filled_by(lineup.carriages.size, index => index)
+  :arm(berth.rail, try indexes.min_by(index => (lineup.notch_of(index) - berth.notch).abs()))
+}
+
+fn erase(edit jukebox: Jukebox, line: [Vec2]) {
+  match target_of(jukebox, line) else return {
+    :arm(rail, index) => jukebox.remove_arm(rail, index)
+    :rails(crossed) => {
+      for rail in crossed.reversed() { jukebox.remove_rail(rail) }
+    }
+  }
 }

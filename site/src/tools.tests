@@ -45,5 +45,14 @@ test "a rail is drawn, filled with arms and erased again" {
   _ = tap(edit machine, :erase, vec2(310, 300))
   expect machine.rails[0].arms.map(arm => arm.id) == [1, 2]
   _ = tap(edit machine, :erase, vec2(310, 300))
+  expect machine.rails[0].arms.map(arm => arm.id) == [2]
+  _ = tap(edit machine, :erase, vec2(310, 300))
   expect machine.rails.is_empty()
+}
+
+test "a slash erases just the rails that it crosses" {
+  var machine = Jukebox(:arches)
+  inner = machine.rails[2].track
+  _ = drag(edit machine, :erase, vec2(675, 20), vec2(675, 300))
+  expect machine.tracks() == [inner]
 }

@@ -28,7 +28,11 @@ pub fn draw(edit sketch: Sketch, toolbox: Toolbox, jukebox: Jukebox) {
         opacity: 0.7,
       )
     }
-    :erase => draw_target(edit sketch, jukebox, point)
+    :erase => draw_target(
+      edit sketch,
+      jukebox,
+      if toolbox.line.is_empty() { [point] } else { toolbox.line },
+    )
     :look => {}
   }
 }
@@ -43,11 +47,14 @@ fn draw_planned_rails(edit sketch: Sketch, toolbox: Toolbox, point: Vec2) {
   }
 }
 
-fn draw_target(edit sketch: Sketch, jukebox: Jukebox, point: Vec2) {
-  match tools.target_near(jukebox, point) else return {
+fn draw_target(edit sketch: Sketch, jukebox: Jukebox, line: List<Vec2>) {
+  sketch.path(line, 1, warning)
+  match tools.target_of(jukebox, line) else return {
     :arm(rail, index) =>
       sketch.dot(:ring, jukebox.rails[rail].carriage_point(index), 24, warning, detail: 1.4)
-    :rail(rail) => sketch.path(jukebox.rails[rail].track.points, 2.6, warning)
+    :rails(crossed) => {
+      for rail in crossed { sketch.path(jukebox.rails[rail].track.points, 2.6, warning) }
+    }
   }
 }
 
