@@ -35,6 +35,7 @@ test "a ride follows one record to its turntable and home, and then takes up ano
 test "looking at a disc starts a ride, and looking at the wall ends it" {
   var riding = World(:arches)
   riding.camera.resize(vec2(1378, 748))
+  while riding.jukebox.first_in(:turntable(:mint, :platter)) is none { riding.step() }
   record = riding.jukebox.first_in(:turntable(:mint, :platter)) else panic("mint is playing")
   for command in [
     world.Command.choose_tool(:look),

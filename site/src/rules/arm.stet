@@ -23,7 +23,8 @@ pub fn Job.stop(self) -> Stop { @carry?.drop else @leg.from }
 
 pub fn Job.point(self) -> Vec2 { stops.resting_point(@leg.record, @stop().place) }
 
-// `hand` is measured from the carriage. `promised` has the legs that neighbors are relaying to it.
+// `hand` is measured from the carriage. `promised` has the legs that it's to do next, most of
+// which its neighbors are relaying to it.
 pub data Arm {
   id: Int,
   velocity: Int = 0,
@@ -68,7 +69,7 @@ pub fn Arm.reach_out(edit self, carriage: Vec2) -> Bool {
 // Draws the hand in, to the side of the rail where it will next be needed.
 pub fn Arm.tuck_in(edit self, carriage: Vec2, heading: Vec2) {
   next_point = @job.map(job => job.point())
-    else @promised.first().map(leg => stops.ledge_point(leg.from.place))
+    else @promised.first().map(leg => stops.resting_point(leg.record, leg.from.place))
   leaning = if next_point is some(point) { point - carriage } else { @hand }
   side: F32 = if leaning.dot(heading.perpendicular()) < 0 { -1 } else { 1 }
   @hand = @hand.mix(heading.perpendicular() * (side * tucked_reach), 0.14)

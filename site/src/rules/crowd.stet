@@ -3,6 +3,7 @@
 import random
 import shading { Vec2, vec2 }
 import ./jukebox { Jukebox, ticks_per_second }
+import ./layouts { Layout }
 import ./requests
 import ./wall { Deck, Record }
 
@@ -55,4 +56,20 @@ test "the crowd keeps the turntables busy, both ways of moving a disc get used, 
   expect crazes.size == 4
   expect jukebox.tally.played > 100 and jukebox.tally.relayed > 200 and jukebox.tally.carried > 200
   expect jukebox.requests.waiting.size <= 20
+}
+
+test "no disc is left waiting for good, however long the crowd keeps the arms busy" (
+  layout: Layout,
+) {
+  set_time_limit(120s)
+  var jukebox = Jukebox(layout), crowd = Crowd(2), longest_wait = 0
+  for _ in 0..15 * 60 * ticks_per_second {
+    crowd.step(edit jukebox)
+    jukebox.step()
+    for _, errand in jukebox.errands {
+      longest_wait = max(longest_wait, jukebox.tick - errand.since)
+    }
+  }
+
+  expect longest_wait < 60 * ticks_per_second
 }

@@ -1,4 +1,4 @@
-// Where along a rail discs have lately been handled. Idle arms spread out so that each is nearest
+// Where along a rail discs have lately had to go. Idle arms spread out so that each is nearest
 // to an equal share of that work, which is what makes their territories shift.
 const memory = 120
 

@@ -12,6 +12,7 @@ import ./wall
 
 const ledge_spacing = 600
 const ledge_offset = 27
+const patience_ticks = 480
 
 // An arm that has no job gives way to all that do, and least of all if it's waiting for a disc.
 const waiting_ticket = 1 << 50
@@ -22,13 +23,15 @@ pub type Deed = picked_up(Decision) | left_for_neighbor | finished_leg
 // Something that an arm did, with its hand `at` this point.
 pub data Event { deed: Deed, arm: Int, leg: Leg, at: Vec2 }
 
+data Booking { leg: Leg, waited: Int = 0 }
+
 // `arms` is in the order of the lineup's carriages. `pending` has the legs that no arm has yet.
 pub type Rail {
   pub readonly track: Track,
   pub readonly ledges: List<Stop>,
   pub readonly lineup: Lineup,
   pub readonly arms: List<Arm> = [],
-  pending: List<Leg> = [],
+  pending: List<Booking> = [],
   demand: Demand,
   tickets: Int = 0,
 }
@@ -101,41 +104,45 @@ fn Rail.ledge_nearest(self, notch: Int) -> Stop {
 
 // ## Working
 
-pub fn Rail.book(edit self, leg: Leg) { @pending.push(leg) }
+// Handovers don't count as demand. Arms that were bunched would make more of them, and bunch more.
+pub fn Rail.book(edit self, leg: Leg) {
+  @pending.push(Booking { leg })
+  for third in 0..=3 {
+    @demand.note(leg.from.notch + (leg.to.notch - leg.from.notch) * third / 3)
+  }
+}
 
 pub fn Rail.step(edit self, edit records: Collection, edit events: List<Event>) {
-  @keep_promises(records)
   @hand_out_legs()
+  @keep_promises(records)
   @move_carriages()
   for index in 0..@arms.size {
     if @move_hand(index) { events.push(@grip_or_let_go(index, edit records)) }
   }
 }
 
-fn Rail.start_job(edit self, index: Int, leg: Leg) {
-  @tickets += 1
-  @arms[index].job = Job { leg, ticket: @tickets }
-}
-
-// A relayed disc comes before any new work, as soon as it's on its ledge.
+// A free arm starts on the first of its promised legs whose disc is there to be picked up.
 fn Rail.keep_promises(edit self, records: Collection) {
   for index in 0..@arms.size {
     if @arms[index].job is not none { continue }
     ready = @arms[index].promised.find_where(leg => records.place_of(leg.record) == leg.from.place)
     leg = @arms[index].promised.remove(ready else continue)
-    @start_job(index, leg)
+    @tickets += 1
+    @arms[index].job = Job { leg, ticket: @tickets }
   }
 }
 
-// A leg waits for the arm that could fetch its disc soonest, even if others are idle.
+// A leg waits for the arm that could fetch its disc soonest, even if others are idle. But relays
+// can keep that arm busy for good, so a leg that has waited long enough gets in line with them.
 fn Rail.hand_out_legs(edit self) {
-  for leg in replace(edit @pending, []) {
-    if @arms.any(arm => arm.is_idle())
-        and @situation(0, leg.from.notch).soonest_to_fetch() is some(index)
-        and @arms[index].is_idle() {
-      @start_job(index, leg)
+  for booking in replace(edit @pending, []) {
+    is_overdue = booking.waited >= patience_ticks
+    if (is_overdue or @arms.any(arm => arm.is_idle()))
+        and @situation(0, booking.leg.from.notch).soonest_to_fetch() is some(index)
+        and (is_overdue or @arms[index].is_idle()) {
+      @arms[index].promised.push(booking.leg)
     } else {
-      @pending.push(leg)
+      @pending.push(Booking { ..booking, waited: booking.waited + 1 })
     }
   }
 }
@@ -193,7 +200,6 @@ fn Rail.move_hand(edit self, index: Int) -> Bool {
 fn Rail.grip_or_let_go(edit self, index: Int, edit records: Collection) -> Event {
   job = @arms[index].job.take() else panic("an arm only reaches for a job")
   (arm, leg, stop) = (@arms[index].id, job.leg, job.stop())
-  @demand.note(stop.notch)
   if job.carry is none {
     if not records.pick_up(leg.record, stop.place, arm) { panic("the disc isn't there") }
     return Event { deed: :picked_up(@carry(index, leg)), arm, leg, at: job.point() }
