@@ -30,7 +30,13 @@ pub fn Camera.view(self) -> Camera2d {
 
 pub fn Camera.point_under(self, pixel: Vec2) -> Vec2 { @view().top_left + pixel / @scale() }
 
+// The whole wall would be tiny on a tall screen, so the camera closes in when it's given one.
 pub fn Camera.resize(edit self, screen: Vec2) {
+  is_tall = screen.y > screen.x
+  if is_tall != (@screen.y > @screen.x) {
+    @wanted_zoom = if is_tall { 2.6 } else { 1 }
+  }
+
   @screen = screen.max(vec2(1, 1))
   @keep_to_wall()
 }
@@ -70,4 +76,14 @@ test "zooming keeps the point under the pointer, and the wall can't be dragged a
   expect camera.zoom == 2 and camera.point_under(vec2(414, 214)) == vec2(400, 200)
   camera.follow(Motion { x: 0, y: 0, dx: 9000, dy: 9000 })
   expect camera.view().top_left == vec2(-border, -border)
+}
+
+test "the camera closes in on a phone, and backs out when that's turned on its side" {
+  var camera = Camera {}
+  camera.resize(vec2(390, 580))
+  camera.glide(none, 10)
+  expect camera.zoom.is_near(2.6, 0.01)
+  camera.resize(vec2(800, 300))
+  camera.glide(none, 10)
+  expect camera.zoom.is_near(1, 0.01)
 }
