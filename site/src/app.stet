@@ -8,6 +8,7 @@ import widgets/toasts
 import widgets/tooltips
 import ./controls
 import ./marquee { Marquee }
+import ./music
 import ./picture/scene
 import ./report { Report }
 import ./rules/jukebox { ticks_per_second }
@@ -61,6 +62,17 @@ task play {
       graphics.resize_to_display(canvas)
       scene.draw(canvas, world)
     }
+  }
+}
+
+task make_music {
+  run while controls.has_sound and not controls.is_paused and controls.audio is some(audio)
+
+  var count = 0
+  loop {
+    music.play_beat(audio, @latest.playing, count)
+    count += 1
+    await sleep(music.beat)
   }
 }
 

@@ -188,3 +188,13 @@ test "riding along names the record, and brings it to the middle of the view" {
   wait(200ms)
   expect tab.count(css(".caption")) == 0
 }
+
+test "the sound is off until it's asked for, and then plays without a fault" {
+  set_time_limit(120s)
+  test_tabs.browser_only()
+  tab = open_tab("/")
+  expect tab.attribute("Sound", "aria-pressed") == "false"
+  tab.click("Sound")
+  wait(2s)
+  expect tab.attribute("Sound", "aria-pressed") == "true"
+}

@@ -1,4 +1,5 @@
 // What the viewer has chosen, and the commands that are waiting for the next frame.
+import browser
 import shading { Vec2, vec2 }
 import extra/gestures
 import ./rules/layouts { Layout }
@@ -11,6 +12,10 @@ pub var deck: Deck? = none
 pub var layout = Layout.arches
 pub var is_paused = false
 pub var is_fast = false
+pub var has_sound = false
+
+// A browser only allows sound after a click or a key press, so this is made when it's first wanted.
+pub var audio: AudioContext? = none
 
 var commands: List<Command> = []
 var pointers = gestures.Pointers.new()
@@ -41,6 +46,11 @@ pub fn start_over(choice: Layout) {
 pub fn toggle_pause() { @is_paused = not @is_paused }
 
 pub fn toggle_fast() { @is_fast = not @is_fast }
+
+pub fn toggle_sound() {
+  if @audio is none and window.supports("AudioContext") { @audio = AudioContext() }
+  @has_sound = not @has_sound
+}
 
 fn pixel_of(event: PointerEvent) -> Vec2 { vec2(F32(event.x), F32(event.y)) }
 

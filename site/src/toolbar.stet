@@ -6,7 +6,7 @@ import ./controls
 import ./rules/layouts { Layout }
 import ./tools { Tool }
 
-type Action = choose(Tool) | ride | pause | hurry
+type Action = choose(Tool) | ride | pause | hurry | sound
 
 const key_commands: List<shortcuts.Command<Action>> = [
   shortcuts.Command { id: :choose(:brush), label: "Request", keys: "1" },
@@ -17,6 +17,7 @@ const key_commands: List<shortcuts.Command<Action>> = [
   shortcuts.Command { id: :ride, label: "Ride along", keys: "r" },
   shortcuts.Command { id: :pause, label: "Pause", keys: "p" },
   shortcuts.Command { id: :hurry, label: "Hurry", keys: "h" },
+  shortcuts.Command { id: :sound, label: "Sound", keys: "s" },
 ]
 
 var listener = shortcuts.Listener()
@@ -28,6 +29,7 @@ pub fn press_key(event: KeyEvent, width: F64, height: F64) {
     :ride => controls.send(:toggle_ride)
     :pause => controls.toggle_pause()
     :hurry => controls.toggle_fast()
+    :sound => controls.toggle_sound()
   }
 }
 
@@ -64,6 +66,9 @@ pub view Toolbar(is_riding: Bool) {
     </Toggle>
     <Toggle label="Hurry" keys="H" is_on={controls.is_fast} on.click={controls.toggle_fast()}>
       <Icon name={icons.fast_forward}/>
+    </Toggle>
+    <Toggle label="Sound" keys="S" is_on={controls.has_sound} on.click={controls.toggle_sound()}>
+      <Icon name={icons.volume_2}/>
     </Toggle>
   </footer>
 }
