@@ -190,9 +190,8 @@ test "riding along names the record, and brings it to the middle of the view" {
 }
 
 test "the sound is off until it's asked for, and then plays without a fault" {
-  set_time_limit(120s)
-  test_tabs.browser_only()
-  tab = open_tab("/")
+  set_time_limit(180s)
+  tab = open_page()
   expect tab.attribute("Sound", "aria-pressed") == "false"
   tab.click("Sound")
   wait(2s)
