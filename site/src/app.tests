@@ -52,7 +52,7 @@ test "each kind of thing is drawn where the rules have it, in its own color" {
   poses = List.filled_by(rail.arms.size, index => Pose(rail, index))
   homes = List.filled_by(rail.arms.size, index => rail.track.point_at(rail.home_of(index) + 300))
   expect shows_most_of(tab, List.filled_by(homes.size, index => (homes[index], poses[index].color)))
-  expect shows_most_of(tab, poses.map(pose => (pose.base - pose.heading * 9, pose.color)))
+  expect shows_most_of(tab, poses.map(flank_of))
   expect shows_most_of(tab, poses.map(pose => (pose.elbow, pose.color)))
   expect shows_most_of(tab, poses.map(pose => (pose.base.mix(pose.elbow, 0.4), palette.ivory)))
   expect shows_most_of(
@@ -70,11 +70,18 @@ test "each kind of thing is drawn where the rules have it, in its own color" {
     tab,
     Deck.all.map(deck => (deck.center() + vec2(-40, 45), palette.of_deck(deck))),
   )
+  expect shows_most_of(tab, Deck.all.map(deck => (deck.center() + vec2(35, -31), palette.brass)))
   expect shows_most_of(tab, labels(machine, place => place is :hand(_)))
   expect shows_most_of(tab, labels(machine, place => place is :ledge(_, _)))
   expect shows_most_of(tab, labels(machine, place => place is :turntable(_, :platter)))
   expect shows_most_of(tab, twin.traces.threads.reversed().map(middle_of), brighter_than: 100)
   expect shows_most_of(tab, tinted_spines(twin), brighter_than: 45)
+}
+
+// The lit side of a carriage. Its middle won't do, since the rail there can be the same color.
+fn flank_of(pose: Pose) -> (Vec2, Rgb) {
+  side = pose.heading.perpendicular()
+  (pose.base - pose.heading * 9 - side * (side.dot(vec2(1, 2)).sign() * 2.8), pose.color)
 }
 
 fn middle_of(thread: Thread) -> (Vec2, Rgb) {
