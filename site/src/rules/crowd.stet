@@ -73,3 +73,17 @@ test "no disc is left waiting for good, however long the crowd keeps the arms bu
 
   expect longest_wait < 60 * ticks_per_second
 }
+
+test "the crowd gives up on what can't be fetched, even if an arm was already sent for it" {
+  var jukebox = Jukebox(:arches), crowd = Crowd(3)
+  for tick in 0..60 * ticks_per_second {
+    if tick == 40 * ticks_per_second {
+      jukebox.remove_rail(1)
+      jukebox.remove_rail(0)
+    }
+
+    crowd.step(edit jukebox)
+    jukebox.step()
+    expect jukebox.requests.waiting.count((_, request) => not request.is_in_reach) == 0
+  }
+}

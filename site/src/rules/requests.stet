@@ -9,7 +9,12 @@ pub type Asker = viewer | crowd
 
 pub data Request { deck: Deck, asker: Asker, since: Int, is_in_reach: Bool }
 
+// The crowd gives up on what can't be fetched, and the viewer's requests wait for a rail.
+fn Request.can_wait(self) -> Bool { @is_in_reach or @asker == :viewer }
+
 pub type Requests { pub readonly waiting: Map<Record, Request> = Map() }
+  // The viewer is never asked for more rail on the crowd's account.
+  claim every _, request in @waiting { if request.asker == :crowd { request.is_in_reach } }
 
 pub fn Requests.new() -> Requests { Requests {} }
 
@@ -19,6 +24,7 @@ pub fn is_in_reach(routes: Routes, record: Record, deck: Deck) -> Bool {
 
 // When the list is full, the oldest request lapses, so that the brush always works.
 pub fn Requests.add(edit self, record: Record, request: Request) {
+  if not request.can_wait() { return }
   @waiting[record] = request
   if @waiting.size > most_waiting { _ = @take_oldest(_ => true) }
 }
@@ -37,12 +43,11 @@ fn Requests.oldest(self, is_wanted: fn(Request) -> Bool) -> (Record, Request)? {
   none
 }
 
-// Call this when the rails have changed. The crowd gives up on what can't be fetched, and the
-// viewer's requests wait for a rail.
+// Call this when the rails have changed.
 pub fn Requests.review_reach(edit self, routes: Routes) {
   for record, edit request in @waiting {
     request.is_in_reach = is_in_reach(routes, record, request.deck)
   }
 
-  @waiting.retain((_, request) => request.is_in_reach or request.asker == :viewer)
+  @waiting.retain((_, request) => request.can_wait())
 }
