@@ -65,6 +65,31 @@ test "when too many requests wait, the oldest lapses" {
 
   expect jukebox.requests.waiting.size == requests.most_waiting
   expect not jukebox.requests.waiting.has(record_at(0, 200))
+
+  // Nothing lapses for a request that's there already, or for one that the crowd gives up on.
+  full = jukebox.requests
+  jukebox.request(record_at(900, 200), :mint, :viewer)
+  jukebox.request(record_at(900, 400), :mint, :crowd)
+  expect jukebox.requests == full
+}
+
+test "a new rail that doesn't reach the viewer's request leaves it waiting" {
+  var jukebox = Jukebox(:bare)
+  jukebox.request(record_at(680, 100), :mint, :viewer)
+  before = jukebox.requests
+  expect jukebox.lay_rails([vec2(200, 200), vec2(200, 500)])
+  expect jukebox.requests == before and before.waiting.size == 1
+}
+
+test "when a rail goes, the viewer's requests wait for another, and the crowd's are dropped" {
+  var jukebox = Jukebox(:serpent)
+  jukebox.request(record_at(680, 100), :rose, :viewer)
+  jukebox.request(record_at(700, 100), :rose, :crowd)
+  expect jukebox.requests.waiting.size == 2
+  jukebox.remove_rail(0)
+  expect jukebox.requests.waiting.into_list() == [
+    (record_at(680, 100), Request { deck: :rose, asker: :viewer, since: 0, is_in_reach: false }),
+  ]
 }
 
 test "a request that's out of reach waits, and is played once a rail is drawn to it" {

@@ -15,6 +15,7 @@ fn Request.can_wait(self) -> Bool { @is_in_reach or @asker == :viewer }
 pub type Requests { pub readonly waiting: Map<Record, Request> = Map() }
   // The viewer is never asked for more rail on the crowd's account.
   claim every _, request in @waiting { if request.asker == :crowd { request.is_in_reach } }
+  claim @waiting.size <= 2000
 
 pub fn Requests.new() -> Requests { Requests {} }
 
@@ -24,12 +25,31 @@ pub fn is_in_reach(routes: Routes, record: Record, deck: Deck) -> Bool {
 
 // When the list is full, the oldest request lapses, so that the brush always works.
 pub fn Requests.add(edit self, record: Record, request: Request) {
+  spec before = old @waiting
+  spec is_refused = request.asker == :crowd and not request.is_in_reach
+  claim if is_refused { identical(self, old self) } else { @waiting.get(record) == request }
+
+  // No other request is made up, changed or lost, but for the oldest of a full list.
+  claim every other, kept in @waiting { other == record or before.get(other) == kept }
+  claim every other, _ in before {
+    @waiting.has(other) or (before.size == 2000 and other == before.keys()[0])
+  }
+
   if not request.can_wait() { return }
+  if @waiting.size >= most_waiting and not @waiting.has(record) { _ = @take_oldest(_ => true) }
   @waiting[record] = request
-  if @waiting.size > most_waiting { _ = @take_oldest(_ => true) }
 }
 
 pub fn Requests.take_oldest(edit self, is_wanted: fn(Request) -> Bool) -> (Record, Request)? {
+  spec before = old @waiting
+  claim (result is none) == every _, request in before { not is_wanted(request) }
+  claim if result is some((record, request)) { before.get(record) == request and is_wanted(request) }
+  claim result?.0 == before.entry_list().first_where(entry => is_wanted(entry.value))?.key
+  claim @waiting.size == before.size - Int(result is not none)
+  claim every record: Record {
+    @waiting.get(record) == if result?.0 == record { none } else { before.get(record) }
+  }
+
   (oldest, request) = try @oldest(is_wanted)
   @waiting.retain((record, _) => record != oldest)
   (oldest, request)
@@ -45,6 +65,19 @@ fn Requests.oldest(self, is_wanted: fn(Request) -> Bool) -> (Record, Request)? {
 
 // Call this when the rails have changed.
 pub fn Requests.review_reach(edit self, routes: Routes) {
+  // The viewer's requests all stand. The crowd's stand if they can still be fetched.
+  claim every record, request in old @waiting {
+    @waiting.get(record) == if is_in_reach(routes, record, request.deck) {
+      some(Request { ..request, is_in_reach: true })
+    } else if request.asker == :viewer {
+      some(Request { ..request, is_in_reach: false })
+    } else {
+      none
+    }
+  }
+
+  claim every record, _ in @waiting { (old @waiting).has(record) }
+
   for record, edit request in @waiting {
     request.is_in_reach = is_in_reach(routes, record, request.deck)
   }
