@@ -77,6 +77,9 @@ pub fn Jukebox.jobs(self) -> List<Job> {
 
 // The record that has been longest in this place.
 pub fn Jukebox.first_in(self, place: Place) -> Record? {
+  claim (result is none) == every _, other in @records.away { other != place }
+  claim if result is some(record) { @records.away.get(record) == place }
+
   var first: Record? = none
   for record, other in @records.away {
     if other != place { continue }
@@ -170,6 +173,20 @@ fn Jukebox.replan(edit self, holders_before: [Place]) {
 // A record that has lost its holder or its way goes straight back to its slot. If it hasn't been
 // played, its request stands.
 fn Jukebox.call_off(edit self, record: Record) {
+  spec errand_was = (old @errands).get(record)
+  claim @records.place_of(record) == :slot and not @errands.has(record)
+  claim if errand_was is some(was) {
+    if was.is_played {
+      identical(@requests, old @requests)
+    } else if was.asker == :viewer {
+      @requests.waiting.get(record) is some(again)
+        and again.deck == was.deck
+        and again.asker == :viewer
+    } else {
+      true
+    }
+  }
+
   errand = @errands.swap_remove(record) else panic("a record is only out on an errand")
   @records.reshelve(record)
   if not errand.is_played { @request(record, errand.deck, errand.asker) }
@@ -212,6 +229,19 @@ fn Jukebox.start_errand(edit self, deck: Deck) {
 }
 
 fn Jukebox.change_records(edit self, deck: Deck) {
+  // A record plays for ten seconds, or for as few as three if another is waiting.
+  spec is_wanted = any _, place in old @records.away { place == :turntable(deck, :waiting) }
+  claim every record, errand in old @errands {
+    if old @records.place_of(record) == :turntable(deck, :platter) {
+      @records.place_of(record)
+        == if @tick - errand.since >= (if is_wanted { 3 } else { 10 }) * ticks_per_second {
+          Place.turntable(deck, :played)
+        } else {
+          Place.turntable(deck, :platter)
+        }
+    }
+  }
+
   next = @first_in(:turntable(deck, :waiting))
   if @first_in(:turntable(deck, :platter)) is some(playing) {
     length = if next is none { longest_play } else { shortest_play }

@@ -103,13 +103,69 @@ test "a request that's out of reach waits, and is played once a rail is drawn to
   expect jukebox.tally.played == 1 and is_at_rest(jukebox)
 }
 
+fn run_until(edit jukebox: Jukebox, record: Record, is_wanted: fn(Place) -> Bool) {
+  while not is_wanted(jukebox.records.place_of(record)) {
+    jukebox.step()
+    expect jukebox.tick < 120 * ticks_per_second
+  }
+}
+
 test "a disc whose rail is taken away goes back to its slot, and is still wanted" {
   var jukebox = Jukebox(:serpent)
-  record = record_at(680, 100)
-  jukebox.request(record, :mint, :viewer)
-  while jukebox.records.place_of(record) == :slot { jukebox.step() }
+  (record, deck) = (record_at(680, 100), Deck.all[each(0..5)])
+  jukebox.request(record, deck, :viewer)
+  run_until(edit jukebox, record, place => place is :hand(_))
   jukebox.remove_rail(0)
-  expect jukebox.records.place_of(record) == :slot and jukebox.requests.waiting.has(record)
+  expect jukebox.records.place_of(record) == :slot and jukebox.errands.size == 0
+  expect jukebox.requests.waiting.get(record)
+    == Request { deck, asker: :viewer, since: jukebox.tick, is_in_reach: false }
+}
+
+test "a disc that has played isn't wanted again, if it loses its hand or its way home" {
+  var jukebox = Jukebox(:serpent)
+  record = record_at(680, 100)
+  jukebox.request(record, :rose, :viewer)
+  run_until(edit jukebox, record, place => place == :turntable(:rose, :played))
+  if each(true, false) { run_until(edit jukebox, record, place => place is :hand(_)) }
+  jukebox.remove_rail(0)
+  jukebox.step()
+  expect jukebox.records.place_of(record) == :slot and jukebox.errands.size == 0
+  expect jukebox.requests.waiting.size == 0 and jukebox.tally.played == 1
+}
+
+// How many ticks a record plays for, and how far into that another is first in line. The other is
+// requested `delay` ticks after the first starts to play, and may be for another turntable.
+fn time_a_play(delay: Int, deck: Deck) -> (Int, Int?) {
+  var jukebox = Jukebox(:bare), ticks = 0, rival_since: Int? = none
+  (record, rival) = (record_at(680, 480), record_at(620, 480))
+  _ = jukebox.lay_rails([vec2(560, 520), vec2(1150, 520)])
+  jukebox.request(record, :mint, :viewer)
+  run_until(edit jukebox, record, place => place == :turntable(:mint, :platter))
+  while jukebox.records.place_of(record) == :turntable(:mint, :platter) and ticks < 1000 {
+    if ticks == delay { jukebox.request(rival, deck, :viewer) }
+    jukebox.step()
+    ticks += 1
+    if rival_since is none and jukebox.records.place_of(rival) is :turntable(_, _) {
+      rival_since = ticks
+    }
+  }
+
+  (ticks, rival_since)
+}
+
+test "a record plays for ten seconds, unless another is waiting for the same turntable" {
+  expect time_a_play(1000, :mint) == (600, none)
+  (ticks, rival_since) = time_a_play(0, :azure)
+  expect ticks == 600 and (rival_since else 600) < 500
+}
+
+test "a record that's waiting cuts a play short, but never to less than three seconds" {
+  (ticks, rival_since) = time_a_play(0, :mint)
+  expect ticks == 180 and (rival_since else 180) < 120
+
+  // Each turntable is looked at on every fifth tick.
+  (later_ticks, some(later_since)) = time_a_play(300, :mint) else panic("the rival never came")
+  expect later_since < later_ticks <= later_since + 5
 }
 
 type Meddling = lay(u8, u8, u8, u8) | add_arm(u8, u16) | remove_arm(u8, u8) | remove_rail(u8)
