@@ -167,61 +167,3 @@ test "a record that's waiting cuts a play short, but never to less than three se
   (later_ticks, some(later_since)) = time_a_play(300, :mint) else panic("the rival never came")
   expect later_since < later_ticks <= later_since + 5
 }
-
-type Meddling = lay(u8, u8, u8, u8) | add_arm(u8, u16) | remove_arm(u8, u8) | remove_rail(u8)
-type Session = List<(Meddling, u8)> where it.size <= 12
-
-fn meddle(edit jukebox: Jukebox, meddling: Meddling) {
-  count = jukebox.rails.size
-  match meddling {
-    :lay(x, y, to_x, to_y) => {
-      _ = jukebox.lay_rails([vec2(F32(x) * 6, F32(y) * 3), vec2(F32(to_x) * 6, F32(to_y) * 3)])
-    }
-    _ if count == 0 => {}
-    :add_arm(rail, notch) => _ = jukebox.add_arm(Berth { rail: Int(rail) % count, notch })
-    :remove_arm(rail, arm) => {
-      jukebox.remove_arm(Int(rail) % count, Int(arm) % jukebox.rails[Int(rail) % count].arms.size)
-    }
-    :remove_rail(rail) => jukebox.remove_rail(Int(rail) % count)
-  }
-}
-
-// The collection can't know whether a hand or a ledge exists, or what an arm thinks it's holding.
-fn expect_every_record_accounted_for(jukebox: Jukebox) {
-  holders = jukebox.holders()
-  for record, place in jukebox.records.away {
-    expect jukebox.errands.has(record) and (place is :turntable(_, _) or holders.has(place))
-  }
-
-  for rail in jukebox.rails {
-    expect rail.arms.map(arm => arm.id) == rail.lineup.carriages.map(carriage => carriage.arm)
-    for arm in rail.arms {
-      held = if arm.job?.carry is none { none } else { arm.job?.leg.record }
-      expect jukebox.first_in(:hand(arm.id)) == held
-    }
-  }
-}
-
-test "however the viewer meddles, every record comes home" (
-  layout: Layout,
-  seed: u8,
-  session: Session,
-) {
-  set_time_limit(120s)
-  var jukebox = Jukebox(layout)
-  request_at_random(edit jukebox, 25, seed)
-  run(edit jukebox, 3)
-  for (meddling, ticks) in session {
-    meddle(edit jukebox, meddling)
-    expect_every_record_accounted_for(jukebox)
-    for _ in 0..ticks { jukebox.step() }
-  }
-
-  while not is_at_rest(jukebox) {
-    run(edit jukebox, 1)
-    expect_every_record_accounted_for(jukebox)
-    expect jukebox.tick < 600 * ticks_per_second
-  }
-
-  expect jukebox.records.away.size == 0
-}

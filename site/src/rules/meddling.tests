@@ -1,0 +1,207 @@
+// A viewer draws, erases and brushes while the crowd keeps the arms busy.
+import random
+import shading { Vec2, direction, vec2 }
+import ./collection { Place }
+import ./crowd { Crowd }
+import ./jukebox { Jukebox, ticks_per_second }
+import ./layouts { Layout }
+import ./rail { Event }
+import ./requests
+import ./routes { Berth }
+import ./stops
+import ./wall { Deck, Record }
+
+type Meddling =
+  | lay(u8, u8, u8, u8)
+  | scribble
+  | add_arm(u8, u16)
+  | fill_with_arms(u8)
+  | remove_arm(u8, u8)
+  | remove_rail(u8)
+  | brush(Deck)
+  | brush_over_others(Deck)
+
+// Each meddling is followed by that many ticks.
+type Session = List<(Meddling, u8)> where it.size <= 12
+
+// `owed` is the viewer's own list of what they've asked for, and haven't yet heard to the end.
+data Visit { jukebox: Jukebox, crowd: Crowd?, rng: random.Rng, owed: Map<Record, Deck> = Map() }
+
+fn Visit.any_point(edit self) -> Vec2 {
+  (x, y) = @rng.float32_pair()
+  vec2(x, y) * wall.size
+}
+
+fn Visit.request(edit self, record: Record, deck: Deck) {
+  if not @jukebox.errands.has(record) { @owed[record] = deck }
+  @jukebox.request(record, deck, :viewer)
+}
+
+fn Visit.brush(edit self, deck: Deck) {
+  for _ in 0..5 { @request(Record.under(@any_point()) else continue, deck) }
+}
+
+// It bends one way and then another, and may loop or leave the wall.
+fn Visit.scribble(edit self) -> List<Vec2> {
+  var line: List<Vec2> = [@any_point()], (angle, bend) = @rng.normal32_pair()
+  for k in 0..10 + @rng.below(80) {
+    if k % 10 == 0 { bend = @rng.normal32_pair().0 }
+    angle += bend * 0.2
+    line.push(line[k] + direction(angle) * 20)
+  }
+
+  line
+}
+
+fn Visit.meddle(edit self, meddling: Meddling) {
+  count = @jukebox.rails.size
+  match meddling {
+    :lay(x, y, to_x, to_y) => {
+      _ = @jukebox.lay_rails([vec2(F32(x) * 6, F32(y) * 3), vec2(F32(to_x) * 6, F32(to_y) * 3)])
+    }
+    :scribble => {
+      line = @scribble()
+      _ = @jukebox.lay_rails(line)
+    }
+    :brush(deck) => @brush(deck)
+    :brush_over_others(deck) => {
+      taken = [@jukebox.requests.waiting.keys().last(), @jukebox.errands.keys().last()]
+      for record in taken { @request(record else continue, deck) }
+    }
+    _ if count == 0 => {}
+    :add_arm(rail, notch) => _ = @jukebox.add_arm(Berth { rail: Int(rail) % count, notch })
+    :fill_with_arms(rail) => {
+      while @jukebox.add_arm(Berth { rail: Int(rail) % count, notch: 0 }) {}
+    }
+    :remove_arm(rail, arm) => {
+      index = Int(rail) % count
+      @jukebox.remove_arm(index, Int(arm) % @jukebox.rails[index].arms.size)
+    }
+    :remove_rail(rail) => @jukebox.remove_rail(Int(rail) % count)
+  }
+}
+
+fn Visit.run(edit self, ticks: Int) {
+  for _ in 0..ticks {
+    if edit @crowd is some(listeners) { listeners.step(edit @jukebox) }
+    on_platters = @jukebox.records.away.filter((_, place) => place is :turntable(_, :platter))
+    @jukebox.step()
+    for event in @jukebox.events { @expect_hand_at_disc(event) }
+    for record, place in on_platters {
+      if @jukebox.records.place_of(record) != place and @owed.swap_remove(record) is some(deck) {
+        expect place == :turntable(deck, :platter)
+      }
+    }
+  }
+
+  @expect_every_record_accounted_for()
+  @expect_every_request_accounted_for()
+}
+
+fn Visit.expect_hand_at_disc(self, event: Event) {
+  record = event.leg.record
+  place = if event.deed is :picked_up(_) {
+    event.leg.from.place
+  } else {
+    @jukebox.records.place_of(record)
+  }
+
+  point = stops.resting_point(record, place)
+  for rail in @jukebox.rails {
+    index = rail.arms.find_where(arm => arm.id == event.arm) else continue
+    expect (rail.hand_point(index) - point).length() < 0.01 and event.at == point
+    expect rail.arms[index].hand.length() < if place is :turntable(_, _) { 191 } else { 107 }
+  }
+}
+
+// The collection can't know whether a hand or a ledge exists, or what an arm thinks it's holding.
+fn Visit.expect_every_record_accounted_for(self) {
+  hands = @jukebox.rails.flat_map(rail => rail.arms.map(arm => Place.hand(arm.id)))
+  holders = @jukebox.ledges() + hands
+  for record, place in @jukebox.records.away {
+    expect @jukebox.errands.has(record) and (place is :turntable(_, _) or holders.has(place))
+  }
+
+  for rail in @jukebox.rails {
+    expect not rail.arms.is_empty()
+    expect rail.arms.map(arm => arm.id) == rail.lineup.carriages.map(carriage => carriage.arm)
+    for arm in rail.arms {
+      held = if arm.job?.carry is none { none } else { arm.job?.leg.record }
+      expect @jukebox.first_in(:hand(arm.id)) == held
+    }
+  }
+}
+
+// The jukebox is to play just what the viewer is owed, each on the right turntable.
+fn Visit.expect_every_request_accounted_for(self) {
+  var to_play = Map<Record, Deck>()
+  for record, errand in @jukebox.errands {
+    if errand.asker == :viewer and not errand.is_played { to_play[record] = errand.deck }
+  }
+
+  for record, request in @jukebox.requests.waiting {
+    expect not @jukebox.errands.has(record)
+    if request.asker == :viewer {
+      to_play[record] = request.deck
+    } else {
+      expect request.is_in_reach
+    }
+  }
+
+  expect to_play == @owed
+}
+
+fn visit(layout: Layout, seed: Int, session: [(Meddling, u8)]) {
+  var viewer = Visit { jukebox: Jukebox(layout), crowd: Crowd(seed), rng: random.new(seed) }
+  for deck in Deck.all { viewer.brush(deck) }
+  viewer.run((3 + seed % 16) * ticks_per_second)
+  for (meddling, ticks) in session {
+    viewer.meddle(meddling)
+    viewer.run(0)
+    viewer.run(ticks)
+  }
+
+  viewer.crowd = none
+  deadline = viewer.jukebox.tick + 500 * ticks_per_second
+  while viewer.jukebox.errands.size > 0
+      or viewer.jukebox.requests.waiting.any((_, request) => request.is_in_reach) {
+    viewer.run(ticks_per_second)
+    expect viewer.jukebox.tick < deadline
+  }
+
+  expect viewer.jukebox.records.away.size == 0
+  for record, deck in viewer.owed {
+    expect not requests.is_in_reach(viewer.jukebox.routes, record, deck)
+  }
+}
+
+test "however the viewer meddles, every request in reach is played, and every record comes home" (
+  layout: Layout,
+  seed: u16,
+  session: Session,
+) {
+  set_time_limit(120s)
+  visit(layout, seed, session)
+}
+
+// Generated sessions are mostly short, and seldom build a tangle of rails.
+test "the same goes for a long visit, with many rails drawn freehand" (layout: Layout, seed: u16) {
+  set_time_limit(120s)
+  var rng = random.new(seed)
+  session = List.filled_by(40, _ => {
+    (rail, deck) = (u8(rng.below(256)), Deck.all[rng.below(5)])
+    meddling: Meddling = match rng.below(12) {
+      0 => :add_arm(rail, u16(rng.below(9000)))
+      1 => :fill_with_arms(rail)
+      2 | 3 => :remove_arm(rail, u8(rng.below(256)))
+      4 => :remove_rail(rail)
+      5 | 6 => :brush(deck)
+      7 => :brush_over_others(deck)
+      else => :scribble
+    }
+
+    (meddling, u8(rng.below(4) * rng.below(80)))
+  })
+
+  visit(layout, seed, session)
+}
