@@ -14,7 +14,9 @@ fn Request.can_wait(self) -> Bool { @is_in_reach or @asker == :viewer }
 
 pub type Requests { pub readonly waiting: Map<Record, Request> = Map() }
   // The viewer is never asked for more rail on the crowd's account.
-  claim every _, request in @waiting { if request.asker == :crowd { request.is_in_reach } }
+  claim every _, request in @waiting {
+    if request.asker == :crowd { request.is_in_reach }
+  }
   claim @waiting.size <= 2000
 
 pub fn Requests.new() -> Requests { Requests {} }
@@ -43,7 +45,10 @@ pub fn Requests.add(edit self, record: Record, request: Request) {
 pub fn Requests.take_oldest(edit self, is_wanted: fn(Request) -> Bool) -> (Record, Request)? {
   spec before = old @waiting
   claim (result is none) == every _, request in before { not is_wanted(request) }
-  claim if result is some((record, request)) { before.get(record) == request and is_wanted(request) }
+  claim if result is some((record, request)) {
+    before.get(record) == request and is_wanted(request)
+  }
+
   claim result?.0 == before.entry_list().first_where(entry => is_wanted(entry.value))?.key
   claim @waiting.size == before.size - Int(result is not none)
   claim every record: Record {
@@ -67,13 +72,14 @@ fn Requests.oldest(self, is_wanted: fn(Request) -> Bool) -> (Record, Request)? {
 pub fn Requests.review_reach(edit self, routes: Routes) {
   // The viewer's requests all stand. The crowd's stand if they can still be fetched.
   claim every record, request in old @waiting {
-    @waiting.get(record) == if is_in_reach(routes, record, request.deck) {
-      some(Request { ..request, is_in_reach: true })
-    } else if request.asker == :viewer {
-      some(Request { ..request, is_in_reach: false })
-    } else {
-      none
-    }
+    @waiting.get(record)
+      == if is_in_reach(routes, record, request.deck) {
+        some(Request { ..request, is_in_reach: true })
+      } else if request.asker == :viewer {
+        some(Request { ..request, is_in_reach: false })
+      } else {
+        none
+      }
   }
 
   claim every record, _ in @waiting { (old @waiting).has(record) }

@@ -4,6 +4,8 @@
 import ./lineup { gap }
 import ./traffic
 
+part proofs/scheduler
+
 // About how long it takes to reach for a disc or to put one down.
 pub const handling_ticks = 14
 
@@ -33,8 +35,28 @@ pub data Relay { ledge: Int, next_arm: Int, ticks: Int }
 // An estimate is none if there's no such way.
 pub data Decision { direct_ticks: Int?, relay: Relay?, is_relayed: Bool }
 
+// There's a ledge in every stretch of the rail that's this many notches long.
+pub spec fn has_ledge_every(stretch: Int, ledges: [Int], length: Int) -> Bool {
+  ledges.size > 0
+    and ledges[0] <= stretch
+    and (every k in 1..ledges.size { ledges[k] - ledges[k - 1] <= stretch })
+    and length - ledges[ledges.size - 1] <= stretch
+}
+
+// The disc starts and ends on the rail, and the arms leave enough slack for each two neighbors to
+// have a ledge that both can get to.
+pub spec fn Situation.has_slack(self) -> Bool {
+  0 <= @carrier < @arms.size
+    and @homes.size == @arms.size
+    and @carrier * gap <= @arms[@carrier].notch <= @length - (@arms.size - 1 - @carrier) * gap
+    and 0 <= @to <= @length
+    and (@arms.size == 1 or has_ledge_every(@length - @arms.size * gap, @ledges, @length))
+}
+
 pub fn Situation.decide(self) -> Decision {
   require 0 <= @carrier < @arms.size and @homes.size == @arms.size
+
+  spec next = @carrier + (if @to < @arms[@carrier].notch { -1 } else { 1 })
 
   // The sooner estimate wins, and a tie saves the handover.
   claim result.is_relayed == match (result.relay, result.direct_ticks) {
@@ -46,12 +68,24 @@ pub fn Situation.decide(self) -> Decision {
   // Carrying is considered just when the other arms have room to get out of the way.
   claim (result.direct_ticks is not none) == @can_stand(@carrier, @to)
 
+  // Relaying is considered whenever there's a next arm, and a ledge on the way for both to get to.
+  claim if @has_slack() and 0 <= next < @arms.size and result.relay is none {
+    every ledge in @ledges {
+      not (@can_stand(@carrier, ledge)
+        and @can_stand(next, ledge)
+        and (@to - ledge) * (next - @carrier) > 0)
+    }
+  }
+
+  // So there's always one way or the other.
+  claim if @has_slack() { result.is_relayed or result.direct_ticks is not none }
+
   // A relay never strands a disc or sends it back. It goes to the very next arm on the way, by a
   // ledge that both can get to, and that isn't past where the disc is wanted.
   claim if result.relay is some(relay) {
     0 <= relay.ledge < @ledges.size
       and 0 <= relay.next_arm < @arms.size
-      and relay.next_arm == @carrier + (if @to < @arms[@carrier].notch { -1 } else { 1 })
+      and relay.next_arm == next
       and @can_stand(@carrier, @ledges[relay.ledge])
       and @can_stand(relay.next_arm, @ledges[relay.ledge])
       and (if relay.next_arm > @carrier {
@@ -62,6 +96,7 @@ pub fn Situation.decide(self) -> Decision {
   }
 
   start = Holder { arm: @carrier, notch: @arms[@carrier].notch, since: 0 }
+  proof someone_takes_it_on(self, @carrier)
   (direct_ticks, relay) = (@estimate_direct(start), @estimate_relay(start))
   is_relayed = if relay is some(way) {
     way.ticks < (direct_ticks else (way.ticks + 1))
@@ -74,8 +109,14 @@ pub fn Situation.decide(self) -> Decision {
 
 // The arm that could soonest have its hand on a disc at `to`, whoever the carrier is.
 pub fn Situation.soonest_to_fetch(self) -> Int? {
-  List
-    .filled_by(@arms.size, arm => arm)
+  claim if result is some(arm) { 0 <= arm < @arms.size and @can_stand(arm, @to) }
+
+  // No part of a rail is beyond all of its arms.
+  claim if @has_slack() { result is not none }
+
+  indexes = List.filled_by(@arms.size, arm => arm)
+  prove if @has_slack() { @can_stand(indexes[min(@to / gap, @arms.size - 1)], @to) }
+  indexes
     .filter(arm => @can_stand(arm, @to))
     .min_by(
       arm => @put_down_time(Holder { arm, notch: @arms[arm].notch, since: @arms[arm].free_in }, @to)
@@ -125,7 +166,12 @@ fn Situation.estimate_relay(self, start: Holder) -> Relay? {
   first_ledge = try @handover_ledge(start)
   var holder = @after_handover(start, first_ledge), endings = List<Int>()
   loop {
+    invariant if @has_slack() and start.arm == @carrier {
+      0 <= holder.arm < @arms.size and not @has_overshot(holder.arm)
+    }
+
     if @estimate_direct(holder) is some(ticks) { endings.push(ticks) }
+    proof someone_takes_it_on(self, holder.arm)
     ledge = @handover_ledge(holder) else break
     holder = @after_handover(holder, ledge)
   }
