@@ -21,11 +21,26 @@ const no_way = 1_000_000_000
 // A place on one of the rails, which are numbered in the order of their tracks.
 pub data Berth { rail: Int, notch: Int }
 
+spec fn Berth.is_on(self, tracks: [Track]) -> Bool {
+  0 <= @rail < tracks.size and 0 <= @notch <= tracks[@rail].length()
+}
+
 pub data Junction { ledge: Place, berths: List<Berth> }
 
-pub type Routes { tracks: List<Track>, pub readonly junctions: List<Junction> }
+spec fn Junction.is_on(self, tracks: [Track]) -> Bool {
+  @ledge is :ledge(_, _) and every berth in @berths { berth.is_on(tracks) }
+}
+
+pub type Routes { pub readonly tracks: List<Track>, pub readonly junctions: List<Junction> }
+  claim every junction in @junctions { junction.is_on(@tracks) }
+
+pub spec fn Routes.has_junction_at(self, place: Place) -> Bool {
+  any junction in @junctions { junction.ledge == place }
+}
 
 pub fn Routes.new(take tracks: List<Track>) -> Routes {
+  claim identical(result.tracks, tracks)
+
   var junctions = List<Junction>()
   for second in 0..tracks.size {
     for first in 0..second { junctions.append(junctions_between(tracks, first, second)) }
@@ -36,6 +51,8 @@ pub fn Routes.new(take tracks: List<Track>) -> Routes {
 
 // The narrowest crossings come first, and each keeps others from being built near it.
 fn junctions_between(tracks: [Track], first: Int, second: Int) -> List<Junction> {
+  claim every junction in result { junction.is_on(tracks) }
+
   var junctions = List<Junction>()
   for start in tracks[first].points.sorted_by(
     point => tracks[second].nearest(point).distance.to_int_clamped()
@@ -59,6 +76,8 @@ fn junctions_between(tracks: [Track], first: Int, second: Int) -> List<Junction>
 // ## What can be reached
 
 pub fn Routes.berths_within(self, distance: F32, point: Vec2) -> List<Berth> {
+  claim every berth in result { berth.is_on(@tracks) }
+
   var berths = List<Berth>()
   for rail, laid in @tracks {
     nearest = laid.nearest(point)
@@ -75,6 +94,8 @@ pub fn Routes.serves(self, rail: Int, deck: Deck) -> Bool {
 }
 
 fn Routes.berths_for(self, record: Record, place: Place) -> List<Berth> {
+  claim every berth in result { berth.is_on(@tracks) }
+
   point = stops.resting_point(record, place)
   match place {
     :turntable(deck, _) =>
@@ -90,10 +111,24 @@ fn Routes.berths_for(self, record: Record, place: Place) -> List<Berth> {
 // A place that a disc could be sent to, and how far it would then have left to go.
 data Waypoint { place: Place, berths: List<Berth>, cost: Int }
 
+spec fn Routes.can_lead_to(self, goal: Place, waypoint: Waypoint) -> Bool {
+  (waypoint.place == goal or @has_junction_at(waypoint.place))
+    and every berth in waypoint.berths { berth.is_on(@tracks) }
+}
+
 data Hop { from: Berth, to: Stop, cost: Int }
 
 // The first leg from one place to another, and the rail that it runs along.
 pub fn Routes.next_leg(self, record: Record, from: Place, goal: Place) -> (Int, Leg)? {
+  // A leg starts where the record is, stays on its rail, and ends at the goal or at a junction.
+  claim if result is some((rail, leg)) {
+    leg.record == record
+      and leg.from.place == from
+      and (leg.to.place == goal or @has_junction_at(leg.to.place))
+      and Berth { rail, notch: leg.from.notch }.is_on(@tracks)
+      and Berth { rail, notch: leg.to.notch }.is_on(@tracks)
+  }
+
   berths = @berths_for(record, from)
   if berths.is_empty() { return none }
   hop = try best_hop(berths, @waypoints_to(record, goal).filter(waypoint => waypoint.place != from))
@@ -102,6 +137,8 @@ pub fn Routes.next_leg(self, record: Record, from: Place, goal: Place) -> (Int, 
 
 // This is Dijkstra's search, outward from the goal.
 fn Routes.waypoints_to(self, record: Record, goal: Place) -> List<Waypoint> {
+  claim every waypoint in result { @can_lead_to(goal, waypoint) }
+
   var settled: List<Waypoint> = [
     Waypoint { place: goal, berths: @berths_for(record, goal), cost: 0 },
   ]
@@ -112,6 +149,9 @@ fn Routes.waypoints_to(self, record: Record, goal: Place) -> List<Waypoint> {
   })
 
   loop {
+    invariant every waypoint in settled { @can_lead_to(goal, waypoint) }
+    invariant every waypoint in others { @can_lead_to(goal, waypoint) }
+
     for edit other in others {
       if best_hop(other.berths, settled[settled.size - 1..]) is some(hop) {
         other.cost = min(other.cost, hop.cost)
@@ -126,6 +166,13 @@ fn Routes.waypoints_to(self, record: Record, goal: Place) -> List<Waypoint> {
 }
 
 fn best_hop(berths: [Berth], waypoints: [Waypoint]) -> Hop? {
+  claim if result is some(hop) {
+    berths.has(hop.from) and any waypoint in waypoints {
+      waypoint.place == hop.to.place
+        and waypoint.berths.has(Berth { rail: hop.from.rail, notch: hop.to.notch })
+    }
+  }
+
   var best: Hop? = none
   for from in berths {
     for waypoint in waypoints {

@@ -23,6 +23,8 @@ pub fn Track.heading_at(self, notch: Int) -> Vec2 {
 }
 
 pub fn Track.nearest(self, point: Vec2) -> Nearest {
+  claim 0 <= result.notch <= @length()
+
   var notch: F32 = 0, least_squared = F32.max_value()
   for index in 0..@points.size - 1 {
     (span, offset) = (@points[index + 1] - @points[index], point - @points[index])
