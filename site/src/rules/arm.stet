@@ -2,6 +2,7 @@
 import shading { Vec2, smoothstep }
 import ./scheduler { Decision, Forecast, handling_ticks, travel_ticks }
 import ./stops { Leg, Stop }
+import ./wall { Record }
 
 // How far from its carriage an arm holds its hand while it travels.
 const tucked_reach = 25
@@ -35,6 +36,10 @@ pub data Arm {
 }
 
 pub fn Arm.is_idle(self) -> Bool { @job is none and @promised.is_empty() }
+
+pub fn Arm.is_holding(self, record: Record) -> Bool {
+  @job is some(job) and job.carry is not none and job.leg.record == record
+}
 
 pub fn Arm.forecast(self, notch: Int) -> Forecast {
   var forecast = Forecast { notch }

@@ -44,17 +44,21 @@ pub type Jukebox {
 }
 
 pub fn Jukebox.new(layout: Layout) -> Jukebox {
-  var jukebox = Jukebox {}
-  for line in layout.strokes() { jukebox.add_rails(line) }
-  jukebox.routes = Routes(jukebox.tracks())
+  var jukebox = Jukebox {}, rails = List<Rail>()
+  for line in layout.strokes() { jukebox.add_rails(edit rails, line) }
+  jukebox.change_rails(rails)
   jukebox
 }
 
-pub fn Jukebox.tracks(self) -> List<Track> { @rails.map(rail => rail.track) }
+pub fn Jukebox.tracks(self) -> List<Track> { tracks_of(@rails) }
 
-pub fn Jukebox.ledges(self) -> List<Place> {
-  @rails.flat_map(rail => rail.ledges.map(ledge => ledge.place))
-    + @routes.junctions.map(junction => junction.ledge)
+fn tracks_of(rails: [Rail]) -> List<Track> { rails.map(rail => rail.track) }
+
+pub fn Jukebox.ledges(self) -> List<Place> { ledges_of(@rails, @routes) }
+
+fn ledges_of(rails: [Rail], routes: Routes) -> List<Place> {
+  rails.flat_map(rail => rail.ledges.map(ledge => ledge.place))
+    + routes.junctions.map(junction => junction.ledge)
 }
 
 pub fn Jukebox.point_of(self, record: Record) -> Vec2 {
@@ -98,8 +102,8 @@ pub fn Jukebox.request(edit self, record: Record, deck: Deck, asker: Asker) {
   @requests.add(record, Request { deck, asker, since: @tick, is_in_reach })
 }
 
-fn Jukebox.add_rails(edit self, line: [Vec2]) {
-  for laid in stroke.tracks_along(line, @tracks()) {
+fn Jukebox.add_rails(edit self, edit rails: List<Rail>, line: [Vec2]) {
+  for laid in stroke.tracks_along(line, tracks_of(rails)) {
     var rail = Rail(laid)
     crew = laid.length().ceil_div(notches_per_arm)
     for k in 0..crew {
@@ -107,24 +111,25 @@ fn Jukebox.add_rails(edit self, line: [Vec2]) {
       _ = rail.add_arm(@arms_made, laid.length() * (2 * k + 1) / (2 * crew))
     }
 
-    @rails.push(rail)
+    rails.push(rail)
   }
 }
 
 // Returns false if no part of the line had room for a rail.
 pub fn Jukebox.lay_rails(edit self, line: [Vec2]) -> Bool {
-  (count, holders) = (@rails.size, @holders())
-  @add_rails(line)
-  if @rails.size == count { return false }
-  @replan(holders)
+  var rails = @rails
+  @add_rails(edit rails, line)
+  if rails.size == @rails.size { return false }
+  @change_rails(rails)
   true
 }
 
 // Returns false if the rail is full.
 pub fn Jukebox.add_arm(edit self, berth: Berth) -> Bool {
+  ledges = @ledges()
   if not @rails[berth.rail].add_arm(@arms_made + 1, berth.notch) { return false }
   @arms_made += 1
-  @rails[berth.rail].abandon_plans([])
+  @rails[berth.rail].abandon_plans(ledges)
   for record, edit errand in @errands {
     if errand.rail == berth.rail and @records.place_of(record) is not :hand(_) {
       errand.rail = none
@@ -137,37 +142,44 @@ pub fn Jukebox.add_arm(edit self, berth: Berth) -> Bool {
 // A rail goes with its last arm.
 pub fn Jukebox.remove_arm(edit self, rail: Int, index: Int) {
   if @rails[rail].arms.size == 1 { return @remove_rail(rail) }
-  holders = @holders()
-  @rails[rail].remove_arm(index)
-  @replan(holders)
+  var rails = @rails
+  rails[rail].remove_arm(index)
+  @change_rails(rails)
 }
 
 pub fn Jukebox.remove_rail(edit self, rail: Int) {
-  holders = @holders()
-  @rails.remove(rail)
-  @replan(holders)
+  var rails = @rails
+  rails.remove(rail)
+  @change_rails(rails)
 }
 
-// All the hands and ledges.
-fn Jukebox.holders(self) -> List<Place> {
-  @ledges() + @rails.flat_map(rail => rail.arms.map(arm => Place.hand(arm.id)))
-}
-
-// Has every errand find its way afresh, now that the rails have changed.
-fn Jukebox.replan(edit self, holders_before: [Place]) {
-  @routes = Routes(@tracks())
+// Puts these rails in place of the old ones, and has every errand find its way afresh.
+fn Jukebox.change_rails(edit self, take rails: List<Rail>) {
+  @routes = Routes(tracks_of(rails))
   @requests.review_reach(@routes)
-  holders = @holders()
-  gone = holders_before.filter(place => not holders.has(place))
-  for record, place in copy @records.away {
-    if gone.has(place) { @call_off(record) }
+  ledges = ledges_of(rails, @routes)
+  for edit rail in rails { rail.abandon_plans(ledges) }
+
+  for record, edit errand in @errands {
+    errand.rail = rails.find_where(rail => rail.arms.any(arm => arm.is_holding(record)))
   }
 
-  for _, edit errand in @errands { errand.rail = none }
-  for index, edit rail in @rails {
-    rail.abandon_plans(gone)
-    for job in rail.arms.filter_map(arm => arm.job) { @errands[job.leg.record].rail = index }
+  var dropped = List<Record>()
+  for record, place in copy @records.away {
+    is_gone = match place {
+      :hand(id) => not rails.any(rail => rail.has_arm(id))
+      :ledge(_, _) => not ledges.has(place)
+      else => false
+    }
+
+    if is_gone {
+      @records.reshelve(record)
+      dropped.push(record)
+    }
   }
+
+  @rails = rails
+  for record in dropped { @call_off(record) }
 }
 
 // A record that has lost its holder or its way goes straight back to its slot. If it hasn't been

@@ -53,6 +53,8 @@ fn ledges_beside(track: Track) -> List<Stop> {
   })
 }
 
+pub fn Rail.has_arm(self, id: Int) -> Bool { @arms.any(arm => arm.id == id) }
+
 pub fn Rail.carriage_point(self, index: Int) -> Vec2 { @track.point_at(@lineup.notch_of(index)) }
 
 pub fn Rail.hand_point(self, index: Int) -> Vec2 { @carriage_point(index) + @arms[index].hand }
@@ -83,8 +85,8 @@ pub fn Rail.remove_arm(edit self, index: Int) {
 }
 
 // Forgets every leg but those whose discs are in hand. For those the scheduler decides afresh, and
-// one whose end has gone is taken to the nearest ledge.
-pub fn Rail.abandon_plans(edit self, gone: [Place]) {
+// one that was bound for a ledge that's no longer among `all_ledges` is taken to the nearest.
+pub fn Rail.abandon_plans(edit self, all_ledges: [Place]) {
   @pending.clear()
   var in_hand = List<(Int, Leg)>()
   for index, edit arm in @arms {
@@ -93,7 +95,8 @@ pub fn Rail.abandon_plans(edit self, gone: [Place]) {
   }
 
   for (index, leg) in in_hand {
-    to = if gone.has(leg.to.place) { @ledge_nearest(@lineup.notch_of(index)) } else { leg.to }
+    is_gone = leg.to.place is :ledge(_, _) and not all_ledges.has(leg.to.place)
+    to = if is_gone { @ledge_nearest(@lineup.notch_of(index)) } else { leg.to }
     _ = @carry(index, Leg { ..leg, to })
   }
 }
