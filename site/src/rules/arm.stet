@@ -35,6 +35,10 @@ pub data Arm {
   promised: List<Leg> = [],
 }
 
+pub spec fn Arm.has_legs_within(self, length: Int) -> Bool {
+  (if @job is some(job) { job.leg.fits(length) }) and every leg in @promised { leg.fits(length) }
+}
+
 pub fn Arm.is_idle(self) -> Bool { @job is none and @promised.is_empty() }
 
 pub fn Arm.is_holding(self, record: Record) -> Bool {

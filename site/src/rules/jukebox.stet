@@ -42,6 +42,9 @@ pub type Jukebox {
   pub readonly tick: Int = 0,
   arms_made: Int = 0,
 }
+  // The routes are for these very rails.
+  claim @routes.tracks.size == @rails.size
+  claim every index, rail in @rails { identical(rail.track, @routes.tracks[index]) }
 
 pub fn Jukebox.new(layout: Layout) -> Jukebox {
   var jukebox = Jukebox {}, rails = List<Rail>()

@@ -70,3 +70,16 @@ pub fn Lineup.remove(edit self, index: Size) {
 
   @carriages.remove(index)
 }
+
+// A carriage is never so near an end of the rail that those beyond it wouldn't fit.
+pub proof fn leaves_room_for_others(lineup: Lineup, index: Int) {
+  require 0 <= index < lineup.carriages.size
+  claim index * gap
+    <= lineup.carriages[index].notch
+    <= lineup.length - (lineup.carriages.size - 1 - index) * gap
+
+  prove every k in 0..lineup.carriages.size { k * gap <= lineup.carriages[k].notch }
+  prove every k in 0..lineup.carriages.size {
+    lineup.carriages[lineup.carriages.size - 1 - k].notch <= lineup.length - k * gap
+  }
+}

@@ -3,6 +3,7 @@ import shading { Vec2 }
 import ./arm { Arm, Carry, Job }
 import ./collection { Collection, Place }
 import ./demand { Demand }
+import ./impossible { impossible }
 import ./lineup { Carriage, Lineup, gap }
 import ./scheduler { Decision, Forecast, Situation }
 import ./stops { Leg, Stop }
@@ -25,7 +26,7 @@ pub data Event { deed: Deed, arm: Int, leg: Leg, at: Vec2 }
 
 data Booking { leg: Leg, waited: Int = 0 }
 
-// `arms` is in the order of the lineup's carriages. `pending` has the legs that no arm has yet.
+// `pending` has the legs that no arm has yet.
 pub type Rail {
   pub readonly track: Track,
   pub readonly ledges: List<Stop>,
@@ -35,6 +36,31 @@ pub type Rail {
   demand: Demand,
   tickets: Int = 0,
 }
+  // Each arm rides on its own carriage, so the arms keep the lineup's order and distance.
+  claim @lineup.length == @track.length() and @arms.size == @lineup.carriages.size
+  claim every index, arm in @arms { arm.id == @lineup.carriages[index].arm }
+
+  // There's room, and there are ledges enough, for a disc to get from any notch to any other.
+  claim @arms.size * demand.elbow_room <= @lineup.length
+  claim scheduler.has_ledge_every(
+    ledge_spacing + 1,
+    @ledges.map(ledge => ledge.notch),
+    @lineup.length,
+  )
+  claim every ledge in @ledges { 0 <= ledge.notch <= @lineup.length }
+  claim every booking in @pending { booking.leg.fits(@lineup.length) }
+  claim every arm in @arms { arm.has_legs_within(@lineup.length) }
+
+  // An arm that has a disc is bound for where the scheduler decided.
+  claim every arm in @arms {
+    if arm.job is some(job) and job.carry is some(carry) {
+      if carry.decision.is_relayed {
+        carry.decision.relay is some(relay) and @ledges.get(relay.ledge) == carry.drop
+      } else {
+        carry.drop == job.leg.to
+      }
+    }
+  }
 
 pub fn Rail.new(track: Track) -> Rail {
   length = track.length()
@@ -43,6 +69,13 @@ pub fn Rail.new(track: Track) -> Rail {
 
 // Ledges take turns on the two sides of a track, wherever there's room on both.
 fn ledges_beside(track: Track) -> List<Stop> {
+  claim scheduler.has_ledge_every(
+    ledge_spacing + 1,
+    result.map(ledge => ledge.notch),
+    track.length(),
+  )
+  claim every ledge in result { 0 <= ledge.notch <= track.length() }
+
   count = track.length().ceil_div(ledge_spacing)
   List.filled_by(count, k => {
     notch = track.length() * (2 * k + 1) / (2 * count)
@@ -102,13 +135,15 @@ pub fn Rail.abandon_plans(edit self, all_ledges: [Place]) {
 }
 
 fn Rail.ledge_nearest(self, notch: Int) -> Stop {
-  @ledges.min_by(ledge => (ledge.notch - notch).abs()) else panic("every rail has a ledge")
+  @ledges.min_by(ledge => (ledge.notch - notch).abs()) else impossible("every rail has a ledge")
 }
 
 // ## Working
 
 // Handovers don't count as demand. Arms that were bunched would make more of them, and bunch more.
 pub fn Rail.book(edit self, leg: Leg) {
+  proved require leg.fits(@lineup.length)
+
   @pending.push(Booking { leg })
   for third in 0..=3 {
     @demand.note(leg.from.notch + (leg.to.notch - leg.from.notch) * third / 3)
@@ -219,15 +254,19 @@ fn Rail.grip_or_let_go(edit self, index: Int, edit records: Collection) -> Event
 
 // Sets off with a disc in the way that the scheduler chooses. The arm has no job till then.
 fn Rail.carry(edit self, index: Int, leg: Leg) -> Decision {
+  proved require 0 <= index < @arms.size and leg.fits(@lineup.length)
+
   var situation = @situation(index, leg.to.notch)
   situation.arms[index] = Forecast { notch: @lineup.notch_of(index) }
+  proof lineup.leaves_room_for_others(@lineup, index)
+  prove situation.has_slack()
   decision = situation.decide()
   var drop = leg.to
   if decision.is_relayed and decision.relay is some(relay) {
     drop = @ledges[relay.ledge]
     @arms[relay.next_arm].promised.push(Leg { ..leg, from: drop })
   } else if decision.direct_ticks is none {
-    panic("a rail's capacity leaves a way for every disc")
+    impossible("a rail's capacity leaves a way for every disc")
   }
 
   @tickets += 1

@@ -9,6 +9,10 @@ pub data Stop { place: Place, notch: Int }
 // The part of a record's journey that runs along one rail.
 pub data Leg { record: Record, from: Stop, to: Stop }
 
+pub spec fn Leg.fits(self, length: Int) -> Bool {
+  0 <= @from.notch <= length and 0 <= @to.notch <= length
+}
+
 pub fn ledge_at(point: Vec2) -> Place {
   :ledge(point.x.round().to_int_clamped(), point.y.round().to_int_clamped())
 }
