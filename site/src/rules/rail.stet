@@ -86,6 +86,13 @@ fn ledges_beside(track: Track) -> List<Stop> {
   })
 }
 
+// The arms on each side of this one would still fit on the rail, if it stood at `notch`.
+spec fn Rail.can_stand(self, index: Int, notch: Int) -> Bool {
+  index * gap <= notch and notch + (@arms.size - 1 - index) * gap <= @lineup.length
+}
+
+pub spec fn Rail.crew(self) -> [Int] { @arms.map(arm => arm.id) }
+
 pub fn Rail.has_arm(self, id: Int) -> Bool { @arms.any(arm => arm.id == id) }
 
 pub fn Rail.carriage_point(self, index: Int) -> Vec2 { @track.point_at(@lineup.notch_of(index)) }
@@ -103,16 +110,26 @@ pub fn Rail.capacity(self) -> Int { @lineup.length / demand.elbow_room }
 // Adds an arm in the free spot that's nearest to `notch`, unless the rail is full. Like removing
 // one, that changes where the others can stand, so call `abandon_plans` afterward.
 pub fn Rail.add_arm(edit self, id: Int, notch: Int) -> Bool {
+  spec crew = old @crew()
+  claim if result {
+    any at in 0..=crew.size { @crew() == crew[..at] + [id] + crew[at..] }
+  } else {
+    identical(self, old self)
+  }
+
   if @arms.size >= @capacity() { return false }
   beside_others = @lineup.carriages.flat_map(other => [other.notch - gap, other.notch + gap])
   spots = (beside_others + [notch]).filter(spot => @lineup.has_room_at(spot))
   nearest = spots.min_by(spot => (spot - notch).abs()) else return false
   index = @lineup.add(Carriage { arm: id, notch: nearest }) else return false
   @arms.insert(index, Arm { id })
+  prove @crew() == crew[..index] + [id] + crew[index..]
   true
 }
 
 pub fn Rail.remove_arm(edit self, index: Int) {
+  claim @crew() == (old @crew()).without(index)
+
   @lineup.remove(index)
   @arms.remove(index)
 }
@@ -120,6 +137,8 @@ pub fn Rail.remove_arm(edit self, index: Int) {
 // Forgets every leg but those whose discs are in hand. For those the scheduler decides afresh, and
 // one that was bound for a ledge that's no longer among `all_ledges` is taken to the nearest.
 pub fn Rail.abandon_plans(edit self, all_ledges: [Place]) {
+  claim @crew() == old @crew()
+
   @pending.clear()
   var in_hand = List<(Int, Leg)>()
   for index, edit arm in @arms {
@@ -151,6 +170,9 @@ pub fn Rail.book(edit self, leg: Leg) {
 }
 
 pub fn Rail.step(edit self, edit records: Collection, edit events: List<Event>) {
+  // No arm passes another.
+  claim @crew() == old @crew()
+
   @hand_out_legs()
   @keep_promises(records)
   @move_carriages()
@@ -225,6 +247,10 @@ fn Rail.move_carriages(edit self) {
 
 // Returns true when the hand has just got to its stop.
 fn Rail.move_hand(edit self, index: Int) -> Bool {
+  claim if result {
+    @arms[index].job is some(job) and job.stop().notch == @lineup.notch_of(index)
+  }
+
   (notch, carriage) = (@lineup.notch_of(index), @carriage_point(index))
   edit arm = @arms[index]
   if arm.job is some(job) and job.stop().notch == notch and not arm.is_backing {
@@ -236,6 +262,11 @@ fn Rail.move_hand(edit self, index: Int) -> Bool {
 }
 
 fn Rail.grip_or_let_go(edit self, index: Int, edit records: Collection) -> Event {
+  // A disc is put down just where the scheduler had it sent.
+  claim if (old @arms)[index].job is some(job) and job.carry is some(carry) {
+    records.place_of(job.leg.record) == carry.drop.place
+  }
+
   job = @arms[index].job.take() else panic("an arm only reaches for a job")
   (arm, leg, stop) = (@arms[index].id, job.leg, job.stop())
   if job.carry is none {
@@ -252,15 +283,42 @@ fn Rail.grip_or_let_go(edit self, index: Int, edit records: Collection) -> Event
   }
 }
 
+// What the scheduler makes of it, if this arm has just picked up a disc that's wanted at `to`.
+fn Rail.consult_scheduler(self, index: Int, to: Int) -> Decision {
+  proved require 0 <= index < @arms.size and 0 <= to <= @lineup.length
+
+  var situation = @situation(index, to)
+  situation.arms[index] = Forecast { notch: @lineup.notch_of(index) }
+  proof lineup.leaves_room_for_others(@lineup, index)
+  prove situation.has_slack()
+  situation.decide()
+}
+
 // Sets off with a disc in the way that the scheduler chooses. The arm has no job till then.
 fn Rail.carry(edit self, index: Int, leg: Leg) -> Decision {
   proved require 0 <= index < @arms.size and leg.fits(@lineup.length)
 
-  var situation = @situation(index, leg.to.notch)
-  situation.arms[index] = Forecast { notch: @lineup.notch_of(index) }
-  proof lineup.leaves_room_for_others(@lineup, index)
-  prove situation.has_slack()
-  decision = situation.decide()
+  spec before = old self
+  spec next = index + (if leg.to.notch < before.lineup.notch_of(index) { -1 } else { 1 })
+  claim result == before.consult_scheduler(index, leg.to.notch)
+  claim @arms[index].job is some(job) and job.leg == leg and job.carry?.decision == result
+
+  // The arm is never sent where the others leave it no room to stand.
+  claim @arms[index].job is some(job) and @can_stand(index, job.stop().notch)
+
+  // A disc is never left on a ledge for nobody. The next arm is told to take it on from there.
+  claim if result.is_relayed {
+    @arms[index].job is some(job)
+      and 0 <= next < @arms.size
+      and @can_stand(next, job.stop().notch)
+      and @arms[next].promised == before.arms[next].promised + [Leg { ..leg, from: job.stop() }]
+  }
+
+  claim every k, arm in @arms {
+    (result.is_relayed and k == next) or arm.promised == before.arms[k].promised
+  }
+
+  decision = @consult_scheduler(index, leg.to.notch)
   var drop = leg.to
   if decision.is_relayed and decision.relay is some(relay) {
     drop = @ledges[relay.ledge]
