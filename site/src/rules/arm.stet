@@ -1,5 +1,6 @@
 // One robot arm: the work that it has, and how its hand moves. Its rail moves its carriage.
 import shading { Vec2, smoothstep }
+import ./collection { Collection }
 import ./scheduler { Decision, Forecast, handling_ticks, travel_ticks }
 import ./stops { Leg, Stop }
 import ./wall { Record }
@@ -35,14 +36,10 @@ pub data Arm {
   promised: List<Leg> = [],
 }
 
-pub spec fn Arm.has_legs_within(self, length: Int) -> Bool {
-  (if @job is some(job) { job.leg.fits(length) }) and every leg in @promised { leg.fits(length) }
-}
-
 pub fn Arm.is_idle(self) -> Bool { @job is none and @promised.is_empty() }
 
-pub fn Arm.is_holding(self, record: Record) -> Bool {
-  @job is some(job) and job.carry is not none and job.leg.record == record
+pub fn Arm.held(self) -> Record? {
+  if @job?.carry is none { none } else { @job?.leg.record }
 }
 
 pub fn Arm.forecast(self, notch: Int) -> Forecast {
@@ -82,4 +79,27 @@ pub fn Arm.tuck_in(edit self, carriage: Vec2, heading: Vec2) {
   leaning = if next_point is some(point) { point - carriage } else { @hand }
   side: F32 = if leaning.dot(heading.perpendicular()) < 0 { -1 } else { 1 }
   @hand = @hand.mix(heading.perpendicular() * (side * tucked_reach), 0.14)
+}
+
+// ## Words for claims
+
+pub spec fn Arm.has_legs_within(self, length: Int) -> Bool {
+  (if @job is some(job) { job.leg.fits(length) }) and every leg in @promised { leg.fits(length) }
+}
+
+// How many of its legs are for this record. One that it's relaying counts as the next arm's.
+pub spec fn Arm.legs_for(self, record: Record) -> Int {
+  is_its_job =
+    @job is some(job) and job.leg.record == record and job.carry?.decision.is_relayed != true
+  Int(is_its_job) + @promised.count(leg => leg.record == record)
+}
+
+// Its hand has just what it thinks it has, and a disc that it has set out for is there.
+pub spec fn Arm.agrees_with(self, records: Collection) -> Bool {
+  (every record: Record {
+    (records.place_of(record) == :hand(@id)) == (@held() == record)
+  })
+    and if @job is some(job) and job.carry is none {
+      records.place_of(job.leg.record) == job.leg.from.place
+    }
 }

@@ -3,6 +3,7 @@
 import shading { Vec2 }
 import ./arm { Job }
 import ./collection { Collection, Place }
+import ./impossible { impossible }
 import ./layouts { Layout }
 import ./rail { Event, Rail }
 import ./requests { Asker, Request, Requests }
@@ -11,6 +12,8 @@ import ./stops
 import ./stroke
 import ./track { Track }
 import ./wall { Deck, Record }
+
+part proofs/jukebox
 
 pub const ticks_per_second = 60
 
@@ -46,6 +49,44 @@ pub type Jukebox {
   claim @routes.tracks.size == @rails.size
   claim every index, rail in @rails { identical(rail.track, @routes.tracks[index]) }
 
+  // A record is only out on an errand, and has no request waiting while it has one.
+  claim every record, _ in @records.away { @errands.has(record) }
+  claim every record, _ in @errands { not @requests.waiting.has(record) }
+
+  // A record that's in a hand is in the hand of just one arm, which knows it.
+  claim are_sound(@rails, @records, @arms_made)
+  claim hands_exist(@rails, @records)
+  claim are_assigned(@rails, @errands)
+
+// No rail moves a record unless its errand has been given to that rail.
+spec fn are_assigned(rails: [Rail], errands: Map<Record, Errand>) -> Bool {
+  every index, rail in rails {
+    every record: Record {
+      if rail.is_moving(record) { errands.get(record)?.rail == index }
+    }
+  }
+}
+
+spec fn hands_exist(rails: [Rail], records: Collection) -> Bool {
+  every _, place in records.away {
+    if place is :hand(id) {
+      any rail in rails { rail.has_arm(id) }
+    }
+  }
+}
+
+// Each arm has a number of its own, and agrees with the collection about its disc.
+spec fn are_sound(rails: [Rail], records: Collection, arms_made: Int) -> Bool {
+  (every rail in rails {
+    rail.agrees_with(records) and every arm in rail.arms { arm.id <= arms_made }
+  })
+    and every index, rail in rails {
+      every k, other in rails {
+        k == index or every arm in rail.arms { not other.has_arm(arm.id) }
+      }
+    }
+}
+
 pub fn Jukebox.new(layout: Layout) -> Jukebox {
   var jukebox = Jukebox {}, rails = List<Rail>()
   for line in layout.strokes() { jukebox.add_rails(edit rails, line) }
@@ -71,7 +112,9 @@ pub fn Jukebox.point_of(self, record: Record) -> Vec2 {
     if rail.arms.find_where(arm => arm.id == id) is some(index) { return rail.hand_point(index) }
   }
 
-  panic("a record is only in a hand that exists")
+  prove @records.away.get(record) == place
+  prove every rail in @rails { not rail.has_arm(id) }
+  impossible("a record is only in a hand that exists")
 }
 
 pub fn Jukebox.job_for(self, record: Record) -> Job? {
@@ -106,10 +149,19 @@ pub fn Jukebox.request(edit self, record: Record, deck: Deck, asker: Asker) {
 }
 
 fn Jukebox.add_rails(edit self, edit rails: List<Rail>, line: [Vec2]) {
+  proved require are_sound(rails, @records, @arms_made)
+  claim are_sound(rails, @records, @arms_made)
+
   for laid in stroke.tracks_along(line, tracks_of(rails)) {
+    invariant are_sound(rails, @records, @arms_made) and @arms_made >= old @arms_made
+
+    spec first_id = @arms_made + 1
     var rail = Rail(laid)
     crew = laid.length().ceil_div(notches_per_arm)
     for k in 0..crew {
+      invariant @arms_made >= first_id - 1
+      invariant every arm in rail.arms { arm.job is none and first_id <= arm.id <= @arms_made }
+
       @arms_made += 1
       _ = rail.add_arm(@arms_made, laid.length() * (2 * k + 1) / (2 * crew))
     }
@@ -158,36 +210,87 @@ pub fn Jukebox.remove_rail(edit self, rail: Int) {
 
 // Puts these rails in place of the old ones, and has every errand find its way afresh.
 fn Jukebox.change_rails(edit self, take rails: List<Rail>) {
+  proved require are_sound(rails, @records, @arms_made)
+
   @routes = Routes(tracks_of(rails))
   @requests.review_reach(@routes)
   ledges = ledges_of(rails, @routes)
+  spec laid = rails
   for edit rail in rails { rail.abandon_plans(ledges) }
+  prove rails.size == laid.size
+    and every index, rail in rails { rail.has_hands_of(laid[index]) and rail.only_carries() }
+  prove are_sound(rails, @records, @arms_made)
 
-  for record, edit errand in @errands {
-    errand.rail = rails.find_where(rail => rail.arms.any(arm => arm.is_holding(record)))
+  proof one_rail_holds_it(rails, @records, @arms_made)
+  for record, edit errand in @errands { errand.rail = holder_of(rails, record) }
+  prove every record, _ in old @errands {
+    @errands.get(record) is some(errand) and errand.rail == holder_of(rails, record)
   }
 
-  var dropped = List<Record>()
-  for record, place in copy @records.away {
-    is_gone = match place {
-      :hand(id) => not rails.any(rail => rail.has_arm(id))
-      :ledge(_, _) => not ledges.has(place)
-      else => false
-    }
+  prove are_assigned(rails, @errands)
 
-    if is_gone {
-      @records.reshelve(record)
-      dropped.push(record)
-    }
+  dropped =
+    @records.away.keys().filter(record => not is_there(@records.place_of(record), rails, ledges))
+  prove every record in dropped {
+    @records.away.has(record) and not is_there(@records.place_of(record), rails, ledges)
   }
 
+  prove every record, place in @records.away {
+    dropped.has(record) or is_there(place, rails, ledges)
+  }
+
+  prove every record in dropped { holder_of(rails, record) is none } by {
+    if holder_of(rails, record) is some(k) { prove rails[k].holds(record) }
+  }
+
+  for done, record in dropped {
+    invariant every other: Record {
+      @records.place_of(other)
+        == if dropped[..done].has(other) { Place.slot } else { old @records.place_of(other) }
+    }
+
+    @records.reshelve(record)
+  }
+
+  prove are_sound(rails, @records, @arms_made)
+  prove hands_exist(rails, @records)
   @rails = rails
-  for record in dropped { @call_off(record) }
+  @call_off_each(dropped)
+}
+
+fn holder_of(rails: [Rail], record: Record) -> Int? {
+  rails.find_where(rail => rail.arms.any(arm => arm.held() == record))
+}
+
+fn is_there(place: Place, rails: [Rail], ledges: [Place]) -> Bool {
+  match place {
+    :hand(id) => rails.any(rail => rail.has_arm(id))
+    :ledge(_, _) => ledges.has(place)
+    :slot | :turntable(_, _) => true
+  }
+}
+
+fn Jukebox.call_off_each(edit self, records: [Record]) {
+  proved require every later, record in records {
+    @errands.get(record) is some(errand)
+      and errand.rail is none
+      and every earlier in 0..later { records[earlier] != record }
+  }
+
+  for done, record in records {
+    invariant every k in done..records.size {
+      @errands.get(records[k]) is some(errand) and errand.rail is none
+    }
+
+    @call_off(record)
+  }
 }
 
 // A record that has lost its holder or its way goes straight back to its slot. If it hasn't been
 // played, its request stands.
 fn Jukebox.call_off(edit self, record: Record) {
+  proved require @errands.get(record) is some(errand) and errand.rail is none
+
   spec errand_was = (old @errands).get(record)
   claim @records.place_of(record) == :slot and not @errands.has(record)
   claim if errand_was is some(was) {
@@ -202,7 +305,11 @@ fn Jukebox.call_off(edit self, record: Record) {
     }
   }
 
-  errand = @errands.swap_remove(record) else panic("a record is only out on an errand")
+  claim every other: Record {
+    other == record or @errands.get(other) == (old @errands).get(other)
+  }
+
+  errand = @errands.swap_remove(record) else impossible("a record is only out on an errand")
   @records.reshelve(record)
   if not errand.is_played { @request(record, errand.deck, errand.asker) }
 }
@@ -219,8 +326,17 @@ pub fn Jukebox.step(edit self) {
   @book_legs()
 
   @events.clear()
-  for edit rail in @rails { rail.step(edit @records, edit @events) }
+  for index in 0..@rails.size { @run_rail(index) }
   for event in copy @events { @take_note_of(event) }
+}
+
+fn Jukebox.run_rail(edit self, index: Int) {
+  proved require 0 <= index < @rails.size and every event in @events { @bears_out(event) }
+  claim @rails.size == (old @rails).size and every event in @events { @bears_out(event) }
+
+  @rails[index].step(edit @records, edit @events)
+  proof others_are_undisturbed(old self, index, @rails[index], @records)
+  prove identical(@rails, (old @rails).with_item_at(index, @rails[index]))
 }
 
 // Too many discs at once would jam the rails. Some room is kept for the viewer's requests, so that
@@ -273,6 +389,19 @@ fn Jukebox.change_records(edit self, deck: Deck) {
 fn Jukebox.book_legs(edit self) {
   var stranded = List<Record>()
   for record, edit errand in @errands {
+    invariant @rails.size == (old @rails).size
+    invariant every k, rail in @rails {
+      identical(rail.track, @routes.tracks[k]) and identical(rail.arms, (old @rails)[k].arms)
+    }
+
+    invariant are_assigned(@rails, @errands)
+    invariant every later, lost in stranded {
+      not _rest.has(lost)
+        and @errands.get(lost) is some(idle)
+        and idle.rail is none
+        and every earlier in 0..later { stranded[earlier] != lost }
+    }
+
     if errand.rail is not none { continue }
     place = @records.place_of(record)
     if place is :turntable(_, :waiting | :platter) { continue }
@@ -284,10 +413,20 @@ fn Jukebox.book_legs(edit self) {
     }
   }
 
-  for record in stranded { @call_off(record) }
+  @call_off_each(stranded)
+}
+
+spec fn Jukebox.bears_out(self, event: Event) -> Bool {
+  if event.deed is :finished_leg {
+    @records.place_of(event.leg.record) == event.leg.to.place
+      and every rail in @rails { not rail.is_moving(event.leg.record) }
+  }
 }
 
 fn Jukebox.take_note_of(edit self, event: Event) {
+  proved require @bears_out(event)
+  claim identical(@rails, old @rails) and identical(@records, old @records)
+
   record = event.leg.record
   @errands[record].since = @tick
   match event.deed {

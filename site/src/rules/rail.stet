@@ -9,7 +9,7 @@ import ./scheduler { Decision, Forecast, Situation }
 import ./stops { Leg, Stop }
 import ./track { Track }
 import ./traffic { Wish }
-import ./wall
+import ./wall { Record }
 
 const ledge_spacing = 600
 const ledge_offset = 27
@@ -47,15 +47,27 @@ pub type Rail {
     @ledges.map(ledge => ledge.notch),
     @lineup.length,
   )
-  claim every ledge in @ledges { 0 <= ledge.notch <= @lineup.length }
+  claim every ledge in @ledges {
+    ledge.place is :ledge(_, _) and 0 <= ledge.notch <= @lineup.length
+  }
   claim every booking in @pending { booking.leg.fits(@lineup.length) }
   claim every arm in @arms { arm.has_legs_within(@lineup.length) }
+
+  // No two arms are ever sent for one record, or think that they hold it.
+  claim every record: Record { @legs_for(record) <= 1 }
+  claim every later, arm in @arms {
+    every earlier in 0..later {
+      arm.id != @arms[earlier].id and (arm.held() is none or arm.held() != @arms[earlier].held())
+    }
+  }
 
   // An arm that has a disc is bound for where the scheduler decided.
   claim every arm in @arms {
     if arm.job is some(job) and job.carry is some(carry) {
       if carry.decision.is_relayed {
-        carry.decision.relay is some(relay) and @ledges.get(relay.ledge) == carry.drop
+        carry.decision.relay is some(relay)
+          and @ledges.get(relay.ledge) == carry.drop
+          and carry.drop != job.leg.to
       } else {
         carry.drop == job.leg.to
       }
@@ -63,6 +75,8 @@ pub type Rail {
   }
 
 pub fn Rail.new(track: Track) -> Rail {
+  claim result.arms.is_empty() and identical(result.track, track)
+
   length = track.length()
   Rail { track, ledges: ledges_beside(track), lineup: Lineup(length), demand: Demand(length) }
 }
@@ -74,7 +88,9 @@ fn ledges_beside(track: Track) -> List<Stop> {
     result.map(ledge => ledge.notch),
     track.length(),
   )
-  claim every ledge in result { 0 <= ledge.notch <= track.length() }
+  claim every ledge in result {
+    ledge.place is :ledge(_, _) and 0 <= ledge.notch <= track.length()
+  }
 
   count = track.length().ceil_div(ledge_spacing)
   List.filled_by(count, k => {
@@ -85,13 +101,6 @@ fn ledges_beside(track: Track) -> List<Stop> {
     Stop { place: stops.ledge_at(point), notch }
   })
 }
-
-// The arms on each side of this one would still fit on the rail, if it stood at `notch`.
-spec fn Rail.can_stand(self, index: Int, notch: Int) -> Bool {
-  index * gap <= notch and notch + (@arms.size - 1 - index) * gap <= @lineup.length
-}
-
-pub spec fn Rail.crew(self) -> [Int] { @arms.map(arm => arm.id) }
 
 pub fn Rail.has_arm(self, id: Int) -> Bool { @arms.any(arm => arm.id == id) }
 
@@ -110,7 +119,15 @@ pub fn Rail.capacity(self) -> Int { @lineup.length / demand.elbow_room }
 // Adds an arm in the free spot that's nearest to `notch`, unless the rail is full. Like removing
 // one, that changes where the others can stand, so call `abandon_plans` afterward.
 pub fn Rail.add_arm(edit self, id: Int, notch: Int) -> Bool {
+  proved require not @has_arm(id)
+
   spec crew = old @crew()
+  claim identical(@track, old @track)
+  claim every arm in @arms {
+    identical(arm, Arm { id }) or any other in old @arms { identical(arm, other) }
+  }
+
+  claim every arm in old @arms { @has_arm(arm.id) }
   claim if result {
     any at in 0..=crew.size { @crew() == crew[..at] + [id] + crew[at..] }
   } else {
@@ -129,6 +146,7 @@ pub fn Rail.add_arm(edit self, id: Int, notch: Int) -> Bool {
 
 pub fn Rail.remove_arm(edit self, index: Int) {
   claim @crew() == (old @crew()).without(index)
+  claim identical(@arms, (old @arms).without(index))
 
   @lineup.remove(index)
   @arms.remove(index)
@@ -137,16 +155,30 @@ pub fn Rail.remove_arm(edit self, index: Int) {
 // Forgets every leg but those whose discs are in hand. For those the scheduler decides afresh, and
 // one that was bound for a ledge that's no longer among `all_ledges` is taken to the nearest.
 pub fn Rail.abandon_plans(edit self, all_ledges: [Place]) {
-  claim @crew() == old @crew()
+  spec before = old self
+  claim @has_hands_of(before)
+  claim @only_carries()
 
   @pending.clear()
-  var in_hand = List<(Int, Leg)>()
-  for index, edit arm in @arms {
-    arm.promised.clear()
-    if arm.job.take() is some(job) and job.carry is not none { in_hand.push((index, job.leg)) }
-  }
+  in_hand = @arms.map(arm => if arm.held() is none { none } else { arm.job?.leg })
+  for edit arm in @arms { (arm.job, arm.promised) = (none, []) }
 
-  for (index, leg) in in_hand {
+  for index, held in in_hand {
+    invariant identical(@track, before.track) and @arms.size == before.arms.size
+    invariant every k, arm in @arms {
+      arm.id == before.arms[k].id
+        and if k < index and before.arms[k].held() is not none {
+          arm.held() == before.arms[k].held()
+        } else {
+          arm.job is none
+        }
+    }
+
+    invariant every record: Record {
+      if @legs_for(record) > 0 { @holds(record) }
+    }
+
+    leg = held else continue
     is_gone = leg.to.place is :ledge(_, _) and not all_ledges.has(leg.to.place)
     to = if is_gone { @ledge_nearest(@lineup.notch_of(index)) } else { leg.to }
     _ = @carry(index, Leg { ..leg, to })
@@ -161,7 +193,11 @@ fn Rail.ledge_nearest(self, notch: Int) -> Stop {
 
 // Handovers don't count as demand. Arms that were bunched would make more of them, and bunch more.
 pub fn Rail.book(edit self, leg: Leg) {
-  proved require leg.fits(@lineup.length)
+  proved require leg.fits(@lineup.length) and not @is_moving(leg.record)
+  claim identical(@track, old @track) and identical(@arms, old @arms)
+  claim every record: Record {
+    @is_moving(record) == (old @is_moving(record) or record == leg.record)
+  }
 
   @pending.push(Booking { leg })
   for third in 0..=3 {
@@ -170,6 +206,11 @@ pub fn Rail.book(edit self, leg: Leg) {
 }
 
 pub fn Rail.step(edit self, edit records: Collection, edit events: List<Event>) {
+  proved require @agrees_with(records)
+  claim @agrees_with(records) and @has_kept_to_its_own(records, old self, old records)
+  claim events.size >= (old events).size and identical(events[..(old events).size], old events)
+  claim every k in (old events).size..events.size { @bears_out(events[k], records, old self) }
+
   // No arm passes another.
   claim @crew() == old @crew()
 
@@ -177,12 +218,22 @@ pub fn Rail.step(edit self, edit records: Collection, edit events: List<Event>) 
   @keep_promises(records)
   @move_carriages()
   for index in 0..@arms.size {
+    invariant @agrees_with(records) and @has_kept_to_its_own(records, old self, old records)
+    invariant events.size >= (old events).size
+      and identical(events[..(old events).size], old events)
+    invariant every k in (old events).size..events.size { @bears_out(events[k], records, old self) }
+
     if @move_hand(index) { events.push(@grip_or_let_go(index, edit records)) }
   }
 }
 
 // A free arm starts on the first of its promised legs whose disc is there to be picked up.
 fn Rail.keep_promises(edit self, records: Collection) {
+  proved require @agrees_with(records)
+  claim @agrees_with(records)
+  claim @has_hands_of(old self)
+  claim every record: Record { @legs_for(record) == old @legs_for(record) }
+
   for index in 0..@arms.size {
     if @arms[index].job is not none { continue }
     ready = @arms[index].promised.find_where(leg => records.place_of(leg.record) == leg.from.place)
@@ -195,7 +246,16 @@ fn Rail.keep_promises(edit self, records: Collection) {
 // A leg waits for the arm that could fetch its disc soonest, even if others are idle. But relays
 // can keep that arm busy for good, so a leg that has waited long enough gets in line with them.
 fn Rail.hand_out_legs(edit self) {
-  for booking in replace(edit @pending, []) {
+  claim @has_hands_of(old self)
+  claim every record: Record { @legs_for(record) == old @legs_for(record) }
+  claim every k, arm in @arms { arm.job?.leg == (old @arms)[k].job?.leg }
+
+  for done, booking in replace(edit @pending, []) {
+    invariant every record: Record {
+      @legs_for(record) + (old @pending)[done..].count(other => other.leg.record == record)
+        == old @legs_for(record)
+    }
+
     is_overdue = booking.waited >= patience_ticks
     if (is_overdue or @arms.any(arm => arm.is_idle()))
         and @situation(0, booking.leg.from.notch).soonest_to_fetch() is some(index)
@@ -232,6 +292,10 @@ fn Rail.wish_of(self, index: Int) -> Wish {
 }
 
 fn Rail.move_carriages(edit self) {
+  claim @has_hands_of(old self)
+  claim every record: Record { @legs_for(record) == old @legs_for(record) }
+  claim every k, arm in @arms { arm.job?.leg == (old @arms)[k].job?.leg }
+
   wishes = List.filled_by(@arms.size, index => @wish_of(index))
   for index, target in traffic.targets(@lineup, wishes) {
     edit arm = @arms[index]
@@ -247,6 +311,9 @@ fn Rail.move_carriages(edit self) {
 
 // Returns true when the hand has just got to its stop.
 fn Rail.move_hand(edit self, index: Int) -> Bool {
+  claim @has_hands_of(old self)
+  claim every record: Record { @legs_for(record) == old @legs_for(record) }
+  claim every k, arm in @arms { arm.job?.leg == (old @arms)[k].job?.leg }
   claim if result {
     @arms[index].job is some(job) and job.stop().notch == @lineup.notch_of(index)
   }
@@ -262,19 +329,23 @@ fn Rail.move_hand(edit self, index: Int) -> Bool {
 }
 
 fn Rail.grip_or_let_go(edit self, index: Int, edit records: Collection) -> Event {
+  proved require 0 <= index < @arms.size and @arms[index].job is not none and @agrees_with(records)
+  claim @agrees_with(records) and @has_kept_to_its_own(records, old self, old records)
+  claim @bears_out(result, records, old self)
+
   // A disc is put down just where the scheduler had it sent.
   claim if (old @arms)[index].job is some(job) and job.carry is some(carry) {
     records.place_of(job.leg.record) == carry.drop.place
   }
 
-  job = @arms[index].job.take() else panic("an arm only reaches for a job")
+  job = @arms[index].job.take() else impossible("an arm only reaches for a job")
   (arm, leg, stop) = (@arms[index].id, job.leg, job.stop())
   if job.carry is none {
-    if not records.pick_up(leg.record, stop.place, arm) { panic("the disc isn't there") }
+    if not records.pick_up(leg.record, stop.place, arm) { impossible("the disc isn't there") }
     return Event { deed: :picked_up(@carry(index, leg)), arm, leg, at: job.point() }
   }
 
-  if not records.put_down(leg.record, arm, stop.place) { panic("the disc isn't in this hand") }
+  if not records.put_down(leg.record, arm, stop.place) { impossible("the disc isn't in this hand") }
   Event {
     deed: if stop == leg.to { :finished_leg } else { :left_for_neighbor },
     arm,
@@ -296,7 +367,8 @@ fn Rail.consult_scheduler(self, index: Int, to: Int) -> Decision {
 
 // Sets off with a disc in the way that the scheduler chooses. The arm has no job till then.
 fn Rail.carry(edit self, index: Int, leg: Leg) -> Decision {
-  proved require 0 <= index < @arms.size and leg.fits(@lineup.length)
+  proved require 0 <= index < @arms.size and @arms[index].job is none
+  proved require leg.fits(@lineup.length) and not @is_moving(leg.record)
 
   spec before = old self
   spec next = index + (if leg.to.notch < before.lineup.notch_of(index) { -1 } else { 1 })
@@ -318,6 +390,15 @@ fn Rail.carry(edit self, index: Int, leg: Leg) -> Decision {
     (result.is_relayed and k == next) or arm.promised == before.arms[k].promised
   }
 
+  claim identical(@track, before.track) and @arms.size == before.arms.size
+  claim every k, arm in @arms {
+    arm.id == before.arms[k].id and (k == index or identical(arm.job, before.arms[k].job))
+  }
+
+  claim every record: Record {
+    @legs_for(record) == before.legs_for(record) + Int(record == leg.record)
+  }
+
   decision = @consult_scheduler(index, leg.to.notch)
   var drop = leg.to
   if decision.is_relayed and decision.relay is some(relay) {
@@ -330,4 +411,79 @@ fn Rail.carry(edit self, index: Int, leg: Leg) -> Decision {
   @tickets += 1
   @arms[index].job = Job { leg, ticket: @tickets, carry: Carry { decision, drop } }
   decision
+}
+
+// ## Words for claims
+
+pub spec fn Rail.crew(self) -> [Int] { @arms.map(arm => arm.id) }
+
+// The arms on each side of this one would still fit on the rail, if it stood at `notch`.
+spec fn Rail.can_stand(self, index: Int, notch: Int) -> Bool {
+  index * gap <= notch and notch + (@arms.size - 1 - index) * gap <= @lineup.length
+}
+
+pub spec fn Rail.legs_for(self, record: Record) -> Int {
+  @pending.count(booking => booking.leg.record == record) + @arms.sum(arm => arm.legs_for(record))
+}
+
+pub spec fn Rail.holds(self, record: Record) -> Bool {
+  any arm in @arms { arm.held() == record }
+}
+
+pub spec fn Rail.is_moving(self, record: Record) -> Bool { @legs_for(record) > 0 or @holds(record) }
+
+pub proof fn Rail.moves_its_jobs(self) {
+  claim every arm in @arms {
+    if arm.job is some(job) { @is_moving(job.leg.record) }
+  }
+}
+
+pub spec fn Rail.agrees_with(self, records: Collection) -> Bool {
+  every arm in @arms { arm.agrees_with(records) }
+}
+
+// It has no work but the discs that are in its hands.
+pub spec fn Rail.only_carries(self) -> Bool {
+  (every arm in @arms {
+    if arm.job is some(job) { job.carry is not none }
+  })
+    and every record: Record {
+      if @is_moving(record) { @holds(record) }
+    }
+}
+
+// The same arms hold the same discs on the same track.
+pub spec fn Rail.has_hands_of(self, before: Rail) -> Bool {
+  identical(@track, before.track) and @arms.size == before.arms.size and every index, arm in @arms {
+    arm.id == before.arms[index].id and arm.held() == before.arms[index].held()
+  }
+}
+
+// What a stretch of work may do. The rail takes on no new record, and moves none but its own.
+pub spec fn Rail.has_kept_to_its_own(
+  self,
+  records: Collection,
+  before: Rail,
+  records_before: Collection,
+) -> Bool {
+  identical(@track, before.track)
+    and @arms.size == before.arms.size
+    and (every index, arm in @arms { arm.id == before.arms[index].id })
+    and (every record: Record {
+      if @is_moving(record) { before.is_moving(record) }
+    })
+    and every record: Record {
+      if records.place_of(record) != records_before.place_of(record) {
+        before.is_moving(record) and if records.place_of(record) is :hand(id) { @has_arm(id) }
+      }
+    }
+}
+
+// The event is about a record that this rail was moving. If it says that a leg is finished, the
+// disc is at the end, and the rail is done with it.
+pub spec fn Rail.bears_out(self, event: Event, records: Collection, before: Rail) -> Bool {
+  before.is_moving(event.leg.record)
+    and if event.deed is :finished_leg {
+      not @is_moving(event.leg.record) and records.place_of(event.leg.record) == event.leg.to.place
+    }
 }

@@ -9,8 +9,12 @@ pub data Stop { place: Place, notch: Int }
 // The part of a record's journey that runs along one rail.
 pub data Leg { record: Record, from: Stop, to: Stop }
 
+// It can be run on a rail of this length, from a place that gives records to one that takes them.
 pub spec fn Leg.fits(self, length: Int) -> Bool {
-  0 <= @from.notch <= length and 0 <= @to.notch <= length
+  0 <= @from.notch <= length
+    and 0 <= @to.notch <= length
+    and @from.place is :slot | :ledge(_, _) | :turntable(_, :played)
+    and @to.place is :slot | :ledge(_, _) | :turntable(_, :waiting)
 }
 
 pub fn ledge_at(point: Vec2) -> Place {

@@ -1,0 +1,49 @@
+// Why the rails, the errands and the collection stay in step with one another.
+part of jukebox
+
+// One rail's work leaves the discs of all the others where they were.
+proof fn others_are_undisturbed(before: Jukebox, index: Int, rail: Rail, records: Collection) {
+  require 0 <= index < before.rails.size
+  require rail.has_kept_to_its_own(records, before.rails[index], before.records)
+    and rail.agrees_with(records)
+
+  spec rails = before.rails.with_item_at(index, rail)
+  claim are_sound(rails, records, before.arms_made)
+  claim hands_exist(rails, records)
+
+  prove every id: Int { rail.has_arm(id) == before.rails[index].has_arm(id) }
+  prove every k, other in before.rails { k == index or other.agrees_with(records) } by {
+    other.moves_its_jobs()
+    prove every arm in other.arms {
+      if arm.job is some(job) {
+        k == index or records.place_of(job.leg.record) == before.records.place_of(job.leg.record)
+      }
+    }
+  }
+
+  prove every record, place in records.away {
+    if place is :hand(id) {
+      any other in rails { other.has_arm(id) }
+    }
+  } by {
+    prove records.place_of(record) == place
+    prove rails[index].has_arm(0) == rail.has_arm(0)
+    if place is :hand(id) and before.rails.find_where(other => other.has_arm(id)) is some(k) {
+      prove rails[k].has_arm(id)
+    }
+  }
+}
+
+// A record is held on at most one rail, and just when the collection has it in a hand there.
+proof fn one_rail_holds_it(rails: [Rail], records: Collection, arms_made: Int) {
+  require are_sound(rails, records, arms_made)
+  claim every index, rail in rails {
+    every record: Record {
+      if rail.holds(record) {
+        records.place_of(record) is :hand(id)
+          and rail.has_arm(id)
+          and holder_of(rails, record) == index
+      }
+    }
+  }
+}
