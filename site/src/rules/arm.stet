@@ -1,6 +1,6 @@
 // One robot arm: the work that it has, and how its hand moves. Its rail moves its carriage.
 import shading { Vec2, smoothstep }
-import ./collection { Collection }
+import ./collection { Collection, Place }
 import ./scheduler { Decision, Forecast, handling_ticks, travel_ticks }
 import ./stops { Leg, Stop }
 import ./wall { Record }
@@ -85,6 +85,10 @@ pub fn Arm.tuck_in(edit self, carriage: Vec2, heading: Vec2) {
 
 pub spec fn Arm.has_legs_within(self, length: Int) -> Bool {
   (if @job is some(job) { job.leg.fits(length) }) and every leg in @promised { leg.fits(length) }
+}
+
+pub spec fn Arm.is_bound_for(self, place: Place) -> Bool {
+  @job?.leg.to.place == place or any leg in @promised { leg.to.place == place }
 }
 
 // How many of its legs are for this record. One that it's relaying counts as the next arm's.

@@ -58,6 +58,24 @@ pub type Jukebox {
   claim hands_exist(@rails, @records)
   claim are_assigned(@rails, @errands)
 
+  // A record only lies on a ledge that exists, and is only sent to one.
+  claim every _, place in @records.away {
+    if place is :ledge(_, _) { has_ledge(@rails, @routes, place) }
+  }
+  claim are_bound_for_real_ledges(@rails, @routes)
+
+spec fn has_ledge(rails: [Rail], routes: Routes, place: Place) -> Bool {
+  routes.has_junction_at(place) or any rail in rails { rail.has_ledge(place) }
+}
+
+spec fn are_bound_for_real_ledges(rails: [Rail], routes: Routes) -> Bool {
+  every rail in rails {
+    every place: Place {
+      if place is :ledge(_, _) and rail.is_bound_for(place) { has_ledge(rails, routes, place) }
+    }
+  }
+}
+
 // No rail moves a record unless its errand has been given to that rail.
 spec fn are_assigned(rails: [Rail], errands: Map<Record, Errand>) -> Bool {
   every index, rail in rails {
@@ -101,6 +119,8 @@ fn tracks_of(rails: [Rail]) -> List<Track> { rails.map(rail => rail.track) }
 pub fn Jukebox.ledges(self) -> List<Place> { ledges_of(@rails, @routes) }
 
 fn ledges_of(rails: [Rail], routes: Routes) -> List<Place> {
+  claim every place: Place { result.has(place) == has_ledge(rails, routes, place) }
+
   rails.flat_map(rail => rail.ledges.map(ledge => ledge.place))
     + routes.junctions.map(junction => junction.ledge)
 }
@@ -185,6 +205,7 @@ pub fn Jukebox.add_arm(edit self, berth: Berth) -> Bool {
   if not @rails[berth.rail].add_arm(@arms_made + 1, berth.notch) { return false }
   @arms_made += 1
   @rails[berth.rail].abandon_plans(ledges)
+  proof have_same_ledges(@rails, old @rails, @routes)
   for record, edit errand in @errands {
     if errand.rail == berth.rail and @records.place_of(record) is not :hand(_) {
       errand.rail = none
@@ -220,6 +241,8 @@ fn Jukebox.change_rails(edit self, take rails: List<Rail>) {
   prove rails.size == laid.size
     and every index, rail in rails { rail.has_hands_of(laid[index]) and rail.only_carries() }
   prove are_sound(rails, @records, @arms_made)
+  proof have_same_ledges(rails, laid, @routes)
+  prove are_bound_for_real_ledges(rails, @routes)
 
   proof one_rail_holds_it(rails, @records, @arms_made)
   for record, edit errand in @errands { errand.rail = holder_of(rails, record) }
@@ -335,6 +358,7 @@ fn Jukebox.run_rail(edit self, index: Int) {
   claim @rails.size == (old @rails).size and every event in @events { @bears_out(event) }
 
   @rails[index].step(edit @records, edit @events)
+  proof have_same_ledges(@rails, old @rails, @routes)
   proof others_are_undisturbed(old self, index, @rails[index], @records)
   prove identical(@rails, (old @rails).with_item_at(index, @rails[index]))
 }
@@ -395,6 +419,14 @@ fn Jukebox.book_legs(edit self) {
     }
 
     invariant are_assigned(@rails, @errands)
+    invariant every k, rail in @rails {
+      rail.is_still((old @rails)[k]) and every place: Place {
+        if place is :ledge(_, _) and rail.is_bound_for(place) {
+          has_ledge(old @rails, @routes, place)
+        }
+      }
+    }
+
     invariant every later, lost in stranded {
       not _rest.has(lost)
         and @errands.get(lost) is some(idle)
@@ -413,6 +445,7 @@ fn Jukebox.book_legs(edit self) {
     }
   }
 
+  proof have_same_ledges(@rails, old @rails, @routes)
   @call_off_each(stranded)
 }
 

@@ -122,7 +122,7 @@ pub fn Rail.add_arm(edit self, id: Int, notch: Int) -> Bool {
   proved require not @has_arm(id)
 
   spec crew = old @crew()
-  claim identical(@track, old @track)
+  claim identical(@track, old @track) and identical(@ledges, old @ledges)
   claim every arm in @arms {
     identical(arm, Arm { id }) or any other in old @arms { identical(arm, other) }
   }
@@ -158,13 +158,22 @@ pub fn Rail.abandon_plans(edit self, all_ledges: [Place]) {
   spec before = old self
   claim @has_hands_of(before)
   claim @only_carries()
+  claim every place: Place {
+    if @is_bound_for(place) and place is :ledge(_, _) { all_ledges.has(place) or @has_ledge(place) }
+  }
 
   @pending.clear()
   in_hand = @arms.map(arm => if arm.held() is none { none } else { arm.job?.leg })
   for edit arm in @arms { (arm.job, arm.promised) = (none, []) }
 
   for index, held in in_hand {
-    invariant identical(@track, before.track) and @arms.size == before.arms.size
+    invariant @is_still(before)
+    invariant every place: Place {
+      if @is_bound_for(place) and place is :ledge(_, _) {
+        all_ledges.has(place) or @has_ledge(place)
+      }
+    }
+
     invariant every k, arm in @arms {
       arm.id == before.arms[k].id
         and if k < index and before.arms[k].held() is not none {
@@ -194,7 +203,11 @@ fn Rail.ledge_nearest(self, notch: Int) -> Stop {
 // Handovers don't count as demand. Arms that were bunched would make more of them, and bunch more.
 pub fn Rail.book(edit self, leg: Leg) {
   proved require leg.fits(@lineup.length) and not @is_moving(leg.record)
-  claim identical(@track, old @track) and identical(@arms, old @arms)
+  claim @is_still(old self) and identical(@arms, old @arms)
+  claim every place: Place {
+    @is_bound_for(place) == (old @is_bound_for(place) or place == leg.to.place)
+  }
+
   claim every record: Record {
     @is_moving(record) == (old @is_moving(record) or record == leg.record)
   }
@@ -231,8 +244,7 @@ pub fn Rail.step(edit self, edit records: Collection, edit events: List<Event>) 
 fn Rail.keep_promises(edit self, records: Collection) {
   proved require @agrees_with(records)
   claim @agrees_with(records)
-  claim @has_hands_of(old self)
-  claim every record: Record { @legs_for(record) == old @legs_for(record) }
+  claim @has_work_of(old self)
 
   for index in 0..@arms.size {
     if @arms[index].job is not none { continue }
@@ -246,11 +258,14 @@ fn Rail.keep_promises(edit self, records: Collection) {
 // A leg waits for the arm that could fetch its disc soonest, even if others are idle. But relays
 // can keep that arm busy for good, so a leg that has waited long enough gets in line with them.
 fn Rail.hand_out_legs(edit self) {
-  claim @has_hands_of(old self)
-  claim every record: Record { @legs_for(record) == old @legs_for(record) }
+  claim @has_work_of(old self)
   claim every k, arm in @arms { arm.job?.leg == (old @arms)[k].job?.leg }
 
   for done, booking in replace(edit @pending, []) {
+    invariant every place: Place {
+      if @is_bound_for(place) { old @is_bound_for(place) }
+    }
+
     invariant every record: Record {
       @legs_for(record) + (old @pending)[done..].count(other => other.leg.record == record)
         == old @legs_for(record)
@@ -292,8 +307,7 @@ fn Rail.wish_of(self, index: Int) -> Wish {
 }
 
 fn Rail.move_carriages(edit self) {
-  claim @has_hands_of(old self)
-  claim every record: Record { @legs_for(record) == old @legs_for(record) }
+  claim @has_work_of(old self)
   claim every k, arm in @arms { arm.job?.leg == (old @arms)[k].job?.leg }
 
   wishes = List.filled_by(@arms.size, index => @wish_of(index))
@@ -311,8 +325,7 @@ fn Rail.move_carriages(edit self) {
 
 // Returns true when the hand has just got to its stop.
 fn Rail.move_hand(edit self, index: Int) -> Bool {
-  claim @has_hands_of(old self)
-  claim every record: Record { @legs_for(record) == old @legs_for(record) }
+  claim @has_work_of(old self)
   claim every k, arm in @arms { arm.job?.leg == (old @arms)[k].job?.leg }
   claim if result {
     @arms[index].job is some(job) and job.stop().notch == @lineup.notch_of(index)
@@ -390,9 +403,10 @@ fn Rail.carry(edit self, index: Int, leg: Leg) -> Decision {
     (result.is_relayed and k == next) or arm.promised == before.arms[k].promised
   }
 
-  claim identical(@track, before.track) and @arms.size == before.arms.size
-  claim every k, arm in @arms {
-    arm.id == before.arms[k].id and (k == index or identical(arm.job, before.arms[k].job))
+  claim @is_still(before)
+  claim every k, arm in @arms { k == index or identical(arm.job, before.arms[k].job) }
+  claim every place: Place {
+    if @is_bound_for(place) { before.is_bound_for(place) or place == leg.to.place }
   }
 
   claim every record: Record {
@@ -426,6 +440,16 @@ pub spec fn Rail.legs_for(self, record: Record) -> Int {
   @pending.count(booking => booking.leg.record == record) + @arms.sum(arm => arm.legs_for(record))
 }
 
+pub spec fn Rail.has_ledge(self, place: Place) -> Bool {
+  any ledge in @ledges { ledge.place == place }
+}
+
+// One of its legs ends there.
+pub spec fn Rail.is_bound_for(self, place: Place) -> Bool {
+  (any booking in @pending { booking.leg.to.place == place })
+    or any arm in @arms { arm.is_bound_for(place) }
+}
+
 pub spec fn Rail.holds(self, record: Record) -> Bool {
   any arm in @arms { arm.held() == record }
 }
@@ -452,29 +476,50 @@ pub spec fn Rail.only_carries(self) -> Bool {
     }
 }
 
-// The same arms hold the same discs on the same track.
-pub spec fn Rail.has_hands_of(self, before: Rail) -> Bool {
-  identical(@track, before.track) and @arms.size == before.arms.size and every index, arm in @arms {
-    arm.id == before.arms[index].id and arm.held() == before.arms[index].held()
-  }
+// It's the same rail with the same arms, wherever they now stand.
+pub spec fn Rail.is_still(self, before: Rail) -> Bool {
+  identical(@track, before.track)
+    and identical(@ledges, before.ledges)
+    and @arms.size == before.arms.size
+    and every index, arm in @arms { arm.id == before.arms[index].id }
 }
 
-// What a stretch of work may do. The rail takes on no new record, and moves none but its own.
+// And they hold the same discs.
+pub spec fn Rail.has_hands_of(self, before: Rail) -> Bool {
+  @is_still(before) and every index, arm in @arms { arm.held() == before.arms[index].held() }
+}
+
+// And it has the same legs to run, though they may have been handed out or begun.
+spec fn Rail.has_work_of(self, before: Rail) -> Bool {
+  @has_hands_of(before)
+    and (every record: Record { @legs_for(record) == before.legs_for(record) })
+    and every place: Place {
+      if @is_bound_for(place) { before.is_bound_for(place) }
+    }
+}
+
+// What a stretch of work may do. The rail takes on nothing new, and moves no record but its own,
+// and those only to one of its hands, one of its ledges or the end of a leg.
 pub spec fn Rail.has_kept_to_its_own(
   self,
   records: Collection,
   before: Rail,
   records_before: Collection,
 ) -> Bool {
-  identical(@track, before.track)
-    and @arms.size == before.arms.size
-    and (every index, arm in @arms { arm.id == before.arms[index].id })
+  @is_still(before)
     and (every record: Record {
       if @is_moving(record) { before.is_moving(record) }
     })
+    and (every place: Place {
+      if @is_bound_for(place) { before.is_bound_for(place) }
+    })
     and every record: Record {
       if records.place_of(record) != records_before.place_of(record) {
-        before.is_moving(record) and if records.place_of(record) is :hand(id) { @has_arm(id) }
+        before.is_moving(record) and match records.place_of(record) {
+          :hand(id) => @has_arm(id)
+          else =>
+            @has_ledge(records.place_of(record)) or before.is_bound_for(records.place_of(record))
+        }
       }
     }
 }

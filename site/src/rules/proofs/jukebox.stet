@@ -47,3 +47,11 @@ proof fn one_rail_holds_it(rails: [Rail], records: Collection, arms_made: Int) {
     }
   }
 }
+
+proof fn have_same_ledges(rails: [Rail], before: [Rail], routes: Routes) {
+  require rails.size == before.size
+    and every k, rail in rails { identical(rail.ledges, before[k].ledges) }
+  claim every place: Place {
+    has_ledge(rails, routes, place) == has_ledge(before, routes, place)
+  }
+}
