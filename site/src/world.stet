@@ -90,5 +90,9 @@ fn World.release(edit self) -> Refusal? {
     @ride_with(record)
   }
 
-  @toolbox.release(edit @jukebox)
+  refusal = @toolbox.release(edit @jukebox)
+
+  // A tool can send a disc back to its slot, and no step will notice that if the world is paused.
+  @discs.forget_shelved(@jukebox)
+  refusal
 }

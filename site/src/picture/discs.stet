@@ -31,8 +31,12 @@ pub type Discs { pub readonly out: Map<Record, Disc> = Map() }
 
 pub fn Discs.new() -> Discs { Discs {} }
 
-pub fn Discs.step(edit self, jukebox: Jukebox) {
+pub fn Discs.forget_shelved(edit self, jukebox: Jukebox) {
   @out.retain((record, _) => jukebox.records.away.has(record))
+}
+
+pub fn Discs.step(edit self, jukebox: Jukebox) {
+  @forget_shelved(jukebox)
   var counts = Map<Place, Int>()
   for record, place in jukebox.records.away {
     (errand, anchor) = (jukebox.errands[record], jukebox.point_of(record))

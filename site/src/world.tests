@@ -1,0 +1,71 @@
+import random
+import shading { vec2 }
+import ./picture/machinery
+import ./report { Report }
+
+// With a screen of this size, a pixel is one of the wall's units.
+const whole_wall = vec2(1378, 748)
+
+fn start_stroke(edit world: World, tool: Tool, pixels: [Vec2]) {
+  _ = world.obey(:choose_tool(tool))
+  _ = world.obey(:press(pixels[0]))
+  for pixel in pixels { _ = world.obey(:move_to(pixel)) }
+}
+
+fn slash_the_outer_arches(edit world: World) {
+  world.camera.resize(whole_wall)
+  start_stroke(edit world, :erase, [vec2(689, 34), vec2(689, 314)])
+  expect world.obey(:release) is none and world.jukebox.rails.size == 1
+}
+
+fn expect_a_disc_for_each_record_that_is_out(world: World) {
+  expect Set.of(world.discs.out.keys()) == Set.of(world.jukebox.records.away.keys())
+}
+
+test "a viewer who has requested nothing is never asked for more rail" {
+  var world = World(:arches)
+  slash_the_outer_arches(edit world)
+  for _ in 0..20 * ticks_per_second {
+    expect Report(world).out_of_reach == 0
+    world.step()
+  }
+}
+
+test "a disc that goes back to its slot is no longer drawn, even while the world is paused" {
+  var world = World(:arches)
+  count = world.discs.out.size
+  slash_the_outer_arches(edit world)
+  expect world.jukebox.records.away.size < count
+  expect_a_disc_for_each_record_that_is_out(world)
+}
+
+// No ticks pass after a stroke while the world is paused, but the page still shows it.
+data Stroke { tool: Tool, is_long: Bool, starts_ride: Bool, ticks: u8 }
+type Strokes = List<Stroke> where it.size <= 10
+
+test "whatever the viewer does with the tools, the page can show it" (
+  layout: Layout,
+  seed: u16,
+  strokes: Strokes,
+) {
+  set_time_limit(120s)
+  var world = World(layout), rng = random.new(seed)
+  world.camera.resize(whole_wall)
+  for stroke in strokes {
+    pixels = List.filled_by(if stroke.is_long { 4 } else { 1 }, _ => {
+      (x, y) = rng.float32_pair()
+      vec2(x, y) * whole_wall
+    })
+
+    start_stroke(edit world, stroke.tool, pixels)
+    if stroke.starts_ride { _ = world.obey(:toggle_ride) }
+    _ = machinery.sketch_of(world)
+    _ = world.obey(:release)
+    for _ in 0..stroke.ticks { world.step() }
+
+    world.move_camera(0.1)
+    _ = machinery.sketch_of(world)
+    expect (Report(world).caption is none) == (world.followed is none)
+    expect_a_disc_for_each_record_that_is_out(world)
+  }
+}
