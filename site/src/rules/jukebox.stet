@@ -149,6 +149,11 @@ pub fn Jukebox.jobs(self) -> List<Job> {
 pub fn Jukebox.first_in(self, place: Place) -> Record? {
   claim (result is none) == every _, other in @records.away { other != place }
   claim if result is some(record) { @records.away.get(record) == place }
+  claim if result is some(first) {
+    every record, other in @records.away {
+      other != place or @errands[first].since <= @errands[record].since
+    }
+  }
 
   var first: Record? = none
   for record, other in @records.away {
@@ -233,6 +238,16 @@ pub fn Jukebox.remove_rail(edit self, rail: Int) {
 fn Jukebox.change_rails(edit self, take rails: List<Rail>) {
   proved require are_sound(rails, @records, @arms_made)
 
+  // No disc is moved unless what held it has gone.
+  claim every record: Record {
+    @records.place_of(record)
+      == if is_there(old @records.place_of(record), @rails, @ledges()) {
+        old @records.place_of(record)
+      } else {
+        Place.slot
+      }
+  }
+
   @routes = Routes(tracks_of(rails))
   @requests.review_reach(@routes)
   ledges = ledges_of(rails, @routes)
@@ -298,6 +313,12 @@ fn Jukebox.call_off_each(edit self, records: [Record]) {
     @errands.get(record) is some(errand)
       and errand.rail is none
       and every earlier in 0..later { records[earlier] != record }
+  }
+
+  claim identical(@rails, old @rails) and identical(@routes, old @routes)
+  claim every record: Record {
+    @records.place_of(record)
+      == if records.has(record) { Place.slot } else { old @records.place_of(record) }
   }
 
   for done, record in records {
@@ -384,7 +405,8 @@ fn Jukebox.start_errand(edit self, deck: Deck) {
 }
 
 fn Jukebox.change_records(edit self, deck: Deck) {
-  // A record plays for ten seconds, or for as few as three if another is waiting.
+  // A record plays for ten seconds, or for as few as three if another is waiting. That's counted
+  // from when it gets to the platter.
   spec is_wanted = any _, place in old @records.away { place == :turntable(deck, :waiting) }
   claim every record, errand in old @errands {
     if old @records.place_of(record) == :turntable(deck, :platter) {
@@ -395,6 +417,10 @@ fn Jukebox.change_records(edit self, deck: Deck) {
           Place.turntable(deck, :platter)
         }
     }
+  }
+
+  claim every record, errand in @errands {
+    if @records.place_of(record) != old @records.place_of(record) { errand.since == @tick }
   }
 
   next = @first_in(:turntable(deck, :waiting))

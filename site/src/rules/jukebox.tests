@@ -21,19 +21,20 @@ fn is_at_rest(jukebox: Jukebox) -> Bool {
 }
 
 test "a requested record crosses the wall, plays on its own turntable, and comes home" {
-  var jukebox = Jukebox(:arches), places: List<Place> = [:slot]
+  var jukebox = Jukebox(:arches), places: List<Place> = [:slot], handovers = 0
   record = record_at(880, 560)
   jukebox.request(record, :rose, :viewer)
   for _ in 0..60 * ticks_per_second {
     jukebox.step()
     place = jukebox.records.place_of(record)
     if places.last() != place { places.push(place) }
+    handovers += jukebox.events.count(event => event.deed is :left_for_neighbor)
   }
 
   expect places.filter(place => place is :turntable(_, _))
     == [:turntable(:rose, :waiting), :turntable(:rose, :platter), :turntable(:rose, :played)]
   expect places.last() == :slot and is_at_rest(jukebox)
-  expect jukebox.tally.played == 1 and jukebox.tally.relayed > 0
+  expect jukebox.tally.played == 1 and jukebox.tally.relayed == handovers and handovers > 0
   expect jukebox.tally.relayed + jukebox.tally.carried == places.count(place => place is :hand(_))
 }
 
@@ -55,6 +56,16 @@ test "the viewer's request goes ahead of the crowd's" {
   jukebox.request(record_at(300, 300), :mint, :viewer)
   run(edit jukebox, 1)
   expect jukebox.errands.has(record_at(300, 300)) and jukebox.errands.size == 8
+}
+
+test "no more than fourteen discs are out for one turntable, however many are requested" {
+  var jukebox = Jukebox(:arches)
+  for k in 0..30 {
+    jukebox.request(record_at(600 + F32(k) * 2, 200), :mint, :viewer)
+  }
+
+  run(edit jukebox, 2)
+  expect jukebox.errands.size == 14
 }
 
 test "when too many requests wait, the oldest lapses" {
@@ -131,6 +142,50 @@ test "a disc that has played isn't wanted again, if it loses its hand or its way
   jukebox.step()
   expect jukebox.records.place_of(record) == :slot and jukebox.errands.size == 0
   expect jukebox.requests.waiting.size == 0 and jukebox.tally.played == 1
+}
+
+test "the crowd's disc is fetched again if it loses its arm, but not its way" {
+  var jukebox = Jukebox(:serpent)
+  record = record_at(680, 100)
+  jukebox.request(record, :amber, :crowd)
+  run_until(edit jukebox, record, place => place is :hand(_))
+  holder =
+    jukebox.rails[0].arms.find_where(arm => arm.held() == record) else panic("it's in a hand")
+  jukebox.remove_arm(0, holder)
+  expect jukebox.requests.waiting.get(record)
+    == Request { deck: :amber, asker: :crowd, since: jukebox.tick, is_in_reach: true }
+}
+
+test "a new rail that's out of the way moves no disc, and changes no carried disc's stop" {
+  var jukebox = Jukebox(:arches)
+  request_at_random(edit jukebox, 80, 1)
+  run(edit jukebox, 20)
+  (records, carried) = (jukebox.records, jukebox.jobs().filter(job => job.carry is not none))
+  expect records.away.any((_, place) => place is :ledge(_, _))
+  expect carried.any(job => job.leg.to.place is :ledge(_, _))
+
+  expect jukebox.lay_rails([vec2(620, 670), vec2(730, 670)])
+  expect jukebox.records == records
+  expect jukebox.jobs().map(job => job.leg) == carried.map(job => job.leg)
+}
+
+test "records play in the order that they come, and one that has waited still gets its full time" {
+  var jukebox = Jukebox(:bare), arrivals = List<Record>(), ticks_played = Map<Record, Int>()
+  _ = jukebox.lay_rails([vec2(560, 520), vec2(800, 520)])
+  for k in 0..5 {
+    jukebox.request(record_at(600 + F32(k) * 8, 480), :mint, :viewer)
+  }
+
+  for _ in 0..40 * ticks_per_second {
+    jukebox.step()
+    for record, place in jukebox.records.away {
+      if place is :turntable(_, _) and not arrivals.has(record) { arrivals.push(record) }
+      if place is :turntable(_, :platter) { ticks_played.get_or_insert(record, 0) += 1 }
+    }
+  }
+
+  expect ticks_played.keys() == arrivals
+  expect ticks_played.values() == [180, 180, 180, 180, 600]
 }
 
 // How many ticks a record plays for, and how far into that another is first in line. The other is
