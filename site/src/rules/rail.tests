@@ -56,6 +56,29 @@ test "a rail takes no more arms than its capacity, and finds room for each" {
   expect rail.arms.map(arm => arm.id) == rail.lineup.carriages.map(carriage => carriage.arm)
 }
 
+test "idle arms move toward where the work has lately been" {
+  var rail = rail_with_arms([1700, 5000, 8300]), records = Collection()
+  for k in 0..20 { rail.book(leg_between(8000 + k * 40, 9000)) }
+  _ = run(edit rail, edit records, 3600)
+  expect rail.arms.all(arm => arm.is_idle()) and rail.lineup.notch_of(0) > 4000
+}
+
+test "an arm that's reaching for a disc isn't pushed off it, even by an earlier ticket" {
+  var rail = rail_with_arms([2500, 7500]), records = Collection(), reaching_ticks = 0
+  for k in 0..20 { rail.book(leg_between(4800 + k * 20, 4600 + k % 2 * 800)) }
+  for _ in 0..1200 {
+    before = rail
+    _ = run(edit rail, edit records, 1)
+    for index, arm in before.arms {
+      if arm.job?.reach is none { continue }
+      expect rail.lineup.notch_of(index) == before.lineup.notch_of(index)
+      reaching_ticks += 1
+    }
+  }
+
+  expect reaching_ticks > 400
+}
+
 type Crew = Int where 1 <= it <= 12
 type Percent = Int where 0 <= it <= 100
 type Trips = List<(Percent, Percent)> where it.size <= 10
@@ -74,4 +97,39 @@ test "arms that all work at once never deadlock" (crew: Crew, trips: Trips) {
   }
 
   expect records.away.size == legs.size
+}
+
+// The scheduler's winning estimate at the first pickup, and how many ticks the trip then took.
+fn estimate_and_outcome(take rail: Rail, leg: Leg) -> (Int, Int) {
+  var records = Collection(), events = List<Event>(), ticks = 0
+  rail.book(leg)
+  while events.is_empty() { events = run(edit rail, edit records, 1) }
+  :picked_up(decision) = events[0].deed else panic("a leg starts with a pickup")
+  while records.place_of(leg.record) != leg.to.place {
+    _ = run(edit rail, edit records, 1)
+    ticks += 1
+  }
+
+  estimate = if decision.is_relayed { decision.relay?.ticks } else { decision.direct_ticks }
+  (estimate else panic("there's always a way"), ticks)
+}
+
+test "on a quiet rail, the winning estimate is right to within a third of it and half a second" {
+  var rail = rail_with_arms(List.filled(each(1, 2, 3, 7, 12), 5000)), records = Collection()
+  _ = run(edit rail, edit records, 600)
+  for from in 0..=10_000 by 1400 {
+    for to in 0..=10_000 by 900 {
+      (estimate, outcome) = estimate_and_outcome(rail, leg_between(from, to))
+      expect (outcome - estimate).abs() <= estimate / 3 + 30
+    }
+  }
+}
+
+test "the scheduler is told how busy a neighbor is, and where its territory lies" {
+  var rail = rail_with_arms([400, 3000])
+  rail.arms[1].promised.push(leg_between(3000, 3000))
+  situation = rail.situation(0, 9000)
+  expect situation.arms == [Forecast { notch: 400 }, Forecast { notch: 3000, free_in: 64 }]
+  expect situation.homes == [2500, 7500]
+  expect rail.consult_scheduler(0, 9000) == situation.decide()
 }

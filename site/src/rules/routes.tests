@@ -45,3 +45,18 @@ test "there's no route if the record, the turntable or a link between is out of 
   expect routes.next_leg(record_at(700, 430), :slot, :turntable(:rose, :waiting)) is none
   expect routes.next_leg(record_at(700, 80), :slot, mint) is none
 }
+
+test "a rail only serves a turntable if it can reach both of its racks" {
+  routes = Routes(stroke.tracks_along([vec2(500, 300), vec2(500, 520)], []))
+  rack = stops.turntable_point(:mint, :waiting)
+  expect routes.berths_within(turntable_reach, rack).size == 1
+  expect routes.next_leg(record_at(520, 400), :slot, mint) is none
+}
+
+test "no junction stands in a turntable's niche" {
+  routes = routes_with_rails_at([530, 680])
+  expect routes.junctions.size == 2
+  expect routes.junctions.all(
+    junction => Record.under(stops.ledge_point(junction.ledge)) is not none
+  )
+}

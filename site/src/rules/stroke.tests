@@ -26,6 +26,12 @@ test "a square corner is rounded, and doesn't break the track" {
   expect tracks_along([vec2(300, 150), vec2(600, 150), vec2(600, 450)], []).size == 1
 }
 
+test "a stroke that comes back beside itself stops a full clearance short" {
+  lasso = [vec2(200, 300), vec2(700, 300), vec2(700, 150), vec2(400, 150), vec2(400, 295)]
+  [laid] = tracks_along(lasso, []) else panic("a lasso is one track")
+  expect 240 < laid.point_at(laid.length()).y <= 248
+}
+
 test "no scribble makes a place where two carriages could touch" (corners: List<(u8, u8)>) {
   scribble = corners[..min(corners.size, 8)].map(((x, y)) => vec2(F32(x) * 6 - 50, F32(y) * 3))
   tracks = tracks_along(scribble, [level_track()]) + [level_track()]
