@@ -63,7 +63,7 @@ test "idle arms move toward where the work has lately been" {
   expect rail.arms.all(arm => arm.is_idle()) and rail.lineup.notch_of(0) > 4000
 }
 
-test "an arm that's reaching for a disc isn't pushed off it, even by an earlier ticket" {
+test "an arm that's reaching for a disc stands still, however its neighbor jostles" {
   var rail = rail_with_arms([2500, 7500]), records = Collection(), reaching_ticks = 0
   for k in 0..20 { rail.book(leg_between(4800 + k * 20, 4600 + k % 2 * 800)) }
   for _ in 0..1200 {

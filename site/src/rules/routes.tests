@@ -54,9 +54,6 @@ test "a rail only serves a turntable if it can reach both of its racks" {
 }
 
 test "no junction stands in a turntable's niche" {
-  routes = routes_with_rails_at([530, 680])
-  expect routes.junctions.size == 2
-  expect routes.junctions.all(
-    junction => Record.under(stops.ledge_point(junction.ledge)) is not none
-  )
+  tracks = [F32(530), 680].flat_map(y => stroke.tracks_along([vec2(620, y), vec2(860, y)], []))
+  expect Routes(tracks).junctions.map(junction => junction.ledge) == [:ledge(772, 605)]
 }
