@@ -184,7 +184,6 @@ fn Jukebox.add_rails(edit self, edit rails: List<Rail>, line: [Vec2]) {
     var rail = Rail(laid)
     crew = laid.length().ceil_div(notches_per_arm)
     for k in 0..crew {
-      invariant @arms_made >= first_id - 1
       invariant every arm in rail.arms { arm.job is none and first_id <= arm.id <= @arms_made }
 
       @arms_made += 1

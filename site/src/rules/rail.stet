@@ -167,7 +167,6 @@ pub fn Rail.abandon_plans(edit self, all_ledges: [Place]) {
   for edit arm in @arms { (arm.job, arm.promised) = (none, []) }
 
   for index, held in in_hand {
-    invariant @is_still(before)
     invariant every place: Place {
       if @is_bound_for(place) and place is :ledge(_, _) {
         all_ledges.has(place) or @has_ledge(place)
@@ -262,10 +261,6 @@ fn Rail.hand_out_legs(edit self) {
   claim every k, arm in @arms { arm.job?.leg == (old @arms)[k].job?.leg }
 
   for done, booking in replace(edit @pending, []) {
-    invariant every place: Place {
-      if @is_bound_for(place) { old @is_bound_for(place) }
-    }
-
     invariant every record: Record {
       @legs_for(record) + (old @pending)[done..].count(other => other.leg.record == record)
         == old @legs_for(record)

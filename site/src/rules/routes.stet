@@ -149,7 +149,6 @@ fn Routes.waypoints_to(self, record: Record, goal: Place) -> List<Waypoint> {
   })
 
   loop {
-    invariant every waypoint in settled { @can_lead_to(goal, waypoint) }
     invariant every waypoint in others { @can_lead_to(goal, waypoint) }
 
     for edit other in others {

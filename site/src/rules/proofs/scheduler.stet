@@ -34,8 +34,4 @@ proof fn ledge_in_stretch(stretch: Int, ledges: [Int], length: Int, from: Int) {
   claim if has_ledge_every(stretch, ledges, length) and 0 <= from <= length - stretch {
     any ledge in ledges { from <= ledge <= from + stretch }
   }
-
-  if ledges.find_where(ledge => ledge >= from) is some(k) {
-    prove if has_ledge_every(stretch, ledges, length) and 0 <= from { ledges[k] <= from + stretch }
-  }
 }
