@@ -56,6 +56,8 @@ pub type Jukebox {
   // A record that's in a hand is in the hand of just one arm, which knows it.
   claim are_sound(@rails, @records, @arms_made)
   claim hands_exist(@rails, @records)
+
+  // No two rails move the same record.
   claim are_assigned(@rails, @errands)
 
   // A record only lies on a ledge that exists, and is only sent to one.
@@ -63,47 +65,6 @@ pub type Jukebox {
     if place is :ledge(_, _) { has_ledge(@rails, @routes, place) }
   }
   claim are_bound_for_real_ledges(@rails, @routes)
-
-spec fn has_ledge(rails: [Rail], routes: Routes, place: Place) -> Bool {
-  routes.has_junction_at(place) or any rail in rails { rail.has_ledge(place) }
-}
-
-spec fn are_bound_for_real_ledges(rails: [Rail], routes: Routes) -> Bool {
-  every rail in rails {
-    every place: Place {
-      if place is :ledge(_, _) and rail.is_bound_for(place) { has_ledge(rails, routes, place) }
-    }
-  }
-}
-
-// No rail moves a record unless its errand has been given to that rail.
-spec fn are_assigned(rails: [Rail], errands: Map<Record, Errand>) -> Bool {
-  every index, rail in rails {
-    every record: Record {
-      if rail.is_moving(record) { errands.get(record)?.rail == index }
-    }
-  }
-}
-
-spec fn hands_exist(rails: [Rail], records: Collection) -> Bool {
-  every _, place in records.away {
-    if place is :hand(id) {
-      any rail in rails { rail.has_arm(id) }
-    }
-  }
-}
-
-// Each arm has a number of its own, and agrees with the collection about its disc.
-spec fn are_sound(rails: [Rail], records: Collection, arms_made: Int) -> Bool {
-  (every rail in rails {
-    rail.agrees_with(records) and every arm in rail.arms { arm.id <= arms_made }
-  })
-    and every index, rail in rails {
-      every k, other in rails {
-        k == index or every arm in rail.arms { not other.has_arm(arm.id) }
-      }
-    }
-}
 
 pub fn Jukebox.new(layout: Layout) -> Jukebox {
   var jukebox = Jukebox {}, rails = List<Rail>()
@@ -148,9 +109,8 @@ pub fn Jukebox.jobs(self) -> List<Job> {
 // The record that has been longest in this place.
 pub fn Jukebox.first_in(self, place: Place) -> Record? {
   claim (result is none) == every _, other in @records.away { other != place }
-  claim if result is some(record) { @records.away.get(record) == place }
   claim if result is some(first) {
-    every record, other in @records.away {
+    @records.away.get(first) == place and every record, other in @records.away {
       other != place or @errands[first].since <= @errands[record].since
     }
   }
@@ -240,57 +200,28 @@ fn Jukebox.change_rails(edit self, take rails: List<Rail>) {
   // No disc is moved unless what held it has gone.
   claim every record: Record {
     @records.place_of(record)
-      == if is_there(old @records.place_of(record), @rails, @ledges()) {
-        old @records.place_of(record)
-      } else {
+      == if is_gone(old @records.place_of(record), @rails, @routes) {
         Place.slot
+      } else {
+        old @records.place_of(record)
       }
   }
 
+  spec laid = rails
   @routes = Routes(tracks_of(rails))
   @requests.review_reach(@routes)
   ledges = ledges_of(rails, @routes)
-  spec laid = rails
   for edit rail in rails { rail.abandon_plans(ledges) }
-  prove rails.size == laid.size
-    and every index, rail in rails { rail.has_hands_of(laid[index]) and rail.only_carries() }
-  prove are_sound(rails, @records, @arms_made)
   proof have_same_ledges(rails, laid, @routes)
+  proof same_hands_are_sound(rails, laid, @records, @arms_made)
   prove are_bound_for_real_ledges(rails, @routes)
 
-  proof one_rail_holds_it(rails, @records, @arms_made)
   for record, edit errand in @errands { errand.rail = holder_of(rails, record) }
-  prove every record, _ in old @errands {
-    @errands.get(record) is some(errand) and errand.rail == holder_of(rails, record)
-  }
+  proof holders_get_the_errands(rails, @records, @arms_made, @errands)
 
-  prove are_assigned(rails, @errands)
-
-  dropped =
-    @records.away.keys().filter(record => not is_there(@records.place_of(record), rails, ledges))
-  prove every record in dropped {
-    @records.away.has(record) and not is_there(@records.place_of(record), rails, ledges)
-  }
-
-  prove every record, place in @records.away {
-    dropped.has(record) or is_there(place, rails, ledges)
-  }
-
-  prove every record in dropped { holder_of(rails, record) is none } by {
-    if holder_of(rails, record) is some(k) { prove rails[k].holds(record) }
-  }
-
-  for done, record in dropped {
-    invariant every other: Record {
-      @records.place_of(other)
-        == if dropped[..done].has(other) { Place.slot } else { old @records.place_of(other) }
-    }
-
-    @records.reshelve(record)
-  }
-
-  prove are_sound(rails, @records, @arms_made)
-  prove hands_exist(rails, @records)
+  // These go home before the rails are put in place, so that none is ever in a hand that has gone.
+  dropped = reshelve_dropped(edit @records, rails, @routes)
+  proof dropped_discs_are_nobodys(rails, @routes, old @records, @records, @arms_made)
   @rails = rails
   @call_off_each(dropped)
 }
@@ -299,21 +230,41 @@ fn holder_of(rails: [Rail], record: Record) -> Int? {
   rails.find_where(rail => rail.arms.any(arm => arm.held() == record))
 }
 
-fn is_there(place: Place, rails: [Rail], ledges: [Place]) -> Bool {
-  match place {
-    :hand(id) => rails.any(rail => rail.has_arm(id))
-    :ledge(_, _) => ledges.has(place)
-    :slot | :turntable(_, _) => true
+// Returns the records whose hands or ledges are gone.
+fn reshelve_dropped(edit records: Collection, rails: [Rail], routes: Routes) -> List<Record> {
+  spec before = old records
+  claim has_no_repeats(result)
+  claim every record: Record {
+    result.has(record) == is_gone(before.place_of(record), rails, routes)
   }
+
+  claim every record: Record {
+    records.place_of(record)
+      == if result.has(record) { Place.slot } else { before.place_of(record) }
+  }
+
+  ledges = ledges_of(rails, routes)
+  dropped = records.away.keys().filter(record => match records.place_of(record) {
+    :hand(id) => not rails.any(rail => rail.has_arm(id))
+    :ledge(x, y) => not ledges.has(:ledge(x, y))
+    :slot | :turntable(_, _) => false
+  })
+
+  for done, record in dropped {
+    invariant every other: Record {
+      records.place_of(other)
+        == if dropped[..done].has(other) { Place.slot } else { before.place_of(other) }
+    }
+
+    records.reshelve(record)
+  }
+
+  dropped
 }
 
 fn Jukebox.call_off_each(edit self, records: [Record]) {
-  proved require every later, record in records {
-    @errands.get(record) is some(errand)
-      and errand.rail is none
-      and every earlier in 0..later { records[earlier] != record }
-  }
-
+  proved require has_no_repeats(records)
+    and every record in records { @has_unassigned_errand(record) }
   claim identical(@rails, old @rails) and identical(@routes, old @routes)
   claim every record: Record {
     @records.place_of(record)
@@ -321,31 +272,24 @@ fn Jukebox.call_off_each(edit self, records: [Record]) {
   }
 
   for done, record in records {
-    invariant every k in done..records.size {
-      @errands.get(records[k]) is some(errand) and errand.rail is none
-    }
+    invariant every k in done..records.size { @has_unassigned_errand(records[k]) }
 
     @call_off(record)
   }
 }
 
 // A record that has lost its holder or its way goes straight back to its slot. If it hasn't been
-// played, its request stands.
+// played, it's requested again.
 fn Jukebox.call_off(edit self, record: Record) {
-  proved require @errands.get(record) is some(errand) and errand.rail is none
+  proved require @has_unassigned_errand(record)
 
-  spec errand_was = (old @errands).get(record)
+  spec was = (old @errands)[record]
   claim @records.place_of(record) == :slot and not @errands.has(record)
-  claim if errand_was is some(was) {
-    if was.is_played {
-      identical(@requests, old @requests)
-    } else if was.asker == :viewer {
-      @requests.waiting.get(record) is some(again)
-        and again.deck == was.deck
-        and again.asker == :viewer
-    } else {
-      true
-    }
+  claim if was.is_played { identical(@requests, old @requests) }
+  claim if was.asker == :viewer and not was.is_played {
+    @requests.waiting.get(record) is some(again)
+      and again.deck == was.deck
+      and again.asker == :viewer
   }
 
   claim every other: Record {
@@ -360,6 +304,10 @@ fn Jukebox.call_off(edit self, record: Record) {
 // ## Running
 
 pub fn Jukebox.step(edit self) {
+  // Every rail still has the same arms, in the same order.
+  claim @rails.size == (old @rails).size
+    and every index, rail in @rails { rail.is_still((old @rails)[index]) }
+
   @tick += 1
 
   // The turntables take turns, which shares the arms fairly and spreads the work over the ticks.
@@ -375,7 +323,9 @@ pub fn Jukebox.step(edit self) {
 
 fn Jukebox.run_rail(edit self, index: Int) {
   proved require 0 <= index < @rails.size and every event in @events { @bears_out(event) }
-  claim @rails.size == (old @rails).size and every event in @events { @bears_out(event) }
+  claim every event in @events { @bears_out(event) }
+  claim @rails.size == (old @rails).size
+    and every k, rail in @rails { rail.is_still((old @rails)[k]) }
 
   @rails[index].step(edit @records, edit @events)
   proof have_same_ledges(@rails, old @rails, @routes)
@@ -438,25 +388,9 @@ fn Jukebox.change_records(edit self, deck: Deck) {
 fn Jukebox.book_legs(edit self) {
   var stranded = List<Record>()
   for record, edit errand in @errands {
-    invariant @rails.size == (old @rails).size
-    invariant every k, rail in @rails {
-      identical(rail.track, @routes.tracks[k]) and identical(rail.arms, (old @rails)[k].arms)
-    }
-
-    invariant are_assigned(@rails, @errands)
-    invariant every k, rail in @rails {
-      rail.is_still((old @rails)[k]) and every place: Place {
-        if place is :ledge(_, _) and rail.is_bound_for(place) {
-          has_ledge(old @rails, @routes, place)
-        }
-      }
-    }
-
-    invariant every later, lost in stranded {
-      not _rest.has(lost)
-        and @errands.get(lost) is some(idle)
-        and idle.rail is none
-        and every earlier in 0..later { stranded[earlier] != lost }
+    invariant have_only_booked(@rails, old @rails, @routes) and are_assigned(@rails, @errands)
+    invariant has_no_repeats(stranded) and every lost in stranded {
+      not _rest.has(lost) and @errands.get(lost) is some(idle) and idle.rail is none
     }
 
     if errand.rail is not none { continue }
@@ -474,13 +408,6 @@ fn Jukebox.book_legs(edit self) {
   @call_off_each(stranded)
 }
 
-spec fn Jukebox.bears_out(self, event: Event) -> Bool {
-  if event.deed is :finished_leg {
-    @records.place_of(event.leg.record) == event.leg.to.place
-      and every rail in @rails { not rail.is_moving(event.leg.record) }
-  }
-}
-
 fn Jukebox.take_note_of(edit self, event: Event) {
   proved require @bears_out(event)
   claim identical(@rails, old @rails) and identical(@records, old @records)
@@ -493,5 +420,72 @@ fn Jukebox.take_note_of(edit self, event: Event) {
     :left_for_neighbor => {}
     :finished_leg if event.leg.to.place == :slot => _ = @errands.swap_remove(record)
     :finished_leg => @errands[record].rail = none
+  }
+}
+
+// ## Words for claims
+
+spec fn has_ledge(rails: [Rail], routes: Routes, place: Place) -> Bool {
+  routes.has_junction_at(place) or any rail in rails { rail.has_ledge(place) }
+}
+
+spec fn are_bound_for_real_ledges(rails: [Rail], routes: Routes) -> Bool {
+  every rail in rails {
+    every place: Place {
+      if place is :ledge(_, _) and rail.is_bound_for(place) { has_ledge(rails, routes, place) }
+    }
+  }
+}
+
+// No rail moves a record unless its errand has been given to that rail.
+spec fn are_assigned(rails: [Rail], errands: Map<Record, Errand>) -> Bool {
+  every index, rail in rails {
+    every record: Record {
+      if rail.is_moving(record) { errands.get(record)?.rail == index }
+    }
+  }
+}
+
+spec fn hands_exist(rails: [Rail], records: Collection) -> Bool {
+  every _, place in records.away {
+    if place is :hand(id) {
+      any rail in rails { rail.has_arm(id) }
+    }
+  }
+}
+
+// Each arm has a number of its own, and agrees with the collection about its disc.
+spec fn are_sound(rails: [Rail], records: Collection, arms_made: Int) -> Bool {
+  (every rail in rails {
+    rail.agrees_with(records) and every arm in rail.arms { arm.id <= arms_made }
+  })
+    and every index, rail in rails {
+      every k, other in rails {
+        k == index or every arm in rail.arms { not other.has_arm(arm.id) }
+      }
+    }
+}
+
+// The hand or the ledge that this place names is gone.
+spec fn is_gone(place: Place, rails: [Rail], routes: Routes) -> Bool {
+  (place is :hand(id) and every rail in rails { not rail.has_arm(id) })
+    or (place is :ledge(_, _) and not has_ledge(rails, routes, place))
+}
+
+spec fn has_no_repeats(records: [Record]) -> Bool {
+  every later, record in records {
+    every earlier in 0..later { records[earlier] != record }
+  }
+}
+
+spec fn Jukebox.has_unassigned_errand(self, record: Record) -> Bool {
+  @errands.get(record) is some(errand) and errand.rail is none
+}
+
+// If the event says that a leg is finished, the disc is at its end, and no rail is moving it.
+spec fn Jukebox.bears_out(self, event: Event) -> Bool {
+  if event.deed is :finished_leg {
+    @records.place_of(event.leg.record) == event.leg.to.place
+      and every rail in @rails { not rail.is_moving(event.leg.record) }
   }
 }

@@ -27,14 +27,13 @@ proof fn others_are_undisturbed(before: Jukebox, index: Int, rail: Rail, records
     }
   } by {
     prove records.place_of(record) == place
-    prove rails[index].has_arm(0) == rail.has_arm(0)
     if place is :hand(id) and before.rails.find_where(other => other.has_arm(id)) is some(k) {
       prove rails[k].has_arm(id)
     }
   }
 }
 
-// A record is held on at most one rail, and just when the collection has it in a hand there.
+// A record that an arm holds is in that arm's hand, so no other rail holds it.
 proof fn one_rail_holds_it(rails: [Rail], records: Collection, arms_made: Int) {
   require are_sound(rails, records, arms_made)
   claim every index, rail in rails {
@@ -53,5 +52,63 @@ proof fn have_same_ledges(rails: [Rail], before: [Rail], routes: Routes) {
     and every k, rail in rails { identical(rail.ledges, before[k].ledges) }
   claim every place: Place {
     has_ledge(rails, routes, place) == has_ledge(before, routes, place)
+  }
+}
+
+proof fn same_hands_are_sound(rails: [Rail], before: [Rail], records: Collection, arms_made: Int) {
+  require are_sound(before, records, arms_made) and rails.size == before.size
+  require every k, rail in rails { rail.has_hands_of(before[k]) and rail.only_carries() }
+  claim are_sound(rails, records, arms_made)
+}
+
+proof fn holders_get_the_errands(
+  rails: [Rail],
+  records: Collection,
+  arms_made: Int,
+  errands: Map<Record, Errand>,
+) {
+  require are_sound(rails, records, arms_made) and every rail in rails { rail.only_carries() }
+  require every record, _ in records.away { errands.has(record) }
+  require every record, errand in errands { errand.rail == holder_of(rails, record) }
+  claim are_assigned(rails, errands)
+
+  one_rail_holds_it(rails, records, arms_made)
+}
+
+// No arm misses a disc that's sent home because its hand or its ledge is gone.
+proof fn dropped_discs_are_nobodys(
+  rails: [Rail],
+  routes: Routes,
+  before: Collection,
+  records: Collection,
+  arms_made: Int,
+) {
+  require are_sound(rails, before, arms_made) and every rail in rails { rail.only_carries() }
+  require every record: Record {
+    records.place_of(record)
+      == if is_gone(before.place_of(record), rails, routes) {
+        Place.slot
+      } else {
+        before.place_of(record)
+      }
+  }
+
+  claim are_sound(rails, records, arms_made) and hands_exist(rails, records)
+  claim every record: Record {
+    if is_gone(before.place_of(record), rails, routes) { holder_of(rails, record) is none }
+  } by {
+    if holder_of(rails, record) is some(k) { prove rails[k].holds(record) }
+  }
+
+  one_rail_holds_it(rails, before, arms_made)
+  prove every record, place in records.away { records.place_of(record) == place }
+}
+
+// The rails are as they were, but for new legs, which don't end at ledges that aren't there.
+spec fn have_only_booked(rails: [Rail], before: [Rail], routes: Routes) -> Bool {
+  rails.size == before.size and every k, rail in rails {
+    rail.is_still(before[k]) and identical(rail.arms, before[k].arms) and every place: Place {
+      if place is :ledge(_, _) and rail.is_bound_for(place) { has_ledge(before, routes, place) }
+    }
   }
 }
