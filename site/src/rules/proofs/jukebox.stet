@@ -96,8 +96,6 @@ proof fn dropped_discs_are_nobodys(
   claim are_sound(rails, records, arms_made) and hands_exist(rails, records)
   claim every record: Record {
     if is_gone(before.place_of(record), rails, routes) { holder_of(rails, record) is none }
-  } by {
-    if holder_of(rails, record) is some(k) { prove rails[k].holds(record) }
   }
 
   one_rail_holds_it(rails, before, arms_made)
