@@ -169,6 +169,19 @@ test "a new rail that's out of the way moves no disc, and changes no carried dis
   expect jukebox.jobs().map(job => job.leg) == carried.map(job => job.leg)
 }
 
+test "a short rail between two arches leaves a disc on their ledge at the far side of the wall" {
+  var jukebox = Jukebox(:arches)
+  record = record_at(1190, 330)
+  jukebox.request(record, :mint, :viewer)
+  junctions = jukebox.routes.junctions.map(junction => junction.ledge)
+  run_until(edit jukebox, record, place => junctions.has(place))
+  ledge = jukebox.records.place_of(record)
+  expect stops.ledge_point(ledge).x > 1000
+
+  expect jukebox.lay_rails([vec2(518, 124), vec2(400, 143)])
+  expect jukebox.records.place_of(record) == ledge
+}
+
 test "records play in the order that they come, and one that has waited still gets its full time" {
   var jukebox = Jukebox(:bare), arrivals = List<Record>(), ticks_played = Map<Record, Int>()
   _ = jukebox.lay_rails([vec2(560, 520), vec2(800, 520)])
