@@ -98,6 +98,16 @@ fn Visit.run(edit self, ticks: Int) {
   @expect_every_request_accounted_for()
 }
 
+// A ledge takes its discs with it, so it only goes if it's in reach of a rail that came or went.
+fn Visit.expect_other_ledges_to_stay(self, before: Jukebox) {
+  (tracks, ledges) = (@jukebox.tracks(), @jukebox.ledges())
+  changed = (tracks + before.tracks()).filter(laid => tracks.has(laid) != before.tracks().has(laid))
+  for ledge in before.ledges() {
+    expect ledges.has(ledge)
+      or changed.any(laid => laid.nearest(stops.ledge_point(ledge)).distance < 107)
+  }
+}
+
 fn Visit.expect_hand_at_disc(self, event: Event) {
   record = event.leg.record
   place = if event.deed is :picked_up(_) {
@@ -156,7 +166,9 @@ fn visit(layout: Layout, seed: Int, session: [(Meddling, u8)]) {
   for deck in Deck.all { viewer.brush(deck) }
   viewer.run((3 + seed % 16) * ticks_per_second)
   for (meddling, ticks) in session {
+    before = viewer.jukebox
     viewer.meddle(meddling)
+    viewer.expect_other_ledges_to_stay(before)
     viewer.run(0)
     viewer.run(ticks)
   }
