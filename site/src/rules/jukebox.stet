@@ -208,7 +208,7 @@ fn Jukebox.change_rails(edit self, take rails: List<Rail>) {
   }
 
   spec laid = rails
-  @routes = Routes(tracks_of(rails))
+  @routes = @routes.with_tracks(tracks_of(rails))
   @requests.review_reach(@routes)
   ledges = ledges_of(rails, @routes)
   for edit rail in rails { rail.abandon_plans(ledges) }

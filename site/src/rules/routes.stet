@@ -25,7 +25,7 @@ spec fn Berth.is_on(self, tracks: [Track]) -> Bool {
   0 <= @rail < tracks.size and 0 <= @notch <= tracks[@rail].length()
 }
 
-pub data Junction { ledge: Place, berths: List<Berth> }
+pub data Junction { ledge: Place, berths: [Berth; 2] }
 
 spec fn Junction.is_on(self, tracks: [Track]) -> Bool {
   @ledge is :ledge(_, _) and every berth in @berths { berth.is_on(tracks) }
@@ -41,19 +41,62 @@ pub spec fn Routes.has_junction_at(self, place: Place) -> Bool {
 pub fn Routes.new(take tracks: List<Track>) -> Routes {
   claim identical(result.tracks, tracks)
 
+  Routes { tracks: [], junctions: [] }.with_tracks(tracks)
+}
+
+// Discs may be lying on the junctions, so each stays for as long as it can.
+pub fn Routes.with_tracks(self, take tracks: List<Track>) -> Routes {
+  claim identical(result.tracks, tracks)
+
+  standing = @junctions_that_stand_among(tracks)
   var junctions = List<Junction>()
   for second in 0..tracks.size {
-    for first in 0..second { junctions.append(junctions_between(tracks, first, second)) }
+    for first in 0..second {
+      junctions.append(junctions_between(tracks, first, second, standing))
+    }
   }
 
   Routes { tracks, junctions }
 }
 
-// The narrowest crossings come first, and each keeps others from being built near it.
-fn junctions_between(tracks: [Track], first: Int, second: Int) -> List<Junction> {
+// Those whose rails are both still there, with no new one in the way. The rails are renumbered.
+fn Routes.junctions_that_stand_among(self, tracks: [Track]) -> List<Junction> {
   claim every junction in result { junction.is_on(tracks) }
 
-  var junctions = List<Junction>()
+  numbers = @tracks.map(laid => tracks.find(laid))
+  added = tracks.filter(laid => not @tracks.has(laid))
+  var standing = List<Junction>()
+  for junction in @junctions {
+    [near, far] = junction.berths
+    (some(first), some(second)) = (numbers[near.rail], numbers[far.rail]) else continue
+    width = (tracks[first].point_at(near.notch) - tracks[second].point_at(far.notch)).length()
+    if is_blocked(added, stops.ledge_point(junction.ledge), width) { continue }
+    berths = [Berth { ..near, rail: first }, Berth { ..far, rail: second }]
+    standing.push(Junction { ledge: junction.ledge, berths })
+  }
+
+  standing
+}
+
+// No arm reaches over a third rail to get to a junction.
+fn is_blocked(tracks: [Track], middle: Vec2, width: F32) -> Bool {
+  tracks.any(other => other.nearest(middle).distance < width * 0.45)
+}
+
+// After those that are already `standing`, the narrowest crossings come first. Each keeps others
+// from being built near it.
+fn junctions_between(
+  tracks: [Track],
+  first: Int,
+  second: Int,
+  standing: [Junction],
+) -> List<Junction> {
+  proved require every junction in standing { junction.is_on(tracks) }
+  claim every junction in result { junction.is_on(tracks) }
+
+  var junctions = standing.filter(
+    junction => junction.berths.all(berth => berth.rail == first or berth.rail == second)
+  )
   for start in tracks[first].points.sorted_by(
     point => tracks[second].nearest(point).distance.to_int_clamped()
   ) {
@@ -63,7 +106,7 @@ fn junctions_between(tracks: [Track], first: Int, second: Int) -> List<Junction>
     is_crowded =
       junctions.any(other => (stops.ledge_point(other.ledge) - middle).length() < junction_spacing)
     if is_crowded or not wall.is_open_at(middle, 12) { continue }
-    if tracks.any(other => other.nearest(middle).distance < across.distance * 0.45) { continue }
+    if is_blocked(tracks, middle, across.distance) { continue }
 
     near = Berth { rail: first, notch: tracks[first].nearest(middle).notch }
     far = Berth { rail: second, notch: across.notch }

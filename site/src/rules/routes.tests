@@ -32,6 +32,13 @@ test "no junction reaches over a third rail" {
   expect routes_with_rails_at([520, 440, 360]).junctions.size == 4
 }
 
+test "a junction makes way for a rail that's drawn through it, and goes with either of its own" {
+  [low, middle, high] = routes_with_rails_at([520, 440, 360]).tracks else panic("there are three")
+  (two, three) = (Routes([low, high]), Routes([low, high, middle]))
+  expect two.with_tracks([low, high, middle]).junctions == three.junctions
+  expect three.with_tracks([high, middle]).junctions == Routes([high, middle]).junctions
+}
+
 test "a record crosses from rail to rail, there and back" {
   (routes, record) = (routes_with_rails_at([520, 340, 160]), record_at(700, 80))
   expect rails_taken(routes, record, :slot, mint) == [2, 1, 0]
