@@ -64,3 +64,12 @@ test "no junction stands in a turntable's niche" {
   tracks = [F32(530), 680].flat_map(y => stroke.tracks_along([vec2(620, y), vec2(860, y)], []))
   expect Routes(tracks).junctions.map(junction => junction.ledge) == [:ledge(772, 605)]
 }
+
+test "where four rails point at one ledge, a record goes straight across it" {
+  center = vec2(675, 300)
+  spokes = [vec2(-1, 0), vec2(1, 0), vec2(0, -1), vec2(0, 1)]
+  routes =
+    Routes(spokes.flat_map(out => stroke.tracks_along([center + out * 80, center + out * 240], [])))
+  expect routes.junctions.count(junction => junction.ledge == :ledge(675, 300)) == 2
+  expect rails_taken(routes, record_at(680, 70), :slot, mint) == [2, 3]
+}
