@@ -139,6 +139,13 @@ pub fn Routes.serves(self, rail: Int, deck: Deck) -> Bool {
 fn Routes.berths_for(self, record: Record, place: Place) -> List<Berth> {
   claim every berth in result { berth.is_on(@tracks) }
 
+  // Any rail that a junction joins can take a disc from its ledge.
+  claim every junction in @junctions {
+    if junction.ledge == place {
+      every berth in junction.berths { result.has(berth) }
+    }
+  }
+
   point = stops.resting_point(record, place)
   match place {
     :turntable(deck, _) =>
