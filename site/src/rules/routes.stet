@@ -151,8 +151,14 @@ fn Routes.berths_for(self, record: Record, place: Place) -> List<Berth> {
     :turntable(deck, _) =>
       @berths_within(turntable_reach, point).filter(berth => @serves(berth.rail, deck))
     :slot => @berths_within(reach, point)
-    else => @junctions.first_where(junction => junction.ledge == place)?.berths
-      else @berths_within(reach, point)
+    else => {
+      var berths = List<Berth>()
+      for junction in @junctions {
+        if junction.ledge == place { berths.extend(junction.berths) }
+      }
+
+      if berths.is_empty() { @berths_within(reach, point) } else { berths }
+    }
   }
 }
 
