@@ -87,3 +87,19 @@ test "the crowd gives up on what can't be fetched, even if an arm was already se
     expect jukebox.requests.waiting.count((_, request) => not request.is_in_reach) == 0
   }
 }
+
+test "the crowd is served beside a full list of the viewer's requests, and pushes none of them out" {
+  var jukebox = Jukebox(:bare), crowd = Crowd(1)
+  _ = jukebox.lay_rails([vec2(300, 450), vec2(1050, 450)])
+  for k in 0..2000 {
+    jukebox.request(Record.in_cell(k % 500, 20 + k / 500) else continue, :rose, :viewer)
+  }
+
+  for _ in 0..60 * ticks_per_second {
+    crowd.step(edit jukebox)
+    jukebox.step()
+  }
+
+  expect jukebox.tally.played > 0
+  expect jukebox.requests.waiting.count((_, request) => request.asker == :viewer) == 2000
+}
