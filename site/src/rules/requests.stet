@@ -37,6 +37,11 @@ pub fn Requests.add(edit self, record: Record, request: Request) {
     @waiting.has(other) or (before.size == 2000 and other == before.keys()[0])
   }
 
+  // Nothing that the crowd asks for costs the viewer a request.
+  claim every other, kept in before {
+    if request.asker == :crowd and kept.asker == :viewer { @waiting.get(other) == kept }
+  }
+
   if not request.can_wait() { return }
   if @waiting.size >= most_waiting and not @waiting.has(record) { _ = @take_oldest(_ => true) }
   @waiting[record] = request
