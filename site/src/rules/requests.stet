@@ -2,7 +2,7 @@
 import ./routes { Routes }
 import ./wall { Deck, Record }
 
-// It would take the turntables about half an hour to play this many.
+// Each asker can have this many. It would take the turntables about half an hour to play them.
 pub const most_waiting = 2000
 
 pub type Asker = viewer | crowd
@@ -17,7 +17,11 @@ pub type Requests { pub readonly waiting: Map<Record, Request> = Map() }
   claim every _, request in @waiting {
     if request.asker == :crowd { request.is_in_reach }
   }
-  claim @waiting.size <= 2000
+  claim every asker: Asker { count_from(asker, @waiting) <= 2000 }
+
+fn count_from(asker: Asker, waiting: Map<Record, Request>) -> Int {
+  waiting.count((_, request) => request.asker == asker)
+}
 
 pub fn Requests.new() -> Requests { Requests {} }
 
@@ -25,16 +29,20 @@ pub fn is_in_reach(routes: Routes, record: Record, deck: Deck) -> Bool {
   routes.next_leg(record, :slot, :turntable(deck, :waiting)) is not none
 }
 
-// When the list is full, the oldest request lapses, so that the brush always works.
+// When an asker has too many requests, their oldest lapses, so that the brush always works.
 pub fn Requests.add(edit self, record: Record, request: Request) {
   spec before = old @waiting
-  spec is_refused = request.asker == :crowd and not request.is_in_reach
+  spec is_refused =
+    request.asker == :crowd and (not request.is_in_reach or before.get(record)?.asker == :viewer)
   claim if is_refused { identical(self, old self) } else { @waiting.get(record) == request }
 
-  // No other request is made up, changed or lost, but for the oldest of a full list.
+  // No other request is made up, changed or lost, but for the oldest of an asker who has too many.
   claim every other, kept in @waiting { other == record or before.get(other) == kept }
   claim every other, _ in before {
-    @waiting.has(other) or (before.size == 2000 and other == before.keys()[0])
+    @waiting.has(other)
+      or (count_from(request.asker, before) == 2000
+        and other
+          == before.entry_list().first_where(entry => entry.value.asker == request.asker)?.key)
   }
 
   // Nothing that the crowd asks for costs the viewer a request.
@@ -42,8 +50,12 @@ pub fn Requests.add(edit self, record: Record, request: Request) {
     if request.asker == :crowd and kept.asker == :viewer { @waiting.get(other) == kept }
   }
 
-  if not request.can_wait() { return }
-  if @waiting.size >= most_waiting and not @waiting.has(record) { _ = @take_oldest(_ => true) }
+  (asker, earlier_asker) = (request.asker, @waiting.get(record)?.asker)
+  if not request.can_wait() or (asker == :crowd and earlier_asker == :viewer) { return }
+  if earlier_asker != asker and count_from(asker, @waiting) >= most_waiting {
+    _ = @take_oldest(other => other.asker == asker)
+  }
+
   @waiting[record] = request
 }
 
@@ -56,6 +68,10 @@ pub fn Requests.take_oldest(edit self, is_wanted: fn(Request) -> Bool) -> (Recor
 
   claim result?.0 == before.entry_list().first_where(entry => is_wanted(entry.value))?.key
   claim @waiting.size == before.size - Int(result is not none)
+  claim every asker: Asker {
+    count_from(asker, @waiting) == count_from(asker, before) - Int(result?.1.asker == asker)
+  }
+
   claim every record: Record {
     @waiting.get(record) == if result?.0 == record { none } else { before.get(record) }
   }
