@@ -57,7 +57,7 @@ test "a slash erases just the rails that it crosses" {
   expect machine.tracks() == [inner]
 }
 
-// What this tests is that it ends within a test's usual time limit, so don't raise that.
+// What this tests is that it ends within a test's usual limit on steps, so don't raise that.
 test "erasing doesn't freeze a wall that's full of rails and requests" {
   var machine = Jukebox(:bare)
   for x in 110..1300 by 220 { _ = machine.lay_rails([vec2(F32(x), 0), vec2(F32(x), 720)]) }

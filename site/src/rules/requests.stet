@@ -1,4 +1,5 @@
 // The requests that no arm has been sent for yet, oldest first.
+import cost
 import ./routes { Routes }
 import ./wall { Deck, Record }
 
@@ -26,6 +27,9 @@ fn count_from(asker: Asker, waiting: Map<Record, Request>) -> Int {
 pub fn Requests.new() -> Requests { Requests {} }
 
 pub fn is_in_reach(routes: Routes, record: Record, deck: Deck) -> Bool {
+  // This is asked of every waiting request at once, so it can only afford one look along each rail.
+  claim cost.steps() <= 10 * routes.tracks.sum(laid => laid.points.size) + 100
+
   routes.next_leg(record, :slot, :turntable(deck, :waiting)) is not none
 }
 
