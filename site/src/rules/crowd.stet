@@ -4,7 +4,6 @@ import random
 import shading { Vec2, vec2 }
 import ./jukebox { Jukebox, ticks_per_second }
 import ./layouts { Layout }
-import ./requests
 import ./wall { Deck, Record }
 
 const craze_ticks = 45 * ticks_per_second
@@ -28,7 +27,7 @@ pub fn Crowd.step(edit self, edit jukebox: Jukebox) {
 
   record = Record.under(@pick_point()) else return
   if jukebox.requests.waiting.has(record) { return }
-  if not requests.is_in_reach(jukebox.routes, record, deck) { return }
+  if not jukebox.routes.is_in_reach(record, deck) { return }
   jukebox.request(record, deck, :crowd)
 
   // A craze starts from a record that could be fetched, so it's never wholly out of reach.

@@ -129,7 +129,7 @@ pub fn Jukebox.first_in(self, place: Place) -> Record? {
 
 pub fn Jukebox.request(edit self, record: Record, deck: Deck, asker: Asker) {
   if @errands.has(record) { return }
-  is_in_reach = requests.is_in_reach(@routes, record, deck)
+  is_in_reach = @routes.is_in_reach(record, deck)
   @requests.add(record, Request { deck, asker, since: @tick, is_in_reach })
 }
 

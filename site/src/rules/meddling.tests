@@ -6,7 +6,6 @@ import ./crowd { Crowd }
 import ./jukebox { Jukebox, ticks_per_second }
 import ./layouts { Layout }
 import ./rail { Event }
-import ./requests
 import ./routes { Berth }
 import ./stops
 import ./wall { Deck, Record }
@@ -182,9 +181,7 @@ fn visit(layout: Layout, seed: Int, session: [(Meddling, u8)]) {
   }
 
   expect viewer.jukebox.records.away.size == 0
-  for record, deck in viewer.owed {
-    expect not requests.is_in_reach(viewer.jukebox.routes, record, deck)
-  }
+  for record, deck in viewer.owed { expect not viewer.jukebox.routes.is_in_reach(record, deck) }
 }
 
 test "however the viewer meddles, every request in reach is played, and every record comes home" (

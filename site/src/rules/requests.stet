@@ -1,5 +1,4 @@
 // The requests that no arm has been sent for yet, oldest first.
-import cost
 import ./routes { Routes }
 import ./wall { Deck, Record }
 
@@ -25,13 +24,6 @@ fn count_from(asker: Asker, waiting: Map<Record, Request>) -> Int {
 }
 
 pub fn Requests.new() -> Requests { Requests {} }
-
-pub fn is_in_reach(routes: Routes, record: Record, deck: Deck) -> Bool {
-  // This is asked of every waiting request at once, so it can only afford one look along each rail.
-  claim cost.steps() <= 10 * routes.tracks.sum(laid => laid.points.size) + 100
-
-  routes.next_leg(record, :slot, :turntable(deck, :waiting)) is not none
-}
 
 // When an asker has too many requests, their oldest lapses, so that the brush always works.
 pub fn Requests.add(edit self, record: Record, request: Request) {
@@ -98,7 +90,7 @@ pub fn Requests.review_reach(edit self, routes: Routes) {
   // The viewer's requests all stand. The crowd's stand if they can still be fetched.
   claim every record, request in old @waiting {
     @waiting.get(record)
-      == if is_in_reach(routes, record, request.deck) {
+      == if routes.is_in_reach(record, request.deck) {
         some(Request { ..request, is_in_reach: true })
       } else if request.asker == :viewer {
         some(Request { ..request, is_in_reach: false })
@@ -110,7 +102,7 @@ pub fn Requests.review_reach(edit self, routes: Routes) {
   claim every record, _ in @waiting { (old @waiting).has(record) }
 
   for record, edit request in @waiting {
-    request.is_in_reach = is_in_reach(routes, record, request.deck)
+    request.is_in_reach = routes.is_in_reach(record, request.deck)
   }
 
   @waiting.retain((_, request) => request.can_wait())

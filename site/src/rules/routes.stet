@@ -1,5 +1,7 @@
 // How discs get from rail to rail. Where two rails come near each other, a ledge stands between
 // them, and a route is the shortest chain of such junctions.
+import cost
+import graph { Graph }
 import shading { Vec2 }
 import ./collection { Place }
 import ./stops { Leg, Stop }
@@ -31,7 +33,12 @@ spec fn Junction.is_on(self, tracks: [Track]) -> Bool {
   @ledge is :ledge(_, _) and every berth in @berths { berth.is_on(tracks) }
 }
 
-pub type Routes { pub readonly tracks: List<Track>, pub readonly junctions: List<Junction> }
+// `leads_to[deck][rail]` says whether a disc can get from that rail to that turntable, and back.
+pub type Routes {
+  pub readonly tracks: List<Track> = [],
+  pub readonly junctions: List<Junction> = [],
+  leads_to: List<List<Bool>> = [],
+}
   claim every junction in @junctions { junction.is_on(@tracks) }
 
 pub spec fn Routes.has_junction_at(self, place: Place) -> Bool {
@@ -41,7 +48,7 @@ pub spec fn Routes.has_junction_at(self, place: Place) -> Bool {
 pub fn Routes.new(take tracks: List<Track>) -> Routes {
   claim identical(result.tracks, tracks)
 
-  Routes { tracks: [], junctions: [] }.with_tracks(tracks)
+  Routes {}.with_tracks(tracks)
 }
 
 // Discs may be lying on the junctions, so each stays for as long as it can.
@@ -56,7 +63,8 @@ pub fn Routes.with_tracks(self, take tracks: List<Track>) -> Routes {
     }
   }
 
-  Routes { tracks, junctions }
+  leads_to = Deck.all.map(deck => rails_that_lead_to(deck, tracks, junctions))
+  Routes { tracks, junctions, leads_to }
 }
 
 // Those whose rails are both still there, with no new one in the way. The rails are renumbered.
@@ -131,9 +139,35 @@ pub fn Routes.berths_within(self, distance: F32, point: Vec2) -> List<Berth> {
 }
 
 // A rail only serves a turntable if it can take away what it brings.
-pub fn Routes.serves(self, rail: Int, deck: Deck) -> Bool {
+fn serves(laid: Track, deck: Deck) -> Bool {
   racks = [stops.turntable_point(deck, :waiting), stops.turntable_point(deck, :played)]
-  racks.all(rack => @tracks[rail].nearest(rack).distance <= turntable_reach)
+  racks.all(rack => laid.nearest(rack).distance <= turntable_reach)
+}
+
+fn rails_that_lead_to(deck: Deck, tracks: [Track], junctions: [Junction]) -> List<Bool> {
+  joins = junctions.flat_map(junction => {
+    [near, far] = junction.berths
+    [(near.rail, far.rail), (far.rail, near.rail)]
+  })
+
+  network = Graph.from_edges(tracks.size, joins) else panic("a junction joins rails that exist")
+  network.reached(
+    List.filled_by(tracks.size, rail => rail).filter(rail => serves(tracks[rail], deck))
+  )
+}
+
+// Whether `next_leg` would find a way from this record's slot to this turntable.
+pub fn Routes.is_in_reach(self, record: Record, deck: Deck) -> Bool {
+  // This is asked of every waiting request at once, so it can only afford one look along each rail.
+  claim cost.steps() <= 2 * @tracks.sum(laid => laid.points.size) + 10
+
+  for rail, laid in @tracks {
+    if @leads_to[Int(deck)][rail] and laid.nearest(record.slot_center()).distance <= reach {
+      return true
+    }
+  }
+
+  false
 }
 
 fn Routes.berths_for(self, record: Record, place: Place) -> List<Berth> {
@@ -149,7 +183,7 @@ fn Routes.berths_for(self, record: Record, place: Place) -> List<Berth> {
   point = stops.resting_point(record, place)
   match place {
     :turntable(deck, _) =>
-      @berths_within(turntable_reach, point).filter(berth => @serves(berth.rail, deck))
+      @berths_within(turntable_reach, point).filter(berth => serves(@tracks[berth.rail], deck))
     :slot => @berths_within(reach, point)
     else => {
       var berths = List<Berth>()

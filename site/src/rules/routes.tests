@@ -1,3 +1,4 @@
+import random
 import shading { vec2 }
 import ./stroke
 
@@ -72,4 +73,31 @@ test "where four rails point at one ledge, a record goes straight across it" {
     Routes(spokes.flat_map(out => stroke.tracks_along([center + out * 80, center + out * 240], [])))
   expect routes.junctions.count(junction => junction.ledge == :ledge(675, 300)) == 2
   expect rails_taken(routes, record_at(680, 70), :slot, mint) == [2, 3]
+}
+
+test "a record is in reach just when its legs lead to the turntable, and then they lead home" (
+  seed: u16,
+) {
+  var rng = random.new(seed), routes = Routes([])
+  for _ in 0..12 {
+    line = List.filled_by(2, _ => vec2(F32(rng.below(1350)), F32(rng.below(720))))
+    routes = routes.with_tracks(routes.tracks + stroke.tracks_along(line, routes.tracks))
+    record = Record.in_cell(rng.below(wall.columns), rng.below(wall.shelves)) else continue
+    for deck in Deck.all {
+      is_in_reach = routes.is_in_reach(record, deck)
+      expect is_in_reach == gets_there(routes, record, :slot, :turntable(deck, :waiting))
+      expect is_in_reach == gets_there(routes, record, :turntable(deck, :played), :slot)
+    }
+  }
+}
+
+fn gets_there(routes: Routes, record: Record, from: Place, goal: Place) -> Bool {
+  var place = from
+  for _ in 0..=routes.junctions.size {
+    (_, leg) = routes.next_leg(record, place, goal) else return false
+    place = leg.to.place
+    if place == goal { return true }
+  }
+
+  panic("the route goes round in a circle")
 }
