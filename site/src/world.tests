@@ -39,6 +39,15 @@ test "a disc that goes back to its slot is no longer drawn, even while the world
   expect_a_disc_for_each_record_that_is_out(world)
 }
 
+test "choosing Erase in the middle of a brush stroke erases nothing" {
+  var world = World(:arches)
+  world.camera.resize(whole_wall)
+  start_stroke(edit world, :brush, [vec2(689, 34), vec2(689, 500)])
+  _ = world.obey(:choose_tool(:erase))
+  _ = world.obey(:release)
+  expect world.jukebox.rails.size == 3
+}
+
 // No ticks pass after a stroke while the world is paused, but the page still shows it.
 data Stroke { tool: Tool, is_long: Bool, starts_ride: Bool, ticks: u8 }
 type Strokes = List<Stroke> where it.size <= 10
