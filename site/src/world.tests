@@ -48,6 +48,42 @@ test "choosing Erase in the middle of a brush stroke erases nothing" {
   expect world.jukebox.rails.size == 3
 }
 
+type Input = press_and_drag(u8, u8) | release | choose(Tool) | start_over
+type Inputs = List<Input> where it.size <= 8
+
+test "only a stroke that began with the right tool, on this wall, changes its rails or arms" (
+  inputs: Inputs,
+) {
+  set_time_limit(120s)
+  var world = World { jukebox: Jukebox(:arches) }, began_with: Tool? = none
+  world.camera.resize(whole_wall)
+  for input in inputs {
+    match input {
+      :press_and_drag(x, y) => {
+        began_with = world.toolbox.tool
+        start_stroke(edit world, world.toolbox.tool, [vec2(F32(x) * 5, F32(y) * 3), vec2(689, 230)])
+      }
+      :choose(tool) => _ = world.obey(:choose_tool(tool))
+      :start_over => {
+        began_with = none
+        _ = world.obey(:start_over(:bare))
+      }
+      :release => {
+        (tool, (rails, arms)) = (began_with.take(), count_rails_and_arms(world))
+        _ = world.obey(:release)
+        (rails_after, arms_after) = count_rails_and_arms(world)
+        if rails_after > rails { expect tool == :rail }
+        if rails_after == rails and arms_after > arms { expect tool == :arm }
+        if arms_after < arms { expect tool == :erase }
+      }
+    }
+  }
+}
+
+fn count_rails_and_arms(world: World) -> (Int, Int) {
+  (world.jukebox.rails.size, world.jukebox.rails.sum(rail => rail.arms.size))
+}
+
 // No ticks pass after a stroke while the world is paused, but the page still shows it.
 data Stroke { tool: Tool, is_long: Bool, starts_ride: Bool, ticks: u8 }
 type Strokes = List<Stroke> where it.size <= 10
