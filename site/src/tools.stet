@@ -36,6 +36,11 @@ pub data Toolbox {
   sprinkled: Int = 0,
 }
 
+// A stroke is never finished by another tool than the one that began it.
+pub fn Toolbox.choose(edit self, tool: Tool) {
+  if tool != @tool { (@tool, @line, @preview) = (tool, [], []) }
+}
+
 pub fn Toolbox.press(edit self, point: Vec2) { (@pointer, @line) = (point, [point]) }
 
 pub fn Toolbox.move_to(edit self, point: Vec2, edit jukebox: Jukebox) {

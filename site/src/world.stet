@@ -70,13 +70,12 @@ pub fn World.obey(edit self, command: Command) -> Refusal? {
     :release => return @release()
     :cancel => @toolbox.cancel()
     :look(motion) => @camera.follow(motion)
-    :choose_tool(tool) => @toolbox.tool = tool
+    :choose_tool(tool) => @toolbox.choose(tool)
     :choose_deck(deck) => @toolbox.deck = deck
     :toggle_ride => @ride_with(if @followed is none { ride.pick(@jukebox) } else { none })
-    :start_over(layout) => self = World {
-      ..World(layout),
-      toolbox: @toolbox,
-      camera: Camera { screen: @camera.screen },
+    :start_over(layout) => {
+      @toolbox.cancel()
+      self = World { ..World(layout), toolbox: @toolbox, camera: Camera { screen: @camera.screen } }
     }
   }
 
