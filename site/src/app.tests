@@ -204,3 +204,19 @@ test "the sound is off until it's asked for, and then plays without a fault" {
   wait(2s)
   expect tab.attribute("Sound", "aria-pressed") == "true"
 }
+
+// The crowd has had some records played on every wall but a bare one.
+fn is_still_bare(tab: BrowserTab) -> Bool {
+  wait(200ms)
+  tab.texts(css(".counters span"))[1] == "0 played"
+}
+
+test "the key for the sound doesn't start over, just after a wall has been chosen" {
+  set_time_limit(180s)
+  tab = open_page()
+  tab.focus("Start over with")
+  tab.type("Start over with", "Bare wall")
+  expect is_still_bare(tab)
+  tab.press("s")
+  expect is_still_bare(tab) and tab.attribute("Sound", "aria-pressed") == "true"
+}
