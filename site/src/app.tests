@@ -220,3 +220,17 @@ test "the key for the sound doesn't start over, just after a wall has been chose
   tab.press("s")
   expect is_still_bare(tab) and tab.attribute("Sound", "aria-pressed") == "true"
 }
+
+test "no shortcut undoes the viewer's work, wherever the focus is" {
+  set_time_limit(240s)
+  tab = open_page()
+  tab.type("Start over with", "Bare wall")
+  tab.click("Request")
+  drag_across(tab, vec2(550, 440), vec2(750, 440))
+  for _ in 0..tab.count(css("button, select, [tabindex]")) + 1 {
+    tab.press("tab")
+    for key in "1 2 3 4 5 r p h s + - 0 left right up down".split(' ') { tab.press(key) }
+    wait(200ms)
+    expect tab.is_visible("18 wanted")
+  }
+}
