@@ -11,7 +11,6 @@ main { background: none; display: flex; flex-direction: column; height: 100dvh; 
 .stage canvas.tool-look { cursor: grab; }
 
 footer { padding: 4px 16px 10px; justify-content: center; --gap: 8px; }
-footer select { width: auto; }
 footer .hint { flex: 1 1 12rem; margin: 0 8px; font-size: 0.85rem; line-height: 1.2; }
 footer [aria-pressed="true"] { color: #1a1206; background: #e8b560; }
 .toasts { --toasts-inset: auto 1rem 4.5rem auto; }

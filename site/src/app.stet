@@ -37,7 +37,7 @@ task find_gpu {
 task play {
   run while @screen is some(canvas)
 
-  var world = World(controls.layout)
+  var world = World(:arches)
   var last_frame = await Window.next_frame(), ticks_due = 0.25
   loop {
     now = await Window.next_frame()

@@ -1,6 +1,6 @@
 import shading { Rgb, Vec2 }
 import test_tabs { BrowserTab, css, open_tab, wait }
-import ./looking { drag_across, draw, look_at, open_page, point_to }
+import ./looking { clear_the_wall, drag_across, draw, look_at, open_page, point_to }
 import ./picture/arms { Pose }
 import ./picture/palette
 import ./picture/traces { Thread }
@@ -115,7 +115,7 @@ test "on a bare wall, the viewer draws a rail, adds an arm, brushes requests and
   set_time_limit(240s)
   tab = open_page()
   tab.press("p")
-  tab.type("Start over with", "Bare wall")
+  clear_the_wall(tab)
   point_to(tab, vec2(500, 500))
   tab.pointer_down()
   point_to(tab, vec2(770, 500))
@@ -167,7 +167,7 @@ test "the marquee names what's playing, and keeps count" {
   expect tab.texts(css(".counters span"))[1..]
     == ["{tally.played} played", "{tally.relayed} relayed", "{tally.carried} carried"]
 
-  tab.type("Start over with", "Bare wall")
+  clear_the_wall(tab)
   tab.click("Request")
   drag_across(tab, vec2(550, 440), vec2(750, 440))
   wait(200ms)
@@ -214,8 +214,7 @@ fn is_still_bare(tab: BrowserTab) -> Bool {
 test "the key for the sound doesn't start over, just after a wall has been chosen" {
   set_time_limit(180s)
   tab = open_page()
-  tab.focus("Start over with")
-  tab.type("Start over with", "Bare wall")
+  clear_the_wall(tab)
   expect is_still_bare(tab)
   tab.press("s")
   expect is_still_bare(tab) and tab.attribute("Sound", "aria-pressed") == "true"
@@ -224,7 +223,7 @@ test "the key for the sound doesn't start over, just after a wall has been chose
 test "no shortcut undoes the viewer's work, wherever the focus is" {
   set_time_limit(240s)
   tab = open_page()
-  tab.type("Start over with", "Bare wall")
+  clear_the_wall(tab)
   tab.click("Request")
   drag_across(tab, vec2(550, 440), vec2(750, 440))
   for _ in 0..tab.count(css("button, select, [tabindex]")) + 1 {

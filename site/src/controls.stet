@@ -9,7 +9,6 @@ import ./world { Command }
 
 pub var tool = Tool.brush
 pub var deck: Deck? = none
-pub var layout = Layout.arches
 pub var is_paused = false
 pub var is_fast = false
 pub var has_sound = false
@@ -38,7 +37,6 @@ pub fn toggle_deck(choice: Deck) {
 }
 
 pub fn start_over(choice: Layout) {
-  @layout = choice
   send(:start_over(choice))
   if choice == :bare { choose_tool(:rail) }
 }

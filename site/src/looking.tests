@@ -15,6 +15,11 @@ pub fn open_page() -> BrowserTab {
   tab
 }
 
+pub fn clear_the_wall(tab: BrowserTab) {
+  tab.click("Start over")
+  tab.click("Bare wall")
+}
+
 // Drawing in software is slow, so it's only turned on for the frames that are looked at.
 pub fn draw(tab: BrowserTab) {
   tab.set_gpu_drawing(true)

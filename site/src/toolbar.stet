@@ -1,6 +1,7 @@
 // The buttons under the wall, and the keys that do the same.
 import icons { Icon }
 import extra/gestures
+import widgets/menus
 import widgets/shortcuts
 import ./controls
 import ./rules/layouts { Layout }
@@ -52,15 +53,12 @@ pub view Toolbar(is_riding: Bool) {
       <Icon name={icons.disc_3}/>
       "Ride along"
     </button>
-    <select
-      aria-label="Start over with"
-      value={controls.layout}
-      on.change={controls.start_over(value)}
-    >
+    <menus.Menu>
+      view label() { "Start over" }
       for layout in Layout.all {
-        <option value={layout.name}>{layout.title}</option>
+        <menus.MenuItem on.click={controls.start_over(layout)}>{layout.title}</menus.MenuItem>
       }
-    </select>
+    </menus.Menu>
     <Toggle label="Pause" keys="P" is_on={controls.is_paused} on.click={controls.toggle_pause()}>
       <Icon name={icons.pause}/>
     </Toggle>
