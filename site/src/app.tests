@@ -233,3 +233,20 @@ test "no shortcut undoes the viewer's work, wherever the focus is" {
     expect tab.is_visible("18 wanted")
   }
 }
+
+// Tab gets to the wall just after the title strips.
+fn tab_to_the_wall(tab: BrowserTab) {
+  tab.focus(css(".deck-violet"))
+  tab.press("tab")
+}
+
+test "records can be requested without a mouse" {
+  set_time_limit(180s)
+  tab = open_page()
+  clear_the_wall(tab)
+  tab.press("1")
+  tab_to_the_wall(tab)
+  tab.press("space")
+  wait(200ms)
+  expect tab.is_visible("8 wanted")
+}
