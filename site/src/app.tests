@@ -1,5 +1,5 @@
 import shading { Rgb, Vec2 }
-import test_tabs { BrowserTab, css, open_tab, wait }
+import test_tabs { BrowserTab, becomes_true, css, open_tab, wait }
 import ./looking { clear_the_wall, drag_across, draw, look_at, open_page, point_to }
 import ./picture/arms { Pose }
 import ./picture/palette
@@ -10,6 +10,7 @@ import ./rules/jukebox { Jukebox }
 import ./rules/stops
 import ./rules/wall { Deck, Record }
 import ./titles
+import ./tools { Tool }
 
 with test_tabs
 
@@ -249,4 +250,65 @@ test "records can be requested without a mouse" {
   tab.press("space")
   wait(200ms)
   expect tab.is_visible("8 wanted")
+}
+
+// Each press moves the crosshair by 10 pixels, which here is 13.8 of the wall's units.
+fn steer(tab: BrowserTab, arrow: Str, presses: Int) {
+  for _ in 0..presses { tab.press("shift+{arrow}") }
+}
+
+fn drag_by_keys(tab: BrowserTab, arrow: Str, presses: Int) {
+  tab.press("enter")
+  steer(tab, arrow, presses)
+  tab.press("enter")
+}
+
+test "every tool can be used with the keys alone" {
+  set_time_limit(300s)
+  tab = open_page()
+  clear_the_wall(tab)
+  tab_to_the_wall(tab)
+  steer(tab, "down", 8)
+  for tool in [Tool.brush, :rail, :arm, :look, :erase] {
+    tab.press("{Int(tool) + 1}")
+    match tool {
+      :brush => {
+        drag_by_keys(tab, "left", 8)
+        wait(200ms)
+        expect tab.is_visible("10 requests need more rail to reach a turntable.")
+      }
+      :rail => {
+        // This one passes over Mint, so the two requests that were dealt to that come in reach.
+        drag_by_keys(tab, "right", 20)
+        wait(200ms)
+        expect tab.is_visible("8 requests need more rail to reach a turntable.")
+      }
+      :arm => {
+        tab.press("space")
+        wait(200ms)
+        expect tab.count(css(".toast")) == 0
+        tab.press("space")
+        wait(200ms)
+        expect tab.is_visible("That rail has no room for another arm.")
+      }
+      :look => {
+        steer(tab, "left", 12)
+        steer(tab, "down", 10)
+        expect becomes_true(20s, () => not tab.is_visible("Mint is silent"))
+        tab.press("space")
+        wait(200ms)
+        expect tab.has_text(css(".caption"), "It's playing on Mint.")
+        tab.press("0")
+      }
+      :erase => {
+        drag_by_keys(tab, "up", 14)
+        wait(200ms)
+        tab.press("3")
+        steer(tab, "down", 4)
+        tab.press("space")
+        wait(200ms)
+        expect tab.is_visible("An arm needs a rail to stand on.")
+      }
+    }
+  }
 }
