@@ -39,6 +39,11 @@ h1 { margin: 0; font: italic 600 1.3rem/1.2 Georgia, serif; color: #f3cd8a; text
 .stage .caption { position: absolute; bottom: 16px; left: 50%; translate: -50%; width: min(34rem, 92%); margin: 0; padding: 8px 16px; border: 1px solid #e8b56080; border-radius: 8px; background: #0f0b14e6; font-size: 0.9rem; text-align: center; pointer-events: none; }
 .caption b { display: block; font: italic 600 1.05rem/1.4 Georgia, serif; color: #f3cd8a; }
 
+.crosshair { position: absolute; inset: 0; overflow: hidden; opacity: 0; outline-offset: -2px; pointer-events: none; }
+.crosshair:focus { opacity: 1; }
+.crosshair span { position: absolute; width: 12px; height: 12px; translate: -50% -50%; border: 2px solid white; border-radius: 50%; box-shadow: 0 0 0 2px #0f0b14; }
+.stage .crosshair .notice { top: auto; bottom: 4px; width: max-content; max-width: 90%; }
+
 @media (max-width: 640px) {
   .strips { gap: 4px; }
   .strip b { font-size: 0.65rem; }

@@ -7,6 +7,7 @@ import extra/gestures
 import widgets/toasts
 import widgets/tooltips
 import ./controls
+import ./crosshair { Crosshair }
 import ./marquee { Marquee }
 import ./music
 import ./picture/scene
@@ -98,6 +99,7 @@ view Page() {
         on.contextmenu={event.prevent_default()}
         on.wheel.prevent={controls.send(:look(gestures.wheel(event, always_zooms: true)))}
       ></canvas>
+      if @screen is some(canvas) { <Crosshair canvas={canvas}/> }
       if @has_gpu == false { <p class="alert">"This page needs WebGPU."</p> }
       if @latest.out_of_reach > 0 {
         stranded = @latest.out_of_reach.with_noun("request needs", "requests need")

@@ -252,6 +252,17 @@ test "records can be requested without a mouse" {
   expect tab.is_visible("8 wanted")
 }
 
+test "the mouse takes over from the keys without losing a stroke" {
+  set_time_limit(180s)
+  tab = open_page()
+  clear_the_wall(tab)
+  tab.press("1")
+  tab_to_the_wall(tab)
+  drag_across(tab, vec2(550, 440), vec2(750, 440))
+  wait(200ms)
+  expect tab.is_visible("18 wanted")
+}
+
 // Each press moves the crosshair by 10 pixels, which here is 13.8 of the wall's units.
 fn steer(tab: BrowserTab, arrow: Str, presses: Int) {
   for _ in 0..presses { tab.press("shift+{arrow}") }

@@ -84,3 +84,8 @@ pub fn cancel(event: PointerEvent) {
   @pointers.cancel(event)
   send(:cancel)
 }
+
+// A press on the wall takes the focus from the crosshair too, and that stroke has only just begun.
+pub fn leave_crosshair() {
+  if @pointers.count() == 0 { send(:cancel) }
+}

@@ -19,6 +19,7 @@ pub type Command =
   | press(Vec2)
   | move_to(Vec2)
   | release
+  | press_or_release(Vec2)
   | cancel
   | look(Motion)
   | choose_tool(Tool)
@@ -68,6 +69,8 @@ pub fn World.obey(edit self, command: Command) -> Refusal? {
     :press(pixel) => @toolbox.press(@camera.point_under(pixel))
     :move_to(pixel) => @toolbox.move_to(@camera.point_under(pixel), edit @jukebox)
     :release => return @release()
+    :press_or_release(pixel) =>
+      return @obey(if @toolbox.line.is_empty() { :press(pixel) } else { :release })
     :cancel => @toolbox.cancel()
     :look(motion) => @camera.follow(motion)
     :choose_tool(tool) => @toolbox.choose(tool)
