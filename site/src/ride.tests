@@ -1,5 +1,5 @@
 import shading { vec2 }
-import ./rules/scheduler { Relay }
+import ./rules/scheduler { Forecast, Relay, Situation }
 import ./world { World }
 
 fn told(direct_ticks: Int?, relay_ticks: Int?, is_relayed: Bool) -> Text {
@@ -12,6 +12,20 @@ test told {
   60, 90, false   => "Carrying wins: 1.0 s, against 1.5 s to relay it."
   60, none, false => "Carried, as there's no arm to relay it to."
   none, 90, true  => "Relayed, as the arms ahead have no room to back away."
+}
+
+test "a carry isn't put down to there being no arm, when it's a ledge that's lacking" {
+  arms = [Forecast { notch: 1000 }, Forecast { notch: 1500 }]
+  situation = Situation {
+    length: 5000,
+    arms,
+    homes: [1000, 4000],
+    ledges: [2500],
+    carrier: 0,
+    to: 2000,
+  }
+
+  expect reasoning(situation.decide()) == "Carried, as there's no way to relay it."
 }
 
 test "a ride follows one record to its turntable and home, and then takes up another" {
