@@ -34,7 +34,7 @@ pub fn commentary(machine: Jukebox, record: Record) -> Text {
 }
 
 fn reasoning(decision: Decision) -> Text {
-  relay = decision.relay else return "Carried, as there's no arm to relay it to."
+  relay = decision.relay else return "Carried, as there's no way to relay it."
   direct = decision.direct_ticks else return "Relayed, as the arms ahead have no room to back away."
   if decision.is_relayed {
     "Relaying wins: {seconds(relay.ticks)}, against {seconds(direct)} to carry it."

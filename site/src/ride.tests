@@ -10,7 +10,7 @@ fn told(direct_ticks: Int?, relay_ticks: Int?, is_relayed: Bool) -> Text {
 test told {
   300, 90, true   => "Relaying wins: 1.5 s, against 5.0 s to carry it."
   60, 90, false   => "Carrying wins: 1.0 s, against 1.5 s to relay it."
-  60, none, false => "Carried, as there's no arm to relay it to."
+  60, none, false => "Carried, as there's no way to relay it."
   none, 90, true  => "Relayed, as the arms ahead have no room to back away."
 }
 
