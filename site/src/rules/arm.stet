@@ -1,6 +1,7 @@
 // One robot arm: the work that it has, and how its hand moves. Its rail moves its carriage.
 import shading { Vec2, smoothstep }
 import ./collection { Collection, Place }
+import ./impossible { impossible }
 import ./scheduler { Decision, Forecast, handling_ticks, travel_ticks }
 import ./stops { Leg, Stop }
 import ./wall { Record }
@@ -62,7 +63,9 @@ fn after_visit(before: Forecast, stop: Stop, is_pick_up: Bool) -> Forecast {
 
 // Stretches the hand one tick's way toward the job's stop, and returns true once it's there.
 pub fn Arm.reach_out(edit self, carriage: Vec2) -> Bool {
-  edit job = @job else return false
+  proved require @job is not none
+
+  edit job = @job else impossible("an arm only reaches for a job")
   goal = job.point() - carriage
   var reach = job.reach
     else Reach { from: @hand, ticks: 10 + ((goal - @hand).length() / 7).to_int_clamped(0, 30) }

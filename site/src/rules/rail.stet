@@ -138,7 +138,7 @@ pub fn Rail.add_arm(edit self, id: Int, notch: Int) -> Bool {
   beside_others = @lineup.carriages.flat_map(other => [other.notch - gap, other.notch + gap])
   spots = (beside_others + [notch]).filter(spot => @lineup.has_room_at(spot))
   nearest = spots.min_by(spot => (spot - notch).abs()) else return false
-  index = @lineup.add(Carriage { arm: id, notch: nearest }) else return false
+  index = @lineup.add(Carriage { arm: id, notch: nearest }) else impossible("that spot has room")
   @arms.insert(index, Arm { id })
   prove @crew() == crew[..index] + [id] + crew[index..]
   true

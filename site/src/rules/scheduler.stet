@@ -80,8 +80,8 @@ pub fn Situation.decide(self) -> Decision {
   // So there's always one way or the other.
   claim if @has_slack() { result.is_relayed or result.direct_ticks is not none }
 
-  // A relay never strands a disc or sends it back. It goes to the very next arm on the way, by a
-  // ledge that both can get to, and that isn't past where the disc is wanted.
+  // A relay never strands a disc. It goes to the very next arm on the way, by a ledge that both can
+  // get to, and that isn't past where the disc is wanted. That ledge may be behind the carrier.
   claim if result.relay is some(relay) {
     0 <= relay.ledge < @ledges.size
       and 0 <= relay.next_arm < @arms.size
