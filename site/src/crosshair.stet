@@ -1,4 +1,4 @@
-// A pointer for the keyboard. It only shows, and only takes keys, once Tab has brought it the focus.
+// A pointer for the keyboard. It only shows, and takes keys, once Tab has given it the focus.
 import browser
 import shading { Vec2, vec2 }
 import ./controls

@@ -87,7 +87,7 @@ test "the crowd gives up on what can't be fetched, even if an arm was already se
   }
 }
 
-test "the crowd is served beside a full list of the viewer's requests, and pushes none of them out" {
+test "the crowd is served beside a full list of the viewer's requests, and pushes none out" {
   var jukebox = Jukebox(:bare), crowd = Crowd(1)
   _ = jukebox.lay_rails([vec2(300, 450), vec2(1050, 450)])
   for k in 0..2000 {
