@@ -73,7 +73,10 @@ pub fn Requests.take_oldest(edit self, is_wanted: fn(Request) -> Bool) -> (Recor
   }
 
   (oldest, request) = try @oldest(is_wanted)
+  prove @waiting.count((record, _) => record == oldest) == 1
+  prove @waiting.count((record, _) => record != oldest) == @waiting.size - 1
   @waiting.retain((record, _) => record != oldest)
+  prove @waiting.size == before.size - 1
   (oldest, request)
 }
 
@@ -103,6 +106,11 @@ pub fn Requests.review_reach(edit self, routes: Routes) {
 
   for record, edit request in @waiting {
     request.is_in_reach = routes.is_in_reach(record, request.deck)
+  }
+
+  prove every record, request in old @waiting {
+    @waiting.get(record)
+      == Request { ..request, is_in_reach: routes.is_in_reach(record, request.deck) }
   }
 
   @waiting.retain((_, request) => request.can_wait())
