@@ -104,6 +104,9 @@ pub fn Requests.review_reach(edit self, routes: Routes) {
 
   claim every record, _ in @waiting { (old @waiting).has(record) }
 
+  // A search for each of thousands of requests would freeze the page.
+  claim Routes.next_leg never called
+
   for record, edit request in @waiting {
     request.is_in_reach = routes.is_in_reach(record, request.deck)
   }

@@ -1,6 +1,5 @@
 // How discs get from rail to rail. Where two rails come near each other, a ledge stands between
 // them, and a route is the shortest chain of such junctions.
-import cost
 import graph { Graph }
 import shading { Vec2 }
 import ./collection { Place }
@@ -158,9 +157,6 @@ fn rails_that_lead_to(deck: Deck, tracks: [Track], junctions: [Junction]) -> Lis
 
 // Whether `next_leg` would find a way from this record's slot to this turntable.
 pub fn Routes.is_in_reach(self, record: Record, deck: Deck) -> Bool {
-  // This is asked of every waiting request at once, so it can only afford one look along each rail.
-  claim cost.steps() <= 2 * @tracks.sum(laid => laid.points.size) + 10
-
   for rail, laid in @tracks {
     if @leads_to[Int(deck)][rail] and laid.nearest(record.slot_center()).distance <= reach {
       return true
