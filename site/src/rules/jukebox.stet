@@ -168,8 +168,25 @@ pub fn Jukebox.add_arm(edit self, berth: Berth) -> Bool {
   ledges = @ledges()
   if not @rails[berth.rail].add_arm(@arms_made + 1, berth.notch) { return false }
   @arms_made += 1
+  prove every record: Record { @records.place_of(record) != :hand(@arms_made) }
+  prove @rails[berth.rail].agrees_with(@records)
   @rails[berth.rail].abandon_plans(ledges)
+  prove @rails[berth.rail].agrees_with(@records)
   proof have_same_ledges(@rails, old @rails, @routes)
+  prove every k, rail in old @rails {
+    every id: Int {
+      if rail.has_arm(id) { @rails[k].has_arm(id) }
+    }
+  }
+
+  prove hands_exist(@rails, @records)
+  prove every rail in @rails { rail.agrees_with(@records) }
+  prove every k, rail in @rails {
+    every arm in rail.arms {
+      (old @rails)[k].has_arm(arm.id) or (k == berth.rail and arm.id == @arms_made)
+    }
+  }
+
   for record, edit errand in @errands {
     if errand.rail == berth.rail and @records.place_of(record) is not :hand(_) {
       errand.rail = none
