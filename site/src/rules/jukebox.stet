@@ -172,6 +172,8 @@ pub fn Jukebox.add_arm(edit self, berth: Berth) -> Bool {
   prove @rails[berth.rail].agrees_with(@records)
   @rails[berth.rail].abandon_plans(ledges)
   prove @rails[berth.rail].agrees_with(@records)
+
+  // Every ledge and every hand that had a disc is still there.
   proof have_same_ledges(@rails, old @rails, @routes)
   prove every k, rail in old @rails {
     every id: Int {
