@@ -17,7 +17,7 @@ part proofs/jukebox
 
 pub const ticks_per_second = 60
 
-// A record is cut short if another is waiting for its turntable.
+// A record is cut short if another is waiting for its turntable, but never mine for the crowd's.
 const shortest_play = 3 * ticks_per_second
 const longest_play = 10 * ticks_per_second
 
@@ -27,8 +27,19 @@ const notches_per_arm = 1500
 // `since` is the tick when the record last changed places, and `rail` is the one that's moving it.
 pub data Errand { deck: Deck, asker: Asker, since: Int, is_played: Bool = false, rail: Int? = none }
 
+// A record is mine, which is to say the viewer's, until its play ends. Its trip home is ordinary.
+pub fn Errand.is_mine(self) -> Bool {
+  claim result == (@asker == :viewer and not @is_played)
+
+  @asker == :viewer and not @is_played
+}
+
 pub fn Errand.goal(self) -> Place {
   if @is_played { :slot } else { :turntable(@deck, :waiting) }
+}
+
+fn Errand.goes_before(self, other: Errand) -> Bool {
+  if @is_mine() == other.is_mine() { @since < other.since } else { @is_mine() }
 }
 
 pub data Tally { played: Int = 0, relayed: Int = 0, carried: Int = 0 }
@@ -106,19 +117,24 @@ pub fn Jukebox.jobs(self) -> List<Job> {
   @rails.flat_map(rail => rail.arms.filter_map(arm => arm.job))
 }
 
-// The record that has been longest in this place.
+// Mine come first, and otherwise it's the record that has been longest in this place.
 pub fn Jukebox.first_in(self, place: Place) -> Record? {
   claim (result is none) == every _, other in @records.away { other != place }
   claim if result is some(first) {
     @records.away.get(first) == place and every record, other in @records.away {
-      other != place or @errands[first].since <= @errands[record].since
+      other != place
+        or if @errands[first].is_mine() == @errands[record].is_mine() {
+          @errands[first].since <= @errands[record].since
+        } else {
+          @errands[first].is_mine()
+        }
     }
   }
 
   var first: Record? = none
   for record, other in @records.away {
     if other != place { continue }
-    if first is some(rival) and @errands[rival].since <= @errands[record].since { continue }
+    if first is some(rival) and not @errands[record].goes_before(@errands[rival]) { continue }
     first = record
   }
 
@@ -373,13 +389,19 @@ fn Jukebox.start_errand(edit self, deck: Deck) {
 }
 
 fn Jukebox.change_records(edit self, deck: Deck) {
-  // A record plays for ten seconds, or for as few as three if another is waiting. That's counted
-  // from when it gets to the platter.
-  spec is_wanted = any _, place in old @records.away { place == :turntable(deck, :waiting) }
+  spec rack = Place.turntable(deck, :waiting)
+  spec is_any_waiting = any _, place in old @records.away { place == rack }
+  spec is_mine_waiting = any record, place in old @records.away {
+    place == rack and (old @errands)[record].is_mine()
+  }
+
+  // A record plays for ten seconds, or for as few as three if another is waiting, though mine is
+  // only cut short by mine. That's counted from when it gets to the platter.
   claim every record, errand in old @errands {
+    seconds = if is_mine_waiting or (is_any_waiting and not errand.is_mine()) { 3 } else { 10 }
     if old @records.place_of(record) == :turntable(deck, :platter) {
       @records.place_of(record)
-        == if @tick - errand.since >= (if is_wanted { 3 } else { 10 }) * ticks_per_second {
+        == if @tick - errand.since >= seconds * ticks_per_second {
           Place.turntable(deck, :played)
         } else {
           Place.turntable(deck, :platter)
@@ -391,9 +413,23 @@ fn Jukebox.change_records(edit self, deck: Deck) {
     if @records.place_of(record) != old @records.place_of(record) { errand.since == @tick }
   }
 
+  // None of the crowd's is started while one of mine is in the rack, and otherwise a record is only
+  // started ahead of those of its own kind that came no sooner.
+  claim every record, errand in old @errands {
+    if old @records.place_of(record) == rack and @records.place_of(record) != rack {
+      errand.is_mine() == is_mine_waiting and every other, rival in old @errands {
+        if old @records.place_of(other) == rack and rival.is_mine() == errand.is_mine() {
+          errand.since <= rival.since
+        }
+      }
+    }
+  }
+
   next = @first_in(:turntable(deck, :waiting))
   if @first_in(:turntable(deck, :platter)) is some(playing) {
-    length = if next is none { longest_play } else { shortest_play }
+    is_cut_short =
+      next is some(rival) and (@errands[rival].is_mine() or not @errands[playing].is_mine())
+    length = if is_cut_short { shortest_play } else { longest_play }
     if @tick - @errands[playing].since >= length and @records.change(playing) {
       @errands[playing] = Errand { ..@errands[playing], since: @tick, is_played: true }
       @tally.played += 1

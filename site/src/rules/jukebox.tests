@@ -235,3 +235,33 @@ test "a record that's waiting cuts a play short, but never to less than three se
   (later_ticks, some(later_since)) = time_a_play(300, :mint) else panic("the rival never came")
   expect later_since < later_ticks <= later_since + 5
 }
+
+// Puts a record in Rose's rack, as an arm would.
+fn deliver_to_rose(edit jukebox: Jukebox, record: Record, asker: Asker) {
+  jukebox.errands[record] = Errand { deck: :rose, asker, since: jukebox.tick }
+  expect jukebox.records.pick_up(record, :slot, 0)
+  expect jukebox.records.put_down(record, 0, :turntable(:rose, :waiting))
+}
+
+// A record comes every half second. This gives each play's place in that order, and its ticks.
+fn plays_on_rose(askers: [Asker]) -> List<(Int, Int)> {
+  var jukebox = Jukebox(:bare), plays = Map<Int, Int>()
+  for tick in 0..60 * ticks_per_second {
+    if tick % 30 == 0 and askers.get(tick / 30) is some(asker) {
+      deliver_to_rose(edit jukebox, record_at(F32(tick / 30) * 2, 300), asker)
+    }
+
+    jukebox.step()
+    playing = jukebox.first_in(:turntable(:rose, :platter)) else continue
+    plays.get_or_insert(playing.column, 0) += 1
+  }
+
+  plays.into_list()
+}
+
+test "a turntable takes mine first, and only cuts mine short for another of mine" {
+  expect plays_on_rose([:crowd, :crowd, :viewer, :viewer])
+    == [(0, 180), (2, 180), (3, 600), (1, 600)]
+  expect plays_on_rose([:viewer, :crowd, :crowd]) == [(0, 600), (1, 180), (2, 600)]
+  expect plays_on_rose([:crowd, :viewer]) == [(0, 180), (1, 600)]
+}

@@ -84,8 +84,10 @@ fn Visit.run(edit self, ticks: Int) {
   for _ in 0..ticks {
     if edit @crowd is some(listeners) { listeners.step(edit @jukebox) }
     on_platters = @jukebox.records.away.filter((_, place) => place is :turntable(_, :platter))
+    in_racks = @jukebox.records.away.filter((_, place) => place is :turntable(_, :waiting))
     @jukebox.step()
     for event in @jukebox.events { @expect_hand_at_disc(event) }
+    @expect_mine_to_start_first(in_racks)
     for record, place in on_platters {
       if @jukebox.records.place_of(record) != place and @owed.swap_remove(record) is some(deck) {
         expect place == :turntable(deck, :platter)
@@ -95,6 +97,13 @@ fn Visit.run(edit self, ticks: Int) {
 
   @expect_every_record_accounted_for()
   @expect_every_request_accounted_for()
+}
+
+fn Visit.expect_mine_to_start_first(self, in_racks: Map<Record, Place>) {
+  for record, rack in in_racks {
+    if @jukebox.records.place_of(record) == rack or @owed.has(record) { continue }
+    expect not in_racks.any((other, place) => place == rack and @owed.has(other))
+  }
 }
 
 // A ledge takes its discs with it, so it only goes if it's in reach of a rail that came or went.
