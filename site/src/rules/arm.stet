@@ -43,6 +43,40 @@ pub fn Arm.held(self) -> Record? {
   if @job?.carry is none { none } else { @job?.leg.record }
 }
 
+// The promise that it expects to keep next.
+pub fn Arm.next_promise(self) -> Leg? {
+  @promised.first_where(leg => leg.is_mine) else @promised.first()
+}
+
+// The index of the promise to start on: the first of mine whose disc is there to be picked up, or
+// else the first of the others.
+pub fn Arm.ready_promise(self, records: Collection) -> Int? {
+  claim (result is none) == every leg in @promised { not leg.is_ready(records) }
+  claim if result is some(index) {
+    0 <= index < @promised.size
+      and @promised[index].is_ready(records)
+      and every k, leg in @promised {
+        if leg.is_ready(records) {
+          if leg.is_mine == @promised[index].is_mine {
+            index <= k
+          } else {
+            @promised[index].is_mine
+          }
+        }
+      }
+  }
+
+  @promised.find_where(leg => leg.is_mine and leg.is_ready(records))
+    else @promised.find_where(leg => leg.is_ready(records))
+}
+
+// An ordinary leg waits for an arm that has nothing else to do. Mine only waits for the job in
+// hand, and for others of mine that are ready.
+pub fn Arm.is_free_for(self, leg: Leg, records: Collection) -> Bool {
+  if not leg.is_mine { return @is_idle() }
+  @job is none and not @promised.any(other => other.is_mine and other.is_ready(records))
+}
+
 pub fn Arm.forecast(self, notch: Int) -> Forecast {
   var forecast = Forecast { notch }
   if @job is some(job) {
@@ -78,7 +112,7 @@ pub fn Arm.reach_out(edit self, carriage: Vec2) -> Bool {
 // Draws the hand in, to the side of the rail where it will next be needed.
 pub fn Arm.tuck_in(edit self, carriage: Vec2, heading: Vec2) {
   next_point = @job.map(job => job.point())
-    else @promised.first().map(leg => stops.resting_point(leg.record, leg.from.place))
+    else @next_promise().map(leg => stops.resting_point(leg.record, leg.from.place))
   leaning = if next_point is some(point) { point - carriage } else { @hand }
   side: F32 = if leaning.dot(heading.perpendicular()) < 0 { -1 } else { 1 }
   @hand = @hand.mix(heading.perpendicular() * (side * tucked_reach), 0.14)

@@ -8,7 +8,7 @@ import ./layouts { Layout }
 import ./rail { Event, Rail }
 import ./requests { Asker, Request, Requests }
 import ./routes { Berth, Routes }
-import ./stops
+import ./stops { Leg }
 import ./stroke
 import ./track { Track }
 import ./wall { Deck, Record }
@@ -452,7 +452,7 @@ fn Jukebox.book_legs(edit self) {
     place = @records.place_of(record)
     if place is :turntable(_, :waiting | :platter) { continue }
     if @routes.next_leg(record, place, errand.goal()) is some((rail, leg)) {
-      @rails[rail].book(leg)
+      @rails[rail].book(Leg { ..leg, is_mine: errand.is_mine() })
       errand.rail = rail
     } else {
       stranded.push(record)

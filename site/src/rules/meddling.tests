@@ -146,6 +146,8 @@ fn Visit.expect_every_record_accounted_for(self) {
     for arm in rail.arms {
       held = if arm.job?.carry is none { none } else { arm.job?.leg.record }
       expect @jukebox.first_in(:hand(arm.id)) == held
+      if arm.job is some(job) { expect job.leg.is_mine == @owed.has(job.leg.record) }
+      expect arm.promised.all(leg => leg.is_mine == @owed.has(leg.record))
     }
   }
 }

@@ -15,10 +15,6 @@ const ledge_spacing = 600
 const ledge_offset = 27
 const patience_ticks = 480
 
-// An arm that has no job gives way to all that do, and least of all if it's waiting for a disc.
-const waiting_ticket = 1 << 50
-const idle_ticket = waiting_ticket + 1
-
 pub type Deed = picked_up(Decision) | left_for_neighbor | finished_leg
 
 // Something that an arm did, with its hand `at` this point.
@@ -226,7 +222,7 @@ pub fn Rail.step(edit self, edit records: Collection, edit events: List<Event>) 
   // No arm passes another.
   claim @crew() == old @crew()
 
-  @hand_out_legs()
+  @hand_out_legs(records)
   @keep_promises(records)
   @move_carriages()
   for index in 0..@arms.size {
@@ -239,16 +235,24 @@ pub fn Rail.step(edit self, edit records: Collection, edit events: List<Event>) 
   }
 }
 
-// A free arm starts on the first of its promised legs whose disc is there to be picked up.
+// A free arm starts on a promised leg whose disc is there to be picked up.
 fn Rail.keep_promises(edit self, records: Collection) {
   proved require @agrees_with(records)
   claim @agrees_with(records)
   claim @has_work_of(old self)
 
+  // An arm keeps the job that it has begun. A free one starts on mine, if one is ready for it.
+  claim every k, arm in old @arms {
+    if arm.job is not none {
+      identical(@arms[k].job, arm.job)
+    } else if any leg in arm.promised { leg.is_mine and leg.is_ready(records) } {
+      @arms[k].job is some(job) and job.leg.is_mine
+    }
+  }
+
   for index in 0..@arms.size {
     if @arms[index].job is not none { continue }
-    ready = @arms[index].promised.find_where(leg => records.place_of(leg.record) == leg.from.place)
-    leg = @arms[index].promised.remove(ready else continue)
+    leg = @arms[index].promised.remove(@arms[index].ready_promise(records) else continue)
     @tickets += 1
     @arms[index].job = Job { leg, ticket: @tickets }
   }
@@ -256,7 +260,7 @@ fn Rail.keep_promises(edit self, records: Collection) {
 
 // A leg waits for the arm that could fetch its disc soonest, even if others are idle. But relays
 // can keep that arm busy for good, so a leg that has waited long enough gets in line with them.
-fn Rail.hand_out_legs(edit self) {
+fn Rail.hand_out_legs(edit self, records: Collection) {
   claim @has_work_of(old self)
   claim every k, arm in @arms { arm.job?.leg == (old @arms)[k].job?.leg }
 
@@ -267,9 +271,9 @@ fn Rail.hand_out_legs(edit self) {
     }
 
     is_overdue = booking.waited >= patience_ticks
-    if (is_overdue or @arms.any(arm => arm.is_idle()))
+    if (is_overdue or @arms.any(arm => arm.is_free_for(booking.leg, records)))
         and @situation(0, booking.leg.from.notch).soonest_to_fetch() is some(index)
-        and (is_overdue or @arms[index].is_idle()) {
+        and (is_overdue or @arms[index].is_free_for(booking.leg, records)) {
       @arms[index].promised.push(booking.leg)
     } else {
       @pending.push(Booking { ..booking, waited: booking.waited + 1 })
@@ -290,15 +294,16 @@ fn Rail.situation(self, carrier: Int, to: Int) -> Situation {
 
 fn Rail.wish_of(self, index: Int) -> Wish {
   if @arms[index].job is some(job) {
-    // An arm can't be moved while it's reaching.
-    return Wish { notch: job.stop().notch, ticket: if job.reach is none { job.ticket } else { 0 } }
+    notch = job.stop().notch
+    if job.reach is not none { return Wish { notch, rank: :reaching } }
+    return Wish { notch, rank: if job.leg.is_mine { :mine } else { :ordinary }, ticket: job.ticket }
   }
 
-  if @arms[index].promised.first() is some(leg) {
-    return Wish { notch: leg.from.notch, ticket: waiting_ticket }
+  if @arms[index].next_promise() is some(leg) {
+    return Wish { notch: leg.from.notch, rank: :waiting }
   }
 
-  Wish { notch: @home_of(index), ticket: idle_ticket }
+  Wish { notch: @home_of(index), rank: :idle }
 }
 
 fn Rail.move_carriages(edit self) {

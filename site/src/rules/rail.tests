@@ -19,6 +19,8 @@ fn leg_between(from: Int, to: Int, shelf: Int = 25) -> Leg {
   }
 }
 
+fn mine_if(is_mine: Bool, leg: Leg) -> Leg { Leg { ..leg, is_mine } }
+
 fn run(edit rail: Rail, edit records: Collection, ticks: Int) -> List<Event> {
   var events = List<Event>()
   for _ in 0..ticks { rail.step(edit records, edit events) }
@@ -50,6 +52,46 @@ test "a neighbor backs away from a disc that's carried directly" {
   expect story(run(edit rail, edit records, 160)) == ["0 delivers"]
 }
 
+test "an arm that's fetching mine has right of way, and among equals the first to set out has" (
+  is_first_mine: Bool,
+  is_second_mine: Bool,
+) {
+  var rail = rail_with_arms([2500, 7500]), records = Collection()
+  first = mine_if(is_first_mine, leg_between(2500, 6000))
+  rail.book(first)
+  expect story(run(edit rail, edit records, 60)) == ["0 takes"] and rail.arms[0].velocity > 0
+
+  second = mine_if(is_second_mine, leg_between(2000, 8000))
+  rail.arms[1].promised.push(second)
+  var events = List<Event>(), has_backed = false
+  while events.is_empty() {
+    has_backed = has_backed or (rail.arms[0].is_backing and rail.arms[0].held() == first.record)
+    events = run(edit rail, edit records, 1)
+  }
+
+  gives_way = is_second_mine and not is_first_mine
+  expect has_backed == gives_way
+  expect story(events) == [if gives_way { "1 takes" } else { "0 delivers" }]
+  _ = run(edit rail, edit records, 900)
+  expect [first, second].all(leg => records.place_of(leg.record) == leg.to.place)
+}
+
+test "an arm finishes its job, and then starts on mine before any that have waited longer" (
+  is_ordinary_promised: Bool,
+  is_mine_promised: Bool,
+) {
+  var rail = rail_with_arms([5000]), records = Collection()
+  legs = List.filled_by(5, k => mine_if(k >= 3, leg_between(4000 + k * 100, 5000)))
+  for leg in legs {
+    is_promised = if leg.is_mine { is_mine_promised } else { is_ordinary_promised }
+    if is_promised { rail.arms[0].promised.push(leg) } else { rail.book(leg) }
+    _ = run(edit rail, edit records, 1)
+  }
+
+  delivered = run(edit rail, edit records, 900).filter(event => event.deed is :finished_leg)
+  expect delivered.map(event => event.leg) == [0, 3, 4, 1, 2].map(k => legs[k])
+}
+
 test "a rail takes no more arms than its capacity, and finds room for each" {
   rail = rail_with_arms(List.filled(30, 5000))
   expect rail.arms.size == 12
@@ -63,9 +105,14 @@ test "idle arms move toward where the work has lately been" {
   expect rail.arms.all(arm => arm.is_idle()) and rail.lineup.notch_of(0) > 4000
 }
 
-test "an arm that's reaching for a disc stands still, however its neighbor jostles" {
+test "an arm that's reaching for a disc stands still, however its neighbor jostles" (
+  has_mine: Bool,
+) {
   var rail = rail_with_arms([2500, 7500]), records = Collection(), reaching_ticks = 0
-  for k in 0..20 { rail.book(leg_between(4800 + k * 20, 4600 + k % 2 * 800)) }
+  for k in 0..20 {
+    rail.book(mine_if(has_mine and k % 3 == 0, leg_between(4800 + k * 20, 4600 + k % 2 * 800)))
+  }
+
   for _ in 0..1200 {
     before = rail
     _ = run(edit rail, edit records, 1)
@@ -81,12 +128,15 @@ test "an arm that's reaching for a disc stands still, however its neighbor jostl
 
 type Crew = Int where 1 <= it <= 12
 type Percent = Int where 0 <= it <= 100
-type Trips = List<(Percent, Percent)> where it.size <= 10
+type Trips = List<(Percent, Percent, Bool)> where it.size <= 10
 
 test "arms that all work at once never deadlock" (crew: Crew, trips: Trips) {
   var rail = rail_with_arms(List.filled(crew, 5000)), records = Collection()
-  legs =
-    List.filled_by(trips.size, k => leg_between(trips[k].0 * 100, trips[k].1 * 100, shelf: 23 + k))
+  legs = List.filled_by(trips.size, k => {
+    (from, to, is_mine) = trips[k]
+    mine_if(is_mine, leg_between(from * 100, to * 100, shelf: 23 + k))
+  })
+
   for leg in legs { rail.book(leg) }
 
   var seconds = 0

@@ -1,13 +1,17 @@
 // The places that arms reach into, and where they stand to do it.
 import shading { Vec2, vec2 }
-import ./collection { Part, Place }
+import ./collection { Collection, Part, Place }
 import ./wall { Deck, Record }
 
 // A place, and the notch of a rail that it's reached from.
 pub data Stop { place: Place, notch: Int }
 
-// The part of a record's journey that runs along one rail.
-pub data Leg { record: Record, from: Stop, to: Stop }
+// The part of a record's journey that runs along one rail. It's mine if the viewer is waiting to
+// hear the record, and otherwise it's ordinary.
+pub data Leg { record: Record, from: Stop, to: Stop, is_mine: Bool = false }
+
+// Its disc is there to be picked up.
+pub fn Leg.is_ready(self, records: Collection) -> Bool { records.place_of(@record) == @from.place }
 
 // It can be run on a rail of this length, from a place that gives records to one that takes them.
 pub spec fn Leg.fits(self, length: Int) -> Bool {

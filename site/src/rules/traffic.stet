@@ -1,5 +1,5 @@
-// Right of way on one rail. Every arm wants to be somewhere, and they can't pass, so the ones with
-// later tickets make room. The earliest ticket always gets its way, which rules out a standoff.
+// Right of way on one rail. Every arm wants to be somewhere, and they can't pass, so some make room
+// for others. The first in line always gets its way, which rules out a standoff.
 import ./lineup { Lineup, gap }
 
 // Speeds are in notches for each tick. An arm that's made to back away does so at a crawl.
@@ -7,7 +7,15 @@ pub const top_speed = 44
 pub const backing_speed = 16
 pub const acceleration = 3
 
-pub data Wish { notch: Int, ticket: Int }
+// What an arm is doing, from the first in line to the last. One that's reaching can't be moved, and
+// one that has no job gives way to all that do, though least if it's waiting for a disc.
+pub type Rank = reaching | mine | ordinary | waiting | idle
+
+pub data Wish { notch: Int, rank: Rank = :ordinary, ticket: Int = 0 }
+
+spec fn Wish.goes_before(self, other: Wish) -> Bool {
+  Int(@rank) < Int(other.rank) or (@rank == other.rank and @ticket < other.ticket)
+}
 
 // An arm can't get to the very end of its rail if others have to fit in beyond it.
 pub fn can_stand(index: Int, count: Int, length: Int, notch: Int) -> Bool {
@@ -23,13 +31,15 @@ pub fn targets(lineup: Lineup, wishes: [Wish]) -> List<Int> {
   require wishes.size == lineup.carriages.size
   claim result.size == wishes.size and are_apart(result)
   claim every first in 0..wishes.size {
-    if every k in 0..wishes.size { k == first or wishes[first].ticket < wishes[k].ticket } {
+    if every k in 0..wishes.size { k == first or wishes[first].goes_before(wishes[k]) } {
       result[first] == wishes[first].notch
     }
   }
 
   var notches = lineup.carriages.map(carriage => carriage.notch)
-  turns = List.filled_by(wishes.size, index => index).sorted_by(index => -wishes[index].ticket)
+  turns = List
+    .filled_by(wishes.size, index => index)
+    .sorted_by(index => (-Int(wishes[index].rank), -wishes[index].ticket))
   for done, index in turns {
     invariant notches.size == wishes.size and are_apart(notches)
     invariant if done > 0 { notches[turns[done - 1]] == wishes[turns[done - 1]].notch }
