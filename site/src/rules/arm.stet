@@ -2,7 +2,7 @@
 import shading { Vec2, smoothstep }
 import ./collection { Collection, Place }
 import ./impossible { impossible }
-import ./scheduler { Decision, Forecast, handling_ticks, travel_ticks }
+import ./scheduler { Decision, Forecast, Yielding, handling_ticks, travel_ticks }
 import ./stops { Leg, Stop }
 import ./wall { Record }
 
@@ -77,13 +77,29 @@ pub fn Arm.is_free_for(self, leg: Leg, records: Collection) -> Bool {
   @job is none and not @promised.any(other => other.is_mine and other.is_ready(records))
 }
 
-pub fn Arm.forecast(self, notch: Int) -> Forecast {
+// Counts the work that comes before another disc. If that's mine, it doesn't wait for ordinary
+// promises, and an ordinary job gives way to it as soon as the hand isn't reaching.
+pub fn Arm.forecast(self, notch: Int, is_for_mine: Bool = false) -> Forecast {
   var forecast = Forecast { notch }
   if @job is some(job) {
     forecast = after_visit(forecast, job.stop(), job.carry is none)
   }
 
-  for leg in @promised { forecast = after_visit(forecast, leg.from, true) }
+  for leg in @promised {
+    if leg.is_mine { forecast = after_visit(forecast, leg.from, true) }
+  }
+
+  for leg in @promised {
+    if not leg.is_mine and not is_for_mine { forecast = after_visit(forecast, leg.from, true) }
+  }
+
+  if is_for_mine and @job is some(job) and not job.leg.is_mine {
+    forecast.yields = Yielding {
+      notch,
+      after: job.reach.map(reach => reach.ticks - reach.elapsed) else 0,
+    }
+  }
+
   forecast
 }
 

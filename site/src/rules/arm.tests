@@ -22,3 +22,22 @@ test "a forecast counts the job in hand and each promise" {
   busy = Arm { id: 1, job: Job { leg: leg_from(940), ticket: 1 }, promised: [leg_from(60)] }
   expect busy.forecast(500) == Forecast { notch: 60, free_in: (22 + 14 + 50) + (32 + 14 + 50) }
 }
+
+test "a forecast puts mine first, and leaves out what a disc of mine wouldn't wait for" {
+  mine = Leg { ..leg_from(60), is_mine: true }
+  var busy = Arm {
+    id: 1,
+    job: Job { leg: leg_from(940), ticket: 1 },
+    promised: [leg_from(500), mine],
+  }
+
+  expect busy.forecast(500) == Forecast { notch: 500, free_in: 86 + 96 + 86 }
+  expect busy.forecast(500, is_for_mine: true)
+    == Forecast { notch: 60, free_in: 86 + 96, yields: Yielding { notch: 500, after: 0 } }
+
+  _ = busy.reach_out(vec2(100, 200))
+  expect busy.forecast(940, is_for_mine: true).yields == Yielding { notch: 940, after: 17 }
+
+  busy.job = Job { leg: mine, ticket: 1 }
+  expect busy.forecast(500, is_for_mine: true).yields is none
+}

@@ -272,7 +272,8 @@ fn Rail.hand_out_legs(edit self, records: Collection) {
 
     is_overdue = booking.waited >= patience_ticks
     if (is_overdue or @arms.any(arm => arm.is_free_for(booking.leg, records)))
-        and @situation(0, booking.leg.from.notch).soonest_to_fetch() is some(index)
+        and @situation(0, booking.leg.from.notch, booking.leg.is_mine).soonest_to_fetch()
+          is some(index)
         and (is_overdue or @arms[index].is_free_for(booking.leg, records)) {
       @arms[index].promised.push(booking.leg)
     } else {
@@ -281,10 +282,13 @@ fn Rail.hand_out_legs(edit self, records: Collection) {
   }
 }
 
-fn Rail.situation(self, carrier: Int, to: Int) -> Situation {
+fn Rail.situation(self, carrier: Int, to: Int, is_mine: Bool) -> Situation {
   Situation {
     length: @lineup.length,
-    arms: List.filled_by(@arms.size, index => @arms[index].forecast(@lineup.notch_of(index))),
+    arms: List.filled_by(
+      @arms.size,
+      index => @arms[index].forecast(@lineup.notch_of(index), is_for_mine: is_mine),
+    ),
     homes: List.filled_by(@arms.size, index => @home_of(index)),
     ledges: @ledges.map(ledge => ledge.notch),
     carrier,
@@ -368,10 +372,10 @@ fn Rail.grip_or_let_go(edit self, index: Int, edit records: Collection) -> Event
 }
 
 // What the scheduler makes of it, if this arm has just picked up a disc that's wanted at `to`.
-fn Rail.consult_scheduler(self, index: Int, to: Int) -> Decision {
+fn Rail.consult_scheduler(self, index: Int, to: Int, is_mine: Bool) -> Decision {
   proved require 0 <= index < @arms.size and 0 <= to <= @lineup.length
 
-  var situation = @situation(index, to)
+  var situation = @situation(index, to, is_mine)
   situation.arms[index] = Forecast { notch: @lineup.notch_of(index) }
   proof lineup.leaves_room_for_others(@lineup, index)
   prove situation.has_slack()
@@ -385,7 +389,7 @@ fn Rail.carry(edit self, index: Int, leg: Leg) -> Decision {
 
   spec before = old self
   spec next = index + (if leg.to.notch < before.lineup.notch_of(index) { -1 } else { 1 })
-  claim result == before.consult_scheduler(index, leg.to.notch)
+  claim result == before.consult_scheduler(index, leg.to.notch, leg.is_mine)
   claim @arms[index].job is some(job) and job.leg == leg and job.carry?.decision == result
 
   // The arm is never sent where the others leave it no room to stand.
@@ -413,7 +417,7 @@ fn Rail.carry(edit self, index: Int, leg: Leg) -> Decision {
     @legs_for(record) == before.legs_for(record) + Int(record == leg.record)
   }
 
-  decision = @consult_scheduler(index, leg.to.notch)
+  decision = @consult_scheduler(index, leg.to.notch, leg.is_mine)
   var drop = leg.to
   if decision.is_relayed and decision.relay is some(relay) {
     drop = @ledges[relay.ledge]

@@ -153,7 +153,10 @@ test "arms that all work at once never deadlock" (crew: Crew, trips: Trips) {
 fn estimate_and_outcome(take rail: Rail, leg: Leg) -> (Int, Int) {
   var records = Collection(), events = List<Event>(), ticks = 0
   rail.book(leg)
-  while events.is_empty() { events = run(edit rail, edit records, 1) }
+  while events.is_empty() {
+    events = run(edit rail, edit records, 1).filter(event => event.leg.record == leg.record)
+  }
+
   :picked_up(decision) = events[0].deed else panic("a leg starts with a pickup")
   while records.place_of(leg.record) != leg.to.place {
     _ = run(edit rail, edit records, 1)
@@ -175,11 +178,23 @@ test "on a quiet rail, the winning estimate is right to within a third of it and
   }
 }
 
+test "the estimate for mine doesn't wait for a neighbor's ordinary work, and nor does the trip" {
+  var rail = rail_with_arms([2500, 5000])
+  for k in 0..8 {
+    rail.arms[1].promised.push(leg_between(5000 + k * 20, 5200, shelf: 26))
+  }
+
+  leg = mine_if(true, leg_between(2500, 5400))
+  (estimate, outcome) = estimate_and_outcome(rail, leg)
+  expect outcome < 200 and (outcome - estimate).abs() <= estimate / 3
+  expect (rail.consult_scheduler(0, 5400, false).direct_ticks else 0) > 500
+}
+
 test "the scheduler is told how busy a neighbor is, and where its territory lies" {
   var rail = rail_with_arms([400, 3000])
   rail.arms[1].promised.push(leg_between(3000, 3000))
-  situation = rail.situation(0, 9000)
+  situation = rail.situation(0, 9000, false)
   expect situation.arms == [Forecast { notch: 400 }, Forecast { notch: 3000, free_in: 64 }]
   expect situation.homes == [2500, 7500]
-  expect rail.consult_scheduler(0, 9000) == situation.decide()
+  expect rail.consult_scheduler(0, 9000, false) == situation.decide()
 }

@@ -15,8 +15,13 @@ const start_and_stop_ticks = 12
 // How long an arm takes to get clear of a ledge, so that the next can stand there.
 const step_aside_ticks = 20
 
-// Where an arm will be once it has done the work that it has, and how soon.
-pub data Forecast { notch: Int, free_in: Int = 0 }
+// Where an arm would back away from, and how soon it could begin.
+pub data Yielding { notch: Int, after: Int }
+
+// Where an arm will be once it has done the work that comes before this disc, and how soon. If it
+// `yields`, it gets out of the disc's way without finishing, though it can't take the disc till
+// then.
+pub data Forecast { notch: Int, free_in: Int = 0, yields: Yielding? = none }
 
 // The arm at index `carrier` has a disc that's wanted at the notch `to`. `homes` has the middle of
 // each arm's territory.
@@ -143,15 +148,16 @@ fn Situation.estimate_direct(self, holder: Holder) -> Int? {
 }
 
 // When the holder could have put its disc down at `notch`. The arms that are in the way finish
-// their own work first, and then back away. A line of them gets in its own way, so their retreats
-// are added up.
+// their own work first, unless they yield, and then back away. A line of them gets in its own way,
+// so their retreats are added up.
 fn Situation.put_down_time(self, holder: Holder, notch: Int) -> Int {
   var all_are_free = holder.since, retreats = 0
-  for index, other in @arms {
+  for index, arm in @arms {
+    other = arm.yields else Yielding { notch: arm.notch, after: arm.free_in }
     clear = notch + (index - holder.arm) * gap
     retreat = if index > holder.arm { clear - other.notch } else { other.notch - clear }
     if index != holder.arm and retreat > 0 {
-      all_are_free = max(all_are_free, other.free_in)
+      all_are_free = max(all_are_free, other.after)
       retreats += retreat
     }
   }
@@ -197,6 +203,11 @@ fn Situation.can_hand_over_at(self, arm: Int, notch: Int) -> Bool {
 fn Situation.after_handover(self, holder: Holder, ledge: Int) -> Holder {
   (arm, notch) = (holder.arm + @direction(), @ledges[ledge])
   disc_is_ready = @put_down_time(holder, notch) + step_aside_ticks
-  arm_is_ready = @arms[arm].free_in + travel_ticks(@arms[arm].notch, notch)
+
+  // An arm that has to give way on this very stretch only gets on with its own job afterward.
+  next = @arms[arm]
+  is_held_up = next.yields is not none and (next.notch - notch) * @direction() < gap
+  resumes = if is_held_up { disc_is_ready } else { 0 }
+  arm_is_ready = resumes + next.free_in + travel_ticks(next.notch, notch)
   Holder { arm, notch, since: max(disc_is_ready, arm_is_ready) + handling_ticks }
 }

@@ -57,3 +57,22 @@ test "each arm in the way adds its own retreat to a direct carry" {
   decision = situation([(1000, 0), (3440, 0), (5440, 0)], 0, 7400).decide()
   expect decision.direct_ticks == (4400 + 2840) / 16 + 14
 }
+
+test "a neighbor that yields backs away at once, from where it is, but takes no disc till it's free" {
+  var for_mine = situation([(1000, 0), (3440, 300)], 0, 7400)
+  for_mine.arms[1].yields = Yielding { notch: 3120, after: 9 }
+  decision = for_mine.decide()
+  expect decision.direct_ticks == 9 + 295 + 14 and not decision.is_relayed
+  expect decision.relay?.ticks == 300 + 44 + 14 + 134 + 14
+}
+
+test "a neighbor that yields at the ledge has its own job still to do, once the disc is there" {
+  var for_mine = situation([(1000, 0), (3440, 0)], 0, 7400)
+  for_mine.arms[1] = Forecast {
+    notch: 2000,
+    free_in: 60,
+    yields: Yielding { notch: 3440, after: 0 },
+  }
+
+  expect for_mine.decide().relay?.ticks == (34 + 14 + 20) + 60 + 14 + 134 + 14
+}
