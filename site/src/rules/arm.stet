@@ -78,7 +78,8 @@ pub fn Arm.is_free_for(self, leg: Leg, records: Collection) -> Bool {
 }
 
 // Counts the work that comes before another disc. If that's mine, it doesn't wait for ordinary
-// promises, and an ordinary job gives way to it as soon as the hand isn't reaching.
+// promises, and an arm with only ordinary work gives way to it as soon as the hand isn't reaching.
+// One with others of mine to come may have begun on those by then, so it's counted as an equal.
 pub fn Arm.forecast(self, notch: Int, is_for_mine: Bool = false) -> Forecast {
   var forecast = Forecast { notch }
   if @job is some(job) {
@@ -93,7 +94,8 @@ pub fn Arm.forecast(self, notch: Int, is_for_mine: Bool = false) -> Forecast {
     if not leg.is_mine and not is_for_mine { forecast = after_visit(forecast, leg.from, true) }
   }
 
-  if is_for_mine and @job is some(job) and not job.leg.is_mine {
+  has_mine = @job?.leg.is_mine == true or @promised.any(leg => leg.is_mine)
+  if is_for_mine and not has_mine and @job is some(job) {
     forecast.yields = Yielding {
       notch,
       after: job.reach.map(reach => reach.ticks - reach.elapsed) else 0,

@@ -32,8 +32,11 @@ test "a forecast puts mine first, and leaves out what a disc of mine wouldn't wa
   }
 
   expect busy.forecast(500) == Forecast { notch: 500, free_in: 86 + 96 + 86 }
+  expect busy.forecast(500, is_for_mine: true) == Forecast { notch: 60, free_in: 86 + 96 }
+
+  _ = busy.promised.pop()
   expect busy.forecast(500, is_for_mine: true)
-    == Forecast { notch: 60, free_in: 86 + 96, yields: Yielding { notch: 500, after: 0 } }
+    == Forecast { notch: 940, free_in: 86, yields: Yielding { notch: 500, after: 0 } }
 
   _ = busy.reach_out(vec2(100, 200))
   expect busy.forecast(940, is_for_mine: true).yields == Yielding { notch: 940, after: 17 }
