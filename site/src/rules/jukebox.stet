@@ -21,11 +21,27 @@ pub const ticks_per_second = 60
 const shortest_play = 3 * ticks_per_second
 const longest_play = 10 * ticks_per_second
 
+// Mine go first on the rails and in the racks, so an endless stream of them could keep a disc out
+// for good. Once this many have been sent for since it was, the rest wait until it's home.
+const most_overtakers = 250
+
+// One turntable would take over twelve minutes to play that many, so it also stops sending for mine
+// while one of the crowd's has been in its rack for this long.
+const patience_in_rack = 60 * ticks_per_second
+
 // A new rail comes with an arm for about this many notches.
 const notches_per_arm = 1500
 
 // `since` is the tick when the record last changed places, and `rail` is the one that's moving it.
-pub data Errand { deck: Deck, asker: Asker, since: Int, is_played: Bool = false, rail: Int? = none }
+// `mine_before` is how many of mine had been sent for when this one was.
+pub data Errand {
+  deck: Deck,
+  asker: Asker,
+  since: Int,
+  mine_before: Int = 0,
+  is_played: Bool = false,
+  rail: Int? = none,
+}
 
 // A record is mine, which is to say the viewer's, until its play ends. Its trip home is ordinary.
 pub fn Errand.is_mine(self) -> Bool {
@@ -55,6 +71,7 @@ pub type Jukebox {
   pub readonly tally: Tally = Tally {},
   pub readonly tick: Int = 0,
   arms_made: Int = 0,
+  mine_sent_for: Int = 0,
 }
   // The routes are for these very rails.
   claim @routes.tracks.size == @rails.size
@@ -67,6 +84,9 @@ pub type Jukebox {
   // A record that's in a hand is in the hand of just one arm, which knows it.
   claim are_sound(@rails, @records, @arms_made)
   claim hands_exist(@rails, @records)
+
+  // However much the viewer brushes, only so many of mine are sent for while any one record is out.
+  claim every _, errand in @errands { @mine_sent_for - errand.mine_before <= most_overtakers }
 
   // No two rails move the same record.
   claim are_assigned(@rails, @errands)
@@ -376,16 +396,42 @@ table most_errands_per_deck(asker: Asker) -> Int {
 }
 
 fn Jukebox.start_errand(edit self, deck: Deck) {
+  // Each of mine that's sent for is counted, and none of the crowd's goes while one of mine could.
+  claim every record, errand in @errands {
+    (old @errands).get(record) == errand
+      or (errand.mine_before == @mine_sent_for
+        and if errand.is_mine() {
+          @mine_sent_for == old @mine_sent_for + 1
+        } else {
+          every _, request in old @requests.waiting { not request.is_due(deck, :viewer) }
+        })
+  }
+
   count = @errands.count((_, errand) => errand.deck == deck)
   for asker in Asker.all {
     if count >= most_errands_per_deck(asker) { return }
-    oldest = @requests.take_oldest(
-      request => request.deck == deck and request.asker == asker and request.is_in_reach
-    )
-    (record, _) = oldest else continue
-    @errands[record] = Errand { deck, asker, since: @tick }
+    if asker == :viewer and @must_hold_back(deck) {
+      // The crowd doesn't get to go ahead of those that are held back.
+      if @requests.waiting.any((_, request) => request.is_due(deck, asker)) { return }
+      continue
+    }
+
+    (record, _) = @requests.take_oldest(request => request.is_due(deck, asker)) else continue
+    if asker == :viewer { @mine_sent_for += 1 }
+    @errands[record] = Errand { deck, asker, since: @tick, mine_before: @mine_sent_for }
     return
   }
+}
+
+// Mine always go first once they're out, so the only way to let a straggler through is to leave a
+// gap in sending for them.
+fn Jukebox.must_hold_back(self, deck: Deck) -> Bool {
+  @errands.any((record, errand) => {
+    is_stuck_in_rack = not errand.is_mine()
+      and @tick - errand.since >= patience_in_rack
+      and @records.place_of(record) == :turntable(deck, :waiting)
+    is_stuck_in_rack or @mine_sent_for - errand.mine_before >= most_overtakers
+  })
 }
 
 fn Jukebox.change_records(edit self, deck: Deck) {

@@ -265,3 +265,20 @@ test "a turntable takes mine first, and only cuts mine short for another of mine
   expect plays_on_rose([:viewer, :crowd, :crowd]) == [(0, 600), (1, 180), (2, 600)]
   expect plays_on_rose([:crowd, :viewer]) == [(0, 180), (1, 600)]
 }
+
+test "once 250 of mine have been sent for since a record was, the rest wait until it's home" {
+  var jukebox = Jukebox(:arches)
+  (straggler, mine, theirs) = (record_at(680, 100), record_at(300, 300), record_at(900, 300))
+  jukebox.request(straggler, :rose, :crowd)
+  run(edit jukebox, 1)
+  jukebox.mine_sent_for += 249
+  for record in [record_at(310, 300), mine] { jukebox.request(record, :mint, :viewer) }
+  jukebox.request(theirs, :mint, :crowd)
+  while jukebox.errands.has(straggler) {
+    expect jukebox.requests.waiting.has(mine) and jukebox.requests.waiting.has(theirs)
+    jukebox.step()
+  }
+
+  run(edit jukebox, 1)
+  expect jukebox.mine_sent_for == 251 and jukebox.requests.waiting.size == 0
+}

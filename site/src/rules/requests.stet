@@ -12,6 +12,10 @@ pub data Request { deck: Deck, asker: Asker, since: Int, is_in_reach: Bool }
 // The crowd gives up on what can't be fetched, and the viewer's requests wait for a rail.
 fn Request.can_wait(self) -> Bool { @is_in_reach or @asker == :viewer }
 
+pub fn Request.is_due(self, deck: Deck, asker: Asker) -> Bool {
+  @deck == deck and @asker == asker and @is_in_reach
+}
+
 pub type Requests { pub readonly waiting: Map<Record, Request> = Map() }
   // The viewer is never asked for more rail on the crowd's account.
   claim every _, request in @waiting {
