@@ -25,7 +25,7 @@ pub const brush_radius = 34
 const units_per_request = 11
 const requests_per_tap = 8
 
-// With no `deck`, the brush deals its requests out to all the turntables. `line` is where the
+// With no `deck`, the brush deals its requests out among the turntables. `line` is where the
 // pointer has been since it was pressed, and `preview` has the rails that it would make.
 pub data Toolbox {
   tool: Tool = :brush,
@@ -82,7 +82,15 @@ fn Toolbox.sprinkle(edit self, center: Vec2, edit jukebox: Jukebox) {
   @sprinkled += 1
   offset = direction(random(2 * @sprinkled) * tau) * sqrt(random(2 * @sprinkled + 1))
   record = Record.under(center + offset * brush_radius) else return
-  jukebox.request(record, @deck else Deck.all[@sprinkled % Deck.all.size], :viewer)
+  jukebox.request(record, @deck else @deal(jukebox.routes.decks_in_reach(record)), :viewer)
+}
+
+// A record that can't get to any turntable is dealt among them all, and waits for a rail.
+fn Toolbox.deal(self, in_reach: [Deck]) -> Deck {
+  claim in_reach.is_empty() or in_reach.has(result)
+
+  if in_reach.is_empty() { return Deck.all[@sprinkled % Deck.all.size] }
+  in_reach[@sprinkled % in_reach.size]
 }
 
 pub fn berth_near(jukebox: Jukebox, point: Vec2) -> Berth? {

@@ -21,6 +21,20 @@ test "the brush requests records along its stroke, for one turntable or for all"
   expect Deck.all.all(deck => machine.requests.waiting.any((_, request) => request.deck == deck))
 }
 
+// The turntable that each of a stroke's requests is for, and whether the request is in reach.
+fn deals_along(y: F32, deck: Deck?) -> Set<(Deck, Bool)> {
+  var machine = Jukebox(:bare)
+  expect drag(edit machine, :rail, vec2(100, 200), vec2(1250, 200)) is none
+  _ = drag(edit machine, :brush, vec2(100, y), vec2(1250, y), deck: deck)
+  Set.of(machine.requests.waiting.map((_, request) => (request.deck, request.is_in_reach)))
+}
+
+test "the brush deals among the turntables in reach, if there are any, unless one is chosen" {
+  expect deals_along(200, none) == Set.of([(Deck.rose, true), (:violet, true)])
+  expect deals_along(200, :mint) == Set.of([(Deck.mint, false)])
+  expect deals_along(400, none) == Set.of(Deck.all.map(deck => (deck, false)))
+}
+
 test "hovering does nothing, and nor does a stroke that's canceled" (tool: Tool) {
   var machine = Jukebox(:bare), toolbox = Toolbox { tool }
   toolbox.move_to(vec2(300, 300), edit machine)

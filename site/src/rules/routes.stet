@@ -166,6 +166,12 @@ pub fn Routes.is_in_reach(self, record: Record, deck: Deck) -> Bool {
   false
 }
 
+// The turntables that the rails can take this record to. It looks along each rail just once.
+pub fn Routes.decks_in_reach(self, record: Record) -> List<Deck> {
+  berths = @berths_within(reach, record.slot_center())
+  Deck.all.filter(deck => berths.any(berth => @leads_to[Int(deck)][berth.rail]))
+}
+
 fn Routes.berths_for(self, record: Record, place: Place) -> List<Berth> {
   claim every berth in result { berth.is_on(@tracks) }
 

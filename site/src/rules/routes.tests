@@ -83,6 +83,8 @@ test "a record is in reach just when its legs lead to the turntable, and then th
     line = List.filled_by(2, _ => vec2(F32(rng.below(1350)), F32(rng.below(720))))
     routes = routes.with_tracks(routes.tracks + stroke.tracks_along(line, routes.tracks))
     record = Record.in_cell(rng.below(wall.columns), rng.below(wall.shelves)) else continue
+    expect routes.decks_in_reach(record)
+      == Deck.all.filter(deck => routes.is_in_reach(record, deck))
     for deck in Deck.all {
       is_in_reach = routes.is_in_reach(record, deck)
       expect is_in_reach == gets_there(routes, record, :slot, :turntable(deck, :waiting))
