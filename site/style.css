@@ -19,6 +19,7 @@ header { display: flex; flex-wrap: wrap; align-items: center; gap: 6px 20px; pad
 header hgroup { flex: 0 1 22rem; min-width: 0; gap: 0; }
 h1 { margin: 0; font: italic 600 1.3rem/1.2 Georgia, serif; color: #f3cd8a; text-shadow: 0 0 18px #e0904080; white-space: nowrap; }
 .counters { display: flex; gap: 0.9em; margin: 0; font-size: 0.75rem; white-space: nowrap; }
+.mine svg { display: inline; width: 0.95em; height: 0.95em; margin-right: 0.25em; vertical-align: -0.12em; color: white; stroke-width: 3; }
 .counters b { color: var(--foreground); font-variant-numeric: tabular-nums; }
 
 .deck-rose { --deck: #f5486f; }
@@ -32,6 +33,7 @@ h1 { margin: 0; font: italic 600 1.3rem/1.2 Georgia, serif; color: #f3cd8a; text
 .strip > * { display: block; padding: 0 4px; overflow: hidden; text-overflow: ellipsis; white-space: nowrap; }
 .strip b { font: 700 0.8rem/1.7 "Courier New", monospace; }
 .strip small { background: var(--deck); color: inherit; font-size: 0.68rem; line-height: 1.4; }
+.strip .mine { margin-right: 4px; padding: 0 1px 0 4px; border-radius: 3px; background: #1a1206; color: white; white-space: pre; }
 .strip[aria-pressed="true"] { box-shadow: 0 0 16px 1px var(--deck); }
 .strips:has([aria-pressed="true"]) .strip:not([aria-pressed="true"]) { opacity: 0.5; }
 

@@ -166,14 +166,36 @@ test "the marquee names what's playing, and keeps count" {
 
   tally = machine.tally
   expect tab.texts(css(".counters span"))[1..]
-    == ["{tally.played} played", "{tally.relayed} relayed", "{tally.carried} carried"]
+    == ["{tally.played} played", "{tally.relayed} relayed", "{tally.carried} carried", "0 mine"]
 
   clear_the_wall(tab)
   tab.click("Request")
   drag_across(tab, vec2(550, 440), vec2(750, 440))
   wait(200ms)
-  expect tab.texts(css(".counters span")) == ["18 wanted", "0 played", "0 relayed", "0 carried"]
+  expect tab.texts(css(".counters span"))
+    == ["18 wanted", "0 played", "0 relayed", "0 carried", "18 mine"]
   expect tab.is_visible("Mint is silent")
+}
+
+fn counter(tab: BrowserTab, label: Str) -> Int {
+  text = tab.texts(css(".counters span")).first_where(shown => shown.ends_with(label))
+    else panic("there's no such counter")
+  text.cut(' ').0.replace(",", "").to_int() else panic("a counter starts with its number")
+}
+
+test "a title strip says when it's playing mine, and the counter drops as each play ends" {
+  set_time_limit(240s)
+  tab = open_page()
+  tab.click(css(".deck-mint"))
+  drag_across(tab, vec2(640, 470), vec2(665, 470))
+  wait(200ms)
+  expect counter(tab, "mine") == 2 and tab.count(css(".strip .mine")) == 0
+
+  expect becomes_true(30s, () => tab.has_text(css(".deck-mint"), "Mine"))
+  expect counter(tab, "mine") == 2 and tab.count(css(".strip .mine")) == 1
+  expect becomes_true(11s, () => counter(tab, "mine") == 1)
+  expect becomes_true(30s, () => counter(tab, "mine") == 0)
+  expect tab.count(css(".strip .mine")) == 0
 }
 
 test "riding along names the record, and brings it to the middle of the view" {

@@ -7,22 +7,28 @@ import ./world { World }
 
 pub data Caption { title: Text, commentary: Text }
 
-// `playing` has an entry for each turntable, and `waiting` counts all that's still to be played.
+// `playing` and `is_playing_mine` have an entry for each turntable. `waiting` counts all that's still
+// to be played, and `mine` the viewer's share of that.
 pub data Report {
   playing: List<Record?> = Deck.all.map(_ => none),
+  is_playing_mine: List<Bool> = Deck.all.map(_ => false),
   tally: Tally = Tally {},
   waiting: Int = 0,
+  mine: Int = 0,
   out_of_reach: Int = 0,
   caption: Caption? = none,
 }
 
 pub fn Report.new(world: World) -> Report {
   machine = world.jukebox
+  playing = Deck.all.map(deck => machine.first_in(:turntable(deck, :platter)))
   Report {
-    playing: Deck.all.map(deck => machine.first_in(:turntable(deck, :platter))),
+    playing,
+    is_playing_mine: playing.map(on_platter => on_platter is some(record) and machine.is_mine(record)),
     tally: machine.tally,
     waiting: machine.requests.waiting.size
       + machine.errands.count((_, errand) => not errand.is_played),
+    mine: machine.requests.count_mine() + machine.errands.count((_, errand) => errand.is_mine()),
     out_of_reach: machine.requests.waiting.count((_, request) => not request.is_in_reach),
     caption: world.followed.map(record => Caption {
       title: "{titles.song(record)}, by {titles.artist(record)}",

@@ -1,14 +1,25 @@
 // Riding along with one record, and telling what the scheduler makes of it at each hand.
 import shading { Vec2 }
+import ./rules/collection { Place }
 import ./rules/jukebox { Jukebox, ticks_per_second }
 import ./rules/scheduler { Decision }
 import ./rules/wall { Record }
 
-// A record that's about to set out makes the best ride, and one that's on its way the next best.
+// One of mine makes the best ride, wherever it is. Otherwise it's one that an arm is busy with. Of
+// either kind, a record that's about to set out is better than one that's on its way.
 pub fn pick(machine: Jukebox) -> Record? {
+  mine = machine.errands.keys().filter(record => machine.is_mine(record))
+  if mine.min_by(record => progress(machine.records.place_of(record))) is some(best) { return best }
+
   being_fetched = machine.jobs()
     .min_by(job => (job.leg.from.place != :slot, machine.errands[job.leg.record].is_played))
   being_fetched?.leg.record
+}
+
+table progress(place: Place) -> Int {
+  :slot                    => 0
+  :hand(_) or :ledge(_, _) => 1
+  :turntable(_, _)         => 2
 }
 
 pub fn disc_near(machine: Jukebox, point: Vec2) -> Record? {

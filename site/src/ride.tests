@@ -63,3 +63,18 @@ test "looking at a disc starts a ride, and looking at the wall ends it" {
   _ = riding.obey(:press(vec2(20, 730)))
   expect riding.followed is none
 }
+
+test "a ride is with mine from when it's been sent for until its play ends, arm or no arm" {
+  var riding = World(:arches), stages = Set<Int>()
+  record = Record.under(vec2(880, 400)) else panic("that's a niche")
+  riding.jukebox.request(record, :rose, :viewer)
+  expect pick(riding.jukebox) != record
+  while not riding.jukebox.errands.has(record) { riding.step() }
+  while not riding.jukebox.errands[record].is_played {
+    expect pick(riding.jukebox) == record
+    stages.add(progress(riding.jukebox.records.place_of(record)))
+    riding.step()
+  }
+
+  expect stages.size == 3 and pick(riding.jukebox) != record
+}

@@ -2,6 +2,7 @@ import random
 import shading { vec2 }
 import ./picture/machinery
 import ./report { Report }
+import ./rules/requests { Asker }
 
 // With a screen of this size, a pixel is one of the wall's units.
 const whole_wall = vec2(1378, 748)
@@ -113,4 +114,32 @@ test "whatever the viewer does with the tools, the page can show it" (
     expect (Report(world).caption is none) == (world.followed is none)
     expect_a_disc_for_each_record_that_is_out(world)
   }
+}
+
+test "the report follows mine through a turntable's rack" {
+  var world = World { jukebox: Jukebox(:bare) }, story = List<(Int, Int?, Bool, Int)>()
+  records = List.filled_by(4, k => Record.in_cell(k, 30) else panic("shelf 30 has no niche"))
+  for tick in 0..30 * ticks_per_second {
+    if tick % 30 == 0 and tick < 120 {
+      asker: Asker = if tick < 60 { :crowd } else { :viewer }
+      jukebox.deliver_to_rose(edit world.jukebox, records[tick / 30], asker)
+    }
+
+    world.step()
+    report = Report(world)
+    now = (report.playing[0]?.column, report.is_playing_mine[0], report.mine)
+    if tick >= 120 and story.last().map(last => (last.1, last.2, last.3)) != now {
+      story.push((tick / 6, now.0, now.1, now.2))
+    }
+  }
+
+  // Each has the tenth of a second, the record on Rose, whether that's said to be mine, and the
+  // count.
+  expect story == [
+    (20, 0, false, 2),
+    (30, 2, true, 2),
+    (60, 3, true, 1),
+    (160, 1, false, 0),
+    (260, none, false, 0),
+  ]
 }

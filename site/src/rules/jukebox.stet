@@ -137,6 +137,11 @@ pub fn Jukebox.jobs(self) -> List<Job> {
   @rails.flat_map(rail => rail.arms.filter_map(arm => arm.job))
 }
 
+pub fn Jukebox.is_mine(self, record: Record) -> Bool {
+  if @errands.get(record) is some(errand) { return errand.is_mine() }
+  @requests.waiting.get(record)?.asker == :viewer
+}
+
 // Mine come first, and otherwise it's the record that has been longest in this place.
 pub fn Jukebox.first_in(self, place: Place) -> Record? {
   claim (result is none) == every _, other in @records.away { other != place }

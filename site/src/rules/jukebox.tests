@@ -237,7 +237,7 @@ test "a record that's waiting cuts a play short, but never to less than three se
 }
 
 // Puts a record in Rose's rack, as an arm would.
-fn deliver_to_rose(edit jukebox: Jukebox, record: Record, asker: Asker) {
+pub fn deliver_to_rose(edit jukebox: Jukebox, record: Record, asker: Asker) {
   jukebox.errands[record] = Errand { deck: :rose, asker, since: jukebox.tick }
   expect jukebox.records.pick_up(record, :slot, 0)
   expect jukebox.records.put_down(record, 0, :turntable(:rose, :waiting))

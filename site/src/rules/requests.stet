@@ -29,6 +29,8 @@ fn count_from(asker: Asker, waiting: Map<Record, Request>) -> Int {
 
 pub fn Requests.new() -> Requests { Requests {} }
 
+pub fn Requests.count_mine(self) -> Int { count_from(:viewer, @waiting) }
+
 // When an asker has too many requests, their oldest lapses, so that the brush always works.
 pub fn Requests.add(edit self, record: Record, request: Request) {
   spec before = old @waiting
