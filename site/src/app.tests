@@ -2,6 +2,7 @@ import shading { Rgb, Vec2 }
 import test_tabs { BrowserTab, becomes_true, css, open_tab, wait }
 import ./looking { clear_the_wall, drag_across, draw, look_at, open_page, point_to }
 import ./picture/arms { Pose }
+import ./picture/discs { Disc }
 import ./picture/palette
 import ./picture/traces { Thread }
 import ./ride
@@ -110,6 +111,56 @@ fn labels(machine: Jukebox, is_wanted: fn(Place) -> Bool) -> List<(Vec2, Rgb)> {
         palette.of_deck(machine.errands[record].deck),
       )
     )
+}
+
+// Whether all four sides of a white diamond are there.
+fn shows_mark(tab: BrowserTab, disc: Disc) -> Bool {
+  to_side = disc.mark_radius() * 0.42
+  [vec2(1, 1), vec2(1, -1), vec2(-1, 1), vec2(-1, -1)].all(toward => {
+    seen = look_at(tab, disc.at + toward * to_side)
+    min(seen.r, min(seen.g, seen.b)) > 150
+  })
+}
+
+table stage_of(place: Place) -> Str? {
+  :hand(_)                => "hand"
+  :ledge(_, _)            => "ledge"
+  :turntable(_, :waiting) => "rack"
+  :turntable(_, :platter) => "platter"
+  _                       => none
+}
+
+test "mine can be told from the crowd's in a hand, on a ledge, in the rack and on the platter" {
+  set_time_limit(300s)
+  tab = open_page()
+  var twin = twin_after(looking.ticks_per_draw), stages = Set<Text>()
+  (from, to) = (vec2(880, 300), vec2(895, 300))
+  tab.click(css(".deck-amber"))
+  drag_across(tab, from, to)
+  twin.toolbox.deck = :amber
+  twin.toolbox.press(from)
+  twin.toolbox.move_to(to, edit twin.jukebox)
+  [record] = twin.jukebox.requests.waiting.keys().filter(wanted => twin.jukebox.is_mine(wanted))
+    else panic("so short a stroke makes one request")
+
+  while twin.jukebox.is_mine(record) and stages.size < 4 {
+    for _ in 0..looking.ticks_per_draw { twin.step() }
+    stage = stage_of(twin.jukebox.records.place_of(record))
+    if stage is some(name) and not stages.has(name) {
+      stages.add(name)
+      draw(tab)
+      expect shows_mark(tab, twin.discs.out[record])
+      for other, disc in twin.discs.out {
+        if other != record and twin.jukebox.errands[other].deck == :amber {
+          expect (disc.at - twin.discs.out[record].at).length() < 3 or not shows_mark(tab, disc)
+        }
+      }
+    } else {
+      wait(200ms)
+    }
+  }
+
+  expect stages.size == 4
 }
 
 test "on a bare wall, the viewer draws a rail, adds an arm, brushes requests and erases the rail" {

@@ -14,12 +14,18 @@ pub view Marquee(report: Report) {
         <Counter count={report.tally.played} label="played"/>
         <Counter count={report.tally.relayed} label="relayed"/>
         <Counter count={report.tally.carried} label="carried"/>
-        <span class="mine"><Icon name={icons.diamond}/><b>{report.mine.with_commas()}</b>" mine"</span>
+        <span class="mine">
+          <Icon name={icons.diamond}/><b>{report.mine.with_commas()}</b>" mine"
+        </span>
       </p>
     </hgroup>
     <div class="strips">
       for deck in Deck.all {
-        <TitleStrip deck={deck} playing={report.playing[Int(deck)]} is_mine={report.is_playing_mine[Int(deck)]}/>
+        <TitleStrip
+          deck={deck}
+          playing={report.playing[Int(deck)]}
+          is_mine={report.is_playing_mine[Int(deck)]}
+        />
       }
     </div>
   </header>
@@ -38,7 +44,9 @@ view TitleStrip(deck: Deck, playing: Record?, is_mine: Bool) {
   >
     <b>{playing.map(record => titles.song(record)) else "· · ·"}</b>
     <small>
-      if is_mine { <strong class="mine"><Icon name={icons.diamond}/>"Mine "</strong> }
+      if is_mine {
+        <strong class="mine"><Icon name={icons.diamond}/>"Mine "</strong>
+      }
       {playing.map(record => titles.artist(record)) else "{deck.title} is silent"}
     </small>
   </button>

@@ -7,8 +7,8 @@ import ./world { World }
 
 pub data Caption { title: Text, commentary: Text }
 
-// `playing` and `is_playing_mine` have an entry for each turntable. `waiting` counts all that's still
-// to be played, and `mine` the viewer's share of that.
+// `playing` and `is_playing_mine` have an entry for each turntable. `waiting` counts all that's
+// still to be played, and `mine` the viewer's share of that.
 pub data Report {
   playing: List<Record?> = Deck.all.map(_ => none),
   is_playing_mine: List<Bool> = Deck.all.map(_ => false),
@@ -24,7 +24,9 @@ pub fn Report.new(world: World) -> Report {
   playing = Deck.all.map(deck => machine.first_in(:turntable(deck, :platter)))
   Report {
     playing,
-    is_playing_mine: playing.map(on_platter => on_platter is some(record) and machine.is_mine(record)),
+    is_playing_mine: playing.map(
+      on_platter => on_platter is some(record) and machine.is_mine(record)
+    ),
     tally: machine.tally,
     waiting: machine.requests.waiting.size
       + machine.errands.count((_, errand) => not errand.is_played),

@@ -23,6 +23,24 @@ fn expect_a_disc_for_each_record_that_is_out(world: World) {
   expect Set.of(world.discs.out.keys()) == Set.of(world.jukebox.records.away.keys())
 }
 
+fn marks_in(world: World) -> List<Vec2> {
+  machinery.sketch_of(world).shapes
+    .filter(shape => shape.style == :diamond)
+    .map(shape => shape.from)
+}
+
+// There's a mark on each record that the viewer has asked for and not yet heard, and on nothing
+// else.
+fn expect_marks_on_mine(world: World) {
+  (machine, marks) = (world.jukebox, marks_in(world))
+  waiting = machine.requests.waiting.filter((_, request) => request.asker == :viewer)
+  sent_for = machine.errands.filter((_, errand) => errand.asker == :viewer and not errand.is_played)
+  expect marks.size == waiting.size + sent_for.size and Report(world).mine == marks.size
+  for record in waiting.keys() + sent_for.keys() {
+    expect marks.has(world.discs.out.get(record)?.at else record.slot_center())
+  }
+}
+
 test "a viewer who has requested nothing is never asked for more rail" {
   var world = World(:arches)
   slash_the_outer_arches(edit world)
@@ -113,10 +131,11 @@ test "whatever the viewer does with the tools, the page can show it" (
     _ = machinery.sketch_of(world)
     expect (Report(world).caption is none) == (world.followed is none)
     expect_a_disc_for_each_record_that_is_out(world)
+    expect_marks_on_mine(world)
   }
 }
 
-test "the report follows mine through a turntable's rack" {
+test "the report and the marks follow mine through a turntable's rack" {
   var world = World { jukebox: Jukebox(:bare) }, story = List<(Int, Int?, Bool, Int)>()
   records = List.filled_by(4, k => Record.in_cell(k, 30) else panic("shelf 30 has no niche"))
   for tick in 0..30 * ticks_per_second {
@@ -129,6 +148,7 @@ test "the report follows mine through a turntable's rack" {
     report = Report(world)
     now = (report.playing[0]?.column, report.is_playing_mine[0], report.mine)
     if tick >= 120 and story.last().map(last => (last.1, last.2, last.3)) != now {
+      expect_marks_on_mine(world)
       story.push((tick / 6, now.0, now.1, now.2))
     }
   }

@@ -21,6 +21,7 @@ pub data Disc {
   at: Vec2,
   color: Rgb,
   is_played: Bool = false,
+  is_mine: Bool = false,
   slip: Vec2 = Vec2.zero(),
   radius: F32 = 2,
   turn: F32 = 0,
@@ -43,7 +44,7 @@ pub fn Discs.step(edit self, jukebox: Jukebox) {
     edit disc =
       @out.get_or_insert(record, Disc { place, at: anchor, color: palette.of_deck(errand.deck) })
     edit rank = counts.get_or_insert(place, 0)
-    disc.is_played = errand.is_played
+    (disc.is_played, disc.is_mine) = (errand.is_played, errand.is_mine())
     disc.settle(place, anchor, rank)
     rank += 1
   }
@@ -93,6 +94,9 @@ pub fn Disc.draw(self, edit sketch: Sketch) {
   if not @is_played { sketch.dot(:light, @at, @radius + 20, @color, opacity: 0.7) }
   sketch.dot(:vinyl, @at, @radius, @label(), detail: @turn)
 }
+
+// The mark goes round a small disc, and round the label of one that's on a platter.
+pub fn Disc.mark_radius(self) -> F32 { 17.5 + @radius * 0.48 }
 
 // A label is dimmed as it grows on the platter, or its glow would wash out the whole record.
 fn Disc.label(self) -> Rgb {

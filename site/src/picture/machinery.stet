@@ -20,13 +20,21 @@ pub fn sketch_of(world: World) -> Sketch {
 
   for ledge in jukebox.ledges() { rails.draw_ledge(edit sketch, stops.ledge_point(ledge)) }
   for rail in jukebox.rails { rails.draw_rail(edit sketch, rail) }
+  requests.draw_marks(edit sketch, jukebox)
 
   poses = jukebox.rails.flat_map(rail => List.filled_by(rail.arms.size, index => Pose(rail, index)))
   for pose in poses { pose.draw_carriage(edit sketch) }
   for _, disc in world.discs.out { disc.draw_trail(edit sketch) }
-  for _, disc in world.discs.out { disc.draw(edit sketch) }
+
+  // Mine lie on top of any pile, and no limb hides their marks.
+  discs = world.discs.out.values().sorted_by(disc => disc.is_mine)
+  for disc in discs { disc.draw(edit sketch) }
   for deck in Deck.all { turntables.draw_tonearm(edit sketch, jukebox, deck) }
   for pose in poses { pose.draw_limb(edit sketch) }
+  for disc in discs {
+    if disc.is_mine { sketch.mark(disc.at, disc.mark_radius()) }
+  }
+
   if world.followed is some(record) { cursor.draw_followed(edit sketch, jukebox, record) }
   cursor.draw(edit sketch, world.toolbox, jukebox)
   sketch

@@ -6,6 +6,7 @@ import ./shapes { Sketch }
 
 const half_spine = vec2(0, 2.8)
 const ripple_ticks = 30
+const mark_radius = 11
 
 pub fn draw(edit sketch: Sketch, jukebox: Jukebox) {
   for record, request in jukebox.requests.waiting {
@@ -29,6 +30,19 @@ pub fn draw(edit sketch: Sketch, jukebox: Jukebox) {
       draw_lit_spine(edit sketch, at, palette.of_deck(errand.deck), 1.6)
     } else {
       sketch.line(:flat, at - half_spine, at + half_spine, 1.1, ink)
+    }
+  }
+}
+
+// Marks those of mine that are still in their slots, whether or not they've been sent for.
+pub fn draw_marks(edit sketch: Sketch, jukebox: Jukebox) {
+  for record, request in jukebox.requests.waiting {
+    if request.asker == :viewer { sketch.mark(record.slot_center(), mark_radius) }
+  }
+
+  for record, errand in jukebox.errands {
+    if errand.is_mine() and jukebox.records.place_of(record) == :slot {
+      sketch.mark(record.slot_center(), mark_radius)
     }
   }
 }

@@ -6,9 +6,10 @@ import shading {
 import ./palette
 
 // The ends of a `box` are two opposite corners. A `vinyl` is a record whose label has the color.
-pub type Style = flat | metal | soft | light | box | ring | vinyl
+// A `diamond` is an outline with a dark edge, whose radius is to its corners.
+pub type Style = flat | metal | soft | light | box | ring | vinyl | diamond
 
-// `detail` is half the width of a ring's line, or how far a record has turned.
+// `detail` is half the width of a ring's or a diamond's line, or how far a record has turned.
 pub data Shape {
   style: Style,
   from: Vec2,
@@ -46,6 +47,11 @@ pub fn Sketch.dot(
   @shapes.push(Shape { style, from: at, to: at, radius, color, opacity, detail })
 }
 
+// The mark of a record that's mine. Nothing else on the wall has its shape.
+pub fn Sketch.mark(edit self, at: Vec2, radius: F32) {
+  @dot(:diamond, at, radius, white, detail: 0.35 + radius * 0.04)
+}
+
 pub fn Sketch.path(edit self, points: [Vec2], radius: F32, color: Rgb) {
   for k in 1..points.size { @line(:flat, points[k - 1], points[k], radius, color) }
 }
@@ -74,7 +80,17 @@ pub fn Shape.color_at(self, point: Vec2, pixel: F32) -> Rgba {
     :light => (@color * (fade * fade * @opacity)).with_alpha(0)
     :ring => @color.opaque() * (cover * saturate((distance - @radius + 2 * @detail) / pixel + 0.5))
     :vinyl => @record_color(offset / @radius, pixel / @radius).opaque() * cover
+    :diamond => @diamond_color(offset, pixel)
   }
+}
+
+// Its line is never thinner than a pixel, so that it still shows on a small screen.
+fn Shape.diamond_color(self, offset: Vec2, pixel: F32) -> Rgba {
+  half_width = max(@detail, pixel * 0.5)
+  inside = (@radius - abs(offset.x) - abs(offset.y)) * sqrt(0.5)
+  distance = abs(inside - 2 * half_width)
+  line = saturate((half_width - distance) / pixel + 0.5)
+  palette.ink.mix(@color, line).opaque() * saturate((2 * half_width - distance) / pixel + 0.5)
 }
 
 fn Shape.nearest_to(self, point: Vec2) -> Vec2 {
