@@ -46,10 +46,14 @@ h1 { margin: 0; font: italic 600 1.3rem/1.2 Georgia, serif; color: #f3cd8a; text
 .crosshair span { position: absolute; width: 12px; height: 12px; translate: -50% -50%; border: 2px solid white; border-radius: 50%; box-shadow: 0 0 0 2px #0f0b14; }
 .stage .crosshair .notice { top: auto; bottom: 4px; width: max-content; max-width: 90%; }
 
+@media (max-width: 1240px) {
+  footer .hint { flex-basis: 100%; order: -1; text-align: center; }
+}
+
 @media (max-width: 640px) {
   .strips { gap: 4px; }
   .strip b { font-size: 0.65rem; }
-  footer .hint { flex-basis: 100%; order: -1; min-height: 2lh; text-align: center; }
+  footer .hint { min-height: 2lh; }
   footer .segmented svg { display: none; }
   .stage .notice { width: 90%; }
 }

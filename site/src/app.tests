@@ -325,6 +325,28 @@ test "records can be requested without a mouse" {
   expect tab.is_visible("8 wanted")
 }
 
+test "Take back works by the keys while paused, and the shortcuts still work once it's disabled" {
+  set_time_limit(180s)
+  tab = open_page()
+  tab.press("p")
+  expect tab.is_disabled("Take back")
+  clear_the_wall(tab)
+  tab.click("Request")
+  drag_across(tab, vec2(550, 440), vec2(750, 440))
+  wait(200ms)
+  expect counter(tab, "mine") == 18 and tab.count(css(".stage > .notice")) == 1
+
+  tab.focus("Look")
+  tab.press("tab")
+  tab.press("enter")
+  wait(200ms)
+  expect counter(tab, "mine") == 0 and tab.count(css(".stage > .notice")) == 0
+  expect tab.is_disabled("Take back")
+
+  tab.press("p")
+  expect tab.attribute("Pause", "aria-pressed") == "false"
+}
+
 test "the mouse takes over from the keys without losing a stroke" {
   set_time_limit(180s)
   tab = open_page()

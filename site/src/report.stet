@@ -15,6 +15,7 @@ pub data Report {
   tally: Tally = Tally {},
   waiting: Int = 0,
   mine: Int = 0,
+  can_take_back: Bool = false,
   out_of_reach: Int = 0,
   caption: Caption? = none,
 }
@@ -22,6 +23,7 @@ pub data Report {
 pub fn Report.new(world: World) -> Report {
   machine = world.jukebox
   playing = Deck.all.map(deck => machine.first_in(:turntable(deck, :platter)))
+  mine_waiting = machine.requests.count_mine()
   Report {
     playing,
     is_playing_mine: playing.map(
@@ -30,7 +32,8 @@ pub fn Report.new(world: World) -> Report {
     tally: machine.tally,
     waiting: machine.requests.waiting.size
       + machine.errands.count((_, errand) => not errand.is_played),
-    mine: machine.requests.count_mine() + machine.errands.count((_, errand) => errand.is_mine()),
+    mine: mine_waiting + machine.errands.count((_, errand) => errand.is_mine()),
+    can_take_back: mine_waiting > 0,
     out_of_reach: machine.requests.waiting.count((_, request) => not request.is_in_reach),
     caption: world.followed.map(record => Caption {
       title: "{titles.song(record)}, by {titles.artist(record)}",

@@ -34,7 +34,7 @@ pub fn press_key(event: KeyEvent, width: F64, height: F64) {
   }
 }
 
-pub view Toolbar(is_riding: Bool) {
+pub view Toolbar(is_riding: Bool, can_take_back: Bool) {
   <footer class="row">
     <div class="segmented" role="group" aria-label="Tools">
       <ToolButton tool={:brush}><Icon name={icons.paintbrush}/></ToolButton>
@@ -44,6 +44,13 @@ pub view Toolbar(is_riding: Bool) {
       <ToolButton tool={:look}><Icon name={icons.search}/></ToolButton>
     </div>
     <p class="hint muted">{controls.tool.hint}</p>
+    <button
+      disabled={not can_take_back}
+      data-tip="Withdraw your requests that haven't been sent for"
+      on.click={controls.send(:take_back)}
+    >
+      "Take back"
+    </button>
     <button
       aria-pressed={is_riding}
       data-tip="Follow one record, and see what the scheduler decides"

@@ -24,6 +24,7 @@ pub type Command =
   | look(Motion)
   | choose_tool(Tool)
   | choose_deck(Deck?)
+  | take_back
   | toggle_ride
   | start_over(Layout)
 
@@ -75,6 +76,7 @@ pub fn World.obey(edit self, command: Command) -> Refusal? {
     :look(motion) => @camera.follow(motion)
     :choose_tool(tool) => @toolbox.choose(tool)
     :choose_deck(deck) => @toolbox.deck = deck
+    :take_back => @jukebox.take_back()
     :toggle_ride => @ride_with(if @followed is none { ride.pick(@jukebox) } else { none })
     :start_over(layout) => {
       @toolbox.cancel()

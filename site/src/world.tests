@@ -2,6 +2,7 @@ import random
 import shading { vec2 }
 import ./picture/machinery
 import ./report { Report }
+import ./rules/jukebox { Errand }
 import ./rules/requests { Asker }
 
 // With a screen of this size, a pixel is one of the wall's units.
@@ -162,4 +163,60 @@ test "the report and the marks follow mine through a turntable's rack" {
     (160, 1, false, 0),
     (260, none, false, 0),
   ]
+}
+
+// Presses Erase on the carriage of an arm that holds a wanted disc, and returns that disc.
+fn erase_a_holder(edit world: World, is_wanted: fn(Errand) -> Bool) -> Record? {
+  for rail in copy world.jukebox.rails {
+    for index, arm in rail.arms {
+      record = arm.held() else continue
+      if not is_wanted(world.jukebox.errands[record]) { continue }
+      world.camera.resize(whole_wall)
+      start_stroke(edit world, :erase, [rail.carriage_point(index) + 14])
+      _ = world.obey(:release)
+      return record
+    }
+  }
+
+  none
+}
+
+fn record_at(x: F32, y: F32) -> Record { Record.under(vec2(x, y)) else panic("that's a niche") }
+
+test "Take back withdraws what hasn't been sent for, and the rest stay mine and are played" {
+  var world = World(:arches)
+  first_three = List.filled_by(3, k => record_at(300 + F32(k) * 300, 120))
+  for record in first_three { world.jukebox.request(record, :mint, :viewer) }
+  while not first_three.any(record => world.jukebox.records.place_of(record) is :hand(_)) {
+    world.step()
+  }
+
+  // The world is paused from here on.
+  for k in 0..20 {
+    world.jukebox.request(record_at(500 + F32(k) * 2, 200), :rose, :viewer)
+  }
+
+  for k in 0..2 {
+    world.jukebox.request(record_at(10 + F32(k) * 2, 710), :rose, :viewer)
+  }
+
+  crowds = world.jukebox.requests.waiting.filter((_, request) => request.asker == :crowd)
+  expect Report(world) is Report { mine: 25, out_of_reach: 2, can_take_back: true, .. }
+
+  _ = world.obey(:take_back)
+  expect Report(world) is Report { mine: 3, out_of_reach: 0, can_take_back: false, .. }
+  expect crowds.size > 0 and world.jukebox.requests.waiting.into_list() == crowds.into_list()
+
+  dropped = erase_a_holder(edit world, errand => errand.is_mine()) else panic("one is in a hand")
+  expect world.jukebox.records.place_of(dropped) == :slot
+  expect marks_in(world).has(dropped.slot_center())
+  expect Report(world) is Report { mine: 3, can_take_back: true, .. }
+
+  var heard = Set<Record>()
+  for _ in 0..90 * ticks_per_second {
+    world.step()
+    if world.jukebox.first_in(:turntable(:mint, :platter)) is some(record) { heard.add(record) }
+  }
+
+  expect first_three.all(record => heard.has(record)) and Report(world).mine == 0
 }

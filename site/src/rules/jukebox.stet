@@ -174,6 +174,14 @@ pub fn Jukebox.request(edit self, record: Record, deck: Deck, asker: Asker) {
   @requests.add(record, Request { deck, asker, since: @tick, is_in_reach })
 }
 
+// Those that have been sent for aren't requests any more, so they stay mine.
+pub fn Jukebox.take_back(edit self) {
+  claim identical(self, Jukebox { ..old self, requests: @requests })
+  claim every _, request in @requests.waiting { request.asker == :crowd }
+
+  @requests.withdraw(:viewer)
+}
+
 fn Jukebox.add_rails(edit self, edit rails: List<Rail>, line: [Vec2]) {
   proved require are_sound(rails, @records, @arms_made)
   claim are_sound(rails, @records, @arms_made)

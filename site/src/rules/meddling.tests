@@ -19,6 +19,7 @@ type Meddling =
   | remove_rail(u8)
   | brush(Deck)
   | brush_over_others(Deck)
+  | take_back
 
 // Each meddling is followed by that many ticks.
 type Session = List<(Meddling, u8)> where it.size <= 12
@@ -66,6 +67,11 @@ fn Visit.meddle(edit self, meddling: Meddling) {
     :brush_over_others(deck) => {
       taken = [@jukebox.requests.waiting.keys().last(), @jukebox.errands.keys().last()]
       for record in taken { @request(record else continue, deck) }
+    }
+    :take_back => {
+      sent_for = @jukebox.errands
+      @owed.retain((record, _) => sent_for.has(record))
+      @jukebox.take_back()
     }
     _ if count == 0 => {}
     :add_arm(rail, notch) => _ = @jukebox.add_arm(Berth { rail: Int(rail) % count, notch })
@@ -210,13 +216,14 @@ test "the same goes for a long visit, with many rails drawn freehand" (layout: L
   var rng = random.new(seed)
   session = List.filled_by(40, _ => {
     (rail, deck) = (u8(rng.below(256)), Deck.all[rng.below(5)])
-    meddling: Meddling = match rng.below(12) {
+    meddling: Meddling = match rng.below(13) {
       0 => :add_arm(rail, u16(rng.below(9000)))
       1 => :fill_with_arms(rail)
       2 | 3 => :remove_arm(rail, u8(rng.below(256)))
       4 => :remove_rail(rail)
       5 | 6 => :brush(deck)
       7 => :brush_over_others(deck)
+      8 => :take_back
       else => :scribble
     }
 

@@ -61,6 +61,16 @@ pub fn Requests.add(edit self, record: Record, request: Request) {
   @waiting[record] = request
 }
 
+// Withdraws all of one asker's requests, and leaves the other's as they were.
+pub fn Requests.withdraw(edit self, asker: Asker) {
+  claim every record: Record {
+    @waiting.get(record)
+      == if (old @waiting).get(record)?.asker == asker { none } else { (old @waiting).get(record) }
+  }
+
+  @waiting.retain((_, request) => request.asker != asker)
+}
+
 pub fn Requests.take_oldest(edit self, is_wanted: fn(Request) -> Bool) -> (Record, Request)? {
   spec before = old @waiting
   claim (result is none) == every _, request in before { not is_wanted(request) }
