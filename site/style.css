@@ -16,9 +16,9 @@ footer [aria-pressed="true"] { color: #1a1206; background: #e8b560; }
 .toasts { --toasts-inset: auto 1rem 4.5rem auto; }
 
 header { display: flex; flex-wrap: wrap; align-items: center; gap: 6px 20px; padding: 10px 16px 4px; }
-header hgroup { flex: 0 1 22rem; min-width: 0; gap: 0; }
+header hgroup { flex: 0 1 26rem; min-width: 0; gap: 0; }
 h1 { margin: 0; font: italic 600 1.3rem/1.2 Georgia, serif; color: #f3cd8a; text-shadow: 0 0 18px #e0904080; white-space: nowrap; }
-.counters { display: flex; gap: 0.9em; margin: 0; font-size: 0.75rem; white-space: nowrap; }
+.counters { display: flex; flex-wrap: wrap; gap: 0 0.9em; margin: 0; font-size: 0.75rem; white-space: nowrap; }
 .mine svg { display: inline; width: 0.95em; height: 0.95em; margin-right: 0.25em; vertical-align: -0.12em; color: white; stroke-width: 3; }
 .counters b { color: var(--foreground); font-variant-numeric: tabular-nums; }
 
@@ -46,13 +46,16 @@ h1 { margin: 0; font: italic 600 1.3rem/1.2 Georgia, serif; color: #f3cd8a; text
 .crosshair span { position: absolute; width: 12px; height: 12px; translate: -50% -50%; border: 2px solid white; border-radius: 50%; box-shadow: 0 0 0 2px #0f0b14; }
 .stage .crosshair .notice { top: auto; bottom: 4px; width: max-content; max-width: 90%; }
 
-@media (max-width: 1240px) {
+@media (max-width: 640px), (max-width: 1240px) and (min-height: 500px) {
   footer .hint { flex-basis: 100%; order: -1; text-align: center; }
 }
 
 @media (max-width: 640px) {
   .strips { gap: 4px; }
   .strip b { font-size: 0.65rem; }
+  .strip small:has(.mine) { text-overflow: clip; }
+  .strip .mine { display: inline-block; width: 100%; padding: 0; }
+  .counters { column-gap: 0.6em; }
   footer .hint { min-height: 2lh; }
   footer .segmented svg { display: none; }
   .stage .notice { width: 90%; }

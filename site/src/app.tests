@@ -300,9 +300,9 @@ test "no shortcut undoes the viewer's work, wherever the focus is" {
   clear_the_wall(tab)
   tab.click("Request")
   drag_across(tab, vec2(550, 440), vec2(750, 440))
-  for _ in 0..tab.count(css("button, select, [tabindex]")) + 1 {
+  for _ in 0..tab.count(css("button, input, select, [tabindex]")) + 1 {
     tab.press("tab")
-    for key in "1 2 3 4 5 r p h s + - 0 left right up down".split(' ') { tab.press(key) }
+    for key in "1 2 3 4 5 c r p h s + - 0 left right up down".split(' ') { tab.press(key) }
     wait(200ms)
     expect tab.is_visible("18 wanted")
   }
@@ -345,6 +345,40 @@ test "Take back works by the keys while paused, and the shortcuts still work onc
 
   tab.press("p")
   expect tab.attribute("Pause", "aria-pressed") == "false"
+}
+
+test "the crowd is switched by its key or its switch, even while paused, and stays off on a new wall" {
+  set_time_limit(180s)
+  tab = open_page()
+  tab.press("p")
+  wanted = counter(tab, "wanted")
+  expect tab.is_checked("Crowd")
+  tab.press("c")
+  wait(200ms)
+  expect not tab.is_checked("Crowd") and 0 < counter(tab, "wanted") < wanted
+
+  tab.click("Start over")
+  tab.click("Serpent")
+  tab.press("p")
+  wait(2s)
+  expect not tab.is_checked("Crowd") and counter(tab, "wanted") + counter(tab, "played") == 0
+
+  tab.press_in("Crowd", "space")
+  wait(2s)
+  expect tab.is_checked("Crowd") and counter(tab, "wanted") > 0
+  tab.press("c")
+  expect not tab.is_checked("Crowd")
+}
+
+test "the controls and the counters fit on a phone" {
+  set_time_limit(180s)
+  tab = open_page()
+  tab.resize(360, 640)
+  wait(200ms)
+  for target in [css(".counters .mine"), css("footer label"), css("button", text: "Take back")] {
+    box = tab.bounding_box(target)
+    expect box.x >= 0 and box.x + box.width <= 360 and box.y + box.height <= 640
+  }
 }
 
 test "the mouse takes over from the keys without losing a stroke" {

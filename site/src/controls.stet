@@ -9,6 +9,7 @@ import ./world { Command }
 
 pub var tool = Tool.brush
 pub var deck: Deck? = none
+pub var has_crowd = true
 pub var is_paused = false
 pub var is_fast = false
 pub var has_sound = false
@@ -39,6 +40,11 @@ pub fn toggle_deck(choice: Deck) {
 pub fn start_over(choice: Layout) {
   send(:start_over(choice))
   if choice == :bare { choose_tool(:rail) }
+}
+
+pub fn toggle_crowd() {
+  @has_crowd = not @has_crowd
+  send(:switch_crowd(@has_crowd))
 }
 
 pub fn toggle_pause() { @is_paused = not @is_paused }

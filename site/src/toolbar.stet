@@ -7,7 +7,7 @@ import ./controls
 import ./rules/layouts { Layout }
 import ./tools { Tool }
 
-type Action = choose(Tool) | ride | pause | hurry | sound
+type Action = choose(Tool) | crowd | ride | pause | hurry | sound
 
 const key_commands: List<shortcuts.Command<Action>> = [
   shortcuts.Command { id: :choose(:brush), label: "Request", keys: "1" },
@@ -15,6 +15,7 @@ const key_commands: List<shortcuts.Command<Action>> = [
   shortcuts.Command { id: :choose(:arm), label: "Arm", keys: "3" },
   shortcuts.Command { id: :choose(:erase), label: "Erase", keys: "4" },
   shortcuts.Command { id: :choose(:look), label: "Look", keys: "5" },
+  shortcuts.Command { id: :crowd, label: "Crowd", keys: "c" },
   shortcuts.Command { id: :ride, label: "Ride along", keys: "r" },
   shortcuts.Command { id: :pause, label: "Pause", keys: "p" },
   shortcuts.Command { id: :hurry, label: "Hurry", keys: "h" },
@@ -27,6 +28,7 @@ pub fn press_key(event: KeyEvent, width: F64, height: F64) {
   if gestures.key(event, width, height) is some(motion) { controls.send(:look(motion)) }
   match @listener.press(event, key_commands) else return {
     :choose(tool) => controls.choose_tool(tool)
+    :crowd => controls.toggle_crowd()
     :ride => controls.send(:toggle_ride)
     :pause => controls.toggle_pause()
     :hurry => controls.toggle_fast()
@@ -51,6 +53,17 @@ pub view Toolbar(is_riding: Bool, can_take_back: Bool) {
     >
       "Take back"
     </button>
+    <label>
+      <input
+        type="checkbox"
+        role="switch"
+        checked={controls.has_crowd}
+        data-tip="Let unseen listeners make requests too"
+        data-tip-keys="C"
+        on.change={controls.toggle_crowd()}
+      />
+      "Crowd"
+    </label>
     <button
       aria-pressed={is_riding}
       data-tip="Follow one record, and see what the scheduler decides"

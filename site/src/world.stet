@@ -25,6 +25,7 @@ pub type Command =
   | choose_tool(Tool)
   | choose_deck(Deck?)
   | take_back
+  | switch_crowd(Bool)
   | toggle_ride
   | start_over(Layout)
 
@@ -38,8 +39,9 @@ pub data World {
   camera: Camera = Camera {},
 }
 
-pub fn World.new(layout: Layout) -> World {
+pub fn World.new(layout: Layout, has_crowd: Bool = true) -> World {
   var world = World { jukebox: Jukebox(layout) }
+  world.jukebox.switch_crowd(has_crowd)
   for _ in 0..head_start { world.step() }
   world
 }
@@ -77,10 +79,12 @@ pub fn World.obey(edit self, command: Command) -> Refusal? {
     :choose_tool(tool) => @toolbox.choose(tool)
     :choose_deck(deck) => @toolbox.deck = deck
     :take_back => @jukebox.take_back()
+    :switch_crowd(is_on) => @jukebox.switch_crowd(is_on)
     :toggle_ride => @ride_with(if @followed is none { ride.pick(@jukebox) } else { none })
     :start_over(layout) => {
       @toolbox.cancel()
-      self = World { ..World(layout), toolbox: @toolbox, camera: Camera { screen: @camera.screen } }
+      fresh = World(layout, has_crowd: @jukebox.requests.has_crowd)
+      self = World { ..fresh, toolbox: @toolbox, camera: Camera { screen: @camera.screen } }
     }
   }
 

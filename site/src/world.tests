@@ -220,3 +220,27 @@ test "Take back withdraws what hasn't been sent for, and the rest stay mine and 
 
   expect first_three.all(record => heard.has(record)) and Report(world).mine == 0
 }
+
+test "with the crowd off, what it sent for is played, but what's sent back is forgotten" {
+  var world = World(:arches)
+  _ = world.obey(:switch_crowd(false))
+  expect world.jukebox.requests.waiting.size == 0
+  expected = world.jukebox.tally.played + Report(world).waiting - 1
+  dropped =
+    erase_a_holder(edit world, errand => not errand.is_played) else panic("they're all busy")
+  for _ in 0..180 * ticks_per_second {
+    expect world.jukebox.records.place_of(dropped) == :slot
+    world.step()
+  }
+
+  expect Report(world).waiting == 0 and world.jukebox.tally.played == expected
+  expect world.jukebox.errands.size == 0 and world.jukebox.records.away.size == 0
+
+  _ = world.obey(:start_over(:serpent))
+  for _ in 0..20 * ticks_per_second { world.step() }
+  expect Report(world).waiting == 0 and world.jukebox.tally.played == 0
+
+  _ = world.obey(:switch_crowd(true))
+  for _ in 0..10 * ticks_per_second { world.step() }
+  expect world.jukebox.records.away.size > 0
+}

@@ -18,7 +18,7 @@ pub fn Crowd.new(seed: Int) -> Crowd { Crowd { rng: random.new(seed) } }
 
 pub fn Crowd.step(edit self, edit jukebox: Jukebox) {
   if jukebox.tick % craze_ticks == 0 { @craze = none }
-  if jukebox.tick % ticks_between_requests != 0 { return }
+  if jukebox.tick % ticks_between_requests != 0 or not jukebox.requests.has_crowd { return }
 
   deck = Deck.all[@rng.below(Deck.all.size)]
   waiting =

@@ -182,6 +182,14 @@ pub fn Jukebox.take_back(edit self) {
   @requests.withdraw(:viewer)
 }
 
+// The crowd's records that have been sent for go on as they were.
+pub fn Jukebox.switch_crowd(edit self, is_on: Bool) {
+  claim identical(self, Jukebox { ..old self, requests: @requests })
+  claim @requests.has_crowd == is_on
+
+  @requests.switch_crowd(is_on)
+}
+
 fn Jukebox.add_rails(edit self, edit rails: List<Rail>, line: [Vec2]) {
   proved require are_sound(rails, @records, @arms_made)
   claim are_sound(rails, @records, @arms_made)
@@ -347,7 +355,7 @@ fn Jukebox.call_off_each(edit self, records: [Record]) {
 }
 
 // A record that has lost its holder or its way goes straight back to its slot. If it hasn't been
-// played, it's requested again.
+// played, it's requested again, which comes to nothing if it's the crowd's and the crowd is off.
 fn Jukebox.call_off(edit self, record: Record) {
   proved require @has_unassigned_errand(record)
 

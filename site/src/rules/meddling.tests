@@ -20,6 +20,7 @@ type Meddling =
   | brush(Deck)
   | brush_over_others(Deck)
   | take_back
+  | switch_crowd(Bool)
 
 // Each meddling is followed by that many ticks.
 type Session = List<(Meddling, u8)> where it.size <= 12
@@ -73,6 +74,7 @@ fn Visit.meddle(edit self, meddling: Meddling) {
       @owed.retain((record, _) => sent_for.has(record))
       @jukebox.take_back()
     }
+    :switch_crowd(is_on) => @jukebox.switch_crowd(is_on)
     _ if count == 0 => {}
     :add_arm(rail, notch) => _ = @jukebox.add_arm(Berth { rail: Int(rail) % count, notch })
     :fill_with_arms(rail) => {
@@ -170,7 +172,7 @@ fn Visit.expect_every_request_accounted_for(self) {
     if request.asker == :viewer {
       to_play[record] = request.deck
     } else {
-      expect request.is_in_reach
+      expect request.is_in_reach and @jukebox.requests.has_crowd
     }
   }
 
@@ -216,7 +218,7 @@ test "the same goes for a long visit, with many rails drawn freehand" (layout: L
   var rng = random.new(seed)
   session = List.filled_by(40, _ => {
     (rail, deck) = (u8(rng.below(256)), Deck.all[rng.below(5)])
-    meddling: Meddling = match rng.below(13) {
+    meddling: Meddling = match rng.below(14) {
       0 => :add_arm(rail, u16(rng.below(9000)))
       1 => :fill_with_arms(rail)
       2 | 3 => :remove_arm(rail, u8(rng.below(256)))
@@ -224,6 +226,7 @@ test "the same goes for a long visit, with many rails drawn freehand" (layout: L
       5 | 6 => :brush(deck)
       7 => :brush_over_others(deck)
       8 => :take_back
+      9 => :switch_crowd(rng.chance(0.7))
       else => :scribble
     }
 

@@ -16,7 +16,13 @@ pub fn Request.is_due(self, deck: Deck, asker: Asker) -> Bool {
   @deck == deck and @asker == asker and @is_in_reach
 }
 
-pub type Requests { pub readonly waiting: Map<Record, Request> = Map() }
+pub type Requests {
+  pub readonly waiting: Map<Record, Request> = Map(),
+  pub readonly has_crowd: Bool = true,
+}
+  // While the crowd is off, none of its requests waits.
+  claim every _, request in @waiting { @has_crowd or request.asker == :viewer }
+
   // The viewer is never asked for more rail on the crowd's account.
   claim every _, request in @waiting {
     if request.asker == :crowd { request.is_in_reach }
@@ -35,7 +41,7 @@ pub fn Requests.count_mine(self) -> Int { count_from(:viewer, @waiting) }
 pub fn Requests.add(edit self, record: Record, request: Request) {
   spec before = old @waiting
   spec is_refused =
-    request.asker == :crowd and (not request.is_in_reach or before.get(record)?.asker == :viewer)
+    request.asker == :crowd and (not old @has_crowd or not request.is_in_reach or before.get(record)?.asker == :viewer)
   claim if is_refused { identical(self, old self) } else { @waiting.get(record) == request }
 
   // No other request is made up, changed or lost, but for the oldest of an asker who has too many.
@@ -54,6 +60,7 @@ pub fn Requests.add(edit self, record: Record, request: Request) {
 
   (asker, earlier_asker) = (request.asker, @waiting.get(record)?.asker)
   if not request.can_wait() or (asker == :crowd and earlier_asker == :viewer) { return }
+  if asker == :crowd and not @has_crowd { return }
   if earlier_asker != asker and count_from(asker, @waiting) >= most_waiting {
     _ = @take_oldest(other => other.asker == asker)
   }
@@ -69,6 +76,16 @@ pub fn Requests.withdraw(edit self, asker: Asker) {
   }
 
   @waiting.retain((_, request) => request.asker != asker)
+}
+
+pub fn Requests.switch_crowd(edit self, is_on: Bool) {
+  claim @has_crowd == is_on
+  claim every record, request in old @waiting {
+    if is_on or request.asker == :viewer { @waiting.get(record) == request }
+  }
+
+  if not is_on { @withdraw(:crowd) }
+  @has_crowd = is_on
 }
 
 pub fn Requests.take_oldest(edit self, is_wanted: fn(Request) -> Bool) -> (Record, Request)? {
