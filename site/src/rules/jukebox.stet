@@ -44,11 +44,7 @@ pub data Errand {
 }
 
 // A record is mine, which is to say the viewer's, until its play ends. Its trip home is ordinary.
-pub fn Errand.is_mine(self) -> Bool {
-  claim result == (@asker == :viewer and not @is_played)
-
-  @asker == :viewer and not @is_played
-}
+pub fn Errand.is_mine(self) -> Bool { @asker == :viewer and not @is_played }
 
 pub fn Errand.goal(self) -> Place {
   if @is_played { :slot } else { :turntable(@deck, :waiting) }
@@ -178,6 +174,9 @@ pub fn Jukebox.request(edit self, record: Record, deck: Deck, asker: Asker) {
 pub fn Jukebox.take_back(edit self) {
   claim identical(self, Jukebox { ..old self, requests: @requests })
   claim every _, request in @requests.waiting { request.asker == :crowd }
+  claim every record, request in old @requests.waiting {
+    if request.asker == :crowd { @requests.waiting.get(record) == request }
+  }
 
   @requests.withdraw(:viewer)
 }
@@ -480,8 +479,16 @@ fn Jukebox.change_records(edit self, deck: Deck) {
     if @records.place_of(record) != old @records.place_of(record) { errand.since == @tick }
   }
 
-  // None of the crowd's is started while one of mine is in the rack, and otherwise a record is only
-  // started ahead of those of its own kind that came no sooner.
+  // The viewer never hears one of the crowd's start while one of their own waits in the rack.
+  claim every record, errand in old @errands {
+    if errand.asker == :crowd and old @records.place_of(record) == rack {
+      @records.place_of(record) == rack or every other, rival in old @errands {
+        rival.asker == :crowd or rival.is_played or old @records.place_of(other) != rack
+      }
+    }
+  }
+
+  // What's started is mine if any in the rack is, and is the first of its kind to have come.
   claim every record, errand in old @errands {
     if old @records.place_of(record) == rack and @records.place_of(record) != rack {
       errand.is_mine() == is_mine_waiting and every other, rival in old @errands {

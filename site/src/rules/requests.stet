@@ -40,8 +40,8 @@ pub fn Requests.count_mine(self) -> Int { count_from(:viewer, @waiting) }
 // When an asker has too many requests, their oldest lapses, so that the brush always works.
 pub fn Requests.add(edit self, record: Record, request: Request) {
   spec before = old @waiting
-  spec is_refused =
-    request.asker == :crowd and (not old @has_crowd or not request.is_in_reach or before.get(record)?.asker == :viewer)
+  spec is_refused = request.asker == :crowd
+    and (not old @has_crowd or not request.is_in_reach or before.get(record)?.asker == :viewer)
   claim if is_refused { identical(self, old self) } else { @waiting.get(record) == request }
 
   // No other request is made up, changed or lost, but for the oldest of an asker who has too many.
