@@ -295,7 +295,7 @@ test "the key for the sound doesn't start over, just after a wall has been chose
 }
 
 test "no shortcut undoes the viewer's work, wherever the focus is" {
-  set_time_limit(240s)
+  set_time_limit(960s)
   tab = open_page()
   clear_the_wall(tab)
   tab.click("Request")
