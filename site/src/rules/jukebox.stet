@@ -82,7 +82,7 @@ pub type Jukebox {
   claim hands_exist(@rails, @records)
 
   // However much the viewer brushes, only so many of mine are sent for while any one record is out.
-  claim every _, errand in @errands { @mine_sent_for - errand.mine_before <= most_overtakers }
+  claim every _, errand in @errands { @mine_sent_for - errand.mine_before <= 250 }
 
   // No two rails move the same record.
   claim are_assigned(@rails, @errands)
@@ -341,6 +341,7 @@ fn Jukebox.call_off_each(edit self, records: [Record]) {
   proved require has_no_repeats(records)
     and every record in records { @has_unassigned_errand(record) }
   claim identical(@rails, old @rails) and identical(@routes, old @routes)
+  claim @keeps_count_of(old self)
   claim every record: Record {
     @records.place_of(record)
       == if records.has(record) { Place.slot } else { old @records.place_of(record) }
@@ -348,6 +349,7 @@ fn Jukebox.call_off_each(edit self, records: [Record]) {
 
   for done, record in records {
     invariant every k in done..records.size { @has_unassigned_errand(records[k]) }
+    invariant @keeps_count_of(old self)
 
     @call_off(record)
   }
@@ -383,17 +385,32 @@ pub fn Jukebox.step(edit self) {
   claim @rails.size == (old @rails).size
     and every index, rail in @rails { rail.is_still((old @rails)[index]) }
 
+  // The count of those that have overtaken a record never starts again while it's out.
+  claim @mine_sent_for >= old @mine_sent_for and every record, errand in @errands {
+    if (old @errands).get(record) is some(was) { errand.mine_before == was.mine_before }
+  }
+
   @tick += 1
 
   // The turntables take turns, which shares the arms fairly and spreads the work over the ticks.
   deck = Deck.all[@tick % Deck.all.size]
   @start_errand(deck)
+  spec sent = self
   @change_records(deck)
   @book_legs()
 
   @events.clear()
-  for index in 0..@rails.size { @run_rail(index) }
-  for event in copy @events { @take_note_of(event) }
+  for index in 0..@rails.size {
+    invariant @keeps_count_of(sent)
+
+    @run_rail(index)
+  }
+
+  for event in copy @events {
+    invariant @keeps_count_of(sent)
+
+    @take_note_of(event)
+  }
 }
 
 fn Jukebox.run_rail(edit self, index: Int) {
@@ -416,6 +433,9 @@ table most_errands_per_deck(asker: Asker) -> Int {
 }
 
 fn Jukebox.start_errand(edit self, deck: Deck) {
+  claim @mine_sent_for >= old @mine_sent_for
+  claim every record, errand in old @errands { @errands.get(record) == errand }
+
   // Each of mine that's sent for is counted, and none of the crowd's goes while one of mine could.
   claim every record, errand in @errands {
     (old @errands).get(record) == errand
@@ -499,6 +519,8 @@ fn Jukebox.change_records(edit self, deck: Deck) {
     }
   }
 
+  claim @keeps_count_of(old self)
+
   next = @first_in(:turntable(deck, :waiting))
   if @first_in(:turntable(deck, :platter)) is some(playing) {
     is_cut_short =
@@ -515,9 +537,12 @@ fn Jukebox.change_records(edit self, deck: Deck) {
 
 // Finds the next leg for each record that's lying somewhere with further to go.
 fn Jukebox.book_legs(edit self) {
+  claim @keeps_count_of(old self)
+
   var stranded = List<Record>()
   for record, edit errand in @errands {
     invariant have_only_booked(@rails, old @rails, @routes) and are_assigned(@rails, @errands)
+    invariant @keeps_count_of(old self)
     invariant has_no_repeats(stranded) and every lost in stranded {
       not _rest.has(lost) and @errands.get(lost) is some(idle) and idle.rail is none
     }
@@ -540,6 +565,7 @@ fn Jukebox.book_legs(edit self) {
 fn Jukebox.take_note_of(edit self, event: Event) {
   proved require @bears_out(event)
   claim identical(@rails, old @rails) and identical(@records, old @records)
+  claim @keeps_count_of(old self)
 
   record = event.leg.record
   @errands[record].since = @tick
@@ -604,6 +630,13 @@ spec fn is_gone(place: Place, rails: [Rail], routes: Routes) -> Bool {
 spec fn has_no_repeats(records: [Record]) -> Bool {
   every later, record in records {
     every earlier in 0..later { records[earlier] != record }
+  }
+}
+
+// Nothing more has been sent for, and no errand has forgotten how many of mine went before it.
+spec fn Jukebox.keeps_count_of(self, before: Jukebox) -> Bool {
+  @mine_sent_for == before.mine_sent_for and every record, errand in @errands {
+    before.errands.get(record)?.mine_before == errand.mine_before
   }
 }
 
