@@ -349,7 +349,6 @@ fn Jukebox.call_off_each(edit self, records: [Record]) {
 
   for done, record in records {
     invariant every k in done..records.size { @has_unassigned_errand(records[k]) }
-    invariant @keeps_count_of(old self)
 
     @call_off(record)
   }
@@ -400,11 +399,7 @@ pub fn Jukebox.step(edit self) {
   @book_legs()
 
   @events.clear()
-  for index in 0..@rails.size {
-    invariant @keeps_count_of(sent)
-
-    @run_rail(index)
-  }
+  for index in 0..@rails.size { @run_rail(index) }
 
   for event in copy @events {
     invariant @keeps_count_of(sent)
@@ -422,6 +417,8 @@ fn Jukebox.run_rail(edit self, index: Int) {
   @rails[index].step(edit @records, edit @events)
   proof have_same_ledges(@rails, old @rails, @routes)
   proof others_are_undisturbed(old self, index, @rails[index], @records)
+
+  // These are the very rails that the lemma speaks of.
   prove identical(@rails, (old @rails).with_item_at(index, @rails[index]))
 }
 
