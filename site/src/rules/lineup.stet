@@ -64,6 +64,34 @@ pub fn Lineup.add(edit self, carriage: Carriage) -> Size? {
   index
 }
 
+// Puts a carriage just where it says, and returns its index. Any others that are in the way are
+// pushed aside, and one that has no room on its own side ends up on the other.
+pub fn Lineup.push_in(edit self, carriage: Carriage) -> Size {
+  require 0 <= carriage.notch <= @length and (@carriages.size + 1) * gap <= @length
+
+  spec before = old @carriages
+  claim @length == old @length and @carriages.size == before.size + 1
+  claim result <= before.size and @carriages[result] == carriage
+  claim every k, other in before {
+    @carriages[if k < result { k } else { k + 1 }].arm == other.arm
+  }
+
+  (count, notch) = (@carriages.size, carriage.notch)
+  behind = @carriages.count(other => other.notch < notch)
+  index = behind.clamp(count - (@length - notch) / gap, notch / gap)
+  @carriages = List.filled_by(count + 1, k => {
+    if k == index { return carriage }
+    touching = notch + (k - index) * gap
+    if k < index {
+      Carriage { ..@carriages[k], notch: min(@carriages[k].notch, touching) }
+    } else {
+      Carriage { ..@carriages[k - 1], notch: max(@carriages[k - 1].notch, touching) }
+    }
+  })
+
+  index
+}
+
 pub fn Lineup.remove(edit self, index: Size) {
   require index < @carriages.size
   claim @carriages == (old @carriages)[..index] + (old @carriages)[index + 1..]

@@ -24,3 +24,22 @@ test "a carriage is only added where it has room" {
   lineup.remove(0)
   expect lineup.has_room_at(1000)
 }
+
+fn after_pushing_in(notch: Int, take lineup: Lineup) -> List<(Int, Int)> {
+  _ = lineup.push_in(Carriage { arm: 9, notch })
+  lineup.carriages.map(carriage => (carriage.arm, carriage.notch))
+}
+
+test "a carriage that's pushed in moves only those in its way, and only as far as it must" {
+  expect after_pushing_in(1500, three_in_a_row()) == [(1, 1000), (9, 1500), (2, 2000), (0, 3000)]
+  expect after_pushing_in(1900, three_in_a_row()) == [(1, 1000), (9, 1900), (2, 2340), (0, 3000)]
+
+  var bunched = three_in_a_row()
+  bunched.slide(0, 0)
+  bunched.slide(1, 0)
+  expect after_pushing_in(0, bunched) == [(9, 0), (1, 440), (2, 880), (0, 3000)]
+  expect after_pushing_in(500, bunched) == [(1, 0), (9, 500), (2, 940), (0, 3000)]
+
+  bunched.slide(2, 5000)
+  expect after_pushing_in(4900, bunched) == [(1, 0), (2, 440), (0, 4460), (9, 4900)]
+}

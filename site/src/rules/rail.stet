@@ -140,6 +140,17 @@ pub fn Rail.add_arm(edit self, id: Int, notch: Int) -> Bool {
   true
 }
 
+// Stands an arm at `notch` as it was, but with no work, unless the rail is full. The others make
+// way for it, so call `abandon_plans` afterward.
+pub fn Rail.put_back_arm(edit self, arm: Arm, notch: Int) -> Bool {
+  proved require not @has_arm(arm.id)
+
+  if @arms.size >= @capacity() { return false }
+  index = @lineup.push_in(Carriage { arm: arm.id, notch })
+  @arms.insert(index, Arm { id: arm.id, hand: arm.hand })
+  true
+}
+
 pub fn Rail.remove_arm(edit self, index: Int) {
   claim @crew() == (old @crew()).without(index)
   claim identical(@arms, (old @arms).without(index))

@@ -198,3 +198,14 @@ test "the scheduler is told how busy a neighbor is, and where its territory lies
   expect situation.homes == [2500, 7500]
   expect rail.consult_scheduler(0, 9000, false) == situation.decide()
 }
+
+test "an arm is put back just where it stood, unless the rail is full" {
+  // These twelve are so evenly spread that `add_arm` would find no spot among them.
+  var rail = Rail(stroke.tracks_along([vec2(100, 300), vec2(1145, 300)], [])[0])
+  for id in 0..12 { _ = rail.add_arm(id, 420 + id * 870) }
+  expect rail.capacity() == 13 and not rail.add_arm(12, 5000)
+
+  expect rail.put_back_arm(Arm { id: 12, hand: vec2(3, 40) }, 5000)
+  expect rail.arms[6].id == 12 and rail.hand_point(6) == vec2(603, 340)
+  expect not rail.put_back_arm(Arm { id: 13 }, 5000)
+}
