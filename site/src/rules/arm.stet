@@ -39,6 +39,8 @@ pub data Arm {
 
 pub fn Arm.is_idle(self) -> Bool { @job is none and @promised.is_empty() }
 
+pub fn Arm.without_work(self) -> Arm { Arm { id: @id, hand: @hand } }
+
 pub fn Arm.held(self) -> Record? {
   if @job?.carry is none { none } else { @job?.leg.record }
 }

@@ -13,6 +13,7 @@ import ./stroke
 import ./track { Track }
 import ./wall { Deck, Record }
 
+part undo
 part proofs/jukebox
 
 pub const ticks_per_second = 60
@@ -282,8 +283,18 @@ fn Jukebox.change_rails(edit self, take rails: List<Rail>) {
       }
   }
 
+  routes = @routes.with_tracks(tracks_of(rails))
+  dropped = @replace_rails(rails, routes)
+  @call_off_each(dropped)
+}
+
+// Returns the records that went back to their slots, whose errands are the caller's to deal with.
+fn Jukebox.replace_rails(edit self, take rails: List<Rail>, take routes: Routes) -> List<Record> {
+  proved require are_sound(rails, @records, @arms_made)
+  proved require identical(routes.tracks, tracks_of(rails))
+
   spec laid = rails
-  @routes = @routes.with_tracks(tracks_of(rails))
+  @routes = routes
   @requests.review_reach(@routes)
   ledges = ledges_of(rails, @routes)
   for edit rail in rails { rail.abandon_plans(ledges) }
@@ -298,7 +309,7 @@ fn Jukebox.change_rails(edit self, take rails: List<Rail>) {
   dropped = reshelve_dropped(edit @records, rails, @routes)
   proof dropped_discs_are_nobodys(rails, @routes, old @records, @records, @arms_made)
   @rails = rails
-  @call_off_each(dropped)
+  dropped
 }
 
 fn holder_of(rails: [Rail], record: Record) -> Int? {

@@ -147,7 +147,7 @@ pub fn Rail.put_back_arm(edit self, arm: Arm, notch: Int) -> Bool {
 
   if @arms.size >= @capacity() { return false }
   index = @lineup.push_in(Carriage { arm: arm.id, notch })
-  @arms.insert(index, Arm { id: arm.id, hand: arm.hand })
+  @arms.insert(index, arm.without_work())
   true
 }
 
@@ -157,6 +157,11 @@ pub fn Rail.remove_arm(edit self, index: Int) {
 
   @lineup.remove(index)
   @arms.remove(index)
+}
+
+// The same rail, with its arms standing as they are, but with empty hands and nothing to do.
+pub fn Rail.without_work(self) -> Rail {
+  Rail { ..self, arms: @arms.map(arm => arm.without_work()), pending: [] }
 }
 
 // Forgets every leg but those whose discs are in hand. For those the scheduler decides afresh, and

@@ -54,7 +54,25 @@ pub fn Routes.new(take tracks: List<Track>) -> Routes {
 pub fn Routes.with_tracks(self, take tracks: List<Track>) -> Routes {
   claim identical(result.tracks, tracks)
 
-  standing = @junctions_that_stand_among(tracks)
+  routes_around(@junctions_that_stand_among(tracks), tracks)
+}
+
+// The same, where some of the tracks are coming back from `former`, and bring their junctions.
+pub fn Routes.with_tracks_back(self, take tracks: List<Track>, former: Routes) -> Routes {
+  claim identical(result.tracks, tracks)
+
+  // If the wall is just as it was, no junction that was built while they were away stays.
+  if tracks == former.tracks { return Routes { ..former, tracks } }
+
+  returning = former.junctions_that_stand_among(tracks)
+    .filter(junction => junction.berths.any(berth => not @tracks.has(tracks[berth.rail])))
+  routes_around(@junctions_that_stand_among(tracks) + returning, tracks)
+}
+
+fn routes_around(standing: [Junction], take tracks: List<Track>) -> Routes {
+  proved require every junction in standing { junction.is_on(tracks) }
+  claim identical(result.tracks, tracks)
+
   var junctions = List<Junction>()
   for second in 0..tracks.size {
     for first in 0..second {

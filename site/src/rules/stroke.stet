@@ -33,6 +33,11 @@ pub fn tracks_along(stroke: [Vec2], existing: [Track]) -> List<Track> {
   tracks
 }
 
+// Whether all of a track that was laid before is still far enough from the others.
+pub fn has_room_for(laid: Track, existing: [Track]) -> Bool {
+  existing.all(other => laid.points.all(point => is_clear_of(other.points, point, clearance)))
+}
+
 fn is_clear_of(others: [Vec2], point: Vec2, distance: F32) -> Bool {
   others.all(other => (other - point).length_squared() >= distance * distance)
 }
