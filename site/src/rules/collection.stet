@@ -91,3 +91,13 @@ pub fn Collection.reshelve(edit self, record: Record) {
 
   _ = @away.swap_remove(record)
 }
+
+// Takes a record straight from its slot, for when the viewer puts back what held it.
+pub fn Collection.unshelve(edit self, record: Record, to: Place) {
+  require @place_of(record) == :slot
+  require to is :ledge(_, _) or (to is :hand(_) and @is_free(to))
+  claim @place_of(record) == to
+  claim @is_same_but_for(record, old self)
+
+  @away[record] = to
+}

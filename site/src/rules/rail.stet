@@ -199,10 +199,19 @@ pub fn Rail.abandon_plans(edit self, all_ledges: [Place]) {
     }
 
     leg = held else continue
-    is_gone = leg.to.place is :ledge(_, _) and not all_ledges.has(leg.to.place)
-    to = if is_gone { @ledge_nearest(@lineup.notch_of(index)) } else { leg.to }
-    _ = @carry(index, Leg { ..leg, to })
+    _ = @carry(index, @leg_among(all_ledges, index, leg))
   }
+}
+
+// Has an arm that has just been put back go on with the disc that it was carrying.
+pub fn Rail.hand_back(edit self, id: Int, leg: Leg, all_ledges: [Place]) {
+  index = @arms.find_where(arm => arm.id == id) else panic("that arm isn't on this rail")
+  _ = @carry(index, @leg_among(all_ledges, index, leg))
+}
+
+fn Rail.leg_among(self, all_ledges: [Place], index: Int, leg: Leg) -> Leg {
+  is_gone = leg.to.place is :ledge(_, _) and not all_ledges.has(leg.to.place)
+  Leg { ..leg, to: if is_gone { @ledge_nearest(@lineup.notch_of(index)) } else { leg.to } }
 }
 
 fn Rail.ledge_nearest(self, notch: Int) -> Stop {

@@ -68,6 +68,14 @@ pub fn Requests.add(edit self, record: Record, request: Request) {
   @waiting[record] = request
 }
 
+pub fn Requests.remove(edit self, record: Record) {
+  claim every other: Record {
+    @waiting.get(other) == if other == record { none } else { (old @waiting).get(other) }
+  }
+
+  @waiting.retain((other, _) => other != record)
+}
+
 // Withdraws all of one asker's requests, and leaves the other's as they were.
 pub fn Requests.withdraw(edit self, asker: Asker) {
   claim every record: Record {

@@ -1,4 +1,5 @@
 import shading { Vec2, vec2 }
+import ./crowd { Crowd }
 import ./jukebox { Erasure, Jukebox, ticks_per_second }
 import ./routes { Berth }
 import ./stops
@@ -108,4 +109,128 @@ test "the ledges that were built across a rail's place go when it comes back" {
   erasure = erase_rails(edit jukebox, [1])
   expect junction_points(jukebox).any(point => point.y == 300)
   expect jukebox.undo(erasure) is none and jukebox.ledges() == ledges
+}
+
+// ## Discs
+
+fn record_at(x: F32, y: F32) -> Record { Record.under(vec2(x, y)) else panic("that's a niche") }
+
+// Runs until all is quiet, and returns the turntables that the record was played on meanwhile.
+fn plays_of(record: Record, edit jukebox: Jukebox) -> List<Deck> {
+  var plays = List<Deck>()
+  while jukebox.errands.size + jukebox.requests.waiting.size > 0 {
+    was = jukebox.records.place_of(record)
+    jukebox.step()
+    if was is :turntable(deck, :platter) and jukebox.records.place_of(record) != was {
+      plays.push(deck)
+    }
+
+    expect jukebox.tick < 300 * ticks_per_second
+  }
+
+  expect jukebox.records.away.size == 0
+  plays
+}
+
+const song = record_at(700, 150)
+
+// The song is on its way to Rose, or home from there, when the arm that holds it is erased.
+fn drop_the_song(asker: Asker, is_played: Bool = false) -> (Jukebox, Erasure, Place) {
+  var jukebox = with_level_rails([200])
+  jukebox.request(song, :rose, asker)
+  while jukebox.records.place_of(song) is not :hand(_)
+      or jukebox.errands[song].is_played != is_played {
+    jukebox.step()
+  }
+
+  hand = jukebox.records.place_of(song)
+  holder = jukebox.rails[0].arms.find_where(arm => arm.held() == song) else panic("it's in a hand")
+  erasure = erase_arm(edit jukebox, 0, holder)
+  (jukebox, erasure, hand)
+}
+
+fn wait_for(edit jukebox: Jukebox, edit erasure: Erasure, is_done: fn(Jukebox) -> Bool) {
+  while not is_done(jukebox) {
+    jukebox.step()
+    erasure.step(jukebox)
+    expect jukebox.tick < 300 * ticks_per_second
+  }
+}
+
+test "a disc comes back to its hand, though another arm is on its way for it" (asker: Asker) {
+  var (jukebox, erasure, hand) = drop_the_song(asker)
+  wait_for(edit jukebox, edit erasure, now => now.job_for(song) is not none)
+  expect jukebox.undo(erasure) is none
+  expect jukebox.records.place_of(song) == hand and jukebox.is_mine(song) == (asker == :viewer)
+  expect plays_of(song, edit jukebox) == [:rose]
+}
+
+test "a disc that had been played comes back, and only goes home" (asker: Asker) {
+  var (jukebox, erasure, hand) = drop_the_song(asker, is_played: true)
+  run(edit jukebox, 60)
+  expect jukebox.undo(erasure) is none
+  expect jukebox.records.place_of(song) == hand and not jukebox.is_mine(song)
+  expect plays_of(song, edit jukebox) == []
+}
+
+test "a disc that has been fetched since stays where it is, and isn't played twice" (asker: Asker) {
+  var (jukebox, erasure, _) = drop_the_song(asker)
+  place = each(Place.turntable(:rose, :platter), :turntable(:rose, :played), :slot)
+  wait_for(edit jukebox, edit erasure, now => now.records.away.has(song))
+  wait_for(edit jukebox, edit erasure, now => now.records.place_of(song) == place)
+  expect jukebox.undo(erasure) == :disc
+  expect crews(jukebox) == [8] and jukebox.records.place_of(song) == place
+  _ = plays_of(song, edit jukebox)
+  expect jukebox.tally.played == 1
+}
+
+test "a disc that I've taken back stays in its slot" {
+  var (jukebox, erasure, _) = drop_the_song(:viewer)
+  jukebox.take_back()
+  expect jukebox.undo(erasure) == :disc
+  expect jukebox.records.away.size == 0 and not jukebox.is_mine(song)
+}
+
+test "a disc that I've brushed since is played as I asked" (asker: Asker, is_played: Bool) {
+  var (jukebox, erasure, hand) = drop_the_song(asker, is_played: is_played)
+  deck = each(Deck.rose, :violet)
+  jukebox.request(song, deck, :viewer)
+  if each(true, false) {
+    wait_for(edit jukebox, edit erasure, now => now.errands.has(song))
+  }
+
+  is_same_request = asker == :viewer and not is_played and deck == :rose
+  expect jukebox.undo(erasure) == if is_same_request { none } else { some(Shortfall.disc) }
+  expect jukebox.records.place_of(song) == if is_same_request { hand } else { Place.slot }
+  expect jukebox.is_mine(song) and plays_of(song, edit jukebox) == [deck]
+}
+
+test "a disc that was bound for a ledge that has gone since finds another way" {
+  var jukebox = with_level_rails([200, 400])
+  record = record_at(700, 480)
+  jukebox.request(record, :rose, :viewer)
+  while jukebox.records.place_of(record) is not :hand(_) { jukebox.step() }
+  ledge = jukebox.job_for(record)?.leg.to.place else panic("it's being carried")
+  holder = jukebox.rails[1].arms.find_where(arm => arm.held() == record) else panic("it's there")
+  erasure = erase_arm(edit jukebox, 1, holder)
+  lay_level(edit jukebox, 300)
+  expect not jukebox.ledges().has(ledge)
+
+  expect jukebox.undo(erasure) is none and jukebox.records.place_of(record) is :hand(_)
+  expect plays_of(record, edit jukebox) == [:rose]
+}
+
+test "the crowd's discs come back, but the requests that it gave up don't" {
+  var jukebox = Jukebox(:serpent), crowd = Crowd(3)
+  for _ in 0..30 * ticks_per_second {
+    crowd.step(edit jukebox)
+    jukebox.step()
+  }
+
+  records = jukebox.records
+  expect jukebox.requests.waiting.size > 0
+  erasure = erase_rails(edit jukebox, [0])
+  if each(true, false) { jukebox.switch_crowd(false) }
+  expect jukebox.undo(erasure) is none
+  expect jukebox.records == records and jukebox.requests.waiting.size == 0
 }
