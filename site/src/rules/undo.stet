@@ -5,14 +5,22 @@ part of jukebox
 // `before` is the jukebox as the erasure found it. Only an erasure takes an arm or a rail away, so
 // until the next one, those that are missing are just those that this one took.
 // `dropped` has the discs that it sent back to their slots, and `fetched` those of them that an arm
-// has picked up since.
-pub type Erasure { before: Jukebox, dropped: List<Record>, fetched: Set<Record> = Set() }
+// has picked up since. `lapsed` has the requests of mine that they pushed out of a full list.
+pub type Erasure {
+  before: Jukebox,
+  dropped: List<Record>,
+  fetched: Set<Record> = Set(),
+  lapsed: Map<Record, Request>,
+}
 
 // It's none if nothing was taken.
 pub fn Erasure.between(take before: Jukebox, after: Jukebox) -> Erasure? {
   if after.count_arms() == before.count_arms() { return none }
   dropped = before.records.away.keys().filter(record => not after.records.away.has(record))
-  Erasure { before, dropped }
+  lapsed = before.requests.waiting.filter(
+    (record, request) => request.asker == :viewer and not after.is_mine(record)
+  )
+  Erasure { before, dropped, lapsed }
 }
 
 // Call this after each of the jukebox's steps. Once a disc has been played and is home again,
@@ -20,8 +28,12 @@ pub fn Erasure.between(take before: Jukebox, after: Jukebox) -> Erasure? {
 pub fn Erasure.step(edit self, jukebox: Jukebox) {
   for event in jukebox.events {
     if @dropped.has(event.leg.record) { @fetched.add(event.leg.record) }
+    _ = @lapsed.swap_remove(event.leg.record)
   }
 }
+
+// Had they still been waiting, they'd have been withdrawn with the rest.
+pub fn Erasure.take_back(edit self) { @lapsed.clear() }
 
 fn Jukebox.count_arms(self) -> Int { @rails.sum(rail => rail.arms.size) }
 
@@ -43,6 +55,12 @@ pub fn Jukebox.undo(edit self, erasure: Erasure) -> Shortfall? {
   for record in erasure.dropped {
     is_back = not erasure.fetched.has(record) and @put_back_disc(record, erasure.before)
     if not is_back and shortfall is none { shortfall = :disc }
+  }
+
+  for record, request in erasure.lapsed {
+    if @requests.count_mine() < requests.most_waiting and not @is_mine(record) {
+      @request(record, request.deck, :viewer)
+    }
   }
 
   shortfall

@@ -234,3 +234,67 @@ test "the crowd's discs come back, but the requests that it gave up don't" {
   expect jukebox.undo(erasure) is none
   expect jukebox.records == records and jukebox.requests.waiting.size == 0
 }
+
+// ## A full list of requests
+
+// None of these is in reach, so they all wait.
+fn far_record(k: Int) -> Record { record_at(F32(k % 500) * 2, 450 + F32(k / 500) * 9) }
+
+fn fill_the_list(edit jukebox: Jukebox) {
+  for k in 0..2000 { jukebox.request(far_record(k), :mint, :viewer) }
+}
+
+fn mine_waiting(jukebox: Jukebox) -> Map<Record, Deck> {
+  Map.of(jukebox.requests.waiting.into_list(), ((record, request)) => (record, request.deck))
+}
+
+// The song is dropped while the list is full, which pushes out the oldest request.
+fn push_out_the_oldest(edit jukebox: Jukebox) -> Erasure {
+  jukebox.request(song, :rose, :viewer)
+  while jukebox.records.place_of(song) is not :hand(_) { jukebox.step() }
+  fill_the_list(edit jukebox)
+  erasure = erase_rails(edit jukebox, [0])
+  expect not jukebox.is_mine(far_record(0))
+  erasure
+}
+
+test "a request that the erasure pushed out of a full list is mine again" {
+  var jukebox = with_level_rails([200])
+  erasure = push_out_the_oldest(edit jukebox)
+  expect jukebox.undo(erasure) is none and jukebox.is_mine(song)
+  expect mine_waiting(jukebox) == Map.of(List.filled_by(2000, far_record), far => (far, Deck.mint))
+}
+
+test "that never costs me a newer request, or undoes Take back" {
+  var jukebox = with_level_rails([200])
+  var erasure = push_out_the_oldest(edit jukebox)
+  match each("refill", "brush it again", "take back") {
+    "refill" => {
+      for k in 2000..4000 { jukebox.request(far_record(k), :amber, :viewer) }
+    }
+    "brush it again" => jukebox.request(far_record(0), :amber, :viewer)
+    else => {
+      jukebox.take_back()
+      erasure.take_back()
+    }
+  }
+
+  waiting = mine_waiting(jukebox).filter((record, _) => record != song)
+  _ = jukebox.undo(erasure)
+  expect mine_waiting(jukebox) == waiting
+}
+
+test "a disc whose ledge makes way for a rail that's back is still played, and pushes out nothing" {
+  var jukebox = with_level_rails([200, 300, 400])
+  erasure = erase_rails(edit jukebox, [1])
+  record = record_at(700, 490)
+  jukebox.request(record, :rose, :viewer)
+  while jukebox.records.place_of(record) is not :ledge(_, 300) { jukebox.step() }
+  for k in 0..2000 { jukebox.request(far_record(k + 3500), :amber, :viewer) }
+
+  waiting = mine_waiting(jukebox)
+  expect jukebox.undo(erasure) is none and waiting.size == 2000
+  expect jukebox.records.place_of(record) == :slot and mine_waiting(jukebox) == waiting
+  jukebox.take_back()
+  expect plays_of(record, edit jukebox) == [:rose]
+}
