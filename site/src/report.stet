@@ -16,6 +16,7 @@ pub data Report {
   waiting: Int = 0,
   mine: Int = 0,
   can_take_back: Bool = false,
+  can_undo: Bool = false,
   out_of_reach: Int = 0,
   caption: Caption? = none,
 }
@@ -34,6 +35,7 @@ pub fn Report.new(world: World) -> Report {
       + machine.errands.count((_, errand) => not errand.is_played),
     mine: mine_waiting + machine.errands.count((_, errand) => errand.is_mine()),
     can_take_back: mine_waiting > 0,
+    can_undo: world.undo is not none,
     out_of_reach: machine.requests.waiting.count((_, request) => not request.is_in_reach),
     caption: world.followed.map(record => Caption {
       title: "{titles.song(record)}, by {titles.artist(record)}",

@@ -19,6 +19,9 @@ pub table Refusal | text: Str {
   no_room         | "A rail needs a longer stretch of open wall."
   no_rail         | "An arm needs a rail to stand on."
   rail_is_full    | "That rail has no room for another arm."
+  rail_stays_away | "A rail can't come back, as a newer one is in its way."
+  arm_stays_away  | "That arm can't come back, as its rail is now full."
+  disc_stays_away | "Not every disc can come back, as things have moved on since."
 }
 
 pub const brush_radius = 34
@@ -40,6 +43,8 @@ pub data Toolbox {
 pub fn Toolbox.choose(edit self, tool: Tool) {
   if tool != @tool { (@tool, @line, @preview) = (tool, [], []) }
 }
+
+pub fn Toolbox.drop_stroke(edit self) { (@line, @preview) = ([], []) }
 
 pub fn Toolbox.press(edit self, point: Vec2) { (@pointer, @line) = (point, [point]) }
 

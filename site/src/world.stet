@@ -6,7 +6,7 @@ import ./picture/discs { Discs }
 import ./picture/traces { Traces }
 import ./ride
 import ./rules/crowd { Crowd }
-import ./rules/jukebox { Jukebox, ticks_per_second }
+import ./rules/jukebox { Erasure, Jukebox, ticks_per_second }
 import ./rules/layouts { Layout }
 import ./rules/wall { Deck, Record }
 import ./tools { Refusal, Tool, Toolbox }
@@ -25,9 +25,13 @@ pub type Command =
   | choose_tool(Tool)
   | choose_deck(Deck?)
   | take_back
+  | undo
   | switch_crowd(Bool)
   | toggle_ride
   | start_over(Layout)
+
+// `discs` is how they looked at the time, so that they can be put back while the world is paused.
+pub data Undo { erasure: Erasure, discs: Discs }
 
 pub data World {
   jukebox: Jukebox,
@@ -35,6 +39,7 @@ pub data World {
   discs: Discs = Discs(),
   traces: Traces = Traces(),
   toolbox: Toolbox = Toolbox {},
+  undo: Undo? = none,
   followed: Record? = none,
   camera: Camera = Camera {},
 }
@@ -51,6 +56,7 @@ pub fn World.step(edit self) {
   @jukebox.step()
   @discs.step(@jukebox)
   @traces.step(@jukebox)
+  if edit @undo is some(latest) { latest.erasure.step(@jukebox) }
   if @followed is some(record) and not @jukebox.errands.has(record) {
     @ride_with(ride.pick(@jukebox))
   }
@@ -78,7 +84,11 @@ pub fn World.obey(edit self, command: Command) -> Refusal? {
     :look(motion) => @camera.follow(motion)
     :choose_tool(tool) => @toolbox.choose(tool)
     :choose_deck(deck) => @toolbox.deck = deck
-    :take_back => @jukebox.take_back()
+    :take_back => {
+      @jukebox.take_back()
+      if edit @undo is some(latest) { latest.erasure.take_back() }
+    }
+    :undo => return @undo_erasure()
     :switch_crowd(is_on) => @jukebox.switch_crowd(is_on)
     :toggle_ride => @ride_with(if @followed is none { ride.pick(@jukebox) } else { none })
     :start_over(layout) => {
@@ -98,9 +108,25 @@ fn World.release(edit self) -> Refusal? {
     @ride_with(record)
   }
 
+  before_erasing = if @toolbox.tool == :erase { some(@jukebox) } else { none }
   refusal = @toolbox.release(edit @jukebox)
+  if before_erasing is some(before) and Erasure.between(before, @jukebox) is some(erasure) {
+    @undo = Undo { erasure, discs: @discs }
+  }
 
   // A tool can send a disc back to its slot, and no step will notice that if the world is paused.
   @discs.forget_shelved(@jukebox)
   refusal
+}
+
+fn World.undo_erasure(edit self) -> Refusal? {
+  latest = try @undo.take()
+  @toolbox.drop_stroke()
+  shortfall = @jukebox.undo(latest.erasure)
+  @discs.put_back(latest.discs, @jukebox)
+  match try shortfall {
+    :rail => :rail_stays_away
+    :arm => :arm_stays_away
+    :disc => :disc_stays_away
+  }
 }
