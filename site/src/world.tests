@@ -278,7 +278,8 @@ fn expect_the_same_wall(world: World, before: World) {
   expect now.rails.map(rail => rail.arms.map(arm => (arm.hand, arm.held())))
     == was.rails.map(rail => rail.arms.map(arm => (arm.hand, arm.held())))
   expect now.records == was.records and now.tally == was.tally
-  expect world.discs == before.discs and world.traces == before.traces
+  expect world.discs.out.into_list() == before.discs.out.into_list()
+    and world.traces == before.traces
   expect marks_in(world).size == marks_in(before).size
   expect marks_in(before).all(mark => marks_in(world).has(mark))
   expect_marks_on_mine(world)

@@ -36,16 +36,14 @@ pub fn Discs.forget_shelved(edit self, jukebox: Jukebox) {
   @out.retain((record, _) => jukebox.records.away.has(record))
 }
 
-// Shows what Undo has done, without waiting for a step. The discs that are back look as they did.
+// Shows what Undo has done, without waiting for a step. The discs that are back look as they did,
+// and lie as deep in their piles.
 pub fn Discs.put_back(edit self, former: Discs, jukebox: Jukebox) {
+  for record, disc in replace(edit @out, former.out) { @out[record] = disc }
   @forget_shelved(jukebox)
-  for record, _ in jukebox.records.away {
-    if not @out.has(record) { @out[record] = former.out[record] }
 
-    // An arm that was pushed aside has taken its disc with it.
-    edit disc = @out[record]
-    disc.at = jukebox.point_of(record) + disc.slip
-  }
+  // An arm that was pushed aside has taken its disc with it.
+  for record, edit disc in @out { disc.at = jukebox.point_of(record) + disc.slip }
 }
 
 pub fn Discs.step(edit self, jukebox: Jukebox) {
