@@ -46,7 +46,7 @@ h1 { margin: 0; font: italic 600 1.3rem/1.2 Georgia, serif; color: #f3cd8a; text
 .crosshair span { position: absolute; width: 12px; height: 12px; translate: -50% -50%; border: 2px solid white; border-radius: 50%; box-shadow: 0 0 0 2px #0f0b14; }
 .stage .crosshair .notice { top: auto; bottom: 4px; width: max-content; max-width: 90%; }
 
-@media (max-width: 640px), (max-width: 1240px) and (min-height: 500px) {
+@media (max-width: 640px), (max-width: 1270px) and (min-height: 500px) {
   footer .hint { flex-basis: 100%; order: -1; text-align: center; }
 }
 
@@ -59,4 +59,5 @@ h1 { margin: 0; font: italic 600 1.3rem/1.2 Georgia, serif; color: #f3cd8a; text
   footer .hint { min-height: 2lh; }
   footer .segmented svg { display: none; }
   .stage .notice { width: 90%; }
+  .toasts { --toasts-inset: auto 1rem 11rem auto; }
 }

@@ -109,7 +109,11 @@ view Page() {
         <p class="caption"><b>{caption.title}</b><span>{caption.commentary}</span></p>
       }
     </div>
-    <Toolbar is_riding={@latest.caption is not none} can_take_back={@latest.can_take_back}/>
+    <Toolbar
+      is_riding={@latest.caption is not none}
+      can_undo={@latest.can_undo}
+      can_take_back={@latest.can_take_back}
+    />
     <toasts.ToastList/>
     <tooltips.Tooltips/>
   </main>

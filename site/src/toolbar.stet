@@ -7,7 +7,7 @@ import ./controls
 import ./rules/layouts { Layout }
 import ./tools { Tool }
 
-type Action = choose(Tool) | crowd | ride | pause | hurry | sound
+type Action = choose(Tool) | undo | crowd | ride | pause | hurry | sound
 
 const key_commands: List<shortcuts.Command<Action>> = [
   shortcuts.Command { id: :choose(:brush), label: "Request", keys: "1" },
@@ -15,6 +15,7 @@ const key_commands: List<shortcuts.Command<Action>> = [
   shortcuts.Command { id: :choose(:arm), label: "Arm", keys: "3" },
   shortcuts.Command { id: :choose(:erase), label: "Erase", keys: "4" },
   shortcuts.Command { id: :choose(:look), label: "Look", keys: "5" },
+  shortcuts.Command { id: :undo, label: "Undo", keys: "mod+z" },
   shortcuts.Command { id: :crowd, label: "Crowd", keys: "c" },
   shortcuts.Command { id: :ride, label: "Ride along", keys: "r" },
   shortcuts.Command { id: :pause, label: "Pause", keys: "p" },
@@ -28,6 +29,7 @@ pub fn press_key(event: KeyEvent, width: F64, height: F64) {
   if gestures.key(event, width, height) is some(motion) { controls.send(:look(motion)) }
   match @listener.press(event, key_commands) else return {
     :choose(tool) => controls.choose_tool(tool)
+    :undo => controls.send(:undo)
     :crowd => controls.toggle_crowd()
     :ride => controls.send(:toggle_ride)
     :pause => controls.toggle_pause()
@@ -36,7 +38,7 @@ pub fn press_key(event: KeyEvent, width: F64, height: F64) {
   }
 }
 
-pub view Toolbar(is_riding: Bool, can_take_back: Bool) {
+pub view Toolbar(is_riding: Bool, can_undo: Bool, can_take_back: Bool) {
   <footer class="row">
     <div class="segmented" role="group" aria-label="Tools">
       <ToolButton tool={:brush}><Icon name={icons.paintbrush}/></ToolButton>
@@ -46,6 +48,14 @@ pub view Toolbar(is_riding: Bool, can_take_back: Bool) {
       <ToolButton tool={:look}><Icon name={icons.search}/></ToolButton>
     </div>
     <p class="hint muted">{controls.tool.hint}</p>
+    <button
+      disabled={not can_undo}
+      data-tip="Put back what you last erased"
+      data-tip-keys="Ctrl+Z or ⌘Z"
+      on.click={controls.send(:undo)}
+    >
+      "Undo"
+    </button>
     <button
       disabled={not can_take_back}
       data-tip="Withdraw your requests that haven't been sent for"
