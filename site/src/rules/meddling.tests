@@ -1,9 +1,9 @@
-// A viewer draws, erases and brushes while the crowd keeps the arms busy.
+// A viewer draws, erases, undoes and brushes while the crowd keeps the arms busy.
 import random
 import shading { Vec2, direction, vec2 }
 import ./collection { Place }
 import ./crowd { Crowd }
-import ./jukebox { Jukebox, ticks_per_second }
+import ./jukebox { Erasure, Jukebox, ticks_per_second }
 import ./layouts { Layout }
 import ./rail { Event }
 import ./routes { Berth }
@@ -17,6 +17,8 @@ type Meddling =
   | fill_with_arms(u8)
   | remove_arm(u8, u8)
   | remove_rail(u8)
+  | slash(u8)
+  | undo
   | brush(Deck)
   | brush_over_others(Deck)
   | take_back
@@ -26,7 +28,13 @@ type Meddling =
 type Session = List<(Meddling, u8)> where it.size <= 12
 
 // `owed` is the viewer's own list of what they've asked for, and haven't yet heard to the end.
-data Visit { jukebox: Jukebox, crowd: Crowd?, rng: random.Rng, owed: Map<Record, Deck> = Map() }
+data Visit {
+  jukebox: Jukebox,
+  crowd: Crowd?,
+  rng: random.Rng,
+  owed: Map<Record, Deck> = Map(),
+  erasure: Erasure? = none,
+}
 
 fn Visit.any_point(edit self) -> Vec2 {
   (x, y) = @rng.float32_pair()
@@ -73,7 +81,9 @@ fn Visit.meddle(edit self, meddling: Meddling) {
       sent_for = @jukebox.errands
       @owed.retain((record, _) => sent_for.has(record))
       @jukebox.take_back()
+      if edit @erasure is some(latest) { latest.take_back() }
     }
+    :undo => @undo()
     :switch_crowd(is_on) => @jukebox.switch_crowd(is_on)
     _ if count == 0 => {}
     :add_arm(rail, notch) => _ = @jukebox.add_arm(Berth { rail: Int(rail) % count, notch })
@@ -85,8 +95,58 @@ fn Visit.meddle(edit self, meddling: Meddling) {
       @jukebox.remove_arm(index, Int(arm) % @jukebox.rails[index].arms.size)
     }
     :remove_rail(rail) => @jukebox.remove_rail(Int(rail) % count)
+    :slash(bits) => {
+      for rail in reverse 0..count {
+        if ((bits >> (rail % 8)) & 1) == 1 { @jukebox.remove_rail(rail) }
+      }
+    }
   }
 }
+
+// That it takes away none of the viewer's requests, and revives none, is checked against `owed`.
+fn Visit.undo(edit self) {
+  erasure = @erasure.take() else return
+  before = @jukebox
+  _ = @jukebox.undo(erasure)
+  expect @jukebox.tally == before.tally
+  for was in before.rails {
+    rail = @jukebox.rails.first_where(other => other.track == was.track) else panic("it's gone")
+    crew = was.arms.map(arm => arm.id)
+    expect rail.arms.map(arm => arm.id).filter(id => crew.has(id)) == crew
+  }
+
+  for record, request in @jukebox.requests.waiting {
+    expect before.requests.waiting.get(record)?.asker == request.asker
+  }
+
+  tracks = @jukebox.tracks()
+  for later, laid in tracks {
+    for earlier in tracks[..later] {
+      expect laid.points.all(point => earlier.nearest(point).distance > 51)
+    }
+  }
+}
+
+// Each erasure is also undone at once, on a copy, as if the viewer had paused.
+fn Visit.note_any_erasure(edit self, before: Jukebox) {
+  if count_arms(@jukebox) >= count_arms(before) { return }
+  erasure = Erasure.between(before, @jukebox) else panic("something was taken")
+  var undone = copy @jukebox
+  expect undone.undo(erasure) is none
+  expect undone.tracks() == before.tracks() and undone.ledges() == before.ledges()
+  expect undone.rails.map(rail => rail.lineup) == before.rails.map(rail => rail.lineup)
+  expect undone.records == before.records
+  for record, _ in before.records.away {
+    (now, was) = (undone.errands[record], before.errands[record])
+    expect undone.point_of(record) == before.point_of(record)
+    expect (now.deck, now.asker, now.is_played) == (was.deck, was.asker, was.is_played)
+  }
+
+  expect @owed.all((record, _) => undone.is_mine(record))
+  @erasure = erasure
+}
+
+fn count_arms(jukebox: Jukebox) -> Int { jukebox.rails.sum(rail => rail.arms.size) }
 
 fn Visit.run(edit self, ticks: Int) {
   for _ in 0..ticks {
@@ -94,6 +154,7 @@ fn Visit.run(edit self, ticks: Int) {
     on_platters = @jukebox.records.away.filter((_, place) => place is :turntable(_, :platter))
     in_racks = @jukebox.records.away.filter((_, place) => place is :turntable(_, :waiting))
     @jukebox.step()
+    if edit @erasure is some(latest) { latest.step(@jukebox) }
     for event in @jukebox.events { @expect_hand_at_disc(event) }
     @expect_mine_to_start_first(in_racks)
     for record, place in on_platters {
@@ -186,6 +247,7 @@ fn visit(layout: Layout, seed: Int, session: [(Meddling, u8)]) {
   for (meddling, ticks) in session {
     before = viewer.jukebox
     viewer.meddle(meddling)
+    viewer.note_any_erasure(before)
     viewer.expect_other_ledges_to_stay(before)
     viewer.run(0)
     viewer.run(ticks)
@@ -227,6 +289,31 @@ test "the same goes for a long visit, with many rails drawn freehand" (layout: L
       7 => :brush_over_others(deck)
       8 => :take_back
       9 => :switch_crowd(rng.chance(0.7))
+      else => :scribble
+    }
+
+    (meddling, u8(rng.below(4) * rng.below(80)))
+  })
+
+  visit(layout, seed, session)
+}
+
+// Here each erasure is undone, after some time and some other meddling.
+test "the same goes for a viewer who keeps undoing" (layout: Layout, seed: u16) {
+  set_time_limit(120s)
+  var rng = random.new(seed)
+  session = List.filled_by(40, k => {
+    (rail, deck) = (u8(rng.below(256)), Deck.all[rng.below(5)])
+    meddling: Meddling = match (k % 4, rng.below(8)) {
+      (0, 0..=2) => :slash(rail)
+      (0, 3) => :remove_rail(rail)
+      (0, _) => :remove_arm(rail, u8(rng.below(256)))
+      (3, _) => :undo
+      (_, 0) => :fill_with_arms(rail)
+      (_, 1) => :brush(deck)
+      (_, 2) => :brush_over_others(deck)
+      (_, 3) => :take_back
+      (_, 4) => :switch_crowd(rng.chance(0.7))
       else => :scribble
     }
 
