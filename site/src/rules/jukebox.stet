@@ -1,7 +1,7 @@
 // The whole machine. A request becomes an errand, on which a record is taken to a turntable,
 // played, and brought back to its slot.
 import shading { Vec2 }
-import ./arm { Job }
+import ./arm { Arm, Job }
 import ./collection { Collection, Place }
 import ./impossible { impossible }
 import ./layouts { Layout }
@@ -292,6 +292,13 @@ fn Jukebox.change_rails(edit self, take rails: List<Rail>) {
 fn Jukebox.replace_rails(edit self, take rails: List<Rail>, take routes: Routes) -> List<Record> {
   proved require are_sound(rails, @records, @arms_made)
   proved require identical(routes.tracks, tracks_of(rails))
+  claim are_still(@rails, rails) and @carries_on_from(old self)
+  claim has_no_repeats(result) and every record in result { @has_unassigned_errand(record) }
+  claim every record: Record {
+    result.has(record) == is_gone(old @records.place_of(record), @rails, @routes)
+      and @records.place_of(record)
+        == if result.has(record) { Place.slot } else { old @records.place_of(record) }
+  }
 
   spec laid = rails
   @routes = routes

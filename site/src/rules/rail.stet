@@ -144,6 +144,18 @@ pub fn Rail.add_arm(edit self, id: Int, notch: Int) -> Bool {
 // way for it, so call `abandon_plans` afterward.
 pub fn Rail.put_back_arm(edit self, arm: Arm, notch: Int) -> Bool {
   proved require not @has_arm(arm.id)
+  claim result == (old @arms.size < old @capacity())
+  claim identical(@track, old @track)
+  claim every other in @arms {
+    identical(other, arm.without_work()) or any was in old @arms { identical(other, was) }
+  }
+
+  claim every other in old @arms { @has_arm(other.id) }
+  claim if result {
+    @has_arm(arm.id) and @lineup.carriages.has(Carriage { arm: arm.id, notch })
+  } else {
+    identical(self, old self)
+  }
 
   if @arms.size >= @capacity() { return false }
   index = @lineup.push_in(Carriage { arm: arm.id, notch })
@@ -161,6 +173,9 @@ pub fn Rail.remove_arm(edit self, index: Int) {
 
 // The same rail, with its arms standing as they are, but with empty hands and nothing to do.
 pub fn Rail.without_work(self) -> Rail {
+  claim result.is_still(self) and identical(result.lineup, @lineup)
+  claim every arm in result.arms { arm.job is none }
+
   Rail { ..self, arms: @arms.map(arm => arm.without_work()), pending: [] }
 }
 
@@ -204,8 +219,23 @@ pub fn Rail.abandon_plans(edit self, all_ledges: [Place]) {
 }
 
 // Has an arm that has just been put back go on with the disc that it was carrying.
-pub fn Rail.hand_back(edit self, id: Int, leg: Leg, all_ledges: [Place]) {
-  index = @arms.find_where(arm => arm.id == id) else panic("that arm isn't on this rail")
+pub fn Rail.hand_back(edit self, index: Int, leg: Leg, all_ledges: [Place]) {
+  require 0 <= index < @arms.size and @arms[index].job is none and leg.fits(@lineup.length)
+  proved require not @is_moving(leg.record)
+
+  spec before = old self
+  claim @is_still(before) and @arms[index].held() == leg.record
+  claim every k, arm in @arms { k == index or identical(arm.job, before.arms[k].job) }
+  claim every record: Record {
+    if @is_moving(record) { record == leg.record or before.is_moving(record) }
+  }
+
+  claim every place: Place {
+    if @is_bound_for(place) and place is :ledge(_, _) {
+      before.is_bound_for(place) or all_ledges.has(place) or @has_ledge(place)
+    }
+  }
+
   _ = @carry(index, @leg_among(all_ledges, index, leg))
 }
 

@@ -14,7 +14,7 @@ pub data Leg { record: Record, from: Stop, to: Stop, is_mine: Bool = false }
 pub fn Leg.is_ready(self, records: Collection) -> Bool { records.place_of(@record) == @from.place }
 
 // It can be run on a rail of this length, from a place that gives records to one that takes them.
-pub spec fn Leg.fits(self, length: Int) -> Bool {
+pub fn Leg.fits(self, length: Int) -> Bool {
   0 <= @from.notch <= length
     and 0 <= @to.notch <= length
     and @from.place is :slot | :ledge(_, _) | :turntable(_, :played)

@@ -44,39 +44,42 @@ pub type Shortfall = rail | arm | disc
 pub fn Jukebox.undo(edit self, erasure: Erasure) -> Shortfall? {
   require erasure.before.arms_made <= @arms_made
 
+  // It takes away no rail, no arm and nothing of mine, and it doesn't turn back time.
+  claim are_kept(old @rails, @rails)
+  claim @carries_on_from(old self)
+
+  // Unless it says otherwise, every arm is back, and every disc is where the erasure found it.
+  claim if result is none {
+    have_arms_of(erasure.before.rails, @rails) and @has_back(erasure.dropped, erasure.before)
+  }
+
   var rails = @rails
-  var shortfall = put_back_rails(edit rails, erasure.before.rails)
-  routes = @routes.with_tracks_back(tracks_of(rails), erasure.before.routes)
-  displaced = @replace_rails(rails, routes)
-
-  // One that has yet to play keeps its errand. Requesting it again could push out another of mine.
-  @call_off_each(displaced.filter(record => @errands[record].is_played))
-
-  for record in erasure.dropped {
-    is_back = not erasure.fetched.has(record) and @put_back_disc(record, erasure.before)
-    if not is_back and shortfall is none { shortfall = :disc }
-  }
-
-  for record, request in erasure.lapsed {
-    if @requests.count_mine() < requests.most_waiting and not @is_mine(record) {
-      @request(record, request.deck, :viewer)
-    }
-  }
-
-  shortfall
+  shortfall = @put_back_rails(edit rails, erasure.before)
+  spec laid = rails
+  @adopt_rails(rails, erasure.before.routes)
+  has_every_disc = @put_back_discs(erasure)
+  @request_again(erasure.lapsed)
+  proof same_rails_keep_as_much(@rails, laid, old @rails, erasure.before.rails)
+  if shortfall is none and not has_every_disc { :disc } else { shortfall }
 }
 
 // Each rail goes back to its old place in the list, and newer ones stay at the end.
-fn put_back_rails(edit rails: List<Rail>, former: [Rail]) -> Shortfall? {
+fn Jukebox.put_back_rails(self, edit rails: List<Rail>, before: Jukebox) -> Shortfall? {
+  proved require identical(rails, @rails) and before.arms_made <= @arms_made
+  claim @can_change_to(rails)
+  claim if result is none { have_arms_of(before.rails, rails) }
+
   var shortfall: Shortfall? = none, next = 0
-  for was in former {
+  for done, was in before.rails {
+    invariant @can_change_to(rails)
+    invariant if shortfall is none { have_arms_of(before.rails[..done], rails) }
+
     if rails.find_where(rail => was.arms.any(arm => rail.has_arm(arm.id))) is some(standing) {
-      for index, arm in was.arms {
-        if rails.any(rail => rail.has_arm(arm.id)) { continue }
-        if not rails[standing].put_back_arm(arm, was.lineup.notch_of(index)) { shortfall = :arm }
-      }
+      if not @put_back_arms(edit rails, standing, was) { shortfall = :arm }
     } else if stroke.has_room_for(was.track, tracks_of(rails)) {
-      rails.insert(next, was.without_work())
+      rail = was.without_work()
+      proof rail_can_come_back(self, rails, next, rail)
+      rails.insert(next, rail)
     } else {
       shortfall = :rail
       continue
@@ -88,17 +91,94 @@ fn put_back_rails(edit rails: List<Rail>, former: [Rail]) -> Shortfall? {
   shortfall
 }
 
+// Gives a rail that's still standing the arms that it has lost. Returns false if it's full.
+fn Jukebox.put_back_arms(self, edit rails: List<Rail>, standing: Int, was: Rail) -> Bool {
+  proved require @can_change_to(rails) and 0 <= standing < rails.size
+  proved require every arm in was.arms { arm.id <= @arms_made }
+  claim @can_change_to(rails)
+  claim every id: Int {
+    if has_arm(old rails, id) { has_arm(rails, id) }
+  }
+
+  claim if result {
+    every arm in was.arms { has_arm(rails, arm.id) }
+  }
+
+  for index, arm in was.arms {
+    invariant @can_change_to(rails) and rails.size == (old rails).size
+    invariant every id: Int {
+      if has_arm(old rails, id) { has_arm(rails, id) }
+    }
+
+    invariant every k in 0..index { has_arm(rails, was.arms[k].id) }
+
+    if rails.any(rail => rail.has_arm(arm.id)) { continue }
+    spec earlier = rails
+    if not rails[standing].put_back_arm(arm, was.lineup.notch_of(index)) { return false }
+    proof arm_can_come_back(self, earlier, standing, rails[standing], arm.without_work())
+    prove identical(rails, earlier.with_item_at(standing, rails[standing]))
+  }
+
+  true
+}
+
+// A rail that's back may run through a ledge. A disc from there keeps its errand unless it has been
+// played, since requesting it again could push another of mine out of a full list.
+fn Jukebox.adopt_rails(edit self, take rails: List<Rail>, former: Routes) {
+  proved require are_sound(rails, @records, @arms_made)
+  claim are_still(@rails, rails) and @carries_on_from(old self)
+
+  routes = @routes.with_tracks_back(tracks_of(rails), former)
+  displaced = @replace_rails(rails, routes)
+  spec replaced = self
+  for done, record in displaced {
+    invariant every k in done..displaced.size { @has_unassigned_errand(displaced[k]) }
+    invariant identical(@rails, replaced.rails) and @carries_on_from(old self)
+
+    if @errands[record].is_played { @call_off(record) }
+  }
+}
+
+// Returns false if any of them stays where it is.
+fn Jukebox.put_back_discs(edit self, erasure: Erasure) -> Bool {
+  claim are_still(@rails, old @rails) and @carries_on_from(old self)
+  claim if result { @has_back(erasure.dropped, erasure.before) }
+
+  var has_all = true
+  for done, record in erasure.dropped {
+    invariant are_still(@rails, old @rails) and @carries_on_from(old self)
+    invariant if has_all { @has_back(erasure.dropped[..done], erasure.before) }
+
+    if erasure.fetched.has(record) or not @put_back_disc(record, erasure.before) { has_all = false }
+  }
+
+  has_all
+}
+
 // Returns false if what held it is still gone, or if the record is no longer wanted as it was.
 fn Jukebox.put_back_disc(edit self, record: Record, before: Jukebox) -> Bool {
+  claim are_still(@rails, old @rails) and @carries_on_from(old self)
+  claim every other: Record {
+    @records.place_of(other)
+      == if result and other == record {
+        before.records.place_of(other)
+      } else {
+        old @records.place_of(other)
+      }
+  }
+
   (place, was) = (before.records.place_of(record), before.errands[record])
   if @records.away.has(record) or not @can_resume(record, was) { return false }
+  if @errands.get(record)?.rail is not none { panic("every rail has just abandoned its plans") }
+  proof no_arm_has_set_out_for(self, record)
 
   ledges = @ledges()
   var errand = Errand { ..was, since: @tick, mine_before: @mine_sent_for, rail: none }
   if place is :hand(id) {
     rail = @rails.find_where(other => other.has_arm(id)) else return false
+    index = @rails[rail].arms.find_where(arm => arm.id == id) else impossible("it has that arm")
     job = before.job_for(record) else panic("an arm only holds a disc to carry it")
-    @rails[rail].hand_back(id, job.leg, ledges)
+    @rails[rail].hand_back(index, job.leg, ledges)
     errand.rail = rail
   } else if not ledges.has(place) {
     return false
@@ -116,4 +196,75 @@ fn Jukebox.can_resume(self, record: Record, was: Errand) -> Bool {
     else @requests.waiting.get(record).map(request => (request.deck, request.asker))
   if wanted is none { return not was.is_mine() }
   not was.is_played and wanted == (was.deck, was.asker)
+}
+
+fn Jukebox.request_again(edit self, lapsed: Map<Record, Request>) {
+  claim identical(self, Jukebox { ..old self, requests: @requests }) and @carries_on_from(old self)
+
+  for record, request in lapsed {
+    invariant @carries_on_from(old self)
+
+    if @requests.count_mine() < requests.most_waiting and not @is_mine(record) {
+      @request(record, request.deck, :viewer)
+    }
+  }
+}
+
+// ## Words for claims
+
+// Each of the former rails is still there, with all of its arms.
+spec fn are_kept(former: [Rail], rails: [Rail]) -> Bool {
+  every was in former {
+    any rail in rails {
+      identical(rail.track, was.track) and every arm in was.arms { rail.has_arm(arm.id) }
+    }
+  }
+}
+
+spec fn has_arm(rails: [Rail], id: Int) -> Bool {
+  any rail in rails { rail.has_arm(id) }
+}
+
+spec fn have_arms_of(former: [Rail], rails: [Rail]) -> Bool {
+  every was in former {
+    every arm in was.arms { has_arm(rails, arm.id) }
+  }
+}
+
+spec fn Jukebox.can_change_to(self, rails: [Rail]) -> Bool {
+  are_sound(rails, @records, @arms_made) and are_kept(@rails, rails)
+}
+
+// The turntable that I'm waiting to hear this record on.
+spec fn Jukebox.my_deck_for(self, record: Record) -> Deck? {
+  if @errands.get(record) is some(errand) {
+    if errand.asker == :viewer and not errand.is_played { some(errand.deck) } else { none }
+  } else if @requests.waiting.get(record) is some(request) and request.asker == :viewer {
+    some(request.deck)
+  } else {
+    none
+  }
+}
+
+// What was mine still is, for the same turntable. The counts and the clock are as they were, and
+// the crowd has no request that it didn't have.
+spec fn Jukebox.carries_on_from(self, earlier: Jukebox) -> Bool {
+  @tally == earlier.tally
+    and @tick == earlier.tick
+    and (every record: Record {
+      earlier.my_deck_for(record) is none or @my_deck_for(record) == earlier.my_deck_for(record)
+    })
+    and every record: Record {
+      if @requests.waiting.get(record)?.asker == :crowd {
+        earlier.requests.waiting.get(record)?.asker == :crowd
+      }
+    }
+}
+
+spec fn Jukebox.has_back(self, discs: [Record], before: Jukebox) -> Bool {
+  every record in discs { @records.place_of(record) == before.records.place_of(record) }
+}
+
+spec fn are_still(rails: [Rail], before: [Rail]) -> Bool {
+  rails.size == before.size and every k, rail in rails { rail.is_still(before[k]) }
 }

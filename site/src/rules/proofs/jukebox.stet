@@ -110,3 +110,65 @@ spec fn have_only_booked(rails: [Rail], before: [Rail], routes: Routes) -> Bool 
     }
   }
 }
+
+// No record is in the hand of an arm that's on none of these rails.
+proof fn missing_hands_are_empty(jukebox: Jukebox, rails: [Rail]) {
+  require are_kept(jukebox.rails, rails)
+  claim every record: Record {
+    if jukebox.records.place_of(record) is :hand(id) {
+      any rail in rails { rail.has_arm(id) }
+    }
+  }
+}
+
+proof fn rail_can_come_back(jukebox: Jukebox, rails: [Rail], at: Int, rail: Rail) {
+  require jukebox.can_change_to(rails)
+  require every arm in rail.arms {
+    arm.job is none
+      and arm.id <= jukebox.arms_made
+      and every other in rails { not other.has_arm(arm.id) }
+  }
+
+  claim if 0 <= at <= rails.size { jukebox.can_change_to(rails[..at] + [rail] + rails[at..]) }
+
+  missing_hands_are_empty(jukebox, rails)
+}
+
+proof fn arm_can_come_back(jukebox: Jukebox, rails: [Rail], at: Int, rail: Rail, arm: Arm) {
+  require jukebox.can_change_to(rails) and 0 <= at < rails.size
+  require arm.job is none and arm.id <= jukebox.arms_made
+  require every other in rails { not other.has_arm(arm.id) }
+  require identical(rail.track, rails[at].track)
+  require every other in rail.arms {
+    identical(other, arm) or any was in rails[at].arms { identical(other, was) }
+  }
+
+  require every other in rails[at].arms { rail.has_arm(other.id) }
+  claim jukebox.can_change_to(rails.with_item_at(at, rail))
+
+  missing_hands_are_empty(jukebox, rails)
+}
+
+proof fn no_arm_has_set_out_for(jukebox: Jukebox, record: Record) {
+  require jukebox.errands.get(record)?.rail is none
+  claim every rail in jukebox.rails {
+    every arm in rail.arms { arm.job?.leg.record != record }
+  }
+
+  prove every rail in jukebox.rails {
+    every arm in rail.arms { arm.job?.leg.record != record }
+  } by {
+    rail.moves_its_jobs()
+  }
+}
+
+proof fn same_rails_keep_as_much(rails: [Rail], laid: [Rail], kept: [Rail], erased: [Rail]) {
+  require are_still(rails, laid) and are_kept(kept, laid)
+  claim are_kept(kept, rails)
+  claim if have_arms_of(erased, laid) { have_arms_of(erased, rails) }
+
+  prove every k, rail in laid {
+    identical(rails[k].track, rail.track)
+      and every id: Int { rails[k].has_arm(id) == rail.has_arm(id) }
+  }
+}
