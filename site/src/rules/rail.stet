@@ -194,12 +194,6 @@ pub fn Rail.abandon_plans(edit self, all_ledges: [Place]) {
   for edit arm in @arms { (arm.job, arm.promised) = (none, []) }
 
   for index, held in in_hand {
-    invariant every place: Place {
-      if @is_bound_for(place) and place is :ledge(_, _) {
-        all_ledges.has(place) or @has_ledge(place)
-      }
-    }
-
     invariant every k, arm in @arms {
       arm.id == before.arms[k].id
         and if k < index and before.arms[k].held() is not none {

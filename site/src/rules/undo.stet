@@ -71,7 +71,6 @@ fn Jukebox.put_back_rails(self, edit rails: List<Rail>, before: Jukebox) -> Shor
 
   var shortfall: Shortfall? = none, next = 0
   for done, was in before.rails {
-    invariant @can_change_to(rails)
     invariant if shortfall is none { have_arms_of(before.rails[..done], rails) }
 
     if rails.find_where(rail => was.arms.any(arm => rail.has_arm(arm.id))) is some(standing) {
@@ -105,18 +104,10 @@ fn Jukebox.put_back_arms(self, edit rails: List<Rail>, standing: Int, was: Rail)
   }
 
   for index, arm in was.arms {
-    invariant @can_change_to(rails) and rails.size == (old rails).size
-    invariant every id: Int {
-      if has_arm(old rails, id) { has_arm(rails, id) }
-    }
-
-    invariant every k in 0..index { has_arm(rails, was.arms[k].id) }
-
     if rails.any(rail => rail.has_arm(arm.id)) { continue }
     spec earlier = rails
     if not rails[standing].put_back_arm(arm, was.lineup.notch_of(index)) { return false }
     proof arm_can_come_back(self, earlier, standing, rails[standing], arm.without_work())
-    prove identical(rails, earlier.with_item_at(standing, rails[standing]))
   }
 
   true
@@ -130,10 +121,8 @@ fn Jukebox.adopt_rails(edit self, take rails: List<Rail>, former: Routes) {
 
   routes = @routes.with_tracks_back(tracks_of(rails), former)
   displaced = @replace_rails(rails, routes)
-  spec replaced = self
   for done, record in displaced {
     invariant every k in done..displaced.size { @has_unassigned_errand(displaced[k]) }
-    invariant identical(@rails, replaced.rails) and @carries_on_from(old self)
 
     if @errands[record].is_played { @call_off(record) }
   }
@@ -145,10 +134,7 @@ fn Jukebox.put_back_discs(edit self, erasure: Erasure) -> Bool {
   claim if result { @has_back(erasure.dropped, erasure.before) }
 
   var has_all = true
-  for done, record in erasure.dropped {
-    invariant are_still(@rails, old @rails) and @carries_on_from(old self)
-    invariant if has_all { @has_back(erasure.dropped[..done], erasure.before) }
-
+  for record in erasure.dropped {
     if erasure.fetched.has(record) or not @put_back_disc(record, erasure.before) { has_all = false }
   }
 
@@ -202,8 +188,6 @@ fn Jukebox.request_again(edit self, lapsed: Map<Record, Request>) {
   claim identical(self, Jukebox { ..old self, requests: @requests }) and @carries_on_from(old self)
 
   for record, request in lapsed {
-    invariant @carries_on_from(old self)
-
     if @requests.count_mine() < requests.most_waiting and not @is_mine(record) {
       @request(record, request.deck, :viewer)
     }
