@@ -429,3 +429,37 @@ test "Undo says what it couldn't put back, and is used up" {
   expect world.obey(:undo) == refusal and not Report(world).can_undo
   expect_a_disc_for_each_record_that_is_out(world)
 }
+
+// This also tests that it ends within a test's usual limit on steps, so don't raise that.
+test "Undo puts back a whole wall that's full of rails, discs and requests" {
+  var world = World(:bare)
+  for x in 110..1300 by 220 {
+    _ = world.jukebox.lay_rails([vec2(F32(x), 0), vec2(F32(x), 720)])
+  }
+
+  for y in 40..700 by 60 {
+    _ = world.jukebox.lay_rails([vec2(0, F32(y)), vec2(1350, F32(y))])
+  }
+
+  for _ in 0..2 {
+    for _ in 0..5 * ticks_per_second { world.step() }
+    for y in 120..600 by 25 {
+      use_tool(edit world, :brush, [vec2(0, F32(y)), vec2(1350, F32(y))])
+    }
+  }
+
+  expect world.jukebox.rails.size == 53 and world.jukebox.requests.count_mine() == 2000
+  before = world
+  use_tool(
+    edit world,
+    :erase,
+    List.filled_by(90, k => vec2(F32(k) * 15, if k % 2 == 0 { 0 } else { 720 })),
+  )
+  expect world.jukebox.rails.is_empty()
+  expect before.jukebox.requests.waiting.any(
+    (record, request) => request.asker == :viewer and not world.jukebox.is_mine(record)
+  )
+
+  expect world.obey(:undo) is none
+  expect_the_same_wall(world, before)
+}
