@@ -463,3 +463,39 @@ test "Undo puts back a whole wall that's full of rails, discs and requests" {
   expect world.obey(:undo) is none
   expect_the_same_wall(world, before)
 }
+
+// ## The order of the arms
+
+fn run(edit world: World, seconds: Int) {
+  for _ in 0..seconds * ticks_per_second { world.step() }
+}
+
+test "the green arm comes back at the end of the inner arch, though two have gone past its spot" {
+  var world = World(:arches)
+  (first_order, stood) = (crews(world), world.jukebox.rails[2].lineup.carriages[5])
+  expect (world.jukebox.rails[2].carriage_point(5) - vec2(883, 578)).length() < 0.5
+  use_tool(edit world, :erase, [vec2(883, 578)])
+  run(edit world, 2)
+  expect world.jukebox.rails[2].lineup.notch_of(3) > stood.notch
+
+  expect world.obey(:undo) is none
+  expect crews(world) == first_order and world.jukebox.rails[2].lineup.carriages[5] == stood
+  for record, disc in world.discs.out {
+    expect disc.at == world.jukebox.point_of(record) + disc.slip
+  }
+
+  _ = plays_until_home(edit world, world.jukebox.records.away.keys())
+}
+
+test "an arm comes back between its old neighbors, beside one that I've added in its place" {
+  var world = with_the_long_rail()
+  (stood, spot) =
+    (world.jukebox.rails[0].lineup.carriages[1], world.jukebox.rails[0].carriage_point(1))
+  use_tool(edit world, :erase, [spot])
+  use_tool(edit world, :arm, [spot])
+  use_tool(edit world, :brush, [vec2(150, 150), vec2(600, 150)])
+  run(edit world, 10)
+  expect world.obey(:undo) is none
+  expect crews(world) is [[1, 2, 9, 3, 4, 5, 6, 7, 8]] | [[1, 9, 2, 3, 4, 5, 6, 7, 8]]
+  expect world.jukebox.rails[0].lineup.carriages.has(stood)
+}
