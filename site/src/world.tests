@@ -499,3 +499,21 @@ test "an arm comes back between its old neighbors, beside one that I've added in
   expect crews(world) is [[1, 2, 9, 3, 4, 5, 6, 7, 8]] | [[1, 9, 2, 3, 4, 5, 6, 7, 8]]
   expect world.jukebox.rails[0].lineup.carriages.has(stood)
 }
+
+test "each arm of Arches comes back in its first order, after a second, two or a minute" {
+  set_time_limit(120s)
+  var world = World(:arches)
+  (first_order, rail) = (crews(world), each(0..3))
+  index = each(0..13)
+  if index >= first_order[rail].size { return }
+  stood = world.jukebox.rails[rail].lineup.carriages[index]
+  use_tool(edit world, :erase, [world.jukebox.rails[rail].carriage_point(index)])
+  expect not crews(world)[rail].has(stood.arm)
+  for seconds in [1, 1, 58] {
+    run(edit world, seconds)
+    var undone = copy world
+    _ = undone.obey(:undo)
+    expect crews(undone) == first_order
+    expect undone.jukebox.rails[rail].lineup.carriages[index] == stood
+  }
+}

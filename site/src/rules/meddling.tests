@@ -28,12 +28,14 @@ type Meddling =
 type Session = List<(Meddling, u8)> where it.size <= 12
 
 // `owed` is the viewer's own list of what they've asked for, and haven't yet heard to the end.
+// `seen_in_order` has each two arms that have ever shared a rail, the one nearer its start first.
 data Visit {
   jukebox: Jukebox,
   crowd: Crowd?,
   rng: random.Rng,
   owed: Map<Record, Deck> = Map(),
   erasure: Erasure? = none,
+  seen_in_order: Set<(Int, Int)> = Set(),
 }
 
 fn Visit.any_point(edit self) -> Vec2 {
@@ -166,6 +168,18 @@ fn Visit.run(edit self, ticks: Int) {
 
   @expect_every_record_accounted_for()
   @expect_every_request_accounted_for()
+  @expect_no_arm_to_have_passed_another()
+}
+
+fn Visit.expect_no_arm_to_have_passed_another(edit self) {
+  for rail in @jukebox.rails {
+    for index, later in rail.arms {
+      for earlier in rail.arms[..index] {
+        expect not @seen_in_order.has((later.id, earlier.id))
+        @seen_in_order.add((earlier.id, later.id))
+      }
+    }
+  }
 }
 
 fn Visit.expect_mine_to_start_first(self, in_racks: Map<Record, Place>) {

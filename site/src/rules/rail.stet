@@ -484,6 +484,17 @@ fn Rail.carry(edit self, index: Int, leg: Leg) -> Decision {
 
 pub spec fn Rail.crew(self) -> [Int] { @arms.map(arm => arm.id) }
 
+// Any two arms that are on both rails are in the same order on each.
+pub spec fn Rail.keeps_order_of(self, was: Rail) -> Bool {
+  every later, arm in @arms {
+    every earlier in 0..later {
+      every k, same in was.arms {
+        every j in 0..k { not (was.arms[j].id == arm.id and same.id == @arms[earlier].id) }
+      }
+    }
+  }
+}
+
 // The arms on each side of this one would still fit on the rail, if it stood at `notch`.
 spec fn Rail.can_stand(self, index: Int, notch: Int) -> Bool {
   index * gap <= notch and notch + (@arms.size - 1 - index) * gap <= @lineup.length

@@ -48,6 +48,12 @@ pub fn Jukebox.undo(edit self, erasure: Erasure) -> Shortfall? {
   claim are_kept(old @rails, @rails)
   claim @carries_on_from(old self)
 
+  // No arm gets past another, even by having been away while that one moved.
+  claim keep_order_of(old @rails, @rails)
+  claim if keep_order_of(erasure.before.rails, old @rails) {
+    keep_order_of(erasure.before.rails, @rails)
+  }
+
   // Unless it says otherwise, every arm is back, and every disc is where the erasure found it.
   claim if result is none {
     have_arms_of(erasure.before.rails, @rails) and @has_back(erasure.dropped, erasure.before)
@@ -202,6 +208,12 @@ spec fn are_kept(former: [Rail], rails: [Rail]) -> Bool {
     any rail in rails {
       identical(rail.track, was.track) and every arm in was.arms { rail.has_arm(arm.id) }
     }
+  }
+}
+
+spec fn keep_order_of(former: [Rail], rails: [Rail]) -> Bool {
+  every was in former {
+    every rail in rails { rail.keeps_order_of(was) }
   }
 }
 

@@ -1,6 +1,7 @@
 import shading { Vec2, vec2 }
 import ./crowd { Crowd }
 import ./jukebox { Erasure, Jukebox, ticks_per_second }
+import ./lineup { Carriage, gap }
 import ./routes { Berth }
 import ./stops
 
@@ -47,6 +48,72 @@ test "an arm comes back where it stood, though another has taken that spot" {
   expect jukebox.undo(erasure) is none
   expect jukebox.rails[0].lineup.carriages.has(stood)
   expect jukebox.rails[0].arms.map(arm => arm.id).filter(id => id != stood.arm) == others
+}
+
+type Crew = Int where 0 <= it < 8
+type Additions = List<u8> where it.size <= 6
+
+// The long rail's own arms are 1 to 8, so those that are added have higher numbers.
+test "wherever the others have got to, an arm comes back in its order, and moves them least" (
+  index: Crew,
+  busy_spot: u8,
+  added: Additions,
+  seconds: Crew,
+) {
+  var jukebox = with_level_rails([200])
+  stood = jukebox.rails[0].lineup.carriages[index]
+  erasure = erase_arm(edit jukebox, 0, index)
+  for spot in added {
+    _ = jukebox.add_arm(Berth { rail: 0, notch: Int(spot) * 44 })
+  }
+
+  for k in 0..12 {
+    jukebox.request(record_at(100 + F32(busy_spot) * 4 + F32(k) * 6, 150), :rose, :viewer)
+  }
+
+  run(edit jukebox, seconds)
+  before = jukebox.rails[0].lineup
+  expect jukebox.undo(erasure) is none
+  after = jukebox.rails[0].lineup.carriages
+  crew = after.map(carriage => carriage.arm)
+  expect crew.filter(arm => arm <= 8) == [1, 2, 3, 4, 5, 6, 7, 8]
+  expect crew.filter(arm => arm != stood.arm) == before.carriages.map(carriage => carriage.arm)
+
+  // No other place that keeps the order has room for it any nearer to where it stood.
+  at = crew.find(stood.arm) else panic("it's back")
+  for place in 0..crew.size {
+    (behind, ahead) = (before.carriages[..place], before.carriages[place..])
+    if behind.any(other => stood.arm < other.arm <= 8)
+        or ahead.any(other => other.arm < stood.arm) {
+      continue
+    }
+
+    nearest = stood.notch.clamp(behind.size * gap, before.length - ahead.size * gap)
+    expect (after[at].notch - stood.notch).abs() <= (nearest - stood.notch).abs()
+  }
+
+  // One that has been pushed touches the one that pushed it.
+  for k, carriage in after {
+    if k != at and not before.carriages.has(carriage) {
+      expect carriage.notch == after[at].notch + (k - at) * gap
+    }
+  }
+}
+
+test "an arm stands as near as it can, if those that I've added leave no room where it stood" {
+  var jukebox = with_level_rails([200])
+  stood = jukebox.rails[0].lineup.notch_of(1)
+  erasure = erase_arm(edit jukebox, 0, 1)
+
+  // Each of these goes behind all the others, once they have spread out and left it room.
+  for _ in 0..5 {
+    run(edit jukebox, 3)
+    expect jukebox.add_arm(Berth { rail: 0, notch: 0 })
+  }
+
+  expect jukebox.rails[0].arms[5].id == 1 and stood < 6 * gap
+  expect jukebox.undo(erasure) is none
+  expect jukebox.rails[0].lineup.carriages[6] == Carriage { arm: 2, notch: 6 * gap }
 }
 
 test "an arm stays away if its rail has been filled since" {
