@@ -64,23 +64,37 @@ pub fn Lineup.add(edit self, carriage: Carriage) -> Size? {
   index
 }
 
-// Puts a carriage just where it says, and returns its index. Any others that are in the way are
-// pushed aside, and one that has no room on its own side ends up on the other.
-pub fn Lineup.push_in(edit self, carriage: Carriage) -> Size {
+// Puts a carriage in at an index from `first` to `last`, and returns that index. It stands as near
+// to where it says as leaves room for the others, and any that are in the way are pushed aside.
+pub fn Lineup.push_in(edit self, carriage: Carriage, first: Size, last: Size) -> Size {
   require 0 <= carriage.notch <= @length and (@carriages.size + 1) * gap <= @length
+  require first <= last <= @carriages.size
 
   spec before = old @carriages
   claim @length == old @length and @carriages.size == before.size + 1
-  claim result <= before.size and @carriages[result] == carriage
-  claim every k, other in before {
-    @carriages[if k < result { k } else { k + 1 }].arm == other.arm
+  claim first <= result <= last and @carriages[result].arm == carriage.arm
+
+  // At none of those indexes is there room for it any nearer.
+  claim every index in first..=last {
+    every notch in index * gap..=@length - (before.size - index) * gap {
+      (@notch_of(result) - carriage.notch).abs() <= (notch - carriage.notch).abs()
+    }
   }
 
-  (count, notch) = (@carriages.size, carriage.notch)
-  behind = @carriages.count(other => other.notch < notch)
-  index = behind.clamp(count - (@length - notch) / gap, notch / gap)
+  // The others keep their order, and one is only moved as far as those that push it make it go.
+  claim every k, other in before {
+    at = if k < result { k } else { k + 1 }
+    @carriages[at].arm == other.arm
+      and (@notch_of(at) == other.notch or @notch_of(at) == @notch_of(result) + (at - result) * gap)
+  }
+
+  // Where there's a choice, each of the others stays on its side, unless it has no room there.
+  (count, wanted) = (@carriages.size, carriage.notch)
+  behind = @carriages.count(other => other.notch < wanted)
+  index = behind.clamp(count - (@length - wanted) / gap, wanted / gap).clamp(first, last)
+  notch = wanted.clamp(index * gap, @length - (count - index) * gap)
   @carriages = List.filled_by(count + 1, k => {
-    if k == index { return carriage }
+    if k == index { return Carriage { ..carriage, notch } }
     touching = notch + (k - index) * gap
     if k < index {
       Carriage { ..@carriages[k], notch: min(@carriages[k].notch, touching) }

@@ -25,8 +25,13 @@ test "a carriage is only added where it has room" {
   expect lineup.has_room_at(1000)
 }
 
-fn after_pushing_in(notch: Int, take lineup: Lineup) -> List<(Int, Int)> {
-  _ = lineup.push_in(Carriage { arm: 9, notch })
+fn after_pushing_in(
+  notch: Int,
+  take lineup: Lineup,
+  first: Size = 0,
+  last: Size = 3,
+) -> List<(Int, Int)> {
+  _ = lineup.push_in(Carriage { arm: 9, notch }, first, last)
   lineup.carriages.map(carriage => (carriage.arm, carriage.notch))
 }
 
@@ -42,4 +47,13 @@ test "a carriage that's pushed in moves only those in its way, and only as far a
 
   bunched.slide(2, 5000)
   expect after_pushing_in(4900, bunched) == [(1, 0), (2, 440), (0, 4460), (9, 4900)]
+}
+
+test "one that has to keep its place in the order pushes others past its spot, or stops short" {
+  expect after_pushing_in(1500, three_in_a_row(), first: 3)
+    == [(1, 180), (2, 620), (0, 1060), (9, 1500)]
+  expect after_pushing_in(1000, three_in_a_row(), first: 3)
+    == [(1, 0), (2, 440), (0, 880), (9, 1320)]
+  expect after_pushing_in(4900, three_in_a_row(), last: 1)
+    == [(1, 1000), (9, 4120), (2, 4560), (0, 5000)]
 }

@@ -140,26 +140,37 @@ pub fn Rail.add_arm(edit self, id: Int, notch: Int) -> Bool {
   true
 }
 
-// Stands an arm at `notch` as it was, but with no work, unless the rail is full. The others make
-// way for it, so call `abandon_plans` afterward.
-pub fn Rail.put_back_arm(edit self, arm: Arm, notch: Int) -> Bool {
-  proved require not @has_arm(arm.id)
+// Puts back the arm that was at `index` when this rail `was` so, but with no work, unless the rail
+// is full. The others make way for it, so call `abandon_plans` afterward.
+pub fn Rail.put_back_arm(edit self, was: Rail, index: Int) -> Bool {
+  require 0 <= index < was.arms.size
+  proved require not @has_arm(was.arms[index].id)
+
   claim result == (old @arms.size < old @capacity())
   claim identical(@track, old @track)
   claim every other in @arms {
-    identical(other, arm.without_work()) or any was in old @arms { identical(other, was) }
+    identical(other, was.arms[index].without_work())
+      or any kept in old @arms { identical(other, kept) }
   }
 
   claim every other in old @arms { @has_arm(other.id) }
-  claim if result {
-    @has_arm(arm.id) and @lineup.carriages.has(Carriage { arm: arm.id, notch })
-  } else {
-    identical(self, old self)
+  claim if result { @has_arm(was.arms[index].id) } else { identical(self, old self) }
+  claim @has_regained(old self, was)
+
+  // It stands where it stood, unless the arms on one side of it wouldn't fit.
+  spec stood = was.lineup.carriages[index]
+  claim every at, carriage in @lineup.carriages {
+    if carriage.arm == stood.arm and @can_stand(at, stood.notch) { carriage == stood }
   }
 
   if @arms.size >= @capacity() { return false }
-  index = @lineup.push_in(Carriage { arm: arm.id, notch })
-  @arms.insert(index, arm.without_work())
+
+  // Only arms that have been added since can stand between its old neighbors.
+  (behind, ahead) = (was.arms[..index], was.arms[index + 1..])
+  first = (@arms.find_last_where(arm => behind.any(other => other.id == arm.id)) else -1) + 1
+  last = @arms.find_where(arm => ahead.any(other => other.id == arm.id)) else @arms.size
+  at = @lineup.push_in(was.lineup.carriages[index], first, last)
+  @arms.insert(at, was.arms[index].without_work())
   true
 }
 
@@ -489,10 +500,20 @@ pub spec fn Rail.keeps_order_of(self, was: Rail) -> Bool {
   every later, arm in @arms {
     every earlier in 0..later {
       every k, same in was.arms {
-        every j in 0..k { not (was.arms[j].id == arm.id and same.id == @arms[earlier].id) }
+        every j in 0..k {
+          not (was.arms[j].id == arm.id and same.id == @arms[earlier].id)
+        }
       }
     }
   }
+}
+
+// Any arms that it has gained are from the rail that it `was`, and none has got past another.
+pub spec fn Rail.has_regained(self, earlier: Rail, was: Rail) -> Bool {
+  (every arm in @arms { earlier.has_arm(arm.id) or was.has_arm(arm.id) })
+    and (every arm in earlier.arms { @has_arm(arm.id) })
+    and @keeps_order_of(earlier)
+    and if earlier.keeps_order_of(was) { @keeps_order_of(was) }
 }
 
 // The arms on each side of this one would still fit on the rail, if it stood at `notch`.

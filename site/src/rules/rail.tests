@@ -205,7 +205,11 @@ test "an arm is put back just where it stood, unless the rail is full" {
   for id in 0..12 { _ = rail.add_arm(id, 420 + id * 870) }
   expect rail.capacity() == 13 and not rail.add_arm(12, 5000)
 
-  expect rail.put_back_arm(Arm { id: 12, hand: vec2(3, 40) }, 5000)
+  // Neither of these ever shared the rail with the twelve.
+  var was = Rail(rail.track)
+  for id in [12, 13] { _ = was.add_arm(id, (id - 11) * 5000) }
+  was.arms[0].hand = vec2(3, 40)
+  expect rail.put_back_arm(was, 0)
   expect rail.arms[6].id == 12 and rail.hand_point(6) == vec2(603, 340)
-  expect not rail.put_back_arm(Arm { id: 13 }, 5000)
+  expect not rail.put_back_arm(was, 1)
 }

@@ -74,16 +74,21 @@ fn Jukebox.put_back_rails(self, edit rails: List<Rail>, before: Jukebox) -> Shor
   proved require identical(rails, @rails) and before.arms_made <= @arms_made
   claim @can_change_to(rails)
   claim if result is none { have_arms_of(before.rails, rails) }
+  claim if keep_order_of(before.rails, @rails) { keep_order_of(before.rails, rails) }
 
   var shortfall: Shortfall? = none, next = 0
   for done, was in before.rails {
     invariant if shortfall is none { have_arms_of(before.rails[..done], rails) }
+    invariant if keep_order_of(before.rails, @rails) { keep_order_of(before.rails, rails) }
 
     if rails.find_where(rail => was.arms.any(arm => rail.has_arm(arm.id))) is some(standing) {
+      spec earlier = rails
       if not @put_back_arms(edit rails, standing, was) { shortfall = :arm }
+      proof arms_come_back_in_order(before, done, earlier, standing, rails[standing])
     } else if stroke.has_room_for(was.track, tracks_of(rails)) {
       rail = was.without_work()
       proof rail_can_come_back(self, rails, next, rail)
+      proof rail_comes_back_in_order(before, done, rails, next, rail)
       rails.insert(next, rail)
     } else {
       shortfall = :rail
@@ -109,10 +114,16 @@ fn Jukebox.put_back_arms(self, edit rails: List<Rail>, standing: Int, was: Rail)
     every arm in was.arms { has_arm(rails, arm.id) }
   }
 
+  claim identical(rails, (old rails).with_item_at(standing, rails[standing]))
+  claim rails[standing].has_regained((old rails)[standing], was)
+
   for index, arm in was.arms {
+    invariant identical(rails, (old rails).with_item_at(standing, rails[standing]))
+    invariant rails[standing].has_regained((old rails)[standing], was)
+
     if rails.any(rail => rail.has_arm(arm.id)) { continue }
     spec earlier = rails
-    if not rails[standing].put_back_arm(arm, was.lineup.notch_of(index)) { return false }
+    if not rails[standing].put_back_arm(was, index) { return false }
     proof arm_can_come_back(self, earlier, standing, rails[standing], arm.without_work())
   }
 
@@ -228,7 +239,9 @@ spec fn have_arms_of(former: [Rail], rails: [Rail]) -> Bool {
 }
 
 spec fn Jukebox.can_change_to(self, rails: [Rail]) -> Bool {
-  are_sound(rails, @records, @arms_made) and are_kept(@rails, rails)
+  are_sound(rails, @records, @arms_made)
+    and are_kept(@rails, rails)
+    and keep_order_of(@rails, rails)
 }
 
 // The turntable that I'm waiting to hear this record on.

@@ -144,9 +144,27 @@ proof fn arm_can_come_back(jukebox: Jukebox, rails: [Rail], at: Int, rail: Rail,
   }
 
   require every other in rails[at].arms { rail.has_arm(other.id) }
+  require rail.keeps_order_of(rails[at])
   claim jukebox.can_change_to(rails.with_item_at(at, rail))
 
   missing_hands_are_empty(jukebox, rails)
+}
+
+// An arm was only on one of the rails that the erasure found, so that's the only order it can
+// break.
+proof fn rail_comes_back_in_order(before: Jukebox, from: Int, rails: [Rail], at: Int, rail: Rail) {
+  require 0 <= from < before.rails.size and rail.is_still(before.rails[from])
+  claim if 0 <= at <= rails.size and keep_order_of(before.rails, rails) {
+    keep_order_of(before.rails, rails[..at] + [rail] + rails[at..])
+  }
+}
+
+proof fn arms_come_back_in_order(before: Jukebox, from: Int, rails: [Rail], at: Int, rail: Rail) {
+  require 0 <= from < before.rails.size and 0 <= at < rails.size
+  require rail.has_regained(rails[at], before.rails[from])
+  claim if keep_order_of(before.rails, rails) {
+    keep_order_of(before.rails, rails.with_item_at(at, rail))
+  }
 }
 
 proof fn no_arm_has_set_out_for(jukebox: Jukebox, record: Record) {
@@ -166,6 +184,8 @@ proof fn same_rails_keep_as_much(rails: [Rail], laid: [Rail], kept: [Rail], eras
   require are_still(rails, laid) and are_kept(kept, laid)
   claim are_kept(kept, rails)
   claim if have_arms_of(erased, laid) { have_arms_of(erased, rails) }
+  claim if keep_order_of(kept, laid) { keep_order_of(kept, rails) }
+  claim if keep_order_of(erased, laid) { keep_order_of(erased, rails) }
 
   prove every k, rail in laid {
     identical(rails[k].track, rail.track)
