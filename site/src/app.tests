@@ -1,6 +1,8 @@
 import shading { Rgb, Vec2 }
 import test_tabs { BrowserTab, becomes_true, css, open_tab, wait }
-import ./looking { clear_the_wall, drag_across, draw, look_at, open_page, point_to }
+import ./looking {
+  clear_the_wall, drag_across, draw, look_at, open_page, open_paused, pixel_of, point_to,
+}
 import ./picture/arms { Pose }
 import ./picture/discs { Disc }
 import ./picture/palette
@@ -542,4 +544,45 @@ test "the Undo button clears the notice about more rail, or says what's in the w
   tab.click("Undo")
   expect not can_undo(tab)
   expect tab.is_visible("A rail can't come back, as a newer one is in its way.")
+}
+
+// Finds out by adding an arm there, once any toast has gone.
+fn has_rail_at(tab: BrowserTab, pixel: (F64, F64)) -> Bool {
+  tab.press("3")
+  tab.point_at(css("canvas"), pixel.0, pixel.1)
+  expect becomes_true(6s, () => tab.count(css(".toast")) == 0)
+  tab.pointer_down()
+  tab.pointer_up()
+  wait(200ms)
+  not tab.is_visible("An arm needs a rail to stand on.")
+}
+
+test "on a phone, Erase leaves the arch to a finger that slips, and not to one that slashes" {
+  set_time_limit(180s)
+  tab = open_paused(360, 640, has_touch_screen: true)
+  (x, y) = pixel_of(tab, vec2(675, 55))
+  for (from, across, down, is_slash) in [
+    (y, 9.0, 0.0, false),
+    (y, 0.0, 23.0, false),
+    (y - 15, 0.0, 30.0, true),
+  ] {
+    tab.tap("Erase")
+    tab.finger_down(css("canvas"), x, from)
+    tab.finger_move(css("canvas"), x + across, from + down)
+    tab.finger_up()
+    expect can_undo(tab) and has_rail_at(tab, (x, y)) != is_slash
+    tab.tap("Undo")
+    expect not can_undo(tab)
+  }
+}
+
+test "zoomed right in, Erase takes the rail that a slash crosses" {
+  set_time_limit(180s)
+  tab = open_paused(1000, 680)
+  for key in List.filled(12, "+") + ["down", "down", "4"] { tab.press(key) }
+  tab.point_at(css("canvas"), 300, 380)
+  tab.pointer_down()
+  tab.point_at(css("canvas"), 300, 545)
+  tab.pointer_up()
+  expect can_undo(tab) and not has_rail_at(tab, (300, 460))
 }

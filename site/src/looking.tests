@@ -15,6 +15,20 @@ pub fn open_page() -> BrowserTab {
   tab
 }
 
+// The world is just as `World(:arches)` makes it, and hasn't been drawn.
+pub fn open_paused(width: Int, height: Int, has_touch_screen: Bool = false) -> BrowserTab {
+  tab = open_blank_tab()
+  tab.add_gpu()
+  if has_touch_screen { tab.add_touch_screen() }
+  tab.resize(width, height)
+  tab.set_frame_rate(10)
+  tab.visit("/")
+  tab.set_gpu_drawing(false)
+  tab.press("p")
+  wait(300ms)
+  tab
+}
+
 pub fn clear_the_wall(tab: BrowserTab) {
   tab.click("Start over")
   tab.click("Bare wall")

@@ -517,3 +517,40 @@ test "each arm of Arches comes back in its first order, after a second, two or a
     expect undone.jukebox.rails[rail].lineup.carriages[index] == stood
   }
 }
+
+// ## A press or a slash
+
+fn count_crews(world: World) -> List<Int> { crews(world).map(crew => crew.size) }
+
+fn pixel_over(world: World, point: Vec2) -> Vec2 {
+  (point - world.camera.view().top_left) * world.camera.scale()
+}
+
+fn erase_along(edit world: World, pixels: [Vec2]) {
+  start_stroke(edit world, :erase, pixels)
+  expect world.obey(:release) is none
+}
+
+test "on a phone, a finger that slips still takes one arm, and a short slash takes the arch" {
+  var world = World(:arches)
+  world.camera.resize(vec2(360, 286))
+  top = pixel_over(world, vec2(675, 55))
+  erase_along(edit world, [top, top + vec2(9, 0)])
+  expect count_crews(world) == [12, 9, 6]
+  after_the_press = crews(world)
+
+  _ = world.obey(:undo)
+  erase_along(edit world, [top, top + vec2(0, 23)])
+  expect crews(world) == after_the_press
+
+  _ = world.obey(:undo)
+  erase_along(edit world, [top - vec2(0, 15), top + vec2(0, 15)])
+  expect count_crews(world) == [9, 6]
+}
+
+test "zoomed right in, a slash across the inner arch takes all of it" {
+  var world = World(:arches)
+  world.camera = Camera { screen: vec2(1000, 554), center: vec2(675, 380), zoom: 8 }
+  erase_along(edit world, [vec2(300, 380), vec2(300, 545)])
+  expect count_crews(world) == [13, 9]
+}
