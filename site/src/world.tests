@@ -1,8 +1,9 @@
 import random
-import shading { vec2 }
+import shading { rgb, vec2 }
 import ./picture/machinery
 import ./report { Report }
 import ./rules/jukebox { Errand }
+import ./rules/rail { Rail }
 import ./rules/requests { Asker }
 
 // With a screen of this size, a pixel is one of the wall's units.
@@ -553,4 +554,96 @@ test "zoomed right in, a slash across the inner arch takes all of it" {
   world.camera = Camera { screen: vec2(1000, 554), center: vec2(675, 380), zoom: 8 }
   erase_along(edit world, [vec2(300, 380), vec2(300, 545)])
   expect count_crews(world) == [13, 9]
+}
+
+// The arms that have a red ring round them, and the rails that are red from end to end.
+fn shown_in_red(world: World) -> List<Int> {
+  red = machinery.sketch_of(world).shapes.filter(shape => shape.color == rgb(2, 0.06, 0.04))
+  world.jukebox.rails.flat_map(rail => {
+    is_all_red = rail.track.points[1..].all(point => red.any(shape => shape.to == point))
+    List
+      .filled_by(rail.arms.size, index => index)
+      .filter(index => {
+        is_all_red
+          or red.any(shape => shape.style == :ring and shape.from == rail.carriage_point(index))
+      })
+      .map(index => rail.arms[index].id)
+  })
+}
+
+fn least_distance(rail: Rail, path: [Vec2]) -> F32 {
+  var least = F32.max_value()
+  for k in 1..path.size {
+    steps = 1 + (path[k] - path[k - 1]).length().to_int_clamped()
+    for step in 0..=steps {
+      least =
+        min(least, rail.track.nearest(path[k - 1].mix(path[k], F32(step) / F32(steps))).distance)
+    }
+  }
+
+  least
+}
+
+type Zoom = Int where 1 <= it <= 8
+type Screen = phone | laptop | wide
+
+table size_of(screen: Screen) -> Vec2 {
+  :phone  => vec2(360, 286)
+  :laptop => vec2(1000, 554)
+  :wide   => vec2(3800, 2000)
+}
+
+test "at any zoom, a stroke that stays under 24 px from its start is a press, and any other a slash" (
+  screen: Screen,
+  zoom: Zoom,
+  seed: u16,
+  zooms_midway: Bool,
+) {
+  set_time_limit(120s)
+  var world = World { jukebox: Jukebox(:arches) }, rng = random.new(seed)
+  (before, laid) = (world, world.jukebox.rails[rng.below(3)].track)
+  spot = laid.point_at(rng.below(laid.length())) + vec2(F32(rng.below(25)), F32(rng.below(25))) - 12
+  world.camera = Camera { screen: size_of(screen), center: spot, zoom: F32(zoom) }
+
+  // It wanders round its start, as often as not by about as much as makes the difference.
+  (start, reach) = (size_of(screen) / 2, [4, 18, 24, 24, 30, 150][rng.below(6)])
+  var path: List<Vec2> = [world.camera.point_under(start)], is_slash = false
+  start_stroke(edit world, :erase, [start])
+  for _ in 0..1 + rng.below(3) {
+    if zooms_midway { world.camera.zoom = F32(1 + rng.below(8)) }
+    (across, down) = (rng.below(2 * reach + 1) - reach, rng.below(2 * reach + 1) - reach)
+    is_slash = is_slash or across * across + down * down >= 24 * 24
+    pixel = start + vec2(F32(across), F32(down))
+    path.push(world.camera.point_under(pixel))
+    _ = world.obey(:move_to(pixel))
+  }
+
+  doomed = shown_in_red(world)
+  _ = world.obey(:release)
+  left = crews(world).flat_map(crew => crew)
+  expect crews(before).flat_map(crew => crew).filter(id => not left.has(id)) == doomed
+  if is_slash {
+    // A rail is drawn 6.2 units to each side of its middle.
+    for rail in before.jukebox.rails {
+      (lost, distance) = (rail.arms.count(arm => not left.has(arm.id)), least_distance(rail, path))
+      expect lost == 0 or lost == rail.arms.size
+      expect if lost == 0 { distance > 6.2 } else { distance < 10.1 }
+    }
+  } else {
+    var pressed = World { ..before, camera: Camera { screen: size_of(screen), center: spot } }
+    erase_along(edit pressed, [start])
+    expect crews(world) == crews(pressed) and doomed.size == 1
+  }
+}
+
+test "a stroke is a slash from 24 px on, even if it comes back" (screen: Screen, zoom: Zoom) {
+  var world = World { jukebox: Jukebox(:arches) }
+  world.camera = Camera { screen: size_of(screen), center: vec2(675, 55), zoom: F32(zoom) }
+  (start, slip) = (size_of(screen) / 2, each(F32(23.9), 24))
+  erase_along(edit world, [start, start + vec2(slip, 0), start])
+  if slip < 24 {
+    expect count_crews(world) == [12, 9, 6]
+  } else {
+    expect count_crews(world) == [9, 6]
+  }
 }
