@@ -28,42 +28,59 @@ pub const brush_radius = 34
 const units_per_request = 11
 const requests_per_tap = 8
 
+// A stroke that gets this many pixels from where it began is a slash, and no longer a press.
+const slash_pixels = 24
+
+// A pixel of the canvas, and the point of the wall that's shown there.
+pub data Spot { pixel: Vec2, point: Vec2 }
+
 // With no `deck`, the brush deals its requests out among the turntables. `line` is where the
-// pointer has been since it was pressed, and `preview` has the rails that it would make.
+// pointer has been since it was pressed at `first_pixel`, and `preview` has the rails that it would
+// make.
 pub data Toolbox {
   tool: Tool = :brush,
   deck: Deck? = none,
   pointer: Vec2? = none,
   line: List<Vec2> = [],
+  first_pixel: Vec2 = Vec2.zero(),
+  is_slash: Bool = false,
   preview: List<Track> = [],
   sprinkled: Int = 0,
 }
 
 // A stroke is never finished by another tool than the one that began it.
 pub fn Toolbox.choose(edit self, tool: Tool) {
-  if tool != @tool { (@tool, @line, @preview) = (tool, [], []) }
+  if tool != @tool { @drop_stroke() }
+  @tool = tool
 }
 
-pub fn Toolbox.drop_stroke(edit self) { (@line, @preview) = ([], []) }
+pub fn Toolbox.drop_stroke(edit self) { (@line, @is_slash, @preview) = ([], false, []) }
 
-pub fn Toolbox.press(edit self, point: Vec2) { (@pointer, @line) = (point, [point]) }
+pub fn Toolbox.press(edit self, spot: Spot) {
+  @drop_stroke()
+  (@pointer, @line, @first_pixel) = (spot.point, [spot.point], spot.pixel)
+}
 
-pub fn Toolbox.move_to(edit self, point: Vec2, edit jukebox: Jukebox) {
+pub fn Toolbox.move_to(edit self, spot: Spot, edit jukebox: Jukebox) {
+  point = spot.point
   @pointer = point
   var tip = @line.last() else return
-  if (point - tip).length() < units_per_request { return }
+  if (spot.pixel - @first_pixel).length() >= slash_pixels { @is_slash = true }
+  takes_a_step = (point - tip).length() >= units_per_request
   while (point - tip).length() >= units_per_request {
     tip += (point - tip).normalize_or_zero() * units_per_request
     @line.push(tip)
     if @tool == :brush { @sprinkle(tip, edit jukebox) }
   }
 
-  if @tool == :rail { @preview = stroke.tracks_along(@line, jukebox.tracks()) }
+  // Close up, a whole slash can be shorter than one of those steps.
+  if @tool == :erase and tip != point { @line.push(point) }
+  if @tool == :rail and takes_a_step { @preview = stroke.tracks_along(@line, jukebox.tracks()) }
 }
 
 pub fn Toolbox.release(edit self, edit jukebox: Jukebox) -> Refusal? {
-  line = replace(edit @line, [])
-  @preview.clear()
+  (line, is_slash) = (copy @line, @is_slash)
+  @drop_stroke()
   point = try line.last()
   match @tool {
     :brush if line.size == 1 => {
@@ -74,14 +91,17 @@ pub fn Toolbox.release(edit self, edit jukebox: Jukebox) -> Refusal? {
       berth = berth_near(jukebox, point) else return :no_rail
       if not jukebox.add_arm(berth) { return :rail_is_full }
     }
-    :erase => erase(edit jukebox, line)
+    :erase => erase(edit jukebox, line, is_slash)
     :brush | :look => {}
   }
 
   none
 }
 
-pub fn Toolbox.cancel(edit self) { (@pointer, @line, @preview) = (none, [], []) }
+pub fn Toolbox.cancel(edit self) {
+  @pointer = none
+  @drop_stroke()
+}
 
 fn Toolbox.sprinkle(edit self, center: Vec2, edit jukebox: Jukebox) {
   @sprinkled += 1
@@ -106,8 +126,8 @@ pub fn berth_near(jukebox: Jukebox, point: Vec2) -> Berth? {
 // Arms are too quick to hit, so a press takes the nearest, and it takes a slash to lose a rail.
 pub type Target = arm(rail: Int, index: Int) | rails(List<Int>)
 
-pub fn target_of(jukebox: Jukebox, line: [Vec2]) -> Target? {
-  if line.size > 3 {
+pub fn target_of(jukebox: Jukebox, line: [Vec2], is_slash: Bool) -> Target? {
+  if is_slash {
     crossed = List.filled_by(jukebox.rails.size, rail => rail).filter(rail => {
       line.any(point => jukebox.rails[rail].track.nearest(point).distance < 10)
     })
@@ -115,14 +135,14 @@ pub fn target_of(jukebox: Jukebox, line: [Vec2]) -> Target? {
     return :rails(crossed)
   }
 
-  berth = try berth_near(jukebox, try line.last())
+  berth = try berth_near(jukebox, try line.first())
   lineup = jukebox.rails[berth.rail].lineup
   indexes = List.filled_by(lineup.carriages.size, index => index)
   :arm(berth.rail, try indexes.min_by(index => (lineup.notch_of(index) - berth.notch).abs()))
 }
 
-fn erase(edit jukebox: Jukebox, line: [Vec2]) {
-  match target_of(jukebox, line) else return {
+fn erase(edit jukebox: Jukebox, line: [Vec2], is_slash: Bool) {
+  match target_of(jukebox, line, is_slash) else return {
     :arm(rail, index) => jukebox.remove_arm(rail, index)
     :rails(crossed) => {
       for rail in crossed.reversed() { jukebox.remove_rail(rail) }

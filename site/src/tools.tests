@@ -1,9 +1,12 @@
 import shading { vec2 }
 
+// Here a pixel is one of the wall's units.
+pub fn spot_at(point: Vec2) -> Spot { Spot { pixel: point, point } }
+
 fn drag(edit machine: Jukebox, tool: Tool, from: Vec2, to: Vec2, deck: Deck? = none) -> Refusal? {
   var toolbox = Toolbox { tool, deck }
-  toolbox.press(from)
-  toolbox.move_to(to, edit machine)
+  toolbox.press(spot_at(from))
+  toolbox.move_to(spot_at(to), edit machine)
   toolbox.release(edit machine)
 }
 
@@ -37,10 +40,10 @@ test "the brush deals among the turntables in reach, if there are any, unless on
 
 test "hovering does nothing, and nor does a stroke that's canceled" (tool: Tool) {
   var machine = Jukebox(:bare), toolbox = Toolbox { tool }
-  toolbox.move_to(vec2(300, 300), edit machine)
-  toolbox.press(vec2(500, 300))
+  toolbox.move_to(spot_at(vec2(300, 300)), edit machine)
+  toolbox.press(spot_at(vec2(500, 300)))
   toolbox.cancel()
-  toolbox.move_to(vec2(900, 300), edit machine)
+  toolbox.move_to(spot_at(vec2(900, 300)), edit machine)
   expect toolbox.release(edit machine) is none
   expect machine.requests.waiting.size == 0 and machine.rails.is_empty()
 }

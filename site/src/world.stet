@@ -9,7 +9,7 @@ import ./rules/crowd { Crowd }
 import ./rules/jukebox { Erasure, Jukebox, ticks_per_second }
 import ./rules/layouts { Layout }
 import ./rules/wall { Deck, Record }
-import ./tools { Refusal, Tool, Toolbox }
+import ./tools { Refusal, Spot, Tool, Toolbox }
 
 // The world has been running for this long when it's first seen, so that it's already busy.
 const head_start = 40 * ticks_per_second
@@ -75,8 +75,8 @@ fn World.ride_with(edit self, record: Record?) {
 pub fn World.obey(edit self, command: Command) -> Refusal? {
   if command is :press(_) | :look(_) { @followed = none }
   match command {
-    :press(pixel) => @toolbox.press(@camera.point_under(pixel))
-    :move_to(pixel) => @toolbox.move_to(@camera.point_under(pixel), edit @jukebox)
+    :press(pixel) => @toolbox.press(@spot_at(pixel))
+    :move_to(pixel) => @toolbox.move_to(@spot_at(pixel), edit @jukebox)
     :release => return @release()
     :press_or_release(pixel) =>
       return @obey(if @toolbox.line.is_empty() { :press(pixel) } else { :release })
@@ -100,6 +100,8 @@ pub fn World.obey(edit self, command: Command) -> Refusal? {
 
   none
 }
+
+fn World.spot_at(self, pixel: Vec2) -> Spot { Spot { pixel, point: @camera.point_under(pixel) } }
 
 fn World.release(edit self) -> Refusal? {
   if @toolbox.tool == :look

@@ -28,11 +28,7 @@ pub fn draw(edit sketch: Sketch, toolbox: Toolbox, jukebox: Jukebox) {
         opacity: 0.7,
       )
     }
-    :erase => draw_target(
-      edit sketch,
-      jukebox,
-      if toolbox.line.is_empty() { [point] } else { toolbox.line },
-    )
+    :erase => draw_target(edit sketch, jukebox, toolbox, point)
     :look => {}
   }
 }
@@ -47,9 +43,10 @@ fn draw_planned_rails(edit sketch: Sketch, toolbox: Toolbox, point: Vec2) {
   }
 }
 
-fn draw_target(edit sketch: Sketch, jukebox: Jukebox, line: List<Vec2>) {
-  sketch.path(line, 1, warning)
-  match tools.target_of(jukebox, line) else return {
+fn draw_target(edit sketch: Sketch, jukebox: Jukebox, toolbox: Toolbox, point: Vec2) {
+  line: List<Vec2> = if toolbox.line.is_empty() { [point] } else { toolbox.line }
+  if toolbox.is_slash { sketch.path(line, 1, warning) }
+  match tools.target_of(jukebox, line, toolbox.is_slash) else return {
     :arm(rail, index) =>
       sketch.dot(:ring, jukebox.rails[rail].carriage_point(index), 24, warning, detail: 1.4)
     :rails(crossed) => {
