@@ -586,3 +586,12 @@ test "zoomed right in, Erase takes the rail that a slash crosses" {
   tab.pointer_up()
   expect can_undo(tab) and not has_rail_at(tab, (300, 460))
 }
+
+test "with Look, pressing the pink disc on top of its pile names that one" {
+  set_time_limit(180s)
+  tab = open_paused(1000, 680)
+  tab.click("Look")
+  drag_across(tab, vec2(765, 256), vec2(765, 256))
+  wait(200ms)
+  expect tab.has_text(css(".caption b"), "Neon River")
+}

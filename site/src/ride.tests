@@ -1,5 +1,7 @@
 import shading { vec2 }
+import ./rules/layouts { Layout }
 import ./rules/scheduler { Forecast, Relay, Situation }
+import ./titles
 import ./world { World }
 
 fn told(direct_ticks: Int?, relay_ticks: Int?, is_relayed: Bool) -> Text {
@@ -77,4 +79,30 @@ test "a ride is with mine from when it's been sent for until its play ends, arm 
   }
 
   expect stages.size == 3 and pick(riding.jukebox) != record
+}
+
+// ## Pressing a disc
+
+// With a screen of this size, a pixel is one of the wall's units.
+fn ready_to_look(layout: Layout) -> World {
+  var looking = World(layout)
+  looking.camera.resize(vec2(1378, 748))
+  _ = looking.obey(:choose_tool(:look))
+  looking
+}
+
+// The world runs on for `ticks` while the button is down.
+fn press_at(edit looking: World, point: Vec2, ticks: Int = 0) -> Record? {
+  _ = looking.obey(:press(point + 14))
+  for _ in 0..ticks { looking.step() }
+  _ = looking.obey(:release)
+  looking.followed
+}
+
+test "pressing the disc on top of a pile rides with that one" {
+  var looking = ready_to_look(:arches)
+  expect press_at(edit looking, vec2(765, 256)).map(titles.song) == "Neon River"
+  record = press_at(edit looking, vec2(651, 318)) else panic("there's a disc there")
+  expect titles.song(record) == "Paper Promise"
+  expect commentary(looking.jukebox, record).starts_with("Going to Mint.")
 }
