@@ -1,6 +1,10 @@
+import random
 import shading { vec2 }
+import ./picture/machinery
+import ./picture/shapes { Shape, Sketch }
 import ./rules/layouts { Layout }
 import ./rules/scheduler { Forecast, Relay, Situation }
+import ./rules/wall { Deck }
 import ./titles
 import ./world { World }
 
@@ -105,4 +109,69 @@ test "pressing the disc on top of a pile rides with that one" {
   record = press_at(edit looking, vec2(651, 318)) else panic("there's a disc there")
   expect titles.song(record) == "Paper Promise"
   expect commentary(looking.jukebox, record).starts_with("Going to Mint.")
+}
+
+fn vinyl_in(sketch: Sketch) -> List<Shape> { sketch.shapes.filter(shape => shape.style == :vinyl) }
+
+// This goes by the picture alone, where later shapes cover earlier ones.
+fn disc_seen_at(point: Vec2, drawn: [Shape]) -> Shape? {
+  var top: Shape? = none, nearest: Shape? = none
+  for shape in drawn {
+    distance = (shape.from - point).length()
+    if distance <= shape.radius { top = shape }
+    if distance < 40 and drawn.all(other => (other.from - point).length() >= distance) {
+      nearest = shape
+    }
+  }
+
+  top else nearest
+}
+
+test "a press rides with the disc that's seen there, or else the nearest, and rings that one" (
+  seed: u16,
+) {
+  set_time_limit(240s)
+  var looking = ready_to_look([Layout.arches, :serpent, :sunburst][seed % 3])
+  var rng = random.new(seed)
+  for _ in 0..12 {
+    for _ in 0..3 {
+      (x, y) = rng.float32_pair()
+      record = Record.under(vec2(x, y) * wall.size) else continue
+      looking.jukebox.request(record, Deck.all[rng.below(5)], :viewer)
+    }
+
+    for _ in 0..10 * ticks_per_second { looking.step() }
+    drawn = vinyl_in(machinery.sketch_of(looking))
+    for shape in drawn {
+      for spread in [F32(0), 30, 100] {
+        (x, y) = rng.float32_pair()
+        point = shape.from + (vec2(x, y) - 0.5) * spread
+        ridden = press_at(edit looking, point).map(record => {
+          var alone = Sketch {}
+          looking.discs.out[record].draw(edit alone)
+          vinyl_in(alone)[0]
+        })
+
+        expect ridden == disc_seen_at(looking.camera.point_under(point + 14), drawn)
+      }
+    }
+
+    if press_at(edit looking, drawn[rng.below(drawn.size)].from) is some(record) {
+      rings = machinery.sketch_of(looking).shapes.filter(shape => shape.style == :ring)
+      expect rings.any(ring => ring.radius == 19 and ring.from == looking.discs.out[record].at)
+    }
+  }
+}
+
+test "it's the disc that was pressed, though it moves on before the button is let go" (ticks: u8) {
+  set_time_limit(120s)
+  var looking = ready_to_look(:arches)
+  for _ in 0..ticks { looking.step() }
+  for _, disc in looking.discs.out {
+    if disc.place is not :hand(_) { continue }
+    var paused = copy looking, running = copy looking
+    pressed = press_at(edit paused, disc.at) else panic("there's a disc there")
+    ridden = press_at(edit running, disc.at, ticks: 15)
+    expect ridden == if running.discs.out.has(pressed) { some(pressed) } else { none }
+  }
 }
