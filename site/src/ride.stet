@@ -1,5 +1,4 @@
 // Riding along with one record, and telling what the scheduler makes of it at each hand.
-import shading { Vec2 }
 import ./rules/collection { Place }
 import ./rules/jukebox { Jukebox, ticks_per_second }
 import ./rules/scheduler { Decision }
@@ -20,12 +19,6 @@ table progress(place: Place) -> Int {
   :slot                    => 0
   :hand(_) or :ledge(_, _) => 1
   :turntable(_, _)         => 2
-}
-
-pub fn disc_near(machine: Jukebox, point: Vec2) -> Record? {
-  nearby =
-    machine.records.away.keys().filter(record => (machine.point_of(record) - point).length() < 40)
-  nearby.min_by(record => (machine.point_of(record) - point).length().to_int_clamped())
 }
 
 pub fn commentary(machine: Jukebox, record: Record) -> Text {

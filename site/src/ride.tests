@@ -1,5 +1,5 @@
 import random
-import shading { vec2 }
+import shading { Vec2, vec2 }
 import ./picture/machinery
 import ./picture/shapes { Shape, Sketch }
 import ./rules/layouts { Layout }
@@ -57,6 +57,9 @@ test "looking at a disc starts a ride, and looking at the wall ends it" {
   riding.camera.resize(vec2(1378, 748))
   while riding.jukebox.first_in(:turntable(:mint, :platter)) is none { riding.step() }
   record = riding.jukebox.first_in(:turntable(:mint, :platter)) else panic("mint is playing")
+
+  // By then it has slid from the rack to the platter.
+  for _ in 0..ticks_per_second { riding.step() }
   for command in [
     world.Command.choose_tool(:look),
     :press(riding.jukebox.point_of(record) + 14),

@@ -33,6 +33,8 @@ pub type Command =
 // `discs` is how they looked at the time, so that they can be put back while the world is paused.
 pub data Undo { erasure: Erasure, discs: Discs }
 
+// `pointed_at` is the disc that was under the pointer when that last pressed or moved. One in a
+// hand can be far away by the time that it's let go.
 pub data World {
   jukebox: Jukebox,
   crowd: Crowd = Crowd(3),
@@ -40,6 +42,7 @@ pub data World {
   traces: Traces = Traces(),
   toolbox: Toolbox = Toolbox {},
   undo: Undo? = none,
+  pointed_at: Record? = none,
   followed: Record? = none,
   camera: Camera = Camera {},
 }
@@ -74,6 +77,10 @@ fn World.ride_with(edit self, record: Record?) {
 
 pub fn World.obey(edit self, command: Command) -> Refusal? {
   if command is :press(_) | :look(_) { @followed = none }
+  if command is :press(pixel) | :move_to(pixel) {
+    @pointed_at = @discs.record_at(@camera.point_under(pixel))
+  }
+
   match command {
     :press(pixel) => @toolbox.press(@spot_at(pixel))
     :move_to(pixel) => @toolbox.move_to(@spot_at(pixel), edit @jukebox)
@@ -105,8 +112,9 @@ fn World.spot_at(self, pixel: Vec2) -> Spot { Spot { pixel, point: @camera.point
 
 fn World.release(edit self) -> Refusal? {
   if @toolbox.tool == :look
-      and @toolbox.line.last() is some(point)
-      and ride.disc_near(@jukebox, point) is some(record) {
+      and not @toolbox.line.is_empty()
+      and @pointed_at is some(record)
+      and @discs.out.has(record) {
     @ride_with(record)
   }
 

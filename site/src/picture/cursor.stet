@@ -3,6 +3,7 @@ import shading { Vec2, rgb, white }
 import ../rules/jukebox { Jukebox }
 import ../rules/wall { Record }
 import ../tools { Toolbox }
+import ./discs { Discs }
 import ./palette { ink }
 import ./shapes { Sketch }
 import ../rules/routes
@@ -56,8 +57,8 @@ fn draw_target(edit sketch: Sketch, jukebox: Jukebox, toolbox: Toolbox, point: V
 }
 
 // A dotted line leads from a disc in hand to where it will be put down.
-pub fn draw_followed(edit sketch: Sketch, jukebox: Jukebox, record: Record) {
-  at = jukebox.point_of(record)
+pub fn draw_followed(edit sketch: Sketch, jukebox: Jukebox, discs: Discs, record: Record) {
+  at = discs.out.get(record)?.at else record.slot_center()
   sketch.dot(:ring, at, 19, white, detail: 0.4)
   job = jukebox.job_for(record) else return
   if job.carry is none { return }

@@ -11,6 +11,7 @@ import ./shapes { Sketch }
 const carried_radius = 11.5
 pub const platter_radius = 35
 const trail_length = 22
+const near_enough = 40
 
 // A record that has been played has its light put out for the trip home.
 const played_brightness = 0.42
@@ -31,6 +32,23 @@ pub data Disc {
 pub type Discs { pub readonly out: Map<Record, Disc> = Map() }
 
 pub fn Discs.new() -> Discs { Discs {} }
+
+// The order that they're drawn in. Mine lie on top of any pile.
+pub fn Discs.bottom_first(self) -> List<Record> {
+  @out.keys().sorted_by(record => @out[record].is_mine)
+}
+
+// The disc that's seen at this point, or else the nearest, if any is near.
+pub fn Discs.record_at(self, point: Vec2) -> Record? {
+  var nearest: Record? = none, least: F32 = near_enough
+  for record in @bottom_first().reversed() {
+    distance = (@out[record].at - point).length()
+    if distance <= @out[record].radius { return record }
+    if distance < least { (nearest, least) = (record, distance) }
+  }
+
+  nearest
+}
 
 pub fn Discs.forget_shelved(edit self, jukebox: Jukebox) {
   @out.retain((record, _) => jukebox.records.away.has(record))

@@ -26,8 +26,8 @@ pub fn sketch_of(world: World) -> Sketch {
   for pose in poses { pose.draw_carriage(edit sketch) }
   for _, disc in world.discs.out { disc.draw_trail(edit sketch) }
 
-  // Mine lie on top of any pile, and no limb hides their marks.
-  discs = world.discs.out.values().sorted_by(disc => disc.is_mine)
+  // No limb hides the marks of mine.
+  discs = world.discs.bottom_first().map(record => world.discs.out[record])
   for disc in discs { disc.draw(edit sketch) }
   for deck in Deck.all { turntables.draw_tonearm(edit sketch, jukebox, deck) }
   for pose in poses { pose.draw_limb(edit sketch) }
@@ -35,7 +35,7 @@ pub fn sketch_of(world: World) -> Sketch {
     if disc.is_mine { sketch.mark(disc.at, disc.mark_radius()) }
   }
 
-  if world.followed is some(record) { cursor.draw_followed(edit sketch, jukebox, record) }
+  if world.followed is some(record) { cursor.draw_followed(edit sketch, jukebox, world.discs, record) }
   cursor.draw(edit sketch, world.toolbox, jukebox)
   sketch
 }
