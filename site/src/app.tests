@@ -595,3 +595,33 @@ test "with Look, pressing the pink disc on top of its pile names that one" {
   wait(200ms)
   expect tab.has_text(css(".caption b"), "Neon River")
 }
+
+// ## Toasts
+
+fn tap_the_wall(tab: BrowserTab) {
+  tab.finger_down(css("canvas"), 20, 10)
+  tab.finger_up()
+  wait(200ms)
+}
+
+fn expect_toasts_clear_of_controls(tab: BrowserTab, width: Int, height: Int) {
+  controls = tab.bounding_boxes(css("header button, footer :is(button, input, label)"))
+  for toast in tab.bounding_boxes(css(".toast")) {
+    expect toast.x >= 0 and toast.x + toast.width <= F64(width)
+    expect toast.y >= 0 and toast.y + toast.height <= F64(height)
+    expect not controls.any(control => control.overlaps(toast))
+  }
+}
+
+test "on a phone, the toast that asks for a rail leaves the Rail button free" {
+  set_time_limit(180s)
+  (width, height) = each((360, 640), (390, 844), (412, 915), (844, 390))
+  tab = open_paused(width, height, has_touch_screen: true)
+  clear_the_wall(tab)
+  tab.tap("Arm")
+  tap_the_wall(tab)
+  expect tab.is_visible("An arm needs a rail to stand on.")
+  expect_toasts_clear_of_controls(tab, width, height)
+  tab.tap("Rail")
+  expect tab.attribute("Rail", "aria-pressed") == "true" and tab.count(css(".toast")) == 1
+}
