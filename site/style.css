@@ -4,7 +4,7 @@
 html, body { margin: 0; height: 100%; overflow: hidden; background: #0f0b14; }
 main { background: none; display: flex; flex-direction: column; height: 100dvh; }
 
-.stage { position: relative; flex: 1; min-height: 0; }
+.stage { position: relative; flex: 1; min-height: 0; anchor-name: --stage; }
 .stage canvas { position: absolute; inset: 0; width: 100%; height: 100%; touch-action: none; }
 .stage .alert { position: absolute; top: 40%; left: 50%; translate: -50%; }
 .stage canvas { cursor: crosshair; }
@@ -13,7 +13,17 @@ main { background: none; display: flex; flex-direction: column; height: 100dvh; 
 footer { padding: 4px 16px 10px; justify-content: center; --gap: 8px; }
 footer .hint { flex: 1 1 12rem; margin: 0 8px; font-size: 0.85rem; line-height: 1.2; }
 footer [aria-pressed="true"] { color: #1a1206; background: #e8b560; }
-.toasts { --toasts-inset: auto 1rem 4.5rem auto; }
+
+/* The list of toasts is laid over the wall, and nothing in it can get out onto the controls. */
+.toasts { position-anchor: --stage; --toasts-inset: anchor(top) 0 anchor(bottom) 0; width: auto; height: auto; margin: auto 0 0; padding: 0 1rem 0.5rem; display: flex; flex-direction: column; justify-content: end; align-items: end; overflow: clip; container-type: size; pointer-events: none; }
+.toast { flex: none; width: min(21rem, 100%); pointer-events: auto; }
+:root:has([role="menu"]) .toasts { visibility: hidden; }
+
+/* A low wall only has room for the newest, on one line. */
+@container (max-height: 15rem) {
+  .toast { width: auto; }
+  .toast:not(:first-child) { display: none; }
+}
 
 header { display: flex; flex-wrap: wrap; align-items: center; gap: 6px 20px; padding: 10px 16px 4px; }
 header hgroup { flex: 0 1 26rem; min-width: 0; gap: 0; }
@@ -59,5 +69,4 @@ h1 { margin: 0; font: italic 600 1.3rem/1.2 Georgia, serif; color: #f3cd8a; text
   footer .hint { min-height: 2lh; }
   footer .segmented svg { display: none; }
   .stage .notice { width: 90%; }
-  .toasts { --toasts-inset: auto 1rem 11rem auto; }
 }
