@@ -438,6 +438,9 @@ test "every tool can be used with the keys alone" {
         steer(tab, "left", 12)
         steer(tab, "down", 10)
         expect becomes_true(20s, () => not tab.is_visible("Mint is silent"))
+
+        // The disc has to slide from the rack to the platter before it can be pressed there.
+        wait(500ms)
         tab.press("space")
         wait(200ms)
         expect tab.has_text(css(".caption"), "It's playing on Mint.")
