@@ -677,3 +677,39 @@ test "no toast lies over the menu, and the wall round one can still be pressed" 
   wait(200ms)
   expect counter(tab, "mine") > 0
 }
+
+// ## Whose stroke it is
+
+// The crosshair goes from the middle of the wall to just across the inner arch.
+fn drag_down_by_keys(tool: Tool, nudges_mouse: Bool) -> BrowserTab {
+  tab = open_paused(1000, 680)
+  point_to(tab, vec2(675, 20))
+  tab_to_the_wall(tab)
+  tab.press("{Int(tool) + 1}")
+  tab.press("enter")
+  steer(tab, "down", 5)
+  if nudges_mouse { point_to(tab, vec2(677, 20)) }
+  tab.press("enter")
+  wait(200ms)
+  tab
+}
+
+test "a nudge of the mouse doesn't carry a slash by the keys across the other arches" {
+  set_time_limit(180s)
+  tab = drag_down_by_keys(:erase, true)
+  expect [F32(410), 230, 55].map(y => has_rail_at(tab, pixel_of(tab, vec2(675, y))))
+    == [false, true, true]
+}
+
+test "nor does it change what the keys request or draw" {
+  set_time_limit(180s)
+  tool = each(Tool.brush, :rail)
+  [calm, nudged] = [false, true].map(nudges_mouse => {
+    tab = drag_down_by_keys(tool, nudges_mouse)
+    seen = tab.texts(css(".counters span, .toast"))
+    tab.close()
+    seen
+  }) else panic("there are two")
+
+  expect nudged == calm
+}
