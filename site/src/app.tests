@@ -140,7 +140,7 @@ test "mine can be told from the crowd's in a hand, on a ledge, in the rack and o
   tab.click(css(".deck-amber"))
   drag_across(tab, from, to)
   twin.toolbox.deck = :amber
-  twin.toolbox.press(tools.spot_at(from))
+  twin.toolbox.press(:crosshair, tools.spot_at(from))
   twin.toolbox.move_to(tools.spot_at(to), edit twin.jukebox)
   [record] = twin.jukebox.requests.waiting.keys().filter(wanted => twin.jukebox.is_mine(wanted))
     else panic("so short a stroke makes one request")

@@ -66,14 +66,14 @@ pub fn press(event: PointerEvent) {
     send(:cancel)
   } else {
     @is_panning = @tool == :look
-    send(:press(pixel_of(event)))
+    send(:press(:pointer(event.id), pixel_of(event)))
   }
 }
 
 pub fn move(event: PointerEvent) {
   motion = @pointers.move(event)
   if not @is_panning {
-    send(:move_to(pixel_of(event)))
+    send(:move_to(:pointer(event.id), pixel_of(event)))
   } else if motion is some(pan) {
     send(:cancel)
     send(:look(pan))
@@ -83,15 +83,15 @@ pub fn move(event: PointerEvent) {
 pub fn lift(event: PointerEvent) {
   @pointers.lift(event)
   if @pointers.count() == 0 { @is_panning = false }
-  send(:release)
+  send(:release(:pointer(event.id)))
 }
 
 pub fn cancel(event: PointerEvent) {
   @pointers.cancel(event)
-  send(:cancel)
+  send(:leave(:pointer(event.id)))
 }
 
 // A press on the wall takes the focus from the crosshair too, and that stroke has only just begun.
 pub fn leave_crosshair() {
-  if @pointers.count() == 0 { send(:cancel) }
+  if @pointers.count() == 0 { send(:leave(:crosshair)) }
 }

@@ -24,16 +24,16 @@ pub view Crosshair(canvas: HTMLCanvasElement) {
     size = vec2(F32(canvas.client_width), F32(canvas.client_height))
     match event.key {
       " " => if not event.repeat {
-        controls.send(:press(@aim * size))
-        controls.send(:release)
+        controls.send(:press(:crosshair, @aim * size))
+        controls.send(:release(:crosshair))
       }
-      "Enter" => if not event.repeat { controls.send(:press_or_release(@aim * size)) }
+      "Enter" => if not event.repeat { controls.send(:press_or_release(:crosshair, @aim * size)) }
       "Escape" => controls.send(:cancel)
       else => {
         if not event.shift { return }
         step = (direction_of(event.key) else return) * pixels_per_step
         @aim = (@aim + step / size).max(Vec2.zero()).min(vec2(1, 1))
-        controls.send(:move_to(@aim * size))
+        controls.send(:move_to(:crosshair, @aim * size))
       }
     }
 

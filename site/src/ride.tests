@@ -6,7 +6,7 @@ import ./rules/layouts { Layout }
 import ./rules/scheduler { Forecast, Relay, Situation }
 import ./rules/wall { Deck }
 import ./titles
-import ./world { World }
+import ./world { World, mouse }
 
 fn told(direct_ticks: Int?, relay_ticks: Int?, is_relayed: Bool) -> Text {
   relay = relay_ticks.map(ticks => Relay { ledge: 0, next_arm: 1, ticks })
@@ -62,14 +62,14 @@ test "looking at a disc starts a ride, and looking at the wall ends it" {
   for _ in 0..ticks_per_second { riding.step() }
   for command in [
     world.Command.choose_tool(:look),
-    :press(riding.jukebox.point_of(record) + 14),
-    :release,
+    :press(mouse, riding.jukebox.point_of(record) + 14),
+    :release(mouse),
   ] {
     _ = riding.obey(command)
   }
 
   expect riding.followed == record
-  _ = riding.obey(:press(vec2(20, 730)))
+  _ = riding.obey(:press(mouse, vec2(20, 730)))
   expect riding.followed is none
 }
 
@@ -100,9 +100,9 @@ fn ready_to_look(layout: Layout) -> World {
 
 // The world runs on for `ticks` while the button is down.
 fn press_at(edit looking: World, point: Vec2, ticks: Int = 0) -> Record? {
-  _ = looking.obey(:press(point + 14))
+  _ = looking.obey(:press(mouse, point + 14))
   for _ in 0..ticks { looking.step() }
-  _ = looking.obey(:release)
+  _ = looking.obey(:release(mouse))
   looking.followed
 }
 

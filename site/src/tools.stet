@@ -31,17 +31,21 @@ const requests_per_tap = 8
 // A stroke that gets this many pixels from where it began is a slash, and no longer a press.
 const slash_pixels = 24
 
+// What a stroke is made with. The browser gives the mouse, and each finger, a number of its own.
+pub type Source = crosshair | pointer(id: Int)
+
 // A pixel of the canvas, and the point of the wall that's shown there.
 pub data Spot { pixel: Vec2, point: Vec2 }
 
-// With no `deck`, the brush deals its requests out among the turntables. `line` is where the
-// pointer has been since it was pressed at `first_pixel`, and `preview` has the rails that it would
-// make.
+// With no `deck`, the brush deals its requests out among the turntables. `line` is where
+// `source` has been since it was pressed at `first_pixel`, and `preview` has the rails that it
+// would make.
 pub data Toolbox {
   tool: Tool = :brush,
   deck: Deck? = none,
   pointer: Vec2? = none,
   line: List<Vec2> = [],
+  source: Source = :crosshair,
   first_pixel: Vec2 = Vec2.zero(),
   is_slash: Bool = false,
   preview: List<Track> = [],
@@ -56,9 +60,9 @@ pub fn Toolbox.choose(edit self, tool: Tool) {
 
 pub fn Toolbox.drop_stroke(edit self) { (@line, @is_slash, @preview) = ([], false, []) }
 
-pub fn Toolbox.press(edit self, spot: Spot) {
+pub fn Toolbox.press(edit self, source: Source, spot: Spot) {
   @drop_stroke()
-  (@pointer, @line, @first_pixel) = (spot.point, [spot.point], spot.pixel)
+  (@pointer, @line, @source, @first_pixel) = (spot.point, [spot.point], source, spot.pixel)
 }
 
 pub fn Toolbox.move_to(edit self, spot: Spot, edit jukebox: Jukebox) {

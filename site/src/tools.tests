@@ -5,7 +5,7 @@ pub fn spot_at(point: Vec2) -> Spot { Spot { pixel: point, point } }
 
 fn drag(edit machine: Jukebox, tool: Tool, from: Vec2, to: Vec2, deck: Deck? = none) -> Refusal? {
   var toolbox = Toolbox { tool, deck }
-  toolbox.press(spot_at(from))
+  toolbox.press(:crosshair, spot_at(from))
   toolbox.move_to(spot_at(to), edit machine)
   toolbox.release(edit machine)
 }
@@ -41,7 +41,7 @@ test "the brush deals among the turntables in reach, if there are any, unless on
 test "hovering does nothing, and nor does a stroke that's canceled" (tool: Tool) {
   var machine = Jukebox(:bare), toolbox = Toolbox { tool }
   toolbox.move_to(spot_at(vec2(300, 300)), edit machine)
-  toolbox.press(spot_at(vec2(500, 300)))
+  toolbox.press(:crosshair, spot_at(vec2(500, 300)))
   toolbox.cancel()
   toolbox.move_to(spot_at(vec2(900, 300)), edit machine)
   expect toolbox.release(edit machine) is none

@@ -9,17 +9,18 @@ import ./rules/crowd { Crowd }
 import ./rules/jukebox { Erasure, Jukebox, ticks_per_second }
 import ./rules/layouts { Layout }
 import ./rules/wall { Deck, Record }
-import ./tools { Refusal, Spot, Tool, Toolbox }
+import ./tools { Refusal, Source, Spot, Tool, Toolbox }
 
 // The world has been running for this long when it's first seen, so that it's already busy.
 const head_start = 40 * ticks_per_second
 
 // Points are in CSS pixels from the canvas's top left corner.
 pub type Command =
-  | press(Vec2)
-  | move_to(Vec2)
-  | release
-  | press_or_release(Vec2)
+  | press(Source, Vec2)
+  | move_to(Source, Vec2)
+  | release(Source)
+  | press_or_release(Source, Vec2)
+  | leave(Source)
   | cancel
   | look(Motion)
   | choose_tool(Tool)
@@ -76,18 +77,18 @@ fn World.ride_with(edit self, record: Record?) {
 }
 
 pub fn World.obey(edit self, command: Command) -> Refusal? {
-  if command is :press(_) | :look(_) { @followed = none }
-  if command is :press(pixel) | :move_to(pixel) {
+  if command is :press(_, _) | :look(_) { @followed = none }
+  if command is :press(_, pixel) | :move_to(_, pixel) {
     @pointed_at = @discs.record_at(@camera.point_under(pixel))
   }
 
   match command {
-    :press(pixel) => @toolbox.press(@spot_at(pixel))
-    :move_to(pixel) => @toolbox.move_to(@spot_at(pixel), edit @jukebox)
-    :release => return @release()
-    :press_or_release(pixel) =>
-      return @obey(if @toolbox.line.is_empty() { :press(pixel) } else { :release })
-    :cancel => @toolbox.cancel()
+    :press(source, pixel) => @toolbox.press(source, @spot_at(pixel))
+    :move_to(_, pixel) => @toolbox.move_to(@spot_at(pixel), edit @jukebox)
+    :release(_) => return @release()
+    :press_or_release(source, pixel) =>
+      return @obey(if @toolbox.line.is_empty() { :press(source, pixel) } else { :release(source) })
+    :leave(_) | :cancel => @toolbox.cancel()
     :look(motion) => @camera.follow(motion)
     :choose_tool(tool) => @toolbox.choose(tool)
     :choose_deck(deck) => @toolbox.deck = deck

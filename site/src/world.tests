@@ -6,19 +6,21 @@ import ./rules/jukebox { Errand }
 import ./rules/rail { Rail }
 import ./rules/requests { Asker }
 
+pub const mouse = Source.pointer(1)
+
 // With a screen of this size, a pixel is one of the wall's units.
 const whole_wall = vec2(1378, 748)
 
 fn start_stroke(edit world: World, tool: Tool, pixels: [Vec2]) {
   _ = world.obey(:choose_tool(tool))
-  _ = world.obey(:press(pixels[0]))
-  for pixel in pixels { _ = world.obey(:move_to(pixel)) }
+  _ = world.obey(:press(mouse, pixels[0]))
+  for pixel in pixels { _ = world.obey(:move_to(mouse, pixel)) }
 }
 
 fn slash_the_outer_arches(edit world: World) {
   world.camera.resize(whole_wall)
   start_stroke(edit world, :erase, [vec2(689, 34), vec2(689, 314)])
-  expect world.obey(:release) is none and world.jukebox.rails.size == 1
+  expect world.obey(:release(mouse)) is none and world.jukebox.rails.size == 1
 }
 
 fn expect_a_disc_for_each_record_that_is_out(world: World) {
@@ -65,7 +67,7 @@ test "choosing Erase in the middle of a brush stroke erases nothing" {
   world.camera.resize(whole_wall)
   start_stroke(edit world, :brush, [vec2(689, 34), vec2(689, 500)])
   _ = world.obey(:choose_tool(:erase))
-  _ = world.obey(:release)
+  _ = world.obey(:release(mouse))
   expect world.jukebox.rails.size == 3
 }
 
@@ -91,7 +93,7 @@ test "only a stroke that began with the right tool, on this wall, changes its ra
       }
       :release => {
         (tool, (rails, arms)) = (began_with.take(), count_rails_and_arms(world))
-        _ = world.obey(:release)
+        _ = world.obey(:release(mouse))
         (rails_after, arms_after) = count_rails_and_arms(world)
         if rails_after > rails { expect tool == :rail }
         if rails_after == rails and arms_after > arms { expect tool == :arm }
@@ -126,7 +128,7 @@ test "whatever the viewer does with the tools, the page can show it" (
     start_stroke(edit world, stroke.tool, pixels)
     if stroke.starts_ride { _ = world.obey(:toggle_ride) }
     _ = machinery.sketch_of(world)
-    _ = world.obey(:release)
+    _ = world.obey(:release(mouse))
     for _ in 0..stroke.ticks { world.step() }
 
     world.move_camera(0.1)
@@ -174,7 +176,7 @@ fn erase_a_holder(edit world: World, is_wanted: fn(Errand) -> Bool) -> Record? {
       if not is_wanted(world.jukebox.errands[record]) { continue }
       world.camera.resize(whole_wall)
       start_stroke(edit world, :erase, [rail.carriage_point(index) + 14])
-      _ = world.obey(:release)
+      _ = world.obey(:release(mouse))
       return record
     }
   }
@@ -252,7 +254,7 @@ test "with the crowd off, what it sent for is played, but what's sent back is fo
 fn use_tool(edit world: World, tool: Tool, line: [Vec2]) {
   world.camera.resize(whole_wall)
   start_stroke(edit world, tool, line.map(point => point + 14))
-  expect world.obey(:release) is none
+  expect world.obey(:release(mouse)) is none
 }
 
 fn with_the_long_rail() -> World {
@@ -405,8 +407,8 @@ test "Undo drops a stroke that's under way, unless there's nothing to undo" (too
   start_stroke(edit world, tool, [vec2(300, 400), vec2(700, 230)])
   expect world.obey(:undo) is none and world.toolbox.preview.is_empty()
   undone = world.jukebox
-  _ = world.obey(:move_to(vec2(700, 100)))
-  expect world.obey(:release) is none and world.jukebox == undone
+  _ = world.obey(:move_to(mouse, vec2(700, 100)))
+  expect world.obey(:release(mouse)) is none and world.jukebox == undone
 }
 
 test "Undo says what it couldn't put back, and is used up" {
@@ -529,7 +531,7 @@ fn pixel_over(world: World, point: Vec2) -> Vec2 {
 
 fn erase_along(edit world: World, pixels: [Vec2]) {
   start_stroke(edit world, :erase, pixels)
-  expect world.obey(:release) is none
+  expect world.obey(:release(mouse)) is none
 }
 
 test "on a phone, a finger that slips still takes one arm, and a short slash takes the arch" {
@@ -615,11 +617,11 @@ test "at any zoom, a stroke that stays under 24 px from its start is a press, an
     is_slash = is_slash or across * across + down * down >= 24 * 24
     pixel = start + vec2(F32(across), F32(down))
     path.push(world.camera.point_under(pixel))
-    _ = world.obey(:move_to(pixel))
+    _ = world.obey(:move_to(mouse, pixel))
   }
 
   doomed = shown_in_red(world)
-  _ = world.obey(:release)
+  _ = world.obey(:release(mouse))
   left = crews(world).flat_map(crew => crew)
   expect crews(before).flat_map(crew => crew).filter(id => not left.has(id)) == doomed
   if is_slash {
