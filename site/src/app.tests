@@ -713,3 +713,37 @@ test "nor does it change what the keys request or draw" {
 
   expect nudged == calm
 }
+
+// Each stroke is 140 pixels long. On the way, whatever else there is to point with wanders about.
+test "a stroke by the keys, a finger or the mouse isn't steered or dropped by the others" {
+  set_time_limit(240s)
+  tab = open_paused(1000, 680)
+  clear_the_wall(tab)
+  tab.press("1")
+  (canvas, maker) = (css("canvas"), each("keys", "finger", "mouse"))
+  tab.point_at(canvas, 500, 200)
+  match maker {
+    "keys" => tab.press_in(css(".crosshair"), "enter")
+    "finger" => tab.finger_down(canvas, 500, 300)
+    else => tab.pointer_down()
+  }
+
+  if maker != "mouse" {
+    tab.point_at(canvas, 100, 100)
+    tab.hover(css("h1"))
+  }
+
+  if maker != "keys" {
+    tab.press_in(css(".crosshair"), "shift+up")
+    tab.press("tab")
+  }
+
+  match maker {
+    "keys" => steer(tab, "right", 14)
+    "finger" => tab.finger_move(canvas, 640, 300)
+    else => tab.point_at(canvas, 640, 200)
+  }
+
+  wait(200ms)
+  expect counter(tab, "mine") == 17
+}

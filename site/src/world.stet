@@ -77,6 +77,18 @@ fn World.ride_with(edit self, record: Record?) {
 }
 
 pub fn World.obey(edit self, command: Command) -> Refusal? {
+  // While a stroke is under way, nothing but what began it can steer it, end it or drop it.
+  spec before = old @toolbox
+  claim if command is :move_to(source, _) | :release(source) | :leave(source) {
+    before.line.is_empty() or before.source == source or identical(self, old self)
+  }
+
+  // Anything that's pressed takes over, and the stroke that it replaces does no more.
+  claim if command is :press(source, _) | :press_or_release(source, _)
+      and (command is :press(_, _) or before.line.is_empty() or before.source != source) {
+    @toolbox.source == source and @toolbox.line.size == 1 and identical(@jukebox, old @jukebox)
+  }
+
   if command is :press(_, _) | :look(_) { @followed = none }
   if command is :press(_, pixel) | :move_to(_, pixel) {
     @pointed_at = @discs.record_at(@camera.point_under(pixel))

@@ -649,3 +649,42 @@ test "a stroke is a slash from 24 px on, even if it comes back" (screen: Screen,
     expect count_crews(world) == [9, 6]
   }
 }
+
+// ## Whose stroke it is
+
+type Maker = Int where 0 <= it < 3
+type Stray = moves(u8, u8) | lifts | leaves
+type Strays = List<(Stray, Bool)> where it.size <= 4
+
+test "with any tool, a stroke does the same whatever the pointers that aren't pressed do" (
+  tool: Tool,
+  maker: Maker,
+  strays: Strays,
+) {
+  set_time_limit(120s)
+  sources = [Source.crosshair, mouse, :pointer(2)]
+  var calm = World { jukebox: Jukebox(:arches) }
+  calm.camera.resize(whole_wall)
+  for command in [Command.choose_tool(tool), :press(sources[maker], vec2(400, 340))] {
+    _ = calm.obey(command)
+  }
+
+  var jostled = copy calm
+  for command in [
+    Command.move_to(sources[maker], vec2(689, 340)),
+    :move_to(sources[maker], vec2(689, 430)),
+    :release(sources[maker]),
+  ] {
+    for (stray, is_next) in strays {
+      other = sources[(maker + 1 + Int(is_next)) % 3]
+      _ = jostled.obey(match stray {
+        :moves(x, y) => :move_to(other, vec2(F32(x) * 5, F32(y) * 3))
+        :lifts => :release(other)
+        :leaves => :leave(other)
+      })
+    }
+
+    expect jostled.obey(command) == calm.obey(command)
+    expect jostled.toolbox == calm.toolbox and jostled.jukebox == calm.jukebox
+  }
+}
