@@ -90,8 +90,3 @@ pub fn cancel(event: PointerEvent) {
   @pointers.cancel(event)
   send(:leave(:pointer(event.id)))
 }
-
-// A press on the wall takes the focus from the crosshair too, and that stroke has only just begun.
-pub fn leave_crosshair() {
-  if @pointers.count() == 0 { send(:leave(:crosshair)) }
-}

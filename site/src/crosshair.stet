@@ -47,7 +47,7 @@ pub view Crosshair(canvas: HTMLCanvasElement) {
     tabindex="0"
     aria-label="The wall. {instructions}"
     on.keydown={press_key(event)}
-    on.blur={controls.leave_crosshair()}
+    on.blur={controls.send(:leave(:crosshair))}
   >
     <span style.left="{@aim.x * 100}%" style.top="{@aim.y * 100}%"></span>
     <p class="notice">{instructions}</p>

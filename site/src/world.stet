@@ -89,6 +89,12 @@ pub fn World.obey(edit self, command: Command) -> Refusal? {
     @toolbox.source == source and @toolbox.line.size == 1 and identical(@jukebox, old @jukebox)
   }
 
+  if command is :move_to(source, _) | :release(source) | :leave(source)
+      and @toolbox.pressed() is some(maker)
+      and maker != source {
+    return none
+  }
+
   if command is :press(_, _) | :look(_) { @followed = none }
   if command is :press(_, pixel) | :move_to(_, pixel) {
     @pointed_at = @discs.record_at(@camera.point_under(pixel))
@@ -98,8 +104,9 @@ pub fn World.obey(edit self, command: Command) -> Refusal? {
     :press(source, pixel) => @toolbox.press(source, @spot_at(pixel))
     :move_to(_, pixel) => @toolbox.move_to(@spot_at(pixel), edit @jukebox)
     :release(_) => return @release()
-    :press_or_release(source, pixel) =>
-      return @obey(if @toolbox.line.is_empty() { :press(source, pixel) } else { :release(source) })
+    :press_or_release(source, pixel) => return @obey(
+      if @toolbox.pressed() == source { :release(source) } else { :press(source, pixel) }
+    )
     :leave(_) | :cancel => @toolbox.cancel()
     :look(motion) => @camera.follow(motion)
     :choose_tool(tool) => @toolbox.choose(tool)
@@ -125,7 +132,7 @@ fn World.spot_at(self, pixel: Vec2) -> Spot { Spot { pixel, point: @camera.point
 
 fn World.release(edit self) -> Refusal? {
   if @toolbox.tool == :look
-      and not @toolbox.line.is_empty()
+      and @toolbox.pressed() is not none
       and @pointed_at is some(record)
       and @discs.out.has(record) {
     @ride_with(record)
