@@ -1,5 +1,8 @@
 # Reviews
 
+Bugs 1 and 4 to 7 below have since been mended. The owner has kept 2 and 3, which README.md gives as
+limits of a full list.
+
 ## 2027-01-09, of 3d0e472
 
 Points are in the wall's units. "A full list" is Arches, brushed from side to side at every 20 units
