@@ -59,7 +59,9 @@ pub fn Toolbox.choose(edit self, tool: Tool) {
 }
 
 // What's making the stroke, if one is under way.
-pub fn Toolbox.pressed(self) -> Source? { if @line.is_empty() { none } else { @source } }
+pub fn Toolbox.pressed(self) -> Source? {
+  if @line.is_empty() { none } else { @source }
+}
 
 pub fn Toolbox.drop_stroke(edit self) { (@line, @is_slash, @preview) = ([], false, []) }
 

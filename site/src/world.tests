@@ -595,7 +595,7 @@ table size_of(screen: Screen) -> Vec2 {
   :wide   => vec2(3800, 2000)
 }
 
-test "at any zoom, a stroke that stays under 24 px from its start is a press, and any other a slash" (
+test "at any zoom, a stroke that stays under 24 px is a press, and any other is a slash" (
   screen: Screen,
   zoom: Zoom,
   seed: u16,

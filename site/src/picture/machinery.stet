@@ -35,7 +35,10 @@ pub fn sketch_of(world: World) -> Sketch {
     if disc.is_mine { sketch.mark(disc.at, disc.mark_radius()) }
   }
 
-  if world.followed is some(record) { cursor.draw_followed(edit sketch, jukebox, world.discs, record) }
+  if world.followed is some(record) {
+    cursor.draw_followed(edit sketch, jukebox, world.discs, record)
+  }
+
   cursor.draw(edit sketch, world.toolbox, jukebox)
   sketch
 }

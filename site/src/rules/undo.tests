@@ -50,15 +50,15 @@ test "an arm comes back where it stood, though another has taken that spot" {
   expect jukebox.rails[0].arms.map(arm => arm.id).filter(id => id != stood.arm) == others
 }
 
-type Crew = Int where 0 <= it < 8
+type Few = Int where 0 <= it < 8
 type Additions = List<u8> where it.size <= 6
 
 // The long rail's own arms are 1 to 8, so those that are added have higher numbers.
 test "wherever the others have got to, an arm comes back in its order, and moves them least" (
-  index: Crew,
+  index: Few,
   busy_spot: u8,
   added: Additions,
-  seconds: Crew,
+  seconds: Few,
 ) {
   var jukebox = with_level_rails([200])
   stood = jukebox.rails[0].lineup.carriages[index]
