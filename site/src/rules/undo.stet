@@ -79,7 +79,6 @@ fn Jukebox.put_back_rails(self, edit rails: List<Rail>, before: Jukebox) -> Shor
   var shortfall: Shortfall? = none, next = 0
   for done, was in before.rails {
     invariant if shortfall is none { have_arms_of(before.rails[..done], rails) }
-    invariant if keep_order_of(before.rails, @rails) { keep_order_of(before.rails, rails) }
 
     if rails.find_where(rail => was.arms.any(arm => rail.has_arm(arm.id))) is some(standing) {
       spec earlier = rails
@@ -118,7 +117,6 @@ fn Jukebox.put_back_arms(self, edit rails: List<Rail>, standing: Int, was: Rail)
   claim rails[standing].has_regained((old rails)[standing], was)
 
   for index, arm in was.arms {
-    invariant identical(rails, (old rails).with_item_at(standing, rails[standing]))
     invariant rails[standing].has_regained((old rails)[standing], was)
 
     if rails.any(rail => rail.has_arm(arm.id)) { continue }

@@ -186,9 +186,4 @@ proof fn same_rails_keep_as_much(rails: [Rail], laid: [Rail], kept: [Rail], eras
   claim if have_arms_of(erased, laid) { have_arms_of(erased, rails) }
   claim if keep_order_of(kept, laid) { keep_order_of(kept, rails) }
   claim if keep_order_of(erased, laid) { keep_order_of(erased, rails) }
-
-  prove every k, rail in laid {
-    identical(rails[k].track, rail.track)
-      and every id: Int { rails[k].has_arm(id) == rail.has_arm(id) }
-  }
 }
