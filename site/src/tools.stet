@@ -82,8 +82,9 @@ pub fn Toolbox.move_to(edit self, spot: Spot, edit jukebox: Jukebox) {
     if @tool == :brush { @sprinkle(tip, edit jukebox) }
   }
 
-  // Close up, a whole slash can be shorter than one of those steps.
-  if @tool == :erase and tip != point { @line.push(point) }
+  // Close up, a whole slash can be shorter than one of those steps. Keeping every least move would
+  // slow the preview, and a rail counts as touched from more than this far beyond its edge.
+  if @tool == :erase and (point - tip).length() >= 3 { @line.push(point) }
   if @tool == :rail and takes_a_step { @preview = stroke.tracks_along(@line, jukebox.tracks()) }
 }
 
