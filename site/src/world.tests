@@ -485,6 +485,7 @@ test "the green arm comes back at the end of the inner arch, though two have gon
   expect crews(world) == first_order and world.jukebox.rails[2].lineup.carriages[5] == stood
   for record, disc in world.discs.out {
     expect disc.at == world.jukebox.point_of(record) + disc.slip
+    if disc.place is :hand(_) and disc.trail.last() is some(end) { expect end == disc.at }
   }
 
   _ = plays_until_home(edit world, world.jukebox.records.away.keys())

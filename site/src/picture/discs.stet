@@ -60,8 +60,11 @@ pub fn Discs.put_back(edit self, former: Discs, jukebox: Jukebox) {
   for record, disc in replace(edit @out, former.out) { @out[record] = disc }
   @forget_shelved(jukebox)
 
-  // An arm that was pushed aside has taken its disc with it.
-  for record, edit disc in @out { disc.at = jukebox.point_of(record) + disc.slip }
+  // An arm that was pushed aside has taken its disc with it, away from the end of its trail.
+  for record, edit disc in @out {
+    at = jukebox.point_of(record) + disc.slip
+    if at != disc.at { (disc.at, disc.trail) = (at, []) }
+  }
 }
 
 pub fn Discs.step(edit self, jukebox: Jukebox) {
