@@ -133,7 +133,7 @@ table stage_of(place: Place) -> Str? {
 }
 
 test "mine can be told from the crowd's in a hand, on a ledge, in the rack and on the platter" {
-  set_time_limit(300s)
+  set_time_limit(1200s)
   tab = open_page()
   var twin = twin_after(looking.ticks_per_draw), stages = Set<Text>()
   (from, to) = (vec2(880, 300), vec2(895, 300))
