@@ -1,4 +1,5 @@
 import shading { vec2 }
+import ./tests/helpers/jukeboxes { pack_with_rails }
 
 // Here a pixel is one of the wall's units.
 pub fn spot_at(point: Vec2) -> Spot { Spot { pixel: point, point } }
@@ -77,13 +78,12 @@ test "a slash erases just the rails that it crosses" {
 // What this tests is that it ends within a test's usual limit on steps, so don't raise that.
 test "erasing doesn't freeze a wall that's full of rails and requests" {
   var machine = Jukebox(:bare)
-  for x in 110..1300 by 220 { _ = machine.lay_rails([vec2(F32(x), 0), vec2(F32(x), 720)]) }
-  for y in 40..700 by 60 { _ = machine.lay_rails([vec2(0, F32(y)), vec2(1350, F32(y))]) }
+  pack_with_rails(edit machine)
   for y in 120..600 by 25 {
     _ = drag(edit machine, :brush, vec2(0, F32(y)), vec2(1350, F32(y)))
   }
 
-  expect machine.rails.size == 53 and machine.requests.waiting.size == 2000
+  expect machine.requests.waiting.size == 2000
 
   for _ in 0..100 {
     expect tap(edit machine, :arm, vec2(550, 300)) is none

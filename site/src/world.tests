@@ -5,6 +5,7 @@ import ./report { Report }
 import ./rules/jukebox { Errand }
 import ./rules/rail { Rail }
 import ./rules/requests { Asker }
+import ./tests/helpers/jukeboxes { crew_sizes, crews, pack_with_rails, record_at }
 
 pub const mouse = Source.pointer(1)
 
@@ -184,8 +185,6 @@ fn erase_a_holder(edit world: World, is_wanted: fn(Errand) -> Bool) -> Record? {
   none
 }
 
-fn record_at(x: F32, y: F32) -> Record { Record.under(vec2(x, y)) else panic("that's a niche") }
-
 test "Take back withdraws what hasn't been sent for, and the rest stay mine and are played" {
   var world = World(:arches)
   first_three = List.filled_by(3, k => record_at(300 + F32(k) * 300, 120))
@@ -260,17 +259,13 @@ fn use_tool(edit world: World, tool: Tool, line: [Vec2]) {
 fn with_the_long_rail() -> World {
   var world = World(:bare, has_crowd: false)
   use_tool(edit world, :rail, [vec2(100, 200), vec2(1250, 200)])
-  expect crews(world) == [[1, 2, 3, 4, 5, 6, 7, 8]]
+  expect crews(world.jukebox) == [[1, 2, 3, 4, 5, 6, 7, 8]]
   world
 }
 
 fn slash_the_long_rail(edit world: World) {
   use_tool(edit world, :erase, [vec2(675, 150), vec2(675, 250)])
   expect world.jukebox.rails.is_empty()
-}
-
-fn crews(world: World) -> List<List<Int>> {
-  world.jukebox.rails.map(rail => rail.arms.map(arm => arm.id))
 }
 
 // Where every rail, carriage, hand, ledge and disc is, and what's mine.
@@ -342,7 +337,7 @@ test "one Undo brings back both arches, with their ledges and discs, and none is
   expect dropped.any((record, _) => before.jukebox.errands[record].is_played)
 
   expect world.obey(:undo) is none
-  expect crews(world).map(crew => crew.size) == [13, 9, 6]
+  expect crew_sizes(world.jukebox) == [13, 9, 6]
   expect_the_same_wall(world, before)
   for record, plays in plays_until_home(edit world, before.jukebox.records.away.keys()) {
     errand = before.jukebox.errands[record]
@@ -360,7 +355,7 @@ test "rings become ordinary requests when their rail is back, a minute later" {
   expect records.size == 9 and Report(world).out_of_reach == 9
 
   expect world.obey(:undo) is none
-  expect crews(world) == [[1, 2, 3, 4, 5, 6, 7, 8]] and Report(world).out_of_reach == 0
+  expect crews(world.jukebox) == [[1, 2, 3, 4, 5, 6, 7, 8]] and Report(world).out_of_reach == 0
   expect plays_until_home(edit world, records).all((_, plays) => plays == [:rose])
 }
 
@@ -368,19 +363,19 @@ test "there's one step, and an erasure that takes nothing doesn't count" {
   var world = with_the_long_rail()
   use_tool(edit world, :erase, [vec2(100, 200)])
   use_tool(edit world, :erase, [vec2(1250, 200)])
-  expect crews(world) == [[2, 3, 4, 5, 6, 7]]
+  expect crews(world.jukebox) == [[2, 3, 4, 5, 6, 7]]
   use_tool(edit world, :erase, [vec2(675, 450)])
   use_tool(edit world, :erase, [vec2(675, 400), vec2(675, 500)])
   for _ in 0..2 {
-    expect world.obey(:undo) is none and crews(world) == [[2, 3, 4, 5, 6, 7, 8]]
+    expect world.obey(:undo) is none and crews(world.jukebox) == [[2, 3, 4, 5, 6, 7, 8]]
   }
 }
 
 test "a rail that went with its last arm comes back with that one" {
   var world = with_the_long_rail()
   for _ in 0..8 { use_tool(edit world, :erase, [vec2(100, 200)]) }
-  expect crews(world) == []
-  expect world.obey(:undo) is none and crews(world) == [[8]]
+  expect crews(world.jukebox) == []
+  expect world.obey(:undo) is none and crews(world.jukebox) == [[8]]
 }
 
 test "a rail that I've drawn since stays, and ledges join it to the one that's back" {
@@ -388,7 +383,7 @@ test "a rail that I've drawn since stays, and ledges join it to the one that's b
   slash_the_long_rail(edit world)
   use_tool(edit world, :rail, [vec2(100, 350), vec2(1250, 350)])
   expect world.obey(:undo) is none
-  expect crews(world) == [[1, 2, 3, 4, 5, 6, 7, 8], [9, 10, 11, 12, 13, 14, 15, 16]]
+  expect crews(world.jukebox) == [[1, 2, 3, 4, 5, 6, 7, 8], [9, 10, 11, 12, 13, 14, 15, 16]]
 
   var drawn = with_the_long_rail()
   use_tool(edit drawn, :rail, [vec2(100, 350), vec2(1250, 350)])
@@ -436,14 +431,7 @@ test "Undo says what it couldn't put back, and is used up" {
 // This also tests that it ends within a test's usual limit on steps, so don't raise that.
 test "Undo puts back a whole wall that's full of rails, discs and requests" {
   var world = World(:bare)
-  for x in 110..1300 by 220 {
-    _ = world.jukebox.lay_rails([vec2(F32(x), 0), vec2(F32(x), 720)])
-  }
-
-  for y in 40..700 by 60 {
-    _ = world.jukebox.lay_rails([vec2(0, F32(y)), vec2(1350, F32(y))])
-  }
-
+  pack_with_rails(edit world.jukebox)
   for _ in 0..2 {
     for _ in 0..5 * ticks_per_second { world.step() }
     for y in 120..600 by 25 {
@@ -451,7 +439,7 @@ test "Undo puts back a whole wall that's full of rails, discs and requests" {
     }
   }
 
-  expect world.jukebox.rails.size == 53 and world.jukebox.requests.count_mine() == 2000
+  expect world.jukebox.requests.count_mine() == 2000
   before = world
   use_tool(
     edit world,
@@ -475,14 +463,14 @@ fn run(edit world: World, seconds: Int) {
 
 test "the green arm comes back at the end of the inner arch, though two have gone past its spot" {
   var world = World(:arches)
-  (first_order, stood) = (crews(world), world.jukebox.rails[2].lineup.carriages[5])
+  (first_order, stood) = (crews(world.jukebox), world.jukebox.rails[2].lineup.carriages[5])
   expect (world.jukebox.rails[2].carriage_point(5) - vec2(883, 578)).length() < 0.5
   use_tool(edit world, :erase, [vec2(883, 578)])
   run(edit world, 2)
   expect world.jukebox.rails[2].lineup.notch_of(3) > stood.notch
 
   expect world.obey(:undo) is none
-  expect crews(world) == first_order and world.jukebox.rails[2].lineup.carriages[5] == stood
+  expect crews(world.jukebox) == first_order and world.jukebox.rails[2].lineup.carriages[5] == stood
   for record, disc in world.discs.out {
     expect disc.at == world.jukebox.point_of(record) + disc.slip
     if disc.place is :hand(_) and disc.trail.last() is some(end) { expect end == disc.at }
@@ -500,31 +488,29 @@ test "an arm comes back between its old neighbors, beside one that I've added in
   use_tool(edit world, :brush, [vec2(150, 150), vec2(600, 150)])
   run(edit world, 10)
   expect world.obey(:undo) is none
-  expect crews(world) is [[1, 2, 9, 3, 4, 5, 6, 7, 8]] | [[1, 9, 2, 3, 4, 5, 6, 7, 8]]
+  expect crews(world.jukebox) is [[1, 2, 9, 3, 4, 5, 6, 7, 8]] | [[1, 9, 2, 3, 4, 5, 6, 7, 8]]
   expect world.jukebox.rails[0].lineup.carriages.has(stood)
 }
 
 test "each arm of Arches comes back in its first order, after a second, two or a minute" {
   set_time_limit(120s)
   var world = World(:arches)
-  (first_order, rail) = (crews(world), each(0..3))
+  (first_order, rail) = (crews(world.jukebox), each(0..3))
   index = each(0..13)
   if index >= first_order[rail].size { return }
   stood = world.jukebox.rails[rail].lineup.carriages[index]
   use_tool(edit world, :erase, [world.jukebox.rails[rail].carriage_point(index)])
-  expect not crews(world)[rail].has(stood.arm)
+  expect not crews(world.jukebox)[rail].has(stood.arm)
   for seconds in [1, 1, 58] {
     run(edit world, seconds)
     var undone = copy world
     _ = undone.obey(:undo)
-    expect crews(undone) == first_order
+    expect crews(undone.jukebox) == first_order
     expect undone.jukebox.rails[rail].lineup.carriages[index] == stood
   }
 }
 
 // ## A press or a slash
-
-fn count_crews(world: World) -> List<Int> { crews(world).map(crew => crew.size) }
 
 fn pixel_over(world: World, point: Vec2) -> Vec2 {
   (point - world.camera.view().top_left) * world.camera.scale()
@@ -540,23 +526,23 @@ test "on a phone, a finger that slips still takes one arm, and a short slash tak
   world.camera.resize(vec2(360, 286))
   top = pixel_over(world, vec2(675, 55))
   erase_along(edit world, [top, top + vec2(9, 0)])
-  expect count_crews(world) == [12, 9, 6]
-  after_the_press = crews(world)
+  expect crew_sizes(world.jukebox) == [12, 9, 6]
+  after_the_press = crews(world.jukebox)
 
   _ = world.obey(:undo)
   erase_along(edit world, [top, top + vec2(0, 23)])
-  expect crews(world) == after_the_press
+  expect crews(world.jukebox) == after_the_press
 
   _ = world.obey(:undo)
   erase_along(edit world, [top - vec2(0, 15), top + vec2(0, 15)])
-  expect count_crews(world) == [9, 6]
+  expect crew_sizes(world.jukebox) == [9, 6]
 }
 
 test "zoomed right in, a slash across the inner arch takes all of it" {
   var world = World(:arches)
   world.camera = Camera { screen: vec2(1000, 554), center: vec2(675, 380), zoom: 8 }
   erase_along(edit world, [vec2(300, 380), vec2(300, 545)])
-  expect count_crews(world) == [13, 9]
+  expect crew_sizes(world.jukebox) == [13, 9]
 }
 
 // The arms that have a red ring round them, and the rails that are red from end to end.
@@ -623,8 +609,8 @@ test "at any zoom, a stroke that stays under 24 px is a press, and any other is 
 
   doomed = shown_in_red(world)
   _ = world.obey(:release(mouse))
-  left = crews(world).flat_map(crew => crew)
-  expect crews(before).flat_map(crew => crew).filter(id => not left.has(id)) == doomed
+  left = crews(world.jukebox).flat_map(crew => crew)
+  expect crews(before.jukebox).flat_map(crew => crew).filter(id => not left.has(id)) == doomed
   if is_slash {
     // A rail is drawn 6.2 units to each side of its middle.
     for rail in before.jukebox.rails {
@@ -635,7 +621,7 @@ test "at any zoom, a stroke that stays under 24 px is a press, and any other is 
   } else {
     var pressed = World { ..before, camera: Camera { screen: size_of(screen), center: spot } }
     erase_along(edit pressed, [start])
-    expect crews(world) == crews(pressed) and doomed.size == 1
+    expect crews(world.jukebox) == crews(pressed.jukebox) and doomed.size == 1
   }
 }
 
@@ -645,9 +631,9 @@ test "a stroke is a slash from 24 px on, even if it comes back" (screen: Screen,
   (start, slip) = (size_of(screen) / 2, each(F32(23.9), 24))
   erase_along(edit world, [start, start + vec2(slip, 0), start])
   if slip < 24 {
-    expect count_crews(world) == [12, 9, 6]
+    expect crew_sizes(world.jukebox) == [12, 9, 6]
   } else {
-    expect count_crews(world) == [9, 6]
+    expect crew_sizes(world.jukebox) == [9, 6]
   }
 }
 

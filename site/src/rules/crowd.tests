@@ -1,4 +1,58 @@
 import ./routes { Berth }
+import ./layouts { Layout }
+import ../tests/helpers/jukeboxes { run_with_crowd, step_with_crowd }
+
+test "the crowd keeps the turntables busy, both ways of moving a disc get used, and crazes move" {
+  var jukebox = Jukebox(:arches), crowd = Crowd(1), crazes = List<Vec2>()
+  for _ in 0..180 * ticks_per_second {
+    step_with_crowd(edit jukebox, edit crowd)
+    if crowd.craze is some(center) and not crazes.has(center) { crazes.push(center) }
+  }
+
+  expect crazes.size == 4
+  expect jukebox.tally.played > 100 and jukebox.tally.relayed > 200 and jukebox.tally.carried > 200
+  expect jukebox.requests.waiting.size <= 20
+}
+
+test "no disc is left waiting for good, however long the crowd keeps the arms busy" (
+  layout: Layout,
+) {
+  set_time_limit(120s)
+  var jukebox = Jukebox(layout), crowd = Crowd(2), longest_wait = 0
+  for _ in 0..15 * 60 * ticks_per_second {
+    step_with_crowd(edit jukebox, edit crowd)
+    for _, errand in jukebox.errands {
+      longest_wait = max(longest_wait, jukebox.tick - errand.since)
+    }
+  }
+
+  expect longest_wait < 60 * ticks_per_second
+}
+
+test "the crowd gives up on what can't be fetched, even if an arm was already sent for it" {
+  var jukebox = Jukebox(:arches), crowd = Crowd(3)
+  for tick in 0..60 * ticks_per_second {
+    if tick == 40 * ticks_per_second {
+      jukebox.remove_rail(1)
+      jukebox.remove_rail(0)
+    }
+
+    step_with_crowd(edit jukebox, edit crowd)
+    expect jukebox.requests.waiting.count((_, request) => not request.is_in_reach) == 0
+  }
+}
+
+test "the crowd is served beside a full list of the viewer's requests, and pushes none out" {
+  var jukebox = Jukebox(:bare), crowd = Crowd(1)
+  _ = jukebox.lay_rails([vec2(300, 450), vec2(1050, 450)])
+  for k in 0..2000 {
+    jukebox.request(Record.in_cell(k % 500, 20 + k / 500) else continue, :rose, :viewer)
+  }
+
+  run_with_crowd(edit jukebox, edit crowd, 60s)
+  expect jukebox.tally.played > 0
+  expect jukebox.requests.waiting.count((_, request) => request.asker == :viewer) == 2000
+}
 
 // Sums up five minutes: who moved which disc at which tick, each estimate, and where every carriage
 // stood. Halfway through, an arm is erased and another is added.
@@ -10,8 +64,7 @@ fn fingerprint(layout: Layout) -> Int {
       _ = jukebox.add_arm(Berth { rail: 0, notch: 3000 })
     }
 
-    crowd.step(edit jukebox)
-    jukebox.step()
+    step_with_crowd(edit jukebox, edit crowd)
     var facts: List<Int> = [jukebox.tally.played, jukebox.requests.waiting.size]
     for event in jukebox.events {
       facts.extend([event.arm, event.leg.record.cell()])
@@ -38,13 +91,6 @@ test "with the crowd on and nothing brushed, the jukebox runs just as it always 
 
 // ## The viewer and the crowd together
 
-fn run(edit jukebox: Jukebox, edit crowd: Crowd, ticks: Int) {
-  for _ in 0..ticks {
-    crowd.step(edit jukebox)
-    jukebox.step()
-  }
-}
-
 fn any_record(edit rng: random.Rng) -> Record {
   loop {
     cell = Record.in_cell(rng.below(wall.columns), rng.below(wall.shelves))
@@ -55,7 +101,7 @@ fn any_record(edit rng: random.Rng) -> Record {
 // Whether a request that's made after 40 s of the crowd has begun to play within `seconds`.
 fn starts_within(seconds: Int, layout: Layout, trial: Int) -> Bool {
   var jukebox = Jukebox(layout), crowd = Crowd(trial), rng = random.new(1000 + trial)
-  run(edit jukebox, edit crowd, 40 * ticks_per_second)
+  run_with_crowd(edit jukebox, edit crowd, 40s)
 
   deck = Deck.all[trial % Deck.all.size]
   var record = any_record(edit rng)
@@ -65,7 +111,7 @@ fn starts_within(seconds: Int, layout: Layout, trial: Int) -> Bool {
 
   jukebox.request(record, deck, :viewer)
   for _ in 0..seconds * ticks_per_second {
-    run(edit jukebox, edit crowd, 1)
+    step_with_crowd(edit jukebox, edit crowd)
     if jukebox.records.place_of(record) == :turntable(deck, :platter) { return true }
   }
 
@@ -85,7 +131,7 @@ test "nine in ten of mine begin to play within 30 s on Arches, and within 60 s o
 fn expect_home_within(minutes: Int, edit jukebox: Jukebox, edit crowd: Crowd) {
   var out = jukebox.errands.keys()
   for _ in 0..minutes * 60 {
-    run(edit jukebox, edit crowd, ticks_per_second)
+    run_with_crowd(edit jukebox, edit crowd, 1s)
     out.retain(record => jukebox.errands.has(record))
   }
 
@@ -96,7 +142,7 @@ test "ten minutes after 2,000 requests, 400 have played, and the discs that were
   set_time_limit(240s)
   seed = each(1, 2, 3)
   var jukebox = Jukebox(:arches), crowd = Crowd(seed), rng = random.new(1000 + seed)
-  run(edit jukebox, edit crowd, 40 * ticks_per_second)
+  run_with_crowd(edit jukebox, edit crowd, 40s)
   for k in 0..2000 {
     jukebox.request(any_record(edit rng), Deck.all[k % Deck.all.size], :viewer)
   }
@@ -111,7 +157,7 @@ test "the crowd's records get their turn in a rack that mine would never leave e
   var jukebox = Jukebox(:bare), crowd = Crowd(1)
   _ = jukebox.lay_rails([vec2(560, 520), vec2(800, 520)])
   while jukebox.records.away.count((_, place) => place == :turntable(:mint, :waiting)) < 2 {
-    run(edit jukebox, edit crowd, 1)
+    step_with_crowd(edit jukebox, edit crowd)
   }
 
   for k in 0..400 {

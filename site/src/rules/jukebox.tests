@@ -1,11 +1,6 @@
 import random
 import shading { vec2 }
-
-fn record_at(x: F32, y: F32) -> Record { Record.under(vec2(x, y)) else panic("that's a niche") }
-
-fn run(edit jukebox: Jukebox, seconds: Int) {
-  for _ in 0..seconds * ticks_per_second { jukebox.step() }
-}
+import ../tests/helpers/jukeboxes { record_at, run_jukebox }
 
 fn request_at_random(edit jukebox: Jukebox, count: Int, seed: Int) {
   var rng = random.new(seed)
@@ -42,7 +37,10 @@ test "every request in reach is played, however many come at once" (layout: Layo
   var jukebox = Jukebox(layout)
   request_at_random(edit jukebox, 80, 1)
   in_reach = jukebox.requests.waiting.count((_, request) => request.is_in_reach)
-  while not is_at_rest(jukebox) and jukebox.tick < 600 * ticks_per_second { run(edit jukebox, 1) }
+  while not is_at_rest(jukebox) and jukebox.tick < 600 * ticks_per_second {
+    run_jukebox(edit jukebox, 1s)
+  }
+
   expect jukebox.tally.played == in_reach and jukebox.records.away.size == 0
 }
 
@@ -52,9 +50,9 @@ test "the viewer's request goes ahead of the crowd's" {
     jukebox.request(record_at(600 + F32(k) * 2, 200), :mint, :crowd)
   }
 
-  run(edit jukebox, 2)
+  run_jukebox(edit jukebox, 2s)
   jukebox.request(record_at(300, 300), :mint, :viewer)
-  run(edit jukebox, 1)
+  run_jukebox(edit jukebox, 1s)
   expect jukebox.errands.has(record_at(300, 300)) and jukebox.errands.size == 8
 }
 
@@ -64,7 +62,7 @@ test "no more than fourteen discs are out for one turntable, however many are re
     jukebox.request(record_at(600 + F32(k) * 2, 200), :mint, :viewer)
   }
 
-  run(edit jukebox, 2)
+  run_jukebox(edit jukebox, 2s)
   expect jukebox.errands.size == 14
 }
 
@@ -106,11 +104,11 @@ test "when a rail goes, the viewer's requests wait for another, and the crowd's 
 test "a request that's out of reach waits, and is played once a rail is drawn to it" {
   var jukebox = Jukebox(:bare)
   jukebox.request(record_at(680, 100), :mint, :viewer)
-  run(edit jukebox, 5)
+  run_jukebox(edit jukebox, 5s)
   expect jukebox.requests.waiting.size == 1 and jukebox.errands.size == 0
   expect jukebox.lay_rails([vec2(670, 150), vec2(670, 530)])
   expect not jukebox.lay_rails([vec2(690, 150), vec2(690, 530)])
-  run(edit jukebox, 30)
+  run_jukebox(edit jukebox, 30s)
   expect jukebox.tally.played == 1 and is_at_rest(jukebox)
 }
 
@@ -159,7 +157,7 @@ test "the crowd's disc is fetched again if it loses its arm, but not its way" {
 test "a new rail that's out of the way moves no disc, and changes no carried disc's stop" {
   var jukebox = Jukebox(:arches)
   request_at_random(edit jukebox, 80, 1)
-  run(edit jukebox, 20)
+  run_jukebox(edit jukebox, 20s)
   (records, carried) = (jukebox.records, jukebox.jobs().filter(job => job.carry is not none))
   expect records.away.any((_, place) => place is :ledge(_, _))
   expect carried.any(job => job.leg.to.place is :ledge(_, _))
@@ -270,7 +268,7 @@ test "once 250 of mine have been sent for since a record was, the rest wait unti
   var jukebox = Jukebox(:arches)
   (straggler, mine, theirs) = (record_at(680, 100), record_at(300, 300), record_at(900, 300))
   jukebox.request(straggler, :rose, :crowd)
-  run(edit jukebox, 1)
+  run_jukebox(edit jukebox, 1s)
   jukebox.mine_sent_for += 249
   for record in [record_at(310, 300), mine] { jukebox.request(record, :mint, :viewer) }
   jukebox.request(theirs, :mint, :crowd)
@@ -279,6 +277,6 @@ test "once 250 of mine have been sent for since a record was, the rest wait unti
     jukebox.step()
   }
 
-  run(edit jukebox, 1)
+  run_jukebox(edit jukebox, 1s)
   expect jukebox.mine_sent_for == 251 and jukebox.requests.waiting.size == 0
 }

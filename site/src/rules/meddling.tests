@@ -150,7 +150,7 @@ fn Visit.note_any_erasure(edit self, before: Jukebox) {
 
 fn count_arms(jukebox: Jukebox) -> Int { jukebox.rails.sum(rail => rail.arms.size) }
 
-fn Visit.run(edit self, ticks: Int) {
+fn Visit.run_ticks(edit self, ticks: Int) {
   for _ in 0..ticks {
     if edit @crowd is some(listeners) { listeners.step(edit @jukebox) }
     on_platters = @jukebox.records.away.filter((_, place) => place is :turntable(_, :platter))
@@ -257,21 +257,21 @@ fn Visit.expect_every_request_accounted_for(self) {
 fn visit(layout: Layout, seed: Int, session: [(Meddling, u8)]) {
   var viewer = Visit { jukebox: Jukebox(layout), crowd: Crowd(seed), rng: random.new(seed) }
   for deck in Deck.all { viewer.brush(deck) }
-  viewer.run((3 + seed % 16) * ticks_per_second)
+  viewer.run_ticks((3 + seed % 16) * ticks_per_second)
   for (meddling, ticks) in session {
     before = viewer.jukebox
     viewer.meddle(meddling)
     viewer.note_any_erasure(before)
     viewer.expect_other_ledges_to_stay(before)
-    viewer.run(0)
-    viewer.run(ticks)
+    viewer.run_ticks(0)
+    viewer.run_ticks(ticks)
   }
 
   viewer.crowd = none
   deadline = viewer.jukebox.tick + 500 * ticks_per_second
   while viewer.jukebox.errands.size > 0
       or viewer.jukebox.requests.waiting.any((_, request) => request.is_in_reach) {
-    viewer.run(ticks_per_second)
+    viewer.run_ticks(ticks_per_second)
     expect viewer.jukebox.tick < deadline
   }
 

@@ -21,7 +21,7 @@ fn leg_between(from: Int, to: Int, shelf: Int = 25) -> Leg {
 
 fn mine_if(is_mine: Bool, leg: Leg) -> Leg { Leg { ..leg, is_mine } }
 
-fn run(edit rail: Rail, edit records: Collection, ticks: Int) -> List<Event> {
+fn run_ticks(edit rail: Rail, edit records: Collection, ticks: Int) -> List<Event> {
   var events = List<Event>()
   for _ in 0..ticks { rail.step(edit records, edit events) }
   events
@@ -39,7 +39,7 @@ test "a disc goes the length of a rail from hand to hand" {
   var rail = rail_with_arms([1700, 5000, 8300]), records = Collection()
   leg = leg_between(1000, 9900)
   rail.book(leg)
-  events = run(edit rail, edit records, 600)
+  events = run_ticks(edit rail, edit records, 600)
   expect story(events) == ["0 takes", "0 leaves", "1 takes", "1 leaves", "2 takes", "2 delivers"]
   expect records.place_of(leg.record) == leg.to.place
 }
@@ -47,9 +47,9 @@ test "a disc goes the length of a rail from hand to hand" {
 test "a neighbor backs away from a disc that's carried directly" {
   var rail = rail_with_arms([2500, 7500]), records = Collection()
   rail.book(leg_between(2500, 8000))
-  expect story(run(edit rail, edit records, 40)) == ["0 takes"]
+  expect story(run_ticks(edit rail, edit records, 40)) == ["0 takes"]
   expect rail.arms[1].is_backing and rail.arms[1].velocity == traffic.backing_speed
-  expect story(run(edit rail, edit records, 160)) == ["0 delivers"]
+  expect story(run_ticks(edit rail, edit records, 160)) == ["0 delivers"]
 }
 
 test "an arm that's fetching mine has right of way, and among equals the first to set out has" (
@@ -59,20 +59,20 @@ test "an arm that's fetching mine has right of way, and among equals the first t
   var rail = rail_with_arms([2500, 7500]), records = Collection()
   first = mine_if(is_first_mine, leg_between(2500, 6000))
   rail.book(first)
-  expect story(run(edit rail, edit records, 60)) == ["0 takes"] and rail.arms[0].velocity > 0
+  expect story(run_ticks(edit rail, edit records, 60)) == ["0 takes"] and rail.arms[0].velocity > 0
 
   second = mine_if(is_second_mine, leg_between(2000, 8000))
   rail.arms[1].promised.push(second)
   var events = List<Event>(), has_backed = false
   while events.is_empty() {
     has_backed = has_backed or (rail.arms[0].is_backing and rail.arms[0].held() == first.record)
-    events = run(edit rail, edit records, 1)
+    events = run_ticks(edit rail, edit records, 1)
   }
 
   gives_way = is_second_mine and not is_first_mine
   expect has_backed == gives_way
   expect story(events) == [if gives_way { "1 takes" } else { "0 delivers" }]
-  _ = run(edit rail, edit records, 900)
+  _ = run_ticks(edit rail, edit records, 900)
   expect [first, second].all(leg => records.place_of(leg.record) == leg.to.place)
 }
 
@@ -85,10 +85,10 @@ test "an arm finishes its job, and then starts on mine before any that have wait
   for leg in legs {
     is_promised = if leg.is_mine { is_mine_promised } else { is_ordinary_promised }
     if is_promised { rail.arms[0].promised.push(leg) } else { rail.book(leg) }
-    _ = run(edit rail, edit records, 1)
+    _ = run_ticks(edit rail, edit records, 1)
   }
 
-  delivered = run(edit rail, edit records, 900).filter(event => event.deed is :finished_leg)
+  delivered = run_ticks(edit rail, edit records, 900).filter(event => event.deed is :finished_leg)
   expect delivered.map(event => event.leg) == [0, 3, 4, 1, 2].map(k => legs[k])
 }
 
@@ -101,7 +101,7 @@ test "a rail takes no more arms than its capacity, and finds room for each" {
 test "idle arms move toward where the work has lately been" {
   var rail = rail_with_arms([1700, 5000, 8300]), records = Collection()
   for k in 0..20 { rail.book(leg_between(8000 + k * 40, 9000)) }
-  _ = run(edit rail, edit records, 3600)
+  _ = run_ticks(edit rail, edit records, 3600)
   expect rail.arms.all(arm => arm.is_idle()) and rail.lineup.notch_of(0) > 4000
 }
 
@@ -115,7 +115,7 @@ test "an arm that's reaching for a disc stands still, however its neighbor jostl
 
   for _ in 0..1200 {
     before = rail
-    _ = run(edit rail, edit records, 1)
+    _ = run_ticks(edit rail, edit records, 1)
     for index, arm in before.arms {
       if arm.job?.reach is none { continue }
       expect rail.lineup.notch_of(index) == before.lineup.notch_of(index)
@@ -141,7 +141,7 @@ test "arms that all work at once never deadlock" (crew: Crew, trips: Trips) {
 
   var seconds = 0
   while legs.any(leg => records.place_of(leg.record) != leg.to.place) {
-    _ = run(edit rail, edit records, 60)
+    _ = run_ticks(edit rail, edit records, 60)
     seconds += 1
     expect seconds <= 20 * legs.size
   }
@@ -154,12 +154,12 @@ fn estimate_and_outcome(take rail: Rail, leg: Leg) -> (Int, Int) {
   var records = Collection(), events = List<Event>(), ticks = 0
   rail.book(leg)
   while events.is_empty() {
-    events = run(edit rail, edit records, 1).filter(event => event.leg.record == leg.record)
+    events = run_ticks(edit rail, edit records, 1).filter(event => event.leg.record == leg.record)
   }
 
   :picked_up(decision) = events[0].deed else panic("a leg starts with a pickup")
   while records.place_of(leg.record) != leg.to.place {
-    _ = run(edit rail, edit records, 1)
+    _ = run_ticks(edit rail, edit records, 1)
     ticks += 1
   }
 
@@ -169,7 +169,7 @@ fn estimate_and_outcome(take rail: Rail, leg: Leg) -> (Int, Int) {
 
 test "on a quiet rail, the winning estimate is right to within a third of it and half a second" {
   var rail = rail_with_arms(List.filled(each(1, 2, 3, 7, 12), 5000)), records = Collection()
-  _ = run(edit rail, edit records, 600)
+  _ = run_ticks(edit rail, edit records, 600)
   for from in 0..=10_000 by 1400 {
     for to in 0..=10_000 by 900 {
       (estimate, outcome) = estimate_and_outcome(rail, leg_between(from, to))

@@ -1,13 +1,12 @@
 import random
 import shading { vec2 }
 import ./stroke
+import ../tests/helpers/jukeboxes { record_at }
 
 // The first rail runs above the mint turntable, and the others are stacked over it.
 fn routes_with_rails_at(heights: [F32]) -> Routes {
   Routes(heights.flat_map(y => stroke.tracks_along([vec2(500, y), vec2(860, y)], [])))
 }
-
-fn record_at(x: F32, y: F32) -> Record { Record.under(vec2(x, y)) else panic("that's a niche") }
 
 const mint = Place.turntable(:mint, :waiting)
 

@@ -4,10 +4,7 @@ import ./jukebox { Erasure, Jukebox, ticks_per_second }
 import ./lineup { Carriage, gap }
 import ./routes { Berth }
 import ./stops
-
-fn run(edit jukebox: Jukebox, seconds: Int) {
-  for _ in 0..seconds * ticks_per_second { jukebox.step() }
-}
+import ../tests/helpers/jukeboxes { crew_sizes, record_at, run_jukebox, run_with_crowd }
 
 fn lay_level(edit jukebox: Jukebox, y: F32, from: F32 = 100) {
   expect jukebox.lay_rails([vec2(from, y), vec2(1250, y)])
@@ -31,8 +28,6 @@ fn erase_rails(edit jukebox: Jukebox, rails: [Int]) -> Erasure {
   Erasure.between(before, jukebox) else panic("that took a rail")
 }
 
-fn crews(jukebox: Jukebox) -> List<Int> { jukebox.rails.map(rail => rail.arms.size) }
-
 fn junction_points(jukebox: Jukebox) -> List<Vec2> {
   jukebox.routes.junctions.map(junction => stops.ledge_point(junction.ledge))
 }
@@ -41,7 +36,7 @@ test "an arm comes back where it stood, though another has taken that spot" {
   var jukebox = with_level_rails([200])
   stood = jukebox.rails[0].lineup.carriages[3]
   erasure = erase_arm(edit jukebox, 0, 3)
-  run(edit jukebox, 10)
+  run_jukebox(edit jukebox, 10s)
   expect jukebox.add_arm(Berth { rail: 0, notch: stood.notch })
 
   others = jukebox.rails[0].arms.map(arm => arm.id)
@@ -71,7 +66,7 @@ test "wherever the others have got to, an arm comes back in its order, and moves
     jukebox.request(record_at(100 + F32(busy_spot) * 4 + F32(k) * 6, 150), :rose, :viewer)
   }
 
-  run(edit jukebox, seconds)
+  run_jukebox(edit jukebox, 1s * seconds)
   before = jukebox.rails[0].lineup
   expect jukebox.undo(erasure) is none
   after = jukebox.rails[0].lineup.carriages
@@ -107,7 +102,7 @@ test "an arm stands as near as it can, if those that I've added leave no room wh
 
   // Each of these goes behind all the others, once they have spread out and left it room.
   for _ in 0..5 {
-    run(edit jukebox, 3)
+    run_jukebox(edit jukebox, 3s)
     expect jukebox.add_arm(Berth { rail: 0, notch: 0 })
   }
 
@@ -130,7 +125,7 @@ test "a rail that comes back is joined to a newer one, as any two that near woul
   erasure = erase_rails(edit jukebox, [0])
   lay_level(edit jukebox, 350)
   expect jukebox.undo(erasure) is none
-  expect crews(jukebox) == [8, 8] and jukebox.ledges() == with_level_rails([200, 350]).ledges()
+  expect crew_sizes(jukebox) == [8, 8] and jukebox.ledges() == with_level_rails([200, 350]).ledges()
   expect junction_points(jukebox).map(point => point.y) == [275, 275, 275, 275, 275]
 }
 
@@ -153,7 +148,7 @@ test "a rail comes back as near to a newer one as it could be drawn" {
   var jukebox = with_level_rails([200])
   erasure = erase_rails(edit jukebox, [0])
   lay_level(edit jukebox, 252)
-  expect jukebox.undo(erasure) is none and crews(jukebox) == [8, 8]
+  expect jukebox.undo(erasure) is none and crew_sizes(jukebox) == [8, 8]
 }
 
 test "the ledges that joined a rail come back, where drawing it afresh would put them elsewhere" {
@@ -179,8 +174,6 @@ test "the ledges that were built across a rail's place go when it comes back" {
 }
 
 // ## Discs
-
-fn record_at(x: F32, y: F32) -> Record { Record.under(vec2(x, y)) else panic("that's a niche") }
 
 // Runs until all is quiet, and returns the turntables that the record was played on meanwhile.
 fn plays_of(record: Record, edit jukebox: Jukebox) -> List<Deck> {
@@ -234,7 +227,7 @@ test "a disc comes back to its hand, though another arm is on its way for it" (a
 
 test "a disc that had been played comes back, and only goes home" (asker: Asker) {
   var (jukebox, erasure, hand) = drop_the_song(asker, is_played: true)
-  run(edit jukebox, 60)
+  run_jukebox(edit jukebox, 60s)
   expect jukebox.undo(erasure) is none
   expect jukebox.records.place_of(song) == hand and not jukebox.is_mine(song)
   expect plays_of(song, edit jukebox) == []
@@ -246,7 +239,7 @@ test "a disc that has been fetched since stays where it is, and isn't played twi
   wait_for(edit jukebox, edit erasure, now => now.records.away.has(song))
   wait_for(edit jukebox, edit erasure, now => now.records.place_of(song) == place)
   expect jukebox.undo(erasure) == :disc
-  expect crews(jukebox) == [8] and jukebox.records.place_of(song) == place
+  expect crew_sizes(jukebox) == [8] and jukebox.records.place_of(song) == place
   _ = plays_of(song, edit jukebox)
   expect jukebox.tally.played == 1
 }
@@ -289,11 +282,7 @@ test "a disc that was bound for a ledge that has gone since finds another way" {
 
 test "the crowd's discs come back, but the requests that it gave up don't" {
   var jukebox = Jukebox(:serpent), crowd = Crowd(3)
-  for _ in 0..30 * ticks_per_second {
-    crowd.step(edit jukebox)
-    jukebox.step()
-  }
-
+  run_with_crowd(edit jukebox, edit crowd, 30s)
   records = jukebox.records
   expect jukebox.requests.waiting.size > 0
   erasure = erase_rails(edit jukebox, [0])
