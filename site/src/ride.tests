@@ -6,7 +6,9 @@ import ./rules/layouts { Layout }
 import ./rules/scheduler { Forecast, Relay, Situation }
 import ./rules/wall { Deck }
 import ./titles
-import ./world { World, mouse }
+import ./world { World }
+import ./tests/helpers/jukeboxes { record_at }
+import ./tests/helpers/worlds { mouse, open_world, pixel_over, run_world, start_stroke, use_tool }
 
 fn told(direct_ticks: Int?, relay_ticks: Int?, is_relayed: Bool) -> Text {
   relay = relay_ticks.map(ticks => Relay { ledge: 0, next_arm: 1, ticks })
@@ -53,29 +55,21 @@ test "a ride follows one record to its turntable and home, and then takes up ano
 }
 
 test "looking at a disc starts a ride, and looking at the wall ends it" {
-  var riding = World(:arches)
-  riding.camera.resize(vec2(1378, 748))
+  var riding = open_world(:arches)
   while riding.jukebox.first_in(:turntable(:mint, :platter)) is none { riding.step() }
   record = riding.jukebox.first_in(:turntable(:mint, :platter)) else panic("mint is playing")
 
   // By then it has slid from the rack to the platter.
-  for _ in 0..ticks_per_second { riding.step() }
-  for command in [
-    world.Command.choose_tool(:look),
-    :press(mouse, riding.jukebox.point_of(record) + 14),
-    :release(mouse),
-  ] {
-    _ = riding.obey(command)
-  }
-
+  run_world(edit riding, 1s)
+  use_tool(edit riding, :look, [riding.jukebox.point_of(record)])
   expect riding.followed == record
-  _ = riding.obey(:press(mouse, vec2(20, 730)))
+  start_stroke(edit riding, :look, [vec2(6, 716)])
   expect riding.followed is none
 }
 
 test "a ride is with mine from when it's been sent for until its play ends, arm or no arm" {
-  var riding = World(:arches), stages = Set<Int>()
-  record = Record.under(vec2(880, 400)) else panic("that's a niche")
+  var riding = open_world(:arches), stages = Set<Int>()
+  record = record_at(880, 400)
   riding.jukebox.request(record, :rose, :viewer)
   expect pick(riding.jukebox) != record
   while not riding.jukebox.errands.has(record) { riding.step() }
@@ -90,24 +84,16 @@ test "a ride is with mine from when it's been sent for until its play ends, arm 
 
 // ## Pressing a disc
 
-// With a screen of this size, a pixel is one of the wall's units.
-fn ready_to_look(layout: Layout) -> World {
-  var looking = World(layout)
-  looking.camera.resize(vec2(1378, 748))
-  _ = looking.obey(:choose_tool(:look))
-  looking
-}
-
 // The world runs on for `ticks` while the button is down.
 fn press_at(edit looking: World, point: Vec2, ticks: Int = 0) -> Record? {
-  _ = looking.obey(:press(mouse, point + 14))
+  start_stroke(edit looking, :look, [point])
   for _ in 0..ticks { looking.step() }
   _ = looking.obey(:release(mouse))
   looking.followed
 }
 
 test "pressing the disc on top of a pile rides with that one" {
-  var looking = ready_to_look(:arches)
+  var looking = open_world(:arches)
   expect press_at(edit looking, vec2(765, 256)).map(titles.song) == "Neon River"
   record = press_at(edit looking, vec2(651, 318)) else panic("there's a disc there")
   expect titles.song(record) == "Paper Promise"
@@ -134,7 +120,7 @@ test "a press rides with the disc that's seen there, or else the nearest, and ri
   seed: u16,
 ) {
   set_time_limit(240s)
-  var looking = ready_to_look([Layout.arches, :serpent, :sunburst][seed % 3])
+  var looking = open_world([Layout.arches, :serpent, :sunburst][seed % 3])
   var rng = random.new(seed)
   for _ in 0..12 {
     for _ in 0..3 {
@@ -143,7 +129,7 @@ test "a press rides with the disc that's seen there, or else the nearest, and ri
       looking.jukebox.request(record, Deck.all[rng.below(5)], :viewer)
     }
 
-    for _ in 0..10 * ticks_per_second { looking.step() }
+    run_world(edit looking, 10s)
     drawn = vinyl_in(machinery.sketch_of(looking))
     for shape in drawn {
       for spread in [F32(0), 30, 100] {
@@ -155,7 +141,7 @@ test "a press rides with the disc that's seen there, or else the nearest, and ri
           vinyl_in(alone)[0]
         })
 
-        expect ridden == disc_seen_at(looking.camera.point_under(point + 14), drawn)
+        expect ridden == disc_seen_at(looking.camera.point_under(pixel_over(looking, point)), drawn)
       }
     }
 
@@ -168,7 +154,7 @@ test "a press rides with the disc that's seen there, or else the nearest, and ri
 
 test "it's the disc that was pressed, though it moves on before the button is let go" (ticks: u8) {
   set_time_limit(120s)
-  var looking = ready_to_look(:arches)
+  var looking = open_world(:arches)
   for _ in 0..ticks { looking.step() }
   for _, disc in looking.discs.out {
     if disc.place is not :hand(_) { continue }

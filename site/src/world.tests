@@ -5,58 +5,24 @@ import ./report { Report }
 import ./rules/jukebox { Errand }
 import ./rules/rail { Rail }
 import ./rules/requests { Asker }
-import ./tests/helpers/jukeboxes { crew_sizes, crews, pack_with_rails, record_at }
-
-pub const mouse = Source.pointer(1)
-
-// With a screen of this size, a pixel is one of the wall's units.
-const whole_wall = vec2(1378, 748)
-
-fn start_stroke(edit world: World, tool: Tool, pixels: [Vec2]) {
-  _ = world.obey(:choose_tool(tool))
-  _ = world.obey(:press(mouse, pixels[0]))
-  for pixel in pixels { _ = world.obey(:move_to(mouse, pixel)) }
-}
-
-fn slash_the_outer_arches(edit world: World) {
-  world.camera.resize(whole_wall)
-  start_stroke(edit world, :erase, [vec2(689, 34), vec2(689, 314)])
-  expect world.obey(:release(mouse)) is none and world.jukebox.rails.size == 1
-}
-
-fn expect_a_disc_for_each_record_that_is_out(world: World) {
-  expect Set.of(world.discs.out.keys()) == Set.of(world.jukebox.records.away.keys())
-}
-
-fn marks_in(world: World) -> List<Vec2> {
-  machinery.sketch_of(world).shapes
-    .filter(shape => shape.style == :diamond)
-    .map(shape => shape.from)
-}
-
-// There's a mark on each record that the viewer has asked for and not yet heard, and on nothing
-// else.
-fn expect_marks_on_mine(world: World) {
-  (machine, marks) = (world.jukebox, marks_in(world))
-  waiting = machine.requests.waiting.filter((_, request) => request.asker == :viewer)
-  sent_for = machine.errands.filter((_, errand) => errand.asker == :viewer and not errand.is_played)
-  expect marks.size == waiting.size + sent_for.size and Report(world).mine == marks.size
-  for record in waiting.keys() + sent_for.keys() {
-    expect marks.has(world.discs.out.get(record)?.at else record.slot_center())
-  }
+import ./tests/helpers/jukeboxes { crew_sizes, crews, pack_with_rails, record_at, ticks_in }
+import ./tests/helpers/worlds {
+  erase_a_holder, expect_a_disc_for_each_record_that_is_out, expect_marks_on_mine, marks_in, mouse,
+  open_idle_world, open_world, pixel_over, run_world, slash_the_long_rail, slash_the_outer_arches,
+  start_stroke, start_stroke_on_screen, use_tool, whole_wall, with_the_long_rail,
 }
 
 test "a viewer who has requested nothing is never asked for more rail" {
-  var world = World(:arches)
+  var world = open_world(:arches)
   slash_the_outer_arches(edit world)
-  for _ in 0..20 * ticks_per_second {
+  for _ in 0..ticks_in(20s) {
     expect Report(world).out_of_reach == 0
     world.step()
   }
 }
 
 test "a disc that goes back to its slot is no longer drawn, even while the world is paused" {
-  var world = World(:arches)
+  var world = open_world(:arches)
   count = world.discs.out.size
   slash_the_outer_arches(edit world)
   expect world.jukebox.records.away.size < count
@@ -64,9 +30,8 @@ test "a disc that goes back to its slot is no longer drawn, even while the world
 }
 
 test "choosing Erase in the middle of a brush stroke erases nothing" {
-  var world = World(:arches)
-  world.camera.resize(whole_wall)
-  start_stroke(edit world, :brush, [vec2(689, 34), vec2(689, 500)])
+  var world = open_world(:arches)
+  start_stroke(edit world, :brush, [vec2(675, 20), vec2(675, 486)])
   _ = world.obey(:choose_tool(:erase))
   _ = world.obey(:release(mouse))
   expect world.jukebox.rails.size == 3
@@ -79,13 +44,15 @@ test "only a stroke that began with the right tool, on this wall, changes its ra
   inputs: Inputs,
 ) {
   set_time_limit(120s)
-  var world = World { jukebox: Jukebox(:arches) }, began_with: Tool? = none
-  world.camera.resize(whole_wall)
+  var world = open_idle_world(:arches), began_with: Tool? = none
   for input in inputs {
     match input {
       :press_and_drag(x, y) => {
         began_with = world.toolbox.tool
-        start_stroke(edit world, world.toolbox.tool, [vec2(F32(x) * 5, F32(y) * 3), vec2(689, 230)])
+        start_stroke_on_screen(edit world, world.toolbox.tool, [
+          vec2(F32(x) * 5, F32(y) * 3),
+          vec2(689, 230),
+        ])
       }
       :choose(tool) => _ = world.obey(:choose_tool(tool))
       :start_over => {
@@ -118,15 +85,14 @@ test "whatever the viewer does with the tools, the page can show it" (
   strokes: Strokes,
 ) {
   set_time_limit(120s)
-  var world = World(layout), rng = random.new(seed)
-  world.camera.resize(whole_wall)
+  var world = open_world(layout), rng = random.new(seed)
   for stroke in strokes {
     pixels = List.filled_by(if stroke.is_long { 4 } else { 1 }, _ => {
       (x, y) = rng.float32_pair()
       vec2(x, y) * whole_wall
     })
 
-    start_stroke(edit world, stroke.tool, pixels)
+    start_stroke_on_screen(edit world, stroke.tool, pixels)
     if stroke.starts_ride { _ = world.obey(:toggle_ride) }
     _ = machinery.sketch_of(world)
     _ = world.obey(:release(mouse))
@@ -141,9 +107,9 @@ test "whatever the viewer does with the tools, the page can show it" (
 }
 
 test "the report and the marks follow mine through a turntable's rack" {
-  var world = World { jukebox: Jukebox(:bare) }, story = List<(Int, Int?, Bool, Int)>()
+  var world = open_idle_world(:bare), story = List<(Int, Int?, Bool, Int)>()
   records = List.filled_by(4, k => Record.in_cell(k, 30) else panic("shelf 30 has no niche"))
-  for tick in 0..30 * ticks_per_second {
+  for tick in 0..ticks_in(30s) {
     if tick % 30 == 0 and tick < 120 {
       asker: Asker = if tick < 60 { :crowd } else { :viewer }
       jukebox.deliver_to_rose(edit world.jukebox, records[tick / 30], asker)
@@ -169,24 +135,8 @@ test "the report and the marks follow mine through a turntable's rack" {
   ]
 }
 
-// Presses Erase on the carriage of an arm that holds a wanted disc, and returns that disc.
-fn erase_a_holder(edit world: World, is_wanted: fn(Errand) -> Bool) -> Record? {
-  for rail in copy world.jukebox.rails {
-    for index, arm in rail.arms {
-      record = arm.held() else continue
-      if not is_wanted(world.jukebox.errands[record]) { continue }
-      world.camera.resize(whole_wall)
-      start_stroke(edit world, :erase, [rail.carriage_point(index) + 14])
-      _ = world.obey(:release(mouse))
-      return record
-    }
-  }
-
-  none
-}
-
 test "Take back withdraws what hasn't been sent for, and the rest stay mine and are played" {
-  var world = World(:arches)
+  var world = open_world(:arches)
   first_three = List.filled_by(3, k => record_at(300 + F32(k) * 300, 120))
   for record in first_three { world.jukebox.request(record, :mint, :viewer) }
   while not first_three.any(record => world.jukebox.records.place_of(record) is :hand(_)) {
@@ -215,7 +165,7 @@ test "Take back withdraws what hasn't been sent for, and the rest stay mine and 
   expect Report(world) is Report { mine: 3, can_take_back: true, .. }
 
   var heard = Set<Record>()
-  for _ in 0..90 * ticks_per_second {
+  for _ in 0..ticks_in(90s) {
     world.step()
     if world.jukebox.first_in(:turntable(:mint, :platter)) is some(record) { heard.add(record) }
   }
@@ -224,13 +174,13 @@ test "Take back withdraws what hasn't been sent for, and the rest stay mine and 
 }
 
 test "with the crowd off, what it sent for is played, but what's sent back is forgotten" {
-  var world = World(:arches)
+  var world = open_world(:arches)
   _ = world.obey(:switch_crowd(false))
   expect world.jukebox.requests.waiting.size == 0
   expected = world.jukebox.tally.played + Report(world).waiting - 1
   dropped =
     erase_a_holder(edit world, errand => not errand.is_played) else panic("they're all busy")
-  for _ in 0..180 * ticks_per_second {
+  for _ in 0..ticks_in(180s) {
     expect world.jukebox.records.place_of(dropped) == :slot
     world.step()
   }
@@ -239,34 +189,15 @@ test "with the crowd off, what it sent for is played, but what's sent back is fo
   expect world.jukebox.errands.size == 0 and world.jukebox.records.away.size == 0
 
   _ = world.obey(:start_over(:serpent))
-  for _ in 0..20 * ticks_per_second { world.step() }
+  run_world(edit world, 20s)
   expect Report(world).waiting == 0 and world.jukebox.tally.played == 0
 
   _ = world.obey(:switch_crowd(true))
-  for _ in 0..10 * ticks_per_second { world.step() }
+  run_world(edit world, 10s)
   expect world.jukebox.records.away.size > 0
 }
 
 // ## Undo
-
-// Uses a tool along a line that's in the wall's units.
-fn use_tool(edit world: World, tool: Tool, line: [Vec2]) {
-  world.camera.resize(whole_wall)
-  start_stroke(edit world, tool, line.map(point => point + 14))
-  expect world.obey(:release(mouse)) is none
-}
-
-fn with_the_long_rail() -> World {
-  var world = World(:bare, has_crowd: false)
-  use_tool(edit world, :rail, [vec2(100, 200), vec2(1250, 200)])
-  expect crews(world.jukebox) == [[1, 2, 3, 4, 5, 6, 7, 8]]
-  world
-}
-
-fn slash_the_long_rail(edit world: World) {
-  use_tool(edit world, :erase, [vec2(675, 150), vec2(675, 250)])
-  expect world.jukebox.rails.is_empty()
-}
 
 // Where every rail, carriage, hand, ledge and disc is, and what's mine.
 fn expect_the_same_wall(world: World, before: World) {
@@ -286,7 +217,7 @@ fn expect_the_same_wall(world: World, before: World) {
 // Runs until each of these records has got home, and lists the plays that it had on the way.
 fn plays_until_home(edit world: World, records: [Record]) -> Map<Record, List<Deck>> {
   var plays = Map.of(records, record => (record, List<Deck>())), out = Set.of(records)
-  for _ in 0..240 * ticks_per_second {
+  for _ in 0..ticks_in(240s) {
     was = world.jukebox.records
     world.step()
     for record in copy out {
@@ -308,7 +239,7 @@ fn plays_until_home(edit world: World, records: [Record]) -> Map<Record, List<De
 }
 
 test "an arm that held one of mine comes back with it while paused, and then it's played once" {
-  var world = World(:arches)
+  var world = open_world(:arches)
   record = record_at(880, 300)
   world.jukebox.request(record, :amber, :viewer)
   while world.jukebox.records.place_of(record) is not :hand(_) { world.step() }
@@ -324,8 +255,8 @@ test "an arm that held one of mine comes back with it while paused, and then it'
 }
 
 test "one Undo brings back both arches, with their ledges and discs, and none is played twice" {
-  var world = World(:arches)
-  for _ in 0..each(0, 7, 31) * ticks_per_second { world.step() }
+  var world = open_world(:arches)
+  run_world(edit world, each(0s, 7s, 31s))
   before = world
   slash_the_outer_arches(edit world)
   dropped =
@@ -350,7 +281,7 @@ test "rings become ordinary requests when their rail is back, a minute later" {
   slash_the_long_rail(edit world)
   _ = world.obey(:choose_deck(:rose))
   use_tool(edit world, :brush, [vec2(300, 200), vec2(400, 200)])
-  for _ in 0..60 * ticks_per_second { world.step() }
+  run_world(edit world, 60s)
   records = world.jukebox.requests.waiting.keys()
   expect records.size == 9 and Report(world).out_of_reach == 9
 
@@ -394,12 +325,12 @@ test "a rail that I've drawn since stays, and ledges join it to the one that's b
 
 test "Undo drops a stroke that's under way, unless there's nothing to undo" (tool: Tool) {
   var world = with_the_long_rail()
-  start_stroke(edit world, tool, [vec2(300, 400), vec2(700, 230)])
+  start_stroke(edit world, tool, [vec2(286, 386), vec2(686, 216)])
   expect world.obey(:undo) is none and not world.toolbox.line.is_empty()
 
   _ = world.obey(:cancel)
   use_tool(edit world, :erase, [vec2(100, 200)])
-  start_stroke(edit world, tool, [vec2(300, 400), vec2(700, 230)])
+  start_stroke(edit world, tool, [vec2(286, 386), vec2(686, 216)])
   expect world.obey(:undo) is none and world.toolbox.preview.is_empty()
   undone = world.jukebox
   _ = world.obey(:move_to(mouse, vec2(700, 100)))
@@ -430,10 +361,10 @@ test "Undo says what it couldn't put back, and is used up" {
 
 // This also tests that it ends within a test's usual limit on steps, so don't raise that.
 test "Undo puts back a whole wall that's full of rails, discs and requests" {
-  var world = World(:bare)
+  var world = open_world(:bare)
   pack_with_rails(edit world.jukebox)
   for _ in 0..2 {
-    for _ in 0..5 * ticks_per_second { world.step() }
+    run_world(edit world, 5s)
     for y in 120..600 by 25 {
       use_tool(edit world, :brush, [vec2(0, F32(y)), vec2(1350, F32(y))])
     }
@@ -457,16 +388,12 @@ test "Undo puts back a whole wall that's full of rails, discs and requests" {
 
 // ## The order of the arms
 
-fn run(edit world: World, seconds: Int) {
-  for _ in 0..seconds * ticks_per_second { world.step() }
-}
-
 test "the green arm comes back at the end of the inner arch, though two have gone past its spot" {
-  var world = World(:arches)
+  var world = open_world(:arches)
   (first_order, stood) = (crews(world.jukebox), world.jukebox.rails[2].lineup.carriages[5])
   expect (world.jukebox.rails[2].carriage_point(5) - vec2(883, 578)).length() < 0.5
   use_tool(edit world, :erase, [vec2(883, 578)])
-  run(edit world, 2)
+  run_world(edit world, 2s)
   expect world.jukebox.rails[2].lineup.notch_of(3) > stood.notch
 
   expect world.obey(:undo) is none
@@ -486,7 +413,7 @@ test "an arm comes back between its old neighbors, beside one that I've added in
   use_tool(edit world, :erase, [spot])
   use_tool(edit world, :arm, [spot])
   use_tool(edit world, :brush, [vec2(150, 150), vec2(600, 150)])
-  run(edit world, 10)
+  run_world(edit world, 10s)
   expect world.obey(:undo) is none
   expect crews(world.jukebox) is [[1, 2, 9, 3, 4, 5, 6, 7, 8]] | [[1, 9, 2, 3, 4, 5, 6, 7, 8]]
   expect world.jukebox.rails[0].lineup.carriages.has(stood)
@@ -494,15 +421,15 @@ test "an arm comes back between its old neighbors, beside one that I've added in
 
 test "each arm of Arches comes back in its first order, after a second, two or a minute" {
   set_time_limit(120s)
-  var world = World(:arches)
+  var world = open_world(:arches)
   (first_order, rail) = (crews(world.jukebox), each(0..3))
   index = each(0..13)
   if index >= first_order[rail].size { return }
   stood = world.jukebox.rails[rail].lineup.carriages[index]
   use_tool(edit world, :erase, [world.jukebox.rails[rail].carriage_point(index)])
   expect not crews(world.jukebox)[rail].has(stood.arm)
-  for seconds in [1, 1, 58] {
-    run(edit world, seconds)
+  for time in [1s, 1s, 58s] {
+    run_world(edit world, time)
     var undone = copy world
     _ = undone.obey(:undo)
     expect crews(undone.jukebox) == first_order
@@ -512,17 +439,13 @@ test "each arm of Arches comes back in its first order, after a second, two or a
 
 // ## A press or a slash
 
-fn pixel_over(world: World, point: Vec2) -> Vec2 {
-  (point - world.camera.view().top_left) * world.camera.scale()
-}
-
 fn erase_along(edit world: World, pixels: [Vec2]) {
-  start_stroke(edit world, :erase, pixels)
+  start_stroke_on_screen(edit world, :erase, pixels)
   expect world.obey(:release(mouse)) is none
 }
 
 test "on a phone, a finger that slips still takes one arm, and a short slash takes the arch" {
-  var world = World(:arches)
+  var world = open_world(:arches)
   world.camera.resize(vec2(360, 286))
   top = pixel_over(world, vec2(675, 55))
   erase_along(edit world, [top, top + vec2(9, 0)])
@@ -539,7 +462,7 @@ test "on a phone, a finger that slips still takes one arm, and a short slash tak
 }
 
 test "zoomed right in, a slash across the inner arch takes all of it" {
-  var world = World(:arches)
+  var world = open_world(:arches)
   world.camera = Camera { screen: vec2(1000, 554), center: vec2(675, 380), zoom: 8 }
   erase_along(edit world, [vec2(300, 380), vec2(300, 545)])
   expect crew_sizes(world.jukebox) == [13, 9]
@@ -589,7 +512,7 @@ test "at any zoom, a stroke that stays under 24 px is a press, and any other is 
   zooms_midway: Bool,
 ) {
   set_time_limit(120s)
-  var world = World { jukebox: Jukebox(:arches) }, rng = random.new(seed)
+  var world = open_idle_world(:arches), rng = random.new(seed)
   (before, laid) = (world, world.jukebox.rails[rng.below(3)].track)
   spot = laid.point_at(rng.below(laid.length())) + vec2(F32(rng.below(25)), F32(rng.below(25))) - 12
   world.camera = Camera { screen: size_of(screen), center: spot, zoom: F32(zoom) }
@@ -597,7 +520,7 @@ test "at any zoom, a stroke that stays under 24 px is a press, and any other is 
   // It wanders round its start, as often as not by about as much as makes the difference.
   (start, reach) = (size_of(screen) / 2, [4, 18, 24, 24, 30, 150][rng.below(6)])
   var path: List<Vec2> = [world.camera.point_under(start)], is_slash = false
-  start_stroke(edit world, :erase, [start])
+  start_stroke_on_screen(edit world, :erase, [start])
   for _ in 0..1 + rng.below(3) {
     if zooms_midway { world.camera.zoom = F32(1 + rng.below(8)) }
     (across, down) = (rng.below(2 * reach + 1) - reach, rng.below(2 * reach + 1) - reach)
@@ -626,7 +549,7 @@ test "at any zoom, a stroke that stays under 24 px is a press, and any other is 
 }
 
 test "a stroke is a slash from 24 px on, even if it comes back" (screen: Screen, zoom: Zoom) {
-  var world = World { jukebox: Jukebox(:arches) }
+  var world = open_idle_world(:arches)
   world.camera = Camera { screen: size_of(screen), center: vec2(675, 55), zoom: F32(zoom) }
   (start, slip) = (size_of(screen) / 2, each(F32(23.9), 24))
   erase_along(edit world, [start, start + vec2(slip, 0), start])
@@ -650,8 +573,7 @@ test "with any tool, a stroke does the same whatever the pointers that aren't pr
 ) {
   set_time_limit(120s)
   sources = [Source.crosshair, mouse, :pointer(2)]
-  var calm = World { jukebox: Jukebox(:arches) }
-  calm.camera.resize(whole_wall)
+  var calm = open_idle_world(:arches)
   for command in [Command.choose_tool(tool), :press(sources[maker], vec2(400, 340))] {
     _ = calm.obey(command)
   }
