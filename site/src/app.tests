@@ -1,19 +1,20 @@
 import shading { Rgb, Vec2 }
 import test_tabs { BrowserTab, becomes_true, css, open_tab, wait }
-import ./looking {
-  clear_the_wall, drag_across, draw, look_at, open_page, open_paused, pixel_of, point_to,
-}
 import ./picture/arms { Pose }
 import ./picture/discs { Disc }
 import ./picture/palette
 import ./picture/traces { Thread }
 import ./ride
 import ./rules/collection { Place }
-import ./rules/jukebox { Jukebox }
 import ./rules/stops
 import ./rules/wall { Deck, Record }
 import ./titles
 import ./tools { Tool }
+import ./tests/helpers/pages {
+  can_undo, clear_the_wall, counter, drag_across, draw, has_rail_at, open_page, open_paused,
+  pixel_of, point_to, steer, tab_to_the_wall, ticks_per_draw,
+}
+import ./tests/helpers/pictures { flank_of, labels, look_at, shows_most_of, twin_of_page }
 
 with test_tabs
 
@@ -31,25 +32,9 @@ test "a browser without WebGPU is told so" {
   expect open_tab("/").is_visible("This page needs WebGPU.")
 }
 
-// The page's world always starts the same way, so a twin that's run beside it says where to look.
-fn twin_after(ticks: Int) -> World {
-  var twin = World(:arches)
-  for _ in 0..ticks { twin.step() }
-  twin
-}
-
-// Moving things can hide one another, so this asks for most of each kind.
-fn shows_most_of(tab: BrowserTab, things: [(Vec2, Rgb)], brighter_than: Int = 130) -> Bool {
-  sample = things[..min(things.size, 8)]
-  shown = sample.count(
-    ((point, color)) => look_at(tab, point).has_hue_of(color, brighter_than: brighter_than)
-  )
-  sample.size >= 2 and shown * 2 > sample.size
-}
-
 test "each kind of thing is drawn where the rules have it, in its own color" {
   set_time_limit(180s)
-  (tab, twin) = (open_page(), twin_after(looking.ticks_per_draw))
+  (tab, twin) = (open_page(), twin_of_page())
   machine = twin.jukebox
 
   rail = machine.rails[1]
@@ -82,12 +67,6 @@ test "each kind of thing is drawn where the rules have it, in its own color" {
   expect shows_most_of(tab, tinted_spines(twin), brighter_than: 45)
 }
 
-// The lit side of a carriage. Its middle won't do, since the rail there can be the same color.
-fn flank_of(pose: Pose) -> (Vec2, Rgb) {
-  side = pose.heading.perpendicular()
-  (pose.base - pose.heading * 9 - side * (side.dot(vec2(1, 2)).sign() * 2.8), pose.color)
-}
-
 fn middle_of(thread: Thread) -> (Vec2, Rgb) {
   side = (thread.to - thread.from).normalize_or_zero().perpendicular()
   (thread.from.mix(thread.to, 0.5) + side * thread.bow, thread.color)
@@ -101,18 +80,6 @@ fn tinted_spines(twin: World) -> List<(Vec2, Rgb)> {
     if left == 0 or (left & 255) != (right & 255) { return none }
     (point, palette.of_hue(F32(left & 255) / 256))
   })
-}
-
-// A spot on each label that's clear of its hole.
-fn labels(machine: Jukebox, is_wanted: fn(Place) -> Bool) -> List<(Vec2, Rgb)> {
-  machine.records.away.keys()
-    .filter(record => is_wanted(machine.records.place_of(record)))
-    .map(
-      record => (
-        machine.point_of(record) - vec2(3.5, 0),
-        palette.of_deck(machine.errands[record].deck),
-      )
-    )
 }
 
 // Whether all four sides of a white diamond are there.
@@ -135,7 +102,7 @@ table stage_of(place: Place) -> Str? {
 test "mine can be told from the crowd's in a hand, on a ledge, in the rack and on the platter" {
   set_time_limit(1200s)
   tab = open_page()
-  var twin = twin_after(looking.ticks_per_draw), stages = Set<Text>()
+  var twin = twin_of_page(), stages = Set<Text>()
   (from, to) = (vec2(880, 300), vec2(895, 300))
   tab.click(css(".deck-amber"))
   drag_across(tab, from, to)
@@ -146,7 +113,7 @@ test "mine can be told from the crowd's in a hand, on a ledge, in the rack and o
     else panic("so short a stroke makes one request")
 
   while twin.jukebox.is_mine(record) and stages.size < 4 {
-    for _ in 0..looking.ticks_per_draw { twin.step() }
+    for _ in 0..ticks_per_draw { twin.step() }
     stage = stage_of(twin.jukebox.records.place_of(record))
     if stage is some(name) and not stages.has(name) {
       stages.add(name)
@@ -208,7 +175,7 @@ test "the wheel and the keys zoom" {
 
 test "the marquee names what's playing, and keeps count" {
   set_time_limit(180s)
-  (tab, machine) = (open_page(), twin_after(looking.ticks_per_draw).jukebox)
+  (tab, machine) = (open_page(), twin_of_page().jukebox)
   for deck in Deck.all {
     expect tab.texts(css(".deck-{deck.name} > *"))
       == match machine.first_in(:turntable(deck, :platter)) {
@@ -230,12 +197,6 @@ test "the marquee names what's playing, and keeps count" {
   expect tab.is_visible("Mint is silent")
 }
 
-fn counter(tab: BrowserTab, label: Str) -> Int {
-  text = tab.texts(css(".counters span")).first_where(shown => shown.ends_with(label))
-    else panic("there's no such counter")
-  text.cut(' ').0.replace(",", "").to_int() else panic("a counter starts with its number")
-}
-
 test "a title strip says when it's playing mine, and the counter drops as each play ends" {
   set_time_limit(240s)
   tab = open_page()
@@ -253,7 +214,7 @@ test "a title strip says when it's playing mine, and the counter drops as each p
 
 test "riding along names the record, and brings it to the middle of the view" {
   set_time_limit(180s)
-  (tab, machine) = (open_page(), twin_after(looking.ticks_per_draw).jukebox)
+  (tab, machine) = (open_page(), twin_of_page().jukebox)
   record = ride.pick(machine) else panic("the arches are always busy")
   tab.click("Pause")
   tab.click("Ride along")
@@ -308,12 +269,6 @@ test "no shortcut undoes the viewer's work, wherever the focus is" {
     wait(200ms)
     expect tab.is_visible("18 wanted")
   }
-}
-
-// Tab gets to the wall just after the title strips.
-fn tab_to_the_wall(tab: BrowserTab) {
-  tab.focus(css(".deck-violet"))
-  tab.press("tab")
 }
 
 test "records can be requested without a mouse" {
@@ -395,11 +350,6 @@ test "the mouse takes over from the keys without losing a stroke" {
   expect tab.is_visible("18 wanted")
 }
 
-// Each press moves the crosshair by 10 pixels, which here is 13.8 of the wall's units.
-fn steer(tab: BrowserTab, arrow: Str, presses: Int) {
-  for _ in 0..presses { tab.press("shift+{arrow}") }
-}
-
 fn drag_by_keys(tab: BrowserTab, arrow: Str, presses: Int) {
   tab.press("enter")
   steer(tab, arrow, presses)
@@ -459,11 +409,6 @@ test "every tool can be used with the keys alone" {
   }
 }
 
-fn can_undo(tab: BrowserTab) -> Bool {
-  wait(200ms)
-  not tab.is_disabled("Undo")
-}
-
 test "Undo is only enabled between an erasure that took something and an Undo or a new wall" {
   set_time_limit(240s)
   tab = open_page()
@@ -502,7 +447,7 @@ fn those_shown(tab: BrowserTab, things: [(Vec2, Rgb)]) -> List<(Vec2, Rgb)> {
 
 test "Undo draws the slashed arches again while paused, with their arms and discs" {
   set_time_limit(240s)
-  (tab, machine) = (open_page(), twin_after(looking.ticks_per_draw).jukebox)
+  (tab, machine) = (open_page(), twin_of_page().jukebox)
   rail = machine.rails[0]
   flanks = List.filled_by(rail.arms.size, index => flank_of(Pose(rail, index)))
   var slashed = copy machine
@@ -547,17 +492,6 @@ test "the Undo button clears the notice about more rail, or says what's in the w
   tab.click("Undo")
   expect not can_undo(tab)
   expect tab.is_visible("A rail can't come back, as a newer one is in its way.")
-}
-
-// Finds out by adding an arm there, once any toast has gone.
-fn has_rail_at(tab: BrowserTab, pixel: (F64, F64)) -> Bool {
-  tab.press("3")
-  tab.point_at(css("canvas"), pixel.0, pixel.1)
-  expect becomes_true(6s, () => tab.count(css(".toast")) == 0)
-  tab.pointer_down()
-  tab.pointer_up()
-  wait(200ms)
-  not tab.is_visible("An arm needs a rail to stand on.")
 }
 
 test "on a phone, Erase leaves the arch to a finger that slips, and not to one that slashes" {
