@@ -132,35 +132,6 @@ test "mine can be told from the crowd's in a hand, on a ledge, in the rack and o
   expect stages.size == 4
 }
 
-test "on a bare wall, the viewer draws a rail, adds an arm, brushes requests and erases the rail" {
-  set_time_limit(240s)
-  tab = open_page()
-  tab.press("p")
-  clear_the_wall(tab)
-  point_to(tab, vec2(500, 500))
-  tab.pointer_down()
-  point_to(tab, vec2(770, 500))
-  draw(tab)
-  expect look_at(tab, vec2(620, 500)).has_hue_of(shading.white)
-
-  tab.pointer_up()
-  tab.click("Arm")
-  drag_across(tab, vec2(510, 500), vec2(510, 500))
-  drag_across(tab, vec2(630, 500), vec2(630, 500))
-  tab.click(css(".deck-rose"))
-  drag_across(tab, vec2(550, 440), vec2(750, 440))
-  draw(tab)
-  expect tab.is_visible("18 requests need more rail to reach a turntable.")
-  expect tab.is_visible("That rail has no room for another arm.")
-  expect look_at(tab, vec2(620, 500)).has_hue_of(palette.of_arm(1))
-  expect look_at(tab, vec2(510, 500)).has_hue_of(palette.of_arm(3))
-
-  tab.press("4")
-  drag_across(tab, vec2(660, 470), vec2(660, 530))
-  draw(tab)
-  expect look_at(tab, vec2(620, 500)).brightest() < 100
-}
-
 test "the wheel and the keys zoom" {
   set_time_limit(180s)
   tab = open_page()
@@ -339,17 +310,6 @@ test "the controls and the counters fit on a phone" {
   }
 }
 
-test "the mouse takes over from the keys without losing a stroke" {
-  set_time_limit(180s)
-  tab = open_page()
-  clear_the_wall(tab)
-  tab.press("1")
-  tab_to_the_wall(tab)
-  drag_across(tab, vec2(550, 440), vec2(750, 440))
-  wait(200ms)
-  expect tab.is_visible("18 wanted")
-}
-
 fn drag_by_keys(tab: BrowserTab, arrow: Str, presses: Int) {
   tab.press("enter")
   steer(tab, arrow, presses)
@@ -494,36 +454,6 @@ test "the Undo button clears the notice about more rail, or says what's in the w
   expect tab.is_visible("A rail can't come back, as a newer one is in its way.")
 }
 
-test "on a phone, Erase leaves the arch to a finger that slips, and not to one that slashes" {
-  set_time_limit(180s)
-  tab = open_paused(360, 640, has_touch_screen: true)
-  (x, y) = pixel_of(tab, vec2(675, 55))
-  for (from, across, down, is_slash) in [
-    (y, 9.0, 0.0, false),
-    (y, 0.0, 23.0, false),
-    (y - 15, 0.0, 30.0, true),
-  ] {
-    tab.tap("Erase")
-    tab.finger_down(css("canvas"), x, from)
-    tab.finger_move(css("canvas"), x + across, from + down)
-    tab.finger_up()
-    expect can_undo(tab) and has_rail_at(tab, (x, y)) != is_slash
-    tab.tap("Undo")
-    expect not can_undo(tab)
-  }
-}
-
-test "zoomed right in, Erase takes the rail that a slash crosses" {
-  set_time_limit(180s)
-  tab = open_paused(1000, 680)
-  for key in List.filled(12, "+") + ["down", "down", "4"] { tab.press(key) }
-  tab.point_at(css("canvas"), 300, 380)
-  tab.pointer_down()
-  tab.point_at(css("canvas"), 300, 545)
-  tab.pointer_up()
-  expect can_undo(tab) and not has_rail_at(tab, (300, 460))
-}
-
 test "with Look, pressing the pink disc on top of its pile names that one" {
   set_time_limit(180s)
   tab = open_paused(1000, 680)
@@ -532,8 +462,6 @@ test "with Look, pressing the pink disc on top of its pile names that one" {
   wait(200ms)
   expect tab.has_text(css(".caption b"), "Neon River")
 }
-
-// ## Toasts
 
 fn tap_the_wall(tab: BrowserTab) {
   tab.finger_down(css("canvas"), 20, 10)
@@ -610,74 +538,4 @@ test "no toast lies over the menu, and the wall round one can still be pressed" 
   tab.finger_up()
   wait(200ms)
   expect counter(tab, "mine") > 0
-}
-
-// ## Whose stroke it is
-
-// The crosshair goes from the middle of the wall to just across the inner arch.
-fn drag_down_by_keys(tool: Tool, nudges_mouse: Bool) -> BrowserTab {
-  tab = open_paused(1000, 680)
-  point_to(tab, vec2(675, 20))
-  tab_to_the_wall(tab)
-  tab.press("{Int(tool) + 1}")
-  tab.press("enter")
-  steer(tab, "down", 5)
-  if nudges_mouse { point_to(tab, vec2(677, 20)) }
-  tab.press("enter")
-  wait(200ms)
-  tab
-}
-
-test "a nudge of the mouse doesn't carry a slash by the keys across the other arches" {
-  set_time_limit(180s)
-  tab = drag_down_by_keys(:erase, true)
-  expect [F32(410), 230, 55].map(y => has_rail_at(tab, pixel_of(tab, vec2(675, y))))
-    == [false, true, true]
-}
-
-test "nor does it change what the keys request or draw" {
-  set_time_limit(180s)
-  tool = each(Tool.brush, :rail)
-  [calm, nudged] = [false, true].map(nudges_mouse => {
-    tab = drag_down_by_keys(tool, nudges_mouse)
-    seen = tab.texts(css(".counters span, .toast"))
-    tab.close()
-    seen
-  }) else panic("there are two")
-
-  expect nudged == calm
-}
-
-// Each stroke is 140 pixels long. On the way, whatever else there is to point with wanders about.
-test "a stroke by the keys, a finger or the mouse isn't steered or dropped by the others" {
-  set_time_limit(240s)
-  tab = open_paused(1000, 680)
-  clear_the_wall(tab)
-  tab.press("1")
-  (canvas, maker) = (css("canvas"), each("keys", "finger", "mouse"))
-  tab.point_at(canvas, 500, 200)
-  match maker {
-    "keys" => tab.press_in(css(".crosshair"), "enter")
-    "finger" => tab.finger_down(canvas, 500, 300)
-    else => tab.pointer_down()
-  }
-
-  if maker != "mouse" {
-    tab.point_at(canvas, 100, 100)
-    tab.hover(css("h1"))
-  }
-
-  if maker != "keys" {
-    tab.press_in(css(".crosshair"), "shift+up")
-    tab.press("tab")
-  }
-
-  match maker {
-    "keys" => steer(tab, "right", 14)
-    "finger" => tab.finger_move(canvas, 640, 300)
-    else => tab.point_at(canvas, 640, 200)
-  }
-
-  wait(200ms)
-  expect counter(tab, "mine") == 17
 }

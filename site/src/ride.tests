@@ -82,8 +82,6 @@ test "a ride is with mine from when it's been sent for until its play ends, arm 
   expect stages.size == 3 and pick(riding.jukebox) != record
 }
 
-// ## Pressing a disc
-
 // The world runs on for `ticks` while the button is down.
 fn press_at(edit looking: World, point: Vec2, ticks: Int = 0) -> Record? {
   start_stroke(edit looking, :look, [point])

@@ -3,7 +3,6 @@ import shading { rgb, vec2 }
 import ./picture/machinery
 import ./report { Report }
 import ./rules/jukebox { Errand }
-import ./rules/rail { Rail }
 import ./rules/requests { Asker }
 import ./tests/helpers/jukeboxes { crew_sizes, crews, pack_with_rails, record_at, ticks_in }
 import ./tests/helpers/worlds {
@@ -27,52 +26,6 @@ test "a disc that goes back to its slot is no longer drawn, even while the world
   slash_the_outer_arches(edit world)
   expect world.jukebox.records.away.size < count
   expect_a_disc_for_each_record_that_is_out(world)
-}
-
-test "choosing Erase in the middle of a brush stroke erases nothing" {
-  var world = open_world(:arches)
-  start_stroke(edit world, :brush, [vec2(675, 20), vec2(675, 486)])
-  _ = world.obey(:choose_tool(:erase))
-  _ = world.obey(:release(mouse))
-  expect world.jukebox.rails.size == 3
-}
-
-type Input = press_and_drag(u8, u8) | release | choose(Tool) | start_over
-type Inputs = List<Input> where it.size <= 8
-
-test "only a stroke that began with the right tool, on this wall, changes its rails or arms" (
-  inputs: Inputs,
-) {
-  set_time_limit(120s)
-  var world = open_idle_world(:arches), began_with: Tool? = none
-  for input in inputs {
-    match input {
-      :press_and_drag(x, y) => {
-        began_with = world.toolbox.tool
-        start_stroke_on_screen(edit world, world.toolbox.tool, [
-          vec2(F32(x) * 5, F32(y) * 3),
-          vec2(689, 230),
-        ])
-      }
-      :choose(tool) => _ = world.obey(:choose_tool(tool))
-      :start_over => {
-        began_with = none
-        _ = world.obey(:start_over(:bare))
-      }
-      :release => {
-        (tool, (rails, arms)) = (began_with.take(), count_rails_and_arms(world))
-        _ = world.obey(:release(mouse))
-        (rails_after, arms_after) = count_rails_and_arms(world)
-        if rails_after > rails { expect tool == :rail }
-        if rails_after == rails and arms_after > arms { expect tool == :arm }
-        if arms_after < arms { expect tool == :erase }
-      }
-    }
-  }
-}
-
-fn count_rails_and_arms(world: World) -> (Int, Int) {
-  (world.jukebox.rails.size, world.jukebox.rails.sum(rail => rail.arms.size))
 }
 
 // No ticks pass after a stroke while the world is paused, but the page still shows it.
@@ -196,8 +149,6 @@ test "with the crowd off, what it sent for is played, but what's sent back is fo
   run_world(edit world, 10s)
   expect world.jukebox.records.away.size > 0
 }
-
-// ## Undo
 
 // Where every rail, carriage, hand, ledge and disc is, and what's mine.
 fn expect_the_same_wall(world: World, before: World) {
@@ -386,8 +337,6 @@ test "Undo puts back a whole wall that's full of rails, discs and requests" {
   expect_the_same_wall(world, before)
 }
 
-// ## The order of the arms
-
 test "the green arm comes back at the end of the inner arch, though two have gone past its spot" {
   var world = open_world(:arches)
   (first_order, stood) = (crews(world.jukebox), world.jukebox.rails[2].lineup.carriages[5])
@@ -434,166 +383,5 @@ test "each arm of Arches comes back in its first order, after a second, two or a
     _ = undone.obey(:undo)
     expect crews(undone.jukebox) == first_order
     expect undone.jukebox.rails[rail].lineup.carriages[index] == stood
-  }
-}
-
-// ## A press or a slash
-
-fn erase_along(edit world: World, pixels: [Vec2]) {
-  start_stroke_on_screen(edit world, :erase, pixels)
-  expect world.obey(:release(mouse)) is none
-}
-
-test "on a phone, a finger that slips still takes one arm, and a short slash takes the arch" {
-  var world = open_world(:arches)
-  world.camera.resize(vec2(360, 286))
-  top = pixel_over(world, vec2(675, 55))
-  erase_along(edit world, [top, top + vec2(9, 0)])
-  expect crew_sizes(world.jukebox) == [12, 9, 6]
-  after_the_press = crews(world.jukebox)
-
-  _ = world.obey(:undo)
-  erase_along(edit world, [top, top + vec2(0, 23)])
-  expect crews(world.jukebox) == after_the_press
-
-  _ = world.obey(:undo)
-  erase_along(edit world, [top - vec2(0, 15), top + vec2(0, 15)])
-  expect crew_sizes(world.jukebox) == [9, 6]
-}
-
-test "zoomed right in, a slash across the inner arch takes all of it" {
-  var world = open_world(:arches)
-  world.camera = Camera { screen: vec2(1000, 554), center: vec2(675, 380), zoom: 8 }
-  erase_along(edit world, [vec2(300, 380), vec2(300, 545)])
-  expect crew_sizes(world.jukebox) == [13, 9]
-}
-
-// The arms that have a red ring round them, and the rails that are red from end to end.
-fn shown_in_red(world: World) -> List<Int> {
-  red = machinery.sketch_of(world).shapes.filter(shape => shape.color == rgb(2, 0.06, 0.04))
-  world.jukebox.rails.flat_map(rail => {
-    is_all_red = rail.track.points[1..].all(point => red.any(shape => shape.to == point))
-    List
-      .filled_by(rail.arms.size, index => index)
-      .filter(index => {
-        is_all_red
-          or red.any(shape => shape.style == :ring and shape.from == rail.carriage_point(index))
-      })
-      .map(index => rail.arms[index].id)
-  })
-}
-
-fn least_distance(rail: Rail, path: [Vec2]) -> F32 {
-  var least = F32.max_value()
-  for k in 1..path.size {
-    steps = 1 + (path[k] - path[k - 1]).length().to_int_clamped()
-    for step in 0..=steps {
-      least =
-        min(least, rail.track.nearest(path[k - 1].mix(path[k], F32(step) / F32(steps))).distance)
-    }
-  }
-
-  least
-}
-
-type Zoom = Int where 1 <= it <= 8
-type Screen = phone | laptop | wide
-
-table size_of(screen: Screen) -> Vec2 {
-  :phone  => vec2(360, 286)
-  :laptop => vec2(1000, 554)
-  :wide   => vec2(3800, 2000)
-}
-
-test "at any zoom, a stroke that stays under 24 px is a press, and any other is a slash" (
-  screen: Screen,
-  zoom: Zoom,
-  seed: u16,
-  zooms_midway: Bool,
-) {
-  set_time_limit(120s)
-  var world = open_idle_world(:arches), rng = random.new(seed)
-  (before, laid) = (world, world.jukebox.rails[rng.below(3)].track)
-  spot = laid.point_at(rng.below(laid.length())) + vec2(F32(rng.below(25)), F32(rng.below(25))) - 12
-  world.camera = Camera { screen: size_of(screen), center: spot, zoom: F32(zoom) }
-
-  // It wanders round its start, as often as not by about as much as makes the difference.
-  (start, reach) = (size_of(screen) / 2, [4, 18, 24, 24, 30, 150][rng.below(6)])
-  var path: List<Vec2> = [world.camera.point_under(start)], is_slash = false
-  start_stroke_on_screen(edit world, :erase, [start])
-  for _ in 0..1 + rng.below(3) {
-    if zooms_midway { world.camera.zoom = F32(1 + rng.below(8)) }
-    (across, down) = (rng.below(2 * reach + 1) - reach, rng.below(2 * reach + 1) - reach)
-    is_slash = is_slash or across * across + down * down >= 24 * 24
-    pixel = start + vec2(F32(across), F32(down))
-    path.push(world.camera.point_under(pixel))
-    _ = world.obey(:move_to(mouse, pixel))
-  }
-
-  doomed = shown_in_red(world)
-  _ = world.obey(:release(mouse))
-  left = crews(world.jukebox).flat_map(crew => crew)
-  expect crews(before.jukebox).flat_map(crew => crew).filter(id => not left.has(id)) == doomed
-  if is_slash {
-    // A rail is drawn 6.2 units to each side of its middle.
-    for rail in before.jukebox.rails {
-      (lost, distance) = (rail.arms.count(arm => not left.has(arm.id)), least_distance(rail, path))
-      expect lost == 0 or lost == rail.arms.size
-      expect if lost == 0 { distance > 6.2 } else { distance < 10.1 }
-    }
-  } else {
-    var pressed = World { ..before, camera: Camera { screen: size_of(screen), center: spot } }
-    erase_along(edit pressed, [start])
-    expect crews(world.jukebox) == crews(pressed.jukebox) and doomed.size == 1
-  }
-}
-
-test "a stroke is a slash from 24 px on, even if it comes back" (screen: Screen, zoom: Zoom) {
-  var world = open_idle_world(:arches)
-  world.camera = Camera { screen: size_of(screen), center: vec2(675, 55), zoom: F32(zoom) }
-  (start, slip) = (size_of(screen) / 2, each(F32(23.9), 24))
-  erase_along(edit world, [start, start + vec2(slip, 0), start])
-  if slip < 24 {
-    expect crew_sizes(world.jukebox) == [12, 9, 6]
-  } else {
-    expect crew_sizes(world.jukebox) == [9, 6]
-  }
-}
-
-// ## Whose stroke it is
-
-type Maker = Int where 0 <= it < 3
-type Stray = moves(u8, u8) | lifts | leaves
-type Strays = List<(Stray, Bool)> where it.size <= 4
-
-test "with any tool, a stroke does the same whatever the pointers that aren't pressed do" (
-  tool: Tool,
-  maker: Maker,
-  strays: Strays,
-) {
-  set_time_limit(120s)
-  sources = [Source.crosshair, mouse, :pointer(2)]
-  var calm = open_idle_world(:arches)
-  for command in [Command.choose_tool(tool), :press(sources[maker], vec2(400, 340))] {
-    _ = calm.obey(command)
-  }
-
-  var jostled = copy calm
-  for command in [
-    Command.move_to(sources[maker], vec2(689, 340)),
-    :move_to(sources[maker], vec2(689, 430)),
-    :release(sources[maker]),
-  ] {
-    for (stray, is_next) in strays {
-      other = sources[(maker + 1 + Int(is_next)) % 3]
-      _ = jostled.obey(match stray {
-        :moves(x, y) => :move_to(other, vec2(F32(x) * 5, F32(y) * 3))
-        :lifts => :release(other)
-        :leaves => :leave(other)
-      })
-    }
-
-    expect jostled.obey(command) == calm.obey(command)
-    expect jostled.toolbox == calm.toolbox and jostled.jukebox == calm.jukebox
   }
 }

@@ -1,0 +1,57 @@
+// Drawing rails and adding arms. The shape that a drawn line takes is tested in rules/.
+import shading { vec2 }
+import test_tabs { css }
+import ../picture/palette
+import ./helpers/jukeboxes { crew_sizes, crews }
+import ./helpers/pages { clear_the_wall, drag_across, draw, open_page, point_to }
+import ./helpers/pictures { look_at }
+import ./helpers/worlds { open_idle_world, try_tool, use_tool }
+
+test "a rail is drawn, filled with arms and erased again" {
+  var world = open_idle_world(:bare)
+  expect try_tool(edit world, :arm, [vec2(310, 300)]) == :no_rail
+  expect try_tool(edit world, :rail, [vec2(310, 300)]) == :no_room
+  use_tool(edit world, :rail, [vec2(300, 300), vec2(570, 300)])
+  expect crew_sizes(world.jukebox) == [2]
+
+  use_tool(edit world, :arm, [vec2(310, 310), vec2(310, 310)])
+  expect world.jukebox.rails[0].carriage_point(0) == vec2(310, 300)
+  expect try_tool(edit world, :arm, [vec2(430, 300)]) == :rail_is_full
+
+  use_tool(edit world, :erase, [vec2(310, 300)])
+  expect crews(world.jukebox) == [[1, 2]]
+  use_tool(edit world, :erase, [vec2(310, 300)])
+  expect crews(world.jukebox) == [[2]]
+  use_tool(edit world, :erase, [vec2(310, 300)])
+  expect world.jukebox.rails.is_empty()
+}
+
+test "on a bare wall, the viewer draws a rail, adds an arm, brushes requests and erases the rail"
+    with test_tabs {
+  set_time_limit(240s)
+  tab = open_page()
+  tab.press("p")
+  clear_the_wall(tab)
+  point_to(tab, vec2(500, 500))
+  tab.pointer_down()
+  point_to(tab, vec2(770, 500))
+  draw(tab)
+  expect look_at(tab, vec2(620, 500)).has_hue_of(shading.white)
+
+  tab.pointer_up()
+  tab.click("Arm")
+  drag_across(tab, vec2(510, 500), vec2(510, 500))
+  drag_across(tab, vec2(630, 500), vec2(630, 500))
+  tab.click(css(".deck-rose"))
+  drag_across(tab, vec2(550, 440), vec2(750, 440))
+  draw(tab)
+  expect tab.is_visible("18 requests need more rail to reach a turntable.")
+  expect tab.is_visible("That rail has no room for another arm.")
+  expect look_at(tab, vec2(620, 500)).has_hue_of(palette.of_arm(1))
+  expect look_at(tab, vec2(510, 500)).has_hue_of(palette.of_arm(3))
+
+  tab.press("4")
+  drag_across(tab, vec2(660, 470), vec2(660, 530))
+  draw(tab)
+  expect look_at(tab, vec2(620, 500)).brightest() < 100
+}
