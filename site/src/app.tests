@@ -369,91 +369,6 @@ test "every tool can be used with the keys alone" {
   }
 }
 
-test "Undo is only enabled between an erasure that took something and an Undo or a new wall" {
-  set_time_limit(240s)
-  tab = open_page()
-  tab.press("p")
-  expect not can_undo(tab)
-  counters = tab.texts(css(".counters span"))
-  tab.press("ctrl+z")
-  expect not can_undo(tab) and tab.count(css(".toast")) == 0
-  expect tab.texts(css(".counters span")) == counters
-
-  tab.click("Erase")
-  drag_across(tab, vec2(20, 400), vec2(20, 400))
-  expect not can_undo(tab)
-
-  // The keys work wherever the focus is.
-  for (target, keys) in [(css(".crosshair"), "ctrl+z"), (css("footer input"), "meta+z")] {
-    drag_across(tab, vec2(675, 55), vec2(675, 55))
-    expect can_undo(tab)
-    tab.focus(target)
-    tab.press("z")
-    expect can_undo(tab)
-    tab.press(keys)
-    expect not can_undo(tab)
-  }
-
-  drag_across(tab, vec2(675, 55), vec2(675, 55))
-  expect can_undo(tab)
-  tab.click("Start over")
-  tab.click("Serpent")
-  expect not can_undo(tab)
-}
-
-fn those_shown(tab: BrowserTab, things: [(Vec2, Rgb)]) -> List<(Vec2, Rgb)> {
-  things.filter(((point, color)) => look_at(tab, point).has_hue_of(color))
-}
-
-test "Undo draws the slashed arches again while paused, with their arms and discs" {
-  set_time_limit(240s)
-  (tab, machine) = (open_page(), twin_of_page().jukebox)
-  rail = machine.rails[0]
-  flanks = List.filled_by(rail.arms.size, index => flank_of(Pose(rail, index)))
-  var slashed = copy machine
-  for _ in 0..2 { slashed.remove_rail(0) }
-  discs = labels(machine, place => slashed.first_in(place) is none)
-  shown = those_shown(tab, discs)
-  expect shown.size >= 5
-
-  tab.press("p")
-  tab.click("Erase")
-  drag_across(tab, vec2(675, 20), vec2(675, 300))
-  draw(tab)
-  expect not shows_most_of(tab, flanks) and those_shown(tab, shown) == []
-
-  tab.click("Look")
-  tab.press("ctrl+z")
-  draw(tab)
-  expect shows_most_of(tab, flanks) and those_shown(tab, discs) == shown
-}
-
-test "the Undo button clears the notice about more rail, or says what's in the way" {
-  set_time_limit(240s)
-  tab = open_page()
-  tab.press("p")
-  clear_the_wall(tab)
-  drag_across(tab, vec2(100, 200), vec2(1250, 200))
-  tab.click("Erase")
-  drag_across(tab, vec2(675, 150), vec2(675, 250))
-  tab.click(css(".deck-rose"))
-  drag_across(tab, vec2(300, 200), vec2(400, 200))
-  wait(200ms)
-  expect tab.is_visible("9 requests need more rail to reach a turntable.")
-  tab.press_in("Undo", "enter")
-  expect not can_undo(tab) and tab.count(css(".stage > .notice, .toast")) == 0
-
-  // The shortcuts still work, though the button that had the focus is disabled.
-  tab.press("4")
-  drag_across(tab, vec2(675, 150), vec2(675, 250))
-  tab.click("Rail")
-  drag_across(tab, vec2(675, 100), vec2(675, 300))
-  expect can_undo(tab)
-  tab.click("Undo")
-  expect not can_undo(tab)
-  expect tab.is_visible("A rail can't come back, as a newer one is in its way.")
-}
-
 test "with Look, pressing the pink disc on top of its pile names that one" {
   set_time_limit(180s)
   tab = open_paused(1000, 680)

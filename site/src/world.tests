@@ -149,239 +149,3 @@ test "with the crowd off, what it sent for is played, but what's sent back is fo
   run_world(edit world, 10s)
   expect world.jukebox.records.away.size > 0
 }
-
-// Where every rail, carriage, hand, ledge and disc is, and what's mine.
-fn expect_the_same_wall(world: World, before: World) {
-  (now, was) = (world.jukebox, before.jukebox)
-  expect now.tracks() == was.tracks() and now.ledges() == was.ledges()
-  expect now.rails.map(rail => rail.lineup) == was.rails.map(rail => rail.lineup)
-  expect now.rails.map(rail => rail.arms.map(arm => (arm.hand, arm.held())))
-    == was.rails.map(rail => rail.arms.map(arm => (arm.hand, arm.held())))
-  expect now.records == was.records and now.tally == was.tally
-  expect world.discs.out.into_list() == before.discs.out.into_list()
-    and world.traces == before.traces
-  expect marks_in(world).size == marks_in(before).size
-  expect marks_in(before).all(mark => marks_in(world).has(mark))
-  expect_marks_on_mine(world)
-}
-
-// Runs until each of these records has got home, and lists the plays that it had on the way.
-fn plays_until_home(edit world: World, records: [Record]) -> Map<Record, List<Deck>> {
-  var plays = Map.of(records, record => (record, List<Deck>())), out = Set.of(records)
-  for _ in 0..ticks_in(240s) {
-    was = world.jukebox.records
-    world.step()
-    for record in copy out {
-      place = world.jukebox.records.place_of(record)
-      if place is :turntable(deck, :played) and was.place_of(record) != place {
-        plays[record].push(deck)
-      }
-
-      if place == :slot and was.place_of(record) != :slot {
-        expect world.jukebox.events.any(event => event.leg.record == record)
-        _ = out.swap_remove(record)
-      }
-    }
-
-    if out.size == 0 { return plays }
-  }
-
-  panic("a record never got home")
-}
-
-test "an arm that held one of mine comes back with it while paused, and then it's played once" {
-  var world = open_world(:arches)
-  record = record_at(880, 300)
-  world.jukebox.request(record, :amber, :viewer)
-  while world.jukebox.records.place_of(record) is not :hand(_) { world.step() }
-
-  before = world
-  expect erase_a_holder(edit world, errand => errand.is_mine()) == record
-  expect Report(world) is Report { mine: 1, can_undo: true, .. }
-  _ = world.obey(:choose_tool(:look))
-  expect world.obey(:undo) is none
-  expect_the_same_wall(world, before)
-  expect Report(world) is Report { mine: 1, can_undo: false, .. }
-  expect plays_until_home(edit world, [record])[record] == [:amber]
-}
-
-test "one Undo brings back both arches, with their ledges and discs, and none is played twice" {
-  var world = open_world(:arches)
-  run_world(edit world, each(0s, 7s, 31s))
-  before = world
-  slash_the_outer_arches(edit world)
-  dropped =
-    before.jukebox.records.away.filter((record, _) => not world.jukebox.records.away.has(record))
-  expect dropped.any((_, place) => place is :hand(_))
-  expect dropped.any(
-    (_, place) => before.jukebox.routes.junctions.any(other => other.ledge == place)
-  )
-  expect dropped.any((record, _) => before.jukebox.errands[record].is_played)
-
-  expect world.obey(:undo) is none
-  expect crew_sizes(world.jukebox) == [13, 9, 6]
-  expect_the_same_wall(world, before)
-  for record, plays in plays_until_home(edit world, before.jukebox.records.away.keys()) {
-    errand = before.jukebox.errands[record]
-    expect plays == if errand.is_played { List<Deck>() } else { [errand.deck] }
-  }
-}
-
-test "rings become ordinary requests when their rail is back, a minute later" {
-  var world = with_the_long_rail()
-  slash_the_long_rail(edit world)
-  _ = world.obey(:choose_deck(:rose))
-  use_tool(edit world, :brush, [vec2(300, 200), vec2(400, 200)])
-  run_world(edit world, 60s)
-  records = world.jukebox.requests.waiting.keys()
-  expect records.size == 9 and Report(world).out_of_reach == 9
-
-  expect world.obey(:undo) is none
-  expect crews(world.jukebox) == [[1, 2, 3, 4, 5, 6, 7, 8]] and Report(world).out_of_reach == 0
-  expect plays_until_home(edit world, records).all((_, plays) => plays == [:rose])
-}
-
-test "there's one step, and an erasure that takes nothing doesn't count" {
-  var world = with_the_long_rail()
-  use_tool(edit world, :erase, [vec2(100, 200)])
-  use_tool(edit world, :erase, [vec2(1250, 200)])
-  expect crews(world.jukebox) == [[2, 3, 4, 5, 6, 7]]
-  use_tool(edit world, :erase, [vec2(675, 450)])
-  use_tool(edit world, :erase, [vec2(675, 400), vec2(675, 500)])
-  for _ in 0..2 {
-    expect world.obey(:undo) is none and crews(world.jukebox) == [[2, 3, 4, 5, 6, 7, 8]]
-  }
-}
-
-test "a rail that went with its last arm comes back with that one" {
-  var world = with_the_long_rail()
-  for _ in 0..8 { use_tool(edit world, :erase, [vec2(100, 200)]) }
-  expect crews(world.jukebox) == []
-  expect world.obey(:undo) is none and crews(world.jukebox) == [[8]]
-}
-
-test "a rail that I've drawn since stays, and ledges join it to the one that's back" {
-  var world = with_the_long_rail()
-  slash_the_long_rail(edit world)
-  use_tool(edit world, :rail, [vec2(100, 350), vec2(1250, 350)])
-  expect world.obey(:undo) is none
-  expect crews(world.jukebox) == [[1, 2, 3, 4, 5, 6, 7, 8], [9, 10, 11, 12, 13, 14, 15, 16]]
-
-  var drawn = with_the_long_rail()
-  use_tool(edit drawn, :rail, [vec2(100, 350), vec2(1250, 350)])
-  junctions = world.jukebox.routes.junctions
-  expect junctions == drawn.jukebox.routes.junctions and junctions.size == 5
-  expect junctions.all(junction => junction.ledge is :ledge(_, 275))
-}
-
-test "Undo drops a stroke that's under way, unless there's nothing to undo" (tool: Tool) {
-  var world = with_the_long_rail()
-  start_stroke(edit world, tool, [vec2(286, 386), vec2(686, 216)])
-  expect world.obey(:undo) is none and not world.toolbox.line.is_empty()
-
-  _ = world.obey(:cancel)
-  use_tool(edit world, :erase, [vec2(100, 200)])
-  start_stroke(edit world, tool, [vec2(286, 386), vec2(686, 216)])
-  expect world.obey(:undo) is none and world.toolbox.preview.is_empty()
-  undone = world.jukebox
-  _ = world.obey(:move_to(mouse, vec2(700, 100)))
-  expect world.obey(:release(mouse)) is none and world.jukebox == undone
-}
-
-test "Undo says what it couldn't put back, and is used up" {
-  var world = with_the_long_rail()
-  record = record_at(700, 150)
-  world.jukebox.request(record, :rose, :viewer)
-  while world.jukebox.records.place_of(record) is not :hand(_) { world.step() }
-  _ = erase_a_holder(edit world, errand => errand.is_mine())
-  refusal = each(Refusal.rail_stays_away, :arm_stays_away, :disc_stays_away)
-  match refusal {
-    :rail_stays_away => {
-      slash_the_long_rail(edit world)
-      use_tool(edit world, :rail, [vec2(675, 100), vec2(675, 300)])
-    }
-    :arm_stays_away => {
-      for _ in 0..7 { use_tool(edit world, :arm, [vec2(100, 200)]) }
-    }
-    else => _ = plays_until_home(edit world, [record])
-  }
-
-  expect world.obey(:undo) == refusal and not Report(world).can_undo
-  expect_a_disc_for_each_record_that_is_out(world)
-}
-
-// This also tests that it ends within a test's usual limit on steps, so don't raise that.
-test "Undo puts back a whole wall that's full of rails, discs and requests" {
-  var world = open_world(:bare)
-  pack_with_rails(edit world.jukebox)
-  for _ in 0..2 {
-    run_world(edit world, 5s)
-    for y in 120..600 by 25 {
-      use_tool(edit world, :brush, [vec2(0, F32(y)), vec2(1350, F32(y))])
-    }
-  }
-
-  expect world.jukebox.requests.count_mine() == 2000
-  before = world
-  use_tool(
-    edit world,
-    :erase,
-    List.filled_by(90, k => vec2(F32(k) * 15, if k % 2 == 0 { 0 } else { 720 })),
-  )
-  expect world.jukebox.rails.is_empty()
-  expect before.jukebox.requests.waiting.any(
-    (record, request) => request.asker == :viewer and not world.jukebox.is_mine(record)
-  )
-
-  expect world.obey(:undo) is none
-  expect_the_same_wall(world, before)
-}
-
-test "the green arm comes back at the end of the inner arch, though two have gone past its spot" {
-  var world = open_world(:arches)
-  (first_order, stood) = (crews(world.jukebox), world.jukebox.rails[2].lineup.carriages[5])
-  expect (world.jukebox.rails[2].carriage_point(5) - vec2(883, 578)).length() < 0.5
-  use_tool(edit world, :erase, [vec2(883, 578)])
-  run_world(edit world, 2s)
-  expect world.jukebox.rails[2].lineup.notch_of(3) > stood.notch
-
-  expect world.obey(:undo) is none
-  expect crews(world.jukebox) == first_order and world.jukebox.rails[2].lineup.carriages[5] == stood
-  for record, disc in world.discs.out {
-    expect disc.at == world.jukebox.point_of(record) + disc.slip
-    if disc.place is :hand(_) and disc.trail.last() is some(end) { expect end == disc.at }
-  }
-
-  _ = plays_until_home(edit world, world.jukebox.records.away.keys())
-}
-
-test "an arm comes back between its old neighbors, beside one that I've added in its place" {
-  var world = with_the_long_rail()
-  (stood, spot) =
-    (world.jukebox.rails[0].lineup.carriages[1], world.jukebox.rails[0].carriage_point(1))
-  use_tool(edit world, :erase, [spot])
-  use_tool(edit world, :arm, [spot])
-  use_tool(edit world, :brush, [vec2(150, 150), vec2(600, 150)])
-  run_world(edit world, 10s)
-  expect world.obey(:undo) is none
-  expect crews(world.jukebox) is [[1, 2, 9, 3, 4, 5, 6, 7, 8]] | [[1, 9, 2, 3, 4, 5, 6, 7, 8]]
-  expect world.jukebox.rails[0].lineup.carriages.has(stood)
-}
-
-test "each arm of Arches comes back in its first order, after a second, two or a minute" {
-  set_time_limit(120s)
-  var world = open_world(:arches)
-  (first_order, rail) = (crews(world.jukebox), each(0..3))
-  index = each(0..13)
-  if index >= first_order[rail].size { return }
-  stood = world.jukebox.rails[rail].lineup.carriages[index]
-  use_tool(edit world, :erase, [world.jukebox.rails[rail].carriage_point(index)])
-  expect not crews(world.jukebox)[rail].has(stood.arm)
-  for time in [1s, 1s, 58s] {
-    run_world(edit world, time)
-    var undone = copy world
-    _ = undone.obey(:undo)
-    expect crews(undone.jukebox) == first_order
-    expect undone.jukebox.rails[rail].lineup.carriages[index] == stood
-  }
-}

@@ -5,7 +5,7 @@ import ../../picture/machinery
 import ../../report { Report }
 import ../../rules/jukebox { Errand, Jukebox }
 import ../../rules/layouts { Layout }
-import ../../rules/wall { Record }
+import ../../rules/wall { Deck, Record }
 import ../../tools { Refusal, Source, Tool }
 import ../../world { World }
 import ./jukeboxes { crews, ticks_in }
@@ -28,6 +28,30 @@ pub fn open_idle_world(layout: Layout) -> World {
 
 pub fn run_world(edit world: World, time: Duration) {
   for _ in 0..ticks_in(time) { world.step() }
+}
+
+// Runs until each of these records has got home, and lists the plays that it had on the way.
+pub fn plays_until_home(edit world: World, records: [Record]) -> Map<Record, List<Deck>> {
+  var plays = Map.of(records, record => (record, List<Deck>())), out = Set.of(records)
+  for _ in 0..ticks_in(240s) {
+    was = world.jukebox.records
+    world.step()
+    for record in copy out {
+      place = world.jukebox.records.place_of(record)
+      if place is :turntable(deck, :played) and was.place_of(record) != place {
+        plays[record].push(deck)
+      }
+
+      if place == :slot and was.place_of(record) != :slot {
+        expect world.jukebox.events.any(event => event.leg.record == record)
+        _ = out.swap_remove(record)
+      }
+    }
+
+    if out.size == 0 { return plays }
+  }
+
+  panic("a record never got home")
 }
 
 // ## Strokes
