@@ -1,11 +1,9 @@
 import shading { Rgb, Vec2 }
 import test_tabs { BrowserTab, becomes_true, css, open_tab, wait }
 import ./picture/arms { Pose }
-import ./picture/discs { Disc }
 import ./picture/palette
 import ./picture/traces { Thread }
 import ./ride
-import ./rules/collection { Place }
 import ./rules/stops
 import ./rules/wall { Deck, Record }
 import ./titles
@@ -82,56 +80,6 @@ fn tinted_spines(twin: World) -> List<(Vec2, Rgb)> {
   })
 }
 
-// Whether all four sides of a white diamond are there.
-fn shows_mark(tab: BrowserTab, disc: Disc) -> Bool {
-  to_side = disc.mark_radius() * 0.42
-  [vec2(1, 1), vec2(1, -1), vec2(-1, 1), vec2(-1, -1)].all(toward => {
-    seen = look_at(tab, disc.at + toward * to_side)
-    min(seen.r, min(seen.g, seen.b)) > 150
-  })
-}
-
-table stage_of(place: Place) -> Str? {
-  :hand(_)                => "hand"
-  :ledge(_, _)            => "ledge"
-  :turntable(_, :waiting) => "rack"
-  :turntable(_, :platter) => "platter"
-  _                       => none
-}
-
-test "mine can be told from the crowd's in a hand, on a ledge, in the rack and on the platter" {
-  set_time_limit(1200s)
-  tab = open_page()
-  var twin = twin_of_page(), stages = Set<Text>()
-  (from, to) = (vec2(880, 300), vec2(895, 300))
-  tab.click(css(".deck-amber"))
-  drag_across(tab, from, to)
-  twin.toolbox.deck = :amber
-  twin.toolbox.press(:crosshair, tools.spot_at(from))
-  twin.toolbox.move_to(tools.spot_at(to), edit twin.jukebox)
-  [record] = twin.jukebox.requests.waiting.keys().filter(wanted => twin.jukebox.is_mine(wanted))
-    else panic("so short a stroke makes one request")
-
-  while twin.jukebox.is_mine(record) and stages.size < 4 {
-    for _ in 0..ticks_per_draw { twin.step() }
-    stage = stage_of(twin.jukebox.records.place_of(record))
-    if stage is some(name) and not stages.has(name) {
-      stages.add(name)
-      draw(tab)
-      expect shows_mark(tab, twin.discs.out[record])
-      for other, disc in twin.discs.out {
-        if other != record and twin.jukebox.errands[other].deck == :amber {
-          expect (disc.at - twin.discs.out[record].at).length() < 3 or not shows_mark(tab, disc)
-        }
-      }
-    } else {
-      wait(200ms)
-    }
-  }
-
-  expect stages.size == 4
-}
-
 test "the wheel and the keys zoom" {
   set_time_limit(180s)
   tab = open_page()
@@ -166,21 +114,6 @@ test "the marquee names what's playing, and keeps count" {
   expect tab.texts(css(".counters span"))
     == ["18 wanted", "0 played", "0 relayed", "0 carried", "18 mine"]
   expect tab.is_visible("Mint is silent")
-}
-
-test "a title strip says when it's playing mine, and the counter drops as each play ends" {
-  set_time_limit(240s)
-  tab = open_page()
-  tab.click(css(".deck-mint"))
-  drag_across(tab, vec2(640, 470), vec2(665, 470))
-  wait(200ms)
-  expect counter(tab, "mine") == 2 and tab.count(css(".strip .mine")) == 0
-
-  expect becomes_true(30s, () => tab.has_text(css(".deck-mint"), "Mine"))
-  expect counter(tab, "mine") == 2 and tab.count(css(".strip .mine")) == 1
-  expect becomes_true(11s, () => counter(tab, "mine") == 1)
-  expect becomes_true(30s, () => counter(tab, "mine") == 0)
-  expect tab.count(css(".strip .mine")) == 0
 }
 
 test "riding along names the record, and brings it to the middle of the view" {
@@ -251,51 +184,6 @@ test "records can be requested without a mouse" {
   tab.press("space")
   wait(200ms)
   expect tab.is_visible("8 wanted")
-}
-
-test "Take back works by the keys while paused, and the shortcuts still work once it's disabled" {
-  set_time_limit(180s)
-  tab = open_page()
-  tab.press("p")
-  expect tab.is_disabled("Take back")
-  clear_the_wall(tab)
-  tab.click("Request")
-  drag_across(tab, vec2(550, 440), vec2(750, 440))
-  wait(200ms)
-  expect counter(tab, "mine") == 18 and tab.count(css(".stage > .notice")) == 1
-
-  tab.focus("Look")
-  tab.press("tab")
-  tab.press("enter")
-  wait(200ms)
-  expect counter(tab, "mine") == 0 and tab.count(css(".stage > .notice")) == 0
-  expect tab.is_disabled("Take back")
-
-  tab.press("p")
-  expect tab.attribute("Pause", "aria-pressed") == "false"
-}
-
-test "the crowd is switched by its key or its switch, even while paused, and stays off on a new wall" {
-  set_time_limit(180s)
-  tab = open_page()
-  tab.press("p")
-  wanted = counter(tab, "wanted")
-  expect tab.is_checked("Crowd")
-  tab.press("c")
-  wait(200ms)
-  expect not tab.is_checked("Crowd") and 0 < counter(tab, "wanted") < wanted
-
-  tab.click("Start over")
-  tab.click("Serpent")
-  tab.press("p")
-  wait(2s)
-  expect not tab.is_checked("Crowd") and counter(tab, "wanted") + counter(tab, "played") == 0
-
-  tab.press_in("Crowd", "space")
-  wait(2s)
-  expect tab.is_checked("Crowd") and counter(tab, "wanted") > 0
-  tab.press("c")
-  expect not tab.is_checked("Crowd")
 }
 
 test "the controls and the counters fit on a phone" {

@@ -7,6 +7,7 @@ import ../../rules/collection { Place }
 import ../../rules/jukebox { Jukebox }
 import ../../world { World }
 import ./pages { pixel_of, ticks_per_draw }
+import ./worlds { open_world }
 
 pub data Seen { r: Int, g: Int, b: Int }
 
@@ -39,7 +40,7 @@ pub fn shows_most_of(tab: BrowserTab, things: [(Vec2, Rgb)], brighter_than: Int 
 // The world as `open_page` leaves it. That always starts the same way, so a twin that's run beside
 // it says where to look.
 pub fn twin_of_page() -> World {
-  var twin = World(:arches)
+  var twin = open_world(:arches)
   for _ in 0..ticks_per_draw { twin.step() }
   twin
 }
