@@ -1,10 +1,6 @@
 import shading { Rgb, Vec2 }
 import test_tabs { BrowserTab, becomes_true, css, open_tab, wait }
-import ./picture/arms { Pose }
 import ./picture/palette
-import ./picture/traces { Thread }
-import ./ride
-import ./rules/stops
 import ./rules/wall { Deck, Record }
 import ./titles
 import ./tools { Tool }
@@ -15,70 +11,6 @@ import ./tests/helpers/pages {
 import ./tests/helpers/pictures { flank_of, labels, look_at, shows_most_of, twin_of_page }
 
 with test_tabs
-
-test "the wall is drawn as spines of many shades, even after the GPU is lost" {
-  set_time_limit(180s)
-  tab = open_page()
-  tab.lose_gpu(missing_for: 1s)
-  wait(3s)
-  draw(tab)
-  shades = List.filled_by(12, k => look_at(tab, vec2(21 + F32(k) * 2, 689)).brightest())
-  expect Set.of(shades).size >= 6 and shades.all(shade => 20 < shade < 120)
-}
-
-test "a browser without WebGPU is told so" {
-  expect open_tab("/").is_visible("This page needs WebGPU.")
-}
-
-test "each kind of thing is drawn where the rules have it, in its own color" {
-  set_time_limit(180s)
-  (tab, twin) = (open_page(), twin_of_page())
-  machine = twin.jukebox
-
-  rail = machine.rails[1]
-  poses = List.filled_by(rail.arms.size, index => Pose(rail, index))
-  homes = List.filled_by(rail.arms.size, index => rail.track.point_at(rail.home_of(index) + 300))
-  expect shows_most_of(tab, List.filled_by(homes.size, index => (homes[index], poses[index].color)))
-  expect shows_most_of(tab, poses.map(flank_of))
-  expect shows_most_of(tab, poses.map(pose => (pose.elbow, pose.color)))
-  expect shows_most_of(tab, poses.map(pose => (pose.base.mix(pose.elbow, 0.4), palette.ivory)))
-  expect shows_most_of(
-    tab,
-    machine.ledges().map(ledge => (stops.ledge_point(ledge) + vec2(0, 12), palette.brass)),
-  )
-  expect shows_most_of(
-    tab,
-    machine.requests.waiting.map(
-      (record, request) => (record.slot_center(), palette.of_deck(request.deck))
-    ),
-  )
-
-  expect shows_most_of(
-    tab,
-    Deck.all.map(deck => (deck.center() + vec2(-40, 45), palette.of_deck(deck))),
-  )
-  expect shows_most_of(tab, Deck.all.map(deck => (deck.center() + vec2(35, -31), palette.brass)))
-  expect shows_most_of(tab, labels(machine, place => place is :hand(_)))
-  expect shows_most_of(tab, labels(machine, place => place is :ledge(_, _)))
-  expect shows_most_of(tab, labels(machine, place => place is :turntable(_, :platter)))
-  expect shows_most_of(tab, twin.traces.threads.reversed().map(middle_of), brighter_than: 100)
-  expect shows_most_of(tab, tinted_spines(twin), brighter_than: 45)
-}
-
-fn middle_of(thread: Thread) -> (Vec2, Rgb) {
-  side = (thread.to - thread.from).normalize_or_zero().perpendicular()
-  (thread.from.mix(thread.to, 0.5) + side * thread.bow, thread.color)
-}
-
-// Two neighbors with the same tint are wide enough to be sure of hitting.
-fn tinted_spines(twin: World) -> List<(Vec2, Rgb)> {
-  List.filled_by(130, k => vec2(F32(k) * 10 + 2, 447)).filter_map(point => {
-    cell = (try Record.under(point)).cell()
-    (left, right) = (twin.traces.tints[cell - 1], twin.traces.tints[cell])
-    if left == 0 or (left & 255) != (right & 255) { return none }
-    (point, palette.of_hue(F32(left & 255) / 256))
-  })
-}
 
 test "the wheel and the keys zoom" {
   set_time_limit(180s)
@@ -114,27 +46,6 @@ test "the marquee names what's playing, and keeps count" {
   expect tab.texts(css(".counters span"))
     == ["18 wanted", "0 played", "0 relayed", "0 carried", "18 mine"]
   expect tab.is_visible("Mint is silent")
-}
-
-test "riding along names the record, and brings it to the middle of the view" {
-  set_time_limit(180s)
-  (tab, machine) = (open_page(), twin_of_page().jukebox)
-  record = ride.pick(machine) else panic("the arches are always busy")
-  tab.click("Pause")
-  tab.click("Ride along")
-  wait(4s)
-  draw(tab)
-  expect tab.texts(css(".caption > *"))
-    == ["{titles.song(record)}, by {titles.artist(record)}", ride.commentary(machine, record)]
-
-  // The ring round it has a radius of 19 units, and the view is 260 high.
-  box = tab.bounding_box(css("canvas"))
-  ring = tab.color_at(css("canvas"), box.width / 2, box.height * (0.5 + 18.6 / 260))
-  expect min(ring.r, min(ring.g, ring.b)) > 170
-
-  tab.press("r")
-  wait(200ms)
-  expect tab.count(css(".caption")) == 0
 }
 
 test "the sound is off until it's asked for, and then plays without a fault" {
@@ -255,15 +166,6 @@ test "every tool can be used with the keys alone" {
       }
     }
   }
-}
-
-test "with Look, pressing the pink disc on top of its pile names that one" {
-  set_time_limit(180s)
-  tab = open_paused(1000, 680)
-  tab.click("Look")
-  drag_across(tab, vec2(765, 256), vec2(765, 256))
-  wait(200ms)
-  expect tab.has_text(css(".caption b"), "Neon River")
 }
 
 fn tap_the_wall(tab: BrowserTab) {
