@@ -1,6 +1,6 @@
 import ./rules/scheduler { Forecast, Relay, Situation }
 import ./tests/helpers/jukeboxes { record_at }
-import ./tests/helpers/worlds { mouse, open_world, pixel_over, run_world, start_stroke, use_tool }
+import ./tests/helpers/worlds { open_world }
 
 fn told(direct_ticks: Int?, relay_ticks: Int?, is_relayed: Bool) -> Text {
   relay = relay_ticks.map(ticks => Relay { ledge: 0, next_arm: 1, ticks })

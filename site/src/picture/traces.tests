@@ -1,5 +1,5 @@
 import shading { vec2 }
-import ../rules/wall { Deck }
+import ../rules/wall
 
 // How many different arms have tinted the spines in a stretch of wall along the outer arch.
 fn territories_near(traces: Traces, x: F32) -> Int {
