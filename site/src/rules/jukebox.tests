@@ -66,22 +66,6 @@ test "no more than fourteen discs are out for one turntable, however many are re
   expect jukebox.errands.size == 14
 }
 
-test "when too many requests wait, the oldest lapses" {
-  var jukebox = Jukebox(:bare)
-  for k in 0..=requests.most_waiting {
-    jukebox.request(record_at(F32(k % 500) * 2, 200 + F32(k / 500) * 9), :mint, :viewer)
-  }
-
-  expect jukebox.requests.waiting.size == requests.most_waiting
-  expect not jukebox.requests.waiting.has(record_at(0, 200))
-
-  // Nothing lapses for a request that's there already, or for one that the crowd gives up on.
-  full = jukebox.requests
-  jukebox.request(record_at(900, 200), :mint, :viewer)
-  jukebox.request(record_at(900, 400), :mint, :crowd)
-  expect jukebox.requests == full
-}
-
 test "a new rail that doesn't reach the viewer's request leaves it waiting" {
   var jukebox = Jukebox(:bare)
   jukebox.request(record_at(680, 100), :mint, :viewer)

@@ -5,7 +5,7 @@ import ../picture/palette
 import ./helpers/jukeboxes { crew_sizes, crews }
 import ./helpers/pages { clear_the_wall, drag_across, draw, open_page, point_to }
 import ./helpers/pictures { look_at }
-import ./helpers/worlds { open_idle_world, try_tool, use_tool }
+import ./helpers/worlds { open_idle_world, try_tool, use_tool, with_the_long_rail }
 
 test "a rail is drawn, filled with arms and erased again" {
   var world = open_idle_world(:bare)
@@ -24,6 +24,18 @@ test "a rail is drawn, filled with arms and erased again" {
   expect crews(world.jukebox) == [[2]]
   use_tool(edit world, :erase, [vec2(310, 300)])
   expect world.jukebox.rails.is_empty()
+}
+
+test "Arm acts where its stroke ends, and not where it began" {
+  var world = with_the_long_rail()
+  (on_the_rail, below) = (vec2(675, 200), vec2(675, 400))
+  expect try_tool(edit world, :arm, [on_the_rail, below])?.text
+    == "An arm needs a rail to stand on."
+  expect crew_sizes(world.jukebox) == [8]
+
+  use_tool(edit world, :arm, [below, on_the_rail])
+  expect crews(world.jukebox) == [[1, 2, 3, 4, 9, 5, 6, 7, 8]]
+  expect world.jukebox.rails[0].carriage_point(4) == on_the_rail
 }
 
 test "on a bare wall, the viewer draws a rail, adds an arm, brushes requests and erases the rail"

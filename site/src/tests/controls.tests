@@ -1,10 +1,10 @@
-// The marquee, and the controls that only change what is seen and heard.
+// The marquee, and the controls for the view, the pace and the sound.
 import shading { vec2 }
-import test_tabs { css, wait }
+import test_tabs { BrowserTab, css, wait }
 import ../picture/palette
 import ../rules/wall { Deck }
 import ../titles
-import ./helpers/pages { clear_the_wall, drag_across, draw, open_page }
+import ./helpers/pages { clear_the_wall, drag_across, draw, open_page, open_paused }
 import ./helpers/pictures { look_at, twin_of_page }
 
 with test_tabs
@@ -31,6 +31,25 @@ test "the marquee names what's playing, and keeps count" {
   expect tab.texts(css(".counters span"))
     == ["18 wanted", "0 played", "0 relayed", "0 carried", "18 mine"]
   expect tab.is_visible("Mint is silent")
+}
+
+fn counters_after_unpausing(tab: BrowserTab, time: Duration) -> List<Text> {
+  tab.press("p")
+  wait(time)
+  tab.press("p")
+  tab.texts(css(".counters span"))
+}
+
+test "Hurry runs the world four times as fast, but not while it's paused" {
+  set_time_limit(240s)
+  hurried = open_paused(1000, 680)
+  at_first = hurried.texts(css(".counters span"))
+  hurried.click("Hurry")
+  wait(2s)
+  expect hurried.texts(css(".counters span")) == at_first and at_first.size == 5
+  seen = counters_after_unpausing(hurried, 5s)
+  hurried.close()
+  expect seen == counters_after_unpausing(open_paused(1000, 680), 20s) and seen != at_first
 }
 
 test "the wheel and the keys zoom" {

@@ -4,10 +4,14 @@ import shading { Vec2, rgb, vec2 }
 import test_tabs { css }
 import ../camera { Camera }
 import ../picture/machinery
+import ../picture/palette
+import ../rules/jukebox { Jukebox }
 import ../rules/rail { Rail }
+import ../rules/wall { Deck }
 import ../world { World }
 import ./helpers/jukeboxes { crew_sizes, crews, pack_with_rails }
-import ./helpers/pages { can_undo, has_rail_at, open_paused, pixel_of }
+import ./helpers/pages { can_undo, draw, has_rail_at, open_paused, pixel_of }
+import ./helpers/pictures { look_at }
 import ./helpers/worlds {
   mouse, open_idle_world, open_world, pixel_over, start_stroke_on_screen, use_tool,
 }
@@ -192,4 +196,40 @@ test "zoomed right in, Erase takes the rail that a slash crosses" with test_tabs
   tab.point_at(css("canvas"), 300, 545)
   tab.pointer_up()
   expect can_undo(tab) and not has_rail_at(tab, (300, 460))
+}
+
+test "a finger's slash erases as it lifts, but not after a pinch or an interruption"
+    with test_tabs {
+  set_time_limit(300s)
+  (tab, canvas) = (open_paused(1000, 680, has_touch_screen: true), css("canvas"))
+  tab.press("4")
+  (x, y) = pixel_of(tab, vec2(675, 20))
+  tab.finger_down(canvas, x, y)
+  tab.finger_move(canvas, x, y + 60)
+  draw(tab)
+  arch = Jukebox(:arches).rails[0].track
+  expect [arch.point_at(4000), arch.point_at(15_000)].all(
+    point => look_at(tab, point).has_hue_of(rgb(1, 0.12, 0.1))
+  )
+
+  ending = each("lift", "pinch", "interruption")
+  match ending {
+    "lift" => tab.finger_up()
+    "pinch" => {
+      // Zooming in takes Mint's rim away from where it was drawn.
+      (rim, mint) = (Deck.mint.center() + vec2(-40, 45), palette.of_deck(:mint))
+      expect look_at(tab, rim).has_hue_of(mint)
+      tab.finger_down(canvas, x + 60, y + 60, finger: 2)
+      tab.finger_move(canvas, x + 200, y + 60, finger: 2)
+      tab.finger_up(finger: 2)
+      tab.finger_up()
+      draw(tab)
+      expect not look_at(tab, rim).has_hue_of(mint)
+      tab.press("0")
+    }
+    else => tab.cancel_touch()
+  }
+
+  expect can_undo(tab) == (ending == "lift")
+  expect has_rail_at(tab, pixel_of(tab, vec2(675, 55))) == (ending != "lift")
 }

@@ -2,7 +2,10 @@
 import shading { vec2 }
 import test_tabs { BrowserTab, becomes_true, css, wait }
 import ../tools { Tool }
-import ./helpers/pages { clear_the_wall, drag_across, open_page, steer, tab_to_the_wall }
+import ./helpers/pages {
+  can_undo, clear_the_wall, drag_across, has_rail_at, open_page, open_paused, pixel_of, steer,
+  tab_to_the_wall,
+}
 
 with test_tabs
 
@@ -80,6 +83,20 @@ test "every tool can be used with the keys alone" {
       }
     }
   }
+}
+
+test "Escape drops a slash by the keys, so the next Enter erases nothing" {
+  set_time_limit(180s)
+  escapes = each(true, false)
+  tab = open_paused(1000, 680)
+  tab_to_the_wall(tab)
+  tab.press("4")
+  tab.press("enter")
+  steer(tab, "down", 5)
+  if escapes { tab.press("escape") }
+  tab.press("enter")
+  expect can_undo(tab) != escapes
+  expect has_rail_at(tab, pixel_of(tab, vec2(675, 410))) == escapes
 }
 
 test "the key for the sound doesn't start over, just after a wall has been chosen" {

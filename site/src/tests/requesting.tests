@@ -2,10 +2,11 @@
 import shading { vec2 }
 import test_tabs { css, wait }
 import ../report { Report }
+import ../rules/rail { Rail }
 import ../rules/wall { Deck, Record }
 import ../tools { brush_radius }
 import ./helpers/jukeboxes { record_at, ticks_in }
-import ./helpers/pages { clear_the_wall, counter, drag_across, open_page }
+import ./helpers/pages { clear_the_wall, counter, drag_across, open_page, open_paused }
 import ./helpers/worlds {
   erase_a_holder, marks_in, open_idle_world, open_world, run_world, slash_the_outer_arches,
   use_tool, with_the_long_rail,
@@ -49,6 +50,29 @@ test "a viewer who has requested nothing is never asked for more rail" {
     expect Report(world).out_of_reach == 0
     world.step()
   }
+}
+
+test "a title strip chooses Request for its turntable, and a second press lets go" with test_tabs {
+  set_time_limit(180s)
+  (tab, strip) = (open_paused(1000, 680), css(".deck-mint"))
+  tab.press("c")
+  clear_the_wall(tab)
+  drag_across(tab, vec2(100, 200), vec2(1250, 200))
+  expect tab.attribute("Rail", "aria-pressed") == "true"
+
+  tab.click(strip)
+  expect tab.attribute("Request", "aria-pressed") == "true"
+  expect tab.attribute(strip, "aria-pressed") == "true"
+  drag_across(tab, vec2(300, 200), vec2(400, 200))
+  wait(200ms)
+  expect tab.texts(css(".stage > .notice")) == ["9 requests need more rail to reach a turntable."]
+
+  tab.click("Take back")
+  tab.click(strip)
+  drag_across(tab, vec2(300, 200), vec2(400, 200))
+  wait(200ms)
+  expect tab.attribute(strip, "aria-pressed") == "false"
+  expect counter(tab, "mine") == 9 and tab.count(css(".stage > .notice")) == 0
 }
 
 // ## Take back

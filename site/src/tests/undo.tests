@@ -6,9 +6,10 @@ import ../picture/arms { Pose }
 import ../report { Report }
 import ../rules/rail { Rail }
 import ../rules/wall { Deck }
+import ../titles
 import ../tools { Refusal, Tool }
 import ../world { World }
-import ./helpers/jukeboxes { crew_sizes, crews, pack_with_rails, record_at }
+import ./helpers/jukeboxes { crew_sizes, crews, pack_with_rails, record_at, ticks_in }
 import ./helpers/pages { can_undo, clear_the_wall, drag_across, draw, open_page }
 import ./helpers/pictures { flank_of, labels, look_at, shows_most_of, twin_of_page }
 import ./helpers/worlds {
@@ -182,6 +183,52 @@ test "Undo says what it couldn't put back, and is used up" {
 
   expect world.obey(:undo) == refusal and not Report(world).can_undo
   expect_a_disc_for_each_record_that_is_out(world)
+}
+
+// ## What has happened since the erasure
+
+test "a disc that has been fetched, played and brought home since the erasure stays in its slot" {
+  var world = open_world(:arches)
+  held = world.jukebox.records.away.filter((_, place) => place is :hand(_)).keys()
+  use_tool(edit world, :erase, [vec2(649, 412)])
+  [record] = held.filter(disc => not world.jukebox.records.away.has(disc))
+    else panic("that arm holds a disc")
+  expect titles.song(record) == "Sugar River"
+  expect world.jukebox.requests.waiting.get(record)?.asker == :crowd
+
+  deadline = world.jukebox.tick + ticks_in(3m)
+  expect plays_until_home(edit world, [record])[record].size == 1 and world.jukebox.tick < deadline
+  while world.jukebox.tick < deadline { world.step() }
+
+  expect world.obey(:undo)?.text == "Not every disc can come back, as things have moved on since."
+  expect crew_sizes(world.jukebox) == [13, 9, 6]
+  expect world.jukebox.records.place_of(record) == :slot
+}
+
+test "Undo gives back what a slash pushed out of a full list, unless I've pressed Take back" (
+  takes_back: Bool,
+) {
+  var world = with_the_long_rail()
+  use_tool(edit world, :brush, [vec2(700, 150)])
+  run_world(edit world, 2s)
+  expect Report(world).mine == 8
+  expect world.jukebox.records.away.count((_, place) => place is :hand(_)) == 3
+
+  for y in 400..=700 by 15 {
+    use_tool(edit world, :brush, [vec2(0, F32(y)), vec2(1350, F32(y))])
+  }
+
+  expect Report(world).mine == 2008
+  slash_the_long_rail(edit world)
+  expect Report(world).mine == 2005
+  if takes_back {
+    expect world.obey(:take_back) is none and Report(world).mine == 5
+  }
+
+  _ = world.obey(:undo)
+  expect crew_sizes(world.jukebox) == [8]
+  expect (Report(world).mine, world.jukebox.requests.waiting.size)
+    == if takes_back { (5, 0) } else { (2008, 2000) }
 }
 
 // ## On the page
