@@ -3,7 +3,7 @@ import math { tau }
 import shading { Vec2, direction, random, sqrt }
 import ./rules/jukebox { Jukebox }
 import ./rules/routes { Berth }
-import ./rules/stroke
+import ./rules/laying
 import ./rules/track { Track }
 import ./rules/wall { Deck, Record }
 
@@ -85,7 +85,7 @@ pub fn Toolbox.move_to(edit self, spot: Spot, edit jukebox: Jukebox) {
   // Close up, a whole slash can be shorter than one of those steps. Keeping every least move would
   // slow the preview, and a rail counts as touched from more than this far beyond its edge.
   if @tool == :erase and (point - tip).length() >= 3 { @line.push(point) }
-  if @tool == :rail and takes_a_step { @preview = stroke.tracks_along(@line, jukebox.tracks()) }
+  if @tool == :rail and takes_a_step { @preview = laying.tracks_along(@line, jukebox.tracks()) }
 }
 
 pub fn Toolbox.release(edit self, edit jukebox: Jukebox) -> Refusal? {

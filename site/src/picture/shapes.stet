@@ -1,5 +1,5 @@
-// Everything in front of the wall is built from one kind of shape, a stroke with round ends, so
-// that a single draw can layer it all.
+// Everything in front of the wall is built from one kind of shape, a line with round ends, so that
+// a single draw can layer it all.
 import shading {
   Quad, Rgb, Rgba, Vec2, abs, direction, gray, saturate, sin, smoothstep, sqrt, vec2, white,
 }

@@ -9,7 +9,7 @@ import ./rail { Event, Rail }
 import ./requests { Asker, Request, Requests }
 import ./routes { Berth, Routes }
 import ./stops { Leg }
-import ./stroke
+import ./laying
 import ./track { Track }
 import ./wall { Deck, Record }
 
@@ -96,7 +96,7 @@ pub type Jukebox {
 
 pub fn Jukebox.new(layout: Layout) -> Jukebox {
   var jukebox = Jukebox {}, rails = List<Rail>()
-  for line in layout.strokes() { jukebox.add_rails(edit rails, line) }
+  for line in layout.lines() { jukebox.add_rails(edit rails, line) }
   jukebox.change_rails(rails)
   jukebox
 }
@@ -194,7 +194,7 @@ fn Jukebox.add_rails(edit self, edit rails: List<Rail>, line: [Vec2]) {
   proved require are_sound(rails, @records, @arms_made)
   claim are_sound(rails, @records, @arms_made)
 
-  for laid in stroke.tracks_along(line, tracks_of(rails)) {
+  for laid in laying.tracks_along(line, tracks_of(rails)) {
     invariant are_sound(rails, @records, @arms_made) and @arms_made >= old @arms_made
 
     spec first_id = @arms_made + 1

@@ -1,4 +1,4 @@
-// Ready-made rails to start from. They're strokes, and are laid just as the viewer's are.
+// Ready-made rails to start from. They're lines, and are laid just as the viewer's are.
 import math { pi, tau }
 import shading { Vec2, direction, mix, sin, vec2 }
 import ./wall
@@ -12,7 +12,7 @@ pub table Layout | title: Str {
 
 const middle = wall.size.x / 2
 
-pub fn Layout.strokes(self) -> List<List<Vec2>> {
+pub fn Layout.lines(self) -> List<List<Vec2>> {
   match self {
     :arches => [arch(585, 535, 590), arch(400, 360, 590), arch(215, 280, 690)]
     :serpent => [serpent()]

@@ -1,13 +1,13 @@
 import ./routes { Routes }
-import ./stroke
+import ./laying
 import ./track { Track }
 import ./wall { Deck, Record }
 
 test "each layout is laid unbroken, and joins all its rails to all the turntables" {
   layout = each(Layout.arches, Layout.serpent, Layout.sunburst)
   var tracks = List<Track>()
-  for line in layout.strokes() { tracks.append(stroke.tracks_along(line, tracks)) }
-  expect tracks.size == layout.strokes().size
+  for line in layout.lines() { tracks.append(laying.tracks_along(line, tracks)) }
+  expect tracks.size == layout.lines().size
 
   network = Routes(tracks)
   for laid in tracks {

@@ -1,10 +1,10 @@
 import shading { vec2 }
-import ./stroke
+import ./laying
 import ./wall { Record }
 
 // A level rail, 10,000 notches long, whose arms are numbered in the order given.
 fn rail_with_arms(notches: [Int]) -> Rail {
-  var rail = Rail(stroke.tracks_along([vec2(100, 300), vec2(1100, 300)], [])[0])
+  var rail = Rail(laying.tracks_along([vec2(100, 300), vec2(1100, 300)], [])[0])
   for id, notch in notches { _ = rail.add_arm(id, notch) }
   rail
 }
@@ -201,7 +201,7 @@ test "the scheduler is told how busy a neighbor is, and where its territory lies
 
 test "an arm is put back just where it stood, unless the rail is full" {
   // These twelve are so evenly spread that `add_arm` would find no spot among them.
-  var rail = Rail(stroke.tracks_along([vec2(100, 300), vec2(1145, 300)], [])[0])
+  var rail = Rail(laying.tracks_along([vec2(100, 300), vec2(1145, 300)], [])[0])
   for id in 0..12 { _ = rail.add_arm(id, 420 + id * 870) }
   expect rail.capacity() == 13 and not rail.add_arm(12, 5000)
 

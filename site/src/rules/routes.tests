@@ -1,11 +1,11 @@
 import random
 import shading { vec2 }
-import ./stroke
+import ./laying
 import ../tests/helpers/jukeboxes { record_at }
 
 // The first rail runs above the mint turntable, and the others are stacked over it.
 fn routes_with_rails_at(heights: [F32]) -> Routes {
-  Routes(heights.flat_map(y => stroke.tracks_along([vec2(500, y), vec2(860, y)], [])))
+  Routes(heights.flat_map(y => laying.tracks_along([vec2(500, y), vec2(860, y)], [])))
 }
 
 const mint = Place.turntable(:mint, :waiting)
@@ -54,14 +54,14 @@ test "there's no route if the record, the turntable or a link between is out of 
 }
 
 test "a rail only serves a turntable if it can reach both of its racks" {
-  routes = Routes(stroke.tracks_along([vec2(500, 300), vec2(500, 520)], []))
+  routes = Routes(laying.tracks_along([vec2(500, 300), vec2(500, 520)], []))
   rack = stops.turntable_point(:mint, :waiting)
   expect routes.berths_within(turntable_reach, rack).size == 1
   expect routes.next_leg(record_at(520, 400), :slot, mint) is none
 }
 
 test "no junction stands in a turntable's niche" {
-  tracks = [F32(530), 680].flat_map(y => stroke.tracks_along([vec2(620, y), vec2(860, y)], []))
+  tracks = [F32(530), 680].flat_map(y => laying.tracks_along([vec2(620, y), vec2(860, y)], []))
   expect Routes(tracks).junctions.map(junction => junction.ledge) == [:ledge(772, 605)]
 }
 
@@ -69,7 +69,7 @@ test "where four rails point at one ledge, a record goes straight across it" {
   center = vec2(675, 300)
   spokes = [vec2(-1, 0), vec2(1, 0), vec2(0, -1), vec2(0, 1)]
   routes =
-    Routes(spokes.flat_map(out => stroke.tracks_along([center + out * 80, center + out * 240], [])))
+    Routes(spokes.flat_map(out => laying.tracks_along([center + out * 80, center + out * 240], [])))
   expect routes.junctions.count(junction => junction.ledge == :ledge(675, 300)) == 2
   expect rails_taken(routes, record_at(680, 70), :slot, mint) == [2, 3]
 }
@@ -80,7 +80,7 @@ test "a record is in reach just when its legs lead to the turntable, and then th
   var rng = random.new(seed), routes = Routes([])
   for _ in 0..12 {
     line = List.filled_by(2, _ => vec2(F32(rng.below(1350)), F32(rng.below(720))))
-    routes = routes.with_tracks(routes.tracks + stroke.tracks_along(line, routes.tracks))
+    routes = routes.with_tracks(routes.tracks + laying.tracks_along(line, routes.tracks))
     record = Record.in_cell(rng.below(wall.columns), rng.below(wall.shelves)) else continue
     expect routes.decks_in_reach(record)
       == Deck.all.filter(deck => routes.is_in_reach(record, deck))

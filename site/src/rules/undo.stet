@@ -84,7 +84,7 @@ fn Jukebox.put_back_rails(self, edit rails: List<Rail>, before: Jukebox) -> Shor
       spec earlier = rails
       if not @put_back_arms(edit rails, standing, was) { shortfall = :arm }
       proof arms_come_back_in_order(before, done, earlier, standing, rails[standing])
-    } else if stroke.has_room_for(was.track, tracks_of(rails)) {
+    } else if laying.has_room_for(was.track, tracks_of(rails)) {
       rail = was.without_work()
       proof rail_can_come_back(self, rails, next, rail)
       proof rail_comes_back_in_order(before, done, rails, next, rail)

@@ -1,4 +1,4 @@
-// Drawing rails and adding arms. The shape that a drawn line takes is tested in rules/.
+// Drawing rails and adding arms. The shape that a drawn line takes is in rules/laying.tests.
 import shading { vec2 }
 import test_tabs { css }
 import ../picture/palette

@@ -3,7 +3,7 @@ import ./lineup { gap }
 
 fn level_track() -> Track { tracks_along([vec2(100, 300), vec2(900, 300)], [])[0] }
 
-test "a straight stroke makes a straight track" {
+test "a straight line makes a straight track" {
   level = level_track()
   expect level.length() == 8000
   expect level.point_at(2040) == vec2(304, 300) and level.heading_at(8000) == vec2(1, 0)
@@ -17,7 +17,7 @@ test "a tap or a short flick makes no track" {
   expect tracks_along([vec2(300, 300), vec2(360, 300)], []).is_empty()
 }
 
-test "a stroke breaks in two where it crosses a rail or a turntable" {
+test "a line breaks in two where it crosses a rail or a turntable" {
   expect tracks_along([vec2(400, 100), vec2(400, 500)], [level_track()]).size == 2
   expect tracks_along([vec2(420, 580), vec2(940, 580)], []).size == 2
 }
@@ -26,7 +26,7 @@ test "a square corner is rounded, and doesn't break the track" {
   expect tracks_along([vec2(300, 150), vec2(600, 150), vec2(600, 450)], []).size == 1
 }
 
-test "a stroke that comes back beside itself stops a full clearance short" {
+test "a line that comes back beside itself stops a full clearance short" {
   lasso = [vec2(200, 300), vec2(700, 300), vec2(700, 150), vec2(400, 150), vec2(400, 295)]
   [laid] = tracks_along(lasso, []) else panic("a lasso is one track")
   expect 240 < laid.point_at(laid.length()).y <= 248

@@ -1,5 +1,5 @@
-// Turns a line that the viewer draws into tracks. Rails can't cross, so the line breaks wherever it
-// meets a rail, a turntable or itself, and goes on as another track on the far side.
+// Lays tracks along a line, whether it's the viewer's or a layout's. Rails can't cross, so the line
+// breaks wherever it meets a rail, a turntable or itself, and goes on as another track beyond.
 import shading { Vec2 }
 import ./track { Track, point_spacing }
 import ./wall
@@ -11,10 +11,10 @@ const edge_margin = 22
 const fewest_points = 12
 const smoothing_passes = 40
 
-pub fn tracks_along(stroke: [Vec2], existing: [Track]) -> List<Track> {
+pub fn tracks_along(line: [Vec2], existing: [Track]) -> List<Track> {
   var obstacles = existing.flat_map(other => other.points)
   var tracks = List<Track>(), run = List<Vec2>()
-  path = evenly_spaced(smoothed(evenly_spaced(stroke)))
+  path = evenly_spaced(smoothed(evenly_spaced(line)))
   for index, point in path {
     fits = wall.is_open_at(point, edge_margin)
       and is_clear_of(obstacles, point, clearance)
