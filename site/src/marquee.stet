@@ -10,7 +10,7 @@ pub view Marquee(report: Report) {
     <hgroup>
       <h1>"Arms of the Endless Jukebox"</h1>
       <p class="counters muted">
-        <Counter count={report.waiting} label="wanted"/>
+        <Counter count={report.wanted} label="wanted"/>
         <Counter count={report.tally.played} label="played"/>
         <Counter count={report.tally.relayed} label="relayed"/>
         <Counter count={report.tally.carried} label="carried"/>

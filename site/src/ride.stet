@@ -6,12 +6,12 @@ import ./rules/wall { Record }
 
 // One of mine makes the best ride, wherever it is. Otherwise it's one that an arm is busy with. Of
 // either kind, a record that's about to set out is better than one that's on its way.
-pub fn pick(machine: Jukebox) -> Record? {
-  mine = machine.errands.keys().filter(record => machine.is_mine(record))
-  if mine.min_by(record => progress(machine.records.place_of(record))) is some(best) { return best }
+pub fn pick(jukebox: Jukebox) -> Record? {
+  mine = jukebox.errands.keys().filter(record => jukebox.is_mine(record))
+  if mine.min_by(record => progress(jukebox.records.place_of(record))) is some(best) { return best }
 
-  being_fetched = machine.jobs()
-    .min_by(job => (job.leg.from.place != :slot, machine.errands[job.leg.record].is_played))
+  being_fetched = jukebox.jobs()
+    .min_by(job => (job.leg.from.place != :slot, jukebox.errands[job.leg.record].is_played))
   being_fetched?.leg.record
 }
 
@@ -21,17 +21,17 @@ table progress(place: Place) -> Int {
   :turntable(_, _)         => 2
 }
 
-pub fn commentary(machine: Jukebox, record: Record) -> Text {
-  errand = machine.errands.get(record) else return "It's back in its slot."
+pub fn commentary(jukebox: Jukebox, record: Record) -> Text {
+  errand = jukebox.errands.get(record) else return "It's back in its slot."
   bound = if errand.is_played { "Going home." } else { "Going to {errand.deck.title}." }
-  match machine.records.place_of(record) {
+  match jukebox.records.place_of(record) {
     :slot => "{bound} An arm is coming for it."
     :ledge(_, _) => "{bound} It waits on a ledge for the next arm."
     :turntable(deck, :waiting) => "It's in line for {deck.title}."
     :turntable(deck, :platter) => "It's playing on {deck.title}."
     :turntable(_, :played) => "It has been played, and waits for a lift home."
     :hand(_) => {
-      carry = machine.job_for(record)?.carry else panic("an arm only holds a disc to carry it")
+      carry = jukebox.job_for(record)?.carry else panic("an arm only holds a disc to carry it")
       "{bound} {reasoning(carry.decision)}"
     }
   }

@@ -16,21 +16,21 @@ fn territories_near(traces: Traces, x: F32) -> Int {
 }
 
 test "territories close in on a busy patch, and their traces outlast the work and then fade" {
-  var machine = Jukebox(:arches), traces = Traces()
+  var jukebox = Jukebox(:arches), traces = Traces()
   expect territories_near(traces, 500) == 0
-  width_before = machine.rails[0].home_of(5) - machine.rails[0].home_of(4)
+  width_before = jukebox.rails[0].home_of(5) - jukebox.rails[0].home_of(4)
   for k in 0..20 {
-    machine.request(Record.under(vec2(440 + F32(k) * 8, 30)) else continue, :rose, :viewer)
+    jukebox.request(Record.under(vec2(440 + F32(k) * 8, 30)) else continue, :rose, :viewer)
   }
 
-  while machine.tally.played < 20 or machine.errands.size > 0 {
-    machine.step()
-    traces.step(machine)
+  while jukebox.tally.played < 20 or jukebox.errands.size > 0 {
+    jukebox.step()
+    traces.step(jukebox)
   }
 
-  expect machine.rails[0].home_of(5) - machine.rails[0].home_of(4) < width_before * 4 / 5
+  expect jukebox.rails[0].home_of(5) - jukebox.rails[0].home_of(4) < width_before * 4 / 5
   expect territories_near(traces, 500) >= 3 and traces.threads.size >= 40
 
-  (newest, now) = (traces.tints.max() else 0, F32(machine.tick / ticks_per_second))
+  (newest, now) = (traces.tints.max() else 0, F32(jukebox.tick / ticks_per_second))
   expect tint_color(newest, now + 60).a > 0.8 and tint_color(newest, now + 240).a == 0
 }

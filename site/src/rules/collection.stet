@@ -10,8 +10,9 @@ pub type Place = slot | hand(arm: Int) | ledge(x: Int, y: Int) | turntable(Deck,
 
 spec fn holds_only_one(place: Place) -> Bool { place is :hand(_) | :turntable(_, :platter) }
 
-// The only moves that there are. A record never goes straight from one hand to another.
-table is_move(from: Place, to: Place) -> Bool {
+// The moves that a hand can make, so a record never goes straight from one hand to another. The
+// only other moves are a turntable's, by `change`, and those of `reshelve` and `unshelve`.
+table is_hand_move(from: Place, to: Place) -> Bool {
   :slot or :ledge(_, _) or :turntable(_, :played) | :hand(_) => true
   :hand(_) | :slot or :ledge(_, _) or :turntable(_, :waiting) => true
   _        | _ => false
@@ -46,7 +47,7 @@ pub fn Collection.pick_up(edit self, record: Record, from: Place, arm: Int) -> B
   claim @place_of(record) == if result { Place.hand(arm) } else { old @place_of(record) }
   claim @is_same_but_for(record, old self)
 
-  if @place_of(record) != from or not is_move(from, :hand(arm)) { return false }
+  if @place_of(record) != from or not is_hand_move(from, :hand(arm)) { return false }
   if not @is_free(:hand(arm)) { return false }
   @away[record] = :hand(arm)
   true
@@ -58,7 +59,7 @@ pub fn Collection.put_down(edit self, record: Record, arm: Int, to: Place) -> Bo
   claim @place_of(record) == if result { to } else { old @place_of(record) }
   claim @is_same_but_for(record, old self)
 
-  if @place_of(record) != :hand(arm) or not is_move(:hand(arm), to) { return false }
+  if @place_of(record) != :hand(arm) or not is_hand_move(:hand(arm), to) { return false }
   if to == :slot { _ = @away.swap_remove(record) } else { @away[record] = to }
   true
 }

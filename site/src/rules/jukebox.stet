@@ -1,4 +1,4 @@
-// The whole machine. A request becomes an errand, on which a record is taken to a turntable,
+// The whole jukebox. A request becomes an errand, on which a record is taken to a turntable,
 // played, and brought back to its slot.
 import shading { Vec2 }
 import ./arm { Arm, Job }
@@ -471,7 +471,7 @@ fn Jukebox.start_errand(edit self, deck: Deck) {
       continue
     }
 
-    (record, _) = @requests.take_oldest(request => request.is_due(deck, asker)) else continue
+    (record, _) = @requests.take_first(request => request.is_due(deck, asker)) else continue
     if asker == :viewer { @mine_sent_for += 1 }
     @errands[record] = Errand { deck, asker, since: @tick, mine_before: @mine_sent_for }
     return

@@ -1,4 +1,6 @@
-// The requests that no arm has been sent for yet, oldest first.
+// The requests that no arm has been sent for yet, which wait in one line. A new one joins the end,
+// but a record that's requested while it waits keeps its place, whoever had asked for it. So the
+// first in line isn't always the oldest request.
 import ./routes { Routes }
 import ./wall { Deck, Record }
 
@@ -37,14 +39,14 @@ pub fn Requests.new() -> Requests { Requests {} }
 
 pub fn Requests.count_mine(self) -> Int { count_from(:viewer, @waiting) }
 
-// When an asker has too many requests, their oldest lapses, so that the brush always works.
+// When an asker has too many requests, their first in line lapses, so that the brush always works.
 pub fn Requests.add(edit self, record: Record, request: Request) {
   spec before = old @waiting
   spec is_refused = request.asker == :crowd
     and (not old @has_crowd or not request.is_in_reach or before.get(record)?.asker == :viewer)
   claim if is_refused { identical(self, old self) } else { @waiting.get(record) == request }
 
-  // No other request is made up, changed or lost, but for the oldest of an asker who has too many.
+  // No other request is made up, changed or lost, but for the first of an asker who has too many.
   claim every other, kept in @waiting { other == record or before.get(other) == kept }
   claim every other, _ in before {
     @waiting.has(other)
@@ -62,7 +64,7 @@ pub fn Requests.add(edit self, record: Record, request: Request) {
   if not request.can_wait() or (asker == :crowd and earlier_asker == :viewer) { return }
   if asker == :crowd and not @has_crowd { return }
   if earlier_asker != asker and count_from(asker, @waiting) >= most_waiting {
-    _ = @take_oldest(other => other.asker == asker)
+    _ = @take_first(other => other.asker == asker)
   }
 
   @waiting[record] = request
@@ -96,7 +98,7 @@ pub fn Requests.switch_crowd(edit self, is_on: Bool) {
   @has_crowd = is_on
 }
 
-pub fn Requests.take_oldest(edit self, is_wanted: fn(Request) -> Bool) -> (Record, Request)? {
+pub fn Requests.take_first(edit self, is_wanted: fn(Request) -> Bool) -> (Record, Request)? {
   spec before = old @waiting
   claim (result is none) == every _, request in before { not is_wanted(request) }
   claim if result is some((record, request)) {
@@ -113,15 +115,15 @@ pub fn Requests.take_oldest(edit self, is_wanted: fn(Request) -> Bool) -> (Recor
     @waiting.get(record) == if result?.0 == record { none } else { before.get(record) }
   }
 
-  (oldest, request) = try @oldest(is_wanted)
-  prove @waiting.count((record, _) => record == oldest) == 1
-  prove @waiting.count((record, _) => record != oldest) == @waiting.size - 1
-  @waiting.retain((record, _) => record != oldest)
+  (first, request) = try @first_in_line(is_wanted)
+  prove @waiting.count((record, _) => record == first) == 1
+  prove @waiting.count((record, _) => record != first) == @waiting.size - 1
+  @waiting.retain((record, _) => record != first)
   prove @waiting.size == before.size - 1
-  (oldest, request)
+  (first, request)
 }
 
-fn Requests.oldest(self, is_wanted: fn(Request) -> Bool) -> (Record, Request)? {
+fn Requests.first_in_line(self, is_wanted: fn(Request) -> Bool) -> (Record, Request)? {
   for record, request in @waiting {
     if is_wanted(request) { return (record, request) }
   }

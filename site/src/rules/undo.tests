@@ -304,8 +304,8 @@ fn mine_waiting(jukebox: Jukebox) -> Map<Record, Deck> {
   Map.of(jukebox.requests.waiting.into_list(), ((record, request)) => (record, request.deck))
 }
 
-// The song is dropped while the list is full, which pushes out the oldest request.
-fn push_out_the_oldest(edit jukebox: Jukebox) -> Erasure {
+// The song is dropped while the list is full, which pushes out the first in line.
+fn push_out_the_first(edit jukebox: Jukebox) -> Erasure {
   jukebox.request(song, :rose, :viewer)
   while jukebox.records.place_of(song) is not :hand(_) { jukebox.step() }
   fill_the_list(edit jukebox)
@@ -316,14 +316,14 @@ fn push_out_the_oldest(edit jukebox: Jukebox) -> Erasure {
 
 test "a request that the erasure pushed out of a full list is mine again" {
   var jukebox = with_level_rails([200])
-  erasure = push_out_the_oldest(edit jukebox)
+  erasure = push_out_the_first(edit jukebox)
   expect jukebox.undo(erasure) is none and jukebox.is_mine(song)
   expect mine_waiting(jukebox) == Map.of(List.filled_by(2000, far_record), far => (far, Deck.mint))
 }
 
 test "that never costs me a newer request, or undoes Take back" {
   var jukebox = with_level_rails([200])
-  var erasure = push_out_the_oldest(edit jukebox)
+  var erasure = push_out_the_first(edit jukebox)
   match each("refill", "brush it again", "take back") {
     "refill" => {
       for k in 2000..4000 { jukebox.request(far_record(k), :amber, :viewer) }

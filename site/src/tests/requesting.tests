@@ -144,7 +144,7 @@ test "with the crowd off, what it sent for is played, but what's sent back is fo
   var world = open_world(:arches)
   _ = world.obey(:switch_crowd(false))
   expect world.jukebox.requests.waiting.size == 0
-  expected = world.jukebox.tally.played + Report(world).waiting - 1
+  expected = world.jukebox.tally.played + Report(world).wanted - 1
   dropped =
     erase_a_holder(edit world, errand => not errand.is_played) else panic("they're all busy")
   for _ in 0..ticks_in(180s) {
@@ -152,12 +152,12 @@ test "with the crowd off, what it sent for is played, but what's sent back is fo
     world.step()
   }
 
-  expect Report(world).waiting == 0 and world.jukebox.tally.played == expected
+  expect Report(world).wanted == 0 and world.jukebox.tally.played == expected
   expect world.jukebox.errands.size == 0 and world.jukebox.records.away.size == 0
 
   _ = world.obey(:start_over(:serpent))
   run_world(edit world, 20s)
-  expect Report(world).waiting == 0 and world.jukebox.tally.played == 0
+  expect Report(world).wanted == 0 and world.jukebox.tally.played == 0
 
   _ = world.obey(:switch_crowd(true))
   run_world(edit world, 10s)
