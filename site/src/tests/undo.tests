@@ -1,5 +1,5 @@
 // Undo, as the viewer meets it. The order that arms come back in is tested in undo_order.tests, and
-// the finer rules beside rules/undo.stet.
+// the finer rules beside rules/jukebox/undo.stet.
 import shading { Rgb, Vec2, vec2 }
 import test_tabs { BrowserTab, css, wait }
 import ../picture/arms { Pose }

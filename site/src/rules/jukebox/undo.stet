@@ -242,36 +242,6 @@ spec fn Jukebox.can_change_to(self, rails: [Rail]) -> Bool {
     and keep_order_of(@rails, rails)
 }
 
-// The turntable that I'm waiting to hear this record on.
-spec fn Jukebox.my_deck_for(self, record: Record) -> Deck? {
-  if @errands.get(record) is some(errand) {
-    if errand.asker == :viewer and not errand.is_played { some(errand.deck) } else { none }
-  } else if @requests.waiting.get(record) is some(request) and request.asker == :viewer {
-    some(request.deck)
-  } else {
-    none
-  }
-}
-
-// What was mine still is, for the same turntable. The counts and the clock are as they were, and
-// the crowd has no request that it didn't have.
-spec fn Jukebox.carries_on_from(self, earlier: Jukebox) -> Bool {
-  @tally == earlier.tally
-    and @tick == earlier.tick
-    and (every record: Record {
-      earlier.my_deck_for(record) is none or @my_deck_for(record) == earlier.my_deck_for(record)
-    })
-    and every record: Record {
-      if @requests.waiting.get(record)?.asker == :crowd {
-        earlier.requests.waiting.get(record)?.asker == :crowd
-      }
-    }
-}
-
 spec fn Jukebox.has_back(self, discs: [Record], before: Jukebox) -> Bool {
   every record in discs { @records.place_of(record) == before.records.place_of(record) }
-}
-
-spec fn are_still(rails: [Rail], before: [Rail]) -> Bool {
-  rails.size == before.size and every k, rail in rails { rail.is_still(before[k]) }
 }

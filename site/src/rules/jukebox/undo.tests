@@ -1,10 +1,9 @@
 import shading { Vec2, vec2 }
-import ./crowd { Crowd }
-import ./jukebox { Erasure, Jukebox, ticks_per_second }
-import ./lineup { Carriage, gap }
-import ./routes { Berth }
-import ./stops
-import ../tests/helpers/jukeboxes { crew_sizes, record_at, run_jukebox, run_with_crowd }
+import ../crowd { Crowd }
+import ../lineup { Carriage, gap }
+import ../routes { Berth }
+import ../stops
+import ../../tests/helpers/jukeboxes { crew_sizes, record_at, run_jukebox, run_with_crowd }
 
 fn lay_level(edit jukebox: Jukebox, y: F32, from: F32 = 100) {
   expect jukebox.lay_rails([vec2(from, y), vec2(1250, y)])

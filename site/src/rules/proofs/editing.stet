@@ -1,0 +1,63 @@
+// Why a change of rails or arms leaves every disc in a hand or on a ledge that exists.
+part of jukebox
+
+// A record that an arm holds is in that arm's hand, so no other rail holds it.
+proof fn one_rail_holds_it(rails: [Rail], records: Collection, arms_made: Int) {
+  require are_sound(rails, records, arms_made)
+  claim every index, rail in rails {
+    every record: Record {
+      if rail.holds(record) {
+        records.place_of(record) is :hand(id)
+          and rail.has_arm(id)
+          and holder_of(rails, record) == index
+      }
+    }
+  }
+}
+
+proof fn same_hands_are_sound(rails: [Rail], before: [Rail], records: Collection, arms_made: Int) {
+  require are_sound(before, records, arms_made) and rails.size == before.size
+  require every k, rail in rails { rail.has_hands_of(before[k]) and rail.only_carries() }
+  claim are_sound(rails, records, arms_made)
+}
+
+proof fn holders_get_the_errands(
+  rails: [Rail],
+  records: Collection,
+  arms_made: Int,
+  errands: Map<Record, Errand>,
+) {
+  require are_sound(rails, records, arms_made) and every rail in rails { rail.only_carries() }
+  require every record, _ in records.away { errands.has(record) }
+  require every record, errand in errands { errand.rail == holder_of(rails, record) }
+  claim are_assigned(rails, errands)
+
+  one_rail_holds_it(rails, records, arms_made)
+}
+
+// No arm misses a disc that's sent home because its hand or its ledge is gone.
+proof fn dropped_discs_are_nobodys(
+  rails: [Rail],
+  routes: Routes,
+  before: Collection,
+  records: Collection,
+  arms_made: Int,
+) {
+  require are_sound(rails, before, arms_made) and every rail in rails { rail.only_carries() }
+  require every record: Record {
+    records.place_of(record)
+      == if is_gone(before.place_of(record), rails, routes) {
+        Place.slot
+      } else {
+        before.place_of(record)
+      }
+  }
+
+  claim are_sound(rails, records, arms_made) and hands_exist(rails, records)
+  claim every record: Record {
+    if is_gone(before.place_of(record), rails, routes) { holder_of(rails, record) is none }
+  }
+
+  one_rail_holds_it(rails, before, arms_made)
+  prove every record, place in records.away { records.place_of(record) == place }
+}
