@@ -49,7 +49,7 @@ test "a carriage that's pushed in moves only those in its way, and only as far a
   expect after_pushing_in(4900, bunched) == [(1, 0), (2, 440), (0, 4460), (9, 4900)]
 }
 
-test "one that has to keep its place in the order pushes others past its spot, or stops short" {
+test "a carriage that must keep its place in the order pushes others past its spot, or stops short" {
   expect after_pushing_in(1500, three_in_a_row(), first: 3)
     == [(1, 180), (2, 620), (0, 1060), (9, 1500)]
   expect after_pushing_in(1000, three_in_a_row(), first: 3)

@@ -289,7 +289,10 @@ test "however the viewer meddles, every request in reach is played, and every re
 }
 
 // Generated sessions are mostly short, and seldom build a tangle of rails.
-test "the same goes for a long visit, with many rails drawn freehand" (layout: Layout, seed: u16) {
+test "all is played and comes home after a long visit, with many rails drawn freehand" (
+  layout: Layout,
+  seed: u16,
+) {
   set_time_limit(120s)
   var rng = random.new(seed)
   session = List.filled_by(40, _ => {
@@ -313,7 +316,7 @@ test "the same goes for a long visit, with many rails drawn freehand" (layout: L
 }
 
 // Here each erasure is undone, after some time and some other meddling.
-test "the same goes for a viewer who keeps undoing" (layout: Layout, seed: u16) {
+test "all is played and comes home for a viewer who keeps undoing" (layout: Layout, seed: u16) {
   set_time_limit(120s)
   var rng = random.new(seed)
   session = List.filled_by(40, k => {

@@ -30,7 +30,7 @@ test "a neighbor that would have far to back is handed the disc" {
   expect decision.is_relayed
 }
 
-test "the same goes in the other direction" {
+test "a disc is handed toward the start of a rail just as it is toward the end" {
   decision = situation([(6560, 0), (9000, 0)], 1, 2600).decide()
   expect decision.direct_ticks == 289
   expect decision.relay == Relay { ledge: 7, next_arm: 0, ticks: 230 }

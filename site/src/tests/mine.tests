@@ -1,4 +1,5 @@
-// How the viewer's own records are marked and counted. That they go first is tested in rules/.
+// How the viewer's own records are marked and counted. That they go first is tested in
+// rules/jukebox/errands.tests and rules/jukebox/turntables.tests.
 import shading { vec2 }
 import test_tabs { BrowserTab, becomes_true, css, wait }
 import ../picture/discs { Disc }

@@ -137,7 +137,7 @@ test "Undo puts back a whole wall that's full of rails, discs and requests" {
 
 // ## The one step
 
-test "there's one step, and an erasure that takes nothing doesn't count" {
+test "Undo has one step, and an erasure that takes nothing doesn't count" {
   var world = with_the_long_rail()
   use_tool(edit world, :erase, [vec2(100, 200)])
   use_tool(edit world, :erase, [vec2(1250, 200)])

@@ -320,7 +320,7 @@ test "a request that the erasure pushed out of a full list is mine again" {
   expect mine_waiting(jukebox) == Map.of(List.filled_by(2000, far_record), far => (far, Deck.mint))
 }
 
-test "that never costs me a newer request, or undoes Take back" {
+test "giving back a request that was pushed out never costs me a newer one, or undoes Take back" {
   var jukebox = with_level_rails([200])
   var erasure = push_out_the_first(edit jukebox)
   match each("refill", "brush it again", "take back") {
