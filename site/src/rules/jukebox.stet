@@ -61,7 +61,7 @@ pub type Jukebox {
 pub fn Jukebox.new(layout: Layout) -> Jukebox {
   var jukebox = Jukebox {}, rails = List<Rail>()
   for line in layout.lines() { jukebox.add_rails(edit rails, line) }
-  jukebox.change_rails(rails)
+  jukebox.set_rails_and_call_off(rails)
   jukebox
 }
 

@@ -30,36 +30,21 @@ pub fn Jukebox.lay_rails(edit self, line: [Vec2]) -> Bool {
   var rails = @rails
   @add_rails(edit rails, line)
   if rails.size == @rails.size { return false }
-  @change_rails(rails)
+  @set_rails_and_call_off(rails)
   true
 }
 
-// Returns false if the rail is full.
+// Returns false if the rail is full. No route changes and no disc is dropped, so unlike the other
+// edits this doesn't set new rails. Only this rail plans afresh, and the rest work on undisturbed.
 pub fn Jukebox.add_arm(edit self, berth: Berth) -> Bool {
   ledges = @ledges()
   if not @rails[berth.rail].add_arm(@arms_made + 1, berth.notch) { return false }
   @arms_made += 1
-  prove every record: Record { @records.place_of(record) != :hand(@arms_made) }
-  prove @rails[berth.rail].agrees_with(@records)
+  spec joined = @rails[berth.rail]
   @rails[berth.rail].abandon_plans(ledges)
-  prove @rails[berth.rail].agrees_with(@records)
+  proof new_arm_disturbs_no_disc(old self, @arms_made, berth.rail, joined, @rails)
 
-  // Every ledge and every hand that had a disc is still there.
-  proof have_same_ledges(@rails, old @rails, @routes)
-  prove every k, rail in old @rails {
-    every id: Int {
-      if rail.has_arm(id) { @rails[k].has_arm(id) }
-    }
-  }
-
-  prove hands_exist(@rails, @records)
-  prove every rail in @rails { rail.agrees_with(@records) }
-  prove every k, rail in @rails {
-    every arm in rail.arms {
-      (old @rails)[k].has_arm(arm.id) or (k == berth.rail and arm.id == @arms_made)
-    }
-  }
-
+  // The rail has forgotten all but the discs in its hands, so the others have to be booked again.
   for record, edit errand in @errands {
     if errand.rail == berth.rail and @records.place_of(record) is not :hand(_) {
       errand.rail = none
@@ -74,19 +59,19 @@ pub fn Jukebox.remove_arm(edit self, rail: Int, index: Int) {
   if @rails[rail].arms.size == 1 { return @remove_rail(rail) }
   var rails = @rails
   rails[rail].remove_arm(index)
-  @change_rails(rails)
+  @set_rails_and_call_off(rails)
 }
 
 pub fn Jukebox.remove_rail(edit self, rail: Int) {
   var rails = @rails
   rails.remove(rail)
-  @change_rails(rails)
+  @set_rails_and_call_off(rails)
 }
 
 // ## Setting new rails in place
 
-// Puts these rails in place of the old ones, and has every errand find its way afresh.
-fn Jukebox.change_rails(edit self, take rails: List<Rail>) {
+// For the viewer's edits. A disc that loses its hand or its ledge has its errand called off.
+fn Jukebox.set_rails_and_call_off(edit self, take rails: List<Rail>) {
   proved require are_sound(rails, @records, @arms_made)
 
   // No disc is moved unless what held it has gone.
@@ -100,12 +85,32 @@ fn Jukebox.change_rails(edit self, take rails: List<Rail>) {
   }
 
   routes = @routes.with_tracks(tracks_of(rails))
-  dropped = @replace_rails(rails, routes)
+  dropped = @set_rails_and_reshelve(rails, routes)
   @call_off_each(dropped)
 }
 
-// Returns the records that went back to their slots, whose errands are the caller's to deal with.
-fn Jukebox.replace_rails(edit self, take rails: List<Rail>, take routes: Routes) -> List<Record> {
+// For Undo, where a rail that's back may run through a ledge. An unplayed disc from there keeps its
+// errand, since requesting it again could push another of mine out of a full list.
+fn Jukebox.set_rails_and_refetch(edit self, take rails: List<Rail>, former: Routes) {
+  proved require are_sound(rails, @records, @arms_made)
+  claim are_still(@rails, rails) and @carries_on_from(old self)
+
+  routes = @routes.with_tracks_back(tracks_of(rails), former)
+  displaced = @set_rails_and_reshelve(rails, routes)
+  for done, record in displaced {
+    invariant every k in done..displaced.size { @has_unassigned_errand(displaced[k]) }
+
+    if @errands[record].is_played { @call_off(record) }
+  }
+}
+
+// Puts these rails in place of the old ones, and has every errand find its way afresh. Discs whose
+// hands or ledges have gone go back to their slots, and are returned with their errands still open.
+fn Jukebox.set_rails_and_reshelve(
+  edit self,
+  take rails: List<Rail>,
+  take routes: Routes,
+) -> List<Record> {
   proved require are_sound(rails, @records, @arms_made)
   proved require identical(routes.tracks, tracks_of(rails))
   claim are_still(@rails, rails) and @carries_on_from(old self)

@@ -80,19 +80,23 @@ fn Jukebox.start_errand(edit self, deck: Deck) {
   }
 
   count = @errands.count((_, errand) => errand.deck == deck)
-  for asker in Asker.all {
-    if count >= most_errands_per_deck(asker) { return }
-    if asker == :viewer and @must_hold_back(deck) {
-      // The crowd doesn't get to go ahead of those that are held back.
-      if @requests.waiting.any((_, request) => request.is_due(deck, asker)) { return }
-      continue
-    }
+  if count >= most_errands_per_deck(:viewer) { return }
 
-    (record, _) = @requests.take_first(request => request.is_due(deck, asker)) else continue
-    if asker == :viewer { @mine_sent_for += 1 }
-    @errands[record] = Errand { deck, asker, since: @tick, mine_before: @mine_sent_for }
-    return
+  // Mine go first. Even while they're held back, the crowd doesn't get to go ahead of them.
+  if @requests.waiting.any((_, request) => request.is_due(deck, :viewer)) {
+    if not @must_hold_back(deck) { @send_for_first(deck, :viewer) }
+  } else if count < most_errands_per_deck(:crowd) {
+    @send_for_first(deck, :crowd)
   }
+}
+
+fn Jukebox.send_for_first(edit self, deck: Deck, asker: Asker) {
+  proved require asker == :crowd
+    or every _, errand in @errands { @mine_sent_for - errand.mine_before < most_overtakers }
+
+  (record, _) = @requests.take_first(request => request.is_due(deck, asker)) else return
+  if asker == :viewer { @mine_sent_for += 1 }
+  @errands[record] = Errand { deck, asker, since: @tick, mine_before: @mine_sent_for }
 }
 
 // Mine always go first once they're out, so the only way to let a straggler through is to leave a

@@ -62,7 +62,7 @@ pub fn Jukebox.undo(edit self, erasure: Erasure) -> Shortfall? {
   var rails = @rails
   shortfall = @put_back_rails(edit rails, erasure.before)
   spec laid = rails
-  @adopt_rails(rails, erasure.before.routes)
+  @set_rails_and_refetch(rails, erasure.before.routes)
   has_every_disc = @put_back_discs(erasure)
   @request_again(erasure.lapsed)
   proof same_rails_keep_as_much(@rails, laid, old @rails, erasure.before.rails)
@@ -126,21 +126,6 @@ fn Jukebox.put_back_arms(self, edit rails: List<Rail>, standing: Int, was: Rail)
   }
 
   true
-}
-
-// A rail that's back may run through a ledge. A disc from there keeps its errand unless it has been
-// played, since requesting it again could push another of mine out of a full list.
-fn Jukebox.adopt_rails(edit self, take rails: List<Rail>, former: Routes) {
-  proved require are_sound(rails, @records, @arms_made)
-  claim are_still(@rails, rails) and @carries_on_from(old self)
-
-  routes = @routes.with_tracks_back(tracks_of(rails), former)
-  displaced = @replace_rails(rails, routes)
-  for done, record in displaced {
-    invariant every k in done..displaced.size { @has_unassigned_errand(displaced[k]) }
-
-    if @errands[record].is_played { @call_off(record) }
-  }
 }
 
 // Returns false if any of them stays where it is.

@@ -61,3 +61,47 @@ proof fn dropped_discs_are_nobodys(
   one_rail_holds_it(rails, before, arms_made)
   prove every record, place in records.away { records.place_of(record) == place }
 }
+
+// The rail at `index` was `joined` once it had the new arm, and has since abandoned its plans.
+proof fn new_arm_disturbs_no_disc(
+  before: Jukebox,
+  id: Int,
+  index: Int,
+  joined: Rail,
+  rails: [Rail],
+) {
+  require id == before.arms_made + 1
+  require 0 <= index < before.rails.size and rails.size == before.rails.size
+  require every k, rail in rails { k == index or identical(rail, before.rails[k]) }
+  require identical(joined.ledges, before.rails[index].ledges)
+  require every arm in before.rails[index].arms { joined.has_arm(arm.id) }
+  require every arm in joined.arms {
+    identical(arm, Arm { id: id })
+      or any other in before.rails[index].arms { identical(arm, other) }
+  }
+
+  require rails[index].has_hands_of(joined) and rails[index].only_carries()
+  claim are_sound(rails, before.records, id)
+  claim hands_exist(rails, before.records)
+  claim every place: Place {
+    has_ledge(rails, before.routes, place) == has_ledge(before.rails, before.routes, place)
+  }
+
+  prove every record: Record { before.records.place_of(record) != :hand(id) }
+
+  prove joined.agrees_with(before.records)
+  prove rails[index].agrees_with(before.records)
+
+  have_same_ledges(rails, before.rails, before.routes)
+  prove every k, rail in before.rails {
+    every other: Int {
+      if rail.has_arm(other) { rails[k].has_arm(other) }
+    }
+  }
+
+  prove every k, rail in rails {
+    every arm in rail.arms {
+      before.rails[k].has_arm(arm.id) or (k == index and arm.id == id)
+    }
+  }
+}
