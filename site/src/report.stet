@@ -35,7 +35,7 @@ pub fn Report.new(world: World) -> Report {
       + jukebox.errands.count((_, errand) => not errand.is_played),
     mine: mine_waiting + jukebox.errands.count((_, errand) => errand.is_mine()),
     can_take_back: mine_waiting > 0,
-    can_undo: world.undo is not none,
+    can_undo: jukebox.can_undo(),
     out_of_reach: jukebox.requests.waiting.count((_, request) => not request.is_in_reach),
     caption: world.followed.map(record => Caption {
       title: "{titles.song(record)}, by {titles.artist(record)}",

@@ -1,7 +1,7 @@
 // What the viewer's pointer does to the jukebox. Points are in the wall's units.
 import math { tau }
 import shading { Vec2, direction, random, sqrt }
-import ./rules/jukebox { Jukebox }
+import ./rules/jukebox { Jukebox, Target }
 import ./rules/routes { Berth }
 import ./rules/laying
 import ./rules/track { Track }
@@ -88,7 +88,10 @@ pub fn Toolbox.move_to(edit self, spot: Spot, edit jukebox: Jukebox) {
   if @tool == :rail and takes_a_step { @preview = laying.tracks_along(@line, jukebox.tracks()) }
 }
 
-pub fn Toolbox.release(edit self, edit jukebox: Jukebox) -> Refusal? {
+// What came of a stroke, where the world has more to do about it.
+pub type Outcome = refused(Refusal) | erased
+
+pub fn Toolbox.release(edit self, edit jukebox: Jukebox) -> Outcome? {
   (line, is_slash) = (copy @line, @is_slash)
   @drop_stroke()
   point = try line.last()
@@ -96,12 +99,12 @@ pub fn Toolbox.release(edit self, edit jukebox: Jukebox) -> Refusal? {
     :brush if line.size == 1 => {
       for _ in 0..requests_per_tap { @sprinkle(point, edit jukebox) }
     }
-    :rail => if not jukebox.lay_rails(line) { return :no_room }
+    :rail => if not jukebox.lay_rails(line) { return :refused(:no_room) }
     :arm => {
-      berth = berth_near(jukebox, point) else return :no_rail
-      if not jukebox.add_arm(berth) { return :rail_is_full }
+      berth = berth_near(jukebox, point) else return :refused(:no_rail)
+      if not jukebox.add_arm(berth) { return :refused(:rail_is_full) }
     }
-    :erase => erase(edit jukebox, line, is_slash)
+    :erase => if jukebox.erase(try target_of(jukebox, line, is_slash)) { return :erased }
     :brush | :look => {}
   }
 
@@ -134,8 +137,6 @@ pub fn berth_near(jukebox: Jukebox, point: Vec2) -> Berth? {
 }
 
 // Arms are too quick to hit, so a press takes the nearest, and it takes a slash to lose a rail.
-pub type Target = arm(rail: Int, index: Int) | rails(List<Int>)
-
 pub fn target_of(jukebox: Jukebox, line: [Vec2], is_slash: Bool) -> Target? {
   if is_slash {
     crossed = List.filled_by(jukebox.rails.size, rail => rail).filter(rail => {
@@ -149,13 +150,4 @@ pub fn target_of(jukebox: Jukebox, line: [Vec2], is_slash: Bool) -> Target? {
   lineup = jukebox.rails[berth.rail].lineup
   indexes = List.filled_by(lineup.carriages.size, index => index)
   :arm(berth.rail, try indexes.min_by(index => (lineup.notch_of(index) - berth.notch).abs()))
-}
-
-fn erase(edit jukebox: Jukebox, line: [Vec2], is_slash: Bool) {
-  match target_of(jukebox, line, is_slash) else return {
-    :arm(rail, index) => jukebox.remove_arm(rail, index)
-    :rails(crossed) => {
-      for rail in crossed.reversed() { jukebox.remove_rail(rail) }
-    }
-  }
 }

@@ -6,7 +6,7 @@ import ./picture/discs { Discs }
 import ./picture/traces { Traces }
 import ./ride
 import ./rules/crowd { Crowd }
-import ./rules/jukebox { Erasure, Jukebox, ticks_per_second }
+import ./rules/jukebox { Jukebox, ticks_per_second }
 import ./rules/layouts { Layout }
 import ./rules/wall { Deck, Record }
 import ./tools { Refusal, Source, Spot, Tool, Toolbox }
@@ -31,9 +31,7 @@ pub type Command =
   | toggle_ride
   | start_over(Layout)
 
-// `discs` is how they looked at the time, so that they can be put back while the world is paused.
-pub data Undo { erasure: Erasure, discs: Discs }
-
+// `discs_at_erasure` is how they looked then, so that Undo can show them while the world is paused.
 // `pointed_at` is the disc that was under the pointer when that last pressed or moved. One in a
 // hand can be far away by the time that it's let go.
 pub data World {
@@ -42,7 +40,7 @@ pub data World {
   discs: Discs = Discs(),
   traces: Traces = Traces(),
   toolbox: Toolbox = Toolbox {},
-  undo: Undo? = none,
+  discs_at_erasure: Discs = Discs(),
   pointed_at: Record? = none,
   followed: Record? = none,
   camera: Camera = Camera {},
@@ -60,7 +58,6 @@ pub fn World.step(edit self) {
   @jukebox.step()
   @discs.step(@jukebox)
   @traces.step(@jukebox)
-  if edit @undo is some(latest) { latest.erasure.step(@jukebox) }
   if @followed is some(record) and not @jukebox.errands.has(record) {
     @ride_with(ride.pick(@jukebox))
   }
@@ -111,10 +108,7 @@ pub fn World.obey(edit self, command: Command) -> Refusal? {
     :look(motion) => @camera.follow(motion)
     :choose_tool(tool) => @toolbox.choose(tool)
     :choose_deck(deck) => @toolbox.deck = deck
-    :take_back => {
-      @jukebox.take_back()
-      if edit @undo is some(latest) { latest.erasure.take_back() }
-    }
+    :take_back => @jukebox.take_back()
     :undo => return @undo_erasure()
     :switch_crowd(is_on) => @jukebox.switch_crowd(is_on)
     :toggle_ride => @ride_with(if @followed is none { ride.pick(@jukebox) } else { none })
@@ -138,22 +132,22 @@ fn World.release(edit self) -> Refusal? {
     @ride_with(record)
   }
 
-  before_erasing = if @toolbox.tool == :erase { some(@jukebox) } else { none }
-  refusal = @toolbox.release(edit @jukebox)
-  if before_erasing is some(before) and Erasure.between(before, @jukebox) is some(erasure) {
-    @undo = Undo { erasure, discs: @discs }
+  match @toolbox.release(edit @jukebox) {
+    some(:refused(refusal)) => return refusal
+    some(:erased) => @discs_at_erasure = @discs
+    none => {}
   }
 
   // A tool can send a disc back to its slot, and no step will notice that if the world is paused.
   @discs.forget_shelved(@jukebox)
-  refusal
+  none
 }
 
 fn World.undo_erasure(edit self) -> Refusal? {
-  latest = try @undo.take()
+  if not @jukebox.can_undo() { return none }
   @toolbox.drop_stroke()
-  shortfall = @jukebox.undo(latest.erasure)
-  @discs.put_back(latest.discs, @jukebox)
+  shortfall = @jukebox.undo()
+  @discs.put_back(@discs_at_erasure, @jukebox)
   match try shortfall {
     :rail => :rail_stays_away
     :arm => :arm_stays_away

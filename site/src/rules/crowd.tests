@@ -32,11 +32,7 @@ test "no disc is left waiting for good, however long the crowd keeps the arms bu
 test "the crowd gives up on what can't be fetched, even if an arm was already sent for it" {
   var jukebox = Jukebox(:arches), crowd = Crowd(3)
   for tick in 0..60 * ticks_per_second {
-    if tick == 40 * ticks_per_second {
-      jukebox.remove_rail(1)
-      jukebox.remove_rail(0)
-    }
-
+    if tick == 40 * ticks_per_second { jukebox.erase(:rails([0, 1])) }
     step_with_crowd(edit jukebox, edit crowd)
     expect jukebox.requests.waiting.count((_, request) => not request.is_in_reach) == 0
   }
@@ -60,7 +56,7 @@ fn fingerprint(layout: Layout) -> Int {
   var jukebox = Jukebox(layout), crowd = Crowd(3), sum = 0
   for tick in 0..300 * ticks_per_second {
     if tick == 150 * ticks_per_second {
-      jukebox.remove_arm(0, 1)
+      jukebox.erase(:arm(0, 1))
       _ = jukebox.add_arm(Berth { rail: 0, notch: 3000 })
     }
 

@@ -21,7 +21,7 @@ pub const ticks_per_second = 60
 
 pub data Tally { played: Int = 0, relayed: Int = 0, carried: Int = 0 }
 
-// `events` has what the arms did in the latest tick.
+// `events` has what the arms did in the latest tick, and `erasure` is what Undo would put back.
 pub type Jukebox {
   pub readonly rails: List<Rail> = [],
   pub readonly routes: Routes = Routes([]),
@@ -33,6 +33,7 @@ pub type Jukebox {
   pub readonly tick: Int = 0,
   arms_made: Int = 0,
   mine_sent_for: Int = 0,
+  erasure: Erasure? = none,
 }
   // The routes are for these very rails.
   claim @routes.tracks.size == @rails.size
@@ -57,6 +58,9 @@ pub type Jukebox {
     if place is :ledge(_, _) { has_ledge(@rails, @routes, place) }
   }
   claim are_bound_for_real_ledges(@rails, @routes)
+
+  // No new arm is given the number of one that may come back.
+  claim if @erasure is some(latest) { latest.before.arms_made <= @arms_made }
 
 pub fn Jukebox.new(layout: Layout) -> Jukebox {
   var jukebox = Jukebox {}, rails = List<Rail>()
@@ -130,6 +134,8 @@ pub fn Jukebox.step(edit self) {
 
     @take_note_of(event)
   }
+
+  if edit @erasure is some(latest) { latest.take_note_of(@events) }
 }
 
 fn Jukebox.run_rail(edit self, index: Int) {

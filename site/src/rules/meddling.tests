@@ -3,7 +3,7 @@ import random
 import shading { Vec2, direction, vec2 }
 import ./collection { Place }
 import ./crowd { Crowd }
-import ./jukebox { Erasure, Jukebox, ticks_per_second }
+import ./jukebox { Jukebox, ticks_per_second }
 import ./layouts { Layout }
 import ./rail { Event }
 import ./routes { Berth }
@@ -34,7 +34,6 @@ data Visit {
   crowd: Crowd?,
   rng: random.Rng,
   owed: Map<Record, Deck> = Map(),
-  erasure: Erasure? = none,
   seen_in_order: Set<(Int, Int)> = Set(),
 }
 
@@ -83,7 +82,6 @@ fn Visit.meddle(edit self, meddling: Meddling) {
       sent_for = @jukebox.errands
       @owed.retain((record, _) => sent_for.has(record))
       @jukebox.take_back()
-      if edit @erasure is some(latest) { latest.take_back() }
     }
     :undo => @undo()
     :switch_crowd(is_on) => @jukebox.switch_crowd(is_on)
@@ -94,22 +92,21 @@ fn Visit.meddle(edit self, meddling: Meddling) {
     }
     :remove_arm(rail, arm) => {
       index = Int(rail) % count
-      @jukebox.remove_arm(index, Int(arm) % @jukebox.rails[index].arms.size)
+      @jukebox.erase(:arm(index, Int(arm) % @jukebox.rails[index].arms.size))
     }
-    :remove_rail(rail) => @jukebox.remove_rail(Int(rail) % count)
+    :remove_rail(rail) => @jukebox.erase(:rails([Int(rail) % count]))
     :slash(bits) => {
-      for rail in reverse 0..count {
-        if ((bits >> (rail % 8)) & 1) == 1 { @jukebox.remove_rail(rail) }
-      }
+      rails = List.filled_by(count, rail => rail)
+      @jukebox.erase(:rails(rails.filter(rail => ((bits >> (rail % 8)) & 1) == 1)))
     }
   }
 }
 
 // That it takes away none of the viewer's requests, and revives none, is checked against `owed`.
 fn Visit.undo(edit self) {
-  erasure = @erasure.take() else return
+  if not @jukebox.can_undo() { return }
   before = @jukebox
-  _ = @jukebox.undo(erasure)
+  _ = @jukebox.undo()
   expect @jukebox.tally == before.tally
   for was in before.rails {
     rail = @jukebox.rails.first_where(other => other.track == was.track) else panic("it's gone")
@@ -130,11 +127,10 @@ fn Visit.undo(edit self) {
 }
 
 // Each erasure is also undone at once, on a copy, as if the viewer had paused.
-fn Visit.note_any_erasure(edit self, before: Jukebox) {
+fn Visit.expect_any_erasure_to_be_undoable(self, before: Jukebox) {
   if count_arms(@jukebox) >= count_arms(before) { return }
-  erasure = Erasure.between(before, @jukebox) else panic("something was taken")
   var undone = copy @jukebox
-  expect undone.undo(erasure) is none
+  expect undone.can_undo() and undone.undo() is none and not undone.can_undo()
   expect undone.tracks() == before.tracks() and undone.ledges() == before.ledges()
   expect undone.rails.map(rail => rail.lineup) == before.rails.map(rail => rail.lineup)
   expect undone.records == before.records
@@ -145,7 +141,6 @@ fn Visit.note_any_erasure(edit self, before: Jukebox) {
   }
 
   expect @owed.all((record, _) => undone.is_mine(record))
-  @erasure = erasure
 }
 
 fn count_arms(jukebox: Jukebox) -> Int { jukebox.rails.sum(rail => rail.arms.size) }
@@ -156,7 +151,6 @@ fn Visit.run_ticks(edit self, ticks: Int) {
     on_platters = @jukebox.records.away.filter((_, place) => place is :turntable(_, :platter))
     in_racks = @jukebox.records.away.filter((_, place) => place is :turntable(_, :waiting))
     @jukebox.step()
-    if edit @erasure is some(latest) { latest.step(@jukebox) }
     for event in @jukebox.events { @expect_hand_at_disc(event) }
     @expect_mine_to_start_first(in_racks)
     for record, place in on_platters {
@@ -261,7 +255,7 @@ fn visit(layout: Layout, seed: Int, session: [(Meddling, u8)]) {
   for (meddling, ticks) in session {
     before = viewer.jukebox
     viewer.meddle(meddling)
-    viewer.note_any_erasure(before)
+    viewer.expect_any_erasure_to_be_undoable(before)
     viewer.expect_other_ledges_to_stay(before)
     viewer.run_ticks(0)
     viewer.run_ticks(ticks)

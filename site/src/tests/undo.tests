@@ -276,7 +276,7 @@ test "Undo draws the slashed arches again while paused, with their arms and disc
   rail = jukebox.rails[0]
   flanks = List.filled_by(rail.arms.size, index => flank_of(Pose(rail, index)))
   var slashed = copy jukebox
-  for _ in 0..2 { slashed.remove_rail(0) }
+  slashed.erase(:rails([0, 1]))
   discs = labels(jukebox, place => slashed.first_in(place) is none)
   shown = those_shown(tab, discs)
   expect shown.size >= 5

@@ -54,15 +54,37 @@ pub fn Jukebox.add_arm(edit self, berth: Berth) -> Bool {
   true
 }
 
+// What an erasure takes. The rails are listed in their order.
+pub type Target = arm(rail: Int, index: Int) | rails(List<Int>)
+
+// This is the only way to take an arm or a rail away. It returns false if there was nothing to
+// take, and then the erasure before it is still the one to undo.
+pub fn Jukebox.erase(edit self, target: Target) -> ignorable Bool {
+  if target is :rails([]) { return false }
+
+  // There's only one step, so the jukebox that's remembered has no erasure of its own.
+  @erasure = none
+  before = self
+  match target {
+    :arm(rail, index) => @remove_arm(rail, index)
+    :rails(crossed) => {
+      for rail in crossed.reversed() { @remove_rail(rail) }
+    }
+  }
+
+  @erasure = Erasure.between(before, self)
+  true
+}
+
 // A rail goes with its last arm.
-pub fn Jukebox.remove_arm(edit self, rail: Int, index: Int) {
+fn Jukebox.remove_arm(edit self, rail: Int, index: Int) {
   if @rails[rail].arms.size == 1 { return @remove_rail(rail) }
   var rails = @rails
   rails[rail].remove_arm(index)
   @set_rails_and_call_off(rails)
 }
 
-pub fn Jukebox.remove_rail(edit self, rail: Int) {
+fn Jukebox.remove_rail(edit self, rail: Int) {
   var rails = @rails
   rails.remove(rail)
   @set_rails_and_call_off(rails)

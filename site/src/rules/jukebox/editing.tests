@@ -16,7 +16,7 @@ test "when a rail goes, the viewer's requests wait for another, and the crowd's 
   jukebox.request(record_at(680, 100), :rose, :viewer)
   jukebox.request(record_at(700, 100), :rose, :crowd)
   expect jukebox.requests.waiting.size == 2
-  jukebox.remove_rail(0)
+  jukebox.erase(:rails([0]))
   expect jukebox.requests.waiting.into_list() == [
     (record_at(680, 100), Request { deck: :rose, asker: :viewer, since: 0, is_in_reach: false }),
   ]
@@ -40,7 +40,7 @@ test "a disc whose rail is taken away goes back to its slot, and is still wanted
   (record, deck) = (record_at(680, 100), Deck.all[each(0..5)])
   jukebox.request(record, deck, :viewer)
   run_until(edit jukebox, record, place => place is :hand(_))
-  jukebox.remove_rail(0)
+  jukebox.erase(:rails([0]))
   expect jukebox.records.place_of(record) == :slot and jukebox.errands.size == 0
   expect jukebox.requests.waiting.get(record)
     == Request { deck, asker: :viewer, since: jukebox.tick, is_in_reach: false }
@@ -52,7 +52,7 @@ test "a disc that has played isn't wanted again, if it loses its hand or its way
   jukebox.request(record, :rose, :viewer)
   run_until(edit jukebox, record, place => place == :turntable(:rose, :played))
   if each(true, false) { run_until(edit jukebox, record, place => place is :hand(_)) }
-  jukebox.remove_rail(0)
+  jukebox.erase(:rails([0]))
   jukebox.step()
   expect jukebox.records.place_of(record) == :slot and jukebox.errands.size == 0
   expect jukebox.requests.waiting.size == 0 and jukebox.tally.played == 1
@@ -65,7 +65,7 @@ test "the crowd's disc is fetched again if it loses its arm, but not its way" {
   run_until(edit jukebox, record, place => place is :hand(_))
   holder =
     jukebox.rails[0].arms.find_where(arm => arm.held() == record) else panic("it's in a hand")
-  jukebox.remove_arm(0, holder)
+  jukebox.erase(:arm(0, holder))
   expect jukebox.requests.waiting.get(record)
     == Request { deck: :amber, asker: :crowd, since: jukebox.tick, is_in_reach: true }
 }

@@ -45,13 +45,17 @@ pub fn Jukebox.request(edit self, record: Record, deck: Deck, asker: Asker) {
 
 // Those that have been sent for aren't requests any more, so they stay mine.
 pub fn Jukebox.take_back(edit self) {
-  claim identical(self, Jukebox { ..old self, requests: @requests })
+  claim identical(self, Jukebox { ..old self, requests: @requests, erasure: @erasure })
   claim every _, request in @requests.waiting { request.asker == :crowd }
   claim every record, request in old @requests.waiting {
     if request.asker == :crowd { @requests.waiting.get(record) == request }
   }
 
+  // Undo can still be pressed, but it has no request left to give back.
+  claim identical(@erasure, (old @erasure).map(latest => Erasure { ..latest, lapsed: Map() }))
+
   @requests.withdraw(:viewer)
+  if edit @erasure is some(latest) { latest.lapsed = Map() }
 }
 
 // The crowd's records that have been sent for go on as they were.

@@ -5,60 +5,58 @@ part of jukebox
 // `before` is the jukebox as the erasure found it. Only an erasure takes an arm or a rail away, so
 // until the next one, those that are missing are just those that this one took.
 // `dropped` has the discs that it sent back to their slots, and `fetched` those of them that an arm
-// has picked up since. `lapsed` has the requests of mine that they pushed out of a full list.
-pub type Erasure {
-  before: Jukebox,
+// has picked up since. `lapsed` has the requests of mine that they pushed out of a full list, until
+// I take those back. The jukebox keeps all of this up to date as it runs.
+type Erasure {
+  before: Frozen<Jukebox>,
   dropped: List<Record>,
   fetched: Set<Record> = Set(),
   lapsed: Map<Record, Request>,
 }
 
-// It's none if nothing was taken.
-pub fn Erasure.between(take before: Jukebox, after: Jukebox) -> Erasure? {
-  if after.count_arms() == before.count_arms() { return none }
+fn Erasure.between(take before: Jukebox, after: Jukebox) -> Erasure {
   dropped = before.records.away.keys().filter(record => not after.records.away.has(record))
   lapsed = before.requests.waiting.filter(
     (record, request) => request.asker == :viewer and not after.is_mine(record)
   )
-  Erasure { before, dropped, lapsed }
+  Erasure { before: Frozen.of(before), dropped, lapsed }
 }
 
-// Call this after each of the jukebox's steps. Once a disc has been played and is home again,
-// nothing else would tell it from one that never left its slot.
-pub fn Erasure.step(edit self, jukebox: Jukebox) {
-  for event in jukebox.events {
+// Once a record has been played and is home again, nothing else would tell it from one that never
+// left its slot.
+fn Erasure.take_note_of(edit self, events: [Event]) {
+  for event in events {
     if @dropped.has(event.leg.record) { @fetched.add(event.leg.record) }
+
+    // If an arm has a lapsed record, someone has asked for it since. Requesting it again at Undo
+    // would have it played twice.
     _ = @lapsed.swap_remove(event.leg.record)
   }
 }
 
-// Had they still been waiting, they'd have been withdrawn with the rest.
-pub fn Erasure.take_back(edit self) { @lapsed.clear() }
-
-fn Jukebox.count_arms(self) -> Int { @rails.sum(rail => rail.arms.size) }
+pub fn Jukebox.can_undo(self) -> Bool { @erasure is not none }
 
 // Something that couldn't be put back. A rail or an arm that stays away has its discs stay too.
 pub type Shortfall = rail | arm | disc
 
-// Puts back all that it can of the latest erasure.
-pub fn Jukebox.undo(edit self, erasure: Erasure) -> Shortfall? {
-  require erasure.before.arms_made <= @arms_made
-
+// Puts back all that it can of the latest erasure, if there's one to undo.
+pub fn Jukebox.undo(edit self) -> Shortfall? {
   // It takes away no rail, no arm and nothing of mine, and it doesn't turn back time.
   claim are_kept(old @rails, @rails)
   claim @carries_on_from(old self)
 
   // No arm gets past another, even by having been away while that one moved.
   claim keep_order_of(old @rails, @rails)
-  claim if keep_order_of(erasure.before.rails, old @rails) {
+  claim if old @erasure is some(erasure) and keep_order_of(erasure.before.rails, old @rails) {
     keep_order_of(erasure.before.rails, @rails)
   }
 
   // Unless it says otherwise, every arm is back, and every disc is where the erasure found it.
-  claim if result is none {
+  claim if old @erasure is some(erasure) and result is none {
     have_arms_of(erasure.before.rails, @rails) and @has_back(erasure.dropped, erasure.before)
   }
 
+  erasure = try @erasure.take()
   var rails = @rails
   shortfall = @put_back_rails(edit rails, erasure.before)
   spec laid = rails

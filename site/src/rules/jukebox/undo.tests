@@ -15,18 +15,6 @@ fn with_level_rails(heights: [F32]) -> Jukebox {
   jukebox
 }
 
-fn erase_arm(edit jukebox: Jukebox, rail: Int, index: Int) -> Erasure {
-  before = jukebox
-  jukebox.remove_arm(rail, index)
-  Erasure.between(before, jukebox) else panic("that took an arm")
-}
-
-fn erase_rails(edit jukebox: Jukebox, rails: [Int]) -> Erasure {
-  before = jukebox
-  for rail in rails.reversed() { jukebox.remove_rail(rail) }
-  Erasure.between(before, jukebox) else panic("that took a rail")
-}
-
 fn junction_points(jukebox: Jukebox) -> List<Vec2> {
   jukebox.routes.junctions.map(junction => stops.ledge_point(junction.ledge))
 }
@@ -34,12 +22,12 @@ fn junction_points(jukebox: Jukebox) -> List<Vec2> {
 test "an arm comes back where it stood, though another has taken that spot" {
   var jukebox = with_level_rails([200])
   stood = jukebox.rails[0].lineup.carriages[3]
-  erasure = erase_arm(edit jukebox, 0, 3)
+  jukebox.erase(:arm(0, 3))
   run_jukebox(edit jukebox, 10s)
   expect jukebox.add_arm(Berth { rail: 0, notch: stood.notch })
 
   others = jukebox.rails[0].arms.map(arm => arm.id)
-  expect jukebox.undo(erasure) is none
+  expect jukebox.undo() is none
   expect jukebox.rails[0].lineup.carriages.has(stood)
   expect jukebox.rails[0].arms.map(arm => arm.id).filter(id => id != stood.arm) == others
 }
@@ -56,7 +44,7 @@ test "wherever the others have got to, an arm comes back in its order, and moves
 ) {
   var jukebox = with_level_rails([200])
   stood = jukebox.rails[0].lineup.carriages[index]
-  erasure = erase_arm(edit jukebox, 0, index)
+  jukebox.erase(:arm(0, index))
   for spot in added {
     _ = jukebox.add_arm(Berth { rail: 0, notch: Int(spot) * 44 })
   }
@@ -67,7 +55,7 @@ test "wherever the others have got to, an arm comes back in its order, and moves
 
   run_jukebox(edit jukebox, 1s * seconds)
   before = jukebox.rails[0].lineup
-  expect jukebox.undo(erasure) is none
+  expect jukebox.undo() is none
   after = jukebox.rails[0].lineup.carriages
   crew = after.map(carriage => carriage.arm)
   expect crew.filter(arm => arm <= 8) == [1, 2, 3, 4, 5, 6, 7, 8]
@@ -97,7 +85,7 @@ test "wherever the others have got to, an arm comes back in its order, and moves
 test "an arm stands as near as it can, if those that I've added leave no room where it stood" {
   var jukebox = with_level_rails([200])
   stood = jukebox.rails[0].lineup.notch_of(1)
-  erasure = erase_arm(edit jukebox, 0, 1)
+  jukebox.erase(:arm(0, 1))
 
   // Each of these goes behind all the others, once they have spread out and left it room.
   for _ in 0..5 {
@@ -106,24 +94,24 @@ test "an arm stands as near as it can, if those that I've added leave no room wh
   }
 
   expect jukebox.rails[0].arms[5].id == 1 and stood < 6 * gap
-  expect jukebox.undo(erasure) is none
+  expect jukebox.undo() is none
   expect jukebox.rails[0].lineup.carriages[6] == Carriage { arm: 2, notch: 6 * gap }
 }
 
 test "an arm stays away if its rail has been filled since" {
   var jukebox = with_level_rails([200])
-  erasure = erase_arm(edit jukebox, 0, 3)
+  jukebox.erase(:arm(0, 3))
   while jukebox.add_arm(Berth { rail: 0, notch: 0 }) {}
   lineup = jukebox.rails[0].lineup
-  expect jukebox.undo(erasure) == :arm
+  expect jukebox.undo() == :arm
   expect jukebox.rails[0].lineup == lineup and lineup.carriages.size == 14
 }
 
 test "a rail that comes back is joined to a newer one, as any two that near would be" {
   var jukebox = with_level_rails([200])
-  erasure = erase_rails(edit jukebox, [0])
+  jukebox.erase(:rails([0]))
   lay_level(edit jukebox, 350)
-  expect jukebox.undo(erasure) is none
+  expect jukebox.undo() is none
   expect crew_sizes(jukebox) == [8, 8] and jukebox.ledges() == with_level_rails([200, 350]).ledges()
   expect junction_points(jukebox).map(point => point.y) == [275, 275, 275, 275, 275]
 }
@@ -131,7 +119,7 @@ test "a rail that comes back is joined to a newer one, as any two that near woul
 test "a rail stays away if a newer one crosses it, lies on it or runs too close, and others return" {
   var jukebox = with_level_rails([200, 400])
   lower = jukebox.rails[1]
-  erasure = erase_rails(edit jukebox, [0, 1])
+  jukebox.erase(:rails([0, 1]))
   (from, to) = each(
     (vec2(675, 100), vec2(675, 300)),
     (vec2(100, 200), vec2(1250, 200)),
@@ -139,15 +127,15 @@ test "a rail stays away if a newer one crosses it, lies on it or runs too close,
   )
   expect jukebox.lay_rails([from, to])
   newer = jukebox.rails[0]
-  expect jukebox.undo(erasure) == :rail
+  expect jukebox.undo() == :rail
   expect jukebox.rails == [lower, newer]
 }
 
 test "a rail comes back as near to a newer one as it could be drawn" {
   var jukebox = with_level_rails([200])
-  erasure = erase_rails(edit jukebox, [0])
+  jukebox.erase(:rails([0]))
   lay_level(edit jukebox, 252)
-  expect jukebox.undo(erasure) is none and crew_sizes(jukebox) == [8, 8]
+  expect jukebox.undo() is none and crew_sizes(jukebox) == [8, 8]
 }
 
 test "the ledges that joined a rail come back, where drawing it afresh would put them elsewhere" {
@@ -155,21 +143,21 @@ test "the ledges that joined a rail come back, where drawing it afresh would put
   var jukebox = with_level_rails([200])
   expect jukebox.lay_rails([vec2(60, 300), vec2(160, 300)])
   lay_level(edit jukebox, 400)
-  jukebox.remove_rail(1)
+  jukebox.erase(:rails([1]))
   joined = junction_points(jukebox)
   expect joined != junction_points(with_level_rails([200, 400]))
 
-  erasure = erase_rails(edit jukebox, [each(0, 1)])
+  jukebox.erase(:rails([each(0, 1)]))
   if each(true, false) { expect jukebox.lay_rails([vec2(620, 670), vec2(730, 670)]) }
-  expect jukebox.undo(erasure) is none and junction_points(jukebox) == joined
+  expect jukebox.undo() is none and junction_points(jukebox) == joined
 }
 
 test "the ledges that were built across a rail's place go when it comes back" {
   var jukebox = with_level_rails([200, 300, 400])
   ledges = jukebox.ledges()
-  erasure = erase_rails(edit jukebox, [1])
+  jukebox.erase(:rails([1]))
   expect junction_points(jukebox).any(point => point.y == 300)
-  expect jukebox.undo(erasure) is none and jukebox.ledges() == ledges
+  expect jukebox.undo() is none and jukebox.ledges() == ledges
 }
 
 // ## Discs
@@ -194,7 +182,7 @@ fn plays_of(record: Record, edit jukebox: Jukebox) -> List<Deck> {
 const song = record_at(700, 150)
 
 // The song is on its way to Rose, or home from there, when the arm that holds it is erased.
-fn drop_the_song(asker: Asker, is_played: Bool = false) -> (Jukebox, Erasure, Place) {
+fn drop_the_song(asker: Asker, is_played: Bool = false) -> (Jukebox, Place) {
   var jukebox = with_level_rails([200])
   jukebox.request(song, :rose, asker)
   while jukebox.records.place_of(song) is not :hand(_)
@@ -204,62 +192,59 @@ fn drop_the_song(asker: Asker, is_played: Bool = false) -> (Jukebox, Erasure, Pl
 
   hand = jukebox.records.place_of(song)
   holder = jukebox.rails[0].arms.find_where(arm => arm.held() == song) else panic("it's in a hand")
-  erasure = erase_arm(edit jukebox, 0, holder)
-  (jukebox, erasure, hand)
+  jukebox.erase(:arm(0, holder))
+  (jukebox, hand)
 }
 
-fn wait_for(edit jukebox: Jukebox, edit erasure: Erasure, is_done: fn(Jukebox) -> Bool) {
+fn wait_for(edit jukebox: Jukebox, is_done: fn(Jukebox) -> Bool) {
   while not is_done(jukebox) {
     jukebox.step()
-    erasure.step(jukebox)
     expect jukebox.tick < 300 * ticks_per_second
   }
 }
 
 test "a disc comes back to its hand, though another arm is on its way for it" (asker: Asker) {
-  var (jukebox, erasure, hand) = drop_the_song(asker)
-  wait_for(edit jukebox, edit erasure, now => now.job_for(song) is not none)
-  expect jukebox.undo(erasure) is none
+  var (jukebox, hand) = drop_the_song(asker)
+  wait_for(edit jukebox, now => now.job_for(song) is not none)
+  expect jukebox.undo() is none
   expect jukebox.records.place_of(song) == hand and jukebox.is_mine(song) == (asker == :viewer)
   expect plays_of(song, edit jukebox) == [:rose]
 }
 
 test "a disc that had been played comes back, and only goes home" (asker: Asker) {
-  var (jukebox, erasure, hand) = drop_the_song(asker, is_played: true)
+  var (jukebox, hand) = drop_the_song(asker, is_played: true)
   run_jukebox(edit jukebox, 60s)
-  expect jukebox.undo(erasure) is none
+  expect jukebox.undo() is none
   expect jukebox.records.place_of(song) == hand and not jukebox.is_mine(song)
   expect plays_of(song, edit jukebox) == []
 }
 
 test "a disc that has been fetched since stays where it is, and isn't played twice" (asker: Asker) {
-  var (jukebox, erasure, _) = drop_the_song(asker)
+  var (jukebox, _) = drop_the_song(asker)
   place = each(Place.turntable(:rose, :platter), :turntable(:rose, :played), :slot)
-  wait_for(edit jukebox, edit erasure, now => now.records.away.has(song))
-  wait_for(edit jukebox, edit erasure, now => now.records.place_of(song) == place)
-  expect jukebox.undo(erasure) == :disc
+  wait_for(edit jukebox, now => now.records.away.has(song))
+  wait_for(edit jukebox, now => now.records.place_of(song) == place)
+  expect jukebox.undo() == :disc
   expect crew_sizes(jukebox) == [8] and jukebox.records.place_of(song) == place
   _ = plays_of(song, edit jukebox)
   expect jukebox.tally.played == 1
 }
 
 test "a disc that I've taken back stays in its slot" {
-  var (jukebox, erasure, _) = drop_the_song(:viewer)
+  var (jukebox, _) = drop_the_song(:viewer)
   jukebox.take_back()
-  expect jukebox.undo(erasure) == :disc
+  expect jukebox.undo() == :disc
   expect jukebox.records.away.size == 0 and not jukebox.is_mine(song)
 }
 
 test "a disc that I've brushed since is played as I asked" (asker: Asker, is_played: Bool) {
-  var (jukebox, erasure, hand) = drop_the_song(asker, is_played: is_played)
+  var (jukebox, hand) = drop_the_song(asker, is_played: is_played)
   deck = each(Deck.rose, :violet)
   jukebox.request(song, deck, :viewer)
-  if each(true, false) {
-    wait_for(edit jukebox, edit erasure, now => now.errands.has(song))
-  }
+  if each(true, false) { wait_for(edit jukebox, now => now.errands.has(song)) }
 
   is_same_request = asker == :viewer and not is_played and deck == :rose
-  expect jukebox.undo(erasure) == if is_same_request { none } else { some(Shortfall.disc) }
+  expect jukebox.undo() == if is_same_request { none } else { some(Shortfall.disc) }
   expect jukebox.records.place_of(song) == if is_same_request { hand } else { Place.slot }
   expect jukebox.is_mine(song) and plays_of(song, edit jukebox) == [deck]
 }
@@ -271,11 +256,11 @@ test "a disc that was bound for a ledge that has gone since finds another way" {
   while jukebox.records.place_of(record) is not :hand(_) { jukebox.step() }
   ledge = jukebox.job_for(record)?.leg.to.place else panic("it's being carried")
   holder = jukebox.rails[1].arms.find_where(arm => arm.held() == record) else panic("it's there")
-  erasure = erase_arm(edit jukebox, 1, holder)
+  jukebox.erase(:arm(1, holder))
   lay_level(edit jukebox, 300)
   expect not jukebox.ledges().has(ledge)
 
-  expect jukebox.undo(erasure) is none and jukebox.records.place_of(record) is :hand(_)
+  expect jukebox.undo() is none and jukebox.records.place_of(record) is :hand(_)
   expect plays_of(record, edit jukebox) == [:rose]
 }
 
@@ -284,9 +269,9 @@ test "the crowd's discs come back, but the requests that it gave up don't" {
   run_with_crowd(edit jukebox, edit crowd, 30s)
   records = jukebox.records
   expect jukebox.requests.waiting.size > 0
-  erasure = erase_rails(edit jukebox, [0])
+  jukebox.erase(:rails([0]))
   if each(true, false) { jukebox.switch_crowd(false) }
-  expect jukebox.undo(erasure) is none
+  expect jukebox.undo() is none
   expect jukebox.records == records and jukebox.requests.waiting.size == 0
 }
 
@@ -304,51 +289,64 @@ fn mine_waiting(jukebox: Jukebox) -> Map<Record, Deck> {
 }
 
 // The song is dropped while the list is full, which pushes out the first in line.
-fn push_out_the_first(edit jukebox: Jukebox) -> Erasure {
+fn push_out_the_first(edit jukebox: Jukebox) {
   jukebox.request(song, :rose, :viewer)
   while jukebox.records.place_of(song) is not :hand(_) { jukebox.step() }
   fill_the_list(edit jukebox)
-  erasure = erase_rails(edit jukebox, [0])
+  jukebox.erase(:rails([0]))
   expect not jukebox.is_mine(far_record(0))
-  erasure
 }
 
 test "a request that the erasure pushed out of a full list is mine again" {
   var jukebox = with_level_rails([200])
-  erasure = push_out_the_first(edit jukebox)
-  expect jukebox.undo(erasure) is none and jukebox.is_mine(song)
+  push_out_the_first(edit jukebox)
+  expect jukebox.undo() is none and jukebox.is_mine(song)
   expect mine_waiting(jukebox) == Map.of(List.filled_by(2000, far_record), far => (far, Deck.mint))
 }
 
 test "giving back a request that was pushed out never costs me a newer one, or undoes Take back" {
   var jukebox = with_level_rails([200])
-  var erasure = push_out_the_first(edit jukebox)
+  push_out_the_first(edit jukebox)
   match each("refill", "brush it again", "take back") {
     "refill" => {
       for k in 2000..4000 { jukebox.request(far_record(k), :amber, :viewer) }
     }
     "brush it again" => jukebox.request(far_record(0), :amber, :viewer)
-    else => {
-      jukebox.take_back()
-      erasure.take_back()
-    }
+    else => jukebox.take_back()
   }
 
   waiting = mine_waiting(jukebox).filter((record, _) => record != song)
-  _ = jukebox.undo(erasure)
+  _ = jukebox.undo()
   expect mine_waiting(jukebox) == waiting
+}
+
+test "a request that was pushed out isn't given back if its record has been played since" {
+  var jukebox = with_level_rails([200])
+  jukebox.request(song, :rose, :viewer)
+  while jukebox.records.place_of(song) is not :hand(_) { jukebox.step() }
+  pushed_out = record_at(400, 150)
+  jukebox.request(pushed_out, :violet, :viewer)
+  for k in 0..1999 { jukebox.request(far_record(k), :mint, :viewer) }
+  holder = jukebox.rails[0].arms.find_where(arm => arm.held() == song) else panic("it's in a hand")
+  jukebox.erase(:arm(0, holder))
+  expect not jukebox.is_mine(pushed_out)
+
+  jukebox.request(pushed_out, :violet, each(Asker.viewer, :crowd))
+  wait_for(edit jukebox, now => now.tally.played == 2 and now.errands.size == 0)
+  _ = jukebox.undo()
+  expect jukebox.requests.count_mine() < 2000 and not jukebox.is_mine(pushed_out)
 }
 
 test "a disc whose ledge makes way for a rail that's back is still played, and pushes out nothing" {
   var jukebox = with_level_rails([200, 300, 400])
-  erasure = erase_rails(edit jukebox, [1])
+  jukebox.erase(:rails([1]))
   record = record_at(700, 490)
   jukebox.request(record, :rose, :viewer)
   while jukebox.records.place_of(record) is not :ledge(_, 300) { jukebox.step() }
   for k in 0..2000 { jukebox.request(far_record(k + 3500), :amber, :viewer) }
 
   waiting = mine_waiting(jukebox)
-  expect jukebox.undo(erasure) is none and waiting.size == 2000
+  expect jukebox.undo() is none and waiting.size == 2000
   expect jukebox.records.place_of(record) == :slot and mine_waiting(jukebox) == waiting
   jukebox.take_back()
   expect plays_of(record, edit jukebox) == [:rose]
