@@ -93,17 +93,24 @@ pub fn Lineup.push_in(edit self, carriage: Carriage, first: Size, last: Size) ->
   behind = @carriages.count(other => other.notch < wanted)
   index = behind.clamp(count - (@length - wanted) / gap, wanted / gap).clamp(first, last)
   notch = wanted.clamp(index * gap, @length - (count - index) * gap)
-  @carriages = List.filled_by(count + 1, k => {
-    if k == index { return Carriage { ..carriage, notch } }
-    touching = notch + (k - index) * gap
-    if k < index {
-      Carriage { ..@carriages[k], notch: min(@carriages[k].notch, touching) }
+  @carriages.insert(index, carriage)
+  notches = after_pushing(@carriages.map(other => other.notch), index, notch)
+  for k, edit other in @carriages { other.notch = notches[k] }
+  index
+}
+
+// Where the carriages would be if one went to `goal`, and shoved the others only as far as it must.
+pub fn after_pushing(notches: [Int], pusher: Int, goal: Int) -> List<Int> {
+  List.filled_by(notches.size, index => {
+    touching = goal + (index - pusher) * gap
+    if index < pusher {
+      min(notches[index], touching)
+    } else if index > pusher {
+      max(notches[index], touching)
     } else {
-      Carriage { ..@carriages[k - 1], notch: max(@carriages[k - 1].notch, touching) }
+      goal
     }
   })
-
-  index
 }
 
 pub fn Lineup.remove(edit self, index: Size) {

@@ -153,7 +153,6 @@ pub fn Rail.put_back_arm(edit self, was: Rail, index: Int) -> Bool {
       or any kept in old @arms { identical(other, kept) }
   }
 
-  claim every other in old @arms { @has_arm(other.id) }
   claim if result { @has_arm(was.arms[index].id) } else { identical(self, old self) }
   claim @has_regained(old self, was)
 

@@ -1,6 +1,6 @@
 // Right of way on one rail. Every arm wants to be somewhere, and they can't pass, so some make room
 // for others. The first in line always gets its way, which rules out a standoff.
-import ./lineup { Lineup, gap }
+import ./lineup { Lineup, after_pushing, gap }
 
 // Speeds are in notches for each tick. An arm that's made to back away does so at a crawl.
 pub const top_speed = 44
@@ -48,20 +48,6 @@ pub fn targets(lineup: Lineup, wishes: [Wish]) -> List<Int> {
   }
 
   notches
-}
-
-// Where the arms would be if one went to `goal`, and shoved the others only as far as it had to.
-fn after_pushing(notches: [Int], pusher: Int, goal: Int) -> List<Int> {
-  List.filled_by(notches.size, index => {
-    touching = goal + (index - pusher) * gap
-    if index < pusher {
-      min(notches[index], touching)
-    } else if index > pusher {
-      max(notches[index], touching)
-    } else {
-      goal
-    }
-  })
 }
 
 // The next tick's velocity for an arm that's `distance` short of its target. It brakes in time, and
