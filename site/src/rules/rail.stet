@@ -495,7 +495,7 @@ fn Rail.carry(edit self, index: Int, leg: Leg) -> Decision {
 pub spec fn Rail.crew(self) -> [Int] { @arms.map(arm => arm.id) }
 
 // Any two arms that are on both rails are in the same order on each.
-pub spec fn Rail.keeps_order_of(self, was: Rail) -> Bool {
+pub spec fn Rail.has_same_order_as(self, was: Rail) -> Bool {
   every later, arm in @arms {
     every earlier in 0..later {
       every k, same in was.arms {
@@ -507,12 +507,13 @@ pub spec fn Rail.keeps_order_of(self, was: Rail) -> Bool {
   }
 }
 
-// Any arms that it has gained are from the rail that it `was`, and none has got past another.
+// It has lost no arm since `earlier`, any that it has gained are from the rail that it `was`, and
+// none has got past another.
 pub spec fn Rail.has_regained(self, earlier: Rail, was: Rail) -> Bool {
   (every arm in @arms { earlier.has_arm(arm.id) or was.has_arm(arm.id) })
     and (every arm in earlier.arms { @has_arm(arm.id) })
-    and @keeps_order_of(earlier)
-    and if earlier.keeps_order_of(was) { @keeps_order_of(was) }
+    and @has_same_order_as(earlier)
+    and if earlier.has_same_order_as(was) { @has_same_order_as(was) }
 }
 
 // The arms on each side of this one would still fit on the rail, if it stood at `notch`.

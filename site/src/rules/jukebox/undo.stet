@@ -42,18 +42,19 @@ pub type Shortfall = rail | arm | disc
 // Puts back all that it can of the latest erasure, if there's one to undo.
 pub fn Jukebox.undo(edit self) -> Shortfall? {
   // It takes away no rail, no arm and nothing of mine, and it doesn't turn back time.
-  claim are_kept(old @rails, @rails)
+  claim rails_still_stand(old @rails, @rails)
   claim @carries_on_from(old self)
 
   // No arm gets past another, even by having been away while that one moved.
-  claim keep_order_of(old @rails, @rails)
-  claim if old @erasure is some(erasure) and keep_order_of(erasure.before.rails, old @rails) {
-    keep_order_of(erasure.before.rails, @rails)
+  claim no_rail_is_reordered(old @rails, @rails)
+  claim if old @erasure is some(erasure)
+      and no_rail_is_reordered(erasure.before.rails, old @rails) {
+    no_rail_is_reordered(erasure.before.rails, @rails)
   }
 
   // Unless it says otherwise, every arm is back, and every disc is where the erasure found it.
   claim if old @erasure is some(erasure) and result is none {
-    have_arms_of(erasure.before.rails, @rails) and @has_back(erasure.dropped, erasure.before)
+    no_arm_is_missing(erasure.before.rails, @rails) and @has_back(erasure.dropped, erasure.before)
   }
 
   erasure = try @erasure.take()
@@ -71,21 +72,21 @@ pub fn Jukebox.undo(edit self) -> Shortfall? {
 fn Jukebox.put_back_rails(self, edit rails: List<Rail>, before: Jukebox) -> Shortfall? {
   proved require identical(rails, @rails) and before.arms_made <= @arms_made
   claim @can_change_to(rails)
-  claim if result is none { have_arms_of(before.rails, rails) }
-  claim if keep_order_of(before.rails, @rails) { keep_order_of(before.rails, rails) }
+  claim if result is none { no_arm_is_missing(before.rails, rails) }
+  claim if no_rail_is_reordered(before.rails, @rails) { no_rail_is_reordered(before.rails, rails) }
 
   var shortfall: Shortfall? = none, next = 0
   for done, was in before.rails {
-    invariant if shortfall is none { have_arms_of(before.rails[..done], rails) }
+    invariant if shortfall is none { no_arm_is_missing(before.rails[..done], rails) }
 
     if rails.find_where(rail => was.arms.any(arm => rail.has_arm(arm.id))) is some(standing) {
       spec earlier = rails
       if not @put_back_arms(edit rails, standing, was) { shortfall = :arm }
-      proof arms_come_back_in_order(before, done, earlier, standing, rails[standing])
+      proof returning_arms_have_their_old_order(before, done, earlier, standing, rails[standing])
     } else if laying.has_room_for(was.track, tracks_of(rails)) {
       rail = was.without_work()
-      proof rail_can_come_back(self, rails, next, rail)
-      proof rail_comes_back_in_order(before, done, rails, next, rail)
+      proof returning_rail_disturbs_nothing(self, rails, next, rail)
+      proof returning_rail_has_its_old_order(before, done, rails, next, rail)
       rails.insert(next, rail)
     } else {
       shortfall = :rail
@@ -120,7 +121,13 @@ fn Jukebox.put_back_arms(self, edit rails: List<Rail>, standing: Int, was: Rail)
     if rails.any(rail => rail.has_arm(arm.id)) { continue }
     spec earlier = rails
     if not rails[standing].put_back_arm(was, index) { return false }
-    proof arm_can_come_back(self, earlier, standing, rails[standing], arm.without_work())
+    proof returning_arm_disturbs_nothing(
+      self,
+      earlier,
+      standing,
+      rails[standing],
+      arm.without_work(),
+    )
   }
 
   true
@@ -195,7 +202,7 @@ fn Jukebox.request_again(edit self, lapsed: Map<Record, Request>) {
 // ## Words for claims
 
 // Each of the former rails is still there, with all of its arms.
-spec fn are_kept(former: [Rail], rails: [Rail]) -> Bool {
+spec fn rails_still_stand(former: [Rail], rails: [Rail]) -> Bool {
   every was in former {
     any rail in rails {
       identical(rail.track, was.track) and every arm in was.arms { rail.has_arm(arm.id) }
@@ -203,9 +210,10 @@ spec fn are_kept(former: [Rail], rails: [Rail]) -> Bool {
   }
 }
 
-spec fn keep_order_of(former: [Rail], rails: [Rail]) -> Bool {
+// Any two arms that shared one of the former rails, and share one now, are in the same order.
+spec fn no_rail_is_reordered(former: [Rail], rails: [Rail]) -> Bool {
   every was in former {
-    every rail in rails { rail.keeps_order_of(was) }
+    every rail in rails { rail.has_same_order_as(was) }
   }
 }
 
@@ -213,16 +221,18 @@ spec fn has_arm(rails: [Rail], id: Int) -> Bool {
   any rail in rails { rail.has_arm(id) }
 }
 
-spec fn have_arms_of(former: [Rail], rails: [Rail]) -> Bool {
+// Each arm of the former rails is on some rail, though it needn't be the same one.
+spec fn no_arm_is_missing(former: [Rail], rails: [Rail]) -> Bool {
   every was in former {
     every arm in was.arms { has_arm(rails, arm.id) }
   }
 }
 
+// These rails agree with the collection, and lose or reorder nothing that the jukebox has now.
 spec fn Jukebox.can_change_to(self, rails: [Rail]) -> Bool {
   are_sound(rails, @records, @arms_made)
-    and are_kept(@rails, rails)
-    and keep_order_of(@rails, rails)
+    and rails_still_stand(@rails, rails)
+    and no_rail_is_reordered(@rails, rails)
 }
 
 spec fn Jukebox.has_back(self, discs: [Record], before: Jukebox) -> Bool {
