@@ -1,11 +1,12 @@
 // What the viewer's pointer does to the jukebox. Points are in the wall's units.
 import math { tau }
 import shading { Vec2, direction, random, sqrt }
+import ./picture/rails
 import ./rules/jukebox { Jukebox, Target }
-import ./rules/routes { Berth }
 import ./rules/laying
-import ./rules/track { Track }
+import ./rules/routes { Berth }
 import ./rules/wall { Deck, Record }
+import ./stroke { Source, Spot, Stroke }
 
 pub table Tool | title: Str | hint: Str {
   brush        | "Request"  | "Brush across the records to request them."
@@ -24,97 +25,74 @@ pub table Refusal | text: Str {
   disc_stays_away | "Not every disc can come back, as things have moved on since."
 }
 
-pub const brush_radius = 34
-const units_per_request = 11
-const requests_per_tap = 8
-
-// A stroke that gets this many pixels from where it began is a slash, and no longer a press.
-const slash_pixels = 24
-
-// What a stroke is made with. The browser gives the mouse, and each finger, a number of its own.
-pub type Source = crosshair | pointer(id: Int)
-
-// A pixel of the canvas, and the point of the wall that's shown there.
-pub data Spot { pixel: Vec2, point: Vec2 }
-
-// With no `deck`, the brush deals its requests out among the turntables. `line` is where
-// `source` has been since it was pressed at `first_pixel`, and `preview` has the rails that it
-// would make.
+// With no `deck`, the brush deals its requests out among the turntables. `pointer` is where the
+// tool is drawn, whether or not a stroke is under way.
 pub data Toolbox {
   tool: Tool = :brush,
   deck: Deck? = none,
   pointer: Vec2? = none,
-  line: List<Vec2> = [],
-  source: Source = :crosshair,
-  first_pixel: Vec2 = Vec2.zero(),
-  is_slash: Bool = false,
-  preview: List<Track> = [],
+  stroke: Stroke? = none,
   sprinkled: Int = 0,
 }
 
 // A stroke is never finished by another tool than the one that began it.
 pub fn Toolbox.choose(edit self, tool: Tool) {
-  if tool != @tool { @drop_stroke() }
+  if tool != @tool { @stroke = none }
   @tool = tool
 }
 
-// What's making the stroke, if one is under way.
-pub fn Toolbox.pressed(self) -> Source? {
-  if @line.is_empty() { none } else { @source }
+pub fn Toolbox.is_held_by_other(self, source: Source) -> Bool {
+  @stroke is some(stroke) and stroke.source != source
 }
 
-pub fn Toolbox.drop_stroke(edit self) { (@line, @is_slash, @preview) = ([], false, []) }
-
 pub fn Toolbox.press(edit self, source: Source, spot: Spot) {
-  @drop_stroke()
-  (@pointer, @line, @source, @first_pixel) = (spot.point, [spot.point], source, spot.pixel)
+  (@pointer, @stroke) = (spot.point, Stroke(source, spot))
 }
 
 pub fn Toolbox.move_to(edit self, spot: Spot, edit jukebox: Jukebox) {
-  point = spot.point
-  @pointer = point
-  var tip = @line.last() else return
-  if (spot.pixel - @first_pixel).length() >= slash_pixels { @is_slash = true }
-  takes_a_step = (point - tip).length() >= units_per_request
-  while (point - tip).length() >= units_per_request {
-    tip += (point - tip).normalize_or_zero() * units_per_request
-    @line.push(tip)
-    if @tool == :brush { @sprinkle(tip, edit jukebox) }
+  @pointer = spot.point
+  edit stroke = @stroke else return
+  steps = stroke.step_toward(spot.point)
+  match @tool {
+    :brush => {
+      for step in steps { @sprinkle(step, edit jukebox) }
+    }
+    :rail => if not steps.is_empty() {
+      stroke.preview = laying.tracks_along(stroke.line, jukebox.tracks())
+    }
+    :arm => {}
+    :erase => follow_closely(edit stroke, spot)
+    :look => stroke.pointed_at = spot.disc
   }
-
-  // Close up, a whole slash can be shorter than one of those steps. Keeping every least move would
-  // slow the preview, and a rail counts as touched from more than this far beyond its edge.
-  if @tool == :erase and (point - tip).length() >= 3 { @line.push(point) }
-  if @tool == :rail and takes_a_step { @preview = laying.tracks_along(@line, jukebox.tracks()) }
 }
 
 // What came of a stroke, where the world has more to do about it.
-pub type Outcome = refused(Refusal) | erased
+pub type Outcome = refused(Refusal) | erased | picked(Record)
 
 pub fn Toolbox.release(edit self, edit jukebox: Jukebox) -> Outcome? {
-  (line, is_slash) = (copy @line, @is_slash)
-  @drop_stroke()
-  point = try line.last()
+  stroke = try @stroke.take()
   match @tool {
-    :brush if line.size == 1 => {
-      for _ in 0..requests_per_tap { @sprinkle(point, edit jukebox) }
+    :brush => if stroke.line.size == 1 {
+      for _ in 0..requests_per_tap { @sprinkle(stroke.tip(), edit jukebox) }
     }
-    :rail => if not jukebox.lay_rails(line) { return :refused(:no_room) }
+    :rail => if not jukebox.lay_rails(stroke.line) { return :refused(:no_room) }
     :arm => {
-      berth = berth_near(jukebox, point) else return :refused(:no_rail)
+      berth = berth_near(jukebox, stroke.tip()) else return :refused(:no_rail)
       if not jukebox.add_arm(berth) { return :refused(:rail_is_full) }
     }
-    :erase => if jukebox.erase(try target_of(jukebox, line, is_slash)) { return :erased }
-    :brush | :look => {}
+    :erase => if jukebox.erase(try target_of(jukebox, stroke)) { return :erased }
+    :look => return :picked(try stroke.pointed_at)
   }
 
   none
 }
 
-pub fn Toolbox.cancel(edit self) {
-  @pointer = none
-  @drop_stroke()
-}
+pub fn Toolbox.cancel(edit self) { (@pointer, @stroke) = (none, none) }
+
+// ## Request
+
+pub const brush_radius = 34
+const requests_per_tap = 8
 
 fn Toolbox.sprinkle(edit self, center: Vec2, edit jukebox: Jukebox) {
   @sprinkled += 1
@@ -131,22 +109,42 @@ fn Toolbox.deal(self, in_reach: [Deck]) -> Deck {
   in_reach[@sprinkled % in_reach.size]
 }
 
+// ## Arm and Erase
+
 pub fn berth_near(jukebox: Jukebox, point: Vec2) -> Berth? {
   berths = jukebox.routes.berths_within(30, point)
   berths.min_by(berth => jukebox.rails[berth.rail].track.nearest(point).distance.to_int_clamped())
 }
 
+// A stroke that gets this many pixels from where it began is a slash, and no longer a press.
+const slash_pixels = 24
+
+// A slash takes a rail if its line gets this near to the rail's middle.
+const slash_reach: F32 = 10
+
+// A slash's line can fall this far short of the pointer, and still take a rail whose drawn edge the
+// pointer has touched.
+const slash_slack = (slash_reach - rails.half_width).floor()
+
+// Close up, a whole slash can be shorter than one step, so its line also takes the moves between
+// steps. It leaves out those that it can, since every point slows the preview.
+fn follow_closely(edit stroke: Stroke, spot: Spot) {
+  if (spot.pixel - stroke.first_pixel).length() >= slash_pixels { stroke.is_slash = true }
+  if (spot.point - stroke.tip()).length() >= slash_slack { stroke.line.push(spot.point) }
+}
+
 // Arms are too quick to hit, so a press takes the nearest, and it takes a slash to lose a rail.
-pub fn target_of(jukebox: Jukebox, line: [Vec2], is_slash: Bool) -> Target? {
-  if is_slash {
-    crossed = List.filled_by(jukebox.rails.size, rail => rail).filter(rail => {
-      line.any(point => jukebox.rails[rail].track.nearest(point).distance < 10)
-    })
+pub fn target_of(jukebox: Jukebox, stroke: Stroke) -> Target? {
+  if not stroke.is_slash { return arm_near(jukebox, stroke.line[0]) }
+  crossed = List.filled_by(jukebox.rails.size, rail => rail).filter(rail => {
+    stroke.line.any(point => jukebox.rails[rail].track.nearest(point).distance < slash_reach)
+  })
 
-    return :rails(crossed)
-  }
+  :rails(crossed)
+}
 
-  berth = try berth_near(jukebox, try line.first())
+pub fn arm_near(jukebox: Jukebox, point: Vec2) -> Target? {
+  berth = try berth_near(jukebox, point)
   lineup = jukebox.rails[berth.rail].lineup
   indexes = List.filled_by(lineup.carriages.size, index => index)
   :arm(berth.rail, try indexes.min_by(index => (lineup.notch_of(index) - berth.notch).abs()))

@@ -9,7 +9,8 @@ import ./rules/crowd { Crowd }
 import ./rules/jukebox { Jukebox, ticks_per_second }
 import ./rules/layouts { Layout }
 import ./rules/wall { Deck, Record }
-import ./tools { Refusal, Source, Spot, Tool, Toolbox }
+import ./stroke { Source, Spot }
+import ./tools { Refusal, Tool, Toolbox }
 
 // The world has been running for this long when it's first seen, so that it's already busy.
 const head_start = 40 * ticks_per_second
@@ -32,8 +33,6 @@ pub type Command =
   | start_over(Layout)
 
 // `discs_at_erasure` is how they looked then, so that Undo can show them while the world is paused.
-// `pointed_at` is the disc that was under the pointer when that last pressed or moved. One in a
-// hand can be far away by the time that it's let go.
 pub data World {
   jukebox: Jukebox,
   crowd: Crowd = Crowd(3),
@@ -41,7 +40,6 @@ pub data World {
   traces: Traces = Traces(),
   toolbox: Toolbox = Toolbox {},
   discs_at_erasure: Discs = Discs(),
-  pointed_at: Record? = none,
   followed: Record? = none,
   camera: Camera = Camera {},
 }
@@ -75,37 +73,35 @@ fn World.ride_with(edit self, record: Record?) {
 
 pub fn World.obey(edit self, command: Command) -> Refusal? {
   // While a stroke is under way, nothing but what began it can steer it, end it or drop it.
-  spec before = old @toolbox
+  spec maker = (old @toolbox).stroke?.source
   claim if command is :move_to(source, _) | :release(source) | :leave(source) {
-    before.line.is_empty() or before.source == source or identical(self, old self)
+    maker is none or maker == source or identical(self, old self)
   }
 
   // Anything that's pressed takes over, and the stroke that it replaces does no more.
   claim if command is :press(source, _) | :press_or_release(source, _)
-      and (command is :press(_, _) or before.line.is_empty() or before.source != source) {
-    @toolbox.source == source and @toolbox.line.size == 1 and identical(@jukebox, old @jukebox)
-  }
-
-  if command is :move_to(source, _) | :release(source) | :leave(source)
-      and @toolbox.pressed() is some(maker)
-      and maker != source {
-    return none
-  }
-
-  if command is :press(_, _) | :look(_) { @followed = none }
-  if command is :press(_, pixel) | :move_to(_, pixel) {
-    @pointed_at = @discs.record_at(@camera.point_under(pixel))
+      and (command is :press(_, _) or maker != source) {
+    @toolbox.stroke is some(stroke)
+      and stroke.source == source
+      and stroke.line.size == 1
+      and identical(@jukebox, old @jukebox)
   }
 
   match command {
-    :press(source, pixel) => @toolbox.press(source, @spot_at(pixel))
+    :move_to(source, _) | :release(source) | :leave(source)
+      if @toolbox.is_held_by_other(source) => {}
     :move_to(_, pixel) => @toolbox.move_to(@spot_at(pixel), edit @jukebox)
     :release(_) => return @release()
-    :press_or_release(source, pixel) => return @obey(
-      if @toolbox.pressed() == source { :release(source) } else { :press(source, pixel) }
-    )
+    :press_or_release(source, _) if @toolbox.stroke?.source == source => return @release()
+    :press(source, pixel) | :press_or_release(source, pixel) => {
+      @followed = none
+      @toolbox.press(source, @spot_at(pixel))
+    }
     :leave(_) | :cancel => @toolbox.cancel()
-    :look(motion) => @camera.follow(motion)
+    :look(motion) => {
+      @followed = none
+      @camera.follow(motion)
+    }
     :choose_tool(tool) => @toolbox.choose(tool)
     :choose_deck(deck) => @toolbox.deck = deck
     :take_back => @jukebox.take_back()
@@ -122,19 +118,16 @@ pub fn World.obey(edit self, command: Command) -> Refusal? {
   none
 }
 
-fn World.spot_at(self, pixel: Vec2) -> Spot { Spot { pixel, point: @camera.point_under(pixel) } }
+fn World.spot_at(self, pixel: Vec2) -> Spot {
+  point = @camera.point_under(pixel)
+  Spot { pixel, point, disc: @discs.record_at(point) }
+}
 
 fn World.release(edit self) -> Refusal? {
-  if @toolbox.tool == :look
-      and @toolbox.pressed() is not none
-      and @pointed_at is some(record)
-      and @discs.out.has(record) {
-    @ride_with(record)
-  }
-
   match @toolbox.release(edit @jukebox) {
     some(:refused(refusal)) => return refusal
     some(:erased) => @discs_at_erasure = @discs
+    some(:picked(record)) => if @discs.out.has(record) { @ride_with(record) }
     none => {}
   }
 
@@ -145,7 +138,7 @@ fn World.release(edit self) -> Refusal? {
 
 fn World.undo_erasure(edit self) -> Refusal? {
   if not @jukebox.can_undo() { return none }
-  @toolbox.drop_stroke()
+  @toolbox.stroke = none
   shortfall = @jukebox.undo()
   @discs.put_back(@discs_at_erasure, @jukebox)
   match try shortfall {

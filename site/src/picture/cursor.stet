@@ -37,17 +37,22 @@ pub fn draw(edit sketch: Sketch, toolbox: Toolbox, jukebox: Jukebox) {
 // The ring shows how far an arm could reach from here.
 fn draw_planned_rails(edit sketch: Sketch, toolbox: Toolbox, point: Vec2) {
   sketch.dot(:ring, point, routes.reach, white, opacity: 0.25)
-  for spot in toolbox.line { sketch.dot(:flat, spot, 1.2, white, opacity: 0.6) }
-  for planned in toolbox.preview {
+  stroke = toolbox.stroke else return
+  for spot in stroke.line { sketch.dot(:flat, spot, 1.2, white, opacity: 0.6) }
+  for planned in stroke.preview {
     sketch.path(planned.points, 5, ink)
     sketch.path(planned.points, 2, white * 1.4)
   }
 }
 
 fn draw_target(edit sketch: Sketch, jukebox: Jukebox, toolbox: Toolbox, point: Vec2) {
-  line: List<Vec2> = if toolbox.line.is_empty() { [point] } else { toolbox.line }
-  if toolbox.is_slash { sketch.path(line, 1, warning) }
-  match tools.target_of(jukebox, line, toolbox.is_slash) else return {
+  if toolbox.stroke is some(stroke) and stroke.is_slash { sketch.path(stroke.line, 1, warning) }
+  target = match toolbox.stroke {
+    some(stroke) => tools.target_of(jukebox, stroke)
+    none => tools.arm_near(jukebox, point)
+  }
+
+  match target else return {
     :arm(rail, index) =>
       sketch.dot(:ring, jukebox.rails[rail].carriage_point(index), 24, warning, detail: 1.4)
     :rails(crossed) => {

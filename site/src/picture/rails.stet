@@ -5,9 +5,12 @@ import ../rules/rail { Rail }
 import ./palette { brass, ink, steel }
 import ./shapes { Sketch }
 
+// How far a rail is drawn to each side of its middle.
+pub const half_width: F32 = 6.2
+
 pub fn draw_rail(edit sketch: Sketch, rail: Rail) {
   points = rail.track.points
-  sketch.path(points, 6.2, ink)
+  sketch.path(points, half_width, ink)
   sketch.path(points, 4.4, steel)
   sketch.path(points, 3.2, ink)
 

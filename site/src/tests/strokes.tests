@@ -1,7 +1,8 @@
 // A stroke belongs to the tool, the wall and the finger, mouse or crosshair that began it.
 import shading { vec2 }
 import test_tabs { BrowserTab, css, wait }
-import ../tools { Source, Tool }
+import ../stroke { Source }
+import ../tools { Tool }
 import ../world { Command, World }
 import ./helpers/pages {
   clear_the_wall, counter, drag_across, has_rail_at, open_page, open_paused, pixel_of, point_to,

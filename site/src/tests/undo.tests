@@ -152,12 +152,12 @@ test "Undo has one step, and an erasure that takes nothing doesn't count" {
 test "Undo drops a stroke that's under way, unless there's nothing to undo" (tool: Tool) {
   var world = with_the_long_rail()
   start_stroke(edit world, tool, [vec2(286, 386), vec2(686, 216)])
-  expect world.obey(:undo) is none and not world.toolbox.line.is_empty()
+  expect world.obey(:undo) is none and world.toolbox.stroke is not none
 
   _ = world.obey(:cancel)
   use_tool(edit world, :erase, [vec2(100, 200)])
   start_stroke(edit world, tool, [vec2(286, 386), vec2(686, 216)])
-  expect world.obey(:undo) is none and world.toolbox.preview.is_empty()
+  expect world.obey(:undo) is none and world.toolbox.stroke is none
   undone = world.jukebox
   _ = world.obey(:move_to(mouse, vec2(700, 100)))
   expect world.obey(:release(mouse)) is none and world.jukebox == undone

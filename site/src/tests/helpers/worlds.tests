@@ -6,7 +6,8 @@ import ../../report { Report }
 import ../../rules/jukebox { Errand, Jukebox }
 import ../../rules/layouts { Layout }
 import ../../rules/wall { Deck, Record }
-import ../../tools { Refusal, Source, Tool }
+import ../../stroke { Source }
+import ../../tools { Refusal, Tool }
 import ../../world { World }
 import ./jukeboxes { crews, ticks_in }
 
