@@ -49,7 +49,7 @@ task play {
     last_frame = now
     world.camera.resize(vec2(F32(canvas.client_width), F32(canvas.client_height)))
     for command in controls.take_commands() {
-      if world.obey(command) is some(refusal) { toasts.show(refusal.text) }
+      if world.obey(command) is some(message) { toasts.show(message.text()) }
     }
 
     while ticks_due >= 1.0 {

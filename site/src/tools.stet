@@ -16,14 +16,8 @@ pub table Tool | title: Str | hint: Str {
   look         | "Look"     | "Drag to look around, scroll or pinch to zoom, and press a disc to ride with it."
 }
 
-pub table Refusal | text: Str {
-  no_room         | "A rail needs a longer stretch of open wall."
-  no_rail         | "An arm needs a rail to stand on."
-  rail_is_full    | "That rail has no room for another arm."
-  rail_stays_away | "A rail can't come back, as a newer one is in its way."
-  arm_stays_away  | "That arm can't come back, as its rail is now full."
-  disc_stays_away | "Not every disc can come back, as things have moved on since."
-}
+// Why a stroke did nothing.
+pub type Refusal = no_room | no_rail | rail_is_full
 
 // With no `deck`, the brush deals its requests out among the turntables. `pointer` is where the
 // tool is drawn, whether or not a stroke is under way.

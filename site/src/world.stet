@@ -2,6 +2,7 @@
 import shading { Vec2 }
 import extra/gestures { Motion }
 import ./camera { Camera }
+import ./message { Message }
 import ./picture/discs { Discs }
 import ./picture/traces { Traces }
 import ./ride
@@ -10,7 +11,7 @@ import ./rules/jukebox { Jukebox, ticks_per_second }
 import ./rules/layouts { Layout }
 import ./rules/wall { Deck, Record }
 import ./stroke { Source, Spot }
-import ./tools { Refusal, Tool, Toolbox }
+import ./tools { Tool, Toolbox }
 
 // The world has been running for this long when it's first seen, so that it's already busy.
 const head_start = 40 * ticks_per_second
@@ -71,7 +72,7 @@ fn World.ride_with(edit self, record: Record?) {
   @camera.wanted_zoom = if record is none { 1 } else { @camera.zoom_to_show(260) }
 }
 
-pub fn World.obey(edit self, command: Command) -> Refusal? {
+pub fn World.obey(edit self, command: Command) -> Message? {
   // While a stroke is under way, nothing but what began it can steer it, end it or drop it.
   spec maker = (old @toolbox).stroke?.source
   claim if command is :move_to(source, _) | :release(source) | :leave(source) {
@@ -123,9 +124,9 @@ fn World.spot_at(self, pixel: Vec2) -> Spot {
   Spot { pixel, point, disc: @discs.record_at(point) }
 }
 
-fn World.release(edit self) -> Refusal? {
+fn World.release(edit self) -> Message? {
   match @toolbox.release(edit @jukebox) {
-    some(:refused(refusal)) => return refusal
+    some(:refused(refusal)) => return :refused(refusal)
     some(:erased) => @discs_at_erasure = @discs
     some(:picked(record)) => if @discs.out.has(record) { @ride_with(record) }
     none => {}
@@ -136,14 +137,10 @@ fn World.release(edit self) -> Refusal? {
   none
 }
 
-fn World.undo_erasure(edit self) -> Refusal? {
+fn World.undo_erasure(edit self) -> Message? {
   if not @jukebox.can_undo() { return none }
   @toolbox.stroke = none
   shortfall = @jukebox.undo()
   @discs.put_back(@discs_at_erasure, @jukebox)
-  match try shortfall {
-    :rail => :rail_stays_away
-    :arm => :arm_stays_away
-    :disc => :disc_stays_away
-  }
+  :fell_short(try shortfall)
 }

@@ -9,14 +9,14 @@ import ./helpers/worlds { open_idle_world, try_tool, use_tool, with_the_long_rai
 
 test "a rail is drawn, filled with arms and erased again" {
   var world = open_idle_world(:bare)
-  expect try_tool(edit world, :arm, [vec2(310, 300)]) == :no_rail
-  expect try_tool(edit world, :rail, [vec2(310, 300)]) == :no_room
+  expect try_tool(edit world, :arm, [vec2(310, 300)]) == :refused(:no_rail)
+  expect try_tool(edit world, :rail, [vec2(310, 300)]) == :refused(:no_room)
   use_tool(edit world, :rail, [vec2(300, 300), vec2(570, 300)])
   expect crew_sizes(world.jukebox) == [2]
 
   use_tool(edit world, :arm, [vec2(310, 310), vec2(310, 310)])
   expect world.jukebox.rails[0].carriage_point(0) == vec2(310, 300)
-  expect try_tool(edit world, :arm, [vec2(430, 300)]) == :rail_is_full
+  expect try_tool(edit world, :arm, [vec2(430, 300)]) == :refused(:rail_is_full)
 
   use_tool(edit world, :erase, [vec2(310, 300)])
   expect crews(world.jukebox) == [[1, 2]]
@@ -29,7 +29,7 @@ test "a rail is drawn, filled with arms and erased again" {
 test "Arm acts where its stroke ends, and not where it began" {
   var world = with_the_long_rail()
   (on_the_rail, below) = (vec2(675, 200), vec2(675, 400))
-  expect try_tool(edit world, :arm, [on_the_rail, below])?.text
+  expect try_tool(edit world, :arm, [on_the_rail, below])?.text()
     == "An arm needs a rail to stand on."
   expect crew_sizes(world.jukebox) == [8]
 

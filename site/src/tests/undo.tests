@@ -5,9 +5,10 @@ import test_tabs { BrowserTab, css, wait }
 import ../picture/arms { Pose }
 import ../report { Report }
 import ../rules/rail { Rail }
+import ../rules/jukebox { Shortfall }
 import ../rules/wall { Deck }
 import ../titles
-import ../tools { Refusal, Tool }
+import ../tools { Tool }
 import ../world { World }
 import ./helpers/jukeboxes { crew_sizes, crews, pack_with_rails, record_at, ticks_in }
 import ./helpers/pages { can_undo, clear_the_wall, drag_across, draw, open_page }
@@ -169,19 +170,19 @@ test "Undo says what it couldn't put back, and is used up" {
   world.jukebox.request(record, :rose, :viewer)
   while world.jukebox.records.place_of(record) is not :hand(_) { world.step() }
   _ = erase_a_holder(edit world, errand => errand.is_mine())
-  refusal = each(Refusal.rail_stays_away, :arm_stays_away, :disc_stays_away)
-  match refusal {
-    :rail_stays_away => {
+  shortfall = each(Shortfall.rail, :arm, :disc)
+  match shortfall {
+    :rail => {
       slash_the_long_rail(edit world)
       use_tool(edit world, :rail, [vec2(675, 100), vec2(675, 300)])
     }
-    :arm_stays_away => {
+    :arm => {
       for _ in 0..7 { use_tool(edit world, :arm, [vec2(100, 200)]) }
     }
     else => _ = plays_until_home(edit world, [record])
   }
 
-  expect world.obey(:undo) == refusal and not Report(world).can_undo
+  expect world.obey(:undo) == :fell_short(shortfall) and not Report(world).can_undo
   expect_a_disc_for_each_record_that_is_out(world)
 }
 
@@ -200,7 +201,7 @@ test "a disc that has been fetched, played and brought home since the erasure st
   expect plays_until_home(edit world, [record])[record].size == 1 and world.jukebox.tick < deadline
   while world.jukebox.tick < deadline { world.step() }
 
-  expect world.obey(:undo)?.text == "Not every disc can come back, as things have moved on since."
+  expect world.obey(:undo)?.text() == "Not every disc can come back, as things have moved on since."
   expect crew_sizes(world.jukebox) == [13, 9, 6]
   expect world.jukebox.records.place_of(record) == :slot
 }

@@ -1,13 +1,14 @@
 // Helpers for tests that give a World its commands, as the page does. Points are in the wall's
 // units, and a world is paused until a test runs it.
 import shading { Vec2, vec2 }
+import ../../message { Message }
 import ../../picture/machinery
 import ../../report { Report }
 import ../../rules/jukebox { Errand, Jukebox }
 import ../../rules/layouts { Layout }
 import ../../rules/wall { Deck, Record }
 import ../../stroke { Source }
-import ../../tools { Refusal, Tool }
+import ../../tools { Tool }
 import ../../world { World }
 import ./jukeboxes { crews, ticks_in }
 
@@ -76,7 +77,7 @@ pub fn start_stroke(edit world: World, tool: Tool, points: [Vec2]) {
 }
 
 // Makes a whole stroke, and returns what the viewer is told.
-pub fn try_tool(edit world: World, tool: Tool, points: [Vec2]) -> Refusal? {
+pub fn try_tool(edit world: World, tool: Tool, points: [Vec2]) -> Message? {
   start_stroke(edit world, tool, points)
   world.obey(:release(mouse))
 }
