@@ -87,8 +87,6 @@ proof fn new_arm_disturbs_no_disc(
     has_ledge(rails, before.routes, place) == has_ledge(before.rails, before.routes, place)
   }
 
-  prove every record: Record { before.records.place_of(record) != :hand(id) }
-
   prove joined.agrees_with(before.records)
   prove rails[index].agrees_with(before.records)
 
