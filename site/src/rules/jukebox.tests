@@ -23,6 +23,13 @@ fn run_until(edit jukebox: Jukebox, record: Record, is_wanted: fn(Place) -> Bool
   }
 }
 
+fn erase_the_holder_of(edit jukebox: Jukebox, record: Record) {
+  rail = jukebox.rails.find_where(other => other.arms.any(arm => arm.held() == record))
+    else panic("it's in a hand")
+  index = jukebox.rails[rail].arms.find_where(arm => arm.held() == record) else panic("it's there")
+  jukebox.erase(:arm(rail, index))
+}
+
 // Puts a record in Rose's rack, as an arm would.
 pub fn deliver_to_rose(edit jukebox: Jukebox, record: Record, asker: Asker) {
   jukebox.errands[record] = Errand { deck: :rose, asker, since: jukebox.tick }

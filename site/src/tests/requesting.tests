@@ -2,7 +2,6 @@
 import shading { vec2 }
 import test_tabs { css, wait }
 import ../report { Report }
-import ../rules/rail { Rail }
 import ../rules/wall { Deck, Record }
 import ../tools { brush_radius }
 import ./helpers/jukeboxes { record_at, ticks_in }

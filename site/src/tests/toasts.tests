@@ -1,7 +1,6 @@
 // A toast lies over the wall, and never over a control.
 import shading { vec2 }
 import test_tabs { BrowserTab, css, wait }
-import ../rules/rail { Rail }
 import ../rules/wall
 import ./helpers/pages { clear_the_wall, counter, drag_across, open_paused }
 

@@ -4,7 +4,6 @@ import shading { Rgb, Vec2, vec2 }
 import test_tabs { BrowserTab, css, wait }
 import ../picture/arms { Pose }
 import ../report { Report }
-import ../rules/rail { Rail }
 import ../rules/jukebox { Shortfall }
 import ../rules/wall { Deck }
 import ../titles

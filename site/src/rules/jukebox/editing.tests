@@ -63,9 +63,7 @@ test "the crowd's disc is fetched again if it loses its arm, but not its way" {
   record = record_at(680, 100)
   jukebox.request(record, :amber, :crowd)
   run_until(edit jukebox, record, place => place is :hand(_))
-  holder =
-    jukebox.rails[0].arms.find_where(arm => arm.held() == record) else panic("it's in a hand")
-  jukebox.erase(:arm(0, holder))
+  erase_the_holder_of(edit jukebox, record)
   expect jukebox.requests.waiting.get(record)
     == Request { deck: :amber, asker: :crowd, since: jukebox.tick, is_in_reach: true }
 }

@@ -191,8 +191,7 @@ fn drop_the_song(asker: Asker, is_played: Bool = false) -> (Jukebox, Place) {
   }
 
   hand = jukebox.records.place_of(song)
-  holder = jukebox.rails[0].arms.find_where(arm => arm.held() == song) else panic("it's in a hand")
-  jukebox.erase(:arm(0, holder))
+  erase_the_holder_of(edit jukebox, song)
   (jukebox, hand)
 }
 
@@ -255,8 +254,7 @@ test "a disc that was bound for a ledge that has gone since finds another way" {
   jukebox.request(record, :rose, :viewer)
   while jukebox.records.place_of(record) is not :hand(_) { jukebox.step() }
   ledge = jukebox.job_for(record)?.leg.to.place else panic("it's being carried")
-  holder = jukebox.rails[1].arms.find_where(arm => arm.held() == record) else panic("it's there")
-  jukebox.erase(:arm(1, holder))
+  erase_the_holder_of(edit jukebox, record)
   lay_level(edit jukebox, 300)
   expect not jukebox.ledges().has(ledge)
 
@@ -327,8 +325,7 @@ test "a request that was pushed out isn't given back if its record has been play
   pushed_out = record_at(400, 150)
   jukebox.request(pushed_out, :violet, :viewer)
   for k in 0..1999 { jukebox.request(far_record(k), :mint, :viewer) }
-  holder = jukebox.rails[0].arms.find_where(arm => arm.held() == song) else panic("it's in a hand")
-  jukebox.erase(:arm(0, holder))
+  erase_the_holder_of(edit jukebox, song)
   expect not jukebox.is_mine(pushed_out)
 
   jukebox.request(pushed_out, :violet, each(Asker.viewer, :crowd))
