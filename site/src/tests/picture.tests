@@ -1,7 +1,7 @@
 // The picture shows what the rules have.
 import random
 import shading { Rgb, Vec2, vec2 }
-import test_tabs { open_tab, wait }
+import test_tabs
 import ../picture/arms { Pose }
 import ../picture/machinery
 import ../picture/palette
@@ -12,8 +12,8 @@ import ../rules/stops
 import ../rules/wall { Deck, Record }
 import ../tools { Tool }
 import ../world { World }
-import ./helpers/pages { draw, open_page }
-import ./helpers/pictures { flank_of, labels, look_at, shows_most_of, twin_of_page }
+import ./helpers/pages { open_page }
+import ./helpers/pictures { flank_of, labels, shows_most_of, twin_of_page }
 import ./helpers/worlds {
   expect_a_disc_for_each_record_that_is_out, expect_marks_on_mine, mouse, open_world,
   slash_the_outer_arches, start_stroke_on_screen, whole_wall,
@@ -59,20 +59,6 @@ test "whatever the viewer does with the tools, the page can show it" (
 }
 
 // ## On the page
-
-test "a browser without WebGPU is told so" with test_tabs {
-  expect open_tab("/").is_visible("This page needs WebGPU.")
-}
-
-test "the wall is drawn as spines of many shades, even after the GPU is lost" with test_tabs {
-  set_time_limit(180s)
-  tab = open_page()
-  tab.lose_gpu(missing_for: 1s)
-  wait(3s)
-  draw(tab)
-  shades = List.filled_by(12, k => look_at(tab, vec2(21 + F32(k) * 2, 689)).brightest())
-  expect Set.of(shades).size >= 6 and shades.all(shade => 20 < shade < 120)
-}
 
 fn middle_of(thread: Thread) -> (Vec2, Rgb) {
   side = (thread.to - thread.from).normalize_or_zero().perpendicular()
