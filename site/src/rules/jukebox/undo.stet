@@ -171,6 +171,13 @@ fn Jukebox.put_back_disc(edit self, record: Record, before: Jukebox) -> Bool {
     job = before.job_for(record) else panic("an arm only holds a disc to carry it")
     @rails[rail].hand_back(index, job.leg, ledges)
     errand.rail = rail
+
+    // The rail still has all of its arms.
+    prove every other: Int {
+      @rails[rail].has_arm(other) == (old @rails)[rail].has_arm(other)
+    }
+
+    prove hands_exist(@rails, @records)
   } else if not ledges.has(place) {
     return false
   }

@@ -87,6 +87,8 @@ proof fn new_arm_disturbs_no_disc(
     has_ledge(rails, before.routes, place) == has_ledge(before.rails, before.routes, place)
   }
 
+  // The new arm's number is new, so no record is in its hand.
+  prove every record: Record { before.records.place_of(record) != :hand(id) }
   prove joined.agrees_with(before.records)
   prove rails[index].agrees_with(before.records)
 
